@@ -1,0 +1,14 @@
+# Notes
+
+## Open questions about the spec
+- **How large is a deck?** The spec speaks of masks, so a set of cards is 64 bits. A game with a larger deck has to number just its unseen cards, and can't have more than 64 of those.
+- **How large is a count?** Counts and indexes are exact up to 2^127 - 1, which is three billion times the number of bridge deals. Evidence that more deals fit is refused. A fresh 52-card deck in seven or more even hands is such a case.
+- **What is a "passed card"?** It's taken to be a card whose face the observer saw. A card that goes face down from one hidden hand to another can't be recorded.
+
+## Rules that must always hold
+1. No deal that I'm given breaks any of the evidence.
+2. Every deal that I'm given has each unseen card in exactly one hand, and no other card.
+3. Each deal that fits the evidence has exactly one index, and each index below the count has one deal.
+4. Every deal that fits is equally likely to be drawn, and a card's odds are its exact share of those deals.
+5. If no deal fits my evidence, I'm told so. Nothing that I recorded is dropped or loosened to make one fit.
+6. Recording a fact never rules out a deal that agrees with it, so the real deal is always among those counted.
