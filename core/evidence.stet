@@ -1,6 +1,8 @@
 // What is known about the hidden hands, as masks and count limits, and what it means for a deal to
 // fit that. A deal is a set of cards for each hand.
-import ./cards { Card, Cards, Count }
+part meaning
+
+import ./cards { Card, Cards, Count, has, lowest, only }
 
 // A hand has exactly `size` cards, and all of them are among `possible`.
 pub data Hand { size: Count, possible: Cards }
@@ -13,16 +15,23 @@ pub type Evidence {
   pub readonly hands: List<Hand>,
   pub readonly limits: List<Limit>,
 }
-  claim every limit in @limits { limit.hand < @hands.size }
+  claim every hand in @hands { hand.possible & ~@unseen == 0 }
+  claim every limit in @limits { limit.hand < @hands.size and limit.cards & ~@unseen == 0 }
 
 // Why no deal fits.
-pub type Contradiction = sizes_do_not_add_up | card_is_not_hidden(Card)
+pub type Contradiction =
+  | sizes_do_not_add_up
+  | card_is_not_hidden(Card)
+  | card_is_still_hidden(Card)
+  | hand_cannot_hold(Size, Card)
 
 Contradiction is Shown {
   fn text(self) -> Text {
     match self {
       :sizes_do_not_add_up => "the hands' sizes don't add up to the number of unseen cards"
       :card_is_not_hidden(card) => "card {card} isn't one of the unseen cards"
+      :card_is_still_hidden(card) => "card {card} is already in a hidden hand"
+      :hand_cannot_hold(hand, card) => "hand {hand} is known not to hold card {card}"
     }
   }
 }
@@ -63,7 +72,7 @@ pub fn Evidence.holds(edit self, hand: Size, cards: Cards) fails Contradiction {
   }
 
   seen = cards & ~@unseen
-  if seen != 0 { fail :card_is_not_hidden(seen.trailing_zeros()) }
+  if seen != 0 { fail :card_is_not_hidden(lowest(seen)) }
   for other in 0..@hands.size {
     if other != hand { @hands[other].possible &= ~cards }
   }
@@ -97,6 +106,76 @@ pub fn Evidence.holds_between(
   @limits.push(Limit { hand, cards: cards & @unseen, at_least, at_most })
 }
 
+// Records that a card has left a hand face up. It counts toward what the hand had promised, so one
+// that had at least five trumps and plays one has at least four.
+pub fn Evidence.play(edit self, hand: Size, card: Card) fails Contradiction {
+  require hand < @hands.size
+  claim if fails { identical(self, old self) }
+  claim if fails {
+    every deal: List<Cards> {
+      if @fits(deal) { not has(deal[hand], card) }
+    }
+  }
+
+  claim if succeeds { is_without(self, old self, hand, card) }
+
+  if not has(@unseen, card) { fail :card_is_not_hidden(card) }
+  if @rules_out(hand, card) { fail :hand_cannot_hold(hand, card) }
+
+  @unseen &= ~only(card)
+  @hands[hand].size -= 1
+  for edit each in @hands { each.possible &= ~only(card) }
+  for edit limit in @limits {
+    if limit.hand == hand and has(limit.cards, card) {
+      if limit.at_least > 0 { limit.at_least -= 1 }
+      limit.at_most -= 1
+    }
+
+    limit.cards &= ~only(card)
+  }
+
+  proof one_card_apart(self, old self, hand, card)
+}
+
+// Records that a card has gone into a hand face up, as when it's taken from a discard pile. What
+// was known of the hand until now applies only to its other cards.
+pub fn Evidence.receive(edit self, hand: Size, card: Card) fails Contradiction {
+  require hand < @hands.size
+  claim fails == has(old @unseen, card)
+  claim if fails { identical(self, old self) }
+  claim if succeeds { is_without(old self, self, hand, card) }
+
+  if has(@unseen, card) { fail :card_is_still_hidden(card) }
+  proof masks_of_one_card(@unseen, card)
+  prove every each in @hands {
+    each.possible & ~only(card) == each.possible
+      and (each.possible | only(card)) & ~only(card) == each.possible
+  }
+
+  prove every limit in @limits {
+    limit.cards & ~only(card) == limit.cards and not has(limit.cards, card)
+  }
+
+  @unseen |= only(card)
+  @hands[hand].size += 1
+  @hands[hand].possible |= only(card)
+  proof one_card_apart(old self, self, hand, card)
+}
+
+// Whether some one fact says that the hand can't have the card.
+fn Evidence.rules_out(self, hand: Size, card: Card) -> Bool {
+  require hand < @hands.size
+  claim if result {
+    every deal: List<Cards> {
+      if @fits(deal) { not has(deal[hand], card) }
+    }
+  }
+
+  @hands[hand].size == 0
+    or not has(@hands[hand].possible, card)
+    or @limits.any(limit => limit.hand == hand and limit.at_most == 0 and has(limit.cards, card))
+}
+
 // Whether a deal fits all of the evidence.
 pub fn Evidence.allows(self, deal: [Cards]) -> Bool {
   claim result == @fits(deal)
@@ -118,47 +197,4 @@ fn Hand.accepts(self, held: Cards) -> Bool { held & ~@possible == 0 and held.cou
 
 fn Limit.accepts(self, held: Cards) -> Bool {
   @at_least <= (held & @cards).count_ones() <= @at_most
-}
-
-// What it means for a deal to fit. The claims above are written in these terms.
-pub spec fn Evidence.fits(self, deal: [Cards]) -> Bool {
-  deal.size == @hands.size
-    and places_each_once(deal, @unseen)
-    and (every at, held in deal {
-      held & ~@hands[at].possible == 0 and held.count_ones() == @hands[at].size
-    })
-    and every limit in @limits {
-      limit.hand < deal.size
-        and limit.at_least <= (deal[limit.hand] & limit.cards).count_ones() <= limit.at_most
-    }
-}
-
-// No two hands share a card, and together they have the unseen cards and no others.
-pub spec fn places_each_once(deal: [Cards], unseen: Cards) -> Bool {
-  (every a in 0..deal.size {
-    every b in 0..a { deal[a] & deal[b] == 0 }
-  }) and union(deal) == unseen
-}
-
-pub spec fn union(deal: [Cards]) -> Cards {
-  claim every held in deal { held & ~result == 0 }
-
-  last = deal.last() else return 0
-  union(deal[..deal.size - 1]) | last
-}
-
-// A set of cards misses the union just if it misses every hand.
-proof fn misses_union(deal: [Cards], cards: Cards) {
-  claim (union(deal) & cards == 0) == every held in deal { held & cards == 0 }
-
-  if deal.size > 0 { misses_union(deal[..deal.size - 1], cards) }
-}
-
-// Cards that no other hand has are all in this one.
-proof fn held_by_elimination(deal: [Cards], hand: Size, cards: Cards) {
-  require hand < deal.size, cards & ~union(deal) == 0
-  require every other, held in deal { other == hand or held & cards == 0 }
-  claim deal[hand] & cards == cards
-
-  misses_union(deal, cards & ~deal[hand])
 }

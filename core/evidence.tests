@@ -39,3 +39,42 @@ test "a limit includes both of its ends" {
   expect evidence.allows([0b10_0011, 0b01_1100])
   expect not evidence.allows([0b00_0111, 0b11_1000])
 }
+
+test "a card that's played counts toward a promise" {
+  var evidence = Evidence.new(0b11_1111, [3, 3])
+  evidence.holds_between(0, 0b00_0111, 1, 2)
+  evidence.play(0, 0)
+  expect evidence.allows([0b11_0000, 0b00_1110])
+  expect evidence.allows([0b10_0010, 0b01_1100])
+  expect not evidence.allows([0b00_0110, 0b11_1000])
+
+  evidence.play(0, 1)
+  expect evidence.play(0, 2) fails :hand_cannot_hold(0, 2)
+}
+
+test "a card that someone else plays doesn't count toward it" {
+  var evidence = small()
+  evidence.holds_between(0, 0b0011, 1, 2)
+  evidence.play(1, 0)
+  expect evidence.allows([0b0110, 0b1000])
+  expect not evidence.allows([0b1100, 0b0010])
+}
+
+test "a revoke is reported, and so is a card that's played twice or from an empty hand" {
+  var evidence = small()
+  evidence.lacks(0, 0b0001)
+  expect evidence.play(0, 0) fails :hand_cannot_hold(0, 0)
+  evidence.play(1, 0)
+  expect evidence.play(1, 0) fails :card_is_not_hidden(0)
+  evidence.play(1, 1)
+  expect evidence.play(1, 2) fails :hand_cannot_hold(1, 2)
+}
+
+test "a hand that lacked a suit can pick one of its cards up" {
+  var evidence = small()
+  evidence.lacks(0, 0b1_0001)
+  evidence.holds_between(0, 0b1_0010, 0, 0)
+  evidence.receive(0, 4)
+  expect evidence.allows([0b1_1100, 0b0_0011])
+  expect evidence.receive(1, 4) fails :card_is_still_hidden(4)
+}

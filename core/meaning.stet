@@ -1,0 +1,178 @@
+// The terms that the claims on Evidence are written in, and the lemmas that prove them. Nothing
+// here is compiled.
+part of evidence
+
+// What it means for a deal to fit.
+pub spec fn Evidence.fits(self, deal: [Cards]) -> Bool {
+  deal.size == @hands.size
+    and places_each_once(deal, @unseen)
+    and (every at, held in deal {
+      held & ~@hands[at].possible == 0 and held.count_ones() == @hands[at].size
+    })
+    and every limit in @limits {
+      limit.hand < deal.size
+        and limit.at_least <= (deal[limit.hand] & limit.cards).count_ones() <= limit.at_most
+    }
+}
+
+// The deals that fit `fewer` are just those that fit `more` and have the card in the hand, with
+// that card taken out.
+pub spec fn is_without(fewer: Evidence, more: Evidence, hand: Size, card: Card) -> Bool {
+  every deal: List<Cards> {
+    fewer.fits(deal)
+      == (hand < deal.size
+        and not has(deal[hand], card)
+        and more.fits(deal.with_item_at(hand, deal[hand] | only(card))))
+  }
+}
+
+// No two hands share a card, and together they have the unseen cards and no others.
+pub spec fn places_each_once(deal: [Cards], unseen: Cards) -> Bool {
+  (every a in 0..deal.size {
+    every b in 0..a { deal[a] & deal[b] == 0 }
+  }) and union(deal) == unseen
+}
+
+pub spec fn union(deal: [Cards]) -> Cards {
+  claim every held in deal { held & ~result == 0 }
+
+  last = deal.last() else return 0
+  union(deal[..deal.size - 1]) | last
+}
+
+// A set of cards misses the union just if it misses every hand.
+proof fn misses_union(deal: [Cards], cards: Cards) {
+  claim (union(deal) & cards == 0) == every held in deal { held & cards == 0 }
+
+  if deal.size > 0 { misses_union(deal[..deal.size - 1], cards) }
+}
+
+// Cards that no other hand has are all in this one.
+proof fn held_by_elimination(deal: [Cards], hand: Size, cards: Cards) {
+  require hand < deal.size, cards & ~union(deal) == 0
+  require every other, held in deal { other == hand or held & cards == 0 }
+  claim deal[hand] & cards == cards
+
+  misses_union(deal, cards & ~deal[hand])
+}
+
+proof fn union_gains(deal: [Cards], hand: Size, cards: Cards) {
+  require hand < deal.size
+  claim union(deal.with_item_at(hand, deal[hand] | cards)) == union(deal) | cards
+
+  if hand < deal.size - 1 { union_gains(deal[..deal.size - 1], hand, cards) }
+}
+
+proof fn count_gains(held: Cards, card: Card) {
+  require not has(held, card)
+  claim (held | only(card)).count_ones() == held.count_ones() + 1 by { cases card }
+}
+
+proof fn masks_of_one_card(cards: Cards, card: Card) {
+  claim has(cards, card) == (cards & only(card) != 0)
+  claim has(cards, card) == (only(card) & ~cards == 0)
+}
+
+proof fn placing_gains(deal: [Cards], unseen: Cards, hand: Size, added: Cards) {
+  require hand < deal.size, deal[hand] & added == 0, unseen & added == 0
+  claim places_each_once(deal, unseen)
+    == places_each_once(deal.with_item_at(hand, deal[hand] | added), unseen | added)
+
+  larger = deal.with_item_at(hand, deal[hand] | added)
+  union_gains(deal, hand, added)
+  misses_union(deal, added)
+  if places_each_once(deal, unseen) {
+    prove every held in deal { held & added == 0 }
+    prove every held in deal { held & (deal[hand] | added) == held & deal[hand] }
+    prove places_each_once(larger, unseen | added)
+  } else if places_each_once(larger, unseen | added) {
+    prove every at, held in deal { at == hand or held & (deal[hand] | added) == 0 }
+    prove every at, held in deal { at == hand or held & deal[hand] == 0 }
+    prove every held in deal { held & added == 0 }
+    prove union(deal) == unseen
+    prove places_each_once(deal, unseen)
+  }
+}
+
+// `fewer` is the same limit as `more`, for a hand that has given up the card.
+spec fn limit_is_without(fewer: Limit, more: Limit, hand: Size, card: Card) -> Bool {
+  counted = Int(more.hand == hand and has(more.cards, card))
+  fewer.hand == more.hand
+    and fewer.cards == more.cards & ~only(card)
+    and fewer.at_least == max(more.at_least - counted, 0)
+    and fewer.at_most == more.at_most - counted
+}
+
+spec fn fields_are_without(fewer: Evidence, more: Evidence, hand: Size, card: Card) -> Bool {
+  not has(fewer.unseen, card)
+    and more.unseen == fewer.unseen | only(card)
+    and hand < more.hands.size == fewer.hands.size
+    and has(more.hands[hand].possible, card)
+    and (every at, each in fewer.hands {
+      each.possible == more.hands[at].possible & ~only(card)
+        and each.size == more.hands[at].size - Int(at == hand)
+    })
+    and more.limits.size == fewer.limits.size
+    and every at, limit in fewer.limits {
+      limit.hand < fewer.hands.size and limit_is_without(limit, more.limits[at], hand, card)
+    }
+}
+
+proof fn one_card_apart(fewer: Evidence, more: Evidence, hand: Size, card: Card) {
+  require fields_are_without(fewer, more, hand, card)
+  claim is_without(fewer, more, hand, card)
+
+  prove every deal: List<Cards> {
+    if hand < deal.size and not has(deal[hand], card) {
+      fewer.fits(deal) == more.fits(deal.with_item_at(hand, deal[hand] | only(card)))
+    }
+  } by {
+    if hand < deal.size and not has(deal[hand], card) { deal_gains(fewer, more, hand, card, deal) }
+  }
+}
+
+proof fn deal_gains(fewer: Evidence, more: Evidence, hand: Size, card: Card, deal: [Cards]) {
+  require fields_are_without(fewer, more, hand, card), hand < deal.size, not has(deal[hand], card)
+  claim fewer.fits(deal) == more.fits(deal.with_item_at(hand, deal[hand] | only(card)))
+
+  larger = deal.with_item_at(hand, deal[hand] | only(card))
+  masks_of_one_card(deal[hand], card)
+  masks_of_one_card(fewer.unseen, card)
+  placing_gains(deal, fewer.unseen, hand, only(card))
+  if deal.size == fewer.hands.size and places_each_once(deal, fewer.unseen) {
+    prove every held in deal { not has(held, card) }
+    prove every at, held in deal {
+      fewer.hands[at].accepts(held) == more.hands[at].accepts(larger[at])
+    } by {
+      hand_gains(fewer.hands[at], more.hands[at], at == hand, card, held)
+    }
+
+    prove every at, limit in fewer.limits {
+      limit.accepts(deal[limit.hand]) == more.limits[at].accepts(larger[limit.hand])
+    } by {
+      limit_gains(limit, more.limits[at], hand, card, deal[limit.hand])
+    }
+  }
+}
+
+proof fn hand_gains(fewer: Hand, more: Hand, is_holder: Bool, card: Card, held: Cards) {
+  require fewer.possible == more.possible & ~only(card), fewer.size == more.size - Int(is_holder)
+  require not has(held, card), not is_holder or has(more.possible, card)
+  claim fewer.accepts(held) == more.accepts(if is_holder { held | only(card) } else { held })
+
+  masks_of_one_card(held, card)
+  masks_of_one_card(more.possible, card)
+  count_gains(held, card)
+}
+
+proof fn limit_gains(fewer: Limit, more: Limit, hand: Size, card: Card, held: Cards) {
+  require limit_is_without(fewer, more, hand, card), not has(held, card)
+  claim fewer.accepts(held)
+    == more.accepts(if more.hand == hand { held | only(card) } else { held })
+
+  prove held & fewer.cards == held & more.cards
+  prove (held | only(card)) & more.cards
+    == if has(more.cards, card) { (held & more.cards) | only(card) } else { held & more.cards }
+
+  count_gains(held & more.cards, card)
+}
