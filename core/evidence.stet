@@ -24,6 +24,9 @@ pub type Contradiction =
   | card_is_not_hidden(Card)
   | card_is_still_hidden(Card)
   | hand_cannot_hold(Size, Card)
+  | card_has_no_owner(Card)
+  | hand_size_cannot_be_met(Size)
+  | limit_cannot_be_met(Limit)
 
 Contradiction is Shown {
   fn text(self) -> Text {
@@ -32,6 +35,10 @@ Contradiction is Shown {
       :card_is_not_hidden(card) => "card {card} isn't one of the unseen cards"
       :card_is_still_hidden(card) => "card {card} is already in a hidden hand"
       :hand_cannot_hold(hand, card) => "hand {hand} is known not to hold card {card}"
+      :card_has_no_owner(card) => "no hand can hold card {card}"
+      :hand_size_cannot_be_met(hand) => "hand {hand} can't have the right number of cards"
+      :limit_cannot_be_met(Limit { hand, cards, at_least, at_most }) =>
+        "hand {hand} can't hold from {at_least} to {at_most} of the cards 0x{cards.hex(1)}"
     }
   }
 }
