@@ -27,6 +27,7 @@ pub type Contradiction =
   | card_has_no_owner(Card)
   | hand_size_cannot_be_met(Size)
   | limit_cannot_be_met(Limit)
+  | no_deal_fits
 
 Contradiction is Shown {
   fn text(self) -> Text {
@@ -39,6 +40,7 @@ Contradiction is Shown {
       :hand_size_cannot_be_met(hand) => "hand {hand} can't have the right number of cards"
       :limit_cannot_be_met(Limit { hand, cards, at_least, at_most }) =>
         "hand {hand} can't hold from {at_least} to {at_most} of the cards 0x{cards.hex(1)}"
+      :no_deal_fits => "no deal fits all of the evidence at once"
     }
   }
 }

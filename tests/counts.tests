@@ -1,0 +1,55 @@
+// Counts that are known from elsewhere, and the edges of what can be counted.
+import deals { Count, Deals, Evidence }
+
+fn fresh(hand_sizes: [Count]) -> Evidence {
+  size = hand_sizes.sum(each => Int(each))
+  Evidence.new(if size == 0 { 0 } else { u64.max_value() >> (64 - size) }, hand_sizes)
+}
+
+fn suit(number: Int) -> u64 { u64(0x1fff) << (13 * number) }
+
+test "the numbers of deals in bridge and skat" {
+  expect Deals.new(fresh([13, 13, 13, 13])).count() == 53_644_737_765_488_792_839_237_440_000
+  expect Deals.new(fresh([10, 10, 10, 2])).count() == 2_753_294_408_504_640
+}
+
+test "the number of bridge hands with the shape 4-3-3-3" {
+  var evidence = fresh([13, 39])
+  for number in 0..4 { evidence.holds_between(0, suit(number), 3, 4) }
+  expect Deals.new(evidence).count() == 66_905_856_160
+}
+
+test "there's one way to deal no cards, or to deal to one hand" {
+  expect Deals.new(fresh([])).count() == 1
+  expect Deals.new(fresh([0, 0])).count() == 1
+  expect Deals.new(fresh([64])).count() == 1
+  expect Deals.new(fresh([0, 64, 0])).count() == 1
+}
+
+test "voids that are each possible can be impossible together" {
+  var evidence = fresh([13, 13, 13, 13])
+  for hand in 0..3 { evidence.lacks(hand, suit(0) & 0x7f) }
+  evidence.holds_between(3, suit(1), 7, 13)
+  expect Deals.new(evidence) fails :no_deal_fits
+}
+
+test "two hands can't both have most of the trumps" {
+  var evidence = fresh([13, 13, 13])
+  evidence.holds_between(0, suit(0), 7, 13)
+  evidence.holds_between(2, suit(0), 7, 13)
+  expect Deals.new(evidence) fails :no_deal_fits
+}
+
+test "a count is exact up to 2^127, and refused from there on" {
+  expect Deals.new(fresh([1; 33])).count() == 8_683_317_618_811_886_495_518_194_401_280_000_000
+  expect Deals.new(fresh([1; 34])) fails :too_many_deals
+  expect Deals.new(fresh([1; 64])) fails :too_many_deals
+}
+
+// The plain suit is dealt first, in 14 ways, and three of those can be finished.
+test "a table that's too large is refused, and not approximated" {
+  var evidence = fresh([13, 13])
+  evidence.holds_between(0, suit(0), 5, 7)
+  expect Deals.new(evidence, max_table_size: 16) fails :table_is_full(16)
+  expect Deals.new(evidence, max_table_size: 17).count() == 1287 * 1287 + 2 * 1716 * 1716
+}

@@ -1,0 +1,45 @@
+// A slow, plain model, which lists every deal and crosses out those that a fact rules out. It calls
+// nothing of the package's.
+
+// For each of a few places, the hand that has that place's card, or none if the card has been seen.
+pub type Owners = List<Int?>
+
+pub type Fact =
+  | lacks(Int, List<Int>)
+  | holds(Int, List<Int>)
+  | holds_between(Int, List<Int>, Int, Int)
+  | play(Int, Int)
+  | receive(Int, Int)
+
+// Every way to deal the first of the places into hands of these sizes.
+pub fn all_deals(place_count: Int, hand_sizes: [Int]) -> List<Owners> {
+  var deals: List<Owners> = [[]]
+  for _ in 0..hand_sizes.sum() {
+    var longer = List<Owners>()
+    for deal in deals {
+      for hand, size in hand_sizes {
+        if deal.count(owner => owner == hand) < size { longer.push(deal + [some(hand)]) }
+      }
+    }
+
+    deals = longer
+  }
+
+  for edit deal in deals { deal.grow_to(place_count, none) }
+  deals
+}
+
+// Returns what the deal is after the fact, or none if the fact rules it out.
+pub fn after(deal: Owners, fact: Fact) -> Owners? {
+  var changed = copy deal
+  agrees = match fact {
+    :lacks(hand, places) => places.all(place => deal[place] != hand)
+    :holds(hand, places) => places.all(place => deal[place] == hand)
+    :holds_between(hand, places, at_least, at_most) =>
+      at_least <= places.count(place => deal[place] == hand) <= at_most
+    :play(hand, place) => replace(edit changed[place], none) == hand
+    :receive(hand, place) => replace(edit changed[place], hand) is none
+  }
+
+  if agrees { changed } else { none }
+}

@@ -1,0 +1,71 @@
+// Plays random small games in both the package and the model, and compares them after each fact.
+import deals { Cards, Contradiction, Deals, Evidence }
+import random { Rng }
+import ./model { Fact, Owners }
+
+// The card at each of the model's places. They include both ends of a mask.
+const card_at = [63, 0, 17, 32, 31, 5, 62, 40]
+
+fn mask(places: [Int]) -> Cards { places.sum(place => u64(1) << card_at[place]) }
+
+fn record(edit evidence: Evidence, fact: Fact) {
+  match fact {
+    :lacks(hand, places) => evidence.lacks(hand, mask(places))
+    :holds(hand, places) => evidence.holds(hand, mask(places))
+    :holds_between(hand, places, at_least, at_most) =>
+      evidence.holds_between(hand, mask(places), at_least, at_most)
+    :play(hand, place) => evidence.play(hand, card_at[place])
+    :receive(hand, place) => evidence.receive(hand, card_at[place])
+  }
+}
+
+fn any_fact(edit rng: Rng, hand_count: Int) -> Fact {
+  hand = rng.below(hand_count)
+  places = rng.sample([0, 1, 2, 3, 4, 5, 6, 7], 1 + rng.below(6))
+  match rng.below(9) {
+    0 | 1 => :lacks(hand, places)
+    2 => :holds(hand, places)
+    3 => :play(hand, places[0])
+    4 => :receive(hand, places[0])
+    else => :holds_between(hand, places, rng.below(3), rng.below(4))
+  }
+}
+
+// Most facts are chosen to agree with some deal, or few games would last.
+fn next_fact(edit rng: Rng, hand_count: Int, listed: [Owners]) -> Fact {
+  real = listed[rng.below(listed.size)]
+  loop {
+    fact = any_fact(edit rng, hand_count)
+    if rng.chance(0.08) or model.after(real, fact) is not none { return fact }
+  }
+}
+
+fn compare(fitting: Deals, listed: [Owners]) { expect fitting.count() == listed.size }
+
+fn play_game(edit rng: Rng) {
+  var sizes = List.filled(1 + rng.below(5), 0)
+  dealt = rng.between(4, if sizes.size == 5 { 6 } else { 8 })
+  for _ in 0..dealt { sizes[rng.below(sizes.size)] += 1 }
+
+  var listed = model.all_deals(card_at.size, sizes)
+  var evidence =
+    Evidence.new(mask(List.filled_by(dealt, place => place)), sizes.map(size => deals.Count(size)))
+  for _ in 0..10 {
+    fact = next_fact(edit rng, sizes.size, listed)
+    listed = listed.filter_map(deal => model.after(deal, fact))
+    fitting = {
+      record(edit evidence, fact)
+      Deals.new(evidence)
+    } catch Contradiction(_) {
+      expect listed.is_empty()
+      return
+    }
+
+    compare(fitting, listed)
+  }
+}
+
+test "the package agrees with a list of every deal" (seed: u64) {
+  var rng = random.new(seed)
+  play_game(edit rng)
+}
