@@ -46,16 +46,23 @@ Contradiction is Shown {
 }
 
 // Starts with nothing known but the sizes of the hidden hands. A stock or a kitty is a hand too.
-pub fn Evidence.new(unseen: Cards, hand_sizes: [Count]) -> Evidence fails Contradiction {
-  claim fails == (hand_sizes.sum() != unseen.count_ones())
+pub fn Evidence.new(unseen: Cards, hand_sizes: [Int]) -> Evidence fails Contradiction {
+  claim succeeds
+    == (hand_sizes.all(size => 0 <= size <= 64) and hand_sizes.sum() == unseen.count_ones())
   claim if succeeds {
-    result.unseen == unseen
-      and result.limits.is_empty()
-      and result.hands.size == hand_sizes.size
-      and every hand, size in hand_sizes { result.hands[hand] == Hand { size, possible: unseen } }
+    every deal: List<Cards> {
+      result.fits(deal)
+        == (deal.size == hand_sizes.size
+          and places_each_once(deal, unseen)
+          and every at, held in deal { held.count_ones() == hand_sizes[at] })
+    }
   }
 
-  if hand_sizes.sum(size => Int(size)) != unseen.count_ones() { fail :sizes_do_not_add_up }
+  if hand_sizes.find_where(size => not (0 <= size <= 64)) is some(hand) {
+    fail :hand_size_cannot_be_met(hand)
+  }
+
+  if hand_sizes.sum() != unseen.count_ones() { fail :sizes_do_not_add_up }
   Evidence { unseen, hands: hand_sizes.map(size => Hand { size, possible: unseen }), limits: [] }
 }
 

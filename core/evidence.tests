@@ -4,6 +4,8 @@ fn small() -> Evidence { Evidence.new(0b1111, [2, 2]) }
 test "the hands' sizes have to add up to the unseen cards" {
   expect Evidence.new(0b111, [2, 2]) fails :sizes_do_not_add_up
   expect Evidence.new(0b111, [1, 1]) fails :sizes_do_not_add_up
+  expect Evidence.new(0b111, [4, -1]) fails :hand_size_cannot_be_met(1)
+  expect Evidence.new(0b111, [Int.max_value(), 1]) fails :hand_size_cannot_be_met(0)
   expect Evidence.new(0, []).allows([])
 }
 

@@ -1,8 +1,8 @@
 // Counts that are known from elsewhere, and the edges of what can be counted.
-import deals { Count, Deals, Evidence }
+import deals { Deals, Evidence }
 
-fn fresh(hand_sizes: [Count]) -> Evidence {
-  size = hand_sizes.sum(each => Int(each))
+fn fresh(hand_sizes: [Int]) -> Evidence {
+  size = hand_sizes.sum()
   Evidence.new(if size == 0 { 0 } else { u64.max_value() >> (64 - size) }, hand_sizes)
 }
 

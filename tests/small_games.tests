@@ -48,8 +48,7 @@ fn play_game(edit rng: Rng) {
   for _ in 0..dealt { sizes[rng.below(sizes.size)] += 1 }
 
   var listed = model.all_deals(card_at.size, sizes)
-  var evidence =
-    Evidence.new(mask(List.filled_by(dealt, place => place)), sizes.map(size => deals.Count(size)))
+  var evidence = Evidence.new(mask(List.filled_by(dealt, place => place)), sizes)
   for _ in 0..10 {
     fact = next_fact(edit rng, sizes.size, listed)
     listed = listed.filter_map(deal => model.after(deal, fact))
