@@ -2,9 +2,12 @@
 
 pub module
 
+import random { Rng }
 import ./core/cards
 import ./core/evidence
 import ./core/graph { Graph }
+import ./core/indexes
+import ./core/uniform
 
 pub type Card = cards.Card
 pub type Cards = cards.Cards
@@ -35,3 +38,46 @@ pub fn Deals.new(
 }
 
 pub fn Deals.count(self) -> i128 { @graph.count }
+
+// Returns the deal that has this index, as a set of cards for each hand.
+pub fn Deals.at(self, index: i128) -> List<Cards> {
+  require 0 <= index < @count()
+  claim @evidence.fits(result)
+
+  var deal = List.filled(@evidence.hands.size, Cards(0))
+  @write_at(index, edit deal)
+  deal
+}
+
+// Returns one of the deals, each equally likely.
+pub fn Deals.draw(self, edit rng: Rng) -> List<Cards> {
+  claim @evidence.fits(result)
+
+  @at(uniform.below(edit rng, @count()))
+}
+
+// Like `draw`, but overwrites a deal that you already have, and so doesn't allocate.
+pub fn Deals.draw_into(self, edit rng: Rng, edit deal: [Cards]) {
+  require deal.size == @evidence.hands.size
+  claim @evidence.fits(deal)
+  claim never allocates
+
+  @write_at(uniform.below(edit rng, @count()), edit deal)
+}
+
+fn Deals.write_at(self, index: i128, edit deal: [Cards]) {
+  claim @evidence.fits(deal)
+
+  indexes.write_deal(@graph, index, edit deal)
+
+  // The graph isn't proved right, and a player that was given a false deal would never notice.
+  if not @evidence.allows(deal) { panic("an index led to a deal that doesn't fit") }
+}
+
+// Returns a deal's index, or none if the deal doesn't fit the evidence.
+pub fn Deals.index_of(self, deal: [Cards]) -> i128? {
+  claim (result is not none) == @evidence.fits(deal)
+
+  if not @evidence.allows(deal) { return none }
+  indexes.index_of(@graph, deal)
+}

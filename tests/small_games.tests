@@ -40,7 +40,25 @@ fn next_fact(edit rng: Rng, hand_count: Int, listed: [Owners]) -> Fact {
   }
 }
 
-fn compare(fitting: Deals, listed: [Owners]) { expect fitting.count() == listed.size }
+fn as_masks(owners: Owners, hand_count: Int) -> List<Cards> {
+  var deal = List.filled(hand_count, u64(0))
+  for place, owner in owners {
+    if owner is some(hand) { deal[hand] |= mask([place]) }
+  }
+
+  deal
+}
+
+fn compare(fitting: Deals, hand_count: Int, listed: [Owners]) {
+  expect fitting.count() == listed.size
+
+  // There are as many indexes as deals, so if each deal comes back from one, none is left over.
+  for owners in listed {
+    deal = as_masks(owners, hand_count)
+    index = fitting.index_of(deal) else panic("a deal that fits has no index")
+    expect fitting.at(index) == deal
+  }
+}
 
 fn play_game(edit rng: Rng) {
   var sizes = List.filled(1 + rng.below(5), 0)
@@ -60,7 +78,7 @@ fn play_game(edit rng: Rng) {
       return
     }
 
-    compare(fitting, listed)
+    compare(fitting, sizes.size, listed)
   }
 }
 

@@ -1,0 +1,29 @@
+import deals { Deals, Evidence }
+import random
+
+// Dealing these cards one at a time, each to any hand that may have it, would favor some deals.
+fn lopsided() -> Deals {
+  var evidence = Evidence.new(0b11_1111, [2, 2, 2])
+  evidence.lacks(0, 0b00_0011)
+  evidence.holds_between(1, 0b00_1110, 1, 2)
+  Deals.new(evidence)
+}
+
+test "every deal that fits is drawn about equally often" {
+  fitting = lopsided()
+  var rng = random.new(1), times = Map<List<u64>, Int>()
+  for _ in 0..300 * Int(fitting.count()) { times.increment(fitting.draw(edit rng)) }
+
+  // That's four standard deviations.
+  expect times.size == fitting.count()
+  expect times.all((_, drawn) => 230 <= drawn <= 370)
+}
+
+test "drawing into a deal gives what drawing a new one does" (seed: u64) {
+  fitting = lopsided()
+  var first = random.new(seed), second = random.new(seed), deal = [u64.max_value(); 3]
+  for _ in 0..5 {
+    fitting.draw_into(edit first, edit deal)
+    expect deal[..] == fitting.draw(edit second)
+  }
+}

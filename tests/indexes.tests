@@ -1,0 +1,26 @@
+import deals { Deals, Evidence }
+
+test "a deal that doesn't fit has no index" {
+  var evidence = Evidence.new(0b1111, [2, 2])
+  evidence.lacks(0, 0b0001)
+  fitting = Deals.new(evidence)
+  expect fitting.index_of([0b0110, 0b1001]) is not none
+  expect fitting.index_of([0b0011, 0b1100]) is none
+  expect fitting.index_of([0b0110, 0b0011]) is none
+  expect fitting.index_of([0b0110]) is none
+}
+
+test "the only deal of no cards, and of one hand" {
+  expect Deals.new(Evidence.new(0, [])).at(0).is_empty()
+  expect Deals.new(Evidence.new(0b101, [0, 2])).at(0) == [0, 0b101]
+}
+
+test "indexes near the ends of the largest counts come back" {
+  for sizes in [List.filled(4, 16), List.filled(2, 32), List.filled(33, 1)] {
+    fitting = Deals.new(Evidence.new(u64.max_value() >> (64 - sizes.sum()), sizes))
+    last = fitting.count() - 1
+    for index in [0, 1, last / 3, last / 2, last - 1, last] {
+      expect fitting.index_of(fitting.at(index)) == index
+    }
+  }
+}
