@@ -7,6 +7,7 @@ import ./core/cards
 import ./core/evidence
 import ./core/graph { Graph }
 import ./core/indexes
+import ./core/odds
 import ./core/uniform
 
 pub type Card = cards.Card
@@ -16,6 +17,7 @@ pub type Contradiction = evidence.Contradiction
 pub type Evidence = evidence.Evidence
 pub type Hand = evidence.Hand
 pub type Limit = evidence.Limit
+pub type Odds = odds.Odds
 pub type TableSize = graph.TableSize
 pub type TooLarge = graph.TooLarge
 
@@ -38,6 +40,9 @@ pub fn Deals.new(
 }
 
 pub fn Deals.count(self) -> i128 { @graph.count }
+
+// Works out the odds of every card in every hand at once, so keep the result if you need several.
+pub fn Deals.odds(self) -> Odds { odds.of(@graph) }
 
 // Returns the deal that has this index, as a set of cards for each hand.
 pub fn Deals.at(self, index: i128) -> List<Cards> {

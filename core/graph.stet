@@ -32,6 +32,8 @@ pub type Graph {
   pub readonly known: List<Cards>,
   pub readonly steps: List<Step>,
   pub readonly nodes: List<Node> = [],
+  // For each step, the number of nodes in its layer.
+  pub readonly layer_sizes: List<Size> = [],
   // For each edge, the node that it leads to.
   pub readonly targets: List<u32> = [],
   // For each edge, the ways to finish the deal by it or by an earlier edge of its node.
@@ -58,6 +60,7 @@ fn Graph.explore(edit self, state_size: Size, max_edges: TableSize) fails TooLar
   // The pool's size in each state of a layer. It follows from the hands' sizes in that state.
   var pools: List<u8> = [0], next_pools = List<u8>()
   for step in @steps {
+    @layer_sizes.push(layer.size)
     next_start = @nodes.size + layer.size
     for number in 0..layer.size {
       pool = if step.opens_group { step.group.count_ones() } else { Int(pools[number]) }

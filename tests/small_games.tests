@@ -58,6 +58,13 @@ fn compare(fitting: Deals, hand_count: Int, listed: [Owners]) {
     index = fitting.index_of(deal) else panic("a deal that fits has no index")
     expect fitting.at(index) == deal
   }
+
+  odds = fitting.odds()
+  for hand in 0..hand_count {
+    for place, card in card_at {
+      expect odds.ways(hand, card) == listed.count(owners => owners[place] == hand)
+    }
+  }
 }
 
 fn play_game(edit rng: Rng) {
