@@ -1,0 +1,115 @@
+// Games with a whole deck, in which the evidence is true of one real deal.
+import deals { Cards, Deals, Evidence }
+import random { Rng }
+import deals/standard { clubs, deck, diamonds, hearts, spades }
+import ./plain { Rule }
+
+const suits = [clubs, diamonds, hearts, spades]
+
+fn card_list(cards: Cards) -> List<Int> {
+  List.filled_by(64, card => card).filter(card => (cards >> card) & 1 == 1)
+}
+
+fn shuffle_and_deal(edit rng: Rng) -> List<Cards> {
+  var cards = card_list(deck), hands = List.filled(4, u64(0))
+  rng.shuffle(edit cards)
+  for at, card in cards { hands[at % 4] |= u64(1) << card }
+  hands
+}
+
+// A rule that the hand meets, with up to one card to spare at each end.
+fn true_rule(edit rng: Rng, hands: [Cards], hand: Int, cards: Cards) -> Rule {
+  held = (hands[hand] & cards).count_ones()
+  Rule { hand, cards, at_least: max(held - rng.below(2), 0), at_most: held + rng.below(2) }
+}
+
+fn check_position(edit rng: Rng, evidence: Evidence, real: [Cards]) {
+  fitting = Deals.new(evidence)
+  index = fitting.index_of(real) else panic("the real deal was ruled out")
+  expect fitting.at(index) == real
+
+  drawn = fitting.draw(edit rng)
+  expect fitting.index_of(drawn) is some(drawn_index) and fitting.at(drawn_index) == drawn
+
+  // A card's odds are the count that would be left if it were shown.
+  hand = rng.below(real.size)
+  card = rng.choice(card_list(drawn[hand])) else return
+  var shown = copy evidence
+  shown.holds(hand, u64(1) << card)
+  expect fitting.odds().ways(hand, card) == Deals.new(shown).count()
+}
+
+test "a spectator never loses the real deal through 13 tricks" (seed: u64) {
+  var rng = random.new(seed)
+  var hands = shuffle_and_deal(edit rng), evidence = Evidence.new(deck, [13, 13, 13, 13])
+  for hand in 0..4 {
+    bid = true_rule(edit rng, hands, hand, suits[rng.below(4)])
+    evidence.holds_between(hand, bid.cards, bid.at_least, bid.at_most)
+  }
+
+  evidence.holds(1, rng.sample(card_list(hands[1]), 3).sum(card => u64(1) << card))
+  for _ in 0..13 {
+    check_position(edit rng, evidence, hands)
+    var led = deck
+    leader = rng.below(4)
+    for turn in 0..4 {
+      hand = (leader + turn) % 4
+      follows = hands[hand] & led != 0
+      playable = card_list(if follows { hands[hand] & led } else { hands[hand] })
+      card = playable[rng.below(playable.size)]
+      if not follows { evidence.lacks(hand, led) }
+      evidence.play(hand, card)
+      hands[hand] &= ~(u64(1) << card)
+      if turn == 0 { led = suits[card / 13] }
+    }
+  }
+
+  expect Deals.new(evidence).at(0) == [0, 0, 0, 0]
+}
+
+test "three hidden hands are counted as the plain version counts them" (seed: u64) {
+  var rng = random.new(seed)
+  hands = shuffle_and_deal(edit rng)
+  unseen = deck & ~hands[3]
+  var evidence = Evidence.new(unseen, [13, 13, 13]), rules = List<Rule>()
+  for hand in 0..3 {
+    lacked = suits[rng.below(4)] & rng.next() & ~hands[hand]
+    evidence.lacks(hand, lacked)
+    rules.push(Rule { hand, cards: lacked, at_least: 0, at_most: 0 })
+    rules.push(Rule { hand, cards: deck, at_least: 13, at_most: 13 })
+
+    // One limit is on cards from all the suits, so that it overlaps the others.
+    cards = if hand == 0 { rng.next() & rng.next() } else { suits[rng.below(4)] }
+    rule = true_rule(edit rng, hands, hand, cards)
+    evidence.holds_between(hand, cards, rule.at_least, rule.at_most)
+    rules.push(rule)
+  }
+
+  expect Deals.new(evidence).count() == plain.count(unseen, 3, rules)
+}
+
+test "limits that need several words to pack are counted too" (seed: u64) {
+  var rng = random.new(seed)
+  unseen: Cards = 0x3ff
+  real = [u64(0x00f), 0x070, 0x380]
+  var evidence = Evidence.new(unseen, [4, 3, 3]), rules = List<Rule>()
+  for hand, held in real {
+    rules.push(Rule {
+      hand,
+      cards: unseen,
+      at_least: held.count_ones(),
+      at_most: held.count_ones(),
+    })
+  }
+
+  for _ in 0..60 {
+    hand = rng.below(3)
+    cards = (rng.next() | rng.next()) & unseen
+    rule = Rule { hand, cards, at_least: min((real[hand] & cards).count_ones(), 1), at_most: 4 }
+    evidence.holds_between(hand, cards, rule.at_least, rule.at_most)
+    rules.push(rule)
+  }
+
+  check_position(edit rng, evidence, real)
+  expect Deals.new(evidence).count() == plain.count(unseen, 3, rules)
+}
