@@ -6,6 +6,7 @@
 import ./cards { Cards }
 import ./evidence { Contradiction, Evidence }
 import ./groups { group_cards }
+import ./order { order_groups }
 import ./states { States }
 import ./steps { Plan, Step, plan }
 import ./subsets { choose }
@@ -42,7 +43,8 @@ pub type Graph {
 }
 
 pub fn Graph.new(evidence: Evidence, max_edges: TableSize) -> Graph fails Contradiction | TooLarge {
-  grouping = group_cards(evidence)
+  var grouping = group_cards(evidence)
+  order_groups(edit grouping.groups, grouping.limits)
   Plan { steps, state_size } = plan(grouping)
   var graph = Graph { known: grouping.known, steps }
   graph.explore(state_size, max_edges)

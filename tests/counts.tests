@@ -53,3 +53,21 @@ test "a table that's too large is refused, and not approximated" {
   expect Deals.new(evidence, max_table_size: 16) fails :table_is_full(16)
   expect Deals.new(evidence, max_table_size: 17).count() == 1287 * 1287 + 2 * 1716 * 1716
 }
+
+// If the aces and kings of every suit were dealt first, this would overflow the default table.
+test "limits on ranks can cut across limits on every suit" {
+  var evidence = fresh([13, 13, 13, 13])
+  for hand in 0..4 {
+    for number in 0..4 { evidence.holds_between(hand, suit(number), 2, 5) }
+  }
+
+  aces: u64 = 0x8_0040_0200_1000
+  evidence.holds_between(2, aces >> 1, 1, 2)
+  before = Deals.new(evidence).count()
+
+  // A hand has either fewer than two aces, or two or more.
+  var few = copy evidence, many = copy evidence
+  few.holds_between(0, aces, 0, 1)
+  many.holds_between(0, aces, 2, 4)
+  expect Deals.new(few).count() + Deals.new(many).count() == before
+}

@@ -1,0 +1,33 @@
+// Chooses the order in which groups are dealt. Any order gives the same count, but a limit only
+// multiplies the number of states while some of its cards have been dealt and some haven't.
+import ./cards { Cards }
+import ./evidence { Limit }
+import ./groups { Group }
+
+// Takes next whichever group leaves the fewest states, by a rough estimate.
+pub fn order_groups(edit groups: [Group], limits: [Limit]) {
+  var dealt: Cards = 0
+  for at in 0..groups.size {
+    best = groups[at..].find_min_by(group => estimate_states(limits, dealt | group.cards))
+      else panic("a group is left")
+    groups.swap(at, at + best)
+    dealt |= groups[at].cards
+  }
+}
+
+fn estimate_states(limits: [Limit], dealt: Cards) -> F64 {
+  var states = 1.0
+  for limit in limits { states *= F64(distinct_counts(limit, dealt)) }
+  states
+}
+
+// How many values the limit's counter can have once these cards have been dealt.
+fn distinct_counts(limit: Limit, dealt: Cards) -> Int {
+  later = (limit.cards & ~dealt).count_ones()
+  lowest = max(limit.at_least - later, 0)
+  highest = min(limit.at_most, (limit.cards & dealt).count_ones())
+
+  // The counts that settle the limit are all stored as one.
+  merged = max(min(highest, limit.at_most - later) - limit.at_least, 0)
+  highest - lowest + 1 - merged
+}
