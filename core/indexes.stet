@@ -2,6 +2,7 @@
 //
 // A node's ways to finish are numbered edge by edge. Within an edge, the number is the rank of the
 // chosen cards, plus the number of such choices times the number of the way to finish from there.
+import u128 { U128 }
 import ./cards { Cards }
 import ./graph { Graph }
 import ./subsets { choose, rank_of, subset_at }
@@ -21,15 +22,25 @@ pub fn write_deal(graph: Graph, index: i128, edit deal: [Cards]) {
     }
 
     share = node.fewest + (edge - node.first_edge)
-    choices = choose(node.pool, share)
-    taken = subset_at(pool, share, u64((rest - skipped) % choices))
-    rest = (rest - skipped) / choices
+    (quotient, rank) = divide(rest - skipped, choose(node.pool, share))
+    rest = quotient
+    taken = subset_at(pool, share, rank)
     at = graph.targets[edge]
 
     deal[step.hand] |= taken
     pool &= ~taken
     if step.last_hand is some(hand) { deal[hand] |= pool }
   }
+}
+
+// Returns the quotient and the remainder. An i128's own `/` and `%` would each be a call.
+inline fn divide(number: i128, by: u64) -> (i128, u64) {
+  require number >= 0, by > 0
+
+  U128 { high, low } = u128.wrap(number)
+  (high_quotient, carry) = if high < by { (u64(0), high) } else { (high / by, high % by) }
+  (low_quotient, remainder) = carry.div_wide(low, by)
+  (U128 { high: high_quotient, low: low_quotient }.wrap_to_i128(), remainder)
 }
 
 // The deal has to fit the evidence that the graph was made from.

@@ -1,5 +1,6 @@
 // Numbers the ways to choose some cards from a pool. A subset's rank is the sum, over its cards, of
-// choose(the card's position in the pool from 0, its position in the subset from 1).
+// choose(the pool's cards above this one, the subset's cards from this one up).
+import masks
 import ./cards { Cards, Count }
 
 // Pascal's triangle. Its largest entry, choose(64, 32), is under 2^61.
@@ -22,12 +23,11 @@ pub inline fn choose(n: Count, k: Count) -> u64 { triangle[n][k] }
 pub fn rank_of(pool: Cards, subset: Cards) -> u64 {
   require subset & ~pool == 0
 
-  var rank: u64 = 0, rest = subset, size = 0
+  var rank: u64 = 0, rest = subset
   while rest != 0 {
-    below = (rest - 1) & ~rest
-    size += 1
-    rank += choose((pool & below).count_ones(), size)
-    rest &= rest - 1
+    above = ~(rest ^ (rest - 1))
+    rank += choose((pool & above).count_ones(), rest.count_ones())
+    rest &= above
   }
 
   rank
@@ -37,17 +37,19 @@ pub fn rank_of(pool: Cards, subset: Cards) -> u64 {
 pub fn subset_at(pool: Cards, size: Count, rank: u64) -> Cards {
   require rank < choose(pool.count_ones(), size)
 
-  var subset: Cards = 0, rest = pool, wanted = size, rank_left = rank
-  for position in reverse 0..pool.count_ones() {
-    top = u64(1) << (63 - rest.leading_zeros())
-    without_top = choose(position, wanted)
-    if rank_left >= without_top {
-      subset |= top
-      rank_left -= without_top
-      wanted -= 1
-    }
+  var subset: Cards = 0, rest = pool, wanted: Int = size, rank_left = rank
+  for above in reverse 0..pool.count_ones() {
+    without_card = choose(above, wanted)
+    after = masks.clear_first_set_bit(rest)
 
-    rest ^= top
+    // Whether a card is taken is a coin toss, so this is a mask, where a branch would be
+    // mispredicted.
+    is_taken = rank_left >= without_card
+    if_taken = u64(0) -% u64(is_taken)
+    subset |= (rest ^ after) & if_taken
+    rank_left -= without_card & if_taken
+    wanted -= Int(is_taken)
+    rest = after
   }
 
   subset
