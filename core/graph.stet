@@ -11,7 +11,7 @@ import ./states { States }
 import ./steps { Plan, Step, plan }
 import ./subsets { choose }
 
-// Nodes and edges are numbered by u32s.
+// A limit on the graph's edges, and on the words in one layer's states. Edges are numbered by u32s.
 pub type TableSize = Int where 0 <= it <= 4_000_000_000
 
 // The evidence may be sound, but its deals can't be counted.
@@ -42,19 +42,19 @@ pub type Graph {
   pub readonly count: i128 = 0,
 }
 
-pub fn Graph.new(evidence: Evidence, max_edges: TableSize) -> Graph fails Contradiction | TooLarge {
+pub fn Graph.new(evidence: Evidence, max_size: TableSize) -> Graph fails Contradiction | TooLarge {
   var grouping = group_cards(evidence)
   order_groups(edit grouping.groups, grouping.limits)
   Plan { steps, state_size } = plan(grouping)
   var graph = Graph { known: grouping.known, steps }
-  graph.explore(state_size, max_edges)
+  graph.explore(state_size, max_size)
   graph.add_up()
   if graph.count == 0 { fail Contradiction.no_deal_fits }
   graph
 }
 
 // Finds the nodes and edges, a layer at a time. The last layer's state isn't given a Node.
-fn Graph.explore(edit self, state_size: Size, max_edges: TableSize) fails TooLarge {
+fn Graph.explore(edit self, state_size: Size, max_size: TableSize) fails TooLarge {
   var layer = States.new(state_size), next_layer = States.new(state_size)
   var state = List.filled(state_size, u64(0))
   _ = layer.number_of(state)
@@ -68,7 +68,7 @@ fn Graph.explore(edit self, state_size: Size, max_edges: TableSize) fails TooLar
       pool = if step.opens_group { step.group.count_ones() } else { Int(pools[number]) }
       (fewest, most) = step.shares(layer.get(number), pool)
       edge_count = max(most - fewest + 1, 0)
-      if @targets.size + edge_count > max_edges { fail :table_is_full(max_edges) }
+      if @targets.size + edge_count > max_size { fail :table_is_full(max_size) }
       @nodes.push(Node {
         first_edge: u32(@targets.size),
         edge_count: u8(edge_count),
@@ -83,6 +83,9 @@ fn Graph.explore(edit self, state_size: Size, max_edges: TableSize) fails TooLar
         if target == next_pools.size { next_pools.push(u8(pool - share)) }
         @targets.push(u32(next_start + target))
       }
+
+      // With hundreds of limits, a layer's states take more memory than the edges do.
+      if next_layer.size * state_size > max_size { fail :table_is_full(max_size) }
     }
 
     swap(edit layer, edit next_layer)

@@ -54,6 +54,13 @@ test "a table that's too large is refused, and not approximated" {
   expect Deals.new(evidence, max_table_size: 17).count() == 1287 * 1287 + 2 * 1716 * 1716
 }
 
+test "the room that many limits take counts toward the table's size" {
+  var evidence = fresh([13, 13])
+  for _ in 0..400 { evidence.holds_between(0, suit(0), 5, 7) }
+  expect Deals.new(evidence, max_table_size: 17) fails :table_is_full(17)
+  expect Deals.new(evidence).count() == 1287 * 1287 + 2 * 1716 * 1716
+}
+
 // If the aces and kings of every suit were dealt first, this would overflow the default table.
 test "limits on ranks can cut across limits on every suit" {
   var evidence = fresh([13, 13, 13, 13])
