@@ -65,7 +65,7 @@ proof fn union_gains(deal: [Cards], hand: Size, cards: Cards) {
 
 proof fn count_gains(held: Cards, card: Card) {
   require not has(held, card)
-  claim (held | only(card)).count_ones() == held.count_ones() + 1 by { cases card }
+  claim (held | only(card)).count_ones() == held.count_ones() + 1
 }
 
 proof fn masks_of_one_card(cards: Cards, card: Card) {
@@ -84,13 +84,10 @@ proof fn placing_gains(deal: [Cards], unseen: Cards, hand: Size, added: Cards) {
   if places_each_once(deal, unseen) {
     prove every held in deal { held & added == 0 }
     prove every held in deal { held & (deal[hand] | added) == held & deal[hand] }
-    prove places_each_once(larger, unseen | added)
   } else if places_each_once(larger, unseen | added) {
     prove every at, held in deal { at == hand or held & (deal[hand] | added) == 0 }
     prove every at, held in deal { at == hand or held & deal[hand] == 0 }
     prove every held in deal { held & added == 0 }
-    prove union(deal) == unseen
-    prove places_each_once(deal, unseen)
   }
 }
 
@@ -136,8 +133,6 @@ proof fn deal_gains(fewer: Evidence, more: Evidence, hand: Size, card: Card, dea
   claim fewer.fits(deal) == more.fits(deal.with_item_at(hand, deal[hand] | only(card)))
 
   larger = deal.with_item_at(hand, deal[hand] | only(card))
-  masks_of_one_card(deal[hand], card)
-  masks_of_one_card(fewer.unseen, card)
   placing_gains(deal, fewer.unseen, hand, only(card))
   if deal.size == fewer.hands.size and places_each_once(deal, fewer.unseen) {
     prove every held in deal { not has(held, card) }
