@@ -46,6 +46,14 @@ test "a count is exact up to 2^127, and refused from there on" {
   expect Deals.new(fresh([1; 64])) fails :too_many_deals
 }
 
+test "a count is refused if only the sum of its parts is too large" {
+  // These hands can be dealt in about 1.15 * 2^127 ways, and under half have any one share of a
+  // suit.
+  var evidence = fresh([24, 14, 12, 7, 7])
+  evidence.holds_between(0, suit(0), 1, 12)
+  expect Deals.new(evidence) fails :too_many_deals
+}
+
 // The plain suit is dealt first, in 14 ways, and three of those can be finished.
 test "a table that's too large is refused, and not approximated" {
   var evidence = fresh([13, 13])
