@@ -12,3 +12,12 @@
 4. Every deal that fits is equally likely to be drawn, and a card's odds are its exact share of those deals.
 5. If no deal fits my evidence, I'm told so. Nothing that I recorded is dropped or loosened to make one fit.
 6. Recording a fact never rules out a deal that agrees with it, so the real deal is always among those counted.
+
+## Other rules
+- A fact is about the hand as it is when the fact is recorded. Cards that have already been seen don't count toward a limit, and `lacks` ignores them, but `holds` refuses them.
+- What was known of a hand doesn't apply to a card that it receives later.
+- A limit whose minimum is above its maximum is a contradiction, which `Deals.new` reports.
+- A contradiction names the card, hand or limit at fault if one is enough to show it. Otherwise it only says that no deal fits.
+- Evidence that outgrows the table is reported as too large, even if it's also contradictory.
+- An index only has a meaning for the evidence that it came from. The same calls in the same order give the same indexes, and the same draws from the same seed.
+- A hand, a card, a limit's end or an index that's out of range is the caller's mistake, and panics.
