@@ -3,13 +3,11 @@
 import ./cards { Cards, lowest }
 import ./evidence { Contradiction, Evidence, Limit }
 
-// A group has at least two possible owners.
-pub data Group { cards: Cards, owners: List<Size> }
-
 pub data Grouping {
   // For each hand, the cards that no other hand can hold.
   known: List<Cards>,
-  groups: List<Group>,
+  // Each group has at least two possible owners.
+  groups: List<Cards>,
   // What the groups' cards still have to meet. Each hand's size is one of these.
   limits: List<Limit>,
 }
@@ -27,7 +25,7 @@ pub fn group_cards(evidence: Evidence) -> Grouping fails Contradiction {
   limits = open_limits(evidence, contested)
   Grouping {
     known: evidence.hands.map(hand => hand.possible & ~contested),
-    groups: split(contested, limits).map(cards => Group { cards, owners: owners(evidence, cards) }),
+    groups: split(contested, limits),
     limits,
   }
 }
@@ -79,13 +77,4 @@ fn split(cards: Cards, limits: [Limit]) -> List<Cards> {
   }
 
   parts
-}
-
-fn owners(evidence: Evidence, cards: Cards) -> List<Size> {
-  var found = List<Size>()
-  for at, hand in evidence.hands {
-    if hand.possible & cards != 0 { found.push(at) }
-  }
-
-  found
 }

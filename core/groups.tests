@@ -1,8 +1,9 @@
 // Twelve cards in three hands. Each hexadecimal digit of a mask is a suit.
 fn three_suits() -> Evidence { Evidence.new(0xfff, [4, 4, 4]) }
 
-fn groups_of(evidence: Evidence) -> List<(Cards, List<Size>)> {
-  group_cards(evidence).groups.map(group => (group.cards, group.owners)).sorted()
+fn groups_of(evidence: Evidence) -> List<(Cards, List<Int>)> {
+  groups = group_cards(evidence).groups.sorted()
+  groups.map(cards => (cards, [0, 1, 2].filter(hand => evidence.hands[hand].possible & cards != 0)))
 }
 
 test "cards with the same possible owners are one group" {

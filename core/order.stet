@@ -2,16 +2,15 @@
 // multiplies the number of states while some of its cards have been dealt and some haven't.
 import ./cards { Cards }
 import ./evidence { Limit }
-import ./groups { Group }
 
 // Takes next whichever group leaves the fewest states, by a rough estimate.
-pub fn order_groups(edit groups: [Group], limits: [Limit]) {
+pub fn order_groups(edit groups: [Cards], limits: [Limit]) {
   var dealt: Cards = 0
   for at in 0..groups.size {
-    best = groups[at..].find_min_by(group => estimate_states(limits, dealt | group.cards))
+    best = groups[at..].find_min_by(group => estimate_states(limits, dealt | group))
       else panic("a group is left")
     groups.swap(at, at + best)
-    dealt |= groups[at].cards
+    dealt |= groups[at]
   }
 }
 

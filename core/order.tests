@@ -1,10 +1,9 @@
 test "a limit's groups are kept together" {
-  var groups =
-    [0x001, 0x010, 0x00e, 0x0e0].map(cards => Group { cards: u64(cards), owners: [0, 1] })
+  var groups: List<Cards> = [0x001, 0x010, 0x00e, 0x0e0]
   limits =
     [0x00f, 0x0f0].map(cards => Limit { hand: 0, cards: u64(cards), at_least: 2, at_most: 2 })
   order_groups(edit groups, limits)
-  expect groups.map(group => group.cards) == [0x001, 0x00e, 0x010, 0x0e0]
+  expect groups == [0x001, 0x00e, 0x010, 0x0e0]
 }
 
 test "a counter has one value before its cards and after them, and one for all that settle it" {

@@ -54,19 +54,25 @@ test "a count is refused if only the sum of its parts is too large" {
   expect Deals.new(evidence) fails :too_many_deals
 }
 
-// The plain suit is dealt first, in 14 ways, and three of those can be finished.
+// The plain suit is dealt first, in the three ways that can be finished.
 test "a table that's too large is refused, and not approximated" {
   var evidence = fresh([13, 13])
   evidence.holds_between(0, suit(0), 5, 7)
-  expect Deals.new(evidence, max_table_size: 16) fails :table_is_full(16)
-  expect Deals.new(evidence, max_table_size: 17).count() == 1287 * 1287 + 2 * 1716 * 1716
+  expect Deals.new(evidence, max_table_size: 5) fails :table_is_full(5)
+  expect Deals.new(evidence, max_table_size: 6).count() == 1287 * 1287 + 2 * 1716 * 1716
 }
 
+// A limit only takes room if its cards are in several groups, so another limit splits the suit.
 test "the room that many limits take counts toward the table's size" {
   var evidence = fresh([13, 13])
+  evidence.holds_between(0, 1, 1, 1)
+  evidence.holds_between(0, suit(0), 5, 7)
+  count = 495 * 1287 + (792 + 924) * 1716
+  expect Deals.new(evidence, max_table_size: 17).count() == count
+
   for _ in 0..400 { evidence.holds_between(0, suit(0), 5, 7) }
   expect Deals.new(evidence, max_table_size: 17) fails :table_is_full(17)
-  expect Deals.new(evidence).count() == 1287 * 1287 + 2 * 1716 * 1716
+  expect Deals.new(evidence).count() == count
 }
 
 // If the aces and kings of every suit were dealt first, this would overflow the default table.

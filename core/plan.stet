@@ -1,0 +1,195 @@
+// Works out what each hand has to keep track of as it takes its share of each group.
+//
+// Between shares, all that matters about the cards dealt so far is how many have counted toward
+// each limit, including each hand's size. Those counts are packed into a few words, called a state.
+import ./cards { Cards, Count }
+import ./evidence { Contradiction, Limit }
+
+// The lists are flat, so that a plan takes few allocations.
+pub type Plan {
+  pub readonly groups: List<Group>,
+  pub readonly owners: List<Owner>,
+  pub readonly counters: List<Counter>,
+  pub readonly state_size: Size,
+}
+
+pub data Group { cards: Cards, first_owner: Size, end_owner: Size }
+
+// A hand that may get some of a group, and the limits that its share counts toward.
+pub data Owner { hand: Size, first_counter: Size, end_counter: Size }
+
+// A limit, as one share sees it.
+pub data Counter {
+  field: Field,
+  // After this share, a count outside this range can't lead to a deal.
+  lowest: i8,
+  highest: i8,
+  // A count from `settled` to `highest_settled` will meet the limit whatever happens. All of those
+  // are stored as `settled`, which merges their states.
+  settled: i8,
+  highest_settled: i8,
+}
+
+// Where a count is in a state. A limit that lies within one group needs no bits.
+pub data Field { word: u32 = 0, shift: Shift = 0, mask: Mask = 0 }
+
+type Shift = u8 where it < 64
+type Mask = u8 where it < 128
+
+pub fn plan(ordered_groups: [Cards], take limits: List<Limit>) -> Plan fails Contradiction {
+  // Each hand's limits are brought together, with its size first and then the most demanding.
+  limits.sort_by(limit => (limit.hand, -limit.at_least))
+  remove_barred_cards(edit limits)
+
+  var groups = List<Group>(), owners = List<Owner>(), counters = List<Counter>()
+  var fields = List.filled(limits.size, Field {}), free = FreeBits {}
+  var dealt: Cards = 0, later: Cards = ordered_groups.sum()
+  for cards in ordered_groups {
+    later &= ~cards
+    first_owner = owners.size
+    var start = 0
+    while start < limits.size {
+      hand = limits[start].hand
+      var end = start + 1
+      while end < limits.size and limits[end].hand == hand { end += 1 }
+      first_counter = counters.size
+      for at in start..end {
+        limit = limits[at]
+        if limit.cards & cards == 0 { continue }
+        if limit.cards & dealt == 0 and limit.cards & later != 0 {
+          fields[at] = free.claim_field(largest_stored(limit))
+        }
+
+        others: [Limit] = if at == start { limits[start + 1..end] } else { [] }
+        counters.push(counter(limit, fields[at], later, others))
+      }
+
+      if counters.size > first_counter {
+        owners.push(Owner { hand, first_counter, end_counter: counters.size })
+      }
+
+      start = end
+    }
+
+    for at, limit in limits {
+      if limit.cards & cards != 0 and limit.cards & later == 0 { free.release(fields[at]) }
+    }
+
+    if owners.size == first_owner { fail :no_deal_fits }
+    groups.push(Group { cards, first_owner, end_owner: owners.size })
+    dealt |= cards
+  }
+
+  Plan { groups, owners, counters, state_size: free.words.size }
+}
+
+// A limit of none is as good as a void, so its hand is left out of those groups.
+fn remove_barred_cards(edit limits: [Limit]) fails Contradiction {
+  for at in 0..limits.size {
+    Limit { hand, cards: barred, at_most, .. } = limits[at]
+    if at_most > 0 or barred == 0 { continue }
+    for edit limit in limits {
+      if limit.hand == hand { limit.cards &= ~barred }
+      if limit.at_least > limit.cards.count_ones() { fail :no_deal_fits }
+    }
+  }
+}
+
+// A limit with no real maximum is settled as soon as it reaches its minimum.
+fn largest_stored(limit: Limit) -> Count {
+  if limit.at_most >= limit.cards.count_ones() { limit.at_least } else { limit.at_most }
+}
+
+// `others` has more limits of the same hand, which may show sooner that this one can't be met.
+fn counter(limit: Limit, field: Field, later: Cards, others: [Limit]) -> Counter {
+  cards_left = (limit.cards & later).count_ones()
+  (fewest_later, most_later) = range_to_come(limit.cards & later, others)
+  Counter {
+    field,
+    lowest: i8(limit.at_least - most_later),
+    highest: i8(limit.at_most - fewest_later),
+    // A limit that has ended leaves its field clear for another.
+    settled: if cards_left == 0 { 0 } else { i8(limit.at_least) },
+    highest_settled: i8(limit.at_most - cards_left),
+  }
+}
+
+// Returns bounds on how many of the later cards a hand with these limits can get. Limits on
+// different cards add up, so each bound uses as many as it can that don't overlap.
+fn range_to_come(later: Cards, limits: [Limit]) -> (Int, Int) {
+  var fewest = 0, most = later.count_ones(), demanded: Cards = 0, capped: Cards = 0
+  for limit in limits {
+    cards = limit.cards & later
+    needed = limit.at_least - (limit.cards & ~later).count_ones()
+    if needed > 0 and cards & demanded == 0 {
+      fewest += needed
+      demanded |= cards
+    }
+
+    refused = cards.count_ones() - limit.at_most
+    if refused > 0 and cards & capped == 0 {
+      most -= refused
+      capped |= cards
+    }
+  }
+
+  (fewest, most)
+}
+
+// The bits of a state that no limit is using.
+type FreeBits { words: List<u64> = [u64.max_value()] }
+
+// Returns a field that's just wide enough, and that doesn't cross from one word to the next.
+fn FreeBits.claim_field(edit self, largest: Count) -> Field {
+  width = u64(largest).bit_width()
+  if width == 0 { return Field {} }
+  var word = 0
+  while run_starts(@words[word], width) == 0 {
+    word += 1
+    if word == @words.size { @words.push(u64.max_value()) }
+  }
+
+  shift = run_starts(@words[word], width).trailing_zeros()
+  field = Field { word: u32(word), shift: u8(shift), mask: u8((1 << width) - 1) }
+  @words[word] &= ~field.bits()
+  field
+}
+
+fn FreeBits.release(edit self, field: Field) { @words[field.word] |= field.bits() }
+
+// Marks the lowest bit of each run of `width` set bits.
+fn run_starts(bits: u64, width: Int) -> u64 {
+  var starts = bits
+  for _ in 1..width { starts &= starts >> 1 }
+  starts
+}
+
+// Returns the fewest and the most cards that an owner can take from a group of this size, so that
+// each of its limits can still be met. If it can't take any number, the first is larger.
+pub inline fn Plan.shares(self, owner: Owner, state: [u64], group_size: Count) -> (Int, Int) {
+  var fewest = 0, most: Int = group_size
+  for counter in @counters[owner.first_counter..owner.end_counter] {
+    count = counter.field.read(state)
+    fewest = max(fewest, counter.lowest - count)
+    most = min(most, counter.highest - count)
+  }
+
+  (fewest, most)
+}
+
+// Writes the owner's counts to `after`, as they are once it has taken a share that `shares` allows.
+pub inline fn Plan.advance(self, owner: Owner, before: [u64], share: Int, edit after: [u64]) {
+  for counter in @counters[owner.first_counter..owner.end_counter] {
+    count = counter.field.read(before) + share
+    stored = if count <= counter.highest_settled { min(count, counter.settled) } else { count }
+    counter.field.write(edit after, stored)
+  }
+}
+
+inline fn Field.bits(self) -> u64 { u64(@mask) <<% @shift }
+
+inline fn Field.read(self, state: [u64]) -> Int { Int((state[@word] >> @shift) & @mask) }
+
+inline fn Field.write(self, edit state: [u64], count: Int) {
+  state[@word] = (state[@word] & ~@bits()) | (u64(count) << @shift)
+}
