@@ -5,6 +5,7 @@ pub module
 import random { Rng }
 import ./core/cards
 import ./core/evidence
+import ./core/explore
 import ./core/graph { Graph }
 import ./core/indexes
 import ./core/odds
@@ -18,8 +19,8 @@ pub type Evidence = evidence.Evidence
 pub type Hand = evidence.Hand
 pub type Limit = evidence.Limit
 pub type Odds = odds.Odds
-pub type TableSize = graph.TableSize
-pub type TooLarge = graph.TooLarge
+pub type TableSize = explore.TableSize
+pub type TooLarge = explore.TooLarge
 
 // Many limits that overlap can make the table grow exponentially. This stops it at a few hundred
 // MB.

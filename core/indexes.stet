@@ -4,32 +4,31 @@
 // chosen cards, plus the number of such choices times the number of the way to finish from there.
 import u128 { U128 }
 import ./cards { Cards }
-import ./graph { Graph }
+import ./graph { Graph, Stage }
 import ./subsets { choose, rank_of, subset_at }
 
 pub fn write_deal(graph: Graph, index: i128, edit deal: [Cards]) {
   require 0 <= index < graph.count, deal.size == graph.known.size
 
   deal.copy_from(graph.known)
-  var at = 0, rest = index, pool: Cards = 0
-  for step in graph.steps {
-    if step.opens_group { pool = step.group }
-    node = graph.nodes[at]
-    var edge = Int(node.first_edge), skipped: i128 = 0
-    while rest >= graph.totals[edge] {
-      skipped = graph.totals[edge]
-      edge += 1
+  var at = graph.root(), rest = index, pool: Cards = 0
+  for Stage { step, .. } in graph.stages {
+    while rest >= graph.total(at) { at += 1 }
+    edge = graph.edges[at]
+    rest -= graph.skipped(at)
+    at = edge.target
+    if step.is_single_card {
+      deal[graph.hands[edge.share]] |= step.group
+      continue
     }
 
-    share = node.fewest + (edge - node.first_edge)
-    (quotient, rank) = divide(rest - skipped, choose(node.pool, share))
+    if step.opens_group { pool = step.group }
+    (quotient, rank) = divide(rest, choose(edge.pool, edge.share))
     rest = quotient
-    taken = subset_at(pool, share, rank)
-    at = graph.targets[edge]
-
-    deal[step.hand] |= taken
+    taken = subset_at(pool, edge.share, rank)
+    deal[graph.hands[step.seat]] |= taken
     pool &= ~taken
-    if step.last_hand is some(hand) { deal[hand] |= pool }
+    if step.last_seat is some(seat) { deal[graph.hands[seat]] |= pool }
   }
 }
 
@@ -45,20 +44,26 @@ inline fn divide(number: i128, by: u64) -> (i128, u64) {
 
 // The deal has to fit the evidence that the graph was made from.
 pub fn index_of(graph: Graph, deal: [Cards]) -> i128 {
-  var at = 0, index: i128 = 0, scale: i128 = 1, pool: Cards = 0
-  for step in graph.steps {
+  var at = graph.root(), index: i128 = 0, scale: i128 = 1, pool: Cards = 0
+  for Stage { step, .. } in graph.stages {
     if step.opens_group { pool = step.group }
-    node = graph.nodes[at]
-    taken = deal[step.hand] & pool
-    share = taken.count_ones()
-    offset = share - node.fewest
-    if not (0 <= offset < node.edge_count) { panic("a deal that fits has a path") }
+    taken = deal[graph.hands[step.seat]] & pool
+    share = if step.is_single_card {
+      graph.hands.find_where(hand => deal[hand] & pool != 0) else panic("each card is in a hand")
+    } else {
+      taken.count_ones()
+    }
 
-    edge = node.first_edge + offset
-    skipped = if offset == 0 { 0 } else { graph.totals[edge - 1] }
-    index += scale * (skipped + rank_of(pool, taken))
-    scale *= choose(node.pool, share)
-    at = graph.targets[edge]
+    while graph.edges[at].share != share {
+      at += 1
+      if graph.edges[at].opens_node { panic("a deal that fits has a path") }
+    }
+
+    index += scale * graph.skipped(at)
+    at = graph.edges[at].target
+    if step.is_single_card { continue }
+    index += scale * rank_of(pool, taken)
+    scale *= choose(pool.count_ones(), share)
     pool &= ~taken
   }
 

@@ -1,6 +1,6 @@
 // Works out in how many deals each hand holds each card.
 import ./cards { Card, Cards, Count, lowest }
-import ./graph { Graph }
+import ./graph { Graph, Stage }
 import ./subsets { choose }
 
 pub type Odds {
@@ -20,47 +20,37 @@ pub fn of(graph: Graph) -> Odds {
   for hand, known in graph.known { odds.set(hand, known, graph.count) }
 
   // For each node, the ways to deal the cards that come before it.
-  var arrivals = List.filled(graph.nodes.size + 1, i128(0))
-  arrivals[0] = 1
+  var arrivals = List.filled(graph.edges.size, i128(0))
+  arrivals[graph.root()] = 1
 
   // The deals in which a given card of the group is still in the pool.
-  var first_node = 0, unclaimed: i128 = 0
-  for at, step in graph.steps {
-    end_node = first_node + graph.layer_sizes[at]
-    deals_by_share = cross_layer(graph, first_node, end_node, edit arrivals)
+  var unclaimed: i128 = 0
+  for stage in graph.stages {
+    step = stage.step
+    deals_by_share = cross_layer(graph, stage, edit arrivals)
+    if step.is_single_card {
+      for seat, hand in graph.hands { odds.set(hand, step.group, deals_by_share[seat]) }
+      continue
+    }
+
     ways = ways_per_card(deals_by_share, step.group.count_ones())
-    odds.set(step.hand, step.group, ways)
+    odds.set(graph.hands[step.seat], step.group, ways)
     unclaimed = (if step.opens_group { graph.count } else { unclaimed }) - ways
-    if step.last_hand is some(hand) { odds.set(hand, step.group, unclaimed) }
-    first_node = end_node
+    if step.last_seat is some(seat) { odds.set(graph.hands[seat], step.group, unclaimed) }
   }
 
   odds
 }
 
-// Carries the arrivals on to the next layer, and returns the number of deals in which the step's
-// hand takes each number of cards.
-fn cross_layer(
-  graph: Graph,
-  first_node: Size,
-  end_node: Size,
-  edit arrivals: [i128],
-) -> [i128; 65] {
-  var deals_by_share = [i128(0); 65]
-  for at in first_node..end_node {
-    node = graph.nodes[at]
-    var skipped: i128 = 0
-    for offset in 0..Int(node.edge_count) {
-      edge = node.first_edge + offset
-      finishes = graph.totals[edge] - skipped
-      skipped = graph.totals[edge]
-
-      // A dead end can have more arrivals than there are deals, and so could overflow.
-      if finishes == 0 { continue }
-      share = node.fewest + offset
-      deals_by_share[share] += arrivals[at] * finishes
-      arrivals[graph.targets[edge]] += arrivals[at] * choose(node.pool, share)
-    }
+// Carries the arrivals on to the next layer, and returns the number of deals that have each share.
+fn cross_layer(graph: Graph, stage: Stage, edit arrivals: [i128]) -> [i128; 65] {
+  var deals_by_share = [i128(0); 65], arrived: i128 = 0
+  for at in stage.first_edge..stage.end_edge {
+    edge = graph.edges[at]
+    if edge.opens_node { arrived = arrivals[at] }
+    deals_by_share[edge.share] += arrived * (graph.total(at) - graph.skipped(at))
+    choices = if stage.step.is_single_card { 1 } else { choose(edge.pool, edge.share) }
+    arrivals[edge.target] += arrived * choices
   }
 
   deals_by_share

@@ -7,16 +7,22 @@ import ./evidence { Contradiction, Limit }
 
 // The lists are flat, so that a plan takes few allocations.
 pub type Plan {
+  // The hand that's in each seat.
+  pub readonly hands: List<Size>,
   pub readonly groups: List<Group>,
   pub readonly owners: List<Owner>,
   pub readonly counters: List<Counter>,
   pub readonly state_size: Size,
 }
 
+// The hands that still need cards are numbered in order. Each needs at least one, so there can't be
+// more than 64, however many hands there are.
+pub type Seat = u8 where it < 64
+
 pub data Group { cards: Cards, first_owner: Size, end_owner: Size }
 
 // A hand that may get some of a group, and the limits that its share counts toward.
-pub data Owner { hand: Size, first_counter: Size, end_counter: Size }
+pub data Owner { seat: Seat, first_counter: Size, end_counter: Size }
 
 // A limit, as one share sees it.
 pub data Counter {
@@ -41,17 +47,24 @@ pub fn plan(ordered_groups: [Cards], take limits: List<Limit>) -> Plan fails Con
   limits.sort_by(limit => (limit.hand, -limit.at_least))
   remove_barred_cards(edit limits)
 
+  // These are the seats, each with its hand's run of limits.
+  var hands = List<Size>(), runs = List<(Size, Size)>()
+  for at, limit in limits {
+    if hands.last() == limit.hand {
+      runs[runs.size - 1].1 = at + 1
+    } else if limit.cards != 0 {
+      hands.push(limit.hand)
+      runs.push((at, at + 1))
+    }
+  }
+
   var groups = List<Group>(), owners = List<Owner>(), counters = List<Counter>()
   var fields = List.filled(limits.size, Field {}), free = FreeBits {}
   var dealt: Cards = 0, later: Cards = ordered_groups.sum()
   for cards in ordered_groups {
     later &= ~cards
     first_owner = owners.size
-    var start = 0
-    while start < limits.size {
-      hand = limits[start].hand
-      var end = start + 1
-      while end < limits.size and limits[end].hand == hand { end += 1 }
+    for seat, (start, end) in runs {
       first_counter = counters.size
       for at in start..end {
         limit = limits[at]
@@ -65,10 +78,8 @@ pub fn plan(ordered_groups: [Cards], take limits: List<Limit>) -> Plan fails Con
       }
 
       if counters.size > first_counter {
-        owners.push(Owner { hand, first_counter, end_counter: counters.size })
+        owners.push(Owner { seat: u8(seat), first_counter, end_counter: counters.size })
       }
-
-      start = end
     }
 
     for at, limit in limits {
@@ -80,7 +91,7 @@ pub fn plan(ordered_groups: [Cards], take limits: List<Limit>) -> Plan fails Con
     dealt |= cards
   }
 
-  Plan { groups, owners, counters, state_size: free.words.size }
+  Plan { hands, groups, owners, counters, state_size: free.words.size }
 }
 
 // A limit of none is as good as a void, so its hand is left out of those groups.

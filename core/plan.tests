@@ -16,16 +16,16 @@ fn two_suits() -> Plan {
   )
 }
 
-fn Plan.hands(self) -> List<List<Size>> {
-  @groups.map(group => @owners[group.first_owner..group.end_owner].map(owner => owner.hand))
+fn Plan.owning_hands(self) -> List<List<Size>> {
+  @groups.map(group => @owners[group.first_owner..group.end_owner].map(owner => @hands[owner.seat]))
 }
 
 test "a group's owners are the hands that may get some of it" {
-  expect two_suits().hands() == [[0, 1, 2], [0, 1]]
+  expect two_suits().owning_hands() == [[0, 1, 2], [0, 1]]
 
   barred =
     plan([0x0f, 0xf0], [size_limit(0, 0xff, 3), size_limit(1, 0xff, 5), size_limit(0, 0xf0, 0)])
-  expect barred.hands() == [[0, 1], [1]]
+  expect barred.owning_hands() == [[0, 1], [1]]
 }
 
 test "a share leaves every limit within reach, and each way through ends in the same state" {
