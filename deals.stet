@@ -8,6 +8,7 @@ import ./core/evidence
 import ./core/explore
 import ./core/graph { Graph }
 import ./core/indexes
+import ./core/layout { Layout }
 import ./core/odds
 import ./core/uniform
 
@@ -27,7 +28,7 @@ pub type TooLarge = explore.TooLarge
 pub const default_max_table_size = 10_000_000
 
 // All the deals that fit some evidence. There's always at least one.
-pub type Deals { pub readonly evidence: Evidence, graph: Graph }
+pub type Deals { pub readonly evidence: Evidence, graph: Graph, layout: Layout }
 
 // Counts the deals that fit the evidence as it is now. Later changes to it need a new Deals.
 pub fn Deals.new(
@@ -37,7 +38,8 @@ pub fn Deals.new(
   claim if succeeds { identical(result.evidence, old evidence) }
 
   graph = Graph.new(evidence, max_table_size)
-  Deals { evidence, graph }
+  layout = Layout.new(graph)
+  Deals { evidence, graph, layout }
 }
 
 pub fn Deals.count(self) -> i128 { @graph.count }
@@ -74,7 +76,7 @@ pub fn Deals.draw_into(self, edit rng: Rng, edit deal: [Cards]) {
 fn Deals.write_at(self, index: i128, edit deal: [Cards]) {
   claim @evidence.fits(deal)
 
-  indexes.write_deal(@graph, index, edit deal)
+  indexes.write_deal(@graph, @layout, index, edit deal)
 
   // The graph isn't proved right, and a player that was given a false deal would never notice.
   if not @evidence.allows(deal) { panic("an index led to a deal that doesn't fit") }

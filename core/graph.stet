@@ -23,7 +23,10 @@ pub data Edge {
 }
 
 // A step, and the edges of the layer before it.
-pub data Stage { step: Step, first_edge: Size, end_edge: Size }
+pub data Stage { step: Step, role: Role, first_edge: Size, end_edge: Size }
+
+// What a step's hand does, over all of the deals.
+pub type Role = takes_none | takes_pool | picks | chooses_owner
 
 pub type Graph {
   pub readonly known: List<Cards>,
@@ -93,7 +96,13 @@ fn Graph.add_up(edit self, moves: Moves) fails TooLarge {
       finishes.push(finish)
     }
 
-    @stages.push(Stage { step, first_edge, end_edge: @edges.size })
+    @stages.push(Stage {
+      step,
+      role: role_of(step, @edges[first_edge..]),
+      first_edge,
+      end_edge: @edges.size,
+    })
+
     swap(edit next, edit finishes)
     finishes.clear()
   }
@@ -101,12 +110,38 @@ fn Graph.add_up(edit self, moves: Moves) fails TooLarge {
   @stages.reverse()
   @first_wide_edge = @edges.size - @high_totals.size
   @count = next[0].ways
+
+  // A search reads a whole vector of totals, even at the last node.
+  @totals.grow_by(search_width, 0)
+}
+
+fn role_of(step: Step, edges: [Edge]) -> Role {
+  if step.is_single_card { return :chooses_owner }
+  if edges.all(edge => edge.share == 0) { return :takes_none }
+  if edges.all(edge => edge.share == edge.pool) { :takes_pool } else { :picks }
 }
 
 inline fn Graph.push_total(edit self, total: i128) {
   U128 { high, low } = u128.wrap(total)
   @totals.push(low)
   if total > Int.max_value() or not @high_totals.is_empty() { @high_totals.push(high) }
+}
+
+const search_width = 8
+
+// Returns the node's edge that has this way to finish. The node's totals have to be under 2^63.
+pub inline fn Graph.find_edge(self, node: Size, way: u64) -> Size {
+  var first = node
+  loop {
+    totals = @totals[first..first + search_width]
+    var is_past: u32 = 0
+    for lane in 0..search_width {
+      is_past |= if totals[lane] > way { u32(1) << lane } else { 0 }
+    }
+
+    if is_past != 0 { return first + is_past.trailing_zeros() }
+    first += search_width
+  }
 }
 
 pub fn Graph.root(self) -> Size { @stages.first()?.first_edge else 0 }

@@ -4,32 +4,55 @@
 // chosen cards, plus the number of such choices times the number of the way to finish from there.
 import u128 { U128 }
 import ./cards { Cards }
-import ./graph { Graph, Stage }
-import ./subsets { choose, rank_of, subset_at }
+import ./graph { Edge, Graph, Stage }
+import ./layout { Layout }
+import ./subsets { choose, divide_by_choices, pattern_at, rank_of }
 
-pub fn write_deal(graph: Graph, index: i128, edit deal: [Cards]) {
+pub simd fn write_deal(graph: Graph, layout: Layout, index: i128, edit deal: [Cards]) {
   require 0 <= index < graph.count, deal.size == graph.known.size
 
-  deal.copy_from(graph.known)
-  var at = graph.root(), rest = index, pool: Cards = 0
-  for Stage { step, .. } in graph.stages {
-    while rest >= graph.total(at) { at += 1 }
+  for hand, edit held in deal { held = layout.certain[hand] }
+  var picks = [u64(0); 64], at = graph.root(), wide_rest = index, done = 0
+  while done < graph.stages.size and graph.stages[done].end_edge > graph.first_wide_edge {
+    stage = graph.stages[done]
+    while wide_rest >= graph.total(at) { at += 1 }
     edge = graph.edges[at]
-    rest -= graph.skipped(at)
-    at = edge.target
-    if step.is_single_card {
-      deal[graph.hands[edge.share]] |= step.group
-      continue
+    wide_rest -= graph.skipped(at)
+    if stage.role is :picks {
+      (quotient, rank) = divide(wide_rest, choose(edge.pool, edge.share))
+      wide_rest = quotient
+      add_pick(stage, edge, rank, edit picks)
+    } else if stage.role is :chooses_owner {
+      deal[graph.hands[edge.share]] |= stage.step.group
     }
 
-    if step.opens_group { pool = step.group }
-    (quotient, rank) = divide(rest, choose(edge.pool, edge.share))
-    rest = quotient
-    taken = subset_at(pool, edge.share, rank)
-    deal[graph.hands[step.seat]] |= taken
-    pool &= ~taken
-    if step.last_seat is some(seat) { deal[graph.hands[seat]] |= pool }
+    at = edge.target
+    done += 1
   }
+
+  var rest = u64(wide_rest)
+  for stage in graph.stages[done..] {
+    found = graph.find_edge(at, rest)
+    edge = graph.edges[found]
+    rest -= graph.totals[found - 1] & (u64(edge.opens_node) -% 1)
+    if stage.role is :picks {
+      (quotient, rank) = divide_by_choices(rest, edge.pool, edge.share)
+      rest = quotient
+      add_pick(stage, edge, rank, edit picks)
+    } else if stage.role is :chooses_owner {
+      deal[graph.hands[edge.share]] |= stage.step.group
+    }
+
+    at = edge.target
+  }
+
+  layout.add_cards(picks, edit deal)
+}
+
+inline fn add_pick(stage: Stage, edge: Edge, rank: u64, edit picks: [u64; 64]) {
+  pattern = pattern_at(u8(stage.step.group.count_ones()), edge.share, rank)
+  seat = stage.step.seat
+  picks[seat] = picks[seat].rotate_left(edge.pool) | pattern
 }
 
 // Returns the quotient and the remainder. An i128's own `/` and `%` would each be a call.

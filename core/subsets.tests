@@ -1,3 +1,16 @@
+// The pool's lowest card is the pattern's highest bit.
+fn subset_at(pool: Cards, size: Count, rank: u64) -> Cards {
+  pattern = pattern_at(u8(pool.count_ones()), u8(size), rank)
+  var subset: Cards = 0, above = 0
+  for card in reverse 0..64 {
+    if (pool >> card) & 1 == 0 { continue }
+    subset |= ((pattern >> above) & 1) << card
+    above += 1
+  }
+
+  subset
+}
+
 test choose {
   0, 0   => 1
   3, 4   => 0
@@ -33,4 +46,31 @@ test "a subset is found again from its rank" (gaps: u64, picks: u64) {
 test "the first and last halves of a full deck" {
   expect subset_at(u64.max_value(), 32, 0) == 0xffff_ffff_0000_0000
   expect subset_at(u64.max_value(), 32, choose(64, 32) - 1) == 0xffff_ffff
+}
+
+test "the first and last ranks, and some between, come back, for every width and size" {
+  for width in low_bits + 1..=64 {
+    pool = u64.max_value() >> (64 - width)
+    for size in 0..=width {
+      last = choose(width, size) - 1
+      start = min(choose(width - 1, size), last)
+      for rank in [0, start - min(start, 1), start, last / 3, last] {
+        expect rank_of(pool, pattern_at(u8(width), u8(size), rank).reverse_bits() >> (64 - width))
+          == rank
+      }
+    }
+  }
+}
+
+test "dividing by multiplying is exact, even next to a multiple and just under 2^63" {
+  largest = u64.max_value() >> 1
+  for n in 0..=64 {
+    for k in 0..=n {
+      by = choose(n, k)
+      multiple = largest.round_down(by)
+      for number in [0, by - 1, by, multiple - 1, multiple, largest] {
+        expect divide_by_choices(number, u8(n), u8(k)) == (number / by, number % by)
+      }
+    }
+  }
 }
