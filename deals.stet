@@ -10,6 +10,7 @@ import ./core/graph { Graph }
 import ./core/indexes
 import ./core/layout { Layout }
 import ./core/odds
+import ./core/routes { Routes }
 import ./core/uniform
 
 pub type Card = cards.Card
@@ -28,7 +29,7 @@ pub type TooLarge = explore.TooLarge
 pub const default_max_table_size = 10_000_000
 
 // All the deals that fit some evidence. There's always at least one.
-pub type Deals { pub readonly evidence: Evidence, graph: Graph, layout: Layout }
+pub type Deals { pub readonly evidence: Evidence, graph: Graph, layout: Layout, routes: Routes? }
 
 // Counts the deals that fit the evidence as it is now. Later changes to it need a new Deals.
 pub fn Deals.new(
@@ -39,7 +40,8 @@ pub fn Deals.new(
 
   graph = Graph.new(evidence, max_table_size)
   layout = Layout.new(graph)
-  Deals { evidence, graph, layout }
+  routes = Routes.of(graph, layout)
+  Deals { evidence, graph, layout, routes }
 }
 
 pub fn Deals.count(self) -> i128 { @graph.count }
@@ -73,10 +75,14 @@ pub fn Deals.draw_into(self, edit rng: Rng, edit deal: [Cards]) {
   @write_at(uniform.below(edit rng, @count()), edit deal)
 }
 
-fn Deals.write_at(self, index: i128, edit deal: [Cards]) {
+simd fn Deals.write_at(self, index: i128, edit deal: [Cards]) {
   claim @evidence.fits(deal)
 
-  indexes.write_deal(@graph, @layout, index, edit deal)
+  match @routes {
+    some(routes) if @count() <= Int.max_value() => routes.write_deal(@layout, u64(index), edit deal)
+    some(routes) => routes.write_wide_deal(@layout, index, edit deal)
+    none => indexes.write_deal(@graph, @layout, index, edit deal)
+  }
 
   // The graph isn't proved right, and a player that was given a false deal would never notice.
   if not @evidence.allows(deal) { panic("an index led to a deal that doesn't fit") }

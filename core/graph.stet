@@ -42,6 +42,8 @@ pub type Graph {
   high_totals: List<u64> = [],
   pub readonly first_wide_edge: Size = 0,
   pub readonly count: i128 = 0,
+  // This stops at the largest u32.
+  pub readonly path_count: u32 = 0,
 }
 
 pub fn Graph.new(evidence: Evidence, max_size: TableSize) -> Graph fails Contradiction | TooLarge {
@@ -56,14 +58,15 @@ pub fn Graph.new(evidence: Evidence, max_size: TableSize) -> Graph fails Contrad
 }
 
 // The ways to finish from a state, and its node if there are any.
-data Finish { ways: i128, node: u32 }
+data Finish { ways: i128, paths: u32, node: u32 }
 
 // Works back from the end, and leaves out the dead ends. Every state can be reached, so none has
 // more ways to finish than the root, and an overflow here means that the count itself is too large.
 fn Graph.add_up(edit self, moves: Moves) fails TooLarge {
-  @edges.push(Edge { target: 0, share: 0, pool: 0, opens_node: true })
+  end = Edge { target: 0, share: 0, pool: 0, opens_node: true }
+  @edges.push(end)
   @totals.push(1)
-  var next: List<Finish> = [Finish { ways: 1, node: 0 }], finishes = List<Finish>()
+  var next: List<Finish> = [Finish { ways: 1, paths: 1, node: 0 }], finishes = List<Finish>()
   var first_node = moves.nodes.size, first_move = moves.targets.size
   for Layer { step, state_count, move_count } in reverse moves.layers {
     first_node -= state_count
@@ -71,7 +74,7 @@ fn Graph.add_up(edit self, moves: Moves) fails TooLarge {
     first_edge = @edges.size
     var move = first_move
     for node in moves.nodes[first_node..first_node + state_count] {
-      var finish = Finish { ways: 0, node: u32(@edges.size) }
+      var finish = Finish { ways: 0, paths: 0, node: u32(@edges.size) }
       for _ in 0..Int(node.move_count) {
         (target, share) = (next[moves.targets[move]], moves.shares[move])
         move += 1
@@ -90,6 +93,7 @@ fn Graph.add_up(edit self, moves: Moves) fails TooLarge {
         }
 
         finish.ways = finish.ways.checked_add(ways) else fail :too_many_deals
+        finish.paths = finish.paths.saturating_add(target.paths)
         @push_total(finish.ways)
       }
 
@@ -109,9 +113,10 @@ fn Graph.add_up(edit self, moves: Moves) fails TooLarge {
 
   @stages.reverse()
   @first_wide_edge = @edges.size - @high_totals.size
-  @count = next[0].ways
+  (@count, @path_count) = (next[0].ways, next[0].paths)
 
-  // A search reads a whole vector of totals, even at the last node.
+  // These mark where the root's edges end, and let a search there read a whole vector of totals.
+  @edges.push(end)
   @totals.grow_by(search_width, 0)
 }
 

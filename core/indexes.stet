@@ -2,11 +2,10 @@
 //
 // A node's ways to finish are numbered edge by edge. Within an edge, the number is the rank of the
 // chosen cards, plus the number of such choices times the number of the way to finish from there.
-import u128 { U128 }
 import ./cards { Cards }
 import ./graph { Edge, Graph, Stage }
 import ./layout { Layout }
-import ./subsets { choose, divide_by_choices, pattern_at, rank_of }
+import ./subsets { choose, divisor_of, pattern_at, rank_of }
 
 pub simd fn write_deal(graph: Graph, layout: Layout, index: i128, edit deal: [Cards]) {
   require 0 <= index < graph.count, deal.size == graph.known.size
@@ -19,7 +18,7 @@ pub simd fn write_deal(graph: Graph, layout: Layout, index: i128, edit deal: [Ca
     edge = graph.edges[at]
     wide_rest -= graph.skipped(at)
     if stage.role is :picks {
-      (quotient, rank) = divide(wide_rest, choose(edge.pool, edge.share))
+      (quotient, rank) = divisor_of(edge.pool, edge.share).divide_wide(wide_rest)
       wide_rest = quotient
       add_pick(stage, edge, rank, edit picks)
     } else if stage.role is :chooses_owner {
@@ -36,7 +35,7 @@ pub simd fn write_deal(graph: Graph, layout: Layout, index: i128, edit deal: [Ca
     edge = graph.edges[found]
     rest -= graph.totals[found - 1] & (u64(edge.opens_node) -% 1)
     if stage.role is :picks {
-      (quotient, rank) = divide_by_choices(rest, edge.pool, edge.share)
+      (quotient, rank) = divisor_of(edge.pool, edge.share).divide(rest)
       rest = quotient
       add_pick(stage, edge, rank, edit picks)
     } else if stage.role is :chooses_owner {
@@ -46,23 +45,13 @@ pub simd fn write_deal(graph: Graph, layout: Layout, index: i128, edit deal: [Ca
     at = edge.target
   }
 
-  layout.add_cards(picks, edit deal)
+  layout.add_cards(picks, is_first_in_place: false, edit deal)
 }
 
 inline fn add_pick(stage: Stage, edge: Edge, rank: u64, edit picks: [u64; 64]) {
   pattern = pattern_at(u8(stage.step.group.count_ones()), edge.share, rank)
   seat = stage.step.seat
   picks[seat] = picks[seat].rotate_left(edge.pool) | pattern
-}
-
-// Returns the quotient and the remainder. An i128's own `/` and `%` would each be a call.
-inline fn divide(number: i128, by: u64) -> (i128, u64) {
-  require number >= 0, by > 0
-
-  U128 { high, low } = u128.wrap(number)
-  (high_quotient, carry) = if high < by { (u64(0), high) } else { (high / by, high % by) }
-  (low_quotient, remainder) = carry.div_wide(low, by)
-  (U128 { high: high_quotient, low: low_quotient }.wrap_to_i128(), remainder)
 }
 
 // The deal has to fit the evidence that the graph was made from.

@@ -18,7 +18,9 @@ pub type Layout {
   // For each byte of places, the cards in each set of them.
   cards_in: List<[Cards; 256]>,
   places: u64,
-  cards: Cards,
+  // The cards that have places.
+  pub readonly cards: Cards,
+  pub readonly first_seat: Seat,
 }
 
 pub fn Layout.new(graph: Graph) -> Layout {
@@ -69,14 +71,36 @@ pub fn Layout.new(graph: Graph) -> Layout {
     }
   }
 
-  Layout { certain, rounds, cards_in, places: all_places, cards }
+  Layout {
+    certain,
+    rounds,
+    cards_in,
+    places: all_places,
+    cards,
+    first_seat: rounds.first()?.seat else 0,
+  }
 }
 
-// Adds the cards that each seat's picks stand for to its hand.
-pub inline fn Layout.add_cards(self, picks: [u64], edit deal: [Cards]) {
+// Adds the cards that each seat's picks stand for to its hand. With `is_first_in_place`, the first
+// seat's picks have a bit for every place, and not just for those that it picks from.
+pub inline fn Layout.add_cards(self, picks: [u64], is_first_in_place: Bool, edit deal: [Cards]) {
   last = @rounds.last() else return
-  var free = @places, cards_left = @cards
-  for round in @rounds[..@rounds.size - 1] {
+  var free = @places, cards_left = @cards, done = 0
+  if is_first_in_place {
+    first = @rounds[0]
+    var places = picks[first.seat] | first.gets_rest_of, cards: Cards = 0
+    free &= ~places
+    for table in @cards_in {
+      cards |= table[u8.wrap(places)]
+      places >>= 8
+    }
+
+    cards_left &= ~cards
+    deal[first.hand] |= cards
+    done = 1
+  }
+
+  for round in @rounds[done..@rounds.size - 1] {
     var pool = free & round.picks_from, bits = picks[round.seat]
     var taken = free & round.gets_rest_of, cards: Cards = 0
     for byte, table in @cards_in {

@@ -4,6 +4,7 @@
 // A *pattern* is a subset in which bit n stands for the card that has n of the pool's cards above
 // it. Ranks put the patterns of one size in numerical order, whatever the size of the pool, so one
 // set of tables serves every pool.
+import u128 { U128 }
 import ./cards { Cards, Count, SmallCount }
 
 // Pascal's triangle. Its largest entry, choose(64, 32), is under 2^61.
@@ -107,7 +108,7 @@ data ByteSearch {
   starts: [u64; 257] = [0; 257],
 }
 
-type Shift = u8 where it < 64
+pub type Shift = u8 where it < 64
 
 const guide_bits = 10
 const byte_searches = make_byte_searches()
@@ -143,19 +144,28 @@ fn make_byte_search(below: Count, size: Count) -> ByteSearch {
   search
 }
 
-// Returns the quotient and the remainder of a number that's under 2^63, divided by choose(n, k).
-pub inline fn divide_by_choices(number: u64, n: SmallCount, k: SmallCount) -> (u64, u64) {
-  divisors[n][k].divide(number)
-}
+// Returns choose(n, k), ready to divide by.
+pub inline fn divisor_of(n: SmallCount, k: SmallCount) -> Divisor { divisors[n][k] }
 
 // Divides by multiplying. The factor is 2^(63 + shift) / value, rounded up, and 2^shift is the
 // first power of two that's at least the value, which makes it exact below 2^63 (Granlund and
 // Montgomery).
 pub data Divisor { value: u64 = 1, factor: u64 = 1 << 63, shift: Shift = 0 }
 
+// Returns the quotient and the remainder of a number that's under 2^63.
 pub inline fn Divisor.divide(self, number: u64) -> (u64, u64) {
   quotient = (2 * number).mul_high(@factor) >> @shift
   (quotient, number - quotient * @value)
+}
+
+// The same for any number. An i128's own `/` and `%` would each be a call.
+pub inline fn Divisor.divide_wide(self, number: i128) -> (i128, u64) {
+  require number >= 0
+
+  U128 { high, low } = u128.wrap(number)
+  (high_quotient, carry) = @divide(high)
+  (low_quotient, remainder) = carry.div_wide(low, @value)
+  (U128 { high: high_quotient, low: low_quotient }.wrap_to_i128(), remainder)
 }
 
 const divisors = make_divisors()

@@ -69,8 +69,16 @@ test "dividing by multiplying is exact, even next to a multiple and just under 2
       by = choose(n, k)
       multiple = largest.round_down(by)
       for number in [0, by - 1, by, multiple - 1, multiple, largest] {
-        expect divide_by_choices(number, u8(n), u8(k)) == (number / by, number % by)
+        expect divisor_of(u8(n), u8(k)).divide(number) == (number / by, number % by)
       }
     }
+  }
+}
+
+test "dividing a wide number agrees with the operators" (high: u64, low: u64, n: SmallCount) {
+  number = U128 { high: high >> 1, low }.wrap_to_i128()
+  for k in 0..=n {
+    by = choose(n, k)
+    expect divisor_of(n, k).divide_wide(number) == (number / by, u64(number % by))
   }
 }

@@ -9,17 +9,25 @@ pub fn below(edit rng: Rng, bound: i128) -> i128 {
 
   // A remainder would favor the small numbers. This draws just enough bits, and draws again if
   // they're too large, which happens less than half of the time.
-  largest = u128.wrap(bound - 1)
-  high_mask = mask_of_width(largest.high.bit_width())
-  low_mask = if largest.high == 0 {
-    mask_of_width(largest.low.bit_width())
-  } else {
-    u64.max_value()
-  }
-
+  if bound <= Int.max_value() { return narrow_below(edit rng, u64(bound)) }
+  high_mask = mask_of_width(u128.wrap(bound - 1).high.bit_width())
   loop {
-    number = U128 { high: rng.next() & high_mask, low: rng.next() & low_mask }.wrap_to_i128()
+    number = U128 { high: rng.next() & high_mask, low: rng.next() }.wrap_to_i128()
     if 0 <= number < bound { return number }
+  }
+}
+
+// The same, for a bound that's under 2^63.
+pub inline fn narrow_below(edit rng: Rng, bound: u64) -> u64 {
+  require 1 <= bound <= Int.max_value()
+  claim result < bound
+
+  mask = (u64.max_value() >> 1) >> (63 - (bound - 1).bit_width())
+  loop {
+    // This would be the high word. Skipping it would change the deals that a seed draws.
+    _ = rng.next()
+    number = rng.next() & mask
+    if number < bound { return number }
   }
 }
 
