@@ -2,6 +2,7 @@
 
 pub module
 
+import hint
 import random { Rng }
 import ./core/cards
 import ./core/evidence
@@ -56,36 +57,41 @@ pub fn Deals.at(self, index: i128) -> List<Cards> {
 
   var deal = List.filled(@evidence.hands.size, Cards(0))
   @write_at(index, edit deal)
+
+  // The graph isn't proved right, and a player that was given a false deal would never notice.
+  if not @evidence.allows(deal) { panic("an index led to a deal that doesn't fit") }
   deal
 }
 
 // Returns one of the deals, each equally likely.
 pub fn Deals.draw(self, edit rng: Rng) -> List<Cards> {
-  claim @evidence.fits(result)
+  tested claim @evidence.fits(result)
 
-  @at(uniform.below(edit rng, @count()))
+  var deal = List.filled(@evidence.hands.size, Cards(0))
+  @draw_into(edit rng, edit deal)
+  deal
 }
 
 // Like `draw`, but overwrites a deal that you already have, and so doesn't allocate.
-pub fn Deals.draw_into(self, edit rng: Rng, edit deal: [Cards]) {
+pub simd fn Deals.draw_into(self, edit rng: Rng, edit deal: [Cards]) {
   require deal.size == @evidence.hands.size
-  claim @evidence.fits(deal)
+  tested claim @evidence.fits(deal)
   claim never allocates
 
-  @write_at(uniform.below(edit rng, @count()), edit deal)
+  // This is the usual case, which needs no 128-bit arithmetic.
+  if @routes is some(routes) and @count() <= Int.max_value() {
+    routes.write_deal(@layout, uniform.narrow_below(edit rng, u64(@count())), edit deal)
+  } else {
+    @write_at(uniform.below(edit rng, @count()), edit deal)
+  }
 }
 
 simd fn Deals.write_at(self, index: i128, edit deal: [Cards]) {
-  claim @evidence.fits(deal)
-
+  hint.no_inline()
   match @routes {
-    some(routes) if @count() <= Int.max_value() => routes.write_deal(@layout, u64(index), edit deal)
     some(routes) => routes.write_wide_deal(@layout, index, edit deal)
     none => indexes.write_deal(@graph, @layout, index, edit deal)
   }
-
-  // The graph isn't proved right, and a player that was given a false deal would never notice.
-  if not @evidence.allows(deal) { panic("an index led to a deal that doesn't fit") }
 }
 
 // Returns a deal's index, or none if the deal doesn't fit the evidence.
