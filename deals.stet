@@ -2,7 +2,6 @@
 
 pub module
 
-import hint
 import random { Rng }
 import ./core/cards
 import ./core/evidence
@@ -30,7 +29,13 @@ pub type TooLarge = explore.TooLarge
 pub const default_max_table_size = 10_000_000
 
 // All the deals that fit some evidence. There's always at least one.
-pub type Deals { pub readonly evidence: Evidence, graph: Graph, layout: Layout, routes: Routes? }
+pub type Deals {
+  pub readonly evidence: Evidence,
+  graph: Graph,
+  layout: Layout,
+  routes: Routes?,
+  narrow_count: Int,
+}
 
 // Counts the deals that fit the evidence as it is now. Later changes to it need a new Deals.
 pub fn Deals.new(
@@ -42,7 +47,7 @@ pub fn Deals.new(
   graph = Graph.new(evidence, max_table_size)
   layout = Layout.new(graph)
   routes = Routes.of(graph, layout)
-  Deals { evidence, graph, layout, routes }
+  Deals { evidence, graph, layout, routes, narrow_count: Int.of(graph.count) else 0 }
 }
 
 pub fn Deals.count(self) -> i128 { @graph.count }
@@ -73,21 +78,28 @@ pub fn Deals.draw(self, edit rng: Rng) -> List<Cards> {
 }
 
 // Like `draw`, but overwrites a deal that you already have, and so doesn't allocate.
-pub simd fn Deals.draw_into(self, edit rng: Rng, edit deal: [Cards]) {
+pub inline fn Deals.draw_into(self, edit rng: Rng, edit deal: [Cards]) {
   require deal.size == @evidence.hands.size
   tested claim @evidence.fits(deal)
   claim never allocates
 
-  // This is the usual case, which needs no 128-bit arithmetic.
-  if @routes is some(routes) and @count() <= Int.max_value() {
-    routes.write_deal(@layout, uniform.narrow_below(edit rng, u64(@count())), edit deal)
+  if @narrow_count > 0 {
+    @write_narrow(uniform.narrow_below(edit rng, u64(@narrow_count)), edit deal)
   } else {
     @write_at(uniform.below(edit rng, @count()), edit deal)
   }
 }
 
-simd fn Deals.write_at(self, index: i128, edit deal: [Cards]) {
-  hint.no_inline()
+inline fn Deals.write_narrow(self, index: u64, edit deal: [Cards]) {
+  match @routes {
+    some(routes) if deal.size == 3 => routes.write_three_hands(@layout, index, edit deal)
+    some(routes) => routes.write_deal(@layout, index, edit deal)
+    none => indexes.write_deal(@graph, @layout, index, edit deal)
+  }
+}
+
+fn Deals.write_at(self, index: i128, edit deal: [Cards]) {
+  if @narrow_count > 0 { return @write_narrow(u64(index), edit deal) }
   match @routes {
     some(routes) => routes.write_wide_deal(@layout, index, edit deal)
     none => indexes.write_deal(@graph, @layout, index, edit deal)

@@ -5,12 +5,12 @@
 import ./cards { Cards }
 import ./graph { Edge, Graph, Stage }
 import ./layout { Layout }
-import ./subsets { choose, divisor_of, pattern_at, rank_of }
+import ./subsets { choose, divide, pattern_at, rank_of }
 
 pub simd fn write_deal(graph: Graph, layout: Layout, index: i128, edit deal: [Cards]) {
   require 0 <= index < graph.count, deal.size == graph.known.size
 
-  for hand, edit held in deal { held = layout.certain[hand] }
+  var singles = [Cards(0); 64]
   var picks = [u64(0); 64], at = graph.root(), wide_rest = index, done = 0
   while done < graph.stages.size and graph.stages[done].end_edge > graph.first_wide_edge {
     stage = graph.stages[done]
@@ -18,11 +18,11 @@ pub simd fn write_deal(graph: Graph, layout: Layout, index: i128, edit deal: [Ca
     edge = graph.edges[at]
     wide_rest -= graph.skipped(at)
     if stage.role is :picks {
-      (quotient, rank) = divisor_of(edge.pool, edge.share).divide_wide(wide_rest)
+      (quotient, rank) = divide(wide_rest, choose(edge.pool, edge.share))
       wide_rest = quotient
       add_pick(stage, edge, rank, edit picks)
     } else if stage.role is :chooses_owner {
-      deal[graph.hands[edge.share]] |= stage.step.group
+      singles[edge.share] |= stage.step.group
     }
 
     at = edge.target
@@ -35,17 +35,23 @@ pub simd fn write_deal(graph: Graph, layout: Layout, index: i128, edit deal: [Ca
     edge = graph.edges[found]
     rest -= graph.totals[found - 1] & (u64(edge.opens_node) -% 1)
     if stage.role is :picks {
-      (quotient, rank) = divisor_of(edge.pool, edge.share).divide(rest)
-      rest = quotient
-      add_pick(stage, edge, rank, edit picks)
+      choices = choose(edge.pool, edge.share)
+      add_pick(stage, edge, rest % choices, edit picks)
+      rest /= choices
     } else if stage.role is :chooses_owner {
-      deal[graph.hands[edge.share]] |= stage.step.group
+      singles[edge.share] |= stage.step.group
     }
 
     at = edge.target
   }
 
-  layout.add_cards(picks, is_first_in_place: false, edit deal)
+  layout.write_deal(
+    (_, seat) => picks[seat],
+    is_first_in_place: false,
+    hand => graph.known[hand],
+    edit deal,
+  )
+  for seat, hand in graph.hands { deal[hand] |= singles[seat] }
 }
 
 inline fn add_pick(stage: Stage, edge: Edge, rank: u64, edit picks: [u64; 64]) {

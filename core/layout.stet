@@ -7,124 +7,142 @@ import ./cards { Cards, lowest, only }
 import ./graph { Graph, Stage }
 import ./plan { Seat }
 
-// A hand picks from some groups' places, and gets all that's left of some others.
-data Round { seat: Seat, hand: Size, picks_from: u64 = 0, gets_rest_of: u64 = 0 }
+// What a hand does, once the hands before it have had their turns.
+data Turn { seat: Seat = 0, picks_from_places: u64 = 0, gets_rest_of: Cards = 0 }
 
 pub type Layout {
-  // The cards that each hand has in every deal.
-  pub readonly certain: List<Cards>,
-  // The hands that get any of the places, in order.
-  rounds: List<Round>,
+  turns: List<Turn>,
   // For each byte of places, the cards in each set of them.
-  cards_in: List<[Cards; 256]>,
-  places: u64,
+  cards_in: List<[Cards; 256]> where it.size <= 8,
   // The cards that have places.
   pub readonly cards: Cards,
-  pub readonly first_seat: Seat,
 }
 
-pub fn Layout.new(graph: Graph) -> Layout {
-  var certain = copy graph.known
-  var rounds =
-    List.filled_by(graph.hands.size, seat => Round { seat: u8(seat), hand: graph.hands[seat] })
+pub simd fn Layout.new(graph: Graph) -> Layout {
   var cards: Cards = 0
   for stage in graph.stages {
     if stage.role is :picks { cards |= stage.step.group }
   }
 
-  var card_at = [Cards(0); 64], unplaced = cards.count_ones(), places: u64 = 0, all_places: u64 = 0
+  var turns = List.filled(graph.known.size, Turn {})
+  var card_at = [Cards(0); 64], unplaced = cards.count_ones(), places: u64 = 0
   for Stage { step, role, .. } in graph.stages {
-    if step.is_single_card { continue }
-    if step.group & cards == 0 {
-      // With no picks, the whole group goes to the first hand that takes any of it.
-      if step.opens_group { places = step.group }
-      if role is :takes_pool { certain[graph.hands[step.seat]] |= replace(edit places, 0) }
-      if step.last_seat is some(seat) { certain[graph.hands[seat]] |= places }
-      continue
-    }
-
     if step.opens_group {
       places = 0
-      var rest = step.group
+      var rest = step.group & cards
       while rest != 0 {
         unplaced -= 1
         card_at[unplaced] = only(lowest(rest))
         places |= u64(1) << unplaced
         rest &= rest - 1
       }
-
-      all_places |= places
     }
 
-    if role is :picks { rounds[step.seat].picks_from |= places }
-    if role is :takes_pool { rounds[step.seat].gets_rest_of |= places }
-    if step.last_seat is some(seat) { rounds[seat].gets_rest_of |= places }
+    edit turn = turns[graph.hands[step.seat]]
+    turn.seat = step.seat
+    if role is :picks { turn.picks_from_places |= places }
+    if role is :takes_pool { turn.gets_rest_of |= step.group }
+    if step.last_seat is some(seat) { turns[graph.hands[seat]].gets_rest_of |= step.group }
   }
 
-  rounds.retain(round => round.picks_from | round.gets_rest_of != 0)
   var cards_in = List.filled(cards.count_ones().ceil_div(8), [Cards(0); 256])
   for byte, edit table in cards_in {
     for bit in 0..min(cards.count_ones() - 8 * byte, 8) {
-      for lower in 0..1 << bit {
-        table[(1 << bit) + lower] = table[lower] | card_at[8 * byte + bit]
-      }
+      card = card_at[8 * byte + bit]
+      join_card(card, table[..1 << bit], edit table[1 << bit..2 << bit])
     }
   }
 
-  Layout {
-    certain,
-    rounds,
-    cards_in,
-    places: all_places,
-    cards,
-    first_seat: rounds.first()?.seat else 0,
-  }
+  Layout { turns, cards_in, cards }
 }
 
-// Adds the cards that each seat's picks stand for to its hand. With `is_first_in_place`, the first
-// seat's picks have a bit for every place, and not just for those that it picks from.
-pub inline fn Layout.add_cards(self, picks: [u64], is_first_in_place: Bool, edit deal: [Cards]) {
-  last = @rounds.last() else return
-  var free = @places, cards_left = @cards, done = 0
+inline fn join_card(card: Cards, sets: [Cards], edit joined: [Cards]) {
+  require sets.size == joined.size
+
+  for at, set in sets { joined[at] = set | card }
+}
+
+pub fn Layout.byte_count(self) -> Size { @cards_in.size }
+
+// Returns the cards that are in these places.
+inline fn cards_at(cards_in: [[Cards; 256]], places: u64) -> Cards {
+  var cards: Cards = 0, rest = places
+  for table in cards_in {
+    cards |= table[u8.wrap(rest)]
+    rest >>= 8
+  }
+
+  cards
+}
+
+// Spreads a hand's picks over the places of its pool, and returns the places and the cards picked.
+inline fn pick(cards_in: [[Cards; 256]], pool: u64, picks: u64) -> (u64, Cards) {
+  var places: u64 = 0, cards: Cards = 0, unused = picks
+  for byte, table in cards_in {
+    spread = spreads[u8.wrap(pool >> (8 * byte))]
+    picked = spread_bits[spread.first + (unused & spread.mask)]
+    unused >>= spread.width
+    places |= u64(picked) << (8 * byte)
+    cards |= table[picked]
+  }
+
+  (places, cards)
+}
+
+pub inline fn Layout.three_hands<bytes>(self, first_picks: u64, second_picks: u64) -> [Cards; 3] {
+  (turns, cards_in) = (@turns[..3], @cards_in[..bytes])
+  first = turns[0].gets_rest_of | cards_at(cards_in, first_picks)
+  (_, picked) = pick(cards_in, turns[1].picks_from_places & ~first_picks, second_picks)
+  second = (turns[1].gets_rest_of & ~first) | picked
+  [first, second, turns[2].gets_rest_of & ~(first | second)]
+}
+
+// Gives each hand the cards that its seat's picks stand for, and those that `others` has for it.
+// With `is_first_in_place`, hand 0's picks have a bit for every place, and not just for those that
+// it picks from.
+pub inline fn Layout.write_deal(
+  self,
+  picks: fn(Size, Seat) -> u64,
+  is_first_in_place: Bool,
+  others: fn(Size) -> Cards,
+  edit deal: [Cards],
+) {
+  require deal.size == @turns.size
+
+  if deal.is_empty() { return }
+  var taken_places: u64 = 0, taken: Cards = 0
   if is_first_in_place {
-    first = @rounds[0]
-    var places = picks[first.seat] | first.gets_rest_of, cards: Cards = 0
-    free &= ~places
-    for table in @cards_in {
-      cards |= table[u8.wrap(places)]
-      places >>= 8
-    }
-
-    cards_left &= ~cards
-    deal[first.hand] |= cards
-    done = 1
+    taken_places = picks(0, 0)
+    taken = @turns[0].gets_rest_of | cards_at(@cards_in, taken_places)
+    deal[0] = others(0) | taken
   }
 
-  for round in @rounds[done..@rounds.size - 1] {
-    var pool = free & round.picks_from, bits = picks[round.seat]
-    var taken = free & round.gets_rest_of, cards: Cards = 0
-    for byte, table in @cards_in {
-      Spread { first, mask, width } = spreads[u8.wrap(pool)]
-      taken |= u64(spread_bits[first + Int(bits & mask)]) << (8 * byte)
-      cards |= table[u8.wrap(taken >> (8 * byte))]
-      pool >>= 8
-      bits >>= width
+  last = deal.size - 1
+  for hand in Int(is_first_in_place)..last {
+    turn = @turns[hand]
+    var cards = turn.gets_rest_of & ~taken
+    if turn.picks_from_places != 0 {
+      (places, picked) =
+        pick(@cards_in, turn.picks_from_places & ~taken_places, picks(hand, turn.seat))
+      taken_places |= places
+      cards |= picked
     }
 
-    free &= ~taken
-    cards_left &= ~cards
-    deal[round.hand] |= cards
+    taken |= cards
+    deal[hand] = others(hand) | cards
   }
 
-  deal[last.hand] |= cards_left
+  deal[last] = others(last) | (@turns[last].gets_rest_of & ~taken)
 }
 
 // For a byte with `width` bits set, each way to spread that many low bits over them is in
 // `spread_bits`, from `first` on.
-data Spread { first: u16 = 0, mask: u8 = 0, width: Width = 0 }
+data Spread { first: u16 where it <= spread_count - 256 = 0, mask: u8 = 0, width: Width = 0 }
 
 type Width = u8 where it <= 8
 
+// Each bit is out of the pool, picked or left, which makes 3^8.
+const spread_count = 6561
 const spreads = make_spreads()
 const spread_bits = make_spread_bits()
 
@@ -139,11 +157,13 @@ fn make_spreads() -> [Spread; 256] {
   all
 }
 
-fn make_spread_bits() -> List<u8> {
-  var all = List<u8>()
+fn make_spread_bits() -> [u8; spread_count] {
+  var all = [u8(0); spread_count], count = 0
   for byte in 0..256 {
     for subset in 0..=byte {
-      if subset & byte == subset { all.push(u8(subset)) }
+      if subset & byte != subset { continue }
+      all[count] = u8(subset)
+      count += 1
     }
   }
 

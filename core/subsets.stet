@@ -45,33 +45,47 @@ const searched_bits = low_bits + 8 * searched_bytes
 
 // Returns the pattern of this size that has this rank. The pool has at most `width` cards.
 pub inline fn pattern_at(width: SmallCount, size: SmallCount, rank: u64) -> u64 {
-  if width <= low_bits { low_pattern_at(size, rank) } else { wide_pattern_at(width, size, rank) }
+  var search = Search { wanted: size, rank }
+  if width > low_bits {
+    if width > low_bits + 8 {
+      if width > low_bits + 16 {
+        if width > searched_bits { search = find_high_bits(width, search) }
+        search.find_byte(2)
+      }
+
+      search.find_byte(1)
+    }
+
+    search.find_byte(0)
+  }
+
+  search.found | low_patterns[low_starts[search.wanted] + search.rank]
 }
 
-inline fn low_pattern_at(size: Int, rank: u64) -> u64 { low_patterns[low_starts[size] + Int(rank)] }
+// The bits of a pattern that have been found, and the size and rank of the pattern below them.
+data Search { found: u64 = 0, wanted: u64, rank: u64 }
 
-inline fn wide_pattern_at(width: SmallCount, size: SmallCount, rank: u64) -> u64 {
-  var pattern: u64 = 0, wanted: Int = size, rest = rank
+fn find_high_bits(width: SmallCount, start: Search) -> Search {
+  var search = start
   for bit in reverse searched_bits..Int(width) {
     // This is a mask, since a branch on a coin toss would be mispredicted.
-    without = choose(bit, wanted)
-    is_set = rest >= without
-    rest -= without & (u64(0) -% u64(is_set))
-    wanted -= Int(is_set)
-    pattern |= u64(is_set) << bit
+    without = choose(bit, Int(search.wanted))
+    is_set = search.rank >= without
+    search.rank -= without & (u64(0) -% u64(is_set))
+    search.wanted -= u64(is_set)
+    search.found |= u64(is_set) << bit
   }
 
-  for level in reverse 0..min((width - low_bits + 7) / 8, searched_bytes) {
-    search = byte_searches[first_search(level) + wanted]
-    var byte = Int(search.guide[Int(rest >> search.shift)])
-    byte += Int(search.starts[byte + 1] <= rest)
-    while search.starts[byte + 1] <= rest { byte += 1 }
-    rest -= search.starts[byte]
-    wanted -= byte.count_ones()
-    pattern |= u64(byte) << (low_bits + 8 * level)
-  }
+  search
+}
 
-  pattern | low_pattern_at(wanted, rest)
+inline fn Search.find_byte(edit self, level: Int) {
+  table = byte_tables[level][@wanted]
+  var byte = Int(table.guide[@rank >> table.shift])
+  while table.starts[byte + 1] <= @rank { byte += 1 }
+  @rank -= table.starts[byte]
+  @wanted -= u64(byte.count_ones())
+  @found |= u64(byte) << (low_bits + 8 * level)
 }
 
 // All the patterns of 16 bits, by size and then by rank, and where each size starts.
@@ -99,10 +113,9 @@ fn make_low_patterns() -> [u16; 1 << low_bits] {
 }
 
 // Finds the top byte of a pattern that has a certain width and size.
-data ByteSearch {
+data ByteTable {
   shift: Shift = 0,
-  // For a rank's high bits, the first byte that the pattern could have. That or the next is nearly
-  // always the one.
+  // For a rank's high bits, the first byte that the pattern could have. It's nearly always the one.
   guide: [u8; 1 << guide_bits] = [0; 1 << guide_bits],
   // For each byte, the rank of the first pattern that has it or a larger one.
   starts: [u64; 257] = [0; 257],
@@ -111,75 +124,42 @@ data ByteSearch {
 pub type Shift = u8 where it < 64
 
 const guide_bits = 10
-const byte_searches = make_byte_searches()
+const byte_tables = make_byte_tables()
 
-// Each level has a search for every size up to its width.
-fn first_search(level: Int) -> Int { level * (low_bits + 4 * level + 5) }
-
-fn make_byte_searches() -> List<ByteSearch> {
-  var searches = List<ByteSearch>()
+fn make_byte_tables() -> [[ByteTable; searched_bits + 1]; searched_bytes] {
+  var tables = [[ByteTable {}; searched_bits + 1]; searched_bytes]
   for level in 0..searched_bytes {
     below = low_bits + 8 * level
-    for size in 0..=below + 8 { searches.push(make_byte_search(below, size)) }
+    for size in 0..=below + 8 { tables[level][size] = make_byte_table(below, size) }
   }
 
-  searches
+  tables
 }
 
-fn make_byte_search(below: Count, size: Count) -> ByteSearch {
+fn make_byte_table(below: Count, size: Count) -> ByteTable {
   last_rank = choose(below + 8, size) - 1
-  var search = ByteSearch { shift: u8(max(last_rank.bit_width() - guide_bits, 0)) }
+  var table = ByteTable { shift: u8(max(last_rank.bit_width() - guide_bits, 0)) }
   for byte in 0..256 {
     size_below = size - byte.count_ones()
-    search.starts[byte + 1] = search.starts[byte]
+    table.starts[byte + 1] = table.starts[byte]
       + if size_below < 0 { 0 } else { choose(below, size_below) }
   }
 
   var byte = 0
-  for high in 0..=Int(last_rank >> search.shift) {
-    while search.starts[byte + 1] <= u64(high) << search.shift { byte += 1 }
-    search.guide[high] = u8(byte)
+  for high in 0..=Int(last_rank >> table.shift) {
+    while table.starts[byte + 1] <= u64(high) << table.shift { byte += 1 }
+    table.guide[high] = u8(byte)
   }
 
-  search
+  table
 }
 
-// Returns choose(n, k), ready to divide by.
-pub inline fn divisor_of(n: SmallCount, k: SmallCount) -> Divisor { divisors[n][k] }
-
-// Divides by multiplying. The factor is 2^(63 + shift) / value, rounded up, and 2^shift is the
-// first power of two that's at least the value, which makes it exact below 2^63 (Granlund and
-// Montgomery).
-pub data Divisor { value: u64 = 1, factor: u64 = 1 << 63, shift: Shift = 0 }
-
-// Returns the quotient and the remainder of a number that's under 2^63.
-pub inline fn Divisor.divide(self, number: u64) -> (u64, u64) {
-  quotient = (2 * number).mul_high(@factor) >> @shift
-  (quotient, number - quotient * @value)
-}
-
-// The same for any number. An i128's own `/` and `%` would each be a call.
-pub inline fn Divisor.divide_wide(self, number: i128) -> (i128, u64) {
-  require number >= 0
+// Returns the quotient and the remainder. An i128's own `/` and `%` would each be a call.
+pub inline fn divide(number: i128, by: u64) -> (i128, u64) {
+  require number >= 0, by > 0
 
   U128 { high, low } = u128.wrap(number)
-  (high_quotient, carry) = @divide(high)
-  (low_quotient, remainder) = carry.div_wide(low, @value)
+  (high_quotient, carry) = if high < by { (u64(0), high) } else { (high / by, high % by) }
+  (low_quotient, remainder) = carry.div_wide(low, by)
   (U128 { high: high_quotient, low: low_quotient }.wrap_to_i128(), remainder)
-}
-
-const divisors = make_divisors()
-
-fn make_divisors() -> [[Divisor; 65]; 65] {
-  var rows = [[Divisor {}; 65]; 65]
-  for n in 0..=64 {
-    for k in 0..=n {
-      value = choose(n, k)
-      shift = (value - 1).bit_width()
-      factor = ((i128(1) << (63 + shift)) + value - 1) / value
-      rows[n][k] = Divisor { value, factor: u64(factor), shift: u8(shift) }
-    }
-  }
-
-  rows
 }

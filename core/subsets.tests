@@ -62,23 +62,11 @@ test "the first and last ranks, and some between, come back, for every width and
   }
 }
 
-test "dividing by multiplying is exact, even next to a multiple and just under 2^63" {
-  largest = u64.max_value() >> 1
-  for n in 0..=64 {
-    for k in 0..=n {
-      by = choose(n, k)
-      multiple = largest.round_down(by)
-      for number in [0, by - 1, by, multiple - 1, multiple, largest] {
-        expect divisor_of(u8(n), u8(k)).divide(number) == (number / by, number % by)
-      }
-    }
-  }
-}
-
-test "dividing a wide number agrees with the operators" (high: u64, low: u64, n: SmallCount) {
+test "dividing agrees with the operators" (high: u64, low: u64, by: u64) {
   number = U128 { high: high >> 1, low }.wrap_to_i128()
-  for k in 0..=n {
-    by = choose(n, k)
-    expect divisor_of(n, k).divide_wide(number) == (number / by, u64(number % by))
+  for divisor in [by, high >> 1, by % 1000] {
+    if divisor > 0 {
+      expect divide(number, divisor) == (number / divisor, u64(number % divisor))
+    }
   }
 }
