@@ -4,14 +4,12 @@ pub module
 
 import random { Rng }
 import ./core/cards
+import ./core/dealer { Dealer }
 import ./core/evidence
 import ./core/explore
 import ./core/graph { Graph }
 import ./core/indexes
-import ./core/layout { Layout }
 import ./core/odds
-import ./core/routes { Routes }
-import ./core/uniform
 
 pub type Card = cards.Card
 pub type Cards = cards.Cards
@@ -29,13 +27,7 @@ pub type TooLarge = explore.TooLarge
 pub const default_max_table_size = 10_000_000
 
 // All the deals that fit some evidence. There's always at least one.
-pub type Deals {
-  pub readonly evidence: Evidence,
-  graph: Graph,
-  layout: Layout,
-  routes: Routes?,
-  narrow_count: Int,
-}
+pub type Deals { pub readonly evidence: Evidence, dealer: Dealer }
 
 // Counts the deals that fit the evidence as it is now. Later changes to it need a new Deals.
 pub fn Deals.new(
@@ -44,16 +36,14 @@ pub fn Deals.new(
 ) -> Deals fails Contradiction | TooLarge {
   claim if succeeds { identical(result.evidence, old evidence) }
 
-  graph = Graph.new(evidence, max_table_size)
-  layout = Layout.new(graph)
-  routes = Routes.of(graph, layout)
-  Deals { evidence, graph, layout, routes, narrow_count: Int.of(graph.count) else 0 }
+  dealer = Dealer.new(Graph.new(evidence, max_table_size))
+  Deals { evidence, dealer }
 }
 
-pub fn Deals.count(self) -> i128 { @graph.count }
+pub fn Deals.count(self) -> i128 { @dealer.graph.count }
 
 // Works out the odds of every card in every hand at once, so keep the result if you need several.
-pub fn Deals.odds(self) -> Odds { odds.of(@graph) }
+pub fn Deals.odds(self) -> Odds { odds.of(@dealer.graph) }
 
 // Returns the deal that has this index, as a set of cards for each hand.
 pub fn Deals.at(self, index: i128) -> List<Cards> {
@@ -61,7 +51,7 @@ pub fn Deals.at(self, index: i128) -> List<Cards> {
   claim @evidence.fits(result)
 
   var deal = List.filled(@evidence.hands.size, Cards(0))
-  @write_at(index, edit deal)
+  @dealer.write_at(index, edit deal)
 
   // The graph isn't proved right, and a player that was given a false deal would never notice.
   if not @evidence.allows(deal) { panic("an index led to a deal that doesn't fit") }
@@ -83,27 +73,17 @@ pub inline fn Deals.draw_into(self, edit rng: Rng, edit deal: [Cards]) {
   tested claim @evidence.fits(deal)
   claim never allocates
 
-  if @narrow_count > 0 {
-    @write_narrow(uniform.narrow_below(edit rng, u64(@narrow_count)), edit deal)
-  } else {
-    @write_at(uniform.below(edit rng, @count()), edit deal)
-  }
+  @dealer.draw_one(edit rng, edit deal)
 }
 
-inline fn Deals.write_narrow(self, index: u64, edit deal: [Cards]) {
-  match @routes {
-    some(routes) if deal.size == 3 => routes.write_three_hands(@layout, index, edit deal)
-    some(routes) => routes.write_deal(@layout, index, edit deal)
-    none => indexes.write_deal(@graph, @layout, index, edit deal)
-  }
-}
+// Fills `deals` with deals, end to end, so that `deals.chunks(hand_count)` has each one. They're
+// the deals that as many calls of `draw` would return, but this is about twice as fast.
+pub fn Deals.draw_many(self, edit rng: Rng, edit deals: [Cards]) {
+  require deals.is_empty() or deals.size % @evidence.hands.size == 0
+  claim never allocates
 
-fn Deals.write_at(self, index: i128, edit deal: [Cards]) {
-  if @narrow_count > 0 { return @write_narrow(u64(index), edit deal) }
-  match @routes {
-    some(routes) => routes.write_wide_deal(@layout, index, edit deal)
-    none => indexes.write_deal(@graph, @layout, index, edit deal)
-  }
+  if deals.is_empty() { return }
+  @dealer.draw_many(edit rng, deals.size / @evidence.hands.size, edit deals)
 }
 
 // Returns a deal's index, or none if the deal doesn't fit the evidence.
@@ -111,5 +91,5 @@ pub fn Deals.index_of(self, deal: [Cards]) -> i128? {
   claim (result is not none) == @evidence.fits(deal)
 
   if not @evidence.allows(deal) { return none }
-  indexes.index_of(@graph, deal)
+  indexes.index_of(@dealer.graph, deal)
 }

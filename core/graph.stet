@@ -23,7 +23,13 @@ pub data Edge {
 }
 
 // A step, and the edges of the layer before it.
-pub data Stage { step: Step, role: Role, first_edge: Size, end_edge: Size }
+pub data Stage {
+  step: Step,
+  role: Role,
+  largest_pool: SmallCount,
+  first_edge: Size,
+  end_edge: Size,
+}
 
 // What a step's hand does, over all of the deals.
 pub type Role = takes_none | takes_pool | picks | chooses_owner
@@ -103,6 +109,7 @@ fn Graph.add_up(edit self, moves: Moves) fails TooLarge {
     @stages.push(Stage {
       step,
       role: role_of(step, @edges[first_edge..]),
+      largest_pool: @edges[first_edge..].max_by(edge => edge.pool)?.pool else 0,
       first_edge,
       end_edge: @edges.size,
     })

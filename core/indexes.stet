@@ -3,61 +3,78 @@
 // A node's ways to finish are numbered edge by edge. Within an edge, the number is the rank of the
 // chosen cards, plus the number of such choices times the number of the way to finish from there.
 import ./cards { Cards }
-import ./graph { Edge, Graph, Stage }
+import ./graph { Graph, Stage }
 import ./layout { Layout }
-import ./subsets { choose, divide, pattern_at, rank_of }
+import ./subsets { choose, divide, find_patterns, rank_of }
 
-pub simd fn write_deal(graph: Graph, layout: Layout, index: i128, edit deal: [Cards]) {
-  require 0 <= index < graph.count, deal.size == graph.known.size
+// Walks the graph once for each index, and writes their deals end to end.
+pub inline fn write_deals<seats, max_lanes>(
+  graph: Graph,
+  layout: Layout,
+  indexes: [i128],
+  edit deals: [Cards],
+) {
+  require indexes.size <= max_lanes, graph.hands.size <= seats
 
-  var singles = [Cards(0); 64]
-  var picks = [u64(0); 64], at = graph.root(), wide_rest = index, done = 0
-  while done < graph.stages.size and graph.stages[done].end_edge > graph.first_wide_edge {
-    stage = graph.stages[done]
-    while wide_rest >= graph.total(at) { at += 1 }
-    edge = graph.edges[at]
-    wide_rest -= graph.skipped(at)
-    if stage.role is :picks {
-      (quotient, rank) = divide(wide_rest, choose(edge.pool, edge.share))
-      wide_rest = quotient
-      add_pick(stage, edge, rank, edit picks)
-    } else if stage.role is :chooses_owner {
-      singles[edge.share] |= stage.step.group
+  lanes = indexes.size
+  var picks = [[u64(0); max_lanes]; seats], singles = [[Cards(0); max_lanes]; seats]
+  var nodes = [u32(graph.root()); max_lanes], edges = [u32(0); max_lanes]
+  var wide_rests = [i128(0); max_lanes], rests = [u64(0); max_lanes], ranks = [u64(0); max_lanes]
+  for lane, index in indexes { (wide_rests[lane], rests[lane]) = (index, u64.wrap(index)) }
+
+  var unplaced = layout.cards.count_ones()
+  for Stage { step, role, largest_pool, end_edge, .. } in graph.stages {
+    if end_edge > graph.first_wide_edge {
+      for lane in 0..lanes {
+        var at = Int(nodes[lane])
+        while wide_rests[lane] >= graph.total(at) { at += 1 }
+        edge = graph.edges[at]
+        choices = if role is :picks { choose(edge.pool, edge.share) } else { 1 }
+        (wide_rests[lane], ranks[lane]) = divide(wide_rests[lane] - graph.skipped(at), choices)
+        (nodes[lane], edges[lane], rests[lane]) = (edge.target, u32(at), u64.wrap(wide_rests[lane]))
+      }
+    } else {
+      for lane in 0..lanes {
+        at = graph.find_edge(nodes[lane], rests[lane])
+        edge = graph.edges[at]
+        rests[lane] -= graph.totals[at - 1] & (u64(edge.opens_node) -% 1)
+        (nodes[lane], edges[lane]) = (edge.target, u32(at))
+      }
+
+      if role is :picks {
+        for lane in 0..lanes {
+          edge = graph.edges[edges[lane]]
+          choices = choose(edge.pool, edge.share)
+          (rests[lane], ranks[lane]) = (rests[lane] / choices, rests[lane] % choices)
+        }
+      }
     }
 
-    at = edge.target
-    done += 1
-  }
-
-  var rest = u64(wide_rest)
-  for stage in graph.stages[done..] {
-    found = graph.find_edge(at, rest)
-    edge = graph.edges[found]
-    rest -= graph.totals[found - 1] & (u64(edge.opens_node) -% 1)
-    if stage.role is :picks {
-      choices = choose(edge.pool, edge.share)
-      add_pick(stage, edge, rest % choices, edit picks)
-      rest /= choices
-    } else if stage.role is :chooses_owner {
-      singles[edge.share] |= stage.step.group
+    if step.opens_group and step.group & layout.cards != 0 { unplaced -= step.group.count_ones() }
+    if role is :chooses_owner {
+      for lane in 0..lanes { singles[graph.edges[edges[lane]].share][lane] |= step.group }
+    } else if role is :picks {
+      is_first_hand = graph.hands[step.seat] == 0
+      find_patterns(
+        largest_pool,
+        lanes,
+        lane => (graph.edges[edges[lane]].share, ranks[lane]),
+        (lane, pattern) => {
+          edit picked = picks[step.seat][lane]
+          picked = if is_first_hand {
+            picked | (pattern << unplaced)
+          } else {
+            picked.rotate_left(graph.edges[edges[lane]].pool) | pattern
+          }
+        },
+      )
     }
-
-    at = edge.target
   }
 
-  layout.write_deal(
-    (_, seat) => picks[seat],
-    is_first_in_place: false,
-    hand => graph.known[hand],
-    edit deal,
-  )
-  for seat, hand in graph.hands { deal[hand] |= singles[seat] }
-}
-
-inline fn add_pick(stage: Stage, edge: Edge, rank: u64, edit picks: [u64; 64]) {
-  pattern = pattern_at(u8(stage.step.group.count_ones()), edge.share, rank)
-  seat = stage.step.seat
-  picks[seat] = picks[seat].rotate_left(edge.pool) | pattern
+  layout.write_deals(lanes, picks, (_, hand) => graph.known[hand], edit deals)
+  for seat, hand in graph.hands {
+    for lane in 0..lanes { deals[lane * graph.known.size + hand] |= singles[seat][lane] }
+  }
 }
 
 // The deal has to fit the evidence that the graph was made from.

@@ -2,7 +2,8 @@
 //
 // The groups that offer a choice of cards are laid end to end in a word, the first at the top, with
 // each one's lowest card highest. A hand's *picks* are its patterns for those groups, end to end in
-// the same way. So they have a bit for each place that the hands before it left.
+// the same way. So they have a bit for each place that the hands before it left. Hand 0's have
+// a bit for every place, even in a group that it doesn't pick from, and so are ready to use.
 import ./cards { Cards, lowest, only }
 import ./graph { Graph, Stage }
 import ./plan { Seat }
@@ -62,7 +63,78 @@ inline fn join_card(card: Cards, sets: [Cards], edit joined: [Cards]) {
   for at, set in sets { joined[at] = set | card }
 }
 
-pub fn Layout.byte_count(self) -> Size { @cards_in.size }
+// Writes deals end to end. Each hand gets the cards that its seat's picks stand for, and those that
+// `others` has for that lane and hand.
+pub inline fn Layout.write_deals<seats, max_lanes>(
+  self,
+  lanes: Size,
+  picks: [[u64; max_lanes]; seats],
+  others: fn(Size, Size) -> Cards,
+  edit deals: [Cards],
+) {
+  require lanes <= max_lanes, deals.size == lanes * @turns.size
+
+  // Most games hide three hands, so those get copies of the code whose loops are unrolled.
+  match (@turns.size, @cards_in.size) {
+    (3, 1) => @write_three_hands(1, lanes, picks, others, edit deals)
+    (3, 2) => @write_three_hands(2, lanes, picks, others, edit deals)
+    (3, 3) => @write_three_hands(3, lanes, picks, others, edit deals)
+    (3, 4) => @write_three_hands(4, lanes, picks, others, edit deals)
+    (3, 5) => @write_three_hands(5, lanes, picks, others, edit deals)
+    else => @write_any_hands(lanes, picks, others, edit deals)
+  }
+}
+
+inline fn Layout.write_three_hands<seats, max_lanes>(
+  self,
+  bytes: Size,
+  lanes: Size,
+  picks: [[u64; max_lanes]; seats],
+  others: fn(Size, Size) -> Cards,
+  edit deals: [Cards],
+) {
+  cards_in = @cards_in[..bytes]
+  (first_turn, second_turn, third_turn) = (@turns[0], @turns[1], @turns[2])
+  for lane in 0..lanes {
+    first_places = picks[first_turn.seat][lane] & first_turn.picks_from_places
+    first = first_turn.gets_rest_of | cards_at(cards_in, first_places)
+    pool = second_turn.picks_from_places & ~first_places
+    (_, picked) = pick(cards_in, pool, picks[second_turn.seat][lane])
+    second = (second_turn.gets_rest_of & ~first) | picked
+    deals[3 * lane] = others(lane, 0) | first
+    deals[3 * lane + 1] = others(lane, 1) | second
+    deals[3 * lane + 2] = others(lane, 2) | (third_turn.gets_rest_of & ~(first | second))
+  }
+}
+
+inline fn Layout.write_any_hands<seats, max_lanes>(
+  self,
+  lanes: Size,
+  picks: [[u64; max_lanes]; seats],
+  others: fn(Size, Size) -> Cards,
+  edit deals: [Cards],
+) {
+  var taken_places = [u64(0); max_lanes], taken = [Cards(0); max_lanes]
+  for hand, turn in @turns {
+    for lane in 0..lanes {
+      var cards = turn.gets_rest_of & ~taken[lane]
+      if turn.picks_from_places != 0 {
+        bits = picks[turn.seat][lane]
+        (places, picked) = if hand == 0 {
+          (bits, cards_at(@cards_in, bits))
+        } else {
+          pick(@cards_in, turn.picks_from_places & ~taken_places[lane], bits)
+        }
+
+        taken_places[lane] |= places
+        cards |= picked
+      }
+
+      taken[lane] |= cards
+      deals[lane * @turns.size + hand] = others(lane, hand) | cards
+    }
+  }
+}
 
 // Returns the cards that are in these places.
 inline fn cards_at(cards_in: [[Cards; 256]], places: u64) -> Cards {
@@ -87,52 +159,6 @@ inline fn pick(cards_in: [[Cards; 256]], pool: u64, picks: u64) -> (u64, Cards) 
   }
 
   (places, cards)
-}
-
-pub inline fn Layout.three_hands<bytes>(self, first_picks: u64, second_picks: u64) -> [Cards; 3] {
-  (turns, cards_in) = (@turns[..3], @cards_in[..bytes])
-  first = turns[0].gets_rest_of | cards_at(cards_in, first_picks)
-  (_, picked) = pick(cards_in, turns[1].picks_from_places & ~first_picks, second_picks)
-  second = (turns[1].gets_rest_of & ~first) | picked
-  [first, second, turns[2].gets_rest_of & ~(first | second)]
-}
-
-// Gives each hand the cards that its seat's picks stand for, and those that `others` has for it.
-// With `is_first_in_place`, hand 0's picks have a bit for every place, and not just for those that
-// it picks from.
-pub inline fn Layout.write_deal(
-  self,
-  picks: fn(Size, Seat) -> u64,
-  is_first_in_place: Bool,
-  others: fn(Size) -> Cards,
-  edit deal: [Cards],
-) {
-  require deal.size == @turns.size
-
-  if deal.is_empty() { return }
-  var taken_places: u64 = 0, taken: Cards = 0
-  if is_first_in_place {
-    taken_places = picks(0, 0)
-    taken = @turns[0].gets_rest_of | cards_at(@cards_in, taken_places)
-    deal[0] = others(0) | taken
-  }
-
-  last = deal.size - 1
-  for hand in Int(is_first_in_place)..last {
-    turn = @turns[hand]
-    var cards = turn.gets_rest_of & ~taken
-    if turn.picks_from_places != 0 {
-      (places, picked) =
-        pick(@cards_in, turn.picks_from_places & ~taken_places, picks(hand, turn.seat))
-      taken_places |= places
-      cards |= picked
-    }
-
-    taken |= cards
-    deal[hand] = others(hand) | cards
-  }
-
-  deal[last] = others(last) | (@turns[last].gets_rest_of & ~taken)
 }
 
 // For a byte with `width` bits set, each way to spread that many low bits over them is in

@@ -6,7 +6,7 @@ import u128 { U128 }
 import ./cards { Cards, SmallCount }
 import ./graph { Graph, Stage }
 import ./layout { Layout }
-import ./subsets { Shift, choose, divide, pattern_at }
+import ./subsets { Shift, choose, find_patterns }
 
 // Listing this many paths takes about as long as they save in a few hundred draws.
 const max_routes = 512
@@ -14,178 +14,111 @@ const max_routes = 512
 const max_hands = 8
 const search_width = 8
 
-// A step's choice of `share` cards from at most `width`, and where it goes in its hand's picks.
-data Digit {
-  choices: u64,
-  share: SmallCount,
-  width: SmallCount,
-  hand: u8 where it < max_hands,
-  shift: Shift,
-}
+// A step's choice of `share` cards, and where it goes in its seat's picks.
+data Digit { choices: u64, share: SmallCount, shift: Shift }
+
+// A step that has a digit in every route.
+data Column { largest_pool: SmallCount, seat: u8 where it < max_hands, digits: List<Digit> }
 
 data Route {
   // This is (2^128 - 1) over the number of the route's deals.
   reciprocal: U128,
   // The cards that each hand has in all of those deals.
   certain: [Cards; max_hands],
-  first_digit: u32,
-  end_digit: u32,
 }
 
 pub type Routes {
+  pub readonly count: u64 where 1 <= it <= Int.max_value(),
   routes: List<Route> = [],
   first_indexes: List<u64> = [],
-  wide_first_indexes: List<i128> = [],
-  // Each route's are from its last step back.
-  digits: List<Digit> = [],
+  // These are from the last step back.
+  columns: List<Column> = [],
 }
 
 // Returns none if the graph is better walked.
 pub fn Routes.of(graph: Graph, layout: Layout) -> Routes? {
   if graph.path_count > max_routes or graph.known.size > max_hands { return none }
-  var routes = Routes {}
+  count = try Int.of(graph.count)
+  var routes = Routes { count: u64(count) }
   routes.routes.reserve_exact(graph.path_count)
   routes.first_indexes.reserve_exact(graph.path_count + search_width)
-  routes.digits.reserve_exact(graph.path_count * graph.stages.count(stage => stage.role is :picks))
+  for Stage { step, role, largest_pool, .. } in reverse graph.stages {
+    if role is not :picks { continue }
+    var digits = List<Digit>()
+    digits.reserve_exact(graph.path_count)
+    routes.columns.push(Column { largest_pool, seat: step.seat, digits })
+  }
 
   // This counts through the paths as an odometer does. It has an edge for each stage.
-  var path = List.filled(graph.stages.size, 0), changed = 0, index: i128 = 0
+  var path = List.filled(graph.stages.size, 0), changed = 0, index: u64 = 0
   loop {
     for at in changed..path.size {
       path[at] = if at == 0 { graph.root() } else { graph.edges[path[at - 1]].target }
     }
 
-    if graph.count <= Int.max_value() {
-      routes.first_indexes.push(u64(index))
-    } else {
-      routes.wide_first_indexes.push(index)
-    }
-
+    routes.first_indexes.push(index)
     index += routes.add(graph, layout, path)
     turned = path.find_last_where(edge => not graph.edges[edge + 1].opens_node) else break
     path[turned] += 1
     changed = turned + 1
   }
 
+  // A search reads a whole vector of these, even at the last route.
   routes.first_indexes.grow_by(search_width, u64.max_value())
   routes
 }
 
 // Adds a path's route, and returns the number of deals along it.
-inline fn Routes.add(edit self, graph: Graph, layout: Layout, path: [Int]) -> i128 {
-  first_digit = u32(@digits.size)
+inline fn Routes.add(edit self, graph: Graph, layout: Layout, path: [Int]) -> u64 {
   var certain = [Cards(0); max_hands]
   for hand, known in graph.known { certain[hand] = known }
-  var deals: i128 = 1, filled = [0; max_hands], placed = 0
+  var deals: u64 = 1, filled = [0; max_hands], placed = 0, column = 0
   for at, Stage { step, role, .. } in reverse graph.stages {
     edge = graph.edges[path[at]]
     width = step.group.count_ones()
     if role is :chooses_owner {
       certain[graph.hands[edge.share]] |= step.group
     } else if role is :picks {
-      // No places have gone before hand 0 picks, so its picks can go straight into them.
-      hand = graph.hands[step.seat]
       choices = choose(edge.pool, edge.share)
-      below = if hand == 0 { placed } else { filled[hand] }
+      below = if graph.hands[step.seat] == 0 { placed } else { filled[step.seat] }
       shift = u8(if edge.pool == 0 { 0 } else { below })
-      @digits.push(Digit { choices, share: edge.share, width: u8(width), hand: u8(hand), shift })
-      filled[hand] += edge.pool
+      @columns[column].digits.push(Digit { choices, share: edge.share, shift })
+      column += 1
+      filled[step.seat] += edge.pool
       deals *= choices
     }
 
     if step.opens_group and step.group & layout.cards != 0 { placed += width }
   }
 
-  @routes.push(Route {
-    reciprocal: reciprocal(deals),
-    certain,
-    first_digit,
-    end_digit: u32(@digits.size),
-  })
-
+  (low, _) = (u64.max_value() % deals).div_wide(u64.max_value(), deals)
+  @routes.push(Route { reciprocal: U128 { high: u64.max_value() / deals, low }, certain })
   deals
 }
 
-fn reciprocal(deals: i128) -> U128 {
-  by = u64.of(deals) else return u128.zero
-  (low, _) = (u64.max_value() % by).div_wide(u64.max_value(), by)
-  U128 { high: u64.max_value() / by, low }
-}
+// Writes these indexes' deals end to end.
+pub inline fn Routes.write_deals<max_lanes>(
+  self,
+  layout: Layout,
+  indexes: [u64],
+  edit deals: [Cards],
+) {
+  require indexes.size <= max_lanes
 
-pub inline fn Routes.write_three_hands(self, layout: Layout, index: u64, edit deal: [Cards]) {
-  match layout.byte_count() {
-    1 => @write_three<1>(layout, index, edit deal)
-    2 => @write_three<2>(layout, index, edit deal)
-    3 => @write_three<3>(layout, index, edit deal)
-    4 => @write_three<4>(layout, index, edit deal)
-    5 => @write_three<5>(layout, index, edit deal)
-    else => @write_deal(layout, index, edit deal)
+  var fractions = [u64(0); max_lanes]
+  if @routes.size == 1 {
+    for lane, index in indexes { fractions[lane] = @routes[0].fraction(index) }
+    @follow(layout, indexes.size, _ => 0, edit fractions, edit deals)
+  } else {
+    var numbers = [u16(0); max_lanes]
+    for lane, index in indexes {
+      number = @find(index)
+      numbers[lane] = u16(number)
+      fractions[lane] = @routes[number].fraction(index - @first_indexes[number])
+    }
+
+    @follow(layout, indexes.size, lane => numbers[lane], edit fractions, edit deals)
   }
-}
-
-simd fn Routes.write_three<bytes>(self, layout: Layout, index: u64, edit deal: [Cards]) {
-  require deal.size == 3
-
-  var first: u64 = 0, second: u64 = 0
-  route = @each_pick(index, (hand, bits) => {
-    first |= bits & (u64(hand) -% 1)
-    second |= bits & (0 -% u64(hand))
-  })
-
-  picked = layout.three_hands<bytes>(first, second)
-  for hand in 0..3 { deal[hand] = route.certain[hand] | picked[hand] }
-}
-
-pub simd fn Routes.write_deal(self, layout: Layout, index: u64, edit deal: [Cards]) {
-  var picks = [u64(0); max_hands]
-  route = @each_pick(index, (hand, bits) => { picks[hand] |= bits })
-  layout.write_deal(
-    (hand, _) => picks[hand],
-    is_first_in_place: true,
-    hand => route.certain[hand],
-    edit deal,
-  )
-}
-
-// The count has to be under 2^63.
-inline fn Routes.each_pick(self, index: u64, visit: fn(u8, u64)) -> read Route {
-  var number = 0, offset = index
-  if @routes.size > 1 {
-    number = @find(index)
-    offset -= @first_indexes[number]
-  }
-
-  route = @routes[number]
-
-  // This is how far through the route the index is, in units of 2^-64. It's over the true figure by
-  // at most 2, which is less than one deal's part. So each multiplication gives the next digit
-  // exactly, from the highest down, and there's no need to divide.
-  var fraction = offset * route.reciprocal.high + offset.mul_high(route.reciprocal.low) + 2
-  for digit in @digits[route.first_digit..route.end_digit] {
-    U128 { high: rank, low } = u128.mul_wide(fraction, digit.choices)
-    visit(digit.hand, digit.bits(rank))
-    fraction = low
-  }
-
-  route
-}
-
-pub simd fn Routes.write_wide_deal(self, layout: Layout, index: i128, edit deal: [Cards]) {
-  number = @wide_first_indexes.partition_point(first => first <= index) - 1
-  route = @routes[number]
-  var picks = [u64(0); max_hands], rest = index - @wide_first_indexes[number]
-  for digit in reverse @digits[route.first_digit..route.end_digit] {
-    (quotient, rank) = divide(rest, digit.choices)
-    picks[digit.hand] |= digit.bits(rank)
-    rest = quotient
-  }
-
-  layout.write_deal(
-    (hand, _) => picks[hand],
-    is_first_in_place: true,
-    hand => route.certain[hand],
-    edit deal,
-  )
 }
 
 // Returns the number of the index's route. Which half has it is a coin toss, so this doesn't branch
@@ -207,4 +140,42 @@ inline fn Routes.find(self, index: u64) -> Size {
   number + is_reached.count_ones()
 }
 
-inline fn Digit.bits(self, rank: u64) -> u64 { pattern_at(@width, @share, rank) <<% @shift }
+// Returns how far through the route a deal is, in units of 2^-64. That's over the true figure by at
+// most 2, which is less than one deal's part. So multiplying by each digit's choices in turn, from
+// the highest down, gives the digits exactly, and there's no need to divide.
+inline fn Route.fraction(self, offset: u64) -> u64 {
+  offset * @reciprocal.high + offset.mul_high(@reciprocal.low) + 2
+}
+
+inline fn Routes.follow<max_lanes>(
+  self,
+  layout: Layout,
+  lanes: Size,
+  route_of: readonly fn(Size) -> Size,
+  edit fractions: [u64; max_lanes],
+  edit deals: [Cards],
+) {
+  var picks = [[u64(0); max_lanes]; max_hands]
+  for Column { largest_pool, seat, digits } in @columns {
+    find_patterns(
+      largest_pool,
+      lanes,
+      lane => {
+        digit = digits[route_of(lane)]
+        U128 { high: rank, low } = u128.mul_wide(fractions[lane], digit.choices)
+        fractions[lane] = low
+        (digit.share, rank)
+      },
+      (lane, pattern) => {
+        picks[seat][lane] |= pattern <<% digits[route_of(lane)].shift
+      },
+    )
+  }
+
+  layout.write_deals(
+    lanes,
+    picks,
+    (lane, hand) => @routes[route_of(lane)].certain[hand],
+    edit deals,
+  )
+}

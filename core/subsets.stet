@@ -43,22 +43,29 @@ const low_bits = 16
 const searched_bytes = 3
 const searched_bits = low_bits + 8 * searched_bytes
 
-// Returns the pattern of this size that has this rank. The pool has at most `width` cards.
-pub inline fn pattern_at(width: SmallCount, size: SmallCount, rank: u64) -> u64 {
-  var search = Search { wanted: size, rank }
-  if width > low_bits {
-    if width > low_bits + 8 {
-      if width > low_bits + 16 {
-        if width > searched_bits { search = find_high_bits(width, search) }
-        search.find_byte(2)
-      }
-
-      search.find_byte(1)
-    }
-
-    search.find_byte(0)
+// For each lane, finds the pattern whose size and rank `wanted` gives, and passes it to `put`. No
+// lane's pool has more than `width` cards.
+pub inline fn find_patterns(
+  width: SmallCount,
+  lanes: Size,
+  wanted: fn(Size) -> (SmallCount, u64),
+  put: fn(Size, u64),
+) {
+  if width <= low_bits {
+    for lane in 0..lanes { put(lane, pattern_at(low_bits, wanted(lane))) }
+  } else if width <= low_bits + 8 {
+    for lane in 0..lanes { put(lane, pattern_at(low_bits + 8, wanted(lane))) }
+  } else {
+    for lane in 0..lanes { put(lane, pattern_at(width, wanted(lane))) }
   }
+}
 
+inline fn pattern_at(width: SmallCount, size_and_rank: (SmallCount, u64)) -> u64 {
+  var search = Search { wanted: size_and_rank.0, rank: size_and_rank.1 }
+  if width > searched_bits { search = find_high_bits(width, search) }
+  if width > low_bits + 16 { search.find_byte(2) }
+  if width > low_bits + 8 { search.find_byte(1) }
+  if width > low_bits { search.find_byte(0) }
   search.found | low_patterns[low_starts[search.wanted] + search.rank]
 }
 
@@ -82,6 +89,7 @@ fn find_high_bits(width: SmallCount, start: Search) -> Search {
 inline fn Search.find_byte(edit self, level: Int) {
   table = byte_tables[level][@wanted]
   var byte = Int(table.guide[@rank >> table.shift])
+  byte += Int(table.starts[byte + 1] <= @rank)
   while table.starts[byte + 1] <= @rank { byte += 1 }
   @rank -= table.starts[byte]
   @wanted -= u64(byte.count_ones())

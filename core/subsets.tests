@@ -1,6 +1,6 @@
 // The pool's lowest card is the pattern's highest bit.
 fn subset_at(pool: Cards, size: Count, rank: u64) -> Cards {
-  pattern = pattern_at(u8(pool.count_ones()), u8(size), rank)
+  pattern = pattern_at(u8(pool.count_ones()), (u8(size), rank))
   var subset: Cards = 0, above = 0
   for card in reverse 0..64 {
     if (pool >> card) & 1 == 0 { continue }
@@ -55,7 +55,7 @@ test "the first and last ranks, and some between, come back, for every width and
       last = choose(width, size) - 1
       start = min(choose(width - 1, size), last)
       for rank in [0, start - min(start, 1), start, last / 3, last] {
-        expect rank_of(pool, pattern_at(u8(width), u8(size), rank).reverse_bits() >> (64 - width))
+        expect rank_of(pool, pattern_at(u8(width), (u8(size), rank)).reverse_bits() >> (64 - width))
           == rank
       }
     }

@@ -22,15 +22,31 @@ pub inline fn narrow_below(edit rng: Rng, bound: u64) -> u64 {
   require 1 <= bound <= Int.max_value()
   claim result < bound
 
-  mask = (u64.max_value() >> 1) >> (63 - (bound - 1).bit_width())
+  mask = mask_of_width((bound - 1).bit_width())
   loop {
-    // This would be the high word. Skipping it would change the deals that a seed draws.
-    _ = rng.next()
-    number = rng.next() & mask
+    number = low_word(edit rng) & mask
     if number < bound { return number }
   }
 }
 
-fn mask_of_width(width: Int) -> u64 {
-  if width == 0 { 0 } else { u64.max_value() >> (64 - width) }
+// Draws what a call of `narrow_below` for each of the numbers would.
+pub inline fn fill_below(edit rng: Rng, bound: u64, edit numbers: [u64]) {
+  require 1 <= bound <= Int.max_value()
+
+  // A number that's too large is overwritten, since a branch on that would often be mispredicted.
+  mask = mask_of_width((bound - 1).bit_width())
+  var filled = 0
+  while filled < numbers.size {
+    number = low_word(edit rng) & mask
+    numbers[filled] = number
+    filled += Int(number < bound)
+  }
 }
+
+// The high word isn't needed, but skipping it would change the deals that a seed draws.
+inline fn low_word(edit rng: Rng) -> u64 {
+  _ = rng.next()
+  rng.next()
+}
+
+inline fn mask_of_width(width: Int) -> u64 { (u64.max_value() >> 1) >> (63 - width) }

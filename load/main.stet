@@ -1,5 +1,6 @@
 // Times a computer player thinking its way through whole games. Build it optimized. Its arguments
-// are the kinds of game to play, and with none it plays them all.
+// are the kinds of game to play, and with none it plays them all. With --one-at-a-time, it draws
+// each deal by a call of its own.
 import deals { Deals, Evidence }
 import random { Rng }
 import ./games { Game }
@@ -7,6 +8,8 @@ import ./games { Game }
 const draws_per_turn = 1000
 
 type Tally {
+  is_one_at_a_time: Bool,
+  drawn: List<u64> = [],
   turns: Int = 0,
   counting: Duration = 0s,
   odds: Duration = 0s,
@@ -30,10 +33,17 @@ fn Tally.think(edit self, edit rng: Rng, evidence: Evidence) {
   }
 
   weighed = Clock.monotonic()
-  var deal = List.filled(evidence.hands.size, u64(0)), deals = @deals
-  for _ in 0..draws_per_turn {
-    fitting.draw_into(edit rng, edit deal)
-    for held in deal { deals = mix(deals, held) }
+  var deals = @deals
+  if @is_one_at_a_time {
+    var deal = List.filled(evidence.hands.size, u64(0))
+    for _ in 0..draws_per_turn {
+      fitting.draw_into(edit rng, edit deal)
+      for held in deal { deals = mix(deals, held) }
+    }
+  } else {
+    @drawn.grow_to(draws_per_turn * evidence.hands.size, 0)
+    fitting.draw_many(edit rng, edit @drawn)
+    for held in @drawn { deals = mix(deals, held) }
   }
 
   @turns += 1
@@ -46,8 +56,8 @@ fn Tally.think(edit self, edit rng: Rng, evidence: Evidence) {
 
 fn mix(checksum: u64, number: u64) -> u64 { checksum.rotate_left(7) +% number }
 
-fn play_all(game: Game) -> Tally {
-  var table_rng = random.new(Int(game)), rng = random.new(2027), tally = Tally {}
+fn play_all(game: Game, is_one_at_a_time: Bool) -> Tally {
+  var table_rng = random.new(Int(game)), rng = random.new(2027), tally = Tally { is_one_at_a_time }
   for _ in 0..game.times {
     games.play(game, edit table_rng, evidence => tally.think(edit rng, evidence))
   }
@@ -56,11 +66,11 @@ fn play_all(game: Game) -> Tally {
 }
 
 // Plays the same games again and again for a second, and returns the fastest round.
-fn fastest_round(game: Game) -> Tally {
+fn fastest_round(game: Game, is_one_at_a_time: Bool) -> Tally {
   start = Clock.monotonic()
-  var fastest = play_all(game)
+  var fastest = play_all(game, is_one_at_a_time)
   while Clock.monotonic() - start < 1s {
-    tally = play_all(game)
+    tally = play_all(game, is_one_at_a_time)
     if tally.total() < fastest.total() { fastest = tally }
   }
 
@@ -75,12 +85,13 @@ fn print_row(name: Str, times: [Text], answers: Str, deals: Str) {
 fn milliseconds(time: Duration) -> Text { (1000.0 * time.float_seconds()).to_fixed(1) }
 
 fn main() {
-  names = Env.args()
+  args = Env.args()
+  names = args.filter(arg => arg != "--one-at-a-time")
   print_row("", ["count (ms)", "odds (ms)", "draw (ms)"], "answers", "deals")
   var total = 0s, turns = 0
   for game in Game.all {
     if not names.is_empty() and not names.any(name => name == game.name) { continue }
-    tally = fastest_round(game)
+    tally = fastest_round(game, names.size < args.size)
     times = [tally.counting, tally.odds, tally.drawing].map(milliseconds)
     print_row(game.name, times, tally.answers.hex(16), tally.deals.hex(16))
     total += tally.total()

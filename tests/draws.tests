@@ -27,3 +27,11 @@ test "drawing into a deal gives what drawing a new one does" (seed: u64) {
     expect deal[..] == fitting.draw(edit second)
   }
 }
+
+test "drawing no deals, or deals of no hands, is fine" {
+  var rng = random.new(1), nothing = List<u64>()
+  lopsided().draw_many(edit rng, edit nothing)
+  no_hands = Deals.new(Evidence.new(0, []))
+  no_hands.draw_many(edit rng, edit nothing)
+  expect no_hands.draw(edit rng).is_empty()
+}

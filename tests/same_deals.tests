@@ -53,6 +53,15 @@ fn compare(edit rng: Rng, evidence: Evidence) {
 
   expect fitting.draw(edit rng) == plain.draw(edit plain_rng)
   expect rng.next() == plain_rng.next()
+  compare_many(edit rng, fitting, [1, 5, 128, 131][rng.below(4)])
+}
+
+fn compare_many(edit rng: Rng, fitting: Deals, count: Int) {
+  hand_count = fitting.evidence.hands.size
+  var single_rng = copy rng, many = List.filled(count * hand_count, u64.max_value())
+  fitting.draw_many(edit rng, edit many)
+  for deal in many.chunks(hand_count) { expect deal == fitting.draw(edit single_rng) }
+  expect rng.next() == single_rng.next()
 }
 
 test "a few large groups are numbered as the plain version numbers them" (seed: u64) {
@@ -84,6 +93,25 @@ test "so are counts of over 64 bits, with many ways to share the groups out" (se
   for cards in [u64(0xf), 0xf0] {
     hand = rng.below(4)
     evidence.holds_between(hand, cards, 0, min((real[hand] & cards).count_ones() + 2, 4))
+  }
+
+  compare(edit rng, evidence)
+}
+
+test "so are more than eight hands, and more than 64 if most are empty" (seed: u64) {
+  var rng = random.new(seed)
+  real = any_deal(edit rng, [9, 12, 70][rng.below(3)], rng.between(6, 11))
+  sets = List.filled_by(2, _ => rng.next() & rng.next())
+  compare(edit rng, true_evidence(edit rng, real, sets, rng.below(8)))
+}
+
+test "so is a position with thousands of ways to share its groups out" (seed: u64) {
+  var rng = random.new(seed)
+  real = any_deal(edit rng, 3, 40)
+  var evidence = true_evidence(edit rng, real, [], 0)
+  for row in 0..8 {
+    cards = u64(0xff) << (8 * row)
+    evidence.holds_between(row % 3, cards, min((real[row % 3] & cards).count_ones(), 1), 64)
   }
 
   compare(edit rng, evidence)
