@@ -14,40 +14,76 @@ import ./uniform
 const block_lanes = 128
 const block_seats = 8
 
+// Late in a game there are so few deals that it's quicker to work each one out just once.
+const max_listed = 256
+
 pub type Dealer { pub readonly graph: Graph, layout: Layout, shortcut: Shortcut }
 
-type Shortcut = walk | routes(Routes)
+// `listed` has every deal, end to end.
+type Shortcut = listed(List<Cards>) | routes(Routes) | walk
 
 pub fn Dealer.new(take graph: Graph) -> Dealer {
   layout = Layout.new(graph)
-  shortcut: Shortcut = if Routes.of(graph, layout) is some(routes) {
-    :routes(routes)
-  } else {
-    :walk
+  shortcut: Shortcut = match Routes.of(graph, layout) {
+    some(routes) if routes.count <= max_listed =>
+      :listed(list_deals(routes, layout, graph.known.size))
+    some(routes) => :routes(routes)
+    none => :walk
   }
 
   Dealer { graph, layout, shortcut }
 }
 
-pub simd fn Dealer.write_at(self, index: i128, edit deal: [Cards]) {
+fn list_deals(routes: Routes, layout: Layout, hands: Size) -> List<Cards> {
+  count = Int(routes.count)
+  var deals = List.filled(count * hands, Cards(0)), drawn = [u64(0); block_lanes]
+  for first in 0..count by block_lanes {
+    lanes = min(count - first, block_lanes)
+    for lane in 0..lanes { drawn[lane] = u64(first + lane) }
+    write_on_routes(
+      routes,
+      layout,
+      drawn[..lanes],
+      edit deals[first * hands..(first + lanes) * hands],
+    )
+  }
+
+  deals
+}
+
+inline fn copy_listed(listed: [Cards], hands: Size, drawn: [u64], edit deals: [Cards]) {
+  for lane, index in drawn {
+    for hand in 0..hands {
+      deals[lane * hands + hand] = listed[Int(index) * hands + hand]
+    }
+  }
+}
+
+pub fn Dealer.write_at(self, index: i128, edit deal: [Cards]) {
   require 0 <= index < @graph.count, deal.size == @graph.known.size
 
   match @shortcut {
-    :routes(routes) => routes.write_deals<1>(@layout, [u64(index)], edit deal)
-    :walk => indexes.write_deals<64, 1>(@graph, @layout, [index], edit deal)
+    :listed(listed) => deal.copy_from(listed.chunk(Int(index), deal.size))
+    :routes(routes) => write_on_route(routes, @layout, u64(index), edit deal)
+    :walk => write_by_walk(@graph, @layout, index, edit deal)
   }
 }
 
 pub inline fn Dealer.draw_one(self, edit rng: Rng, edit deal: [Cards]) {
-  match @shortcut {
-    :routes(routes) =>
-      write_on_route(routes, @layout, uniform.narrow_below(edit rng, routes.count), edit deal)
-    :walk => @write_at(uniform.below(edit rng, @graph.count), edit deal)
+  if @shortcut is :walk {
+    return write_by_walk(@graph, @layout, uniform.below(edit rng, @graph.count), edit deal)
   }
-}
 
-simd fn write_on_route(routes: Routes, layout: Layout, index: u64, edit deal: [Cards]) {
-  routes.write_deals<1>(layout, [index], edit deal)
+  index = uniform.narrow_below(edit rng, u64(@graph.count))
+  if @shortcut is :listed(listed) {
+    if deal.size == 3 {
+      copy_listed(listed, 3, [index], edit deal)
+    } else {
+      copy_listed(listed, deal.size, [index], edit deal)
+    }
+  } else if @shortcut is :routes(routes) {
+    write_on_route(routes, @layout, index, edit deal)
+  }
 }
 
 // Writes deals end to end, which are those that as many calls of `draw_one` would give.
@@ -55,23 +91,55 @@ pub simd fn Dealer.draw_many(self, edit rng: Rng, count: Size, edit deals: [Card
   require deals.size == count * @graph.known.size
 
   hands = @graph.known.size
+  var drawn = [u64(0); block_lanes]
   for first in 0..count by block_lanes {
     lanes = min(count - first, block_lanes)
     edit block = deals[first * hands..(first + lanes) * hands]
+    if @shortcut is not :walk {
+      uniform.fill_below(edit rng, u64(@graph.count), edit drawn[..lanes])
+    }
+
     match @shortcut {
-      :routes(routes) => {
-        var drawn = [u64(0); block_lanes]
-        uniform.fill_below(edit rng, routes.count, edit drawn[..lanes])
-        routes.write_deals<block_lanes>(@layout, drawn[..lanes], edit block)
-      }
-      :walk if @graph.hands.size <= block_seats => {
-        var drawn = [i128(0); block_lanes]
-        for edit index in drawn[..lanes] { index = uniform.below(edit rng, @graph.count) }
-        indexes.write_deals<block_seats, block_lanes>(@graph, @layout, drawn[..lanes], edit block)
-      }
+      :listed(listed) if hands == 3 => copy_listed(listed, 3, drawn[..lanes], edit block)
+      :listed(listed) => copy_listed(listed, hands, drawn[..lanes], edit block)
+      :routes(routes) => write_on_routes(routes, @layout, drawn[..lanes], edit block)
+      :walk if @graph.hands.size <= block_seats =>
+        draw_by_walks(@graph, @layout, edit rng, lanes, edit block)
       :walk => {
-        for lane in 0..lanes { @draw_one(edit rng, edit block.chunk(lane, hands)) }
+        for lane in 0..lanes {
+          write_by_walk(
+            @graph,
+            @layout,
+            uniform.below(edit rng, @graph.count),
+            edit block.chunk(lane, hands),
+          )
+        }
       }
     }
   }
+}
+
+// These are the copies of the code for one lane and for a block.
+simd fn write_on_route(routes: Routes, layout: Layout, index: u64, edit deal: [Cards]) {
+  routes.write_deals<1>(layout, [index], edit deal)
+}
+
+simd fn write_on_routes(routes: Routes, layout: Layout, drawn: [u64], edit deals: [Cards]) {
+  routes.write_deals<block_lanes>(layout, drawn, edit deals)
+}
+
+simd fn write_by_walk(graph: Graph, layout: Layout, index: i128, edit deal: [Cards]) {
+  indexes.write_deals<64, 1>(graph, layout, [index], edit deal)
+}
+
+simd fn draw_by_walks(
+  graph: Graph,
+  layout: Layout,
+  edit rng: Rng,
+  lanes: Size,
+  edit deals: [Cards],
+) {
+  var drawn = [i128(0); block_lanes]
+  for edit index in drawn[..lanes] { index = uniform.below(edit rng, graph.count) }
+  indexes.write_deals<block_seats, block_lanes>(graph, layout, drawn[..lanes], edit deals)
 }
