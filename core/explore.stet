@@ -1,9 +1,11 @@
-// Finds the states that dealing can reach, a step at a time, and the moves between them.
+// Finds the states that dealing can reach, a step at a time, and the edges between them.
+import masks
 import ./cards { Cards, Count, SmallCount }
-import ./plan { Owner, Plan, Seat }
-import ./states { States }
+import ./plan { Counts, Owner, Plan, Seat }
+import ./states { Row, States, row_size }
+import ./subsets { choose }
 
-// A limit on the number of moves, and on the words in one layer's states. Moves are numbered by
+// A limit on the number of edges, and on the words in one layer's states. Edges are numbered by
 // u32s.
 pub type TableSize = Int where 0 <= it <= 4_000_000_000
 
@@ -30,165 +32,263 @@ pub data Step {
   last_seat: Seat? = none,
 }
 
-// A step, with the number of states before it and of moves from them.
-pub data Layer { step: Step, state_count: Size, move_count: Size }
-
-pub data Node { move_count: u8, pool: SmallCount }
-
-// Each layer's nodes follow the last layer's, and each node's moves follow the last node's. Some of
-// the moves lead to dead ends.
-pub data Moves {
-  layers: List<Layer> = [],
-  nodes: List<Node> = [],
-  // For each move, the number of its state in the next layer.
-  targets: List<u32> = [],
-  // For each move, the number of cards taken, or the seat that takes a single card.
-  shares: List<SmallCount> = [],
+// The number of ways to choose the cards that an edge gives.
+pub inline fn Step.choices(self, edge: Edge) -> u64 {
+  if @is_single_card { 1 } else { choose(edge.pool, edge.share) }
 }
 
-// The size of a pool, and the fewest and the most cards that its remaining owners can take. These
-// follow from the state, and are only kept to save working them out again.
-data Pool { size: SmallCount, fewest: i16, most: i16 }
+// A node's edges are consecutive, and a node is known by the number of its first.
+pub data Edge {
+  target: u32 = 0,
+  // How many edges the target has after its first.
+  target_span: u8 = 0,
+  // For a single card, this is the seat that takes it.
+  share: SmallCount = 0,
+  pool: SmallCount = 0,
+  opens_node: Bool = true,
+}
+
+// The first two edges stand for every state that has no way on, and for the end of the deal.
+pub const dead_end = 0
+pub const end = 1
+
+// The node that every deal starts from.
+pub const root = 2
+
+// A step, and the edges of the nodes before it.
+pub data Layer { step: Step, first_edge: Size, end_edge: Size }
+
+// Each layer's edges follow the last layer's. Some of them can't lead to a deal.
+pub data Explored { layers: List<Layer> = [], edges: List<Edge> = [Edge {}, Edge {}] }
+
+data Node { first_edge: u32, span: u8 }
 
 type Explorer {
-  max_size: TableSize,
-  moves: Moves = Moves {},
+  found: Explored = Explored {},
   states: States,
-  next_states: States,
-  pools: List<Pool> = [],
-  next_pools: List<Pool> = [],
-  // Scratch space for a state.
-  after: List<u64>,
-  passed: List<u64>,
+  // These have an item for each state. The pools' sizes follow from the states, and are only kept
+  // to save working them out.
+  nodes: List<Node> = [],
+  pools: List<u8> = [],
+  next_pools: List<u8> = [],
 }
 
-pub fn explore(plan: Plan, max_size: TableSize) -> Moves fails TooLarge {
-  var explorer = Explorer {
-    max_size,
-    states: States.new(plan.state_size),
-    next_states: States.new(plan.state_size),
-    after: List.filled(plan.state_size, u64(0)),
-    passed: List.filled(plan.state_size, u64(0)),
-  }
-
-  _ = explorer.states.number_of(explorer.after)
+pub simd fn explore(plan: Plan, max_size: TableSize) -> Explored fails TooLarge {
+  var explorer = Explorer { states: States.new(plan.state_size) }
+  var scratch = List.filled(3 * plan.state_size, [u64(0); row_size])
+  size = plan.state_size
   for group in plan.groups {
     owners = plan.owners[group.first_owner..group.end_owner]
-    if group.cards.count_ones() == 1 {
-      explorer.give_card(plan, group.cards, owners)
-    } else {
-      for at in 0..max(owners.size - 1, 1) { explorer.give_share(plan, group.cards, owners, at) }
-    }
-  }
+    is_single_card = group.cards.count_ones() == 1
+    for at in 0..(if is_single_card { 1 } else { max(owners.size - 1, 1) }) {
+      first_edge = explorer.found.edges.size
+      for first in 0..explorer.states.count by row_size {
+        explorer.states.read(first, edit scratch[..size])
+        if is_single_card {
+          explorer.give_card(
+            plan,
+            owners,
+            first,
+            scratch[..size],
+            edit scratch[size..2 * size],
+            edit scratch[2 * size..],
+          )
+        } else {
+          explorer.give_share(
+            plan,
+            owners[at..],
+            group.cards.count_ones(),
+            at == 0,
+            first,
+            scratch[..size],
+            edit scratch[size..2 * size],
+          )
+        }
 
-  if explorer.states.size > 1 { panic("every limit is settled after the last step") }
-  take explorer.moves
-}
-
-fn Explorer.give_share(edit self, plan: Plan, group: Cards, owners: [Owner], at: Size)
-    fails TooLarge {
-  first_move = @moves.targets.size
-  size = group.count_ones()
-  owner = owners[at]
-  last = if at + 2 == owners.size { some(owners[at + 1]) } else { none }
-  for number in 0..@states.size {
-    before = @states.get(number)
-    pool = if at == 0 { whole_pool(plan, owners, before, size) } else { @pools[number] }
-    (own_fewest, own_most) = plan.shares(owner, before, size)
-    (rest_fewest, rest_most) = (pool.fewest - own_fewest, pool.most - own_most)
-    fewest = max(own_fewest, pool.size - rest_most)
-    most = min(own_most, pool.size - rest_fewest)
-    for share in fewest..=most {
-      @after.copy_from(before)
-      plan.advance(owner, before, share, edit @after)
-      if last is some(other) { plan.advance(other, before, pool.size - share, edit @after) }
-      target = @next_states.number_of(@after)
-      if target == @next_pools.size {
-        @next_pools.push(Pool {
-          size: u8(pool.size - share),
-          fewest: i16(rest_fewest),
-          most: i16(rest_most),
-        })
+        // With hundreds of limits, a layer's states can take more memory than the edges do.
+        edge_count = explorer.found.edges.size - root
+        if max(edge_count, explorer.states.next_count * size) > max_size {
+          fail :table_is_full(max_size)
+        }
       }
 
-      @moves.targets.push(u32(target))
-      @moves.shares.push(u8(share))
-    }
+      last_seat = if not is_single_card and at + 2 == owners.size {
+        some(owners[at + 1].seat)
+      } else {
+        none
+      }
 
-    @end_node(max(most - fewest + 1, 0), pool.size)
+      step = Step {
+        group: group.cards,
+        is_single_card,
+        opens_group: at == 0,
+        seat: owners[at].seat,
+        last_seat,
+      }
+
+      explorer.end_layer(Layer { step, first_edge, end_edge: explorer.found.edges.size })
+    }
   }
 
-  @end_layer(
-    Step { group, opens_group: at == 0, seat: owner.seat, last_seat: last?.seat },
-    first_move,
-  )
+  if explorer.states.count > 1 { panic("every limit is settled after the last step") }
+  explorer.nodes.push(Node { first_edge: end, span: 0 })
+  explorer.link_last_layer()
+  take explorer.found
 }
 
-// If some owner can't take any share, this returns a pool that can't be shared out.
-inline fn whole_pool(plan: Plan, owners: [Owner], state: [u64], size: Count) -> Pool {
-  var fewest = 0, most = 0
-  for owner in owners {
-    (own_fewest, own_most) = plan.shares(owner, state, size)
-    if own_fewest > own_most { return Pool { size: u8(size), fewest: 0, most: -1 } }
-    fewest += own_fewest
-    most += own_most
+// Gives the first of a group's remaining owners its share, in a row of states.
+inline fn Explorer.give_share(
+  edit self,
+  plan: Plan,
+  owners: [Owner],
+  group_size: Count,
+  opens_group: Bool,
+  first: Size,
+  before: [Row],
+  edit after: [Row],
+) {
+  var pools = [i16(group_size); row_size]
+  if not opens_group {
+    sizes = @pools[first..first + row_size]
+    for lane in 0..row_size { pools[lane] = sizes[lane] }
   }
 
-  Pool { size: u8(size), fewest: i16(fewest), most: i16(most) }
-}
-
-// The last owner's move comes first, which is the order that a step for each owner would give.
-fn Explorer.give_card(edit self, plan: Plan, card: Cards, owners: [Owner]) fails TooLarge {
-  first_move = @moves.targets.size
-  for number in 0..@states.size {
-    before = @states.get(number)
-
-    // These have a bit for each owner. `passed` is the state if they all pass the card up.
-    var can_take: u64 = 0, must_take: u64 = 0
-    @passed.copy_from(before)
-    for at, owner in reverse owners {
-      (fewest, most) = plan.shares(owner, before, 1)
-      can_take |= u64((fewest <= 1) & (most == 1)) << (owners.size - 1 - at)
-      must_take |= u64((fewest > 0) | (most < 0)) << (owners.size - 1 - at)
-      plan.advance(owner, before, 0, edit @passed)
+  // The share has to leave a pool that the other owners can take between them.
+  var fewest_left = [i16(0); row_size]
+  var most_left = [i16(0); row_size]
+  var is_stuck = [i16(0); row_size]
+  for other in owners[1..] {
+    (fewest, most) = plan.shares(other, before, group_size)
+    for lane in 0..row_size {
+      fewest_left[lane] += fewest[lane]
+      most_left[lane] += most[lane]
+      is_stuck[lane] |= i16(fewest[lane] > most[lane])
     }
-
-    var takers = match must_take.count_ones() {
-      0 => can_take
-      1 => can_take & must_take
-      else => 0
-    }
-
-    move_count = takers.count_ones()
-    while takers != 0 {
-      owner = owners[owners.size - 1 - takers.trailing_zeros()]
-      takers &= takers - 1
-      @after.copy_from(@passed)
-      plan.advance(owner, before, 1, edit @after)
-      @moves.targets.push(u32(@next_states.number_of(@after)))
-      @moves.shares.push(owner.seat)
-    }
-
-    @end_node(move_count, 1)
   }
 
-  @end_layer(Step { group: card, is_single_card: true }, first_move)
-}
+  (own_fewest, own_most) = plan.shares(owners[0], before, group_size)
+  var shares = [i16(0); row_size], edge_counts = [i16(0); row_size], left = [i16(0); row_size]
+  for lane in 0..row_size {
+    shares[lane] = max(own_fewest[lane], pools[lane] - most_left[lane])
+    most = min(own_most[lane], pools[lane] - fewest_left[lane])
+    edge_counts[lane] = if is_stuck[lane] == 0 { max(most - shares[lane] + 1, 0) } else { 0 }
+  }
 
-inline fn Explorer.end_node(edit self, move_count: Int, pool: SmallCount) fails TooLarge {
-  @moves.nodes.push(Node { move_count: u8(move_count), pool })
+  first_edges = @add_nodes(first, edge_counts)
+  for offset in 0..=group_size {
+    lanes = @real_lanes(first) & masks.bitmask_x16(lane => edge_counts[lane] > offset)
+    if lanes == 0 { break }
+    for lane in 0..row_size { left[lane] = pools[lane] - shares[lane] }
+    copy_rows(before, edit after)
+    plan.advance(owners[0], before, shares, edit after)
+    if owners.size == 2 { plan.advance(owners[1], before, left, edit after) }
+    @next_pools.grow_to(@states.next_count + 2 * row_size, 0)
+    @states.add(after, lanes, (lane, target) => {
+      @found.edges[first_edges[lane] + offset] = Edge {
+        target,
+        share: u8(shares[lane]),
+        pool: u8(pools[lane]),
+        opens_node: offset == 0,
+      }
 
-  // With hundreds of limits, a layer's states can take more memory than the moves do.
-  if max(@moves.targets.size, @next_states.size * @after.size) > @max_size {
-    fail :table_is_full(@max_size)
+      @next_pools[target] = u8(left[lane])
+    })
+
+    for lane in 0..row_size { shares[lane] += 1 }
   }
 }
 
-fn Explorer.end_layer(edit self, step: Step, first_move: Size) {
-  move_count = @moves.targets.size - first_move
-  @moves.layers.push(Layer { step, state_count: @states.size, move_count })
-  swap(edit @states, edit @next_states)
+// Gives a single card to each owner that can take it, in a row of states. The last owner's edge
+// comes first, which is the order that a step for each owner would give.
+inline fn Explorer.give_card(
+  edit self,
+  plan: Plan,
+  owners: [Owner],
+  first: Size,
+  before: [Row],
+  edit passed: [Row],
+  edit after: [Row],
+) {
+  // `passed` is the state if they all pass the card up. The masks have a bit for each lane.
+  var can_take = [u16(0); 64], must_take = [u16(0); 64], one_must: u16 = 0, two_must: u16 = 0
+  copy_rows(before, edit passed)
+  for at, owner in owners {
+    (fewest, most) = plan.shares(owner, before, 1)
+    can_take[at] = masks.bitmask_x16(lane => (fewest[lane] <= 1) & (most[lane] == 1))
+    must_take[at] = masks.bitmask_x16(lane => (fewest[lane] > 0) | (most[lane] < 0))
+    two_must |= one_must & must_take[at]
+    one_must |= must_take[at]
+    plan.advance(owner, before, [0; row_size], edit passed)
+  }
+
+  var edge_counts = [i16(0); row_size]
+  for at in 0..owners.size {
+    lanes = can_take[at] & @real_lanes(first) & ~two_must & (must_take[at] | ~one_must)
+    can_take[at] = lanes
+    for lane in 0..row_size { edge_counts[lane] += i16((lanes >> lane) & 1) }
+  }
+
+  first_edges = @add_nodes(first, edge_counts)
+  var next_edges = copy first_edges
+  for at, owner in reverse owners {
+    if can_take[at] == 0 { continue }
+    copy_rows(passed, edit after)
+    plan.advance(owner, before, [1; row_size], edit after)
+    @states.add(after, can_take[at], (lane, target) => {
+      edge = next_edges[lane]
+      @found.edges[edge] = Edge {
+        target,
+        share: owner.seat,
+        pool: 1,
+        opens_node: edge == first_edges[lane],
+      }
+
+      next_edges[lane] += 1
+    })
+  }
+}
+
+inline fn copy_rows(from: [Row], edit to: [Row]) {
+  for word, row in from {
+    edit copied = to[word]
+    for lane in 0..row_size { copied[lane] = row[lane] }
+  }
+}
+
+// Returns a bit for each lane of this row that has a state.
+inline fn Explorer.real_lanes(self, first: Size) -> u16 {
+  u16.max_value() >> max(first + row_size - @states.count, 0)
+}
+
+// Makes room for the edges of a row of states, and returns where each one's start.
+inline fn Explorer.add_nodes(edit self, first: Size, edge_counts: Counts) -> [u32; row_size] {
+  var first_edges = [u32(0); row_size], next_edge = u32(@found.edges.size)
+  @nodes.grow_to(first + row_size, Node { first_edge: 0, span: 0 })
+  edit nodes = @nodes[first..first + row_size]
+  for lane in 0..min(@states.count - first, row_size) {
+    count = u8(edge_counts[lane])
+    first_edges[lane] = next_edge
+    nodes[lane] = Node { first_edge: next_edge * u32(count > 0), span: max(count, 1) - 1 }
+    next_edge += count
+  }
+
+  @found.edges.grow_to(next_edge, Edge {})
+  first_edges
+}
+
+fn Explorer.end_layer(edit self, layer: Layer) {
+  @link_last_layer()
+  @found.layers.push(layer)
+  @states.end_step()
+  @nodes.clear()
   swap(edit @pools, edit @next_pools)
-  @next_states.clear()
-  @next_pools.clear()
+}
+
+// Until the next layer's nodes are known, an edge's target is just the number of a state.
+fn Explorer.link_last_layer(edit self) {
+  Layer { first_edge, end_edge, .. } = @found.layers.last() else return
+  for edit edge in @found.edges[first_edge..end_edge] {
+    node = @nodes[edge.target]
+    (edge.target, edge.target_span) = (node.first_edge, node.span)
+  }
 }

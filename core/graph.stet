@@ -1,26 +1,15 @@
 // Counts deals by dynamic programming, and keeps the table as a graph.
 //
-// There's a layer of nodes before each step, with a node for each state that can lead to a deal. A
+// There's a layer of nodes before each step, with a node for each state that dealing can reach. A
 // node has an edge for each share that the step's hand can take from the pool, or for each hand
 // that can take a single card. So a deal is a path from the root to the end, with a choice of that
 // many cards at each edge.
-import u128 { U128 }
 import ./cards { Cards, SmallCount }
 import ./evidence { Contradiction, Evidence }
-import ./explore { Layer, Moves, Step, TableSize, TooLarge, explore }
-import ./groups { Grouping, group_cards }
+import ./explore { Edge, Explored, Layer, Step, TableSize, TooLarge, end, explore }
+import ./groups { group_cards }
 import ./order { order_groups }
 import ./plan { plan }
-import ./subsets { choose }
-
-// A node's edges are consecutive, and a node is known by the number of its first.
-pub data Edge {
-  target: u32,
-  // For a single card, this is the seat that takes it.
-  share: SmallCount,
-  pool: SmallCount,
-  opens_node: Bool,
-}
 
 // A step, and the edges of the layer before it.
 pub data Stage {
@@ -39,105 +28,90 @@ pub type Graph {
   // The hand that's in each seat.
   pub readonly hands: List<Size>,
   pub readonly stages: List<Stage> = [],
-  // These are stored from the last layer back to the first. Edge 0 stands for the end.
-  pub readonly edges: List<Edge> = [],
-  // For each edge, the ways to finish the deal by it or by an earlier edge of its node. These are
-  // the low 64 bits, which is all that most edges need.
-  pub readonly totals: List<u64> = [],
-  // The high bits, for the edges from the first whose total is 2^63 or more.
-  high_totals: List<u64> = [],
-  pub readonly first_wide_edge: Size = 0,
-  pub readonly count: i128 = 0,
-  // This stops at the largest u32.
-  pub readonly path_count: u32 = 0,
+  pub readonly edges: List<Edge>,
+  // For each edge, the ways to finish the deal by it or by an earlier edge of its node. The first
+  // layers use `wide_totals`, up to the last that has a total of 2^63 or more.
+  pub readonly totals: List<u64>,
+  pub readonly wide_totals: List<i128> = [],
+  pub readonly count: i128 = 1,
 }
 
 pub fn Graph.new(evidence: Evidence, max_size: TableSize) -> Graph fails Contradiction | TooLarge {
   var grouping = group_cards(evidence)
   order_groups(edit grouping.groups, grouping.limits)
   planned = plan(grouping.groups, take grouping.limits)
-  moves = explore(planned, max_size)
-  var graph = Graph { known: take grouping.known, hands: planned.hands }
-  graph.add_up(moves)
+  Explored { layers, edges } = explore(planned, max_size)
+
+  // A search reads a whole vector of totals, even at the last node.
+  totals = List.filled(edges.size + search_width, u64(0))
+  var graph = Graph { known: take grouping.known, hands: planned.hands, edges, totals }
+  graph.totals[end] = 1
+  graph.stages.reserve_exact(layers.size)
+  for layer in reverse layers {
+    if layer.first_edge == layer.end_edge { fail Contradiction.no_deal_fits }
+    if graph.is_wide(layer.first_edge) or not graph.add_up(layer) { graph.add_up_wide(layer) }
+    graph.stages.push(graph.stage_of(layer))
+    graph.count = graph.total(layer.end_edge - 1)
+  }
+
+  graph.stages.reverse()
   if graph.count == 0 { fail Contradiction.no_deal_fits }
   graph
 }
 
-// The ways to finish from a state, and its node if there are any.
-data Finish { ways: i128, paths: u32, node: u32 }
-
-// Works back from the end, and leaves out the dead ends. Every state can be reached, so none has
-// more ways to finish than the root, and an overflow here means that the count itself is too large.
-fn Graph.add_up(edit self, moves: Moves) fails TooLarge {
-  end = Edge { target: 0, share: 0, pool: 0, opens_node: true }
-  @edges.push(end)
-  @totals.push(1)
-  var next: List<Finish> = [Finish { ways: 1, paths: 1, node: 0 }], finishes = List<Finish>()
-  var first_node = moves.nodes.size, first_move = moves.targets.size
-  for Layer { step, state_count, move_count } in reverse moves.layers {
-    first_node -= state_count
-    first_move -= move_count
-    first_edge = @edges.size
-    var move = first_move
-    for node in moves.nodes[first_node..first_node + state_count] {
-      var finish = Finish { ways: 0, paths: 0, node: u32(@edges.size) }
-      for _ in 0..Int(node.move_count) {
-        (target, share) = (next[moves.targets[move]], moves.shares[move])
-        move += 1
-        if target.ways == 0 { continue }
-        @edges.push(Edge {
-          target: target.node,
-          share,
-          pool: node.pool,
-          opens_node: finish.ways == 0,
-        })
-
-        ways = if step.is_single_card {
-          target.ways
-        } else {
-          target.ways.checked_mul(choose(node.pool, share)) else fail :too_many_deals
-        }
-
-        finish.ways = finish.ways.checked_add(ways) else fail :too_many_deals
-        finish.paths = finish.paths.saturating_add(target.paths)
-        @push_total(finish.ways)
-      }
-
-      finishes.push(finish)
-    }
-
-    @stages.push(Stage {
-      step,
-      role: role_of(step, @edges[first_edge..]),
-      largest_pool: @edges[first_edge..].max_by(edge => edge.pool)?.pool else 0,
-      first_edge,
-      end_edge: @edges.size,
-    })
-
-    swap(edit next, edit finishes)
-    finishes.clear()
+// Works out a layer's totals from the next layer's. Returns false if one of them needs to be wide.
+fn Graph.add_up(edit self, layer: Layer) -> Bool {
+  var total: u64 = 0
+  for at in layer.first_edge..layer.end_edge {
+    edge = @edges[at]
+    ways = @totals[edge.target + edge.target_span].checked_mul(layer.step.choices(edge))
+      else return false
+    total = (total & (u64(edge.opens_node) -% 1)).checked_add(ways) else return false
+    if total > Int.max_value() { return false }
+    @totals[at] = total
   }
 
-  @stages.reverse()
-  @first_wide_edge = @edges.size - @high_totals.size
-  (@count, @path_count) = (next[0].ways, next[0].paths)
-
-  // These mark where the root's edges end, and let a search there read a whole vector of totals.
-  @edges.push(end)
-  @totals.grow_by(search_width, 0)
+  true
 }
 
-fn role_of(step: Step, edges: [Edge]) -> Role {
-  if step.is_single_card { return :chooses_owner }
-  if edges.all(edge => edge.share == 0) { return :takes_none }
-  if edges.all(edge => edge.share == edge.pool) { :takes_pool } else { :picks }
+// Every node can be reached, so none has more ways to finish than the root, and an overflow here
+// means that the count itself is too large.
+fn Graph.add_up_wide(edit self, layer: Layer) fails TooLarge {
+  if @wide_totals.is_empty() {
+    @wide_totals = List.filled(layer.end_edge, 0)
+    @wide_totals[end] = 1
+  }
+
+  for at in layer.first_edge..layer.end_edge {
+    edge = @edges[at]
+    ways = @total(edge.target + edge.target_span).checked_mul(layer.step.choices(edge))
+      else fail :too_many_deals
+    @wide_totals[at] = @skipped(at).checked_add(ways) else fail :too_many_deals
+  }
 }
 
-inline fn Graph.push_total(edit self, total: i128) {
-  U128 { high, low } = u128.wrap(total)
-  @totals.push(low)
-  if total > Int.max_value() or not @high_totals.is_empty() { @high_totals.push(high) }
+fn Graph.stage_of(self, layer: Layer) -> Stage {
+  Layer { step, first_edge, end_edge } = layer
+  if step.is_single_card {
+    return Stage { step, role: :chooses_owner, largest_pool: 1, first_edge, end_edge }
+  }
+
+  var takes_some = false, leaves_some = false, largest_pool: SmallCount = 0
+  for edge in @edges[first_edge..end_edge] {
+    is_live = @is_live(edge)
+    takes_some |= is_live & (edge.share > 0)
+    leaves_some |= is_live & (edge.share < edge.pool)
+    largest_pool = max(largest_pool, edge.pool)
+  }
+
+  role: Role = if not takes_some { :takes_none } else if leaves_some { :picks } else { :takes_pool }
+  Stage { step, role, largest_pool, first_edge, end_edge }
 }
+
+// Whether an edge can lead to a deal.
+pub inline fn Graph.is_live(self, edge: Edge) -> Bool { @total(edge.target + edge.target_span) > 0 }
+
+pub inline fn Graph.is_wide(self, edge: Size) -> Bool { edge < @wide_totals.size }
 
 const search_width = 8
 
@@ -156,12 +130,9 @@ pub inline fn Graph.find_edge(self, node: Size, way: u64) -> Size {
   }
 }
 
-pub fn Graph.root(self) -> Size { @stages.first()?.first_edge else 0 }
-
 // The ways to finish the deal by this edge or by an earlier one of its node.
 pub inline fn Graph.total(self, edge: Size) -> i128 {
-  high = if edge < @first_wide_edge { 0 } else { @high_totals[edge - @first_wide_edge] }
-  U128 { high, low: @totals[edge] }.wrap_to_i128()
+  if @is_wide(edge) { @wide_totals[edge] } else { @totals[edge] }
 }
 
 // The ways to finish the deal by the earlier edges of this one's node.

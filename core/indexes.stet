@@ -3,6 +3,7 @@
 // A node's ways to finish are numbered edge by edge. Within an edge, the number is the rank of the
 // chosen cards, plus the number of such choices times the number of the way to finish from there.
 import ./cards { Cards }
+import ./explore { root }
 import ./graph { Graph, Stage }
 import ./layout { Layout }
 import ./subsets { choose, divide, find_patterns, rank_of }
@@ -18,13 +19,13 @@ pub inline fn write_deals<seats, max_lanes>(
 
   lanes = indexes.size
   var picks = [[u64(0); max_lanes]; seats], singles = [[Cards(0); max_lanes]; seats]
-  var nodes = [u32(graph.root()); max_lanes], edges = [u32(0); max_lanes]
+  var nodes = [u32(root); max_lanes], edges = [u32(0); max_lanes]
   var wide_rests = [i128(0); max_lanes], rests = [u64(0); max_lanes], ranks = [u64(0); max_lanes]
   for lane, index in indexes { (wide_rests[lane], rests[lane]) = (index, u64.wrap(index)) }
 
   var unplaced = layout.cards.count_ones()
-  for Stage { step, role, largest_pool, end_edge, .. } in graph.stages {
-    if end_edge > graph.first_wide_edge {
+  for Stage { step, role, largest_pool, first_edge, .. } in graph.stages {
+    if graph.is_wide(first_edge) {
       for lane in 0..lanes {
         var at = Int(nodes[lane])
         while wide_rests[lane] >= graph.total(at) { at += 1 }
@@ -79,7 +80,7 @@ pub inline fn write_deals<seats, max_lanes>(
 
 // The deal has to fit the evidence that the graph was made from.
 pub fn index_of(graph: Graph, deal: [Cards]) -> i128 {
-  var at = graph.root(), index: i128 = 0, scale: i128 = 1, pool: Cards = 0
+  var at = root, index: i128 = 0, scale: i128 = 1, pool: Cards = 0
   for Stage { step, .. } in graph.stages {
     if step.opens_group { pool = step.group }
     taken = deal[graph.hands[step.seat]] & pool

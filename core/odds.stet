@@ -1,5 +1,6 @@
 // Works out in how many deals each hand holds each card.
 import ./cards { Card, Cards, Count, lowest }
+import ./explore { root }
 import ./graph { Graph, Stage }
 import ./subsets { choose }
 
@@ -20,8 +21,8 @@ pub fn of(graph: Graph) -> Odds {
   for hand, known in graph.known { odds.set(hand, known, graph.count) }
 
   // For each node, the ways to deal the cards that come before it.
-  var arrivals = List.filled(graph.edges.size, i128(0))
-  arrivals[graph.root()] = 1
+  var arrivals = List.filled(graph.edges.size + 1, i128(0))
+  arrivals[root] = 1
 
   // The deals in which a given card of the group is still in the pool.
   var unclaimed: i128 = 0
@@ -48,6 +49,9 @@ fn cross_layer(graph: Graph, stage: Stage, edit arrivals: [i128]) -> [i128; 65] 
   for at in stage.first_edge..stage.end_edge {
     edge = graph.edges[at]
     if edge.opens_node { arrived = arrivals[at] }
+
+    // A dead end can have more arrivals than there are deals, and so could overflow.
+    if not graph.is_live(edge) { continue }
     deals_by_share[edge.share] += arrived * (graph.total(at) - graph.skipped(at))
     choices = if stage.step.is_single_card { 1 } else { choose(edge.pool, edge.share) }
     arrivals[edge.target] += arrived * choices

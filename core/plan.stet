@@ -4,6 +4,7 @@
 // each limit, including each hand's size. Those counts are packed into a few words, called a state.
 import ./cards { Cards, Count }
 import ./evidence { Contradiction, Limit }
+import ./states { Row, row_size }
 
 // The lists are flat, so that a plan takes few allocations.
 pub type Plan {
@@ -175,32 +176,61 @@ fn run_starts(bits: u64, width: Int) -> u64 {
   starts
 }
 
+// A number of cards for each state in a row.
+pub type Counts = [i16; row_size]
+
 // Returns the fewest and the most cards that an owner can take from a group of this size, so that
-// each of its limits can still be met. If it can't take any number, the first is larger.
-pub inline fn Plan.shares(self, owner: Owner, state: [u64], group_size: Count) -> (Int, Int) {
-  var fewest = 0, most: Int = group_size
+// each of its limits can still be met. Where it can't take any number, the first is larger.
+pub inline fn Plan.shares(
+  self,
+  owner: Owner,
+  states: [Row],
+  group_size: Count,
+) -> (Counts, Counts) {
+  var fewest = [i16(0); row_size], most = [i16(group_size); row_size]
   for counter in @counters[owner.first_counter..owner.end_counter] {
-    count = counter.field.read(state)
-    fewest = max(fewest, counter.lowest - count)
-    most = min(most, counter.highest - count)
+    counts = counter.field.read(states)
+    for lane in 0..row_size {
+      fewest[lane] = max(fewest[lane], counter.lowest - counts[lane])
+      most[lane] = min(most[lane], counter.highest - counts[lane])
+    }
   }
 
   (fewest, most)
 }
 
-// Writes the owner's counts to `after`, as they are once it has taken a share that `shares` allows.
-pub inline fn Plan.advance(self, owner: Owner, before: [u64], share: Int, edit after: [u64]) {
+// Writes the owner's counts to `after`, as they are once it has taken these shares. A state is only
+// meaningful if `shares` allows its share.
+pub inline fn Plan.advance(self, owner: Owner, before: [Row], shares: Counts, edit after: [Row]) {
   for counter in @counters[owner.first_counter..owner.end_counter] {
-    count = counter.field.read(before) + share
-    stored = if count <= counter.highest_settled { min(count, counter.settled) } else { count }
-    counter.field.write(edit after, stored)
+    var counts = counter.field.read(before)
+    for lane in 0..row_size {
+      count = counts[lane] + shares[lane]
+      counts[lane] = if count <= counter.highest_settled {
+        min(count, counter.settled)
+      } else {
+        count
+      }
+    }
+
+    counter.field.write(edit after, counts)
   }
 }
 
 inline fn Field.bits(self) -> u64 { u64(@mask) <<% @shift }
 
-inline fn Field.read(self, state: [u64]) -> Int { Int((state[@word] >> @shift) & @mask) }
+inline fn Field.read(self, states: [Row]) -> Counts {
+  row = states[@word]
+  var counts = [i16(0); row_size]
+  for lane in 0..row_size { counts[lane] = i16((row[lane] >> @shift) & @mask) }
+  counts
+}
 
-inline fn Field.write(self, edit state: [u64], count: Int) {
-  state[@word] = (state[@word] & ~@bits()) | (u64(count) << @shift)
+// A count that isn't allowed may not fit, so it's kept from spilling into the next field.
+inline fn Field.write(self, edit states: [Row], counts: Counts) {
+  edit row = states[@word]
+  bits = @bits()
+  for lane in 0..row_size {
+    row[lane] = (row[lane] & ~bits) | ((u64.wrap(counts[lane]) <<% @shift) & bits)
+  }
 }

@@ -20,6 +20,11 @@ fn Plan.owning_hands(self) -> List<List<Size>> {
   @groups.map(group => @owners[group.first_owner..group.end_owner].map(owner => @hands[owner.seat]))
 }
 
+fn Plan.first_shares(self, owner: Owner, states: [Row], group_size: Count) -> (Int, Int) {
+  (fewest, most) = @shares(owner, states, group_size)
+  (fewest[0], most[0])
+}
+
 test "a group's owners are the hands that may get some of it" {
   expect two_suits().owning_hands() == [[0, 1, 2], [0, 1]]
 
@@ -31,22 +36,22 @@ test "a group's owners are the hands that may get some of it" {
 test "a share leaves every limit within reach, and each way through ends in the same state" {
   suits = two_suits()
   for first in 1..=2 {
-    var state = [u64(0)]
+    var state = [[u64(0); row_size]]
     shares = [first, 2 - first, 2, 3 - first, 1 + first]
     ranges = [(1, 3), (0, 3), (2, 2), (3 - first, 3 - first), (1 + first, 1 + first)]
     for at, owner in suits.owners {
-      expect suits.shares(owner, state, 4) == ranges[at]
-      suits.advance(owner, copy state, shares[at], edit state)
+      expect suits.first_shares(owner, state, 4) == ranges[at]
+      suits.advance(owner, copy state, [i16(shares[at]); row_size], edit state)
     }
 
-    expect state == [0]
+    expect state == [[0; row_size]]
   }
 }
 
 test "a share leaves room for what a hand's later limits ask, and no more than they allow" {
   trumps = Limit { hand: 0, cards: 0xff00, at_least: 2, at_most: 3 }
   suits = plan([0x00ff, 0xff00], [size_limit(0, 0xffff, 7), size_limit(1, 0xffff, 9), trumps])
-  expect suits.shares(suits.owners[0], [0], 8) == (4, 5)
+  expect suits.first_shares(suits.owners[0], [[0; row_size]], 8) == (4, 5)
 }
 
 test "limits that overlap aren't added up" {
@@ -59,9 +64,9 @@ test "fields don't overlap, however many there are" (sizes: List<Count>) {
   counts = sizes + sizes + sizes
   var free = FreeBits {}
   fields = counts.map(size => free.claim_field(size))
-  var state = List.filled(free.words.size, u64(0))
-  for at, field in fields { field.write(edit state, counts[at]) }
-  expect fields.map(field => field.read(state)) == counts
+  var state = List.filled(free.words.size, [u64(0); row_size])
+  for at, field in fields { field.write(edit state, [i16(counts[at]); row_size]) }
+  expect fields.map(field => Int(field.read(state)[0])) == counts
 }
 
 test "a field is used again once its limit has ended" {

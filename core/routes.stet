@@ -4,12 +4,16 @@
 // picks. Those picks' ranks are the digits of the index, once the path's first index is taken off.
 import u128 { U128 }
 import ./cards { Cards, SmallCount }
+import ./explore { end, root }
 import ./graph { Graph, Stage }
 import ./layout { Layout }
 import ./subsets { Shift, choose, find_patterns }
 
 // Listing this many paths takes about as long as they save in a few hundred draws.
 const max_routes = 512
+
+// A graph with more edges than this seldom has so few paths, so they aren't counted.
+const max_edges = 4096
 
 const max_hands = 8
 const search_width = 8
@@ -37,15 +41,17 @@ pub type Routes {
 
 // Returns none if the graph is better walked.
 pub fn Routes.of(graph: Graph, layout: Layout) -> Routes? {
-  if graph.path_count > max_routes or graph.known.size > max_hands { return none }
+  if graph.edges.size > max_edges or graph.known.size > max_hands { return none }
   count = try Int.of(graph.count)
+  path_count = count_paths(graph)
+  if path_count > max_routes { return none }
   var routes = Routes { count: u64(count) }
-  routes.routes.reserve_exact(graph.path_count)
-  routes.first_indexes.reserve_exact(graph.path_count + search_width)
+  routes.routes.reserve_exact(path_count)
+  routes.first_indexes.reserve_exact(path_count + search_width)
   for Stage { step, role, largest_pool, .. } in reverse graph.stages {
     if role is not :picks { continue }
     var digits = List<Digit>()
-    digits.reserve_exact(graph.path_count)
+    digits.reserve_exact(path_count)
     routes.columns.push(Column { largest_pool, seat: step.seat, digits })
   }
 
@@ -53,19 +59,46 @@ pub fn Routes.of(graph: Graph, layout: Layout) -> Routes? {
   var path = List.filled(graph.stages.size, 0), changed = 0, index: u64 = 0
   loop {
     for at in changed..path.size {
-      path[at] = if at == 0 { graph.root() } else { graph.edges[path[at - 1]].target }
+      path[at] = if at == 0 { root } else { graph.edges[path[at - 1]].target }
+      while not graph.is_live(graph.edges[path[at]]) { path[at] += 1 }
     }
 
     routes.first_indexes.push(index)
     index += routes.add(graph, layout, path)
-    turned = path.find_last_where(edge => not graph.edges[edge + 1].opens_node) else break
-    path[turned] += 1
-    changed = turned + 1
+    if index == count { break }
+    changed = path.size
+    while is_last_live(graph, path[changed - 1]) { changed -= 1 }
+    path[changed - 1] += 1
+    while not graph.is_live(graph.edges[path[changed - 1]]) { path[changed - 1] += 1 }
   }
 
   // A search reads a whole vector of these, even at the last route.
   routes.first_indexes.grow_by(search_width, u64.max_value())
   routes
+}
+
+// There are no more paths than deals, so the sums fit.
+fn count_paths(graph: Graph) -> Int {
+  if graph.stages.is_empty() { return 1 }
+  var paths = List.filled(graph.edges.size, 0), later = 0
+  paths[end] = 1
+  for at in reverse root..graph.edges.size {
+    edge = graph.edges[at]
+    paths[at] = later + paths[edge.target]
+    later = if edge.opens_node { 0 } else { paths[at] }
+  }
+
+  paths[root]
+}
+
+// Whether none of the node's later edges can lead to a deal.
+fn is_last_live(graph: Graph, edge: Size) -> Bool {
+  for later in graph.edges[edge + 1..] {
+    if later.opens_node { break }
+    if graph.is_live(later) { return false }
+  }
+
+  true
 }
 
 // Adds a path's route, and returns the number of deals along it.

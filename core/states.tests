@@ -1,23 +1,49 @@
+import arrays
+
 type Word = u64 where it < 4
+
+fn States.number_of(edit self, low: u64, high: u64, lane: Size) -> Int {
+  var rows = [[u64.max_value(); row_size]; 2], number = -1
+  rows[0][lane] = low
+  rows[1][lane] = high
+  @add(rows, u16(1) << lane, (_, found) => { number = found })
+  number
+}
+
+fn States.get(self, number: Size) -> (u64, u64) {
+  var rows = [[u64(0); row_size]; 2]
+  @read(number - number % row_size, edit rows)
+  (rows[0][number % row_size], rows[1][number % row_size])
+}
 
 test "states are numbered as a Map's keys are" (batches: List<List<(Word, Word)>>) {
   var states = States.new(2)
   for batch in batches {
     var model = Map<(u64, u64), Int>()
-    for (low, high) in batch {
+    for at, (low, high) in batch {
       number = model.get_or_insert((low, high), model.size)
-      expect states.number_of([low, high]) == number
-      expect states.get(number) == [low, high]
+      expect states.number_of(low, high, at % row_size) == number
     }
 
-    expect states.size == model.size
-    states.clear()
+    states.end_step()
+    expect states.count == model.size
+    for state, number in model { expect states.get(number) == state }
   }
 }
 
 test "states keep their numbers as the table grows" {
   var states = States.new(2)
   for _ in 0..2 {
-    for n in 0..3000 { expect states.number_of([u64(n % 7), u64(n) << 48]) == n }
+    for n in 0..3000 { expect states.number_of(u64(n % 7), u64(n) << 48, 0) == n }
   }
+}
+
+test "a state that's twice in one row is only added once" {
+  var states = States.new(1), numbers = List<u32>()
+  states.add(
+    [arrays.map([5, 9, 5, 7, 9, 0, 0, 0, 0, 0, 0, 0, 0, 0, 0, 0], word => u64(word))],
+    0b1_0111,
+    (_, number) => numbers.push(number),
+  )
+  expect numbers == [0, 1, 0, 1] and states.next_count == 2
 }
