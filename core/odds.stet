@@ -2,7 +2,7 @@
 import ./cards { Card, Cards, Count, lowest }
 import ./explore { root }
 import ./graph { Graph, Stage }
-import ./subsets { choose }
+import ./subsets { choose, divide }
 
 pub type Odds {
   // The number of deals that fit.
@@ -16,25 +16,53 @@ pub fn Odds.ways(self, hand: Size, card: Card) -> i128 { @ways_by_hand[hand][car
 // The same odds as a float. That's rounded, so ask `ways` whether a card is certain.
 pub fn Odds.chance(self, hand: Size, card: Card) -> F64 { F64(@ways(hand, card)) / F64(@total) }
 
-pub fn of(graph: Graph) -> Odds {
+pub simd fn of(graph: Graph) -> Odds {
+  // No number on the way is larger than the count, so most positions need only 64 bits.
+  if graph.is_wide(root) {
+    add_up<i128>(graph, edge => graph.total(edge), (a, b) => a * b, n => n, n => n)
+  } else {
+    add_up<u64>(graph, edge => graph.totals[edge], (a, b) => a * b, n => n, n => n)
+  }
+}
+
+inline fn add_up<N: Addable>(
+  graph: Graph,
+  total: fn(Size) -> N,
+  times: fn(N, N) -> N,
+  from_u64: fn(u64) -> N,
+  widen: fn(N) -> i128,
+) -> Odds {
   var odds = Odds { total: graph.count, ways_by_hand: List.filled(graph.known.size, [i128(0); 64]) }
   for hand, known in graph.known { odds.set(hand, known, graph.count) }
 
-  // For each node, the ways to deal the cards that come before it.
-  var arrivals = List.filled(graph.edges.size + 1, i128(0))
-  arrivals[root] = 1
+  // For each node of a layer, the ways to deal the cards that come before it. These are counted
+  // from 1, and item 0 takes what goes to the ends.
+  widest = graph.stages.map(stage => stage.end_edge - stage.first_edge).max() else 1
+  var arrivals = List<N>.filled(widest + 1, 0), next_arrivals = List<N>.filled(widest + 1, 0)
+  arrivals[1] = from_u64(1)
 
   // The deals in which a given card of the group is still in the pool.
   var unclaimed: i128 = 0
-  for stage in graph.stages {
-    step = stage.step
-    deals_by_share = cross_layer(graph, stage, edit arrivals)
+  for Stage { step, first_edge, end_edge, .. } in graph.stages {
+    var deals_by_share: [N; 65] = [0; 65], node = 0
+    for offset, edge in graph.edges[first_edge..end_edge] {
+      node = max(node, (offset + 1) * Int(edge.opens_node))
+      finishes = total(edge.target + edge.target_span)
+
+      // A dead end can have more arrivals than there are deals, and so could overflow.
+      through = times(arrivals[node], from_u64(step.choices(edge) * u64(finishes != 0)))
+      deals_by_share[edge.share] += times(through, finishes)
+      next_arrivals[max(edge.target - end_edge + 1, 0)] += through
+    }
+
+    arrivals[..end_edge - first_edge + 1].fill(0)
+    swap(edit arrivals, edit next_arrivals)
     if step.is_single_card {
-      for seat, hand in graph.hands { odds.set(hand, step.group, deals_by_share[seat]) }
+      for seat, hand in graph.hands { odds.set(hand, step.group, widen(deals_by_share[seat])) }
       continue
     }
 
-    ways = ways_per_card(deals_by_share, step.group.count_ones())
+    ways = ways_per_card(share => widen(deals_by_share[share]), step.group.count_ones())
     odds.set(graph.hands[step.seat], step.group, ways)
     unclaimed = (if step.opens_group { graph.count } else { unclaimed }) - ways
     if step.last_seat is some(seat) { odds.set(graph.hands[seat], step.group, unclaimed) }
@@ -43,29 +71,14 @@ pub fn of(graph: Graph) -> Odds {
   odds
 }
 
-// Carries the arrivals on to the next layer, and returns the number of deals that have each share.
-fn cross_layer(graph: Graph, stage: Stage, edit arrivals: [i128]) -> [i128; 65] {
-  var deals_by_share = [i128(0); 65], arrived: i128 = 0
-  for at in stage.first_edge..stage.end_edge {
-    edge = graph.edges[at]
-    if edge.opens_node { arrived = arrivals[at] }
-
-    // A dead end can have more arrivals than there are deals, and so could overflow.
-    if not graph.is_live(edge) { continue }
-    deals_by_share[edge.share] += arrived * (graph.total(at) - graph.skipped(at))
-    choices = if stage.step.is_single_card { 1 } else { choose(edge.pool, edge.share) }
-    arrivals[edge.target] += arrived * choices
-  }
-
-  deals_by_share
-}
-
 // A group's cards are interchangeable, so each choice of a share is in equally many deals. Dividing
 // first is therefore exact, and keeps every product within the count.
-fn ways_per_card(deals_by_share: [i128; 65], group_size: Count) -> i128 {
+inline fn ways_per_card(deals_with: fn(Count) -> i128, group_size: Count) -> i128 {
   var ways: i128 = 0
   for share in 1..=group_size {
-    ways += deals_by_share[share] / choose(group_size, share) * choose(group_size - 1, share - 1)
+    deals = deals_with(share)
+    if deals == 0 { continue }
+    ways += divide(deals, choose(group_size, share)).0 * choose(group_size - 1, share - 1)
   }
 
   ways
