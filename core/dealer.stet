@@ -25,8 +25,8 @@ type Shortcut = listed(List<Cards>) | routes(Routes) | walk
 pub fn Dealer.new(take graph: Graph) -> Dealer {
   layout = Layout.new(graph)
   shortcut: Shortcut = match Routes.of(graph, layout) {
-    some(routes) if routes.count <= max_listed =>
-      :listed(list_deals(routes, layout, graph.known.size))
+    some(routes) if graph.count <= max_listed =>
+      :listed(list_deals(routes, layout, Int(graph.count), graph.known.size))
     some(routes) => :routes(routes)
     none => :walk
   }
@@ -34,8 +34,7 @@ pub fn Dealer.new(take graph: Graph) -> Dealer {
   Dealer { graph, layout, shortcut }
 }
 
-fn list_deals(routes: Routes, layout: Layout, hands: Size) -> List<Cards> {
-  count = Int(routes.count)
+fn list_deals(routes: Routes, layout: Layout, count: Size, hands: Size) -> List<Cards> {
   var deals = List.filled(count * hands, Cards(0)), drawn = [u64(0); block_lanes]
   for first in 0..count by block_lanes {
     lanes = min(count - first, block_lanes)

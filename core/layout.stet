@@ -149,6 +149,8 @@ inline fn cards_at(cards_in: [[Cards; 256]], places: u64) -> Cards {
 
 // Spreads a hand's picks over the places of its pool, and returns the places and the cards picked.
 inline fn pick(cards_in: [[Cards; 256]], pool: u64, picks: u64) -> (u64, Cards) {
+  require cards_in.size <= 8
+
   var places: u64 = 0, cards: Cards = 0, unused = picks
   for byte, table in cards_in {
     spread = spreads[u8.wrap(pool >> (8 * byte))]

@@ -6,7 +6,7 @@ import ./evidence { Limit }
 // Takes next whichever group leaves the fewest states, by a rough estimate.
 pub fn order_groups(edit groups: [Cards], limits: [Limit]) {
   var dealt: Cards = 0
-  for at in 0..groups.size {
+  for at in 0..groups.size - 1 {
     best = groups[at..].find_min_by(group => estimate_states(limits, dealt | group))
       else panic("a group is left")
     groups.swap(at, at + best)

@@ -4,7 +4,7 @@
 // picks. Those picks' ranks are the digits of the index, once the path's first index is taken off.
 import u128 { U128 }
 import ./cards { Cards, SmallCount }
-import ./explore { end, root }
+import ./explore { Edge, root }
 import ./graph { Graph, Stage }
 import ./layout { Layout }
 import ./subsets { Shift, choose, find_patterns }
@@ -12,7 +12,7 @@ import ./subsets { Shift, choose, find_patterns }
 // Listing this many paths takes about as long as they save in a few hundred draws.
 const max_routes = 512
 
-// A graph with more edges than this seldom has so few paths, so they aren't counted.
+// A graph with more edges than this seldom has so few paths, so they aren't looked for.
 const max_edges = 4096
 
 const max_hands = 8
@@ -32,101 +32,97 @@ data Route {
 }
 
 pub type Routes {
-  pub readonly count: u64 where 1 <= it <= Int.max_value(),
-  routes: List<Route> = [],
-  first_indexes: List<u64> = [],
+  routes: List<Route>,
+  first_indexes: List<u64>,
   // These are from the last step back.
-  columns: List<Column> = [],
+  columns: List<Column>,
 }
 
+// The start of a path, as its last edge and the number of the prefix before that.
+data Prefix { edge: u32, before: u32 }
+
+// A route that's being read back from its end.
+data Draft { prefix: u32, deals: u64 = 1, picks_filled: [u8; max_hands] = [0; max_hands] }
+
 // Returns none if the graph is better walked.
-pub fn Routes.of(graph: Graph, layout: Layout) -> Routes? {
-  if graph.edges.size > max_edges or graph.known.size > max_hands { return none }
-  count = try Int.of(graph.count)
-  path_count = count_paths(graph)
-  if path_count > max_routes { return none }
-  var routes = Routes { count: u64(count) }
-  routes.routes.reserve_exact(path_count)
-  routes.first_indexes.reserve_exact(path_count + search_width)
-  for Stage { step, role, largest_pool, .. } in reverse graph.stages {
-    if role is not :picks { continue }
-    var digits = List<Digit>()
-    digits.reserve_exact(path_count)
-    routes.columns.push(Column { largest_pool, seat: step.seat, digits })
+pub simd fn Routes.of(graph: Graph, layout: Layout) -> Routes? {
+  if graph.is_wide(root) or graph.edges.size > max_edges or graph.known.size > max_hands {
+    return none
   }
 
-  // This counts through the paths as an odometer does. It has an edge for each stage.
-  var path = List.filled(graph.stages.size, 0), changed = 0, index: u64 = 0
-  loop {
-    for at in changed..path.size {
-      path[at] = if at == 0 { root } else { graph.edges[path[at - 1]].target }
-      while not graph.is_live(graph.edges[path[at]]) { path[at] += 1 }
+  (prefixes, path_count) = try list_prefixes(graph)
+  var known = [Cards(0); max_hands]
+  for hand, cards in graph.known { known[hand] = cards }
+
+  var routes = List.filled(path_count, Route { reciprocal: u128.zero, certain: known })
+  var drafts =
+    List.filled_by(path_count, at => Draft { prefix: u32(prefixes.size - path_count + at) })
+  var columns = List<Column>(), placed = 0
+  for Stage { step, role, largest_pool, .. } in reverse graph.stages {
+    if role is :chooses_owner {
+      for at, draft in drafts {
+        seat = graph.edges[prefixes[draft.prefix].edge].share
+        routes[at].certain[graph.hands[seat]] |= step.group
+      }
+    } else if role is :picks {
+      is_first_hand = graph.hands[step.seat] == 0
+      var digits = List.filled(path_count, Digit { choices: 0, share: 0, shift: 0 })
+      for at, edit draft in drafts {
+        Edge { share, pool, .. } = graph.edges[prefixes[draft.prefix].edge]
+        shift = if is_first_hand { placed } else { draft.picks_filled[step.seat] }
+        digits[at] = Digit { choices: choose(pool, share), share, shift: u8(shift * Int(pool > 0)) }
+        draft.picks_filled[step.seat] += pool
+        draft.deals *= digits[at].choices
+      }
+
+      columns.push(Column { largest_pool, seat: step.seat, digits })
     }
 
-    routes.first_indexes.push(index)
-    index += routes.add(graph, layout, path)
-    if index == count { break }
-    changed = path.size
-    while is_last_live(graph, path[changed - 1]) { changed -= 1 }
-    path[changed - 1] += 1
-    while not graph.is_live(graph.edges[path[changed - 1]]) { path[changed - 1] += 1 }
+    if step.opens_group and step.group & layout.cards != 0 { placed += step.group.count_ones() }
+    for edit draft in drafts { draft.prefix = prefixes[draft.prefix].before }
   }
 
   // A search reads a whole vector of these, even at the last route.
-  routes.first_indexes.grow_by(search_width, u64.max_value())
-  routes
-}
-
-// There are no more paths than deals, so the sums fit.
-fn count_paths(graph: Graph) -> Int {
-  if graph.stages.is_empty() { return 1 }
-  var paths = List.filled(graph.edges.size, 0), later = 0
-  paths[end] = 1
-  for at in reverse root..graph.edges.size {
-    edge = graph.edges[at]
-    paths[at] = later + paths[edge.target]
-    later = if edge.opens_node { 0 } else { paths[at] }
+  var first_indexes = List.filled(path_count + search_width, u64.max_value()), count: u64 = 0
+  for at, Draft { deals, .. } in drafts {
+    first_indexes[at] = count
+    count += deals
+    (low, _) = (u64.max_value() % deals).div_wide(u64.max_value(), deals)
+    routes[at].reciprocal = U128 { high: u64.max_value() / deals, low }
   }
 
-  paths[root]
+  Routes { routes, first_indexes, columns }
 }
 
-// Whether none of the node's later edges can lead to a deal.
-fn is_last_live(graph: Graph, edge: Size) -> Bool {
-  for later in graph.edges[edge + 1..] {
-    if later.opens_node { break }
-    if graph.is_live(later) { return false }
-  }
+// Lists the prefixes that can lead to a deal, by length and then in order, so that the whole paths
+// come last. Also returns how many of those there are, or none if there are too many.
+inline fn list_prefixes(graph: Graph) -> (List<Prefix>, Size)? {
+  var prefixes = List<Prefix>(), first = 0
+  prefixes.reserve(4 * graph.stages.size + 1)
+  prefixes.push(Prefix { edge: 0, before: 0 })
+  for stage in graph.stages {
+    next_first = prefixes.size
+    for before in first..next_first {
+      edge = graph.edges[prefixes[before].edge]
+      (node, end) = if before == 0 {
+        (root, stage.end_edge)
+      } else {
+        (Int(edge.target), edge.target + edge.target_span + 1)
+      }
 
-  true
-}
-
-// Adds a path's route, and returns the number of deals along it.
-inline fn Routes.add(edit self, graph: Graph, layout: Layout, path: [Int]) -> u64 {
-  var certain = [Cards(0); max_hands]
-  for hand, known in graph.known { certain[hand] = known }
-  var deals: u64 = 1, filled = [0; max_hands], placed = 0, column = 0
-  for at, Stage { step, role, .. } in reverse graph.stages {
-    edge = graph.edges[path[at]]
-    width = step.group.count_ones()
-    if role is :chooses_owner {
-      certain[graph.hands[edge.share]] |= step.group
-    } else if role is :picks {
-      choices = choose(edge.pool, edge.share)
-      below = if graph.hands[step.seat] == 0 { placed } else { filled[step.seat] }
-      shift = u8(if edge.pool == 0 { 0 } else { below })
-      @columns[column].digits.push(Digit { choices, share: edge.share, shift })
-      column += 1
-      filled[step.seat] += edge.pool
-      deals *= choices
+      for at in node..end {
+        if graph.is_live(graph.edges[at]) {
+          prefixes.push(Prefix { edge: u32(at), before: u32(before) })
+        }
+      }
     }
 
-    if step.opens_group and step.group & layout.cards != 0 { placed += width }
+    first = next_first
+    if prefixes.size - first > max_routes { return none }
   }
 
-  (low, _) = (u64.max_value() % deals).div_wide(u64.max_value(), deals)
-  @routes.push(Route { reciprocal: U128 { high: u64.max_value() / deals, low }, certain })
-  deals
+  path_count = prefixes.size - first
+  (prefixes, path_count)
 }
 
 // Writes these indexes' deals end to end.

@@ -131,7 +131,7 @@ data ByteTable {
 
 pub type Shift = u8 where it < 64
 
-const guide_bits = 10
+const guide_bits = 9
 const byte_tables = make_byte_tables()
 
 fn make_byte_tables() -> [[ByteTable; searched_bits + 1]; searched_bytes] {
