@@ -147,27 +147,27 @@ inline fn Explorer.give_share(
   before: [Row],
   edit after: [Row],
 ) {
-  var pools = [i16(group_size); row_size]
+  var pools = [i32(group_size); row_size]
   if not opens_group {
     sizes = @pools[first..first + row_size]
     for lane in 0..row_size { pools[lane] = sizes[lane] }
   }
 
   // The share has to leave a pool that the other owners can take between them.
-  var fewest_left = [i16(0); row_size]
-  var most_left = [i16(0); row_size]
-  var is_stuck = [i16(0); row_size]
+  var fewest_left = [i32(0); row_size]
+  var most_left = [i32(0); row_size]
+  var is_stuck = [i32(0); row_size]
   for other in owners[1..] {
     (fewest, most) = plan.shares(other, before, group_size)
     for lane in 0..row_size {
       fewest_left[lane] += fewest[lane]
       most_left[lane] += most[lane]
-      is_stuck[lane] |= i16(fewest[lane] > most[lane])
+      is_stuck[lane] |= i32(fewest[lane] > most[lane])
     }
   }
 
   (own_fewest, own_most) = plan.shares(owners[0], before, group_size)
-  var shares = [i16(0); row_size], edge_counts = [i16(0); row_size], left = [i16(0); row_size]
+  var shares = [i32(0); row_size], edge_counts = [i32(0); row_size], left = [i32(0); row_size]
   for lane in 0..row_size {
     shares[lane] = max(own_fewest[lane], pools[lane] - most_left[lane])
     most = min(own_most[lane], pools[lane] - fewest_left[lane])
@@ -221,11 +221,11 @@ inline fn Explorer.give_card(
     plan.advance(owner, before, [0; row_size], edit passed)
   }
 
-  var edge_counts = [i16(0); row_size]
+  var edge_counts = [i32(0); row_size]
   for at in 0..owners.size {
     lanes = can_take[at] & @real_lanes(first) & ~two_must & (must_take[at] | ~one_must)
     can_take[at] = lanes
-    for lane in 0..row_size { edge_counts[lane] += i16((lanes >> lane) & 1) }
+    for lane in 0..row_size { edge_counts[lane] += i32((lanes >> lane) & 1) }
   }
 
   first_edges = @add_nodes(first, edge_counts)

@@ -177,7 +177,7 @@ fn run_starts(bits: u64, width: Int) -> u64 {
 }
 
 // A number of cards for each state in a row.
-pub type Counts = [i16; row_size]
+pub type Counts = [i32; row_size]
 
 // Returns the fewest and the most cards that an owner can take from a group of this size, so that
 // each of its limits can still be met. Where it can't take any number, the first is larger.
@@ -187,7 +187,7 @@ pub inline fn Plan.shares(
   states: [Row],
   group_size: Count,
 ) -> (Counts, Counts) {
-  var fewest = [i16(0); row_size], most = [i16(group_size); row_size]
+  var fewest = [i32(0); row_size], most = [i32(group_size); row_size]
   for counter in @counters[owner.first_counter..owner.end_counter] {
     counts = counter.field.read(states)
     for lane in 0..row_size {
@@ -221,8 +221,8 @@ inline fn Field.bits(self) -> u64 { u64(@mask) <<% @shift }
 
 inline fn Field.read(self, states: [Row]) -> Counts {
   row = states[@word]
-  var counts = [i16(0); row_size]
-  for lane in 0..row_size { counts[lane] = i16((row[lane] >> @shift) & @mask) }
+  var counts = [i32(0); row_size]
+  for lane in 0..row_size { counts[lane] = i32((row[lane] >> @shift) & @mask) }
   counts
 }
 

@@ -41,7 +41,7 @@ test "a share leaves every limit within reach, and each way through ends in the 
     ranges = [(1, 3), (0, 3), (2, 2), (3 - first, 3 - first), (1 + first, 1 + first)]
     for at, owner in suits.owners {
       expect suits.first_shares(owner, state, 4) == ranges[at]
-      suits.advance(owner, copy state, [i16(shares[at]); row_size], edit state)
+      suits.advance(owner, copy state, [i32(shares[at]); row_size], edit state)
     }
 
     expect state == [[0; row_size]]
@@ -65,7 +65,7 @@ test "fields don't overlap, however many there are" (sizes: List<Count>) {
   var free = FreeBits {}
   fields = counts.map(size => free.claim_field(size))
   var state = List.filled(free.words.size, [u64(0); row_size])
-  for at, field in fields { field.write(edit state, [i16(counts[at]); row_size]) }
+  for at, field in fields { field.write(edit state, [i32(counts[at]); row_size]) }
   expect fields.map(field => Int(field.read(state)[0])) == counts
 }
 
