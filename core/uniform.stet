@@ -2,6 +2,8 @@
 import random { Rng }
 import u128 { U128 }
 
+const max_narrow_bound: u64 = 1 << 63
+
 // Returns a number from 0 to `bound - 1`, each equally likely.
 pub fn below(edit rng: Rng, bound: i128) -> i128 {
   require bound >= 1
@@ -9,7 +11,7 @@ pub fn below(edit rng: Rng, bound: i128) -> i128 {
 
   // A remainder would favor the small numbers. This draws just enough bits, and draws again if
   // they're too large, which happens less than half of the time.
-  if bound <= Int.max_value() { return narrow_below(edit rng, u64(bound)) }
+  if bound <= max_narrow_bound { return narrow_below(edit rng, u64(bound)) }
   high_mask = mask_of_width(u128.wrap(bound - 1).high.bit_width())
   loop {
     number = U128 { high: rng.next() & high_mask, low: rng.next() }.wrap_to_i128()
@@ -17,9 +19,9 @@ pub fn below(edit rng: Rng, bound: i128) -> i128 {
   }
 }
 
-// The same, for a bound that's under 2^63.
+// The same, for a bound of at most 2^63.
 pub inline fn narrow_below(edit rng: Rng, bound: u64) -> u64 {
-  require 1 <= bound <= Int.max_value()
+  require 1 <= bound <= max_narrow_bound
   claim result < bound
 
   mask = mask_of_width((bound - 1).bit_width())
@@ -31,7 +33,7 @@ pub inline fn narrow_below(edit rng: Rng, bound: u64) -> u64 {
 
 // Draws what a call of `narrow_below` for each of the numbers would.
 pub inline fn fill_below(edit rng: Rng, bound: u64, edit numbers: [u64]) {
-  require 1 <= bound <= Int.max_value()
+  require 1 <= bound <= max_narrow_bound
 
   // A number that's too large is overwritten, since a branch on that would often be mispredicted.
   mask = mask_of_width((bound - 1).bit_width())
