@@ -80,6 +80,10 @@ pub inline fn Deals.draw_into(self, edit rng: Rng, edit deal: [Cards]) {
 // the deals that as many calls of `draw` would return, but this is about twice as fast.
 pub fn Deals.draw_many(self, edit rng: Rng, edit deals: [Cards]) {
   require deals.is_empty() or deals.size % @evidence.hands.size == 0
+  tested claim if not deals.is_empty() {
+    every deal in deals.chunks(@evidence.hands.size) { @evidence.fits(deal) }
+  }
+
   claim never allocates
 
   if deals.is_empty() { return }

@@ -11,6 +11,9 @@ pub type Count = Int where 0 <= it <= 64
 // The same, for tables that have many.
 pub type SmallCount = u8 where it <= 64
 
+// A position in a word.
+pub type Shift = u8 where it < 64
+
 pub fn only(card: Card) -> Cards { u64(1) << card }
 
 pub fn has(cards: Cards, card: Card) -> Bool { (cards >> card) & 1 == 1 }

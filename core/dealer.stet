@@ -35,22 +35,27 @@ pub fn Dealer.new(take graph: Graph) -> Dealer {
 }
 
 fn list_deals(routes: Routes, layout: Layout, count: Size, hands: Size) -> List<Cards> {
-  var deals = List.filled(count * hands, Cards(0)), drawn = [u64(0); block_lanes]
+  var deals = List.filled(count * hands, Cards(0)), numbers = [u64(0); block_lanes]
   for first in 0..count by block_lanes {
     lanes = min(count - first, block_lanes)
-    for lane in 0..lanes { drawn[lane] = u64(first + lane) }
-    write_on_routes(
-      routes,
-      layout,
-      drawn[..lanes],
-      edit deals[first * hands..(first + lanes) * hands],
-    )
+    for lane in 0..lanes { numbers[lane] = u64(first + lane) }
+    edit block = deals[first * hands..(first + lanes) * hands]
+    write_on_routes(routes, layout, numbers[..lanes], edit block)
   }
 
   deals
 }
 
 inline fn copy_listed(listed: [Cards], hands: Size, drawn: [u64], edit deals: [Cards]) {
+  // Most games hide three hands, so that gets a loop that's unrolled.
+  if hands == 3 {
+    copy_each(listed, 3, drawn, edit deals)
+  } else {
+    copy_each(listed, hands, drawn, edit deals)
+  }
+}
+
+inline fn copy_each(listed: [Cards], hands: Size, drawn: [u64], edit deals: [Cards]) {
   for lane, index in drawn {
     for hand in 0..hands {
       deals[lane * hands + hand] = listed[Int(index) * hands + hand]
@@ -75,11 +80,7 @@ pub inline fn Dealer.draw_one(self, edit rng: Rng, edit deal: [Cards]) {
 
   index = uniform.narrow_below(edit rng, u64(@graph.count))
   if @shortcut is :listed(listed) {
-    if deal.size == 3 {
-      copy_listed(listed, 3, [index], edit deal)
-    } else {
-      copy_listed(listed, deal.size, [index], edit deal)
-    }
+    copy_listed(listed, deal.size, [index], edit deal)
   } else if @shortcut is :routes(routes) {
     write_on_route(routes, @layout, index, edit deal)
   }
@@ -99,20 +100,12 @@ pub simd fn Dealer.draw_many(self, edit rng: Rng, count: Size, edit deals: [Card
     }
 
     match @shortcut {
-      :listed(listed) if hands == 3 => copy_listed(listed, 3, drawn[..lanes], edit block)
       :listed(listed) => copy_listed(listed, hands, drawn[..lanes], edit block)
       :routes(routes) => write_on_routes(routes, @layout, drawn[..lanes], edit block)
       :walk if @graph.hands.size <= block_seats =>
         draw_by_walks(@graph, @layout, edit rng, lanes, edit block)
       :walk => {
-        for lane in 0..lanes {
-          write_by_walk(
-            @graph,
-            @layout,
-            uniform.below(edit rng, @graph.count),
-            edit block.chunk(lane, hands),
-          )
-        }
+        for lane in 0..lanes { @draw_one(edit rng, edit block.chunk(lane, hands)) }
       }
     }
   }

@@ -1,6 +1,6 @@
 // Finds the states that dealing can reach, a step at a time, and the edges between them.
 import masks
-import ./cards { Cards, Count, SmallCount }
+import ./cards { Cards, SmallCount }
 import ./plan { Counts, Owner, Plan, Seat }
 import ./states { Row, States, row_size }
 import ./subsets { choose }
@@ -25,9 +25,9 @@ TooLarge is Shown {
 // the pool. A group of one card has just one step, which chooses its owner.
 pub data Step {
   group: Cards,
-  is_single_card: Bool = false,
-  opens_group: Bool = true,
-  seat: Seat = 0,
+  is_single_card: Bool,
+  opens_group: Bool,
+  seat: Seat,
   // In a group's last step, its last owner, who gets the rest of the pool.
   last_seat: Seat? = none,
 }
@@ -49,7 +49,7 @@ pub data Edge {
 }
 
 // The first two edges stand for every state that has no way on, and for the end of the deal.
-pub const dead_end = 0
+const dead_end = 0
 pub const end = 1
 
 // The node that every deal starts from.
@@ -64,6 +64,7 @@ pub data Explored { layers: List<Layer> = [], edges: List<Edge> = [Edge {}, Edge
 data Node { first_edge: u32, span: u8 }
 
 type Explorer {
+  max_size: TableSize,
   found: Explored = Explored {},
   states: States,
   // These have an item for each state. The pools' sizes follow from the states, and are only kept
@@ -73,60 +74,27 @@ type Explorer {
   next_pools: List<u8> = [],
 }
 
+// A row of states from the `first` on, and scratch space for what they become.
+data Rows { first: Size = 0, before: List<Row>, passed: List<Row>, after: List<Row> }
+
 pub simd fn explore(plan: Plan, max_size: TableSize) -> Explored fails TooLarge {
-  var explorer = Explorer { states: States.new(plan.state_size) }
-  var scratch = List.filled(3 * plan.state_size, [u64(0); row_size])
-  size = plan.state_size
+  var explorer = Explorer { max_size, states: States.new(plan.state_size) }
+  blank = List.filled(plan.state_size, [u64(0); row_size])
+  var rows = Rows { before: blank, passed: blank, after: blank }
   for group in plan.groups {
     owners = plan.owners[group.first_owner..group.end_owner]
     is_single_card = group.cards.count_ones() == 1
-    for at in 0..(if is_single_card { 1 } else { max(owners.size - 1, 1) }) {
-      first_edge = explorer.found.edges.size
-      for first in 0..explorer.states.count by row_size {
-        explorer.states.read(first, edit scratch[..size])
-        if is_single_card {
-          explorer.give_card(
-            plan,
-            owners,
-            first,
-            scratch[..size],
-            edit scratch[size..2 * size],
-            edit scratch[2 * size..],
-          )
-        } else {
-          explorer.give_share(
-            plan,
-            owners[at..],
-            group.cards.count_ones(),
-            at == 0,
-            first,
-            scratch[..size],
-            edit scratch[size..2 * size],
-          )
-        }
-
-        // With hundreds of limits, a layer's states can take more memory than the edges do.
-        edge_count = explorer.found.edges.size - root
-        if max(edge_count, explorer.states.next_count * size) > max_size {
-          fail :table_is_full(max_size)
-        }
-      }
-
-      last_seat = if not is_single_card and at + 2 == owners.size {
-        some(owners[at + 1].seat)
-      } else {
-        none
-      }
-
-      step = Step {
+    step_count = if is_single_card { 1 } else { max(owners.size - 1, 1) }
+    for at in 0..step_count {
+      var step = Step {
         group: group.cards,
         is_single_card,
         opens_group: at == 0,
         seat: owners[at].seat,
-        last_seat,
       }
 
-      explorer.end_layer(Layer { step, first_edge, end_edge: explorer.found.edges.size })
+      if not is_single_card and at + 2 == owners.size { step.last_seat = owners[at + 1].seat }
+      explorer.take_step(plan, step, owners[at..], edit rows)
     }
   }
 
@@ -136,20 +104,37 @@ pub simd fn explore(plan: Plan, max_size: TableSize) -> Explored fails TooLarge 
   take explorer.found
 }
 
+// Adds a layer. `owners` are those that haven't had their share of the step's group.
+inline fn Explorer.take_step(edit self, plan: Plan, step: Step, owners: [Owner], edit rows: Rows)
+    fails TooLarge {
+  first_edge = @found.edges.size
+  for first in 0..@states.count by row_size {
+    rows.first = first
+    @states.read(first, edit rows.before)
+    if step.is_single_card {
+      @give_card(plan, owners, edit rows)
+    } else {
+      @give_share(plan, step, owners, edit rows)
+    }
+
+    // With hundreds of limits, a layer's states can take more memory than the edges do.
+    size = max(@found.edges.size - root, @states.next_count * plan.state_size)
+    if size > @max_size { fail :table_is_full(@max_size) }
+  }
+
+  @link_last_layer()
+  @found.layers.push(Layer { step, first_edge, end_edge: @found.edges.size })
+  @states.end_step()
+  @nodes.clear()
+  swap(edit @pools, edit @next_pools)
+}
+
 // Gives the first of a group's remaining owners its share, in a row of states.
-inline fn Explorer.give_share(
-  edit self,
-  plan: Plan,
-  owners: [Owner],
-  group_size: Count,
-  opens_group: Bool,
-  first: Size,
-  before: [Row],
-  edit after: [Row],
-) {
+inline fn Explorer.give_share(edit self, plan: Plan, step: Step, owners: [Owner], edit rows: Rows) {
+  group_size = step.group.count_ones()
   var pools = [i32(group_size); row_size]
-  if not opens_group {
-    sizes = @pools[first..first + row_size]
+  if not step.opens_group {
+    sizes = @pools[rows.first..][..row_size]
     for lane in 0..row_size { pools[lane] = sizes[lane] }
   }
 
@@ -158,7 +143,7 @@ inline fn Explorer.give_share(
   var most_left = [i32(0); row_size]
   var is_stuck = [i32(0); row_size]
   for other in owners[1..] {
-    (fewest, most) = plan.shares(other, before, group_size)
+    (fewest, most) = plan.shares(other, rows.before, group_size)
     for lane in 0..row_size {
       fewest_left[lane] += fewest[lane]
       most_left[lane] += most[lane]
@@ -166,7 +151,7 @@ inline fn Explorer.give_share(
     }
   }
 
-  (own_fewest, own_most) = plan.shares(owners[0], before, group_size)
+  (own_fewest, own_most) = plan.shares(owners[0], rows.before, group_size)
   var shares = [i32(0); row_size], edge_counts = [i32(0); row_size], left = [i32(0); row_size]
   for lane in 0..row_size {
     shares[lane] = max(own_fewest[lane], pools[lane] - most_left[lane])
@@ -174,16 +159,16 @@ inline fn Explorer.give_share(
     edge_counts[lane] = if is_stuck[lane] == 0 { max(most - shares[lane] + 1, 0) } else { 0 }
   }
 
-  first_edges = @add_nodes(first, edge_counts)
+  first_edges = @add_nodes(rows.first, edge_counts)
   for offset in 0..=group_size {
-    lanes = @real_lanes(first) & masks.bitmask_x16(lane => edge_counts[lane] > offset)
+    lanes = @real_lanes(rows.first) & masks.bitmask_x16(lane => edge_counts[lane] > offset)
     if lanes == 0 { break }
     for lane in 0..row_size { left[lane] = pools[lane] - shares[lane] }
-    copy_rows(before, edit after)
-    plan.advance(owners[0], before, shares, edit after)
-    if owners.size == 2 { plan.advance(owners[1], before, left, edit after) }
+    copy_rows(rows.before, edit rows.after)
+    plan.advance(owners[0], rows.before, shares, edit rows.after)
+    if owners.size == 2 { plan.advance(owners[1], rows.before, left, edit rows.after) }
     @next_pools.grow_to(@states.next_count + 2 * row_size, 0)
-    @states.add(after, lanes, (lane, target) => {
+    @states.add(rows.after, lanes, (lane, target) => {
       @found.edges[first_edges[lane] + offset] = Edge {
         target,
         share: u8(shares[lane]),
@@ -200,41 +185,33 @@ inline fn Explorer.give_share(
 
 // Gives a single card to each owner that can take it, in a row of states. The last owner's edge
 // comes first, which is the order that a step for each owner would give.
-inline fn Explorer.give_card(
-  edit self,
-  plan: Plan,
-  owners: [Owner],
-  first: Size,
-  before: [Row],
-  edit passed: [Row],
-  edit after: [Row],
-) {
+inline fn Explorer.give_card(edit self, plan: Plan, owners: [Owner], edit rows: Rows) {
   // `passed` is the state if they all pass the card up. The masks have a bit for each lane.
   var can_take = [u16(0); 64], must_take = [u16(0); 64], one_must: u16 = 0, two_must: u16 = 0
-  copy_rows(before, edit passed)
+  copy_rows(rows.before, edit rows.passed)
   for at, owner in owners {
-    (fewest, most) = plan.shares(owner, before, 1)
+    (fewest, most) = plan.shares(owner, rows.before, 1)
     can_take[at] = masks.bitmask_x16(lane => (fewest[lane] <= 1) & (most[lane] == 1))
     must_take[at] = masks.bitmask_x16(lane => (fewest[lane] > 0) | (most[lane] < 0))
     two_must |= one_must & must_take[at]
     one_must |= must_take[at]
-    plan.advance(owner, before, [0; row_size], edit passed)
+    plan.advance(owner, rows.before, [0; row_size], edit rows.passed)
   }
 
   var edge_counts = [i32(0); row_size]
   for at in 0..owners.size {
-    lanes = can_take[at] & @real_lanes(first) & ~two_must & (must_take[at] | ~one_must)
+    lanes = can_take[at] & @real_lanes(rows.first) & ~two_must & (must_take[at] | ~one_must)
     can_take[at] = lanes
     for lane in 0..row_size { edge_counts[lane] += i32((lanes >> lane) & 1) }
   }
 
-  first_edges = @add_nodes(first, edge_counts)
+  first_edges = @add_nodes(rows.first, edge_counts)
   var next_edges = copy first_edges
   for at, owner in reverse owners {
     if can_take[at] == 0 { continue }
-    copy_rows(passed, edit after)
-    plan.advance(owner, before, [1; row_size], edit after)
-    @states.add(after, can_take[at], (lane, target) => {
+    copy_rows(rows.passed, edit rows.after)
+    plan.advance(owner, rows.before, [1; row_size], edit rows.after)
+    @states.add(rows.after, can_take[at], (lane, target) => {
       edge = next_edges[lane]
       @found.edges[edge] = Edge {
         target,
@@ -268,20 +245,16 @@ inline fn Explorer.add_nodes(edit self, first: Size, edge_counts: Counts) -> [u3
   for lane in 0..min(@states.count - first, row_size) {
     count = u8(edge_counts[lane])
     first_edges[lane] = next_edge
-    nodes[lane] = Node { first_edge: next_edge * u32(count > 0), span: max(count, 1) - 1 }
+    nodes[lane] = Node {
+      first_edge: if count > 0 { next_edge } else { dead_end },
+      span: max(count, 1) - 1,
+    }
+
     next_edge += count
   }
 
   @found.edges.grow_to(next_edge, Edge {})
   first_edges
-}
-
-fn Explorer.end_layer(edit self, layer: Layer) {
-  @link_last_layer()
-  @found.layers.push(layer)
-  @states.end_step()
-  @nodes.clear()
-  swap(edit @pools, edit @next_pools)
 }
 
 // Until the next layer's nodes are known, an edge's target is just the number of a state.

@@ -113,7 +113,8 @@ pub inline fn Graph.is_live(self, edge: Edge) -> Bool { @total(edge.target + edg
 
 pub inline fn Graph.is_wide(self, edge: Size) -> Bool { edge < @wide_totals.size }
 
-const search_width = 8
+// How many numbers a search compares at once.
+pub const search_width = 8
 
 // Returns the node's edge that has this way to finish. The node's totals have to be under 2^63.
 pub inline fn Graph.find_edge(self, node: Size, way: u64) -> Size {

@@ -3,10 +3,20 @@
 // A node's ways to finish are numbered edge by edge. Within an edge, the number is the rank of the
 // chosen cards, plus the number of such choices times the number of the way to finish from there.
 import ./cards { Cards }
-import ./explore { root }
+import ./explore { Step, root }
 import ./graph { Graph, Stage }
 import ./layout { Layout }
 import ./subsets { choose, divide, find_patterns, rank_of }
+
+// How far each lane has got. A rest is the number of the way to finish from the lane's node, and
+// `wide_rests` is only kept up through the wide layers. The edge and the rank are the last step's.
+type Walks<max_lanes> {
+  nodes: [u32; max_lanes] = [root; max_lanes],
+  rests: [u64; max_lanes] = [0; max_lanes],
+  wide_rests: [i128; max_lanes] = [0; max_lanes],
+  edges: [u32; max_lanes] = [0; max_lanes],
+  ranks: [u64; max_lanes] = [0; max_lanes],
+}
 
 // Walks the graph once for each index, and writes their deals end to end.
 pub inline fn write_deals<seats, max_lanes>(
@@ -18,54 +28,38 @@ pub inline fn write_deals<seats, max_lanes>(
   require indexes.size <= max_lanes, graph.hands.size <= seats
 
   lanes = indexes.size
-  var picks = [[u64(0); max_lanes]; seats], singles = [[Cards(0); max_lanes]; seats]
-  var nodes = [u32(root); max_lanes], edges = [u32(0); max_lanes]
-  var wide_rests = [i128(0); max_lanes], rests = [u64(0); max_lanes], ranks = [u64(0); max_lanes]
-  for lane, index in indexes { (wide_rests[lane], rests[lane]) = (index, u64.wrap(index)) }
+  var walks = Walks<max_lanes> {}
+  for lane, index in indexes { walks.set_rest(lane, index) }
 
+  var picks = [[u64(0); max_lanes]; seats], singles = [[Cards(0); max_lanes]; seats]
   var unplaced = layout.cards.count_ones()
   for Stage { step, role, largest_pool, first_edge, .. } in graph.stages {
     if graph.is_wide(first_edge) {
-      for lane in 0..lanes {
-        var at = Int(nodes[lane])
-        while wide_rests[lane] >= graph.total(at) { at += 1 }
-        edge = graph.edges[at]
-        choices = if role is :picks { choose(edge.pool, edge.share) } else { 1 }
-        (wide_rests[lane], ranks[lane]) = divide(wide_rests[lane] - graph.skipped(at), choices)
-        (nodes[lane], edges[lane], rests[lane]) = (edge.target, u32(at), u64.wrap(wide_rests[lane]))
-      }
+      for lane in 0..lanes { walks.cross_wide(lane, graph, step) }
     } else {
-      for lane in 0..lanes {
-        at = graph.find_edge(nodes[lane], rests[lane])
-        edge = graph.edges[at]
-        rests[lane] -= graph.totals[at - 1] & (u64(edge.opens_node) -% 1)
-        (nodes[lane], edges[lane]) = (edge.target, u32(at))
-      }
-
+      for lane in 0..lanes { walks.cross(lane, graph) }
       if role is :picks {
-        for lane in 0..lanes {
-          edge = graph.edges[edges[lane]]
-          choices = choose(edge.pool, edge.share)
-          (rests[lane], ranks[lane]) = (rests[lane] / choices, rests[lane] % choices)
-        }
+        for lane in 0..lanes { walks.take_rank(lane, graph) }
       }
     }
 
     if step.opens_group and step.group & layout.cards != 0 { unplaced -= step.group.count_ones() }
     if role is :chooses_owner {
-      for lane in 0..lanes { singles[graph.edges[edges[lane]].share][lane] |= step.group }
+      for lane in 0..lanes {
+        singles[graph.edges[walks.edges[lane]].share][lane] |= step.group
+      }
     } else if role is :picks {
       is_first_hand = graph.hands[step.seat] == 0
       find_patterns(
         largest_pool,
         lanes,
-        lane => (graph.edges[edges[lane]].share, ranks[lane]),
+        lane => (graph.edges[walks.edges[lane]].share, walks.ranks[lane]),
         (lane, pattern) => {
           edit picked = picks[step.seat][lane]
           picked = if is_first_hand {
             picked | (pattern << unplaced)
           } else {
-            picked.rotate_left(graph.edges[edges[lane]].pool) | pattern
+            picked.rotate_left(graph.edges[walks.edges[lane]].pool) | pattern
           }
         },
       )
@@ -76,6 +70,35 @@ pub inline fn write_deals<seats, max_lanes>(
   for seat, hand in graph.hands {
     for lane in 0..lanes { deals[lane * graph.known.size + hand] |= singles[seat][lane] }
   }
+}
+
+// By the first layer that isn't wide, the low half is all of the rest.
+inline fn Walks.set_rest(edit self, lane: Size, rest: i128) {
+  (@wide_rests[lane], @rests[lane]) = (rest, u64.wrap(rest))
+}
+
+inline fn Walks.cross_wide(edit self, lane: Size, graph: Graph, step: Step) {
+  var at = Int(@nodes[lane])
+  while @wide_rests[lane] >= graph.total(at) { at += 1 }
+  edge = graph.edges[at]
+  (rest, rank) = divide(@wide_rests[lane] - graph.skipped(at), step.choices(edge))
+  @set_rest(lane, rest)
+  (@nodes[lane], @edges[lane], @ranks[lane]) = (edge.target, u32(at), rank)
+}
+
+inline fn Walks.cross(edit self, lane: Size, graph: Graph) {
+  at = graph.find_edge(@nodes[lane], @rests[lane])
+  edge = graph.edges[at]
+
+  // A node's first edge skips nothing. This is a mask, since a branch would be mispredicted.
+  @rests[lane] -= graph.totals[at - 1] & (u64(edge.opens_node) -% 1)
+  (@nodes[lane], @edges[lane]) = (edge.target, u32(at))
+}
+
+inline fn Walks.take_rank(edit self, lane: Size, graph: Graph) {
+  edge = graph.edges[@edges[lane]]
+  choices = choose(edge.pool, edge.share)
+  (@rests[lane], @ranks[lane]) = (@rests[lane] / choices, @rests[lane] % choices)
 }
 
 // The deal has to fit the evidence that the graph was made from.

@@ -1,9 +1,10 @@
 // Turns the patterns that an index chose into cards, a byte at a time.
 //
-// The groups that offer a choice of cards are laid end to end in a word, the first at the top, with
-// each one's lowest card highest. A hand's *picks* are its patterns for those groups, end to end in
-// the same way. So they have a bit for each place that the hands before it left. Hand 0's have
-// a bit for every place, even in a group that it doesn't pick from, and so are ready to use.
+// Each card of a group that offers a choice has a *place*, which is a bit in a word. The groups lie
+// end to end, the first at the top, with each one's lowest card highest. A hand's *picks* are its
+// patterns for those groups, end to end in the same way, so they have a bit for each place that the
+// hands before it left. Hand 0's have a bit for every place, even in a group that it doesn't pick
+// from, and so are ready to use.
 import ./cards { Cards, lowest, only }
 import ./graph { Graph, Stage }
 import ./plan { Seat }

@@ -25,6 +25,7 @@ pub simd fn of(graph: Graph) -> Odds {
   }
 }
 
+// Works forward through the graph in numbers of type N, whose arithmetic the closures supply.
 inline fn add_up<N: Addable>(
   graph: Graph,
   total: fn(Size) -> N,

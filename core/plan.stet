@@ -2,7 +2,7 @@
 //
 // Between shares, all that matters about the cards dealt so far is how many have counted toward
 // each limit, including each hand's size. Those counts are packed into a few words, called a state.
-import ./cards { Cards, Count }
+import ./cards { Cards, Count, Shift }
 import ./evidence { Contradiction, Limit }
 import ./states { Row, row_size }
 
@@ -40,7 +40,6 @@ pub data Counter {
 // Where a count is in a state. A limit that lies within one group needs no bits.
 pub data Field { word: u32 = 0, shift: Shift = 0, mask: Mask = 0 }
 
-type Shift = u8 where it < 64
 type Mask = u8 where it < 128
 
 pub fn plan(ordered_groups: [Cards], take limits: List<Limit>) -> Plan fails Contradiction {

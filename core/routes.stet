@@ -3,20 +3,20 @@
 // The deals along one path have consecutive indexes, and differ only in which cards each hand
 // picks. Those picks' ranks are the digits of the index, once the path's first index is taken off.
 import u128 { U128 }
-import ./cards { Cards, SmallCount }
+import ./cards { Cards, Shift, SmallCount }
 import ./explore { Edge, root }
-import ./graph { Graph, Stage }
+import ./graph { Graph, Stage, search_width }
 import ./layout { Layout }
-import ./subsets { Shift, choose, find_patterns }
+import ./subsets { choose, find_patterns }
 
-// Listing this many paths takes about as long as they save in a few hundred draws.
+// Beyond this many paths, listing them takes longer than it saves in a thousand draws.
 const max_routes = 512
 
 // A graph with more edges than this seldom has so few paths, so they aren't looked for.
 const max_edges = 4096
 
+// A route has room for this many hands. A game with more has its graph walked.
 const max_hands = 8
-const search_width = 8
 
 // A step's choice of `share` cards, and where it goes in its seat's picks.
 data Digit { choices: u64, share: SmallCount, shift: Shift }

@@ -5,7 +5,7 @@
 // it. Ranks put the patterns of one size in numerical order, whatever the size of the pool, so one
 // set of tables serves every pool.
 import u128 { U128 }
-import ./cards { Cards, Count, SmallCount }
+import ./cards { Cards, Count, Shift, SmallCount }
 
 // Pascal's triangle. Its largest entry, choose(64, 32), is under 2^61.
 const triangle = make_triangle()
@@ -51,6 +51,7 @@ pub inline fn find_patterns(
   wanted: fn(Size) -> (SmallCount, u64),
   put: fn(Size, u64),
 ) {
+  // The usual widths get loops of their own, which don't test the width.
   if width <= low_bits {
     for lane in 0..lanes { put(lane, pattern_at(low_bits, wanted(lane))) }
   } else if width <= low_bits + 8 {
@@ -89,6 +90,8 @@ fn find_high_bits(width: SmallCount, start: Search) -> Search {
 inline fn Search.find_byte(edit self, level: Int) {
   table = byte_tables[level][@wanted]
   var byte = Int(table.guide[@rank >> table.shift])
+
+  // A first correction is too common to branch on, and a second is rare.
   byte += Int(table.starts[byte + 1] <= @rank)
   while table.starts[byte + 1] <= @rank { byte += 1 }
   @rank -= table.starts[byte]
@@ -123,13 +126,11 @@ fn make_low_patterns() -> [u16; 1 << low_bits] {
 // Finds the top byte of a pattern that has a certain width and size.
 data ByteTable {
   shift: Shift = 0,
-  // For a rank's high bits, the first byte that the pattern could have. It's nearly always the one.
+  // For a rank's high bits, the first byte that the pattern could have.
   guide: [u8; 1 << guide_bits] = [0; 1 << guide_bits],
   // For each byte, the rank of the first pattern that has it or a larger one.
   starts: [u64; 257] = [0; 257],
 }
-
-pub type Shift = u8 where it < 64
 
 const guide_bits = 9
 const byte_tables = make_byte_tables()
