@@ -76,13 +76,20 @@ fn report(name: Str, evidence: Evidence) {
     checksum +%= deal[0]
   })
 
-  columns = [counting.to_fixed(1), odds.to_fixed(1), (1e6 / drawing).to_fixed(0), checksum.hex(16)]
+  var many = List.filled(1000 * deal.size, u64(0))
+  drawing_many = microseconds(1, () => {
+    fitting.draw_many(edit rng, edit many)
+    checksum +%= many[0]
+  })
+
+  rates = [1e6 / drawing, 1e9 / drawing_many].map(rate => rate.to_fixed(0))
+  columns = [counting.to_fixed(1), odds.to_fixed(1), rates[0], rates[1], checksum.hex(16)]
   Console.print("{name.pad_end(20)}{columns.map(column => column.pad_start(18)).join("")}")
 }
 
 fn main() {
   // The checksum is only printed so that the compiler can't drop the work.
-  titles = ["count (us)", "odds (us)", "deals a second", "checksum"]
+  titles = ["count (us)", "odds (us)", "deals a second", "by draw_many", "checksum"]
   Console.print("{"".pad_end(20)}{titles.map(title => title.pad_start(18)).join("")}")
   report("three hidden hands", three_hidden_hands())
   report("fresh bridge deal", Evidence.new(deck, [13, 13, 13, 13]))
