@@ -4,6 +4,7 @@
 - **How large is a deck?** The spec speaks of masks, so a set of cards is 64 bits. A game with a larger deck has to number just its unseen cards, and can't have more than 64 of those.
 - **How large is a count?** Counts and indexes are exact up to 2^127 - 1, which is three billion times the number of bridge deals. Evidence that more deals fit is refused. A fresh 52-card deck in seven or more even hands is such a case.
 - **What is a "passed card"?** It's taken to be a card whose face the observer saw. A card that goes face down from one hidden hand to another can't be recorded.
+- **May an index or a seed mean another deal in a later version?** It's taken that it may not, since a caller could have saved one. That fixes the order of the groups, which core/order.stet chooses, and how random words become an index.
 
 ## Rules that must always hold
 1. No deal that I'm given breaks any of the evidence.
@@ -18,6 +19,7 @@
 - What was known of a hand doesn't apply to a card that it receives later.
 - A limit whose minimum is above its maximum is a contradiction, which `Deals.new` reports.
 - A contradiction names the card, hand or limit at fault if one is enough to show it. Otherwise it only says that no deal fits.
-- Evidence that outgrows the table is reported as too large, even if it's also contradictory.
+- Evidence that outgrows the table is reported as too large, even if it's also contradictory. How large a table some evidence needs may shrink between versions.
 - An index only has a meaning for the evidence that it came from. The same calls in the same order give the same indexes, and the same draws from the same seed.
+- `draw_many` leaves the generator where as many single draws would. A list that doesn't hold a whole number of deals is the caller's mistake, and panics.
 - A hand, a card, a limit's end or an index that's out of range is the caller's mistake, and panics.

@@ -25,6 +25,12 @@ fn main() {
 
   var rng = random.new(1)
   for hand in fitting.draw(edit rng) { Console.print(standard.text(hand)) }
+
+  // This is the quickest way to draw a lot of them.
+  var imagined = List.filled(1000 * 3, u64(0))
+  fitting.draw_many(edit rng, edit imagined)
+  void_count = imagined.chunks(3).list().count(deal => deal[0] & spades == 0)
+  Console.print("Hand 0 had no trumps in {void_count} of 1000 deals.")
 }
 ```
 demo/main.stet is a longer example. To run it, build it with `stet build demo/main.stet -o tmp/demo`.
@@ -47,6 +53,7 @@ A card is a number from 0 to 63, and a set of cards is a u64 in which card n is 
 | `count()` | How many there are, as an i128 |
 | `odds()` | Every card's odds: `ways(hand, card)` out of `total` exactly, or `chance(hand, card)` as a float |
 | `draw(edit rng)` | One deal, each equally likely. `draw_into(edit rng, edit deal)` reuses a deal's memory |
+| `draw_many(edit rng, edit deals)` | Fills a list with deals, end to end. They're the ones that repeated `draw`s would give, usually in about half the time of `draw_into` |
 | `at(index)` | The deal that has this index, from 0 to `count() - 1` |
 | `index_of(deal)` | The deal's index, or none if it doesn't fit. `evidence.allows(deal)` only asks if it fits |
 
@@ -55,15 +62,20 @@ A call that meets impossible evidence fails with a `Contradiction`, and changes 
 ## How it works
 Cards that have the same possible owners, and count toward the same limits, form a group. Dealing goes a step at a time, and each step gives one hand its share of one group. All that matters between steps is how many cards have counted toward each hand's size and each limit. Those counts are packed into a state, and dynamic programming finds the number of ways to finish from each state. An index then picks a path through the states, and a choice of cards at each step.
 
-bench/main.stet gave about these times on one core of a Xeon server:
+A choice of cards is looked up in tables. Most positions have only a few paths, and those are listed once, so that a draw goes straight to its own. Late in a game, the deals themselves are listed.
 
-| Position | `Deals.new` | `odds` | Deals drawn a second |
-|-|-:|-:|-:|
-| Three hidden hands, with voids, passed cards and a bid | 0.04 ms | 0.01 ms | 3,000,000 |
-| Four, with a limit on every suit in every hand | 0.4 ms | 0.05 ms | 1,500,000 |
-| The same, with limits on aces and kings too | 50 ms | 5 ms | 600,000 |
-| 64 cards in four hands, with scattered voids | 5 ms | 1 ms | 1,200,000 |
-| Ten poker players, with limits on two | 40 ms | 9 ms | 350,000 |
+## Speed
+load/main.stet plays 350 games of Hearts, Spades, bridge, Oh Hell and Clue. At each of their 17,660 turns it counts the deals, reads every card's odds and draws 1,000 deals. On one core of a Xeon server that takes about 0.7 s, or 1.15 s with `draw_into`, and its peak is 4 MB. To run it, build it with `stet build load/main.stet -o tmp/load`.
+
+bench/main.stet gave about these times for single positions:
+
+| Position | `Deals.new` | `odds` | Deals a second by `draw_into` | By `draw_many` |
+|-|-:|-:|-:|-:|
+| Three hidden hands, with voids, passed cards and a bid | 0.04 ms | 0.004 ms | 12,000,000 | 23,000,000 |
+| Four, with a limit on every suit in every hand | 0.06 ms | 0.03 ms | 2,500,000 | 5,000,000 |
+| The same, with limits on aces and kings too | 5 ms | 2 ms | 1,400,000 | 3,000,000 |
+| 64 cards in four hands, with scattered voids | 3 ms | 2 ms | 1,900,000 | 2,500,000 |
+| Ten poker players, with limits on two | 35 ms | 12 ms | 500,000 | 500,000 |
 
 The table grows exponentially with the number of hands, and of limits that cut across each other. Four hidden hands that each have limits on both suits and ranks can take a second to count, or outgrow the default size.
 
@@ -73,12 +85,14 @@ The table grows exponentially with the number of hands, and of limits that cut a
 - A fact that's refused leaves the evidence as it was, and `play` refuses a card only if no deal that fits has it in that hand.
 - `allows` accepts exactly the deals that fit, and `index_of` returns none for exactly those that don't.
 - A deal that fits has each unseen card in exactly one hand, and no other card.
-- `draw_into` doesn't allocate.
+- `draw_into` and `draw_many` don't allocate.
 
 **Checked on every call**
-- Each deal from `at`, `draw` and `draw_into` passes `allows` before you get it. One that didn't would be a panic.
+- Each deal from `at` passes `allows` before you get it. One that didn't would be a panic.
 
 **Only tested**
+- Each deal from `draw`, `draw_into` and `draw_many` fits the evidence. They find it by the same tables as `at`, but leave out its check.
+- Each index and each seed gives the deal that a plain version of the numbering gives, on random evidence. The load's counts, odds and draws match checksums from before the package was tuned.
 - The count and the odds are exact, each deal has exactly one index, and `Deals.new` reports a contradiction just when no deal fits. Small random games are compared with a list of every deal. Full-size counts are compared with a plain version and with known figures, and whole games are played to see that the real deal always has an index.
 - Draws are uniform, by how often each deal and each range of indexes comes up.
 - Calls with valid arguments don't panic.
