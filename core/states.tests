@@ -1,5 +1,3 @@
-import arrays
-
 type Word = u64 where it < 4
 
 fn States.number_of(edit self, low: u64, high: u64, lane: Size) -> Int {
@@ -40,10 +38,7 @@ test "states keep their numbers as the table grows" {
 
 test "a state that's twice in one row is only added once" {
   var states = States.new(1), numbers = List<u32>()
-  states.add(
-    [arrays.map([5, 9, 5, 7, 9, 0, 0, 0, 0, 0, 0, 0, 0, 0, 0, 0], word => u64(word))],
-    0b1_0111,
-    (_, number) => numbers.push(number),
-  )
+  row: Row = [5, 9, 5, 7, 9, 0, 0, 0, 0, 0, 0, 0, 0, 0, 0, 0]
+  states.add([row], 0b1_0111, (_, number) => numbers.push(number))
   expect numbers == [0, 1, 0, 1] and states.next_count == 2
 }
