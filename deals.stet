@@ -15,6 +15,7 @@ pub type Card = cards.Card
 pub type Cards = cards.Cards
 pub type Count = cards.Count
 pub type Contradiction = evidence.Contradiction
+pub type DealCount = graph.DealCount
 pub type Evidence = evidence.Evidence
 pub type Hand = evidence.Hand
 pub type Limit = evidence.Limit
@@ -40,7 +41,7 @@ pub fn Deals.new(
   Deals { evidence, dealer }
 }
 
-pub fn Deals.count(self) -> i128 { @dealer.graph.count }
+pub fn Deals.count(self) -> DealCount { @dealer.graph.count }
 
 // Works out the odds of every card in every hand at once, so keep the result if you need several.
 pub fn Deals.odds(self) -> Odds { odds.of(@dealer.graph) }
@@ -48,6 +49,7 @@ pub fn Deals.odds(self) -> Odds { odds.of(@dealer.graph) }
 // Returns the deal that has this index, as a set of cards for each hand.
 pub fn Deals.at(self, index: i128) -> List<Cards> {
   require 0 <= index < @count()
+  claim result.size == @evidence.hands.size
   claim @evidence.fits(result)
 
   var deal = List.filled(@evidence.hands.size, Cards(0))
@@ -60,6 +62,7 @@ pub fn Deals.at(self, index: i128) -> List<Cards> {
 
 // Returns one of the deals, each equally likely.
 pub fn Deals.draw(self, edit rng: Rng) -> List<Cards> {
+  claim result.size == @evidence.hands.size
   tested claim @evidence.fits(result)
 
   var deal = List.filled(@evidence.hands.size, Cards(0))
@@ -68,7 +71,7 @@ pub fn Deals.draw(self, edit rng: Rng) -> List<Cards> {
 }
 
 // Like `draw`, but overwrites a deal that you already have, and so doesn't allocate.
-pub inline fn Deals.draw_into(self, edit rng: Rng, edit deal: [Cards]) {
+pub fn Deals.draw_into(self, edit rng: Rng, edit deal: [Cards]) {
   require deal.size == @evidence.hands.size
   tested claim @evidence.fits(deal)
   claim never allocates

@@ -23,6 +23,9 @@ pub data Stage {
 // What a step's hand does, over all of the deals.
 pub type Role = takes_none | takes_pool | picks | chooses_owner
 
+// A number of deals. Evidence that none fit is refused, so there's always one.
+pub type DealCount = i128 where it >= 1
+
 pub type Graph {
   pub readonly known: List<Cards>,
   // The hand that's in each seat.
@@ -33,7 +36,7 @@ pub type Graph {
   // layers use `wide_totals`, up to the last that has a total of 2^63 or more.
   pub readonly totals: List<u64>,
   pub readonly wide_totals: List<i128> = [],
-  pub readonly count: i128 = 1,
+  pub readonly count: DealCount = 1,
 }
 
 pub fn Graph.new(evidence: Evidence, max_size: TableSize) -> Graph fails Contradiction | TooLarge {
@@ -51,11 +54,13 @@ pub fn Graph.new(evidence: Evidence, max_size: TableSize) -> Graph fails Contrad
     if layer.first_edge == layer.end_edge { fail Contradiction.no_deal_fits }
     if graph.is_wide(layer.first_edge) or not graph.add_up(layer) { graph.add_up_wide(layer) }
     graph.stages.push(graph.stage_of(layer))
-    graph.count = graph.total(layer.end_edge - 1)
   }
 
   graph.stages.reverse()
-  if graph.count == 0 { fail Contradiction.no_deal_fits }
+  if layers.first() is some(first) {
+    graph.count = DealCount.of(graph.total(first.end_edge - 1)) else fail Contradiction.no_deal_fits
+  }
+
   graph
 }
 

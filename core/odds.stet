@@ -1,12 +1,12 @@
 // Works out in how many deals each hand holds each card.
 import ./cards { Card, Cards, Count, lowest }
 import ./explore { root }
-import ./graph { Graph, Stage }
+import ./graph { DealCount, Graph, Stage }
 import ./subsets { choose, divide }
 
 pub type Odds {
   // The number of deals that fit.
-  pub readonly total: i128,
+  pub readonly total: DealCount,
   ways_by_hand: List<[i128; 64]>,
 }
 

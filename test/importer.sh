@@ -1,0 +1,26 @@
+#!/bin/sh
+# Adds the package to a new program, which has to be told of no guard and no endless loop, either in
+# the package or in its own calls.
+set -eu
+package=$PWD
+folder=$(mktemp -d)
+trap 'rm -rf "$folder"' EXIT
+cd "$folder"
+stet new player tool empty > /dev/null
+cd player
+stet add "$package" games/deals > /dev/null 2>&1
+cat > src/main.stet <<'END'
+import random
+import games/deals { Deals, Evidence }
+
+fn main() {
+  fitting = Deals.new(Evidence.new(0b1111, [2, 2]))
+  var deal = fitting.at(0), rng = random.new(1), nothing = List<u64>()
+  fitting.draw_into(edit rng, edit deal)
+  fitting.draw_many(edit rng, edit nothing)
+  last = fitting.at(fitting.count() - 1)
+  Console.print("{deal} {last} {fitting.draw(edit rng)} {fitting.odds().total}")
+}
+END
+stet check -v > report.txt 2>&1 || { cat report.txt; exit 1; }
+! grep -E 'unproved|may-not-terminate' report.txt
