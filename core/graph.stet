@@ -47,7 +47,7 @@ pub fn Graph.new(evidence: Evidence, max_size: TableSize) -> Graph fails Contrad
 
   // A search reads a whole vector of totals, even at the last node.
   totals = List.filled(edges.size + search_width, u64(0))
-  var graph = Graph { known: take grouping.known, hands: planned.hands, edges, totals }
+  var graph = Graph { known: take grouping.holdings.known, hands: planned.hands, edges, totals }
   graph.totals[end] = 1
   graph.stages.reserve_exact(layers.size)
   for layer in reverse layers {

@@ -1,80 +1,266 @@
 // Sorts the unseen cards into those whose owner is known, and groups of the rest. No evidence tells
 // two cards of a group apart, so a count only has to follow how many of them each hand gets.
+part proofs/groups
+
 import ./cards { Cards, lowest }
-import ./evidence { Contradiction, Evidence, Limit }
+import ./evidence { Contradiction, Evidence, Hand, Limit, held_by_elimination, places_each_once }
+import ./holdings {
+  Holdings, held_before, held_before_is_union, held_by, is_met, meets, misses_held_before,
+}
 
 pub data Grouping {
-  // For each hand, the cards that no other hand can hold.
-  known: List<Cards>,
+  holdings: Holdings,
   // Each group has at least two possible owners.
   groups: List<Cards>,
   // What the groups' cards still have to meet. Each hand's size is one of these.
   limits: List<Limit>,
 }
 
+pub spec fn Grouping.accepts(self, deal: [Cards]) -> Bool {
+  @holdings.admits(deal) and meets(deal, @limits)
+}
+
+// The groups share out the contested cards, and no fact tells two cards of a group apart.
+pub spec fn Grouping.is_sound(self) -> Bool {
+  @holdings.is_sound()
+    and @holdings.has_room_for(@limits)
+    and is_partition(@groups, @holdings.contested)
+    and (every open in @holdings.open { splits_none(open, @groups) })
+    and every limit in @limits { splits_none(limit.cards, @groups) }
+}
+
+pub spec fn is_partition(groups: [Cards], cards: Cards) -> Bool {
+  opaque
+  groups.sum() == cards
+    and (every group in groups { group != 0 and group & ~cards == 0 })
+    and every a in 0..groups.size {
+      every b in 0..groups.size { a == b or groups[a] & groups[b] == 0 }
+    }
+}
+
+pub spec fn splits_none(cards: Cards, groups: [Cards]) -> Bool {
+  every group in groups { is_whole(cards, group) }
+}
+
+// The cards include all of the group or none of it.
+pub spec fn is_whole(cards: Cards, group: Cards) -> Bool {
+  cards & group == 0 or group & ~cards == 0
+}
+
 // Fails if one card, one hand or one limit is enough to show that no deal fits.
 pub fn group_cards(evidence: Evidence) -> Grouping fails Contradiction {
+  claim if succeeds {
+    result.is_sound() and result.holdings.known.size == evidence.hands.size
+  }
+
+  claim every deal: List<Cards> { evidence.fits(deal) == (succeeds and result.accepts(deal)) }
+
+  holdings = find_holdings(evidence)
+  prove every deal: List<Cards> {
+    evidence.fits(deal)
+        == (holdings.admits(deal)
+          and has_sizes(deal, evidence.hands)
+          and meets(deal, evidence.limits))
+      and if holdings.admits(deal) { is_within(evidence, holdings.contested, deal) }
+  } by {
+    fitting_is_admitted(evidence, holdings, deal)
+  }
+
+  limits = open_limits(evidence, holdings)
+  var groups: List<Cards> = if holdings.contested == 0 { [] } else { [holdings.contested] }
+  for at, open in holdings.open {
+    invariant is_partition(groups, holdings.contested)
+    invariant every done in 0..at { splits_none(holdings.open[done], groups) }
+
+    split(edit groups, open)
+  }
+
+  for at, limit in limits {
+    invariant is_partition(groups, holdings.contested)
+    invariant every open in holdings.open { splits_none(open, groups) }
+    invariant every done in 0..at { splits_none(limits[done].cards, groups) }
+
+    split(edit groups, limit.cards)
+  }
+
+  Grouping { holdings, groups, limits }
+}
+
+fn find_holdings(evidence: Evidence) -> Holdings fails Contradiction {
+  claim if succeeds { are_holdings_of(result, evidence) and result.is_sound() }
+  claim if fails {
+    every deal: List<Cards> { not evidence.fits(deal) }
+  }
+
   var owned: Cards = 0, contested: Cards = 0
-  for hand in evidence.hands {
+  for at, hand in evidence.hands {
+    invariant owned == held_before(possible_cards(evidence), at)
+    invariant (owned | contested) & ~evidence.unseen == 0
+    invariant every a in 0..at { evidence.hands[a].possible & ~owned == 0 }
+    invariant every a in 0..at {
+      every b in 0..a {
+        evidence.hands[a].possible & evidence.hands[b].possible & ~contested == 0
+      }
+    }
+
     contested |= owned & hand.possible
     owned |= hand.possible
   }
 
-  if owned != evidence.unseen { fail :card_has_no_owner(lowest(evidence.unseen & ~owned)) }
+  unowned = evidence.unseen & ~owned
+  prove every deal: List<Cards> {
+    if evidence.fits(deal) { unowned == 0 }
+  } by {
+    fitting_has_owners(evidence, deal)
+  }
 
-  limits = open_limits(evidence, contested)
-  Grouping {
+  if unowned != 0 { fail :card_has_no_owner(lowest(unowned)) }
+  Holdings {
+    contested,
     known: evidence.hands.map(hand => hand.possible & ~contested),
-    groups: split(contested, limits),
-    limits,
+    open: evidence.hands.map(hand => hand.possible & contested),
   }
 }
 
-fn open_limits(evidence: Evidence, contested: Cards) -> List<Limit> fails Contradiction {
+fn open_limits(evidence: Evidence, holdings: Holdings) -> List<Limit> fails Contradiction {
+  proved require are_holdings_of(holdings, evidence)
+  claim if succeeds { holdings.has_room_for(result) }
+  claim every deal: List<Cards> {
+    if is_within(evidence, holdings.contested, deal) {
+      (has_sizes(deal, evidence.hands) and meets(deal, evidence.limits))
+        == (succeeds and meets(deal, result))
+    }
+  }
+
+  contested = holdings.contested
   var limits = List<Limit>()
   for at, hand in evidence.hands {
-    size = Limit { hand: at, cards: hand.possible, at_least: hand.size, at_most: hand.size }
-    limits.push(narrow(size, hand.possible, contested) else fail :hand_size_cannot_be_met(at))
+    invariant holdings.has_room_for(limits)
+    invariant every deal: List<Cards> {
+      if is_within(evidence, contested, deal) {
+        has_sizes(deal, evidence.hands[..at]) == meets(deal, limits)
+      }
+    }
+
+    add_limit(edit limits, open_size(at, hand, contested) else fail :hand_size_cannot_be_met(at))
   }
 
-  for limit in evidence.limits {
+  for at, limit in evidence.limits {
+    invariant holdings.has_room_for(limits)
+    invariant every deal: List<Cards> {
+      if is_within(evidence, contested, deal) {
+        (has_sizes(deal, evidence.hands) and meets(deal, evidence.limits[..at]))
+          == meets(deal, limits)
+      }
+    }
+
     hand = evidence.hands[limit.hand]
-    var open = narrow(limit, hand.possible, contested) else fail :limit_cannot_be_met(limit)
-    if limit.at_least > hand.size { fail :limit_cannot_be_met(limit) }
-
-    // The hand's size already enforces such a maximum.
-    if limit.at_most >= hand.size { open.at_most = open.cards.count_ones() }
-    limits.push(open)
+    add_limit(edit limits, open_limit(limit, hand, contested) else fail :limit_cannot_be_met(limit))
   }
 
-  // A limit that every deal meets would only split groups for nothing.
-  limits.retain(limit => limit.at_least > 0 or limit.at_most < limit.cards.count_ones())
   limits
+}
+
+// A limit that every deal meets would only split groups for nothing.
+fn add_limit(edit limits: List<Limit>, limit: Limit) {
+  claim limits == old limits or limits == old limits + [limit]
+  claim every deal: List<Cards> {
+    meets(deal, limits) == (meets(deal, old limits) and is_met(limit, held_by(deal, limit.hand)))
+  }
+
+  if limit.at_least > 0 or limit.at_most < limit.cards.count_ones() { limits.push(limit) }
+}
+
+fn open_size(at: Size, hand: Hand, contested: Cards) -> Limit? {
+  claim if result is some(open) { is_open(open, at, hand.possible & contested) }
+  claim every held: Cards {
+    if is_between(hand.possible, contested, held) {
+      (held.count_ones() == hand.size) == (result is some(open) and is_met(open, held))
+    }
+  }
+
+  size = Limit { hand: at, cards: hand.possible, at_least: hand.size, at_most: hand.size }
+  narrow(size, hand.possible, contested)
+}
+
+fn open_limit(limit: Limit, hand: Hand, contested: Cards) -> Limit? {
+  claim if result is some(open) { is_open(open, limit.hand, hand.possible & contested) }
+  claim every held: Cards {
+    if is_between(hand.possible, contested, held) and held.count_ones() == hand.size {
+      is_met(limit, held) == (result is some(open) and is_met(open, held))
+    }
+  }
+
+  var open = try narrow(limit, hand.possible, contested)
+  if limit.at_least > hand.size { return none }
+
+  // The hand's size already enforces such a maximum.
+  if limit.at_most >= hand.size { open.at_most = open.cards.count_ones() }
+  open
 }
 
 // Returns what a limit asks of the contested cards that its hand may hold, or none if they can't
 // meet it.
 fn narrow(limit: Limit, possible: Cards, contested: Cards) -> Limit? {
+  claim if result is some(open) { is_open(open, limit.hand, possible & contested) }
+  claim every held: Cards {
+    if is_between(possible, contested, held) {
+      is_met(limit, held) == (result is some(open) and is_met(open, held))
+    }
+  }
+
   known = (limit.cards & possible & ~contested).count_ones()
   cards = limit.cards & possible & contested
+  prove every held: Cards {
+    if is_between(possible, contested, held) {
+      (held & limit.cards).count_ones() == known + (held & cards).count_ones()
+    }
+  } by {
+    narrowed_count(limit.cards, possible, contested, held)
+  }
+
   at_least = max(limit.at_least - known, 0)
   at_most = min(limit.at_most - known, cards.count_ones())
   if at_least > at_most { return none }
   Limit { hand: limit.hand, cards, at_least, at_most }
 }
 
-// Splits the cards into the fewest parts that are each wholly inside or outside every limit.
-fn split(cards: Cards, limits: [Limit]) -> List<Cards> {
-  var parts: List<Cards> = if cards == 0 { [] } else { [cards] }
-  for limit in limits {
-    for at in 0..parts.size {
-      inside = parts[at] & limit.cards
-      if inside != 0 and inside != parts[at] {
-        parts[at] &= ~inside
-        parts.push(inside)
-      }
-    }
+// Splits each group that's partly inside the cards and partly outside.
+fn split(edit groups: List<Cards>, cards: Cards) {
+  claim every all: Cards {
+    if is_partition(old groups, all) { is_partition(groups, all) }
   }
 
-  parts
+  claim splits_none(cards, groups)
+  claim every other: Cards {
+    if splits_none(other, old groups) { splits_none(other, groups) }
+  }
+
+  count = groups.size
+  for at in 0..count {
+    invariant count <= groups.size
+    invariant every all: Cards {
+      if is_partition(old groups, all) { is_partition(groups, all) }
+    }
+
+    invariant every other: Cards {
+      if splits_none(other, old groups) { splits_none(other, groups) }
+    }
+
+    invariant every done in 0..groups.size { at <= done < count or is_whole(cards, groups[done]) }
+
+    inside = groups[at] & cards
+    if inside != 0 and inside != groups[at] {
+      prove every all: Cards {
+        if is_partition(groups, all) {
+          is_partition(groups.with_item_at(at, groups[at] & ~inside) + [inside], all)
+        }
+      } by {
+        split_keeps_partition(groups, all, at, inside)
+      }
+
+      groups[at] &= ~inside
+      groups.push(inside)
+    }
+  }
 }

@@ -26,7 +26,7 @@ test "a card with one possible owner is known, and counts toward that hand's lim
   evidence.holds(2, 0x003)
   evidence.holds_between(2, 0x00f, 3, 3)
   grouping = group_cards(evidence)
-  expect grouping.known == [0, 0, 0x003]
+  expect grouping.holdings.known == [0, 0, 0x003]
   expect grouping.limits.has(Limit { hand: 2, cards: 0xffc, at_least: 2, at_most: 2 })
   expect grouping.limits.has(Limit { hand: 2, cards: 0x00c, at_least: 1, at_most: 1 })
 }

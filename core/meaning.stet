@@ -48,7 +48,7 @@ proof fn misses_union(deal: [Cards], cards: Cards) {
 }
 
 // Cards that no other hand has are all in this one.
-proof fn held_by_elimination(deal: [Cards], hand: Size, cards: Cards) {
+pub proof fn held_by_elimination(deal: [Cards], hand: Size, cards: Cards) {
   require hand < deal.size, cards & ~union(deal) == 0
   require every other, held in deal { other == hand or held & cards == 0 }
   claim deal[hand] & cards == cards

@@ -2,15 +2,27 @@
 // multiplies the number of states while some of its cards have been dealt and some haven't.
 import ./cards { Cards }
 import ./evidence { Limit }
+import ./groups { is_partition, splits_none }
 
 // Takes next whichever group leaves the fewest states, by a rough estimate.
 pub fn order_groups(edit groups: [Cards], limits: [Limit]) {
+  claim is_reordered(groups, old groups)
+
   var dealt: Cards = 0
   for at in 0..groups.size - 1 {
+    invariant is_reordered(groups, old groups)
+
     best = groups[at..].find_min_by(group => estimate_states(limits, dealt | group))
       else panic("a group is left")
     groups.swap(at, at + best)
     dealt |= groups[at]
+  }
+}
+
+pub spec fn is_reordered(groups: [Cards], before: [Cards]) -> Bool {
+  every cards: Cards {
+    (if is_partition(before, cards) { is_partition(groups, cards) })
+      and if splits_none(cards, before) { splits_none(cards, groups) }
   }
 }
 

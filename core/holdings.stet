@@ -1,0 +1,57 @@
+// Which hands may hold which cards, once the cards that have only one possible owner are set aside.
+part proofs/holdings
+
+import ./cards { Cards }
+import ./evidence { Limit }
+
+pub data Holdings {
+  // The cards that had more than one possible owner.
+  contested: Cards,
+  // For each hand, the cards that no other hand can hold, and the contested ones that it may hold.
+  known: List<Cards>,
+  open: List<Cards>,
+} where known.size == open.size
+
+pub spec fn Holdings.is_sound(self) -> Bool {
+  every hand in 0..@known.size {
+    @known[hand] & @contested == 0 and @open[hand] & ~@contested == 0
+  }
+}
+
+// Each hand has its known cards, and each contested card is in one hand that may hold it.
+pub spec fn Holdings.admits(self, deal: [Cards]) -> Bool {
+  deal.size == @known.size
+    and (every a in 0..deal.size {
+      every b in 0..a { deal[a] & deal[b] & @contested == 0 }
+    })
+    and @contested & ~held_before(deal, deal.size) == 0
+    and every hand in 0..deal.size {
+      deal[hand] & ~@contested == @known[hand] and deal[hand] & @contested & ~@open[hand] == 0
+    }
+}
+
+// All the cards of the hands that come before this one.
+pub spec fn held_before(deal: [Cards], hand: Int) -> Cards {
+  if hand <= 0 { 0 } else { held_before(deal, hand - 1) | held_by(deal, hand - 1) }
+}
+
+pub spec fn held_by(deal: [Cards], hand: Int) -> Cards {
+  if 0 <= hand < deal.size { deal[hand] } else { 0 }
+}
+
+pub spec fn is_met(limit: Limit, held: Cards) -> Bool {
+  limit.at_least <= (held & limit.cards).count_ones() <= limit.at_most
+}
+
+pub spec fn meets(deal: [Cards], limits: [Limit]) -> Bool {
+  every limit in limits { is_met(limit, held_by(deal, limit.hand)) }
+}
+
+// Each limit is on cards that its hand may hold, and there are enough of them.
+pub spec fn Holdings.has_room_for(self, limits: [Limit]) -> Bool {
+  every limit in limits {
+    limit.hand < @open.size
+      and limit.cards & ~@open[limit.hand] == 0
+      and limit.at_least <= limit.cards.count_ones()
+  }
+}
