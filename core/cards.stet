@@ -23,3 +23,8 @@ pub fn lowest(cards: Cards) -> Card {
 
   cards.trailing_zeros()
 }
+
+pub proof fn within_both(a: Cards, b: Cards, all: Cards) {
+  require (a | b) & ~all == 0
+  claim a & ~all == 0, b & ~all == 0
+}

@@ -1,7 +1,8 @@
 // Finds the states that dealing can reach, a step at a time, and the edges between them.
 import masks
 import ./cards { Cards, SmallCount }
-import ./plan { Counts, Owner, Plan, Seat }
+import ./fields { Counts }
+import ./plan { Owner, Plan, Seat }
 import ./states { Row, States, row_size }
 import ./subsets { choose }
 

@@ -2,8 +2,9 @@
 //
 // Between shares, all that matters about the cards dealt so far is how many have counted toward
 // each limit, including each hand's size. Those counts are packed into a few words, called a state.
-import ./cards { Cards, Count, Shift }
+import ./cards { Cards, Count }
 import ./evidence { Contradiction, Limit }
+import ./fields { Counts, Field, assign_fields }
 import ./states { Row, row_size }
 
 // The lists are flat, so that a plan takes few allocations.
@@ -37,11 +38,6 @@ pub data Counter {
   highest_settled: i8,
 }
 
-// Where a count is in a state. A limit that lies within one group needs no bits.
-pub data Field { word: u32 = 0, shift: Shift = 0, mask: Mask = 0 }
-
-type Mask = u8 where it < 128
-
 pub fn plan(ordered_groups: [Cards], take limits: List<Limit>) -> Plan fails Contradiction {
   // Each hand's limits are brought together, with its size first and then the most demanding.
   limits.sort_by(limit => (limit.hand, -limit.at_least))
@@ -59,22 +55,18 @@ pub fn plan(ordered_groups: [Cards], take limits: List<Limit>) -> Plan fails Con
   }
 
   var groups = List<Group>(), owners = List<Owner>(), counters = List<Counter>()
-  var fields = List.filled(limits.size, Field {}), free = FreeBits {}
-  var dealt: Cards = 0, later: Cards = ordered_groups.sum()
-  for cards in ordered_groups {
-    later &= ~cards
+  all = ordered_groups.sum()
+  in_turn = fields.in_turn(ordered_groups, all)
+  (assigned, state_size) = assign_fields(limits, in_turn, all)
+  for fields.Group { cards, later } in in_turn {
     first_owner = owners.size
     for seat, (start, end) in runs {
       first_counter = counters.size
       for at in start..end {
         limit = limits[at]
         if limit.cards & cards == 0 { continue }
-        if limit.cards & dealt == 0 and limit.cards & later != 0 {
-          fields[at] = free.claim_field(largest_stored(limit))
-        }
-
         others: [Limit] = if at == start { limits[start + 1..end] } else { [] }
-        counters.push(counter(limit, fields[at], later, others))
+        counters.push(counter(limit, assigned[at], later, others))
       }
 
       if counters.size > first_counter {
@@ -82,16 +74,11 @@ pub fn plan(ordered_groups: [Cards], take limits: List<Limit>) -> Plan fails Con
       }
     }
 
-    for at, limit in limits {
-      if limit.cards & cards != 0 and limit.cards & later == 0 { free.release(fields[at]) }
-    }
-
     if owners.size == first_owner { fail :no_deal_fits }
     groups.push(Group { cards, first_owner, end_owner: owners.size })
-    dealt |= cards
   }
 
-  Plan { hands, groups, owners, counters, state_size: free.words.size }
+  Plan { hands, groups, owners, counters, state_size }
 }
 
 // A limit of none is as good as a void, so its hand is left out of those groups.
@@ -104,11 +91,6 @@ fn remove_barred_cards(edit limits: [Limit]) fails Contradiction {
       if limit.at_least > limit.cards.count_ones() { fail :no_deal_fits }
     }
   }
-}
-
-// A limit with no real maximum is settled as soon as it reaches its minimum.
-fn largest_stored(limit: Limit) -> Count {
-  if limit.at_most >= limit.cards.count_ones() { limit.at_least } else { limit.at_most }
 }
 
 // `others` has more limits of the same hand, which may show sooner that this one can't be met.
@@ -147,37 +129,6 @@ fn range_to_come(later: Cards, limits: [Limit]) -> (Int, Int) {
   (fewest, most)
 }
 
-// The bits of a state that no limit is using.
-type FreeBits { words: List<u64> = [u64.max_value()] }
-
-// Returns a field that's just wide enough, and that doesn't cross from one word to the next.
-fn FreeBits.claim_field(edit self, largest: Count) -> Field {
-  width = u64(largest).bit_width()
-  if width == 0 { return Field {} }
-  var word = 0
-  while run_starts(@words[word], width) == 0 {
-    word += 1
-    if word == @words.size { @words.push(u64.max_value()) }
-  }
-
-  shift = run_starts(@words[word], width).trailing_zeros()
-  field = Field { word: u32(word), shift: u8(shift), mask: u8((1 << width) - 1) }
-  @words[word] &= ~field.bits()
-  field
-}
-
-fn FreeBits.release(edit self, field: Field) { @words[field.word] |= field.bits() }
-
-// Marks the lowest bit of each run of `width` set bits.
-fn run_starts(bits: u64, width: Int) -> u64 {
-  var starts = bits
-  for _ in 1..width { starts &= starts >> 1 }
-  starts
-}
-
-// A number of cards for each state in a row.
-pub type Counts = [i32; row_size]
-
 // Returns the fewest and the most cards that an owner can take from a group of this size, so that
 // each of its limits can still be met. Where it can't take any number, the first is larger.
 pub inline fn Plan.shares(
@@ -213,23 +164,5 @@ pub inline fn Plan.advance(self, owner: Owner, before: [Row], shares: Counts, ed
     }
 
     counter.field.write(edit after, counts)
-  }
-}
-
-inline fn Field.bits(self) -> u64 { u64(@mask) <<% @shift }
-
-inline fn Field.read(self, states: [Row]) -> Counts {
-  row = states[@word]
-  var counts = [i32(0); row_size]
-  for lane in 0..row_size { counts[lane] = i32((row[lane] >> @shift) & @mask) }
-  counts
-}
-
-// A count that isn't allowed may not fit, so it's kept from spilling into the next field.
-inline fn Field.write(self, edit states: [Row], counts: Counts) {
-  edit row = states[@word]
-  bits = @bits()
-  for lane in 0..row_size {
-    row[lane] = (row[lane] & ~bits) | ((u64.wrap(counts[lane]) <<% @shift) & bits)
   }
 }

@@ -6,6 +6,17 @@ pub const row_size = 16
 // One word of each of several states.
 pub type Row = [u64; row_size]
 
+// The words of the state that's in one lane.
+pub spec fn lane_of(rows: [Row], lane: Int) -> [u64] {
+  opaque
+
+  require 0 <= lane < row_size
+  claim result.size == rows.size
+  claim every word in 0..rows.size { result[word] == rows[word][lane] }
+
+  rows.map(row => row[lane])
+}
+
 const vacant = u32.max_value()
 const slots_per_state = 4
 
