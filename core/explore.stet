@@ -1,8 +1,10 @@
 // Finds the states that dealing can reach, a step at a time, and the edges between them.
 import masks
 import ./cards { Cards, SmallCount }
-import ./fields { Counts }
-import ./plan { Owner, Plan, Seat }
+import ./fields { Counts, Group }
+import ./counters
+import ./plan { Owner, Plan }
+import ./steps { Step }
 import ./states { Row, States, row_size }
 import ./subsets { choose }
 
@@ -22,20 +24,9 @@ TooLarge is Shown {
   }
 }
 
-// A step gives one hand its share of a group. The group's cards that aren't dealt yet are called
-// the pool. A group of one card has just one step, which chooses its owner.
-pub data Step {
-  group: Cards,
-  is_single_card: Bool,
-  opens_group: Bool,
-  seat: Seat,
-  // In a group's last step, its last owner, who gets the rest of the pool.
-  last_seat: Seat? = none,
-}
-
 // The number of ways to choose the cards that an edge gives.
-pub inline fn Step.choices(self, edge: Edge) -> u64 {
-  if @is_single_card { 1 } else { choose(edge.pool, edge.share) }
+pub inline fn Edge.choices(self, step: Step) -> u64 {
+  if step.is_single_card { 1 } else { choose(@pool, @share) }
 }
 
 // A node's edges are consecutive, and a node is known by the number of its first.
@@ -82,21 +73,8 @@ pub simd fn explore(plan: Plan, max_size: TableSize) -> Explored fails TooLarge 
   var explorer = Explorer { max_size, states: States.new(plan.state_size) }
   blank = List.filled(plan.state_size, [u64(0); row_size])
   var rows = Rows { before: blank, passed: blank, after: blank }
-  for group in plan.groups {
-    owners = plan.owners[group.first_owner..group.end_owner]
-    is_single_card = group.cards.count_ones() == 1
-    step_count = if is_single_card { 1 } else { max(owners.size - 1, 1) }
-    for at in 0..step_count {
-      var step = Step {
-        group: group.cards,
-        is_single_card,
-        opens_group: at == 0,
-        seat: owners[at].seat,
-      }
-
-      if not is_single_card and at + 2 == owners.size { step.last_seat = owners[at + 1].seat }
-      explorer.take_step(plan, step, owners[at..], edit rows)
-    }
+  for step in plan.steps {
+    explorer.take_step(plan, step, plan.owners[step.first_owner..step.end_owner], edit rows)
   }
 
   if explorer.states.count > 1 { panic("every limit is settled after the last step") }
@@ -113,7 +91,7 @@ inline fn Explorer.take_step(edit self, plan: Plan, step: Step, owners: [Owner],
     rows.first = first
     @states.read(first, edit rows.before)
     if step.is_single_card {
-      @give_card(plan, owners, edit rows)
+      @give_card(plan, step, owners, edit rows)
     } else {
       @give_share(plan, step, owners, edit rows)
     }
@@ -134,7 +112,7 @@ inline fn Explorer.take_step(edit self, plan: Plan, step: Step, owners: [Owner],
 inline fn Explorer.give_share(edit self, plan: Plan, step: Step, owners: [Owner], edit rows: Rows) {
   group_size = step.group.count_ones()
   var pools = [i32(group_size); row_size]
-  if not step.opens_group {
+  if not step.opens_group() {
     sizes = @pools[rows.first..][..row_size]
     for lane in 0..row_size { pools[lane] = sizes[lane] }
   }
@@ -144,7 +122,7 @@ inline fn Explorer.give_share(edit self, plan: Plan, step: Step, owners: [Owner]
   var most_left = [i32(0); row_size]
   var is_stuck = [i32(0); row_size]
   for other in owners[1..] {
-    (fewest, most) = plan.shares(other, rows.before, group_size)
+    (fewest, most) = shares_of(plan, step, other, rows.before)
     for lane in 0..row_size {
       fewest_left[lane] += fewest[lane]
       most_left[lane] += most[lane]
@@ -152,7 +130,7 @@ inline fn Explorer.give_share(edit self, plan: Plan, step: Step, owners: [Owner]
     }
   }
 
-  (own_fewest, own_most) = plan.shares(owners[0], rows.before, group_size)
+  (own_fewest, own_most) = shares_of(plan, step, owners[0], rows.before)
   var shares = [i32(0); row_size], edge_counts = [i32(0); row_size], left = [i32(0); row_size]
   for lane in 0..row_size {
     shares[lane] = max(own_fewest[lane], pools[lane] - most_left[lane])
@@ -166,8 +144,11 @@ inline fn Explorer.give_share(edit self, plan: Plan, step: Step, owners: [Owner]
     if lanes == 0 { break }
     for lane in 0..row_size { left[lane] = pools[lane] - shares[lane] }
     copy_rows(rows.before, edit rows.after)
-    plan.advance(owners[0], rows.before, shares, edit rows.after)
-    if owners.size == 2 { plan.advance(owners[1], rows.before, left, edit rows.after) }
+    advance(plan, step, owners[0], rows.before, shares, edit rows.after)
+    if owners.size == 2 {
+      advance(plan, step, owners[1], rows.before, left, edit rows.after)
+    }
+
     @next_pools.grow_to(@states.next_count + 2 * row_size, 0)
     @states.add(rows.after, lanes, (lane, target) => {
       @found.edges[first_edges[lane] + offset] = Edge {
@@ -186,17 +167,17 @@ inline fn Explorer.give_share(edit self, plan: Plan, step: Step, owners: [Owner]
 
 // Gives a single card to each owner that can take it, in a row of states. The last owner's edge
 // comes first, which is the order that a step for each owner would give.
-inline fn Explorer.give_card(edit self, plan: Plan, owners: [Owner], edit rows: Rows) {
+inline fn Explorer.give_card(edit self, plan: Plan, step: Step, owners: [Owner], edit rows: Rows) {
   // `passed` is the state if they all pass the card up. The masks have a bit for each lane.
   var can_take = [u16(0); 64], must_take = [u16(0); 64], one_must: u16 = 0, two_must: u16 = 0
   copy_rows(rows.before, edit rows.passed)
   for at, owner in owners {
-    (fewest, most) = plan.shares(owner, rows.before, 1)
+    (fewest, most) = shares_of(plan, step, owner, rows.before)
     can_take[at] = masks.bitmask_x16(lane => (fewest[lane] <= 1) & (most[lane] == 1))
     must_take[at] = masks.bitmask_x16(lane => (fewest[lane] > 0) | (most[lane] < 0))
     two_must |= one_must & must_take[at]
     one_must |= must_take[at]
-    plan.advance(owner, rows.before, [0; row_size], edit rows.passed)
+    advance(plan, step, owner, rows.before, [0; row_size], edit rows.passed)
   }
 
   var edge_counts = [i32(0); row_size]
@@ -211,7 +192,7 @@ inline fn Explorer.give_card(edit self, plan: Plan, owners: [Owner], edit rows: 
   for at, owner in reverse owners {
     if can_take[at] == 0 { continue }
     copy_rows(rows.passed, edit rows.after)
-    plan.advance(owner, rows.before, [1; row_size], edit rows.after)
+    advance(plan, step, owner, rows.before, [1; row_size], edit rows.after)
     @states.add(rows.after, can_take[at], (lane, target) => {
       edge = next_edges[lane]
       @found.edges[edge] = Edge {
@@ -265,4 +246,28 @@ fn Explorer.link_last_layer(edit self) {
     node = @nodes[edge.target]
     (edge.target, edge.target_span) = (node.first_edge, node.span)
   }
+}
+
+inline fn shares_of(plan: Plan, step: Step, owner: Owner, states: [Row]) -> (Counts, Counts) {
+  own = plan.counters[owner.first_counter..owner.end_counter]
+  counters.shares(
+    plan.terms,
+    Group { cards: step.group, later: step.later },
+    owner.hand,
+    own,
+    states,
+  )
+}
+
+inline fn advance(
+  plan: Plan,
+  step: Step,
+  owner: Owner,
+  before: [Row],
+  shares: Counts,
+  edit after: [Row],
+) {
+  own = plan.counters[owner.first_counter..owner.end_counter]
+  group = Group { cards: step.group, later: step.later }
+  counters.advance(plan.terms, group, owner.hand, own, before, shares, edit after)
 }

@@ -35,10 +35,13 @@ pub fn in_turn(groups: [Cards], all: Cards) -> List<Group> {
   for at, group in groups {
     invariant paired.size == at and later == left_at(paired, at, all)
     invariant every done, pair in paired { pair.cards == groups[done] }
+    invariant if is_partition(groups, all) { later == groups[at..].sum() }
     invariant if is_partition(groups, all) {
-      later == groups[at..].sum()
-        and (every next in at..groups.size { groups[next] & ~later == 0 })
-        and every done, pair in paired { is_taken_from(pair, left_at(paired, done, all)) }
+      every next in at..groups.size { groups[next] & ~later == 0 }
+    }
+
+    invariant if is_partition(groups, all) {
+      every done, pair in paired { is_taken_from(pair, left_at(paired, done, all)) }
     }
 
     prove if is_partition(groups, all) {
@@ -47,6 +50,12 @@ pub fn in_turn(groups: [Cards], all: Cards) -> List<Group> {
         and every next in at + 1..groups.size { groups[next] & group == 0 }
     }
 
+    prove if is_partition(groups, all) { group & ~later == 0 }
+    prove if is_partition(groups, all) {
+      every next in at + 1..groups.size { groups[next] & ~(later & ~group) == 0 }
+    }
+
+    prove groups[at..].sum() == group + groups[at + 1..].sum()
     later &= ~group
     paired.push(Group { cards: group, later })
   }

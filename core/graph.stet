@@ -6,10 +6,11 @@
 // many cards at each edge.
 import ./cards { Cards, SmallCount }
 import ./evidence { Contradiction, Evidence }
-import ./explore { Edge, Explored, Layer, Step, TableSize, TooLarge, end, explore }
+import ./explore { Edge, Explored, Layer, TableSize, TooLarge, end, explore }
 import ./groups { group_cards }
 import ./order { order_groups }
 import ./plan { plan }
+import ./steps { Step }
 
 // A step, and the edges of the layer before it.
 pub data Stage {
@@ -42,12 +43,12 @@ pub type Graph {
 pub fn Graph.new(evidence: Evidence, max_size: TableSize) -> Graph fails Contradiction | TooLarge {
   var grouping = group_cards(evidence)
   order_groups(edit grouping.groups, grouping.limits)
-  planned = plan(grouping.groups, take grouping.limits)
+  planned = plan(grouping)
   Explored { layers, edges } = explore(planned, max_size)
 
   // A search reads a whole vector of totals, even at the last node.
   totals = List.filled(edges.size + search_width, u64(0))
-  var graph = Graph { known: take grouping.holdings.known, hands: planned.hands, edges, totals }
+  var graph = Graph { known: planned.terms.holdings.known, hands: planned.hands, edges, totals }
   graph.totals[end] = 1
   graph.stages.reserve_exact(layers.size)
   for layer in reverse layers {
@@ -69,7 +70,7 @@ fn Graph.add_up(edit self, layer: Layer) -> Bool {
   var total: u64 = 0
   for at in layer.first_edge..layer.end_edge {
     edge = @edges[at]
-    ways = @totals[edge.target + edge.target_span].checked_mul(layer.step.choices(edge))
+    ways = @totals[edge.target + edge.target_span].checked_mul(edge.choices(layer.step))
       else return false
     total = (total & (u64(edge.opens_node) -% 1)).checked_add(ways) else return false
     if total > Int.max_value() { return false }
@@ -89,7 +90,7 @@ fn Graph.add_up_wide(edit self, layer: Layer) fails TooLarge {
 
   for at in layer.first_edge..layer.end_edge {
     edge = @edges[at]
-    ways = @total(edge.target + edge.target_span).checked_mul(layer.step.choices(edge))
+    ways = @total(edge.target + edge.target_span).checked_mul(edge.choices(layer.step))
       else fail :too_many_deals
     @wide_totals[at] = @skipped(at).checked_add(ways) else fail :too_many_deals
   }

@@ -3,7 +3,8 @@
 // A node's ways to finish are numbered edge by edge. Within an edge, the number is the rank of the
 // chosen cards, plus the number of such choices times the number of the way to finish from there.
 import ./cards { Cards }
-import ./explore { Step, root }
+import ./explore { root }
+import ./steps { Step }
 import ./graph { Graph, Stage }
 import ./layout { Layout }
 import ./subsets { choose, divide, find_patterns, rank_of }
@@ -43,13 +44,13 @@ pub inline fn write_deals<seats, max_lanes>(
       }
     }
 
-    if step.opens_group and step.group & layout.cards != 0 { unplaced -= step.group.count_ones() }
+    if step.opens_group() and step.group & layout.cards != 0 { unplaced -= step.group.count_ones() }
     if role is :chooses_owner {
       for lane in 0..lanes {
         singles[graph.edges[walks.edges[lane]].share][lane] |= step.group
       }
     } else if role is :picks {
-      is_first_hand = graph.hands[step.seat] == 0
+      is_first_hand = step.hand == 0
       find_patterns(
         largest_pool,
         lanes,
@@ -81,7 +82,7 @@ inline fn Walks.cross_wide(edit self, lane: Size, graph: Graph, step: Step) {
   var at = Int(@nodes[lane])
   while @wide_rests[lane] >= graph.total(at) { at += 1 }
   edge = graph.edges[at]
-  (rest, rank) = divide(@wide_rests[lane] - graph.skipped(at), step.choices(edge))
+  (rest, rank) = divide(@wide_rests[lane] - graph.skipped(at), edge.choices(step))
   @set_rest(lane, rest)
   (@nodes[lane], @edges[lane], @ranks[lane]) = (edge.target, u32(at), rank)
 }
@@ -105,8 +106,8 @@ inline fn Walks.take_rank(edit self, lane: Size, graph: Graph) {
 pub fn index_of(graph: Graph, deal: [Cards]) -> i128 {
   var at = root, index: i128 = 0, scale: i128 = 1, pool: Cards = 0
   for Stage { step, .. } in graph.stages {
-    if step.opens_group { pool = step.group }
-    taken = deal[graph.hands[step.seat]] & pool
+    if step.opens_group() { pool = step.group }
+    taken = deal[step.hand] & pool
     share = if step.is_single_card {
       graph.hands.find_where(hand => deal[hand] & pool != 0) else panic("each card is in a hand")
     } else {

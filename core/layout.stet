@@ -7,7 +7,7 @@
 // from, and so are ready to use.
 import ./cards { Cards, lowest, only }
 import ./graph { Graph, Stage }
-import ./plan { Seat }
+import ./steps { Seat }
 
 // What a hand does, once the hands before it have had their turns.
 data Turn { seat: Seat = 0, picks_from_places: u64 = 0, gets_rest_of: Cards = 0 }
@@ -29,7 +29,7 @@ pub simd fn Layout.new(graph: Graph) -> Layout {
   var turns = List.filled(graph.known.size, Turn {})
   var card_at = [Cards(0); 64], unplaced = cards.count_ones(), places: u64 = 0
   for Stage { step, role, .. } in graph.stages {
-    if step.opens_group {
+    if step.opens_group() {
       places = 0
       var rest = step.group & cards
       while rest != 0 {
@@ -40,11 +40,11 @@ pub simd fn Layout.new(graph: Graph) -> Layout {
       }
     }
 
-    edit turn = turns[graph.hands[step.seat]]
+    edit turn = turns[step.hand]
     turn.seat = step.seat
     if role is :picks { turn.picks_from_places |= places }
     if role is :takes_pool { turn.gets_rest_of |= step.group }
-    if step.last_seat is some(seat) { turns[graph.hands[seat]].gets_rest_of |= step.group }
+    if step.last_hand is some(hand) { turns[hand].gets_rest_of |= step.group }
   }
 
   var cards_in = List.filled(cards.count_ones().ceil_div(8), [Cards(0); 256])

@@ -51,7 +51,7 @@ inline fn add_up<N: Addable>(
       finishes = total(edge.target + edge.target_span)
 
       // A dead end can have more arrivals than there are deals, and so could overflow.
-      through = times(arrivals[node], from_u64(step.choices(edge) * u64(finishes != 0)))
+      through = times(arrivals[node], from_u64(edge.choices(step) * u64(finishes != 0)))
       deals_by_share[edge.share] += times(through, finishes)
       next_arrivals[max(edge.target - end_edge + 1, 0)] += through
     }
@@ -64,9 +64,9 @@ inline fn add_up<N: Addable>(
     }
 
     ways = ways_per_card(share => widen(deals_by_share[share]), step.group.count_ones())
-    odds.set(graph.hands[step.seat], step.group, ways)
-    unclaimed = (if step.opens_group { graph.count } else { unclaimed }) - ways
-    if step.last_seat is some(seat) { odds.set(graph.hands[seat], step.group, unclaimed) }
+    odds.set(step.hand, step.group, ways)
+    unclaimed = (if step.opens_group() { graph.count } else { unclaimed }) - ways
+    if step.last_hand is some(hand) { odds.set(hand, step.group, unclaimed) }
   }
 
   odds

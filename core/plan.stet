@@ -2,167 +2,347 @@
 //
 // Between shares, all that matters about the cards dealt so far is how many have counted toward
 // each limit, including each hand's size. Those counts are packed into a few words, called a state.
-import ./cards { Cards, Count }
+part proofs/plan
+
+import ./cards { Cards }
+import ./counters { Counter, Terms, add_counters }
 import ./evidence { Contradiction, Limit }
-import ./fields { Counts, Field, assign_fields }
-import ./states { Row, row_size }
+import ./fields { Group, are_in_turn, assign_fields, have_fields, in_turn, left_at }
+import ./groups { Grouping, is_partition, is_whole, splits_none }
+import ./holdings { Holdings, held_by, is_met, meets, misses_held_before }
+import ./steps { Progress, Seat, Step, are_seated, are_steps, is_step, none_may_hold, progress_at }
 
 // The lists are flat, so that a plan takes few allocations.
-pub type Plan {
+pub data Plan {
+  terms: Terms,
   // The hand that's in each seat.
-  pub readonly hands: List<Size>,
-  pub readonly groups: List<Group>,
-  pub readonly owners: List<Owner>,
-  pub readonly counters: List<Counter>,
-  pub readonly state_size: Size,
+  hands: List<Size>,
+  steps: List<Step> = [],
+  owners: List<Owner> = [],
+  counters: List<Counter> = [],
+  state_size: Size,
 }
 
-// The hands that still need cards are numbered in order. Each needs at least one, so there can't be
-// more than 64, however many hands there are.
-pub type Seat = u8 where it < 64
+// A hand that may get some of a group, and the limits that its share counts toward. The hands from
+// `first_hand` up to it may not.
+pub data Owner { seat: Seat, hand: Size, first_hand: Size, first_counter: Size, end_counter: Size }
 
-pub data Group { cards: Cards, first_owner: Size, end_owner: Size }
+// A hand's seat if it has one, and where its limits are.
+data Run { seat: Seat, start: Size, end: Size }
 
-// A hand that may get some of a group, and the limits that its share counts toward.
-pub data Owner { seat: Seat, first_counter: Size, end_counter: Size }
-
-// A limit, as one share sees it.
-pub data Counter {
-  field: Field,
-  // After this share, a count outside this range can't lead to a deal.
-  lowest: i8,
-  highest: i8,
-  // A count from `settled` to `highest_settled` will meet the limit whatever happens. All of those
-  // are stored as `settled`, which merges their states.
-  settled: i8,
-  highest_settled: i8,
+pub spec fn Plan.is_sound(self) -> Bool {
+  opaque
+  @terms.is_sound()
+    and are_steps(@terms.holdings, @hands, @steps)
+    and every step in @steps { has_owners(@terms, @hands, @owners, @counters, step) }
 }
 
-pub fn plan(ordered_groups: [Cards], take limits: List<Limit>) -> Plan fails Contradiction {
-  // Each hand's limits are brought together, with its size first and then the most demanding.
-  limits.sort_by(limit => (limit.hand, -limit.at_least))
-  remove_barred_cards(edit limits)
-
-  // These are the seats, each with its hand's run of limits.
-  var hands = List<Size>(), runs = List<(Size, Size)>()
-  for at, limit in limits {
-    if hands.last() == limit.hand {
-      runs[runs.size - 1].1 = at + 1
-    } else if limit.cards != 0 {
-      hands.push(limit.hand)
-      runs.push((at, at + 1))
-    }
+pub fn plan(take grouping: Grouping) -> Plan fails Contradiction {
+  proved require grouping.is_sound()
+  claim if succeeds { result.is_sound() }
+  claim if succeeds { result.terms.holdings.known == grouping.holdings.known }
+  claim every deal: List<Cards> {
+    grouping.accepts(deal) == (succeeds and result.terms.accept(deal))
   }
 
-  var groups = List<Group>(), owners = List<Owner>(), counters = List<Counter>()
-  all = ordered_groups.sum()
-  in_turn = fields.in_turn(ordered_groups, all)
-  (assigned, state_size) = assign_fields(limits, in_turn, all)
-  for fields.Group { cards, later } in in_turn {
+  var barred = take grouping
+  sort_limits(edit barred)
+  remove_barred_cards(edit barred)
+  spec sound = barred
+  Grouping { holdings, groups, limits } = take barred
+  turns = in_turn(groups, holdings.contested)
+  prove every limit in limits { limit.cards & ~holdings.contested == 0 } by {
+    prove holdings.open[limit.hand] & ~holdings.contested == 0
+  }
+
+  (fields, state_size) = assign_fields(limits, turns, holdings.contested)
+  (hands, runs) = seat_hands(holdings, limits)
+  terms = Terms { holdings, limits, fields }
+  var steps = List<Step>(), owners = List<Owner>(), counters = List<Counter>()
+  for at, group in turns {
+    invariant are_steps_to(terms.holdings, hands, steps, Progress {
+      left: left_at(turns, at, sound.holdings.contested),
+    })
+
+    invariant left_at(turns, at, sound.holdings.contested) & ~sound.holdings.contested == 0
+    invariant every step in steps { has_owners(terms, hands, owners, counters, step) }
+
+    proof group_suits(sound, terms, group, at)
+    spec (was_owners, was_counters) = (owners, counters)
     first_owner = owners.size
-    for seat, (start, end) in runs {
-      first_counter = counters.size
-      for at in start..end {
-        limit = limits[at]
-        if limit.cards & cards == 0 { continue }
-        others: [Limit] = if at == start { limits[start + 1..end] } else { [] }
-        counters.push(counter(limit, assigned[at], later, others))
-      }
-
-      if counters.size > first_counter {
-        owners.push(Owner { seat: u8(seat), first_counter, end_counter: counters.size })
-      }
+    add_owners(terms, proof_only(hands), runs, group, edit owners, edit counters)
+    prove every step in steps { has_owners(terms, hands, owners, counters, step) } by {
+      owners_are_kept(terms, hands, was_owners, was_counters, owners, counters, step)
     }
 
-    if owners.size == first_owner { fail :no_deal_fits }
-    groups.push(Group { cards, first_owner, end_owner: owners.size })
+    if owners.size == first_owner {
+      prove every deal: List<Cards> { not terms.holdings.admits(deal) } by {
+        cards_need_owners(terms.holdings, group.cards, deal)
+      }
+
+      fail :no_deal_fits
+    }
+
+    add_steps(
+      terms,
+      proof_only(hands),
+      owners,
+      proof_only(counters),
+      group,
+      first_owner,
+      edit steps,
+    )
   }
 
-  Plan { hands, groups, owners, counters, state_size }
+  Plan { terms, hands, steps, owners, counters, state_size }
+}
+
+// Each hand's limits are brought together, with its size first and then the most demanding.
+fn sort_limits(edit grouping: Grouping) {
+  proved require grouping.is_sound()
+  claim grouping.is_sound(), are_by_hand(grouping.limits)
+  claim grouping.holdings == (old grouping).holdings
+  claim every deal: List<Cards> { grouping.accepts(deal) == (old grouping).accepts(deal) }
+
+  grouping.limits.sort_by(limit => (limit.hand, -limit.at_least))
 }
 
 // A limit of none is as good as a void, so its hand is left out of those groups.
-fn remove_barred_cards(edit limits: [Limit]) fails Contradiction {
-  for at in 0..limits.size {
-    Limit { hand, cards: barred, at_most, .. } = limits[at]
+fn remove_barred_cards(edit grouping: Grouping) fails Contradiction {
+  proved require grouping.is_sound(), are_by_hand(grouping.limits)
+  claim if succeeds { grouping.is_sound() and are_by_hand(grouping.limits) }
+  claim grouping.holdings.known == (old grouping).holdings.known
+  claim every deal: List<Cards> {
+    (old grouping).accepts(deal) == (succeeds and grouping.accepts(deal))
+  }
+
+  for at in 0..grouping.limits.size {
+    invariant grouping.is_sound(), are_by_hand(grouping.limits)
+    invariant grouping.limits.size == (old grouping).limits.size
+    invariant grouping.holdings.known == (old grouping).holdings.known
+    invariant every deal: List<Cards> { (old grouping).accepts(deal) == grouping.accepts(deal) }
+
+    Limit { hand, cards: barred, at_most, .. } = grouping.limits[at]
     if at_most > 0 or barred == 0 { continue }
-    for edit limit in limits {
+    spec was = grouping
+    grouping.holdings.open[hand] &= ~barred
+    for edit limit in grouping.limits {
       if limit.hand == hand { limit.cards &= ~barred }
-      if limit.at_least > limit.cards.count_ones() { fail :no_deal_fits }
     }
+
+    prove is_barred(was, grouping, hand, barred)
+    prove every deal: List<Cards> { was.accepts(deal) == grouping.accepts(deal) } by {
+      barring_keeps_deals(was, grouping, at, deal)
+    }
+
+    if grouping.limits.any(limit => limit.at_least > limit.cards.count_ones()) {
+      prove every deal: List<Cards> { not meets(deal, grouping.limits) }
+      fail :no_deal_fits
+    }
+
+    proof barring_is_sound(was, grouping, at)
   }
 }
 
-// `others` has more limits of the same hand, which may show sooner that this one can't be met.
-fn counter(limit: Limit, field: Field, later: Cards, others: [Limit]) -> Counter {
-  cards_left = (limit.cards & later).count_ones()
-  (fewest_later, most_later) = range_to_come(limit.cards & later, others)
-  Counter {
-    field,
-    lowest: i8(limit.at_least - most_later),
-    highest: i8(limit.at_most - fewest_later),
-    // A limit that has ended leaves its field clear for another.
-    settled: if cards_left == 0 { 0 } else { i8(limit.at_least) },
-    highest_settled: i8(limit.at_most - cards_left),
+// Returns the hand that's in each seat, and a run for each hand.
+fn seat_hands(holdings: Holdings, limits: [Limit]) -> (List<Size>, List<Run>) {
+  proved require are_by_hand(limits)
+  claim are_seated(holdings, result.0), are_runs(holdings, result.0, limits, result.1)
+
+  var hands = List<Size>(), runs = List<Run>(), end: Size = 0
+  runs.reserve_exact(holdings.open.size)
+  for hand, open in holdings.open {
+    invariant runs.size == hand, end <= limits.size
+    invariant are_seated(holdings, hands), every seated in hands { seated < hand }
+    invariant every at, limit in limits { (limit.hand < hand) == (at < end) }
+    invariant every done, run in runs { is_run(holdings, hands, limits, done, run) }
+
+    start = end
+    while end < limits.size and limits[end].hand == hand {
+      invariant start <= end <= limits.size
+      invariant every at in start..end { limits[at].hand == hand }
+
+      end += 1
+    }
+
+    runs.push(Run { seat: if open == 0 { 0 } else { u8(hands.size) }, start, end })
+    if open != 0 { hands.push(hand) }
+  }
+
+  (hands, runs)
+}
+
+fn add_owners(
+  terms: Terms,
+  hands: ProofOnly<List<Size>>,
+  runs: [Run],
+  group: Group,
+  edit owners: List<Owner>,
+  edit counters: List<Counter>,
+) {
+  proved require terms.is_sound(), terms.suit(group)
+  proved require are_runs(terms.holdings, hands, terms.limits, runs)
+  claim (old owners).is_prefix_of(owners), (old counters).is_prefix_of(counters)
+  claim are_owners(terms, hands, counters, group, owners[(old owners).size..], 0, runs.size)
+
+  var first_hand: Size = 0
+  for hand, run in runs {
+    spec added = owners[(old owners).size..]
+
+    invariant (old owners).is_prefix_of(owners), (old counters).is_prefix_of(counters)
+    invariant are_owners(terms, hands, counters, group, added, 0, hand)
+    invariant first_hand == after_owners(added, added.size, 0), first_hand <= hand
+
+    if terms.holdings.open[hand] & group.cards == 0 { continue }
+    spec (was_added, was_counters) = (owners[(old owners).size..], counters)
+    first_counter = counters.size
+    add_counters(terms, group, hand, run.start, run.end, edit counters)
+    owner = Owner { seat: run.seat, hand, first_hand, first_counter, end_counter: counters.size }
+    proof one_more_owner(terms, hands, was_counters, counters, group, was_added, owner)
+    owners.push(owner)
+    prove owners[(old owners).size..] == was_added + [owner]
+    first_hand = hand + 1
   }
 }
 
-// Returns bounds on how many of the later cards a hand with these limits can get. Limits on
-// different cards add up, so each bound uses as many as it can that don't overlap.
-fn range_to_come(later: Cards, limits: [Limit]) -> (Int, Int) {
-  var fewest = 0, most = later.count_ones(), demanded: Cards = 0, capped: Cards = 0
-  for limit in limits {
-    cards = limit.cards & later
-    needed = limit.at_least - (limit.cards & ~later).count_ones()
-    if needed > 0 and cards & demanded == 0 {
-      fewest += needed
-      demanded |= cards
-    }
+// Adds the steps of a group, whose owners are the last ones.
+fn add_steps(
+  terms: Terms,
+  hands: ProofOnly<List<Size>>,
+  owners: [Owner],
+  counters: ProofOnly<List<Counter>>,
+  group: Group,
+  first_owner: Size,
+  edit steps: List<Step>,
+) {
+  require first_owner < owners.size
+  spec holdings = terms.holdings
 
-    refused = cards.count_ones() - limit.at_most
-    if refused > 0 and cards & capped == 0 {
-      most -= refused
-      capped |= cards
-    }
+  proved require terms.suit(group)
+  proved require are_owners(
+    terms,
+    hands,
+    counters,
+    group,
+    owners[first_owner..],
+    0,
+    holdings.known.size,
+  )
+  proved require are_steps_to(holdings, hands, steps, Progress { left: group.cards | group.later })
+  proved require every step in steps { has_owners(terms, hands, owners, counters, step) }
+  claim are_steps_to(holdings, hands, steps, Progress { left: group.later })
+  claim every step in steps { has_owners(terms, hands, owners, counters, step) }
+
+  hand_count = terms.holdings.known.size
+  var at = first_owner
+  loop {
+    spec next_hand = after_owners(owners[first_owner..], at - first_owner, 0)
+
+    invariant first_owner <= at < owners.size
+    invariant at == first_owner or (group.cards.count_ones() != 1 and at + 1 < owners.size)
+    invariant are_owners(terms, hands, counters, group, owners[at..], next_hand, hand_count)
+    invariant are_steps_to(holdings, hands, steps, progress_in(group, next_hand))
+    invariant every step in steps { has_owners(terms, hands, owners, counters, step) }
+    decreases owners.size - at
+
+    step = step_for(group, owners, at, hand_count)
+    proof step_is_sound(
+      terms,
+      hands,
+      owners,
+      counters,
+      group,
+      at,
+      after_owners(owners[first_owner..], at - first_owner, 0),
+    )
+    proof one_more_step(holdings, hands, steps, step)
+    steps.push(step)
+    if step.end_hand == hand_count { return }
+    at += 1
   }
-
-  (fewest, most)
 }
 
-// Returns the fewest and the most cards that an owner can take from a group of this size, so that
-// each of its limits can still be met. Where it can't take any number, the first is larger.
-pub inline fn Plan.shares(
-  self,
+fn step_for(group: Group, owners: [Owner], at: Size, hand_count: Size) -> Step {
+  require at < owners.size
+
+  Owner { seat, hand, first_hand, .. } = owners[at]
+  is_single_card = group.cards.count_ones() == 1
+  Step {
+    group: group.cards,
+    later: group.later,
+    is_single_card,
+    seat,
+    hand,
+    last_hand: if not is_single_card and at + 2 == owners.size {
+      owners[at + 1].hand
+    } else {
+      none
+    },
+    first_hand,
+    end_hand: if is_single_card or at + 2 >= owners.size {
+      hand_count
+    } else {
+      min(hand + 1, hand_count)
+    },
+    first_owner: at,
+    end_owner: owners.size,
+  }
+}
+
+// These are all the hands from `first` up to `end` that may get some of the group, in order.
+pub spec fn are_owners(
+  terms: Terms,
+  hands: [Size],
+  counters: [Counter],
+  group: Group,
+  owners: [Owner],
+  first: Int,
+  end: Int,
+) -> Bool {
+  (every at, owner in owners {
+    is_owner(terms, hands, counters, group, owner)
+      and owner.first_hand == after_owners(owners, at, first)
+  }) and none_may_hold(terms.holdings, group.cards, after_owners(owners, owners.size, first), end)
+}
+
+// The hand that comes after the first `count` of the owners.
+pub spec fn after_owners(owners: [Owner], count: Int, first: Int) -> Int {
+  if 0 < count <= owners.size { owners[count - 1].hand + 1 } else { first }
+}
+
+pub spec fn is_owner(
+  terms: Terms,
+  hands: [Size],
+  counters: [Counter],
+  group: Group,
   owner: Owner,
-  states: [Row],
-  group_size: Count,
-) -> (Counts, Counts) {
-  var fewest = [i32(0); row_size], most = [i32(group_size); row_size]
-  for counter in @counters[owner.first_counter..owner.end_counter] {
-    counts = counter.field.read(states)
-    for lane in 0..row_size {
-      fewest[lane] = max(fewest[lane], counter.lowest - counts[lane])
-      most[lane] = min(most[lane], counter.highest - counts[lane])
-    }
-  }
-
-  (fewest, most)
+) -> Bool {
+  opaque
+  owner.first_hand <= owner.hand < terms.holdings.open.size
+    and owner.seat < hands.size
+    and hands[owner.seat] == owner.hand
+    and group.cards & ~terms.holdings.open[owner.hand] == 0
+    and none_may_hold(terms.holdings, group.cards, owner.first_hand, owner.hand)
+    and owner.first_counter <= owner.end_counter <= counters.size
+    and terms.are_counters(group, owner.hand, counters[owner.first_counter..owner.end_counter])
 }
 
-// Writes the owner's counts to `after`, as they are once it has taken these shares. A state is only
-// meaningful if `shares` allows its share.
-pub inline fn Plan.advance(self, owner: Owner, before: [Row], shares: Counts, edit after: [Row]) {
-  for counter in @counters[owner.first_counter..owner.end_counter] {
-    var counts = counter.field.read(before)
-    for lane in 0..row_size {
-      count = counts[lane] + shares[lane]
-      counts[lane] = if count <= counter.highest_settled {
-        min(count, counter.settled)
-      } else {
-        count
-      }
-    }
-
-    counter.field.write(edit after, counts)
-  }
+pub spec fn has_owners(
+  terms: Terms,
+  hands: [Size],
+  all: [Owner],
+  counters: [Counter],
+  step: Step,
+) -> Bool {
+  opaque
+  if not (step.first_owner < step.end_owner <= all.size) { return false }
+  owners = all[step.first_owner..step.end_owner]
+  hand_count = terms.holdings.known.size
+  terms.suit(step.turn())
+    and are_owners(terms, hands, counters, step.turn(), owners, step.first_hand, hand_count)
+    and owners[0].hand == step.hand
+    and (step.is_single_card
+      or (step.end_hand == (if owners.size <= 2 { hand_count } else { step.hand + 1 })
+        and (owners.size <= 2 or step.end_hand < hand_count)
+        and step.last_hand == if owners.size == 2 { owners[1].hand } else { none }))
 }

@@ -1,3 +1,18 @@
+import ./cards { Count }
+import ./states { Row, row_size }
+
+// Each hand may hold the cards that its limits are on.
+fn plan_of(groups: [Cards], limits: [Limit]) -> Plan {
+  var open = List<Cards>()
+  for limit in limits {
+    open.grow_to(limit.hand + 1, 0)
+    open[limit.hand] |= limit.cards
+  }
+
+  holdings = Holdings { contested: groups.sum(), known: List.filled(open.size, 0), open }
+  plan(Grouping { holdings, groups, limits })
+}
+
 fn size_limit(hand: Size, cards: Cards, size: Count) -> Limit {
   Limit { hand, cards, at_least: size, at_most: size }
 }
@@ -5,7 +20,7 @@ fn size_limit(hand: Size, cards: Cards, size: Count) -> Limit {
 // Two suits of four cards. Hand 0 has three cards, of which one or more are of the low suit. Hand 1
 // has three, and hand 2 has two, both of the low suit.
 fn two_suits() -> Plan {
-  plan(
+  plan_of(
     [0x0f, 0xf0],
     [
       size_limit(0, 0xff, 3),
@@ -17,11 +32,13 @@ fn two_suits() -> Plan {
 }
 
 fn Plan.owning_hands(self) -> List<List<Size>> {
-  @groups.map(group => @owners[group.first_owner..group.end_owner].map(owner => @hands[owner.seat]))
+  openers = @steps.filter(step => step.opens_group())
+  openers.map(step => @owners[step.first_owner..step.end_owner].map(owner => @hands[owner.seat]))
 }
 
-fn Plan.first_shares(self, owner: Owner, states: [Row], group_size: Count) -> (Int, Int) {
-  (fewest, most) = @shares(owner, states, group_size)
+fn Plan.first_shares(self, group: Group, owner: Owner, states: [Row]) -> (Int, Int) {
+  own = @counters[owner.first_counter..owner.end_counter]
+  (fewest, most) = counters.shares(@terms, group, owner.hand, own, states)
   (fewest[0], most[0])
 }
 
@@ -29,7 +46,7 @@ test "a group's owners are the hands that may get some of it" {
   expect two_suits().owning_hands() == [[0, 1, 2], [0, 1]]
 
   barred =
-    plan([0x0f, 0xf0], [size_limit(0, 0xff, 3), size_limit(1, 0xff, 5), size_limit(0, 0xf0, 0)])
+    plan_of([0x0f, 0xf0], [size_limit(0, 0xff, 3), size_limit(1, 0xff, 5), size_limit(0, 0xf0, 0)])
   expect barred.owning_hands() == [[0, 1], [1]]
 }
 
@@ -40,8 +57,16 @@ test "a share leaves every limit within reach, and each way through ends in the 
     shares = [first, 2 - first, 2, 3 - first, 1 + first]
     ranges = [(1, 3), (0, 3), (2, 2), (3 - first, 3 - first), (1 + first, 1 + first)]
     for at, owner in suits.owners {
-      expect suits.first_shares(owner, state, 4) == ranges[at]
-      suits.advance(owner, copy state, [i32(shares[at]); row_size], edit state)
+      group = if at < 3 {
+        Group { cards: 0x0f, later: 0xf0 }
+      } else {
+        Group { cards: 0xf0, later: 0 }
+      }
+
+      expect suits.first_shares(group, owner, state) == ranges[at]
+      own = suits.counters[owner.first_counter..owner.end_counter]
+      taken = [i32(shares[at]); row_size]
+      counters.advance(suits.terms, group, owner.hand, own, copy state, taken, edit state)
     }
 
     expect state == [[0; row_size]]
@@ -50,12 +75,7 @@ test "a share leaves every limit within reach, and each way through ends in the 
 
 test "a share leaves room for what a hand's later limits ask, and no more than they allow" {
   trumps = Limit { hand: 0, cards: 0xff00, at_least: 2, at_most: 3 }
-  suits = plan([0x00ff, 0xff00], [size_limit(0, 0xffff, 7), size_limit(1, 0xffff, 9), trumps])
-  expect suits.first_shares(suits.owners[0], [[0; row_size]], 8) == (4, 5)
-}
-
-test "limits that overlap aren't added up" {
-  limits = [0x0f, 0x3c, 0xc0].map(cards => size_limit(0, u64(cards), 1))
-  expect range_to_come(0xff, limits) == (2, 4)
-  expect range_to_come(0xfe, limits) == (2, 4)
+  suits = plan_of([0x00ff, 0xff00], [size_limit(0, 0xffff, 7), size_limit(1, 0xffff, 9), trumps])
+  plain = Group { cards: 0x00ff, later: 0xff00 }
+  expect suits.first_shares(plain, suits.owners[0], [[0; row_size]]) == (4, 5)
 }

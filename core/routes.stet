@@ -65,7 +65,7 @@ pub simd fn Routes.of(graph: Graph, layout: Layout) -> Routes? {
         routes[at].certain[graph.hands[seat]] |= step.group
       }
     } else if role is :picks {
-      is_first_hand = graph.hands[step.seat] == 0
+      is_first_hand = step.hand == 0
       var digits = List.filled(path_count, Digit { choices: 0, share: 0, shift: 0 })
       for at, edit draft in drafts {
         Edge { share, pool, .. } = graph.edges[prefixes[draft.prefix].edge]
@@ -78,7 +78,7 @@ pub simd fn Routes.of(graph: Graph, layout: Layout) -> Routes? {
       columns.push(Column { largest_pool, seat: step.seat, digits })
     }
 
-    if step.opens_group and step.group & layout.cards != 0 { placed += step.group.count_ones() }
+    if step.opens_group() and step.group & layout.cards != 0 { placed += step.group.count_ones() }
     for edit draft in drafts { draft.prefix = prefixes[draft.prefix].before }
   }
 

@@ -1,0 +1,654 @@
+part of counters
+
+spec fn are_met(limits: [Limit], held: Cards) -> Bool {
+  every limit in limits { is_met(limit, held) }
+}
+
+spec fn touches(limit: Limit, group: Group) -> Bool { limit.cards & group.cards != 0 }
+
+spec fn Terms.seen(self, group: Group, hand: Int, words: [u64], at: Int) -> Int {
+  if 0 <= at < @limits.size and @limits[at].hand == hand and is_live(@limits[at], group) {
+    @fields[at].value(words)
+  } else {
+    0
+  }
+}
+
+// A limit's count, given the value in its field. That means nothing until the limit has begun.
+spec fn count_of(limit: Limit, value: Int, left: Cards) -> Int {
+  if limit.cards & ~left == 0 { 0 } else { value }
+}
+
+spec fn to_come(limit: Limit, left: Cards, held: Cards) -> Int {
+  (held & (limit.cards & left)).count_ones()
+}
+
+// The count may not be the true one, but it decides the limit in the same way.
+spec fn tracks(limit: Limit, value: Int, left: Cards, held: Cards) -> Bool {
+  opaque
+  if limit.cards & left == 0 { return is_met(limit, held) }
+  count = count_of(limit, value, left)
+  0 <= count <= (limit.cards & ~left).count_ones()
+    and is_met(limit, held)
+      == (limit.at_least <= count + to_come(limit, left, held) <= limit.at_most)
+}
+
+spec fn permits(limit: Limit, group: Group, value: Int, fewest: Int, most: Int) -> Bool {
+  count = count_of(limit, value, group.cards | group.later)
+  count + most <= limit.at_most
+    and (limit.cards & group.later != 0 or count + fewest >= limit.at_least)
+}
+
+spec fn records(limit: Limit, group: Group, value: Int, share: Int, stored: Int) -> Bool {
+  opaque
+  count = count_of(limit, value, group.cards | group.later) + share
+  cards_left = (limit.cards & group.later).count_ones()
+  if cards_left > 0
+      and 0 <= count <= min(limit.at_most, (limit.cards & ~group.later).count_ones()) {
+    stored == if count + cards_left <= limit.at_most { min(count, limit.at_least) } else { count }
+  }
+}
+
+spec fn Counter.stored(self, count: Int) -> Int {
+  if count <= @highest_settled { min(count, @settled) } else { count }
+}
+
+spec fn Terms.is_counter(self, group: Group, counter: Counter) -> Bool {
+  opaque
+  if counter.limit >= @limits.size { return false }
+  limit = @limits[counter.limit]
+  cards_left = (limit.cards & group.later).count_ones()
+  counter.field == @fields[counter.limit]
+    and counter.source
+      == (if limit.cards & ~(group.cards | group.later) == 0 { Field {} } else { counter.field })
+    and counter.highest <= limit.at_most
+    and counter.lowest >= limit.at_least - cards_left
+    and (cards_left == 0 or counter.settled == limit.at_least)
+    and counter.highest_settled == limit.at_most - cards_left
+    and every deal: List<Cards> {
+      if meets(deal, @limits) {
+        later = to_come(limit, group.later, held_by(deal, limit.hand))
+        counter.lowest + later <= limit.at_least and counter.highest + later >= limit.at_most
+      }
+    }
+}
+
+spec fn after_counters(counters: [Counter], count: Int) -> Int {
+  if 0 < count <= counters.size { counters[count - 1].limit + 1 } else { 0 }
+}
+
+spec fn Terms.is_counted(self, group: Group, hand: Int, at: Int) -> Bool {
+  0 <= at < @limits.size and @limits[at].hand == hand and touches(@limits[at], group)
+}
+
+spec fn Terms.count_none(self, group: Group, hand: Int, first: Int, end: Int) -> Bool {
+  first <= end and every at in first..end { not @is_counted(group, hand, at) }
+}
+
+spec fn Terms.are_counters_to(
+  self,
+  group: Group,
+  hand: Int,
+  counters: [Counter],
+  end: Int,
+) -> Bool {
+  (every at, counter in counters {
+    @is_counter(group, counter)
+      and @is_counted(group, hand, counter.limit)
+      and @count_none(group, hand, after_counters(counters, at), counter.limit)
+  }) and @count_none(group, hand, after_counters(counters, counters.size), end)
+}
+
+spec fn Terms.permit_to(
+  self,
+  group: Group,
+  hand: Int,
+  end: Int,
+  words: [u64],
+  fewest: Int,
+  most: Int,
+) -> Bool {
+  every at, limit in @limits {
+    if at < end and @is_counted(group, hand, at) {
+      permits(limit, group, @fields[at].value(words), fewest, most)
+    }
+  }
+}
+
+spec fn Terms.are_shares_to(
+  self,
+  group: Group,
+  hand: Int,
+  end: Int,
+  words: [u64],
+  fewest: Int,
+  most: Int,
+) -> Bool {
+  opaque
+  fewest >= 0 and @permit_to(group, hand, end, words, fewest, most) and every deal: List<Cards> {
+    held = held_by(deal, hand)
+    if meets(deal, @limits) and @track(hand, group.cards | group.later, words, held) {
+      fewest <= (held & group.cards).count_ones() <= most
+    }
+  }
+}
+
+spec fn Terms.is_advanced_to(
+  self,
+  group: Group,
+  hand: Int,
+  end: Int,
+  from: [u64],
+  share: Int,
+  was: [u64],
+  now: [u64],
+) -> Bool {
+  opaque
+  every at, limit in @limits {
+    if is_live(limit, group) {
+      field = @fields[at]
+      if at < end and @is_counted(group, hand, at) {
+        records(limit, group, field.value(from), share, field.value(now))
+      } else {
+        field.value(now) == field.value(was)
+      }
+    }
+  }
+}
+
+proof fn one_more_counter(
+  terms: Terms,
+  group: Group,
+  hand: Int,
+  counters: [Counter],
+  added: Counter,
+) {
+  require terms.are_counters_to(group, hand, counters, added.limit)
+  require terms.is_counter(group, added), terms.is_counted(group, hand, added.limit)
+  claim terms.are_counters_to(group, hand, counters + [added], added.limit + 1)
+}
+
+proof fn demands_add_up(limit: Limit, later: Cards, demanded: Cards, held: Cards) {
+  require is_met(limit, held), limit.cards & later & demanded == 0
+  claim (held & (demanded | (limit.cards & later))).count_ones()
+    >= (held & demanded).count_ones() + limit.at_least - (limit.cards & ~later).count_ones()
+}
+
+proof fn refusals_add_up(limit: Limit, later: Cards, capped: Cards, held: Cards) {
+  require is_met(limit, held), limit.cards & later & capped == 0
+  claim ((capped | (limit.cards & later)) & ~held).count_ones()
+    >= (capped & ~held).count_ones() + (limit.cards & later).count_ones() - limit.at_most
+}
+
+proof fn parts_of_later(later: Cards, demanded: Cards, capped: Cards, held: Cards) {
+  require demanded & ~later == 0, capped & ~later == 0
+  claim (held & demanded).count_ones() <= (held & later).count_ones()
+  claim (held & later).count_ones() + (capped & ~held).count_ones() <= later.count_ones()
+}
+
+// How a group that counts toward a limit divides the limit's cards.
+proof fn group_counts(limit: Limit, group: Group, held: Cards) {
+  left = group.cards | group.later
+
+  require group.cards != 0, group.cards & group.later == 0, group.cards & ~limit.cards == 0
+
+  claim is_live(limit, group), limit.cards & left != 0, limit.cards & ~group.later != 0
+  claim to_come(limit, left, held)
+    == (held & group.cards).count_ones() + to_come(limit, group.later, held)
+  claim (limit.cards & ~group.later).count_ones()
+    == (limit.cards & ~left).count_ones() + group.cards.count_ones()
+  claim limit.cards.count_ones()
+    == (limit.cards & ~group.later).count_ones() + (limit.cards & group.later).count_ones()
+  claim to_come(limit, group.later, held) <= (limit.cards & group.later).count_ones()
+
+  counts_add(held & group.cards, held & (limit.cards & group.later), held & (limit.cards & left))
+  counts_add(limit.cards & ~left, group.cards, limit.cards & ~group.later)
+}
+
+proof fn counter_reads_count(
+  terms: Terms,
+  group: Group,
+  hand: Int,
+  counter: Counter,
+  words: [u64],
+) {
+  require terms.suit(group),
+    terms.is_counter(group, counter),
+    terms.is_counted(group, hand, counter.limit)
+
+  limit = terms.limits[counter.limit]
+  claim group.cards != 0, group.cards & group.later == 0, group.cards & ~limit.cards == 0
+  claim counter.field == terms.fields[counter.limit]
+  claim counter.source.value(words)
+    == count_of(limit, counter.field.value(words), group.cards | group.later)
+
+  unfold terms.suit(group)
+  unfold terms.is_counter(group, counter)
+  prove is_whole(limit.cards, group.cards)
+}
+
+proof fn counter_bounds_share(
+  terms: Terms,
+  group: Group,
+  hand: Int,
+  counter: Counter,
+  words: [u64],
+  deal: [Cards],
+) {
+  held = held_by(deal, hand)
+
+  require terms.suit(group),
+    terms.is_counter(group, counter),
+    terms.is_counted(group, hand, counter.limit)
+  require meets(deal, terms.limits),
+    terms.track(hand, group.cards | group.later, words, held),
+    deal.size <= 1 << 48
+
+  claim counter.lowest
+    <= counter.source.value(words) + (held & group.cards).count_ones()
+    <= counter.highest
+
+  limit = terms.limits[counter.limit]
+  counter_reads_count(terms, group, hand, counter, words)
+  group_counts(limit, group, held)
+  prove is_met(limit, held)
+  prove tracks(limit, counter.field.value(words), group.cards | group.later, held)
+  unfold tracks(limit, counter.field.value(words), group.cards | group.later, held)
+  unfold terms.is_counter(group, counter)
+}
+
+proof fn shares_narrow(
+  terms: Terms,
+  group: Group,
+  hand: Int,
+  counters: [Counter],
+  at: Size,
+  words: [u64],
+  fewest: Int,
+  most: Int,
+) {
+  require terms.suit(group),
+    terms.are_counters_to(group, hand, counters, terms.limits.size),
+    at < counters.size
+  require terms.are_shares_to(group, hand, after_counters(counters, at), words, fewest, most)
+
+  counter = counters[at]
+  count = counter.source.value(words)
+  (low, high) = (max(fewest, counter.lowest - count), min(most, counter.highest - count))
+  claim terms.are_shares_to(group, hand, counter.limit + 1, words, low, high)
+
+  unfold terms.are_shares_to(group, hand, after_counters(counters, at), words, fewest, most)
+  counter_reads_count(terms, group, hand, counter, words)
+  prove permits(terms.limits[counter.limit], group, counter.field.value(words), low, high) by {
+    unfold terms.is_counter(group, counter)
+  }
+
+  prove terms.count_none(group, hand, after_counters(counters, at), counter.limit)
+  prove terms.permit_to(group, hand, counter.limit + 1, words, low, high)
+  prove every deal: List<Cards> {
+    if meets(deal, terms.limits)
+        and terms.track(hand, group.cards | group.later, words, held_by(deal, hand)) {
+      low <= (held_by(deal, hand) & group.cards).count_ones() <= high
+    }
+  } by {
+    counter_bounds_share(terms, group, hand, counter, words, deal)
+  }
+
+  unfold terms.are_shares_to(group, hand, counter.limit + 1, words, low, high)
+}
+
+proof fn shares_are_final(
+  terms: Terms,
+  group: Group,
+  hand: Int,
+  counters: [Counter],
+  words: [u64],
+  fewest: Int,
+  most: Int,
+) {
+  end = after_counters(counters, counters.size)
+
+  require terms.count_none(group, hand, end, terms.limits.size)
+  require terms.are_shares_to(group, hand, end, words, fewest, most)
+
+  claim terms.are_shares(group, hand, words, fewest, most)
+
+  unfold terms.are_shares_to(group, hand, end, words, fewest, most)
+  unfold terms.are_shares_to(group, hand, terms.limits.size, words, fewest, most)
+  unfold terms.are_shares(group, hand, words, fewest, most)
+}
+
+proof fn counter_records(
+  terms: Terms,
+  group: Group,
+  hand: Int,
+  counter: Counter,
+  from: [u64],
+  share: Int,
+  was: [u64],
+  now: [u64],
+) {
+  require terms.suit(group),
+    terms.is_counter(group, counter),
+    terms.is_counted(group, hand, counter.limit)
+  require counter.field.is_written(was, counter.stored(counter.source.value(from) + share), now)
+
+  limit = terms.limits[counter.limit]
+  claim records(limit, group, counter.field.value(from), share, counter.field.value(now))
+
+  counter_reads_count(terms, group, hand, counter, from)
+  group_counts(limit, group, 0)
+  count = counter.source.value(from) + share
+  if limit.cards & group.later != 0
+      and 0 <= count <= min(limit.at_most, (limit.cards & ~group.later).count_ones()) {
+    prove have_fields(terms.limits, terms.fields, group)
+    prove counter.field.can_hold(largest_stored(limit)) by {
+      unfold have_fields(terms.limits, terms.fields, group)
+    }
+
+    unfold terms.is_counter(group, counter)
+    prove 0 <= counter.stored(count) <= largest_stored(limit)
+    prove counter.field.can_hold(counter.stored(count))
+    prove counter.field.value(now) == counter.stored(count)
+  }
+
+  unfold records(limit, group, counter.field.value(from), share, counter.field.value(now))
+}
+
+proof fn advance_goes_on(
+  terms: Terms,
+  group: Group,
+  hand: Int,
+  counters: [Counter],
+  at: Size,
+  from: [u64],
+  share: Int,
+  first: [u64],
+  was: [u64],
+  now: [u64],
+) {
+  require terms.suit(group),
+    terms.are_counters_to(group, hand, counters, terms.limits.size),
+    at < counters.size
+  require terms.is_advanced_to(group, hand, after_counters(counters, at), from, share, first, was)
+
+  counter = counters[at]
+
+  require counter.field.is_written(was, counter.stored(counter.source.value(from) + share), now)
+
+  claim terms.is_advanced_to(group, hand, counter.limit + 1, from, share, first, now)
+
+  counter_records(terms, group, hand, counter, from, share, was, now)
+  counter_reads_count(terms, group, hand, counter, from)
+  group_counts(terms.limits[counter.limit], group, 0)
+  prove have_fields(terms.limits, terms.fields, group)
+  prove every other, limit in terms.limits {
+    if other != counter.limit and is_live(limit, group) {
+      terms.fields[other].value(now) == terms.fields[other].value(was)
+    }
+  } by {
+    prove terms.fields[other].misses(counter.field) by {
+      unfold have_fields(terms.limits, terms.fields, group)
+    }
+  }
+
+  prove terms.count_none(group, hand, after_counters(counters, at), counter.limit)
+  unfold terms.is_advanced_to(group, hand, after_counters(counters, at), from, share, first, was)
+  unfold terms.is_advanced_to(group, hand, counter.limit + 1, from, share, first, now)
+}
+
+proof fn advance_is_final(
+  terms: Terms,
+  group: Group,
+  hand: Int,
+  counters: [Counter],
+  from: [u64],
+  share: Int,
+  was: [u64],
+  now: [u64],
+) {
+  end = after_counters(counters, counters.size)
+
+  require terms.count_none(group, hand, end, terms.limits.size)
+  require terms.is_advanced_to(group, hand, end, from, share, was, now)
+
+  claim terms.is_advanced(group, hand, from, share, was, now)
+
+  unfold terms.is_advanced_to(group, hand, end, from, share, was, now)
+  prove every other in 0..terms.holdings.known.size {
+    if other != hand {
+      terms.view(group, other, now) == terms.view(group, other, was)
+    }
+  } by {
+    prove every at in 0..terms.limits.size {
+      terms.view(group, other, now)[at] == terms.view(group, other, was)[at]
+    }
+  }
+
+  own = terms.view(group, hand, was)
+  if own == terms.view(group, hand, from) or terms.record(group, hand, from, 0, own) {
+    unfold terms.record(group, hand, from, 0, own)
+    prove every at, limit in terms.limits {
+      if limit.hand == hand and is_live(limit, group) and not touches(limit, group) {
+        own[at] == terms.fields[at].value(from)
+      }
+    }
+
+    unfold terms.record(group, hand, from, share, terms.view(group, hand, now))
+  }
+}
+
+pub proof fn shares_are_permitted(
+  terms: Terms,
+  group: Group,
+  hand: Int,
+  words: [u64],
+  fewest: Int,
+  most: Int,
+  share: Int,
+) {
+  require terms.are_shares(group, hand, words, fewest, most), fewest <= share <= most
+  claim terms.permit(group, hand, words, share)
+
+  unfold terms.are_shares(group, hand, words, fewest, most)
+  unfold terms.are_shares_to(group, hand, terms.limits.size, words, fewest, most)
+  unfold terms.permit(group, hand, words, share)
+}
+
+pub proof fn shares_miss_no_deal(
+  terms: Terms,
+  group: Group,
+  hand: Int,
+  words: [u64],
+  fewest: Int,
+  most: Int,
+  deal: [Cards],
+) {
+  require terms.are_shares(group, hand, words, fewest, most),
+    meets(deal, terms.limits),
+    deal.size <= 1 << 48
+  require terms.track(hand, group.cards | group.later, words, held_by(deal, hand))
+  claim fewest <= (held_by(deal, hand) & group.cards).count_ones() <= most
+
+  unfold terms.are_shares(group, hand, words, fewest, most)
+  unfold terms.are_shares_to(group, hand, terms.limits.size, words, fewest, most)
+}
+
+proof fn share_is_tracked(limit: Limit, group: Group, value: Int, stored: Int, held: Cards) {
+  share = (held & group.cards).count_ones()
+
+  require group.cards != 0, group.cards & group.later == 0, group.cards & ~limit.cards == 0
+  require tracks(limit, value, group.cards | group.later, held)
+  require permits(limit, group, value, share, share), records(limit, group, value, share, stored)
+
+  claim tracks(limit, stored, group.later, held)
+
+  group_counts(limit, group, held)
+  prove share <= group.cards.count_ones()
+  unfold tracks(limit, value, group.cards | group.later, held)
+  unfold records(limit, group, value, share, stored)
+  unfold tracks(limit, stored, group.later, held)
+}
+
+proof fn idle_is_tracked(limit: Limit, group: Group, value: Int, stored: Int, held: Cards) {
+  require not touches(limit, group), tracks(limit, value, group.cards | group.later, held)
+  require stored == value or not is_live(limit, group)
+  claim tracks(limit, stored, group.later, held)
+
+  prove limit.cards & (group.cards | group.later) == limit.cards & group.later
+  prove limit.cards & ~(group.cards | group.later) == limit.cards & ~group.later
+
+  unfold is_live(limit, group)
+  unfold tracks(limit, value, group.cards | group.later, held)
+  unfold tracks(limit, stored, group.later, held)
+}
+
+proof fn unused_is_tracked(
+  limit: Limit,
+  group: Group,
+  left: Cards,
+  value: Int,
+  stored: Int,
+  held: Cards,
+) {
+  require left == group.later or left == group.cards | group.later
+  require not is_live(limit, group), tracks(limit, value, left, held)
+  claim tracks(limit, stored, left, held)
+
+  prove limit.cards & left == 0 or limit.cards & ~left == 0
+
+  unfold tracks(limit, value, left, held)
+  unfold tracks(limit, stored, left, held)
+}
+
+// A hand that takes its share of the group is still tracked.
+pub proof fn taker_is_tracked(
+  terms: Terms,
+  group: Group,
+  hand: Int,
+  from: [u64],
+  to: [u64],
+  held: Cards,
+) {
+  share = (held & group.cards).count_ones()
+  view = terms.view(group, hand, to)
+
+  require terms.suit(group), terms.track(hand, group.cards | group.later, from, held)
+  require terms.permit(group, hand, from, share), terms.record(group, hand, from, share, view)
+
+  claim terms.track(hand, group.later, to, held)
+
+  unfold terms.suit(group)
+  unfold terms.track(hand, group.cards | group.later, from, held)
+  unfold terms.permit(group, hand, from, share)
+  unfold terms.record(group, hand, from, share, view)
+  prove every at, limit in terms.limits {
+    if limit.hand == hand { tracks(limit, terms.fields[at].value(to), group.later, held) }
+  } by {
+    (value, stored) = (terms.fields[at].value(from), terms.fields[at].value(to))
+    prove view[at] == stored or not is_live(limit, group)
+    if touches(limit, group) {
+      prove is_whole(limit.cards, group.cards)
+      group_counts(limit, group, held)
+      share_is_tracked(limit, group, value, stored, held)
+    } else {
+      idle_is_tracked(limit, group, value, stored, held)
+    }
+  }
+}
+
+// So is one whose turn it isn't.
+pub proof fn waiter_is_tracked(
+  terms: Terms,
+  group: Group,
+  hand: Int,
+  left: Cards,
+  from: [u64],
+  to: [u64],
+  held: Cards,
+) {
+  require left == group.later or left == group.cards | group.later
+  require terms.track(hand, left, from, held),
+    terms.view(group, hand, to) == terms.view(group, hand, from)
+  claim terms.track(hand, left, to, held)
+
+  unfold terms.track(hand, left, from, held)
+  prove every at, limit in terms.limits {
+    if limit.hand == hand { tracks(limit, terms.fields[at].value(to), left, held) }
+  } by {
+    prove terms.view(group, hand, to)[at] == terms.view(group, hand, from)[at]
+    if not is_live(limit, group) {
+      unused_is_tracked(
+        limit,
+        group,
+        left,
+        terms.fields[at].value(from),
+        terms.fields[at].value(to),
+        held,
+      )
+    }
+  }
+}
+
+// And so is one that may hold none of the group.
+pub proof fn outsider_is_tracked(
+  terms: Terms,
+  group: Group,
+  hand: Size,
+  words: [u64],
+  held: Cards,
+) {
+  require terms.is_sound(),
+    hand < terms.holdings.open.size,
+    terms.holdings.open[hand] & group.cards == 0
+  require terms.track(hand, group.cards | group.later, words, held)
+  claim terms.track(hand, group.later, words, held)
+
+  unfold terms.track(hand, group.cards | group.later, words, held)
+  prove every at, limit in terms.limits {
+    if limit.hand == hand {
+      tracks(limit, terms.fields[at].value(words), group.later, held)
+    }
+  } by {
+    prove limit.cards & ~terms.holdings.open[hand] == 0
+    idle_is_tracked(
+      limit,
+      group,
+      terms.fields[at].value(words),
+      terms.fields[at].value(words),
+      held,
+    )
+  }
+}
+
+// Before any card is dealt, every state tracks every hand.
+pub proof fn start_is_tracked(terms: Terms, hand: Size, words: [u64], held: Cards) {
+  require terms.is_sound()
+  claim terms.track(hand, terms.holdings.contested, words, held)
+
+  contested = terms.holdings.contested
+  prove every at, limit in terms.limits {
+    tracks(limit, terms.fields[at].value(words), contested, held)
+  } by {
+    prove limit.cards & ~terms.holdings.open[limit.hand] == 0
+    prove terms.holdings.open[limit.hand] & ~contested == 0
+    prove limit.cards & contested == limit.cards and limit.cards & ~contested == 0
+    unfold tracks(limit, terms.fields[at].value(words), contested, held)
+  }
+}
+
+// Once every card is dealt, a deal that's tracked meets the limits.
+pub proof fn end_is_met(terms: Terms, words: [u64], deal: [Cards]) {
+  require terms.is_sound()
+  require every hand in 0..terms.holdings.known.size {
+    terms.track(hand, 0, words, held_by(deal, hand))
+  }
+
+  claim meets(deal, terms.limits)
+
+  prove every at, limit in terms.limits { is_met(limit, held_by(deal, limit.hand)) } by {
+    prove terms.track(limit.hand, 0, words, held_by(deal, limit.hand))
+    unfold terms.track(limit.hand, 0, words, held_by(deal, limit.hand))
+    prove tracks(limit, terms.fields[at].value(words), 0, held_by(deal, limit.hand))
+  }
+}

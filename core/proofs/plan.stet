@@ -1,0 +1,240 @@
+part of plan
+
+spec fn are_by_hand(limits: [Limit]) -> Bool {
+  every a in 0..limits.size {
+    every b in 0..a { limits[b].hand <= limits[a].hand }
+  }
+}
+
+spec fn is_run(holdings: Holdings, hands: [Size], limits: [Limit], hand: Int, run: Run) -> Bool {
+  0 <= hand < holdings.open.size
+    and (holdings.open[hand] == 0 or (run.seat < hands.size and hands[run.seat] == hand))
+    and counters.is_run_of(limits, hand, run.start, run.end)
+}
+
+spec fn are_runs(holdings: Holdings, hands: [Size], limits: [Limit], runs: [Run]) -> Bool {
+  runs.size == holdings.open.size
+    and every hand, run in runs { is_run(holdings, hands, limits, hand, run) }
+}
+
+spec fn are_steps_to(holdings: Holdings, hands: [Size], steps: [Step], end: Progress) -> Bool {
+  progress_at(holdings, steps, steps.size) == end and every at, step in steps {
+    is_step(holdings, hands, step) and step.goes_on_from(progress_at(holdings, steps, at))
+  }
+}
+
+spec fn progress_in(group: Group, next_hand: Int) -> Progress {
+  Progress {
+    left: group.cards | group.later,
+    group: if next_hand == 0 { 0 } else { group.cards },
+    next_hand,
+  }
+}
+
+// The hand may no longer hold the cards, and its limits no longer count them.
+spec fn is_barred(was: Grouping, now: Grouping, hand: Size, barred: Cards) -> Bool {
+  now.groups == was.groups
+    and now.holdings.contested == was.holdings.contested
+    and now.holdings.known == was.holdings.known
+    and hand < was.holdings.open.size
+    and now.holdings.open == was.holdings.open.with_item_at(hand, was.holdings.open[hand] & ~barred)
+    and now.limits.size == was.limits.size
+    and every at, limit in was.limits {
+      now.limits[at]
+        == if limit.hand == hand { Limit { ..limit, cards: limit.cards & ~barred } } else { limit }
+    }
+}
+
+proof fn barring_keeps_deals(was: Grouping, now: Grouping, at: Size, deal: [Cards]) {
+  require was.holdings.is_sound(), was.holdings.has_room_for(was.limits), at < was.limits.size
+  require was.limits[at].at_most == 0,
+    is_barred(was, now, was.limits[at].hand, was.limits[at].cards)
+  claim was.accepts(deal) == now.accepts(deal)
+
+  Limit { hand, cards: barred, .. } = was.limits[at]
+  held = held_by(deal, hand)
+  prove barred & ~was.holdings.open[hand] == 0
+  prove barred & ~was.holdings.contested == 0
+  if held & barred == 0 {
+    prove every other, limit in was.limits {
+      is_met(limit, held_by(deal, limit.hand))
+        == is_met(now.limits[other], held_by(deal, limit.hand))
+    } by {
+      prove limit.hand != hand or held & limit.cards == held & (limit.cards & ~barred)
+    }
+
+    prove meets(deal, was.limits) == meets(deal, now.limits)
+    prove (held & was.holdings.contested & ~was.holdings.open[hand] == 0)
+      == (held & was.holdings.contested & ~now.holdings.open[hand] == 0)
+    prove was.holdings.admits(deal) == now.holdings.admits(deal)
+  } else {
+    prove not is_met(was.limits[at], held)
+    prove held & now.holdings.contested & ~now.holdings.open[hand] != 0
+    prove not now.holdings.admits(deal)
+  }
+}
+
+proof fn barring_is_sound(was: Grouping, now: Grouping, at: Size) {
+  require was.is_sound(), are_by_hand(was.limits), at < was.limits.size
+  require is_barred(was, now, was.limits[at].hand, was.limits[at].cards)
+  require every limit in now.limits { limit.at_least <= limit.cards.count_ones() }
+  claim now.is_sound(), are_by_hand(now.limits)
+
+  Limit { hand, cards: barred, .. } = was.limits[at]
+  prove now.holdings.is_sound()
+  prove every other, limit in now.limits {
+    limit.hand < now.holdings.open.size and limit.cards & ~now.holdings.open[limit.hand] == 0
+  } by {
+    prove was.limits[other].cards & ~was.holdings.open[limit.hand] == 0
+  }
+
+  difference_splits_none(was.holdings.open[hand], barred, was.groups)
+  prove every other, limit in now.limits { splits_none(limit.cards, was.groups) } by {
+    difference_splits_none(was.limits[other].cards, barred, was.groups)
+  }
+}
+
+proof fn difference_splits_none(cards: Cards, barred: Cards, groups: [Cards]) {
+  require splits_none(cards, groups), splits_none(barred, groups)
+  claim splits_none(cards & ~barred, groups)
+}
+
+proof fn group_suits(grouping: Grouping, terms: Terms, group: Group, at: Size) {
+  require grouping.is_sound(), terms.holdings == grouping.holdings, terms.limits == grouping.limits
+  require at < grouping.groups.size, group.cards == grouping.groups[at]
+  require have_fields(terms.limits, terms.fields, group),
+    group.cards != 0,
+    group.cards & group.later == 0
+  require (group.cards | group.later) & ~terms.holdings.contested == 0
+  claim terms.suit(group), group.later & ~terms.holdings.contested == 0
+  claim group.cards & ~terms.holdings.contested == 0
+}
+
+proof fn cards_need_owners(holdings: Holdings, group: Cards, deal: [Cards]) {
+  require group != 0, group & ~holdings.contested == 0
+  require none_may_hold(holdings, group, 0, holdings.known.size)
+  claim not holdings.admits(deal)
+
+  if holdings.admits(deal) {
+    prove every hand in 0..deal.size { deal[hand] & group == 0 } by {
+      prove holdings.open[hand] & group == 0
+    }
+
+    misses_held_before(deal, deal.size, group)
+  }
+}
+
+proof fn owner_is_kept(
+  terms: Terms,
+  hands: [Size],
+  was: [Counter],
+  now: [Counter],
+  group: Group,
+  owner: Owner,
+) {
+  require is_owner(terms, hands, was, group, owner), was.is_prefix_of(now)
+  claim is_owner(terms, hands, now, group, owner)
+
+  unfold is_owner(terms, hands, was, group, owner)
+  prove was[owner.first_counter..owner.end_counter] == now[owner.first_counter..owner.end_counter]
+}
+
+proof fn owners_are_kept(
+  terms: Terms,
+  hands: [Size],
+  was_owners: [Owner],
+  was_counters: [Counter],
+  owners: [Owner],
+  counters: [Counter],
+  step: Step,
+) {
+  require has_owners(terms, hands, was_owners, was_counters, step)
+  require was_owners.is_prefix_of(owners), was_counters.is_prefix_of(counters)
+  claim has_owners(terms, hands, owners, counters, step)
+
+  unfold has_owners(terms, hands, was_owners, was_counters, step)
+  unfold has_owners(terms, hands, owners, counters, step)
+  prove was_owners[step.first_owner..step.end_owner] == owners[step.first_owner..step.end_owner]
+  prove every owner in was_owners[step.first_owner..step.end_owner] {
+    is_owner(terms, hands, counters, step.turn(), owner)
+  } by {
+    owner_is_kept(terms, hands, was_counters, counters, step.turn(), owner)
+  }
+}
+
+proof fn one_more_owner(
+  terms: Terms,
+  hands: [Size],
+  was: [Counter],
+  now: [Counter],
+  group: Group,
+  owners: [Owner],
+  owner: Owner,
+) {
+  require terms.suit(group), are_owners(terms, hands, was, group, owners, 0, owner.hand)
+  require was.is_prefix_of(now), owner.first_counter == was.size, owner.end_counter == now.size
+  require terms.are_counters(group, owner.hand, now[was.size..])
+  require owner.first_hand == after_owners(owners, owners.size, 0)
+  require owner.first_hand <= owner.hand < terms.holdings.open.size
+  require terms.holdings.open[owner.hand] & group.cards != 0
+  require owner.seat < hands.size, hands[owner.seat] == owner.hand
+  claim are_owners(terms, hands, now, group, owners + [owner], 0, owner.hand + 1)
+
+  prove is_whole(terms.holdings.open[owner.hand], group.cards)
+  prove is_owner(terms, hands, now, group, owner)
+  prove every earlier in owners { is_owner(terms, hands, now, group, earlier) } by {
+    owner_is_kept(terms, hands, was, now, group, earlier)
+  }
+}
+
+proof fn step_is_sound(
+  terms: Terms,
+  hands: [Size],
+  owners: [Owner],
+  counters: [Counter],
+  group: Group,
+  at: Size,
+  next_hand: Int,
+) {
+  hand_count = terms.holdings.known.size
+  step = step_for(group, owners, at, hand_count)
+
+  require at < owners.size, terms.suit(group), next_hand == 0 or group.cards.count_ones() != 1
+  require are_owners(terms, hands, counters, group, owners[at..], next_hand, hand_count)
+
+  claim is_step(terms.holdings, hands, step), has_owners(terms, hands, owners, counters, step)
+  claim step.goes_on_from(progress_in(group, next_hand))
+  claim step.end_hand == hand_count
+    or (at + 2 < owners.size
+      and group.cards.count_ones() != 1
+      and step.end_hand == owners[at].hand + 1
+      and are_owners(terms, hands, counters, group, owners[at + 1..], step.end_hand, hand_count))
+
+  left = owners[at..]
+  unfold terms.suit(group)
+  prove is_owner(terms, hands, counters, group, left[0])
+  unfold is_owner(terms, hands, counters, group, left[0])
+  if left.size > 1 {
+    prove is_owner(terms, hands, counters, group, left[1])
+      and left[1].first_hand == left[0].hand + 1
+    unfold is_owner(terms, hands, counters, group, left[1])
+    prove every next, owner in owners[at + 1..] {
+      owner == left[next + 1]
+        and after_owners(owners[at + 1..], next, left[0].hand + 1)
+          == after_owners(left, next + 1, next_hand)
+    }
+  }
+
+  prove owners[step.first_owner..step.end_owner] == left and step.turn() == group
+  unfold has_owners(terms, hands, owners, counters, step)
+  unfold is_step(terms.holdings, hands, step)
+}
+
+proof fn one_more_step(holdings: Holdings, hands: [Size], steps: [Step], step: Step) {
+  progress = progress_at(holdings, steps, steps.size)
+
+  require are_steps_to(holdings, hands, steps, progress)
+  require is_step(holdings, hands, step), step.goes_on_from(progress)
+
+  claim are_steps_to(holdings, hands, steps + [step], step.progress_after(holdings.known.size))
+}
