@@ -59,11 +59,8 @@ type Explorer {
   max_size: TableSize,
   found: Explored = Explored {},
   states: States,
-  // These have an item for each state. The pools' sizes follow from the states, and are only kept
-  // to save working them out.
+  // This has an item for each state.
   nodes: List<Node> = [],
-  pools: List<u8> = [],
-  next_pools: List<u8> = [],
 }
 
 // A row of states from the `first` on, and scratch space for what they become.
@@ -77,7 +74,7 @@ pub simd fn explore(plan: Plan, max_size: TableSize) -> Explored fails TooLarge 
     explorer.take_step(plan, step, plan.owners[step.first_owner..step.end_owner], edit rows)
   }
 
-  if explorer.states.count > 1 { panic("every limit is settled after the last step") }
+  if explorer.states.count() > 1 { panic("every limit is settled after the last step") }
   explorer.nodes.push(Node { first_edge: end, span: 0 })
   explorer.link_last_layer()
   take explorer.found
@@ -87,17 +84,17 @@ pub simd fn explore(plan: Plan, max_size: TableSize) -> Explored fails TooLarge 
 inline fn Explorer.take_step(edit self, plan: Plan, step: Step, owners: [Owner], edit rows: Rows)
     fails TooLarge {
   first_edge = @found.edges.size
-  for first in 0..@states.count by row_size {
+  for first in 0..@states.count() by row_size {
     rows.first = first
-    @states.read(first, edit rows.before)
+    sizes = @states.read(first, edit rows.before)
     if step.is_single_card {
       @give_card(plan, step, owners, edit rows)
     } else {
-      @give_share(plan, step, owners, edit rows)
+      @give_share(plan, step, owners, sizes, edit rows)
     }
 
     // With hundreds of limits, a layer's states can take more memory than the edges do.
-    size = max(@found.edges.size - root, @states.next_count * plan.state_size)
+    size = max(@found.edges.size - root, @states.next_count() * plan.state_size)
     if size > @max_size { fail :table_is_full(@max_size) }
   }
 
@@ -105,15 +102,20 @@ inline fn Explorer.take_step(edit self, plan: Plan, step: Step, owners: [Owner],
   @found.layers.push(Layer { step, first_edge, end_edge: @found.edges.size })
   @states.end_step()
   @nodes.clear()
-  swap(edit @pools, edit @next_pools)
 }
 
 // Gives the first of a group's remaining owners its share, in a row of states.
-inline fn Explorer.give_share(edit self, plan: Plan, step: Step, owners: [Owner], edit rows: Rows) {
+inline fn Explorer.give_share(
+  edit self,
+  plan: Plan,
+  step: Step,
+  owners: [Owner],
+  sizes: [u8; row_size],
+  edit rows: Rows,
+) {
   group_size = step.group.count_ones()
   var pools = [i32(group_size); row_size]
   if not step.opens_group() {
-    sizes = @pools[rows.first..][..row_size]
     for lane in 0..row_size { pools[lane] = sizes[lane] }
   }
 
@@ -149,17 +151,19 @@ inline fn Explorer.give_share(edit self, plan: Plan, step: Step, owners: [Owner]
       advance(plan, step, owners[1], rows.before, left, edit rows.after)
     }
 
-    @next_pools.grow_to(@states.next_count + 2 * row_size, 0)
-    @states.add(rows.after, lanes, (lane, target) => {
+    @states.make_room()
+    var rest = lanes
+    while rest != 0 {
+      lane = rest.trailing_zeros()
+      rest &= rest - 1
+      target = @states.add(rows.after, lane, if owners.size <= 2 { 0 } else { u8(left[lane]) })
       @found.edges[first_edges[lane] + offset] = Edge {
         target,
         share: u8(shares[lane]),
         pool: u8(pools[lane]),
         opens_node: offset == 0,
       }
-
-      @next_pools[target] = u8(left[lane])
-    })
+    }
 
     for lane in 0..row_size { shares[lane] += 1 }
   }
@@ -193,7 +197,12 @@ inline fn Explorer.give_card(edit self, plan: Plan, step: Step, owners: [Owner],
     if can_take[at] == 0 { continue }
     copy_rows(rows.passed, edit rows.after)
     advance(plan, step, owner, rows.before, [1; row_size], edit rows.after)
-    @states.add(rows.after, can_take[at], (lane, target) => {
+    @states.make_room()
+    var rest = can_take[at]
+    while rest != 0 {
+      lane = rest.trailing_zeros()
+      rest &= rest - 1
+      target = @states.add(rows.after, lane, 0)
       edge = next_edges[lane]
       @found.edges[edge] = Edge {
         target,
@@ -203,7 +212,7 @@ inline fn Explorer.give_card(edit self, plan: Plan, step: Step, owners: [Owner],
       }
 
       next_edges[lane] += 1
-    })
+    }
   }
 }
 
@@ -216,7 +225,7 @@ inline fn copy_rows(from: [Row], edit to: [Row]) {
 
 // Returns a bit for each lane of this row that has a state.
 inline fn Explorer.real_lanes(self, first: Size) -> u16 {
-  u16.max_value() >> max(first + row_size - @states.count, 0)
+  u16.max_value() >> max(first + row_size - @states.count(), 0)
 }
 
 // Makes room for the edges of a row of states, and returns where each one's start.
@@ -224,7 +233,7 @@ inline fn Explorer.add_nodes(edit self, first: Size, edge_counts: Counts) -> [u3
   var first_edges = [u32(0); row_size], next_edge = u32(@found.edges.size)
   @nodes.grow_to(first + row_size, Node { first_edge: 0, span: 0 })
   edit nodes = @nodes[first..first + row_size]
-  for lane in 0..min(@states.count - first, row_size) {
+  for lane in 0..min(@states.count() - first, row_size) {
     count = u8(edge_counts[lane])
     first_edges[lane] = next_edge
     nodes[lane] = Node {

@@ -17,6 +17,7 @@ pub spec fn are_in_turn(groups: [Group], all: Cards) -> Bool {
 }
 
 pub spec fn is_taken_from(group: Group, left: Cards) -> Bool {
+  opaque
   group.cards != 0 and group.cards & group.later == 0 and group.cards | group.later == left
 }
 
@@ -56,6 +57,10 @@ pub fn in_turn(groups: [Cards], all: Cards) -> List<Group> {
     }
 
     prove groups[at..].sum() == group + groups[at + 1..].sum()
+    prove if is_partition(groups, all) {
+      is_taken_from(Group { cards: group, later: later & ~group }, later)
+    }
+
     later &= ~group
     paired.push(Group { cards: group, later })
   }

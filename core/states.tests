@@ -1,16 +1,16 @@
 type Word = u64 where it < 4
 
 fn States.number_of(edit self, low: u64, high: u64, lane: Size) -> Int {
-  var rows = [[u64.max_value(); row_size]; 2], number = -1
+  var rows = [[u64.max_value(); row_size]; 2]
   rows[0][lane] = low
   rows[1][lane] = high
-  @add(rows, u16(1) << lane, (_, found) => { number = found })
-  number
+  @make_room()
+  @add(rows, lane, 0)
 }
 
 fn States.get(self, number: Size) -> (u64, u64) {
   var rows = [[u64(0); row_size]; 2]
-  @read(number - number % row_size, edit rows)
+  _ = @read(number - number % row_size, edit rows)
   (rows[0][number % row_size], rows[1][number % row_size])
 }
 
@@ -24,7 +24,7 @@ test "states are numbered as a Map's keys are" (batches: List<List<(Word, Word)>
     }
 
     states.end_step()
-    expect states.count == model.size
+    expect states.count() == model.size
     for state, number in model { expect states.get(number) == state }
   }
 }
@@ -39,6 +39,6 @@ test "states keep their numbers as the table grows" {
 test "a state that's twice in one row is only added once" {
   var states = States.new(1), numbers = List<u32>()
   row: Row = [5, 9, 5, 7, 9, 0, 0, 0, 0, 0, 0, 0, 0, 0, 0, 0]
-  states.add([row], 0b1_0111, (_, number) => numbers.push(number))
-  expect numbers == [0, 1, 0, 1] and states.next_count == 2
+  for lane in [0, 1, 2, 4] { numbers.push(states.add([row], lane, 0)) }
+  expect numbers == [0, 1, 0, 1] and states.next_count() == 2
 }

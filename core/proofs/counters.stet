@@ -202,6 +202,12 @@ proof fn group_counts(limit: Limit, group: Group, held: Cards) {
   claim to_come(limit, group.later, held) <= (limit.cards & group.later).count_ones()
 
   counts_add(held & group.cards, held & (limit.cards & group.later), held & (limit.cards & left))
+  counts_add(
+    held & (limit.cards & group.later),
+    ~held & (limit.cards & group.later),
+    limit.cards & group.later,
+  )
+  counts_add(limit.cards & ~group.later, limit.cards & group.later, limit.cards)
   counts_add(limit.cards & ~left, group.cards, limit.cards & ~group.later)
 }
 
@@ -347,9 +353,6 @@ proof fn counter_records(
     }
 
     unfold terms.is_counter(group, counter)
-    prove 0 <= counter.stored(count) <= largest_stored(limit)
-    prove counter.field.can_hold(counter.stored(count))
-    prove counter.field.value(now) == counter.stored(count)
   }
 
   unfold records(limit, group, counter.field.value(from), share, counter.field.value(now))
