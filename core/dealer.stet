@@ -26,7 +26,7 @@ pub fn Dealer.new(take graph: Graph) -> Dealer {
   layout = Layout.new(graph)
   shortcut: Shortcut = match Routes.of(graph, layout) {
     some(routes) if graph.count <= max_listed =>
-      :listed(list_deals(routes, layout, Int(graph.count), graph.known.size))
+      :listed(list_deals(routes, layout, Int(graph.count), graph.paths.holdings.known.size))
     some(routes) => :routes(routes)
     none => :walk
   }
@@ -64,7 +64,7 @@ inline fn copy_each(listed: [Cards], hands: Size, drawn: [u64], edit deals: [Car
 }
 
 pub fn Dealer.write_at(self, index: i128, edit deal: [Cards]) {
-  require 0 <= index < @graph.count, deal.size == @graph.known.size
+  require 0 <= index < @graph.count, deal.size == @graph.paths.holdings.known.size
 
   match @shortcut {
     :listed(listed) => deal.copy_from(listed.chunk(Int(index), deal.size))
@@ -88,9 +88,9 @@ pub inline fn Dealer.draw_one(self, edit rng: Rng, edit deal: [Cards]) {
 
 // Writes deals end to end, which are those that as many calls of `draw_one` would give.
 pub simd fn Dealer.draw_many(self, edit rng: Rng, count: Size, edit deals: [Cards]) {
-  require deals.size == count * @graph.known.size
+  require deals.size == count * @graph.paths.holdings.known.size
 
-  hands = @graph.known.size
+  hands = @graph.paths.holdings.known.size
   var drawn = [u64(0); block_lanes]
   for first in 0..count by block_lanes {
     lanes = min(count - first, block_lanes)
@@ -102,7 +102,7 @@ pub simd fn Dealer.draw_many(self, edit rng: Rng, count: Size, edit deals: [Card
     match @shortcut {
       :listed(listed) => copy_listed(listed, hands, drawn[..lanes], edit block)
       :routes(routes) => write_on_routes(routes, @layout, drawn[..lanes], edit block)
-      :walk if @graph.hands.size <= block_seats =>
+      :walk if @graph.paths.hands.size <= block_seats =>
         draw_by_walks(@graph, @layout, edit rng, lanes, edit block)
       :walk => {
         for lane in 0..lanes { @draw_one(edit rng, edit block.chunk(lane, hands)) }

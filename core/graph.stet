@@ -1,12 +1,8 @@
 // Counts deals by dynamic programming, and keeps the table as a graph.
-//
-// There's a layer of nodes before each step, with a node for each state that dealing can reach. A
-// node has an edge for each share that the step's hand can take from the pool, or for each hand
-// that can take a single card. So a deal is a path from the root to the end, with a choice of that
-// many cards at each edge.
-import ./cards { Cards, SmallCount }
+import ./cards { SmallCount }
 import ./evidence { Contradiction, Evidence }
-import ./explore { Edge, Explored, Layer, TableSize, TooLarge, end, explore }
+import ./explore { TableSize, TooLarge, explore }
+import ./paths { Edge, Layer, Paths, end }
 import ./groups { group_cards }
 import ./order { order_groups }
 import ./plan { plan }
@@ -28,11 +24,8 @@ pub type Role = takes_none | takes_pool | picks | chooses_owner
 pub type DealCount = i128 where it >= 1
 
 pub type Graph {
-  pub readonly known: List<Cards>,
-  // The hand that's in each seat.
-  pub readonly hands: List<Size>,
+  pub readonly paths: Paths,
   pub readonly stages: List<Stage> = [],
-  pub readonly edges: List<Edge>,
   // For each edge, the ways to finish the deal by it or by an earlier edge of its node. The first
   // layers use `wide_totals`, up to the last that has a total of 2^63 or more.
   pub readonly totals: List<u64>,
@@ -43,35 +36,34 @@ pub type Graph {
 pub fn Graph.new(evidence: Evidence, max_size: TableSize) -> Graph fails Contradiction | TooLarge {
   var grouping = group_cards(evidence)
   order_groups(edit grouping.groups, grouping.limits)
-  planned = plan(grouping)
-  Explored { layers, edges } = explore(planned, max_size)
+  paths = explore(plan(grouping), max_size)
 
   // A search reads a whole vector of totals, even at the last node.
-  totals = List.filled(edges.size + search_width, u64(0))
-  var graph = Graph { known: planned.terms.holdings.known, hands: planned.hands, edges, totals }
-  graph.totals[end] = 1
-  graph.stages.reserve_exact(layers.size)
-  for layer in reverse layers {
-    if layer.first_edge == layer.end_edge { fail Contradiction.no_deal_fits }
-    if graph.is_wide(layer.first_edge) or not graph.add_up(layer) { graph.add_up_wide(layer) }
-    graph.stages.push(graph.stage_of(layer))
+  totals = List.filled(paths.edges.size + search_width, u64(0))
+  var graph = Graph { paths, totals }
+  graph.totals[end.first_edge] = 1
+  graph.stages.reserve_exact(graph.paths.steps.size)
+  for at in reverse 0..graph.paths.steps.size {
+    (step, layer) = (graph.paths.steps[at], graph.paths.layers[at])
+    if graph.is_wide(layer.first_edge) or not graph.add_up(step, layer) {
+      graph.add_up_wide(step, layer)
+    }
+
+    graph.stages.push(graph.stage_of(step, layer))
   }
 
   graph.stages.reverse()
-  if layers.first() is some(first) {
-    graph.count = DealCount.of(graph.total(first.end_edge - 1)) else fail Contradiction.no_deal_fits
-  }
-
+  graph.count =
+    DealCount.of(graph.total(graph.paths.start.last_edge())) else fail Contradiction.no_deal_fits
   graph
 }
 
 // Works out a layer's totals from the next layer's. Returns false if one of them needs to be wide.
-fn Graph.add_up(edit self, layer: Layer) -> Bool {
+fn Graph.add_up(edit self, step: Step, layer: Layer) -> Bool {
   var total: u64 = 0
   for at in layer.first_edge..layer.end_edge {
-    edge = @edges[at]
-    ways = @totals[edge.target + edge.target_span].checked_mul(edge.choices(layer.step))
-      else return false
+    edge = @paths.edges[at]
+    ways = @totals[edge.target + edge.target_span].checked_mul(edge.choices(step)) else return false
     total = (total & (u64(edge.opens_node) -% 1)).checked_add(ways) else return false
     if total > Int.max_value() { return false }
     @totals[at] = total
@@ -82,28 +74,28 @@ fn Graph.add_up(edit self, layer: Layer) -> Bool {
 
 // Every node can be reached, so none has more ways to finish than the root, and an overflow here
 // means that the count itself is too large.
-fn Graph.add_up_wide(edit self, layer: Layer) fails TooLarge {
+fn Graph.add_up_wide(edit self, step: Step, layer: Layer) fails TooLarge {
   if @wide_totals.is_empty() {
     @wide_totals = List.filled(layer.end_edge, 0)
-    @wide_totals[end] = 1
+    @wide_totals[end.first_edge] = 1
   }
 
   for at in layer.first_edge..layer.end_edge {
-    edge = @edges[at]
-    ways = @total(edge.target + edge.target_span).checked_mul(edge.choices(layer.step))
+    edge = @paths.edges[at]
+    ways = @total(edge.target + edge.target_span).checked_mul(edge.choices(step))
       else fail :too_many_deals
     @wide_totals[at] = @skipped(at).checked_add(ways) else fail :too_many_deals
   }
 }
 
-fn Graph.stage_of(self, layer: Layer) -> Stage {
-  Layer { step, first_edge, end_edge } = layer
+fn Graph.stage_of(self, step: Step, layer: Layer) -> Stage {
+  Layer { first_edge, end_edge } = layer
   if step.is_single_card {
     return Stage { step, role: :chooses_owner, largest_pool: 1, first_edge, end_edge }
   }
 
   var takes_some = false, leaves_some = false, largest_pool: SmallCount = 0
-  for edge in @edges[first_edge..end_edge] {
+  for edge in @paths.edges[first_edge..end_edge] {
     is_live = @is_live(edge)
     takes_some |= is_live & (edge.share > 0)
     leaves_some |= is_live & (edge.share < edge.pool)
@@ -144,5 +136,5 @@ pub inline fn Graph.total(self, edge: Size) -> i128 {
 
 // The ways to finish the deal by the earlier edges of this one's node.
 pub inline fn Graph.skipped(self, edge: Size) -> i128 {
-  if @edges[edge].opens_node { 0 } else { @total(edge - 1) }
+  if @paths.edges[edge].opens_node { 0 } else { @total(edge - 1) }
 }

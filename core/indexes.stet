@@ -3,7 +3,7 @@
 // A node's ways to finish are numbered edge by edge. Within an edge, the number is the rank of the
 // chosen cards, plus the number of such choices times the number of the way to finish from there.
 import ./cards { Cards }
-import ./explore { root }
+import ./paths { root }
 import ./steps { Step }
 import ./graph { Graph, Stage }
 import ./layout { Layout }
@@ -26,7 +26,7 @@ pub inline fn write_deals<seats, max_lanes>(
   indexes: [i128],
   edit deals: [Cards],
 ) {
-  require indexes.size <= max_lanes, graph.hands.size <= seats
+  require indexes.size <= max_lanes, graph.paths.hands.size <= seats
 
   lanes = indexes.size
   var walks = Walks<max_lanes> {}
@@ -47,29 +47,31 @@ pub inline fn write_deals<seats, max_lanes>(
     if step.opens_group() and step.group & layout.cards != 0 { unplaced -= step.group.count_ones() }
     if role is :chooses_owner {
       for lane in 0..lanes {
-        singles[graph.edges[walks.edges[lane]].share][lane] |= step.group
+        singles[graph.paths.edges[walks.edges[lane]].share][lane] |= step.group
       }
     } else if role is :picks {
       is_first_hand = step.hand == 0
       find_patterns(
         largest_pool,
         lanes,
-        lane => (graph.edges[walks.edges[lane]].share, walks.ranks[lane]),
+        lane => (graph.paths.edges[walks.edges[lane]].share, walks.ranks[lane]),
         (lane, pattern) => {
           edit picked = picks[step.seat][lane]
           picked = if is_first_hand {
             picked | (pattern << unplaced)
           } else {
-            picked.rotate_left(graph.edges[walks.edges[lane]].pool) | pattern
+            picked.rotate_left(graph.paths.edges[walks.edges[lane]].pool) | pattern
           }
         },
       )
     }
   }
 
-  layout.write_deals(lanes, picks, (_, hand) => graph.known[hand], edit deals)
-  for seat, hand in graph.hands {
-    for lane in 0..lanes { deals[lane * graph.known.size + hand] |= singles[seat][lane] }
+  layout.write_deals(lanes, picks, (_, hand) => graph.paths.holdings.known[hand], edit deals)
+  for seat, hand in graph.paths.hands {
+    for lane in 0..lanes {
+      deals[lane * graph.paths.holdings.known.size + hand] |= singles[seat][lane]
+    }
   }
 }
 
@@ -81,7 +83,7 @@ inline fn Walks.set_rest(edit self, lane: Size, rest: i128) {
 inline fn Walks.cross_wide(edit self, lane: Size, graph: Graph, step: Step) {
   var at = Int(@nodes[lane])
   while @wide_rests[lane] >= graph.total(at) { at += 1 }
-  edge = graph.edges[at]
+  edge = graph.paths.edges[at]
   (rest, rank) = divide(@wide_rests[lane] - graph.skipped(at), edge.choices(step))
   @set_rest(lane, rest)
   (@nodes[lane], @edges[lane], @ranks[lane]) = (edge.target, u32(at), rank)
@@ -89,7 +91,7 @@ inline fn Walks.cross_wide(edit self, lane: Size, graph: Graph, step: Step) {
 
 inline fn Walks.cross(edit self, lane: Size, graph: Graph) {
   at = graph.find_edge(@nodes[lane], @rests[lane])
-  edge = graph.edges[at]
+  edge = graph.paths.edges[at]
 
   // A node's first edge skips nothing. This is a mask, since a branch would be mispredicted.
   @rests[lane] -= graph.totals[at - 1] & (u64(edge.opens_node) -% 1)
@@ -97,7 +99,7 @@ inline fn Walks.cross(edit self, lane: Size, graph: Graph) {
 }
 
 inline fn Walks.take_rank(edit self, lane: Size, graph: Graph) {
-  edge = graph.edges[@edges[lane]]
+  edge = graph.paths.edges[@edges[lane]]
   choices = choose(edge.pool, edge.share)
   (@rests[lane], @ranks[lane]) = (@rests[lane] / choices, @rests[lane] % choices)
 }
@@ -109,18 +111,19 @@ pub fn index_of(graph: Graph, deal: [Cards]) -> i128 {
     if step.opens_group() { pool = step.group }
     taken = deal[step.hand] & pool
     share = if step.is_single_card {
-      graph.hands.find_where(hand => deal[hand] & pool != 0) else panic("each card is in a hand")
+      graph.paths.hands.find_where(hand => deal[hand] & pool != 0)
+        else panic("each card is in a hand")
     } else {
       taken.count_ones()
     }
 
-    while graph.edges[at].share != share {
+    while graph.paths.edges[at].share != share {
       at += 1
-      if graph.edges[at].opens_node { panic("a deal that fits has a path") }
+      if graph.paths.edges[at].opens_node { panic("a deal that fits has a path") }
     }
 
     index += scale * graph.skipped(at)
-    at = graph.edges[at].target
+    at = graph.paths.edges[at].target
     if step.is_single_card { continue }
     index += scale * rank_of(pool, taken)
     scale *= choose(pool.count_ones(), share)

@@ -26,7 +26,7 @@ pub simd fn Layout.new(graph: Graph) -> Layout {
     if stage.role is :picks { cards |= stage.step.group }
   }
 
-  var turns = List.filled(graph.known.size, Turn {})
+  var turns = List.filled(graph.paths.holdings.known.size, Turn {})
   var card_at = [Cards(0); 64], unplaced = cards.count_ones(), places: u64 = 0
   for Stage { step, role, .. } in graph.stages {
     if step.opens_group() {

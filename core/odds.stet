@@ -1,6 +1,6 @@
 // Works out in how many deals each hand holds each card.
 import ./cards { Card, Cards, Count, lowest }
-import ./explore { root }
+import ./paths { root }
 import ./graph { DealCount, Graph, Stage }
 import ./subsets { choose, divide }
 
@@ -33,8 +33,12 @@ inline fn add_up<N: Addable>(
   from_u64: fn(u64) -> N,
   widen: fn(N) -> i128,
 ) -> Odds {
-  var odds = Odds { total: graph.count, ways_by_hand: List.filled(graph.known.size, [i128(0); 64]) }
-  for hand, known in graph.known { odds.set(hand, known, graph.count) }
+  var odds = Odds {
+    total: graph.count,
+    ways_by_hand: List.filled(graph.paths.holdings.known.size, [i128(0); 64]),
+  }
+
+  for hand, known in graph.paths.holdings.known { odds.set(hand, known, graph.count) }
 
   // For each node of a layer, the ways to deal the cards that come before it. These are counted
   // from 1, and item 0 takes what goes to the ends.
@@ -46,7 +50,7 @@ inline fn add_up<N: Addable>(
   var unclaimed: i128 = 0
   for Stage { step, first_edge, end_edge, .. } in graph.stages {
     var deals_by_share: [N; 65] = [0; 65], node = 0
-    for offset, edge in graph.edges[first_edge..end_edge] {
+    for offset, edge in graph.paths.edges[first_edge..end_edge] {
       node = max(node, (offset + 1) * Int(edge.opens_node))
       finishes = total(edge.target + edge.target_span)
 
@@ -59,7 +63,10 @@ inline fn add_up<N: Addable>(
     arrivals[..end_edge - first_edge + 1].fill(0)
     swap(edit arrivals, edit next_arrivals)
     if step.is_single_card {
-      for seat, hand in graph.hands { odds.set(hand, step.group, widen(deals_by_share[seat])) }
+      for seat, hand in graph.paths.hands {
+        odds.set(hand, step.group, widen(deals_by_share[seat]))
+      }
+
       continue
     }
 

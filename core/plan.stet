@@ -257,7 +257,7 @@ fn add_steps(
     )
     proof one_more_step(holdings, hands, steps, step)
     steps.push(step)
-    if step.end_hand == hand_count { return }
+    if step.closes_group { return }
     at += 1
   }
 }
@@ -267,6 +267,7 @@ fn step_for(group: Group, owners: [Owner], at: Size, hand_count: Size) -> Step {
 
   Owner { seat, hand, first_hand, .. } = owners[at]
   is_single_card = group.cards.count_ones() == 1
+  closes_group = is_single_card or at + 2 >= owners.size
   Step {
     group: group.cards,
     later: group.later,
@@ -279,11 +280,8 @@ fn step_for(group: Group, owners: [Owner], at: Size, hand_count: Size) -> Step {
       none
     },
     first_hand,
-    end_hand: if is_single_card or at + 2 >= owners.size {
-      hand_count
-    } else {
-      min(hand + 1, hand_count)
-    },
+    end_hand: if closes_group { hand_count } else { min(hand + 1, hand_count) },
+    closes_group,
     first_owner: at,
     end_owner: owners.size,
   }

@@ -4,7 +4,7 @@
 // picks. Those picks' ranks are the digits of the index, once the path's first index is taken off.
 import u128 { U128 }
 import ./cards { Cards, Shift, SmallCount }
-import ./explore { Edge, root }
+import ./paths { Edge, root }
 import ./graph { Graph, Stage, search_width }
 import ./layout { Layout }
 import ./subsets { choose, find_patterns }
@@ -46,13 +46,15 @@ data Draft { prefix: u32, deals: u64 = 1, picks_filled: [u8; max_hands] = [0; ma
 
 // Returns none if the graph is better walked.
 pub simd fn Routes.of(graph: Graph, layout: Layout) -> Routes? {
-  if graph.is_wide(root) or graph.edges.size > max_edges or graph.known.size > max_hands {
+  if graph.is_wide(root)
+      or graph.paths.edges.size > max_edges
+      or graph.paths.holdings.known.size > max_hands {
     return none
   }
 
   (prefixes, path_count) = try list_prefixes(graph)
   var known = [Cards(0); max_hands]
-  for hand, cards in graph.known { known[hand] = cards }
+  for hand, cards in graph.paths.holdings.known { known[hand] = cards }
 
   var routes = List.filled(path_count, Route { reciprocal: u128.zero, certain: known })
   var drafts =
@@ -61,14 +63,14 @@ pub simd fn Routes.of(graph: Graph, layout: Layout) -> Routes? {
   for Stage { step, role, largest_pool, .. } in reverse graph.stages {
     if role is :chooses_owner {
       for at, draft in drafts {
-        seat = graph.edges[prefixes[draft.prefix].edge].share
-        routes[at].certain[graph.hands[seat]] |= step.group
+        seat = graph.paths.edges[prefixes[draft.prefix].edge].share
+        routes[at].certain[graph.paths.hands[seat]] |= step.group
       }
     } else if role is :picks {
       is_first_hand = step.hand == 0
       var digits = List.filled(path_count, Digit { choices: 0, share: 0, shift: 0 })
       for at, edit draft in drafts {
-        Edge { share, pool, .. } = graph.edges[prefixes[draft.prefix].edge]
+        Edge { share, pool, .. } = graph.paths.edges[prefixes[draft.prefix].edge]
         shift = if is_first_hand { placed } else { draft.picks_filled[step.seat] }
         digits[at] = Digit { choices: choose(pool, share), share, shift: u8(shift * Int(pool > 0)) }
         draft.picks_filled[step.seat] += pool
@@ -103,7 +105,7 @@ inline fn list_prefixes(graph: Graph) -> (List<Prefix>, Size)? {
   for stage in graph.stages {
     next_first = prefixes.size
     for before in first..next_first {
-      edge = graph.edges[prefixes[before].edge]
+      edge = graph.paths.edges[prefixes[before].edge]
       (node, end) = if before == 0 {
         (root, stage.end_edge)
       } else {
@@ -111,7 +113,7 @@ inline fn list_prefixes(graph: Graph) -> (List<Prefix>, Size)? {
       }
 
       for at in node..end {
-        if graph.is_live(graph.edges[at]) {
+        if graph.is_live(graph.paths.edges[at]) {
           prefixes.push(Prefix { edge: u32(at), before: u32(before) })
         }
       }

@@ -1,9 +1,11 @@
 // The order of dealing. A step gives one hand its share of a group, and the group's cards that
 // aren't dealt yet are called the pool. A group of one card has just one step, which chooses its
 // owner.
-import ./cards { Cards }
+part proofs/steps
+
+import ./cards { Cards, counts_add }
 import ./fields { Group }
-import ./holdings { Holdings }
+import ./holdings { Holdings, held_before, held_by, misses_held_before }
 
 // The hands that still need cards are numbered in order. Each needs at least one, so there can't be
 // more than 64, however many hands there are.
@@ -21,6 +23,7 @@ pub data Step {
   // The step settles what these hands get of the group. For most of them that's nothing.
   first_hand: Size,
   end_hand: Size,
+  closes_group: Bool,
   // Where the plan has the group's owners that haven't had their share.
   first_owner: Size,
   end_owner: Size,
@@ -56,6 +59,7 @@ pub spec fn is_step(holdings: Holdings, hands: [Size], step: Step) -> Bool {
     and (step.group | step.later) & ~holdings.contested == 0
     and step.is_single_card == (step.group.count_ones() == 1)
     and step.first_hand <= step.hand < step.end_hand <= hand_count
+    and step.closes_group == (step.end_hand == hand_count)
     and step.seat < hands.size
     and hands[step.seat] == step.hand
     and step.group & ~holdings.open[step.hand] == 0
@@ -97,13 +101,35 @@ pub spec fn Step.progress_after(self, hand_count: Int) -> Progress {
   Progress { left: @group | @later, group: @group, next_hand: @end_hand }
 }
 
-pub spec fn Step.goes_on_from(self, progress: Progress) -> Bool {
-  progress.left == @group | @later
-    and progress.next_hand == @first_hand
-    and progress.group == if @first_hand == 0 { 0 } else { @group }
+pub spec fn Step.progress_before(self) -> Progress {
+  Progress {
+    left: @group | @later,
+    group: if @first_hand == 0 { 0 } else { @group },
+    next_hand: @first_hand,
+  }
 }
+
+pub spec fn Step.goes_on_from(self, progress: Progress) -> Bool { progress == @progress_before() }
 
 // The cards of which the hand is yet to get its share.
 pub spec fn Progress.ahead_of(self, hand: Int) -> Cards {
   if hand < @next_hand { @left & ~@group } else { @left }
+}
+
+// The group's cards that no earlier hand has.
+pub spec fn pool_at(deal: [Cards], group: Cards, hand: Int) -> Cards {
+  group & ~held_before(deal, hand)
+}
+
+pub spec fn Step.pool_in(self, deal: [Cards]) -> Cards { pool_at(deal, @group, @first_hand) }
+
+pub spec fn Step.taken_in(self, deal: [Cards]) -> Cards { held_by(deal, @hand) & @group }
+
+// The size of the step's pool, if the step before it left this many cards of its group.
+pub spec fn Step.pool_size(self, left: Int) -> Int {
+  if @opens_group() { @group.count_ones() } else { left }
+}
+
+pub spec fn Step.left_after(self, pool: Int, share: Int) -> Int {
+  if @closes_group { 0 } else { pool - share }
 }
