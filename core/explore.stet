@@ -1,6 +1,5 @@
 // Finds the states that dealing can reach, a step at a time, and the edges between them.
-import masks
-import ./fields { Counts }
+import ./edges { give_card, give_share }
 import ./moves
 import ./plan { Plan }
 import ./steps { Step }
@@ -33,8 +32,8 @@ type Explorer {
   nodes: List<Node> = [],
 }
 
-// A row of states from the `first` on, and scratch space for what they become.
-data Rows { first: Size = 0, before: List<Row>, passed: List<Row>, after: List<Row> }
+// A row of states, and scratch space for what they become.
+data Rows { before: List<Row>, passed: List<Row>, after: List<Row> }
 
 pub simd fn explore(take plan: Plan, max_size: TableSize) -> Paths fails TooLarge {
   proved require plan.is_sound()
@@ -64,18 +63,30 @@ pub simd fn explore(take plan: Plan, max_size: TableSize) -> Paths fails TooLarg
 inline fn Explorer.take_step(edit self, plan: Plan, step: Step, edit rows: Rows) fails TooLarge {
   first_edge = @edges.size
   for first in 0..@states.count() by row_size {
-    rows.first = first
+    count = min(@states.count() - first, row_size)
     sizes = @states.read(first, edit rows.before)
     var pools = [i32(step.group.count_ones()); row_size]
     if not step.opens_group() {
       for lane in 0..row_size { pools[lane] = sizes[lane] }
     }
 
-    if step.is_single_card {
-      @give_card(plan, step, pools, edit rows)
+    starts = if step.is_single_card {
+      give_card(
+        plan,
+        step,
+        count,
+        pools,
+        rows.before,
+        edit rows.passed,
+        edit rows.after,
+        edit @states,
+        edit @edges,
+      )
     } else {
-      @give_share(plan, step, pools, edit rows)
+      give_share(plan, step, count, pools, rows.before, edit rows.after, edit @states, edit @edges)
     }
+
+    for lane in 0..count { @nodes.push(node_between(starts[lane], starts[lane + 1])) }
 
     // With hundreds of limits, a layer's states can take more memory than the edges do.
     size = max(@edges.size - root, @states.next_count() * plan.state_size)
@@ -88,105 +99,11 @@ inline fn Explorer.take_step(edit self, plan: Plan, step: Step, edit rows: Rows)
   @nodes.clear()
 }
 
-// Gives the first of a group's remaining owners its share, in a row of states.
-inline fn Explorer.give_share(edit self, plan: Plan, step: Step, pools: Counts, edit rows: Rows) {
-  (lowest, edge_counts) = moves.share_ranges(plan, step, rows.before, pools)
-  var shares = copy lowest
-  first_edges = @add_nodes(rows.first, edge_counts)
-  for offset in 0..=64 {
-    lanes = @real_lanes(rows.first) & masks.bitmask_x16(lane => edge_counts[lane] > offset)
-    if lanes == 0 { break }
-    moves.take_shares(plan, step, rows.before, pools, shares, edit rows.after)
-    @states.make_room()
-    var rest = lanes
-    while rest != 0 {
-      lane = rest.trailing_zeros()
-      rest &= rest - 1
-      target = @states.add(
-        rows.after,
-        lane,
-        if step.closes_group { 0 } else { u8(pools[lane] - shares[lane]) },
-      )
-      @edges[first_edges[lane] + offset] = Edge {
-        target,
-        share: u8(shares[lane]),
-        pool: u8(pools[lane]),
-        opens_node: offset == 0,
-      }
-    }
-
-    for lane in 0..row_size { shares[lane] += 1 }
+inline fn node_between(first: u32, next: u32) -> Node {
+  Node {
+    first_edge: if next > first { first } else { dead_end.first_edge },
+    span: u8(max(next - first, 1) - 1),
   }
-}
-
-// Gives a single card to each owner that can take it, in a row of states. The last owner's edge
-// comes first, which is the order that a step for each owner would give.
-inline fn Explorer.give_card(edit self, plan: Plan, step: Step, pools: Counts, edit rows: Rows) {
-  owners = plan.owners[step.first_owner..step.end_owner]
-  var can_take = moves.card_takers(plan, step, rows.before, pools)
-  moves.pass_card(plan, step, rows.before, edit rows.passed)
-  var edge_counts = [i32(0); row_size]
-  for at in 0..owners.size {
-    lanes = can_take[at] & @real_lanes(rows.first)
-    can_take[at] = lanes
-    for lane in 0..row_size { edge_counts[lane] += i32((lanes >> lane) & 1) }
-  }
-
-  first_edges = @add_nodes(rows.first, edge_counts)
-  var next_edges = copy first_edges
-  for at, owner in reverse owners {
-    if can_take[at] == 0 { continue }
-    moves.take_card(
-      plan,
-      step,
-      step.first_owner + at,
-      rows.before,
-      pools,
-      rows.passed,
-      edit rows.after,
-    )
-    @states.make_room()
-    var rest = can_take[at]
-    while rest != 0 {
-      lane = rest.trailing_zeros()
-      rest &= rest - 1
-      target = @states.add(rows.after, lane, 0)
-      edge = next_edges[lane]
-      @edges[edge] = Edge {
-        target,
-        share: owner.seat,
-        pool: 1,
-        opens_node: edge == first_edges[lane],
-      }
-
-      next_edges[lane] += 1
-    }
-  }
-}
-
-// Returns a bit for each lane of this row that has a state.
-inline fn Explorer.real_lanes(self, first: Size) -> u16 {
-  u16.max_value() >> max(first + row_size - @states.count(), 0)
-}
-
-// Makes room for the edges of a row of states, and returns where each one's start.
-inline fn Explorer.add_nodes(edit self, first: Size, edge_counts: Counts) -> [u32; row_size] {
-  var first_edges = [u32(0); row_size], next_edge = u32(@edges.size)
-  @nodes.grow_to(first + row_size, Node { first_edge: 0, span: 0 })
-  edit nodes = @nodes[first..first + row_size]
-  for lane in 0..min(@states.count() - first, row_size) {
-    count = u8(edge_counts[lane])
-    first_edges[lane] = next_edge
-    nodes[lane] = Node {
-      first_edge: if count > 0 { next_edge } else { dead_end.first_edge },
-      span: max(count, 1) - 1,
-    }
-
-    next_edge += count
-  }
-
-  @edges.grow_to(next_edge, Edge {})
-  first_edges
 }
 
 // Until the next layer's nodes are known, an edge's target is just the number of a state.
