@@ -1,10 +1,18 @@
 // Finds the states that dealing can reach, a step at a time, and the edges between them.
-import ./edges { give_card, give_share }
-import ./moves
+part proofs/explore
+
+import ./cards { Cards }
+import ./counters
+import ./edges { Starts, are_all_moves, are_starts, between, give_card, give_share, leads_on }
+import ./holdings { held_by, meets }
+import ./moves { is_on_course, is_planned, is_tracked, state_in }
+import ./paths {
+  Edge, Layer, Node, Paths, are_layers, are_node_edges, dead_end, end, gives, root,
+  share_leaves_pool,
+}
 import ./plan { Plan }
-import ./steps { Step }
-import ./states { Row, States, row_size }
-import ./paths { Edge, Layer, Node, Paths, dead_end, end, root }
+import ./states { Row, State, States, row_size }
+import ./steps { Step, pool_at, progress_at }
 
 // A limit on the number of edges, and on the words in one layer's states. Edges are numbered by
 // u32s.
@@ -22,54 +30,94 @@ TooLarge is Shown {
   }
 }
 
-type Explorer {
-  max_size: TableSize,
-  layers: List<Layer> = [],
-  edges: List<Edge> = [Edge {}, Edge {}],
-  start: Node = end,
-  states: States,
-  // This has an item for each state.
-  nodes: List<Node> = [],
-}
-
 // A row of states, and scratch space for what they become.
 data Rows { before: List<Row>, passed: List<Row>, after: List<Row> }
 
 pub simd fn explore(take plan: Plan, max_size: TableSize) -> Paths fails TooLarge {
   proved require plan.is_sound()
-
-  var explorer = Explorer { max_size, states: States.new(plan.state_size) }
-  blank = List.filled(plan.state_size, [u64(0); row_size])
-  var rows = Rows { before: blank, passed: blank, after: blank }
-  for at, step in plan.steps {
-    proof moves.step_is_planned(plan, at)
-    explorer.take_step(plan, step, edit rows)
+  claim if succeeds { result.is_sound() and result.holdings == plan.terms.holdings }
+  claim if succeeds {
+    every deal: List<Cards> { result.lead_to(deal) == plan.terms.accept(deal) }
   }
 
-  if explorer.states.count() > 1 { panic("every limit is settled after the last step") }
-  explorer.nodes.push(end)
-  explorer.link_last_layer()
-  Paths {
+  var states = States.new(plan.state_size), nodes = List<Node>(), start = end
+  var layers = List<Layer>(), edges: List<Edge> = [Edge {}, Edge {}]
+  blank = List.filled(plan.state_size, [u64(0); row_size])
+  var rows = Rows { before: blank, passed: blank, after: blank }
+  spec var sheets = List<Sheet>()
+  for at, step in plan.steps {
+    invariant layers.size == at, states.after().size == 0
+    invariant is_under_way(plan, sheets, layers, edges, start, states.before())
+
+    proof moves.step_is_planned(plan, at)
+    proof layers_are_whole(plan, sheets, layers, edges, start, states.before())
+    spec (was, was_start) = (edges, start)
+    first_edge = edges.size
+    nodes.clear()
+    add_layer(plan, step, max_size, edit rows, edit states, edit nodes, edit edges)
+    spec sheet = Sheet { states: states.before(), nodes, edges, next: states.after() }
+    link_last_layer(layers, nodes, edit edges, edit start)
+    proof one_more_sheet(plan, sheets, layers, was, was_start, sheet, edges, start)
+    spec sheets = sheets + [sheet]
+    layers.push(Layer { first_edge, end_edge: edges.size })
+    states.end_step()
+  }
+
+  proof layers_are_whole(plan, sheets, layers, edges, start, states.before())
+  spec (was, was_start, whole_plan) = (edges, start, plan)
+  nodes.clear()
+  nodes.grow_to(states.count(), end)
+  link_last_layer(layers, nodes, edit edges, edit start)
+  spec last = Sheet { states: states.before(), nodes, edges: was, next: [] }
+  proof sheets_are_linked(plan, sheets, layers, was, was_start, last, edges, start)
+  found = Paths {
     holdings: take plan.terms.holdings,
     hands: take plan.hands,
     steps: take plan.steps,
-    layers: take explorer.layers,
-    edges: take explorer.edges,
-    start: explorer.start,
+    layers,
+    edges,
+    start,
   }
+
+  proof sheets_are_paths(whole_plan, sheets + [last], found)
+  found
 }
 
-// Adds a layer.
-inline fn Explorer.take_step(edit self, plan: Plan, step: Step, edit rows: Rows) fails TooLarge {
-  first_edge = @edges.size
-  for first in 0..@states.count() by row_size {
-    count = min(@states.count() - first, row_size)
-    sizes = @states.read(first, edit rows.before)
+// Adds a node and its edges for each of the states before a step.
+inline fn add_layer(
+  plan: Plan,
+  step: Step,
+  max_size: TableSize,
+  edit rows: Rows,
+  edit states: States,
+  edit nodes: List<Node>,
+  edit edges: List<Edge>,
+) fails TooLarge {
+  proved require is_planned(plan, step), nodes.size == 0, edges.size >= root
+  claim states.before() == (old states).before(), (old edges).is_prefix_of(edges)
+  claim if succeeds {
+    nodes.size == states.count()
+      and are_nodes(plan, step, states.before(), nodes, (old edges).size, edges, states.after())
+  }
+
+  while nodes.size < states.count() {
+    invariant states.before() == (old states).before(), (old edges).is_prefix_of(edges)
+    invariant nodes.size <= states.count()
+    invariant are_nodes(plan, step, states.before(), nodes, (old edges).size, edges, states.after())
+    decreases states.count() - nodes.size
+
+    count = min(states.count() - nodes.size, row_size)
+    left = states.read(nodes.size, edit rows.before)
     var pools = [i32(step.group.count_ones()); row_size]
     if not step.opens_group() {
-      for lane in 0..row_size { pools[lane] = sizes[lane] }
+      for lane in 0..row_size { pools[lane] = left[lane] }
     }
 
+    prove every lane in 0..count {
+      state_in(rows.before, pools, lane) == state_at(step, states.before()[nodes.size + lane])
+    }
+
+    spec (was, was_next, was_nodes) = (edges, states.after(), nodes)
     starts = if step.is_single_card {
       give_card(
         plan,
@@ -79,24 +127,60 @@ inline fn Explorer.take_step(edit self, plan: Plan, step: Step, edit rows: Rows)
         rows.before,
         edit rows.passed,
         edit rows.after,
-        edit @states,
-        edit @edges,
+        edit states,
+        edit edges,
       )
     } else {
-      give_share(plan, step, count, pools, rows.before, edit rows.after, edit @states, edit @edges)
+      give_share(plan, step, count, pools, rows.before, edit rows.after, edit states, edit edges)
     }
 
-    for lane in 0..count { @nodes.push(node_between(starts[lane], starts[lane + 1])) }
+    for lane in 0..count {
+      invariant nodes.size == was_nodes.size + lane, was_nodes.is_prefix_of(nodes)
+      invariant every done in 0..lane {
+        is_node_between(nodes[was_nodes.size + done], starts[done], starts[done + 1])
+      }
+
+      nodes.push(node_between(starts[lane], starts[lane + 1]))
+    }
+
+    prove every at, node in nodes {
+      has_node(plan, step, states.before()[at], node, (old edges).size, edges, states.after())
+    } by {
+      lane = at - was_nodes.size
+      if lane < 0 {
+        node_is_kept(
+          plan,
+          step,
+          states.before()[at],
+          node,
+          (old edges).size,
+          was,
+          was_next,
+          edges,
+          states.after(),
+        )
+      } else {
+        prove is_node_between(nodes[was_nodes.size + lane], starts[lane], starts[lane + 1])
+        prove state_in(rows.before, pools, lane)
+          == state_at(step, states.before()[was_nodes.size + lane])
+        moves_are_node(
+          plan,
+          step,
+          states.before()[at],
+          node,
+          starts[lane],
+          starts[lane + 1],
+          (old edges).size,
+          edges,
+          states.after(),
+        )
+      }
+    }
 
     // With hundreds of limits, a layer's states can take more memory than the edges do.
-    size = max(@edges.size - root, @states.next_count() * plan.state_size)
-    if size > @max_size { fail :table_is_full(@max_size) }
+    size = max(edges.size - root, states.next_count() * plan.state_size)
+    if size > max_size { fail :table_is_full(max_size) }
   }
-
-  @link_last_layer()
-  @layers.push(Layer { first_edge, end_edge: @edges.size })
-  @states.end_step()
-  @nodes.clear()
 }
 
 inline fn node_between(first: u32, next: u32) -> Node {
@@ -107,14 +191,25 @@ inline fn node_between(first: u32, next: u32) -> Node {
 }
 
 // Until the next layer's nodes are known, an edge's target is just the number of a state.
-fn Explorer.link_last_layer(edit self) {
-  Layer { first_edge, end_edge } = @layers.last() else {
-    @start = @nodes[0]
+fn link_last_layer(layers: [Layer], nodes: [Node], edit edges: [Edge], edit start: Node) {
+  claim is_link(layers, nodes, old edges, old start, edges, start)
+
+  Layer { first_edge, end_edge } = layers.last() else {
+    start = nodes[0]
     return
   }
 
-  for edit edge in @edges[first_edge..end_edge] {
-    node = @nodes[edge.target]
+  for at in first_edge..end_edge {
+    invariant every each, edge in edges {
+      if first_edge <= each < at {
+        is_edge_to((old edges)[each], nodes, edge)
+      } else {
+        edge == (old edges)[each]
+      }
+    }
+
+    edit edge = edges[at]
+    node = nodes[edge.target]
     (edge.target, edge.target_span) = (node.first_edge, node.span)
   }
 }

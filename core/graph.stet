@@ -35,7 +35,9 @@ pub type Graph {
 
 pub fn Graph.new(evidence: Evidence, max_size: TableSize) -> Graph fails Contradiction | TooLarge {
   var grouping = group_cards(evidence)
+  spec unordered = grouping.groups
   order_groups(edit grouping.groups, grouping.limits)
+  prove order.is_reordered(grouping.groups, unordered)
   paths = explore(plan(grouping), max_size)
 
   // A search reads a whole vector of totals, even at the last node.

@@ -4,9 +4,11 @@
 // node has an edge for each share that the step's hand can take from the pool, or for each hand
 // that can take a single card. So a deal is a path from the root to the end, with a choice of that
 // many cards at each edge.
+part proofs/paths
+
 import ./cards { Cards, SmallCount }
 import ./holdings { Holdings, held_by }
-import ./steps { Step, are_steps }
+import ./steps { Step, are_steps, is_step, pool_at, step_divides_pool }
 import ./subsets { choose }
 
 // A node's edges are consecutive, and `span` is how many it has after its first.
