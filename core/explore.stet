@@ -7,7 +7,7 @@ import ./edges { Starts, are_all_moves, are_starts, between, give_card, give_sha
 import ./holdings { held_by, meets }
 import ./moves { is_on_course, is_planned, is_tracked, state_in }
 import ./paths {
-  Edge, Layer, Node, Paths, are_layers, are_node_edges, dead_end, end, gives, root,
+  Edge, Layer, Node, Paths, are_layers, are_node_edges, dead_end, end, gives, layers_rise, root,
   share_leaves_pool,
 }
 import ./plan { Plan }

@@ -35,7 +35,7 @@ pub inline fn write_deals<seats, max_lanes>(
   var picks = [[u64(0); max_lanes]; seats], singles = [[Cards(0); max_lanes]; seats]
   var unplaced = layout.cards.count_ones()
   for Stage { step, role, largest_pool, first_edge, .. } in graph.stages {
-    if graph.is_wide(first_edge) {
+    if graph.totals.is_wide(first_edge) {
       for lane in 0..lanes { walks.cross_wide(lane, graph, step) }
     } else {
       for lane in 0..lanes { walks.cross(lane, graph) }
@@ -82,19 +82,20 @@ inline fn Walks.set_rest(edit self, lane: Size, rest: i128) {
 
 inline fn Walks.cross_wide(edit self, lane: Size, graph: Graph, step: Step) {
   var at = Int(@nodes[lane])
-  while @wide_rests[lane] >= graph.total(at) { at += 1 }
+  while @wide_rests[lane] >= graph.totals.get(at) { at += 1 }
   edge = graph.paths.edges[at]
-  (rest, rank) = divide(@wide_rests[lane] - graph.skipped(at), edge.choices(step))
+  (rest, rank) =
+    divide(@wide_rests[lane] - graph.totals.skipped(graph.paths.edges, at), edge.choices(step))
   @set_rest(lane, rest)
   (@nodes[lane], @edges[lane], @ranks[lane]) = (edge.target, u32(at), rank)
 }
 
 inline fn Walks.cross(edit self, lane: Size, graph: Graph) {
-  at = graph.find_edge(@nodes[lane], @rests[lane])
+  at = graph.totals.find_edge(@nodes[lane], @rests[lane])
   edge = graph.paths.edges[at]
 
   // A node's first edge skips nothing. This is a mask, since a branch would be mispredicted.
-  @rests[lane] -= graph.totals[at - 1] & (u64(edge.opens_node) -% 1)
+  @rests[lane] -= graph.totals.narrow[at - 1] & (u64(edge.opens_node) -% 1)
   (@nodes[lane], @edges[lane]) = (edge.target, u32(at))
 }
 
@@ -122,7 +123,7 @@ pub fn index_of(graph: Graph, deal: [Cards]) -> i128 {
       if graph.paths.edges[at].opens_node { panic("a deal that fits has a path") }
     }
 
-    index += scale * graph.skipped(at)
+    index += scale * graph.totals.skipped(graph.paths.edges, at)
     at = graph.paths.edges[at].target
     if step.is_single_card { continue }
     index += scale * rank_of(pool, taken)

@@ -18,10 +18,10 @@ pub fn Odds.chance(self, hand: Size, card: Card) -> F64 { F64(@ways(hand, card))
 
 pub simd fn of(graph: Graph) -> Odds {
   // No number on the way is larger than the count, so most positions need only 64 bits.
-  if graph.is_wide(root) {
-    add_up<i128>(graph, edge => graph.total(edge), (a, b) => a * b, n => n, n => n)
+  if graph.totals.is_wide(root) {
+    add_up<i128>(graph, edge => graph.totals.get(edge), (a, b) => a * b, n => n, n => n)
   } else {
-    add_up<u64>(graph, edge => graph.totals[edge], (a, b) => a * b, n => n, n => n)
+    add_up<u64>(graph, edge => graph.totals.narrow[edge], (a, b) => a * b, n => n, n => n)
   }
 }
 

@@ -5,7 +5,8 @@
 import u128 { U128 }
 import ./cards { Cards, Shift, SmallCount }
 import ./paths { Edge, root }
-import ./graph { Graph, Stage, search_width }
+import ./graph { Graph, Stage, is_live }
+import ./totals { search_width }
 import ./layout { Layout }
 import ./subsets { choose, find_patterns }
 
@@ -46,7 +47,7 @@ data Draft { prefix: u32, deals: u64 = 1, picks_filled: [u8; max_hands] = [0; ma
 
 // Returns none if the graph is better walked.
 pub simd fn Routes.of(graph: Graph, layout: Layout) -> Routes? {
-  if graph.is_wide(root)
+  if graph.totals.is_wide(root)
       or graph.paths.edges.size > max_edges
       or graph.paths.holdings.known.size > max_hands {
     return none
@@ -113,7 +114,7 @@ inline fn list_prefixes(graph: Graph) -> (List<Prefix>, Size)? {
       }
 
       for at in node..end {
-        if graph.is_live(graph.paths.edges[at]) {
+        if is_live(graph.totals, graph.paths.edges[at]) {
           prefixes.push(Prefix { edge: u32(at), before: u32(before) })
         }
       }

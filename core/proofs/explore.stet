@@ -209,13 +209,6 @@ proof fn layers_are_whole(
   claim edges.size >= root, sheets.size == layers.size
 }
 
-proof fn layers_rise(layers: [Layer], edge_count: Int, at: Int, later: Int) {
-  require are_layers(layers, edge_count), 0 <= at < later < layers.size
-  claim layers[at].end_edge <= layers[later].first_edge
-
-  if at + 1 < later { layers_rise(layers, edge_count, at, later - 1) }
-}
-
 proof fn link_is_added(
   plan: Plan,
   sheets: [Sheet],

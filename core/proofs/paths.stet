@@ -18,3 +18,10 @@ pub proof fn share_leaves_pool(
   unfold gives(hands, step, share, deal)
   if not step.is_single_card { step_divides_pool(holdings, hands, step, deal) }
 }
+
+pub proof fn layers_rise(layers: [Layer], edge_count: Int, at: Int, later: Int) {
+  require are_layers(layers, edge_count), 0 <= at < later < layers.size
+  claim layers[at].end_edge <= layers[later].first_edge
+
+  if at + 1 < later { layers_rise(layers, edge_count, at, later - 1) }
+}
