@@ -7,7 +7,8 @@ import ./paths { root }
 import ./steps { Step }
 import ./graph { Graph, Stage }
 import ./layout { Layout }
-import ./subsets { choose, divide, find_patterns, rank_of }
+import ./patterns { find_patterns }
+import ./subsets { choose, divide, rank_of }
 
 // How far each lane has got. A rest is the number of the way to finish from the lane's node, and
 // `wide_rests` is only kept up through the wide layers. The edge and the rank are the last step's.

@@ -8,7 +8,8 @@ import ./paths { Edge, root }
 import ./graph { Graph, Stage, is_live }
 import ./totals { search_width }
 import ./layout { Layout }
-import ./subsets { choose, find_patterns }
+import ./patterns { find_patterns }
+import ./subsets { choose }
 
 // Beyond this many paths, listing them takes longer than it saves in a thousand draws.
 const max_routes = 512

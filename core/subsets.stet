@@ -1,11 +1,9 @@
 // Numbers the ways to choose some cards from a pool. A subset's rank is the sum, over its cards, of
 // choose(the pool's cards above this one, the subset's cards from this one up).
-//
-// A *pattern* is a subset in which bit n stands for the card that has n of the pool's cards above
-// it. Ranks put the patterns of one size in numerical order, whatever the size of the pool, so one
-// set of tables serves every pool.
+part proofs/subsets
+
 import u128 { U128 }
-import ./cards { Cards, Count, Shift, SmallCount }
+import ./cards { Cards, Count, counts_add }
 
 // Pascal's triangle. Its largest entry, choose(64, 32), is under 2^61.
 const triangle = make_triangle()
@@ -23,149 +21,81 @@ fn make_triangle() -> [[u64; 65]; 65] {
 // The number of ways to choose k cards from n.
 pub inline fn choose(n: Count, k: Count) -> u64 { triangle[n][k] }
 
+// The same for proofs, which needn't see the table.
+pub spec fn binomial(n: Int, k: Int) -> Int {
+  opaque
+
+  claim result >= 0
+
+  if 0 <= n <= 64 and 0 <= k <= 64 { Int(choose(n, k)) } else { 0 }
+}
+
+// The rank of the pool's cards that are in the subset. Subsets that lack the pool's lowest card
+// come before those that have it.
+pub spec fn rank(pool: Cards, subset: Cards) -> Int {
+  opaque
+
+  claim result >= 0
+  decreases pool
+
+  if pool == 0 { return 0 }
+  others = without_lowest(pool)
+  passed = if subset & lowest_of(pool) == 0 {
+    0
+  } else {
+    binomial(others.count_ones(), (subset & pool).count_ones())
+  }
+
+  passed + rank(others, subset)
+}
+
+pub spec fn without_lowest(cards: Cards) -> Cards {
+  claim result < cards or cards == 0
+
+  cards & (cards -% 1)
+}
+
+pub spec fn lowest_of(cards: Cards) -> Cards { cards & ~(cards -% 1) }
+
 // Returns the subset's rank among the pool's subsets of the same size.
 pub fn rank_of(pool: Cards, subset: Cards) -> u64 {
   require subset & ~pool == 0
+  claim result == rank(pool, subset)
 
-  var rank: u64 = 0, rest = subset
-  while rest != 0 {
-    above = ~(rest ^ (rest - 1))
-    rank += choose((pool & above).count_ones(), rest.count_ones())
-    rest &= above
+  var found: u64 = 0, rest = pool
+  while rest & subset != 0 {
+    invariant found + rank(rest, subset) == rank(pool, subset)
+    decreases rest
+
+    others = rest & (rest - 1)
+    passed = choose(others.count_ones(), (subset & rest).count_ones())
+    proof rank_unfolds(rest, subset)
+    found += if subset & rest & ~others == 0 { 0 } else { passed }
+    rest = others
   }
 
-  rank
+  proof rank_is_in_range(rest, subset)
+  proof binomial_edges(rest.count_ones(), 0)
+  found
 }
 
-// A pattern's low bits are looked up by their rank. Above those are some bytes, which are each
-// found by a short search, and then bits that only a very large pool has.
-const low_bits = 16
-const searched_bytes = 3
-const searched_bits = low_bits + 8 * searched_bytes
+// The subset of the pool that has this size and rank.
+pub spec fn subset_at(pool: Cards, size: Int, wanted: Int) -> Cards {
+  opaque
 
-// For each lane, finds the pattern whose size and rank `wanted` gives, and passes it to `put`. No
-// lane's pool has more than `width` cards.
-pub inline fn find_patterns(
-  width: SmallCount,
-  lanes: Size,
-  wanted: fn(Size) -> (SmallCount, u64),
-  put: fn(Size, u64),
-) {
-  // The usual widths get loops of their own, which don't test the width.
-  if width <= low_bits {
-    for lane in 0..lanes { put(lane, pattern_at(low_bits, wanted(lane))) }
-  } else if width <= low_bits + 8 {
-    for lane in 0..lanes { put(lane, pattern_at(low_bits + 8, wanted(lane))) }
-  } else {
-    for lane in 0..lanes { put(lane, pattern_at(width, wanted(lane))) }
-  }
-}
+  decreases pool
 
-inline fn pattern_at(width: SmallCount, size_and_rank: (SmallCount, u64)) -> u64 {
-  var search = Search { wanted: size_and_rank.0, rank: size_and_rank.1 }
-  if width > searched_bits { search = find_high_bits(width, search) }
-  if width > low_bits + 16 { search.find_byte(2) }
-  if width > low_bits + 8 { search.find_byte(1) }
-  if width > low_bits { search.find_byte(0) }
-  search.found | low_patterns[low_starts[search.wanted] + search.rank]
-}
-
-// The bits of a pattern that have been found, and the size and rank of the pattern below them.
-data Search { found: u64 = 0, wanted: u64, rank: u64 }
-
-fn find_high_bits(width: SmallCount, start: Search) -> Search {
-  var search = start
-  for bit in reverse searched_bits..Int(width) {
-    // This is a mask, since a branch on a coin toss would be mispredicted.
-    without = choose(bit, Int(search.wanted))
-    is_set = search.rank >= without
-    search.rank -= without & (u64(0) -% u64(is_set))
-    search.wanted -= u64(is_set)
-    search.found |= u64(is_set) << bit
-  }
-
-  search
-}
-
-inline fn Search.find_byte(edit self, level: Int) {
-  table = byte_tables[level][@wanted]
-  var byte = Int(table.guide[@rank >> table.shift])
-
-  // A first correction is too common to branch on, and a second is rare.
-  byte += Int(table.starts[byte + 1] <= @rank)
-  while table.starts[byte + 1] <= @rank { byte += 1 }
-  @rank -= table.starts[byte]
-  @wanted -= u64(byte.count_ones())
-  @found |= u64(byte) << (low_bits + 8 * level)
-}
-
-// All the patterns of 16 bits, by size and then by rank, and where each size starts.
-const low_patterns = make_low_patterns()
-const low_starts = make_low_starts()
-
-fn make_low_starts() -> [u16; low_bits + 1] {
-  var starts = [u16(0); low_bits + 1]
-  for size in 0..low_bits {
-    starts[size + 1] = starts[size] + u16(choose(low_bits, size))
-  }
-
-  starts
-}
-
-fn make_low_patterns() -> [u16; 1 << low_bits] {
-  var patterns = [u16(0); 1 << low_bits], found = [0; low_bits + 1]
-  for pattern in 0..1 << low_bits {
-    size = pattern.count_ones()
-    patterns[low_starts[size] + found[size]] = u16(pattern)
-    found[size] += 1
-  }
-
-  patterns
-}
-
-// Finds the top byte of a pattern that has a certain width and size.
-data ByteTable {
-  shift: Shift = 0,
-  // For a rank's high bits, the first byte that the pattern could have.
-  guide: [u8; 1 << guide_bits] = [0; 1 << guide_bits],
-  // For each byte, the rank of the first pattern that has it or a larger one.
-  starts: [u64; 257] = [0; 257],
-}
-
-const guide_bits = 9
-const byte_tables = make_byte_tables()
-
-fn make_byte_tables() -> [[ByteTable; searched_bits + 1]; searched_bytes] {
-  var tables = [[ByteTable {}; searched_bits + 1]; searched_bytes]
-  for level in 0..searched_bytes {
-    below = low_bits + 8 * level
-    for size in 0..=below + 8 { tables[level][size] = make_byte_table(below, size) }
-  }
-
-  tables
-}
-
-fn make_byte_table(below: Count, size: Count) -> ByteTable {
-  last_rank = choose(below + 8, size) - 1
-  var table = ByteTable { shift: u8(max(last_rank.bit_width() - guide_bits, 0)) }
-  for byte in 0..256 {
-    size_below = size - byte.count_ones()
-    table.starts[byte + 1] = table.starts[byte]
-      + if size_below < 0 { 0 } else { choose(below, size_below) }
-  }
-
-  var byte = 0
-  for high in 0..=Int(last_rank >> table.shift) {
-    while table.starts[byte + 1] <= u64(high) << table.shift { byte += 1 }
-    table.guide[high] = u8(byte)
-  }
-
-  table
+  if pool == 0 { return 0 }
+  others = without_lowest(pool)
+  without = binomial(others.count_ones(), size)
+  if wanted < without { return subset_at(others, size, wanted) }
+  lowest_of(pool) | subset_at(others, size - 1, wanted - without)
 }
 
 // Returns the quotient and the remainder. An i128's own `/` and `%` would each be a call.
 pub inline fn divide(number: i128, by: u64) -> (i128, u64) {
   require number >= 0, by > 0
+  claim result.0 >= 0, result.1 < by, Int(result.0) * by + result.1 == Int(number)
 
   U128 { high, low } = u128.wrap(number)
   (high_quotient, carry) = if high < by { (u64(0), high) } else { (high / by, high % by) }
