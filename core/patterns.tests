@@ -1,9 +1,8 @@
-import ./cards { Cards }
 import ./subsets { rank_of }
 
 // The pool's lowest card is the pattern's highest bit.
-fn subset_at(pool: Cards, size: Count, rank: u64) -> Cards {
-  pattern = pattern_at(u8(pool.count_ones()), (u8(size), rank))
+fn subset_at(pool: Cards, size: Count, number: u64) -> Cards {
+  pattern = pattern_at(u8(pool.count_ones()), u8(size), number, proof_only(0))
   var subset: Cards = 0, above = 0
   for card in reverse 0..64 {
     if (pool >> card) & 1 == 0 { continue }
@@ -19,10 +18,10 @@ test "each subset of a small pool has its own rank, and no rank is skipped" {
   var ranks = Set<(Int, u64)>(), subset = pool
   loop {
     size = subset.count_ones()
-    rank = rank_of(pool, subset)
-    expect rank < choose(10, size)
-    expect subset_at(pool, size, rank) == subset
-    ranks.add((size, rank))
+    number = rank_of(pool, subset)
+    expect number < choose(10, size)
+    expect subset_at(pool, size, number) == subset
+    ranks.add((size, number))
     if subset == 0 { break }
     subset = (subset - 1) & pool
   }
@@ -49,9 +48,11 @@ test "the first and last ranks, and some between, come back, for every width and
     for size in 0..=width {
       last = choose(width, size) - 1
       start = min(choose(width - 1, size), last)
-      for rank in [0, start - min(start, 1), start, last / 3, last] {
-        expect rank_of(pool, pattern_at(u8(width), (u8(size), rank)).reverse_bits() >> (64 - width))
-          == rank
+      for number in [0, start - min(start, 1), start, last / 3, last] {
+        expect rank_of(
+          pool,
+          pattern_at(u8(width), u8(size), number, proof_only(0)).reverse_bits() >> (64 - width),
+        ) == number
       }
     }
   }
