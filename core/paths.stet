@@ -8,7 +8,10 @@ part proofs/paths
 
 import ./cards { Cards, SmallCount }
 import ./holdings { Holdings, held_by }
-import ./steps { Step, are_steps, is_step, pool_at, step_divides_pool }
+import ./steps {
+  Step, are_seated, are_steps, is_step, one_hand_has_card, pool_at, progress_at, step_at,
+  step_divides_pool,
+}
 import ./subsets { choose }
 
 // A node's edges are consecutive, and `span` is how many it has after its first.
@@ -172,4 +175,9 @@ pub spec fn Paths.edge_from(self, node: Node, step: Step, deal: [Cards]) -> Int 
 pub spec fn Paths.lead_to(self, deal: [Cards]) -> Bool {
   opaque
   @holdings.admits(deal) and @node_at(deal, @steps.size) == end
+}
+
+// The edge that the deal takes at this step, or 0 if it has none.
+pub spec fn Paths.edge_at(self, deal: [Cards], at: Int) -> Int {
+  if 0 <= at < @steps.size { @edge_from(@node_at(deal, at), @steps[at], deal) } else { 0 }
 }
