@@ -3,8 +3,9 @@
 // A node's ways to finish are numbered edge by edge. Within an edge, the number is the rank of the
 // chosen cards, plus the number of such choices times the number of the way to finish from there.
 import ./cards { Cards }
-import ./paths { root }
-import ./steps { Step }
+import ./paths { Node, Paths, deal_edge, gives, path_step, root }
+import ./ways
+import ./steps { Step, pool_at, progress_at }
 import ./graph { Graph, Stage }
 import ./layout { Layout }
 import ./patterns { find_patterns }
@@ -106,31 +107,90 @@ inline fn Walks.take_rank(edit self, lane: Size, graph: Graph) {
   (@rests[lane], @ranks[lane]) = (@rests[lane] / choices, @rests[lane] % choices)
 }
 
-// The deal has to fit the evidence that the graph was made from.
 pub fn index_of(graph: Graph, deal: [Cards]) -> i128 {
-  var at = root, index: i128 = 0, scale: i128 = 1, pool: Cards = 0
-  for Stage { step, .. } in graph.stages {
-    if step.opens_group() { pool = step.group }
-    taken = deal[step.hand] & pool
-    share = if step.is_single_card {
-      graph.paths.hands.find_where(hand => deal[hand] & pool != 0)
-        else panic("each card is in a hand")
-    } else {
-      taken.count_ones()
-    }
+  proved require graph.has(deal)
+  claim result == graph.index(deal)
 
-    while graph.paths.edges[at].share != share {
-      at += 1
-      if graph.paths.edges[at].opens_node { panic("a deal that fits has a path") }
-    }
+  paths = graph.paths
+  var node = paths.start, index: i128 = 0, scale: i128 = 1, left: Cards = 0
+  proof unfold paths.node_at(deal, 0)
+  for at, step in paths.steps {
+    spec progress = progress_at(paths.holdings, paths.steps, at)
 
-    index += scale * graph.totals.skipped(graph.paths.edges, at)
-    at = graph.paths.edges[at].target
-    if step.is_single_card { continue }
-    index += scale * rank_of(pool, taken)
-    scale *= choose(pool.count_ones(), share)
-    pool &= ~taken
+    invariant node == paths.node_at(deal, at)
+    invariant Int(index) + Int(scale) * graph.way(deal, at) == graph.index(deal)
+    invariant progress.next_hand == 0 or left == pool_at(deal, progress.group, progress.next_hand)
+
+    proof step_is_read(graph, deal, at)
+    pool = if step.opens_group() { step.group } else { left }
+    taken = deal[step.hand] & step.group
+    number = edge_taken(paths, step, node, deal)
+    chosen = if step.is_single_card { 0 } else { rank_of(pool, taken) }
+    edge = paths.edges[number]
+    prove pool == step.pool_in(deal) and taken == step.taken_in(deal)
+    prove chosen == ways.rank_in(step, deal) and number == paths.edge_at(deal, at)
+    proof digit_is_added(
+      Int(scale),
+      graph.totals.before(paths.edges, number) + chosen,
+      edge.choices(step),
+      graph.way(deal, at + 1),
+    )
+    index += scale * (graph.totals.skipped(paths.edges, number) + chosen)
+    scale *= edge.choices(step)
+    node = edge.node()
+    left = pool & ~taken
   }
 
+  proof unfold ways.way_at(paths, graph.totals, deal, paths.steps.size)
   index
+}
+
+fn edge_taken(paths: Paths, step: Step, node: Node, deal: [Cards]) -> Size {
+  proved require paths.edge_from(node, step, deal) != 0
+  claim result == paths.edge_from(node, step, deal)
+
+  edges = paths.edges[node.first_edge..node.last_edge() + 1]
+  proof unfold paths.edge_from(node, step, deal)
+  at = edges.find_where(edge => is_given(paths.hands, step, edge.share, deal))
+    else panic("a deal that fits has a path")
+  node.first_edge + at
+}
+
+fn is_given(hands: [Size], step: Step, share: Size, deal: [Cards]) -> Bool {
+  claim result == gives(hands, step, share, deal)
+
+  hand = if step.is_single_card { hands.get(share) else return false } else { step.hand }
+  taken = (deal.get(hand) else 0) & step.group
+  if step.is_single_card { taken != 0 } else { taken.count_ones() == share }
+}
+
+proof fn digit_is_added(scale: Int, digit: Int, base: Int, rest: Int) {
+  claim scale * (digit + base * rest) == scale * digit + (scale * base) * rest
+}
+
+proof fn step_is_read(graph: Graph, deal: [Cards], at: Size) {
+  paths = graph.paths
+
+  require graph.has(deal), at < paths.steps.size
+
+  (step, number) = (paths.steps[at], paths.edge_at(deal, at))
+  claim 0 < number < paths.edges.size,
+    step.hand < deal.size,
+    paths.node_at(deal, at + 1) == paths.edges[number].node()
+  claim progress_at(paths.holdings, paths.steps, at) == step.progress_before()
+  claim graph.way(deal, at)
+    == graph.totals.before(paths.edges, number)
+      + ways.rank_in(step, deal)
+      + paths.edges[number].choices(step) * graph.way(deal, at + 1)
+  claim step.end_hand == paths.holdings.known.size
+    or pool_at(deal, step.group, step.end_hand) == step.pool_in(deal) & ~step.taken_in(deal)
+  claim step.is_single_card or step.taken_in(deal) & ~step.pool_in(deal) == 0
+
+  path_step(paths, at)
+  deal_edge(paths, deal, at)
+  ways.way_has_digits(paths, graph.totals, deal, at)
+  unfold steps.is_step(paths.holdings, paths.hands, step)
+  if not step.is_single_card {
+    steps.step_divides_pool(paths.holdings, paths.hands, step, deal)
+  }
 }

@@ -1,0 +1,688 @@
+// Shows that each index below the count is the index of exactly one deal, by dealing it out.
+// Nothing here is compiled.
+import ./cards { Cards }
+import ./graph { Graph }
+import ./holdings { Holdings, held_before, held_by, misses_held_before }
+import ./paths {
+  Edge, Node, dead_end, deal_edge, end, gives, is_share, node_edge, one_share_is_given, path_step,
+}
+import ./steps {
+  Progress, Step, are_seated, cards_ahead, is_step, one_hand_has_card, pool_at, progress_at,
+  step_divides_pool,
+}
+import ./subsets {
+  binomial, choose_is_binomial, rank, rank_comes_back, subset_at, subset_comes_back,
+}
+import ./totals { totals_at_ends }
+import ./ways {
+  digits_are_in_range, edge_with, rank_in, rank_is_a_choice, way_at, way_has_digits, ways_add_up,
+}
+
+// The deal that has this index.
+pub spec fn deal_at(graph: Graph, index: Int) -> [Cards] {
+  opaque
+  deal_on(graph, 0, graph.paths.start, index, graph.paths.holdings.known)
+}
+
+pub proof fn index_has_a_deal(graph: Graph, index: Int) {
+  require 0 <= index < graph.count
+
+  deal = deal_at(graph, index)
+  claim graph.has(deal), graph.index(deal) == index, deal.size == graph.paths.holdings.known.size
+
+  unfold deal_at(graph, index)
+  start_is_dealt(graph)
+  dealing_ends(graph, 0, graph.paths.start, index, graph.paths.holdings.known)
+  unfold graph.paths.node_at(deal, 0)
+  unfold graph.paths.lead_to(deal)
+}
+
+pub proof fn deal_has_an_index(graph: Graph, deal: [Cards]) {
+  require graph.has(deal)
+  claim 0 <= graph.index(deal) < graph.count, deal_at(graph, graph.index(deal)) == deal
+
+  unfold graph.paths.lead_to(deal)
+  unfold graph.paths.node_at(deal, 0)
+  ways.way_is_in_range(graph.paths, graph.totals, deal, 0)
+  unfold deal_at(graph, graph.index(deal))
+  dealing_finds(graph, 0, graph.paths.holdings.known, deal)
+}
+
+// Deals the rest of the cards, by this way to finish from a node.
+spec fn deal_on(graph: Graph, at: Int, node: Node, way: Int, dealt: [Cards]) -> [Cards] {
+  opaque
+
+  decreases graph.paths.steps.size - at
+
+  number = edge_with(graph.totals, node.first_edge, node.last_edge(), way)
+  if not (0 <= at < graph.paths.steps.size and number < graph.paths.edges.size) { return dealt }
+  (step, edge) = (graph.paths.steps[at], graph.paths.edges[number])
+  (within, choices) =
+    (way - graph.totals.before(graph.paths.edges, number), max(Int(edge.choices(step)), 1))
+  more = deal_step(graph.paths.hands, step, edge.share, within % choices, dealt)
+  deal_on(graph, at + 1, edge.node(), within / choices, more)
+}
+
+// Gives out a share, with the choice of cards that has this rank.
+spec fn deal_step(hands: [Size], step: Step, share: Int, chosen: Int, dealt: [Cards]) -> [Cards] {
+  opaque
+  if step.is_single_card { return give(dealt, taker(hands, share), step.group) }
+  pool = step.pool_in(dealt)
+  taken = subset_at(pool, share, chosen)
+  more = give(dealt, step.hand, taken)
+  if step.last_hand is some(last) { give(more, last, pool & ~taken) } else { more }
+}
+
+spec fn taker(hands: [Size], seat: Int) -> Int {
+  if 0 <= seat < hands.size { hands[seat] } else { 0 }
+}
+
+spec fn give(dealt: [Cards], hand: Int, cards: Cards) -> [Cards] {
+  if 0 <= hand < dealt.size { dealt.with_item_at(hand, dealt[hand] | cards) } else { dealt }
+}
+
+// What `deal_step` gives one hand.
+spec fn gift(hands: [Size], step: Step, pool: Cards, share: Int, chosen: Int, hand: Int) -> Cards {
+  opaque
+  if step.is_single_card {
+    return if taker(hands, share) == hand { step.group } else { 0 }
+  }
+
+  taken = subset_at(pool, share, chosen)
+  if hand == step.hand { taken } else if step.last_hand == hand { pool & ~taken } else { 0 }
+}
+
+// Some of the contested cards have gone, each to one hand that may hold it.
+spec fn is_partial(holdings: Holdings, dealt: [Cards]) -> Bool {
+  opaque
+  dealt.size == holdings.known.size
+    and (every a in 0..dealt.size {
+      every b in 0..a { dealt[a] & dealt[b] & holdings.contested == 0 }
+    })
+    and every hand in 0..dealt.size {
+      dealt[hand] & ~holdings.contested == holdings.known[hand]
+        and dealt[hand] & holdings.contested & ~holdings.open[hand] == 0
+    }
+}
+
+spec fn is_dealt_to(holdings: Holdings, progress: Progress, dealt: [Cards]) -> Bool {
+  is_partial(holdings, dealt)
+    and holdings.contested & ~progress.left & ~held_before(dealt, dealt.size) == 0
+    and every hand, held in dealt { held & progress.ahead_of(hand) == 0 }
+}
+
+// The cards that had been dealt by then are the deal's.
+spec fn is_start_of(dealt: [Cards], progress: Progress, deal: [Cards]) -> Bool {
+  dealt.size == deal.size
+    and every hand, held in dealt { held == deal[hand] & ~progress.ahead_of(hand) }
+}
+
+proof fn start_is_dealt(graph: Graph) {
+  holdings = graph.paths.holdings
+  claim is_dealt_to(holdings, progress_at(holdings, graph.paths.steps, 0), holdings.known)
+  claim graph.paths.is_node(0, graph.paths.start, 0)
+
+  unfold graph.paths.is_sound()
+  unfold steps.are_steps(holdings, graph.paths.hands, graph.paths.steps)
+  prove every a in 0..holdings.known.size {
+    every b in 0..a {
+      holdings.known[a] & holdings.known[b] & holdings.contested == 0
+    }
+  } by {
+    prove holdings.known[a] & holdings.contested == 0
+  }
+
+  unfold is_partial(holdings, holdings.known)
+}
+
+proof fn gift_is_held(dealt: [Cards], hand: Int, cards: Cards, past: Int) {
+  require 0 <= hand < dealt.size
+  claim held_before(give(dealt, hand, cards), past)
+    == held_before(dealt, past) | if hand < past { cards } else { 0 }
+
+  if past > 0 {
+    gift_is_held(dealt, hand, cards, past - 1)
+    prove held_by(give(dealt, hand, cards), past - 1)
+      == held_by(dealt, past - 1) | if hand == past - 1 { cards } else { 0 }
+    cases hand < past - 1, hand == past - 1
+  }
+}
+
+proof fn gift_is_partial(holdings: Holdings, dealt: [Cards], hand: Int, cards: Cards) {
+  require is_partial(holdings, dealt),
+    0 <= hand < holdings.known.size,
+    cards & held_before(dealt, dealt.size) == 0
+  require cards & ~holdings.contested == 0, cards & ~holdings.open[hand] == 0
+
+  more = give(dealt, hand, cards)
+  claim is_partial(holdings, more), more.size == dealt.size == holdings.known.size
+  claim held_before(more, dealt.size) == held_before(dealt, dealt.size) | cards
+
+  unfold is_partial(holdings, dealt)
+  gift_is_held(dealt, hand, cards, dealt.size)
+  misses_held_before(dealt, dealt.size, cards)
+  prove every a in 0..dealt.size {
+    every b in 0..a { more[a] & more[b] & holdings.contested == 0 }
+  } by {
+    prove dealt[a] & dealt[b] & holdings.contested == 0
+      and dealt[a] & cards == 0
+      and dealt[b] & cards == 0
+    cases a == hand, b == hand
+  }
+
+  prove more[hand] & ~holdings.contested == dealt[hand] & ~holdings.contested
+  prove more[hand] & holdings.contested & ~holdings.open[hand] == 0
+  unfold is_partial(holdings, more)
+}
+
+proof fn pools_agree(a: [Cards], b: [Cards], group: Cards, past: Int) {
+  require every hand in 0..past { held_by(a, hand) & group == held_by(b, hand) & group }
+  claim pool_at(a, group, past) == pool_at(b, group, past)
+
+  if past > 0 { pools_agree(a, b, group, past - 1) }
+}
+
+proof fn pool_stays(dealt: [Cards], group: Cards, first: Int, past: Int) {
+  require 0 <= first <= past, every hand in first..past { held_by(dealt, hand) & group == 0 }
+  claim pool_at(dealt, group, past) == pool_at(dealt, group, first)
+
+  if past > first { pool_stays(dealt, group, first, past - 1) }
+}
+
+// The share and the rank are among those that the step has to choose from.
+spec fn is_choice(
+  holdings: Holdings,
+  hands: [Size],
+  step: Step,
+  pool: Cards,
+  share: Int,
+  chosen: Int,
+) -> Bool {
+  is_step(holdings, hands, step)
+    and is_share(holdings, hands, step, pool.count_ones(), share)
+    and (step.is_single_card or 0 <= chosen < binomial(pool.count_ones(), share))
+}
+
+proof fn step_gives(
+  holdings: Holdings,
+  hands: [Size],
+  step: Step,
+  share: Int,
+  chosen: Int,
+  dealt: [Cards],
+) {
+  require is_step(holdings, hands, step), dealt.size == holdings.known.size
+
+  more = deal_step(hands, step, share, chosen, dealt)
+  claim more.size == dealt.size
+  claim every hand in 0..dealt.size {
+    more[hand] == dealt[hand] | gift(hands, step, step.pool_in(dealt), share, chosen, hand)
+  }
+
+  unfold is_step(holdings, hands, step)
+  unfold deal_step(hands, step, share, chosen, dealt)
+  prove every hand in 0..dealt.size {
+    more[hand] == dealt[hand] | gift(hands, step, step.pool_in(dealt), share, chosen, hand)
+  } by {
+    unfold gift(hands, step, step.pool_in(dealt), share, chosen, hand)
+  }
+}
+
+proof fn pool_is_free(holdings: Holdings, hands: [Size], step: Step, dealt: [Cards]) {
+  require is_step(holdings, hands, step), is_dealt_to(holdings, step.progress_before(), dealt)
+  claim dealt.size == holdings.known.size,
+    step.pool_in(dealt) == pool_at(dealt, step.group, dealt.size)
+  claim every hand in step.first_hand..dealt.size { held_by(dealt, hand) & step.group == 0 }
+
+  unfold is_partial(holdings, dealt)
+  unfold is_step(holdings, hands, step)
+  prove every hand in step.first_hand..dealt.size { held_by(dealt, hand) & step.group == 0 } by {
+    prove dealt[hand] & (step.group | step.later) == 0
+  }
+
+  pool_stays(dealt, step.group, step.first_hand, dealt.size)
+}
+
+proof fn step_is_partial(
+  holdings: Holdings,
+  hands: [Size],
+  step: Step,
+  share: Int,
+  chosen: Int,
+  dealt: [Cards],
+) {
+  pool = step.pool_in(dealt)
+
+  require is_choice(holdings, hands, step, pool, share, chosen),
+    is_dealt_to(holdings, step.progress_before(), dealt)
+
+  more = deal_step(hands, step, share, chosen, dealt)
+  claim is_partial(holdings, more)
+  claim held_before(dealt, dealt.size) & ~held_before(more, dealt.size) == 0
+  claim if step.closes_group { step.group & ~held_before(more, dealt.size) == 0 }
+
+  pool_is_free(holdings, hands, step, dealt)
+  unfold is_step(holdings, hands, step)
+  unfold is_share(holdings, hands, step, pool.count_ones(), share)
+  unfold deal_step(hands, step, share, chosen, dealt)
+  if step.is_single_card {
+    gift_is_partial(holdings, dealt, hands[share], step.group)
+  } else {
+    taken = subset_at(pool, share, chosen)
+    rank_comes_back(pool, share, chosen)
+    gift_is_partial(holdings, dealt, step.hand, taken)
+    if step.last_hand is some(last) {
+      gift_is_partial(holdings, give(dealt, step.hand, taken), last, pool & ~taken)
+    } else if step.closes_group {
+      cards.counts_add(taken, pool & ~taken, pool)
+      cards.no_cards(pool & ~taken)
+    }
+  }
+}
+
+proof fn gift_is_in_group(
+  holdings: Holdings,
+  hands: [Size],
+  step: Step,
+  pool: Cards,
+  share: Int,
+  chosen: Int,
+  hand: Int,
+) {
+  require is_choice(holdings, hands, step, pool, share, chosen), pool & ~step.group == 0
+
+  given = gift(hands, step, pool, share, chosen, hand)
+  claim given & ~step.group == 0, step.first_hand <= hand < step.end_hand or given == 0
+  claim step.group & step.later == 0, step.first_hand < step.end_hand <= holdings.known.size
+
+  unfold is_step(holdings, hands, step)
+  unfold is_share(holdings, hands, step, pool.count_ones(), share)
+  unfold gift(hands, step, pool, share, chosen, hand)
+  if not step.is_single_card { rank_comes_back(pool, share, chosen) }
+}
+
+// A step moves its group from the cards that are ahead of a hand to those that it has been dealt.
+proof fn hand_moves_on(
+  holdings: Holdings,
+  hands: [Size],
+  step: Step,
+  hand: Int,
+  dealt: Cards,
+  given: Cards,
+  held: Cards,
+) {
+  (was, now) =
+    (step.progress_before().ahead_of(hand), step.progress_after(holdings.known.size).ahead_of(hand))
+  settled = if step.first_hand <= hand < step.end_hand { step.group } else { 0 }
+
+  require is_step(holdings, hands, step),
+    0 <= hand < holdings.known.size,
+    dealt & was == 0,
+    given & ~settled == 0
+
+  claim (dealt | given) & now == 0
+  claim (dealt | given == held & ~now) == (dealt == held & ~was and given == held & settled)
+
+  cards_ahead(holdings, hands, step, hand)
+  prove was == now | settled and now & settled == 0 by { unfold is_step(holdings, hands, step) }
+  cards_move_on(was, now, settled, dealt, given, held)
+}
+
+proof fn cards_move_on(
+  was: Cards,
+  now: Cards,
+  settled: Cards,
+  dealt: Cards,
+  given: Cards,
+  held: Cards,
+) {
+  require was == now | settled, now & settled == 0, dealt & was == 0, given & ~settled == 0
+  claim (dealt | given) & now == 0
+  claim (dealt | given == held & ~now) == (dealt == held & ~was and given == held & settled)
+}
+
+proof fn step_is_dealt(
+  holdings: Holdings,
+  hands: [Size],
+  step: Step,
+  share: Int,
+  chosen: Int,
+  dealt: [Cards],
+) {
+  pool = step.pool_in(dealt)
+
+  require is_choice(holdings, hands, step, pool, share, chosen),
+    is_dealt_to(holdings, step.progress_before(), dealt)
+  require hands.size <= 1 << 48,
+    dealt.size <= 1 << 48,
+    0 <= share <= 64,
+    0 <= chosen <= Int.max_value()
+
+  (more, after) =
+    (deal_step(hands, step, share, chosen, dealt), step.progress_after(holdings.known.size))
+  claim is_dealt_to(holdings, after, more)
+
+  step_is_partial(holdings, hands, step, share, chosen, dealt)
+  pool_is_free(holdings, hands, step, dealt)
+  step_gives(holdings, hands, step, share, chosen, dealt)
+  prove every hand, held in more { held & after.ahead_of(hand) == 0 } by {
+    gift_is_in_group(holdings, hands, step, pool, share, chosen, hand)
+    hand_moves_on(
+      holdings,
+      hands,
+      step,
+      hand,
+      dealt[hand],
+      gift(hands, step, pool, share, chosen, hand),
+      0,
+    )
+  }
+
+  prove step.closes_group == (step.end_hand == dealt.size) by {
+    unfold is_step(holdings, hands, step)
+  }
+
+  group_is_gone(
+    holdings.contested,
+    step,
+    held_before(dealt, dealt.size),
+    held_before(more, dealt.size),
+  )
+}
+
+proof fn group_is_gone(contested: Cards, step: Step, was: Cards, now: Cards) {
+  require contested & ~(step.group | step.later) & ~was == 0, was & ~now == 0
+  claim contested & ~(step.group | step.later) & ~now == 0
+  claim if step.group & ~now == 0 { contested & ~step.later & ~now == 0 }
+}
+
+// A deal that starts with a step's outcome made that step's choice.
+proof fn start_has_gifts(
+  holdings: Holdings,
+  hands: [Size],
+  step: Step,
+  share: Int,
+  chosen: Int,
+  dealt: [Cards],
+  deal: [Cards],
+) {
+  pool = step.pool_in(dealt)
+
+  require is_choice(holdings, hands, step, pool, share, chosen),
+    is_dealt_to(holdings, step.progress_before(), dealt)
+  require is_start_of(
+    deal_step(hands, step, share, chosen, dealt),
+    step.progress_after(holdings.known.size),
+    deal,
+  )
+
+  claim is_start_of(dealt, step.progress_before(), deal)
+  claim every hand in step.first_hand..step.end_hand {
+    held_by(deal, hand) & step.group == gift(hands, step, pool, share, chosen, hand)
+  }
+
+  pool_is_free(holdings, hands, step, dealt)
+  step_gives(holdings, hands, step, share, chosen, dealt)
+  gift_is_in_group(holdings, hands, step, pool, share, chosen, 0)
+  more = deal_step(hands, step, share, chosen, dealt)
+  prove every hand in 0..dealt.size {
+    dealt[hand] == deal[hand] & ~step.progress_before().ahead_of(hand)
+      and if step.first_hand <= hand < step.end_hand {
+        deal[hand] & step.group == gift(hands, step, pool, share, chosen, hand)
+      }
+  } by {
+    gift_is_in_group(holdings, hands, step, pool, share, chosen, hand)
+    hand_moves_on(
+      holdings,
+      hands,
+      step,
+      hand,
+      dealt[hand],
+      gift(hands, step, pool, share, chosen, hand),
+      deal[hand],
+    )
+    prove more[hand] == dealt[hand] | gift(hands, step, pool, share, chosen, hand)
+  }
+}
+
+proof fn start_has_pool(
+  holdings: Holdings,
+  hands: [Size],
+  step: Step,
+  dealt: [Cards],
+  deal: [Cards],
+) {
+  require is_step(holdings, hands, step),
+    is_start_of(dealt, step.progress_before(), deal),
+    deal.size == holdings.known.size
+  claim step.pool_in(dealt) == step.pool_in(deal)
+
+  unfold is_step(holdings, hands, step)
+  prove every hand in 0..step.first_hand {
+    held_by(dealt, hand) & step.group == held_by(deal, hand) & step.group
+  } by {
+    cards_ahead(holdings, hands, step, hand)
+    prove dealt[hand] == deal[hand] & ~step.later
+  }
+
+  pools_agree(dealt, deal, step.group, step.first_hand)
+}
+
+proof fn start_makes_choice(
+  holdings: Holdings,
+  hands: [Size],
+  step: Step,
+  share: Int,
+  chosen: Int,
+  dealt: [Cards],
+  deal: [Cards],
+) {
+  pool = step.pool_in(dealt)
+
+  require is_choice(holdings, hands, step, pool, share, chosen),
+    is_dealt_to(holdings, step.progress_before(), dealt)
+  require is_start_of(
+    deal_step(hands, step, share, chosen, dealt),
+    step.progress_after(holdings.known.size),
+    deal,
+  )
+
+  claim is_start_of(dealt, step.progress_before(), deal), gives(hands, step, share, deal)
+  claim step.is_single_card or rank_in(step, deal) == chosen
+
+  pool_is_free(holdings, hands, step, dealt)
+  start_has_gifts(holdings, hands, step, share, chosen, dealt, deal)
+  start_has_pool(holdings, hands, step, dealt, deal)
+  unfold is_step(holdings, hands, step)
+  unfold is_share(holdings, hands, step, pool.count_ones(), share)
+  unfold gives(hands, step, share, deal)
+  if step.is_single_card {
+    unfold gift(hands, step, pool, share, chosen, hands[share])
+    prove held_by(deal, hands[share]) & step.group == step.group
+  } else {
+    rank_comes_back(pool, share, chosen)
+    unfold gift(hands, step, pool, share, chosen, step.hand)
+    prove step.taken_in(deal) == subset_at(pool, share, chosen)
+  }
+}
+
+proof fn step_leaves_pool(
+  holdings: Holdings,
+  hands: [Size],
+  step: Step,
+  share: Int,
+  chosen: Int,
+  dealt: [Cards],
+) {
+  pool = step.pool_in(dealt)
+
+  require is_choice(holdings, hands, step, pool, share, chosen),
+    is_dealt_to(holdings, step.progress_before(), dealt)
+
+  (more, after) =
+    (deal_step(hands, step, share, chosen, dealt), step.progress_after(holdings.known.size))
+  claim pool_at(more, after.group, after.next_hand).count_ones()
+    == step.left_after(pool.count_ones(), share)
+
+  unfold is_step(holdings, hands, step)
+  if not step.closes_group {
+    taken = subset_at(pool, share, chosen)
+    pool_is_free(holdings, hands, step, dealt)
+    unfold deal_step(hands, step, share, chosen, dealt)
+    rank_comes_back(pool, share, chosen)
+    gift_is_held(dealt, step.hand, taken, step.end_hand)
+    pool_stays(dealt, step.group, step.first_hand, step.end_hand)
+    cards.counts_add(taken, pool_at(more, step.group, step.end_hand), pool)
+  }
+}
+
+proof fn quotient_is_in_range(within: Int, choices: Int, bound: Int) {
+  require 0 <= within < choices * bound, choices >= 0
+  claim choices > 0, 0 <= within / choices < bound, 0 <= within % choices < choices
+  claim within == within % choices + choices * (within / choices)
+}
+
+// Any way to finish from a node is the way of the deal that it leads to.
+proof fn dealing_ends(graph: Graph, at: Int, node: Node, way: Int, dealt: [Cards]) {
+  (paths, totals) = (graph.paths, graph.totals)
+  progress = progress_at(paths.holdings, paths.steps, at)
+
+  require 0 <= at <= paths.steps.size, 0 <= way < totals.from(node)
+  require paths.is_node(at, node, paths.left_at(dealt, at)),
+    is_dealt_to(paths.holdings, progress, dealt)
+
+  deal = deal_on(graph, at, node, way, dealt)
+  claim paths.holdings.admits(deal), is_start_of(dealt, progress, deal)
+  claim if paths.node_at(deal, at) == node {
+    paths.node_at(deal, paths.steps.size) == end and graph.way(deal, at) == way
+  }
+
+  decreases paths.steps.size - at
+
+  totals_at_ends(totals, paths)
+  unfold deal_on(graph, at, node, way, dealt)
+  unfold way_at(paths, totals, deal, at)
+  if at == paths.steps.size {
+    unfold paths.is_sound()
+    unfold steps.are_steps(paths.holdings, paths.hands, paths.steps)
+    unfold paths.is_node(at, node, paths.left_at(dealt, at))
+    unfold is_partial(paths.holdings, dealt)
+  } else {
+    (left, number) =
+      (paths.left_at(dealt, at), edge_with(totals, node.first_edge, node.last_edge(), way))
+    path_step(paths, at)
+    node_edge(paths, at, node, left, number)
+    ways_add_up(paths, totals, at, node, left, number)
+    (step, edge) = (paths.steps[at], paths.edges[number])
+    (within, choices) = (way - totals.before(paths.edges, number), Int(edge.choices(step)))
+    quotient_is_in_range(within, choices, totals.from(edge.node()))
+    (chosen, rest) = (within % choices, within / choices)
+    choose_is_binomial(edge.pool, edge.share)
+    prove edge.pool == step.pool_in(dealt).count_ones()
+    prove is_choice(paths.holdings, paths.hands, step, step.pool_in(dealt), edge.share, chosen)
+    step_is_dealt(paths.holdings, paths.hands, step, edge.share, chosen, dealt)
+    step_leaves_pool(paths.holdings, paths.hands, step, edge.share, chosen, dealt)
+    dealing_ends(
+      graph,
+      at + 1,
+      edge.node(),
+      rest,
+      deal_step(paths.hands, step, edge.share, chosen, dealt),
+    )
+    start_makes_choice(paths.holdings, paths.hands, step, edge.share, chosen, dealt, deal)
+    deal_takes_edge(graph, at, node, left, number, deal)
+    unfold paths.node_at(deal, at + 1)
+  }
+}
+
+proof fn deal_takes_edge(graph: Graph, at: Int, node: Node, left: Int, number: Int, deal: [Cards]) {
+  paths = graph.paths
+
+  require 0 <= at < paths.steps.size, paths.is_node(at, node, left), node != dead_end
+  require node.first_edge <= number <= node.last_edge(),
+    number < paths.edges.size,
+    paths.holdings.admits(deal)
+  require gives(paths.hands, paths.steps[at], paths.edges[number].share, deal)
+
+  claim paths.edge_from(node, paths.steps[at], deal) == number
+
+  path_step(paths, at)
+  node_edge(paths, at, node, left, number)
+  found = paths.edge_from(node, paths.steps[at], deal)
+  prove node.edges_in(paths.edges)[number - node.first_edge] == paths.edges[number]
+  one_share_is_given(
+    paths.holdings,
+    paths.hands,
+    paths.steps[at],
+    paths.edges[found].share,
+    paths.edges[number].share,
+    deal,
+  )
+}
+
+proof fn deal_has_gift(graph: Graph, at: Int, deal: [Cards], hand: Int) {
+  paths = graph.paths
+
+  require graph.has(deal), 0 <= at < paths.steps.size, 0 <= hand < deal.size
+
+  (step, number) = (paths.steps[at], paths.edge_at(deal, at))
+  claim 0 <= number < paths.edges.size
+  claim gift(
+    paths.hands,
+    step,
+    step.pool_in(deal),
+    paths.edges[number].share,
+    rank_in(step, deal),
+    hand,
+  ) == if step.first_hand <= hand < step.end_hand { deal[hand] & step.group } else { 0 }
+
+  deal_edge(paths, deal, at)
+  rank_is_a_choice(paths, deal, at)
+  share = paths.edges[number].share
+  unfold is_step(paths.holdings, paths.hands, step)
+  unfold gives(paths.hands, step, share, deal)
+  unfold gift(paths.hands, step, step.pool_in(deal), share, rank_in(step, deal), hand)
+  if step.is_single_card {
+    one_hand_has_card(paths.holdings, deal, step.group, paths.hands[share], hand)
+  } else {
+    step_divides_pool(paths.holdings, paths.hands, step, deal)
+    subset_comes_back(step.pool_in(deal), step.taken_in(deal))
+  }
+}
+
+// Dealing by a deal's way gives that deal.
+proof fn dealing_finds(graph: Graph, at: Int, dealt: [Cards], deal: [Cards]) {
+  (paths, totals) = (graph.paths, graph.totals)
+
+  require graph.has(deal), 0 <= at <= paths.steps.size
+  require is_start_of(dealt, progress_at(paths.holdings, paths.steps, at), deal)
+
+  claim deal_on(graph, at, paths.node_at(deal, at), graph.way(deal, at), dealt) == deal
+
+  decreases paths.steps.size - at
+
+  unfold deal_on(graph, at, paths.node_at(deal, at), graph.way(deal, at), dealt)
+  if at == paths.steps.size {
+    unfold paths.is_sound()
+    unfold steps.are_steps(paths.holdings, paths.hands, paths.steps)
+    prove every hand in 0..deal.size { dealt[hand] == deal[hand] }
+  } else {
+    path_step(paths, at)
+    deal_edge(paths, deal, at)
+    way_has_digits(paths, totals, deal, at)
+    (step, share) = (paths.steps[at], paths.edges[paths.edge_at(deal, at)].share)
+    more = deal_step(paths.hands, step, share, rank_in(step, deal), dealt)
+    start_has_pool(paths.holdings, paths.hands, step, dealt, deal)
+    step_gives(paths.holdings, paths.hands, step, share, rank_in(step, deal), dealt)
+    prove every hand, held in more {
+      held == deal[hand] & ~step.progress_after(deal.size).ahead_of(hand)
+    } by {
+      deal_has_gift(graph, at, deal, hand)
+      given = gift(paths.hands, step, step.pool_in(deal), share, rank_in(step, deal), hand)
+      prove dealt[hand] == deal[hand] & ~step.progress_before().ahead_of(hand)
+      hand_moves_on(paths.holdings, paths.hands, step, hand, dealt[hand], given, deal[hand])
+    }
+
+    dealing_finds(graph, at + 1, more, deal)
+  }
+}
