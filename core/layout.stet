@@ -7,6 +7,7 @@
 // from, and so are ready to use.
 import ./cards { Cards, lowest, only }
 import ./graph { Graph, Stage }
+import ./spreading { spread_byte }
 import ./steps { Seat }
 
 // What a hand does, once the hands before it have had their turns.
@@ -154,47 +155,10 @@ inline fn pick(cards_in: [[Cards; 256]], pool: u64, picks: u64) -> (u64, Cards) 
 
   var places: u64 = 0, cards: Cards = 0, unused = picks
   for byte, table in cards_in {
-    spread = spreads[u8.wrap(pool >> (8 * byte))]
-    picked = spread_bits[spread.first + (unused & spread.mask)]
-    unused >>= spread.width
+    picked = spread_byte(edit unused, pool >> (8 * byte), proof_only(0))
     places |= u64(picked) << (8 * byte)
     cards |= table[picked]
   }
 
   (places, cards)
-}
-
-// For a byte with `width` bits set, each way to spread that many low bits over them is in
-// `spread_bits`, from `first` on.
-data Spread { first: u16 where it <= spread_count - 256 = 0, mask: u8 = 0, width: Width = 0 }
-
-type Width = u8 where it <= 8
-
-// Each bit is out of the pool, picked or left, which makes 3^8.
-const spread_count = 6561
-const spreads = make_spreads()
-const spread_bits = make_spread_bits()
-
-fn make_spreads() -> [Spread; 256] {
-  var all = [Spread {}; 256], first = 0
-  for byte in 0..256 {
-    width = byte.count_ones()
-    all[byte] = Spread { first: u16(first), mask: u8((1 << width) - 1), width: u8(width) }
-    first += 1 << width
-  }
-
-  all
-}
-
-fn make_spread_bits() -> [u8; spread_count] {
-  var all = [u8(0); spread_count], count = 0
-  for byte in 0..256 {
-    for subset in 0..=byte {
-      if subset & byte != subset { continue }
-      all[count] = u8(subset)
-      count += 1
-    }
-  }
-
-  all
 }
