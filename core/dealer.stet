@@ -5,10 +5,10 @@
 import random { Rng }
 import ./cards { Cards }
 import ./graph { Graph }
-import ./indexes
 import ./layout { Layout }
 import ./routes { Routes }
 import ./uniform
+import ./walks
 
 // A block's scratch space has to fit in the fastest cache.
 const block_lanes = 128
@@ -18,6 +18,7 @@ const block_seats = 8
 const max_listed = 256
 
 pub type Dealer { pub readonly graph: Graph, layout: Layout, shortcut: Shortcut }
+  claim @layout.is_for(@graph)
 
 // `listed` has every deal, end to end.
 type Shortcut = listed(List<Cards>) | routes(Routes) | walk
@@ -26,7 +27,7 @@ pub fn Dealer.new(take graph: Graph) -> Dealer {
   layout = Layout.new(graph)
   shortcut: Shortcut = match Routes.of(graph, layout) {
     some(routes) if graph.count <= max_listed =>
-      :listed(list_deals(routes, layout, Int(graph.count), graph.paths.holdings.known.size))
+      :listed(list_deals(routes, layout, graph, Int(graph.count), graph.paths.holdings.known.size))
     some(routes) => :routes(routes)
     none => :walk
   }
@@ -34,13 +35,19 @@ pub fn Dealer.new(take graph: Graph) -> Dealer {
   Dealer { graph, layout, shortcut }
 }
 
-fn list_deals(routes: Routes, layout: Layout, count: Size, hands: Size) -> List<Cards> {
+fn list_deals(
+  routes: Routes,
+  layout: Layout,
+  graph: Graph,
+  count: Size,
+  hands: Size,
+) -> List<Cards> {
   var deals = List.filled(count * hands, Cards(0)), numbers = [u64(0); block_lanes]
   for first in 0..count by block_lanes {
     lanes = min(count - first, block_lanes)
     for lane in 0..lanes { numbers[lane] = u64(first + lane) }
     edit block = deals[first * hands..(first + lanes) * hands]
-    write_on_routes(routes, layout, numbers[..lanes], edit block)
+    write_on_routes(routes, layout, graph, numbers[..lanes], edit block)
   }
 
   deals
@@ -68,7 +75,7 @@ pub fn Dealer.write_at(self, index: i128, edit deal: [Cards]) {
 
   match @shortcut {
     :listed(listed) => deal.copy_from(listed.chunk(Int(index), deal.size))
-    :routes(routes) => write_on_route(routes, @layout, u64(index), edit deal)
+    :routes(routes) => write_on_route(routes, @layout, @graph, u64(index), edit deal)
     :walk => write_by_walk(@graph, @layout, index, edit deal)
   }
 }
@@ -82,7 +89,7 @@ pub inline fn Dealer.draw_one(self, edit rng: Rng, edit deal: [Cards]) {
   if @shortcut is :listed(listed) {
     copy_listed(listed, deal.size, [index], edit deal)
   } else if @shortcut is :routes(routes) {
-    write_on_route(routes, @layout, index, edit deal)
+    write_on_route(routes, @layout, @graph, index, edit deal)
   }
 }
 
@@ -101,7 +108,7 @@ pub simd fn Dealer.draw_many(self, edit rng: Rng, count: Size, edit deals: [Card
 
     match @shortcut {
       :listed(listed) => copy_listed(listed, hands, drawn[..lanes], edit block)
-      :routes(routes) => write_on_routes(routes, @layout, drawn[..lanes], edit block)
+      :routes(routes) => write_on_routes(routes, @layout, @graph, drawn[..lanes], edit block)
       :walk if @graph.paths.hands.size <= block_seats =>
         draw_by_walks(@graph, @layout, edit rng, lanes, edit block)
       :walk => {
@@ -112,16 +119,30 @@ pub simd fn Dealer.draw_many(self, edit rng: Rng, count: Size, edit deals: [Card
 }
 
 // These are the copies of the code for one lane and for a block.
-simd fn write_on_route(routes: Routes, layout: Layout, index: u64, edit deal: [Cards]) {
-  routes.write_deals<1>(layout, [index], edit deal)
+simd fn write_on_route(
+  routes: Routes,
+  layout: Layout,
+  graph: Graph,
+  index: u64,
+  edit deal: [Cards],
+) {
+  routes.write_deals<1>(layout, [index], proof_only(graph), edit deal)
 }
 
-simd fn write_on_routes(routes: Routes, layout: Layout, drawn: [u64], edit deals: [Cards]) {
-  routes.write_deals<block_lanes>(layout, drawn, edit deals)
+simd fn write_on_routes(
+  routes: Routes,
+  layout: Layout,
+  graph: Graph,
+  drawn: [u64],
+  edit deals: [Cards],
+) {
+  routes.write_deals<block_lanes>(layout, drawn, proof_only(graph), edit deals)
 }
 
 simd fn write_by_walk(graph: Graph, layout: Layout, index: i128, edit deal: [Cards]) {
-  indexes.write_deals<64, 1>(graph, layout, [index], edit deal)
+  proved require layout.is_for(graph), 0 <= index < graph.count
+
+  walks.write_deals<64, 1>(graph, layout, [index], edit deal)
 }
 
 simd fn draw_by_walks(
@@ -131,7 +152,14 @@ simd fn draw_by_walks(
   lanes: Size,
   edit deals: [Cards],
 ) {
+  proved require layout.is_for(graph)
+
   var drawn = [i128(0); block_lanes]
-  for edit index in drawn[..lanes] { index = uniform.below(edit rng, graph.count) }
-  indexes.write_deals<block_seats, block_lanes>(graph, layout, drawn[..lanes], edit deals)
+  for lane in 0..lanes {
+    invariant every done in 0..lane { 0 <= drawn[done] < graph.count }
+
+    drawn[lane] = uniform.below(edit rng, graph.count)
+  }
+
+  walks.write_deals<block_seats, block_lanes>(graph, layout, drawn[..lanes], edit deals)
 }

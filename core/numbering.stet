@@ -1,6 +1,7 @@
 // Shows that each index below the count is the index of exactly one deal, by dealing it out.
 // Nothing here is compiled.
 import ./cards { Cards }
+import ./cells { is_in_lane }
 import ./graph { Graph }
 import ./holdings { Holdings, held_before, held_by, misses_held_before }
 import ./paths {
@@ -684,5 +685,16 @@ proof fn dealing_finds(graph: Graph, at: Int, dealt: [Cards], deal: [Cards]) {
     }
 
     dealing_finds(graph, at + 1, more, deal)
+  }
+}
+
+// The list has these indexes' deals, end to end.
+pub spec fn are_written(graph: Graph, indexes: [i128], deals: [Cards]) -> Bool {
+  every lane, index in indexes { is_in_lane(deals, lane, deal_at(graph, index)) }
+}
+
+pub spec fn have_deals(graph: Graph, indexes: [i128]) -> Bool {
+  every index in indexes {
+    graph.has(deal_at(graph, index)) and graph.index(deal_at(graph, index)) == index
   }
 }

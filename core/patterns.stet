@@ -41,28 +41,6 @@ pub const low_bits = 16
 const searched_bytes = 3
 const searched_bits = low_bits + 8 * searched_bytes
 
-// For each lane, finds the pattern whose size and rank `wanted` gives, and passes it to `put`. No
-// lane's pool has more than `width` cards.
-pub inline fn find_patterns(
-  width: SmallCount,
-  lanes: Size,
-  wanted: fn(Size) -> (SmallCount, u64),
-  put: fn(Size, u64),
-) {
-  // The usual widths get loops of their own, which don't test the width.
-  if width <= low_bits {
-    for lane in 0..lanes { put(lane, pattern_for(low_bits, wanted(lane))) }
-  } else if width <= low_bits + 8 {
-    for lane in 0..lanes { put(lane, pattern_for(low_bits + 8, wanted(lane))) }
-  } else {
-    for lane in 0..lanes { put(lane, pattern_for(width, wanted(lane))) }
-  }
-}
-
-inline fn pattern_for(width: SmallCount, size_and_rank: (SmallCount, u64)) -> u64 {
-  pattern_at(width, size_and_rank.0, size_and_rank.1, proof_only(0))
-}
-
 // Returns the pattern that has this size and rank. It's quickest if the width is a constant.
 pub inline fn pattern_at(
   width: SmallCount,

@@ -8,7 +8,7 @@ import ./paths { Edge, root }
 import ./graph { Graph, Stage, is_live }
 import ./totals { search_width }
 import ./layout { Layout }
-import ./patterns { find_patterns }
+import ./patterns { pattern_at }
 import ./subsets { choose }
 
 // Beyond this many paths, listing them takes longer than it saves in a thousand draws.
@@ -82,7 +82,10 @@ pub simd fn Routes.of(graph: Graph, layout: Layout) -> Routes? {
       columns.push(Column { largest_pool, seat: step.seat, digits })
     }
 
-    if step.opens_group() and step.group & layout.cards != 0 { placed += step.group.count_ones() }
+    if step.opens_group() and step.group & layout.places.cards != 0 {
+      placed += step.group.count_ones()
+    }
+
     for edit draft in drafts { draft.prefix = prefixes[draft.prefix].before }
   }
 
@@ -134,6 +137,7 @@ pub inline fn Routes.write_deals<max_lanes>(
   self,
   layout: Layout,
   indexes: [u64],
+  graph: ProofOnly<Graph>,
   edit deals: [Cards],
 ) {
   require indexes.size <= max_lanes
@@ -141,7 +145,7 @@ pub inline fn Routes.write_deals<max_lanes>(
   var fractions = [u64(0); max_lanes]
   if @routes.size == 1 {
     for lane, index in indexes { fractions[lane] = @routes[0].fraction(index) }
-    @follow(layout, indexes.size, _ => 0, edit fractions, edit deals)
+    @follow(layout, indexes.size, _ => 0, edit fractions, graph, edit deals)
   } else {
     var numbers = [u16(0); max_lanes]
     for lane, index in indexes {
@@ -150,7 +154,7 @@ pub inline fn Routes.write_deals<max_lanes>(
       fractions[lane] = @routes[number].fraction(index - @first_indexes[number])
     }
 
-    @follow(layout, indexes.size, lane => numbers[lane], edit fractions, edit deals)
+    @follow(layout, indexes.size, lane => numbers[lane], edit fractions, graph, edit deals)
   }
 }
 
@@ -186,23 +190,18 @@ inline fn Routes.follow<max_lanes>(
   lanes: Size,
   route_of: readonly fn(Size) -> Size,
   edit fractions: [u64; max_lanes],
+  graph: ProofOnly<Graph>,
   edit deals: [Cards],
 ) {
   var picks = [[u64(0); max_lanes]; max_hands]
   for Column { largest_pool, seat, digits } in @columns {
-    find_patterns(
-      largest_pool,
-      lanes,
-      lane => {
-        digit = digits[route_of(lane)]
-        U128 { high: rank, low } = u128.mul_wide(fractions[lane], digit.choices)
-        fractions[lane] = low
-        (digit.share, rank)
-      },
-      (lane, pattern) => {
-        picks[seat][lane] |= pattern <<% digits[route_of(lane)].shift
-      },
-    )
+    for lane in 0..lanes {
+      digit = digits[route_of(lane)]
+      U128 { high: rank, low } = u128.mul_wide(fractions[lane], digit.choices)
+      fractions[lane] = low
+      picks[seat][lane] |= pattern_at(largest_pool, digit.share, rank, proof_only(0))
+        <<% digit.shift
+    }
   }
 
   layout.write_deals(
@@ -210,5 +209,7 @@ inline fn Routes.follow<max_lanes>(
     picks,
     (lane, hand) => @routes[route_of(lane)].certain[hand],
     edit deals,
+    graph,
+    proof_only([]),
   )
 }
