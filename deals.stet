@@ -9,6 +9,7 @@ import ./core/evidence
 import ./core/explore
 import ./core/graph { Graph }
 import ./core/indexes
+import ./core/numbering { deal_at, deal_has_an_index, index_has_a_deal }
 import ./core/odds
 
 pub type Card = cards.Card
@@ -29,6 +30,8 @@ pub const default_max_table_size = 10_000_000
 
 // All the deals that fit some evidence. There's always at least one.
 pub type Deals { pub readonly evidence: Evidence, dealer: Dealer }
+  claim @dealer.graph.hand_count() == @evidence.hands.size
+  claim every deal: List<Cards> { @dealer.graph.has(deal) == @evidence.fits(deal) }
 
 // Counts the deals that fit the evidence as it is now. Later changes to it need a new Deals.
 pub fn Deals.new(
@@ -36,6 +39,9 @@ pub fn Deals.new(
   max_table_size: TableSize = default_max_table_size,
 ) -> Deals fails Contradiction | TooLarge {
   claim if succeeds { identical(result.evidence, old evidence) }
+  claim if fails Contradiction(_) {
+    every deal: List<Cards> { not (old evidence).fits(deal) }
+  }
 
   dealer = Dealer.new(Graph.new(evidence, max_table_size))
   Deals { evidence, dealer }
@@ -54,16 +60,14 @@ pub fn Deals.at(self, index: i128) -> List<Cards> {
 
   var deal = List.filled(@evidence.hands.size, Cards(0))
   @dealer.write_at(index, edit deal)
-
-  // The graph isn't proved right, and a player that was given a false deal would never notice.
-  if not @evidence.allows(deal) { panic("an index led to a deal that doesn't fit") }
+  proof index_has_a_deal(@dealer.graph, index)
   deal
 }
 
 // Returns one of the deals, each equally likely.
 pub fn Deals.draw(self, edit rng: Rng) -> List<Cards> {
   claim result.size == @evidence.hands.size
-  tested claim @evidence.fits(result)
+  claim @evidence.fits(result)
 
   var deal = List.filled(@evidence.hands.size, Cards(0))
   @draw_into(edit rng, edit deal)
@@ -73,7 +77,7 @@ pub fn Deals.draw(self, edit rng: Rng) -> List<Cards> {
 // Like `draw`, but overwrites a deal that you already have, and so doesn't allocate.
 pub fn Deals.draw_into(self, edit rng: Rng, edit deal: [Cards]) {
   require deal.size == @evidence.hands.size
-  tested claim @evidence.fits(deal)
+  claim @evidence.fits(deal)
   claim never allocates
 
   @dealer.draw_one(edit rng, edit deal)
@@ -83,7 +87,7 @@ pub fn Deals.draw_into(self, edit rng: Rng, edit deal: [Cards]) {
 // the deals that as many calls of `draw` would return, but this is about twice as fast.
 pub fn Deals.draw_many(self, edit rng: Rng, edit deals: [Cards]) {
   require deals.is_empty() or deals.size % @evidence.hands.size == 0
-  tested claim if not deals.is_empty() {
+  claim if not deals.is_empty() {
     every deal in deals.chunks(@evidence.hands.size) { @evidence.fits(deal) }
   }
 

@@ -4,8 +4,12 @@
 // deals side by side, a step at a time, and each of those is called a lane.
 import random { Rng }
 import ./cards { Cards }
+import ./cells {
+  block_is_written, cell, deal_in, get, is_in_lane, lane_has_deal, only_lane_has_deal, put,
+}
 import ./graph { Graph }
 import ./layout { Layout }
+import ./numbering { deal_at, index_has_a_deal }
 import ./routes { Routes }
 import ./uniform
 import ./walks
@@ -19,15 +23,32 @@ const max_listed = 256
 
 pub type Dealer { pub readonly graph: Graph, layout: Layout, shortcut: Shortcut }
   claim @layout.is_for(@graph)
+  claim if @shortcut is :listed(listed) { @graph.count <= max_listed and is_listed(@graph, listed) }
+  claim if @shortcut is :routes(routes) {
+    @graph.count < 1 << 63 and routes.are_for(@graph, @layout)
+  }
 
 // `listed` has every deal, end to end.
 type Shortcut = listed(List<Cards>) | routes(Routes) | walk
 
+spec fn is_listed(graph: Graph, listed: [Cards]) -> Bool {
+  opaque
+  listed.size == Int(graph.count) * graph.hand_count() and every index in 0..Int(graph.count) {
+    deal_in(listed, graph.hand_count(), index) == deal_at(graph, index)
+  }
+}
+
+// Each of the first lanes has one of the graph's deals.
+pub spec fn are_dealt(graph: Graph, deals: [Cards], lanes: Int) -> Bool {
+  every lane in 0..lanes { graph.has(deal_in(deals, graph.hand_count(), lane)) }
+}
+
 pub fn Dealer.new(take graph: Graph) -> Dealer {
+  claim identical(result.graph, old graph)
+
   layout = Layout.new(graph)
   shortcut: Shortcut = match Routes.of(graph, layout) {
-    some(routes) if graph.count <= max_listed =>
-      :listed(list_deals(routes, layout, graph, Int(graph.count), graph.paths.holdings.known.size))
+    some(routes) if graph.count <= max_listed => :listed(list_deals(routes, layout, graph))
     some(routes) => :routes(routes)
     none => :walk
   }
@@ -35,59 +56,122 @@ pub fn Dealer.new(take graph: Graph) -> Dealer {
   Dealer { graph, layout, shortcut }
 }
 
-fn list_deals(
-  routes: Routes,
-  layout: Layout,
-  graph: Graph,
-  count: Size,
-  hands: Size,
-) -> List<Cards> {
+fn list_deals(routes: Routes, layout: Layout, graph: Graph) -> List<Cards> {
+  require graph.count <= max_listed
+  proved require routes.are_for(graph, layout)
+  claim is_listed(graph, result)
+
+  (count, hands) = (Int(graph.count), graph.hand_count())
   var deals = List.filled(count * hands, Cards(0)), numbers = [u64(0); block_lanes]
   for first in 0..count by block_lanes {
+    invariant every index in 0..min(first, count) {
+      deal_in(deals, hands, index) == deal_at(graph, index)
+    }
+
     lanes = min(count - first, block_lanes)
-    for lane in 0..lanes { numbers[lane] = u64(first + lane) }
-    edit block = deals[first * hands..(first + lanes) * hands]
-    write_on_routes(routes, layout, graph, numbers[..lanes], edit block)
+    for lane in 0..lanes {
+      invariant every done in 0..lane { numbers[done] == first + done }
+
+      numbers[lane] = u64(first + lane)
+    }
+
+    spec was = deals
+    write_on_routes(
+      routes,
+      layout,
+      graph,
+      numbers[..lanes],
+      edit deals[first * hands..(first + lanes) * hands],
+    )
+    proof block_is_written(was, deals, hands, first, lanes)
   }
 
   deals
 }
 
-inline fn copy_listed(listed: [Cards], hands: Size, drawn: [u64], edit deals: [Cards]) {
+inline fn copy_listed(
+  listed: [Cards],
+  hands: Size,
+  drawn: [u64],
+  edit deals: [Cards],
+  graph: ProofOnly<Graph>,
+) {
+  proved require is_listed(graph, listed), hands == graph.hand_count(), are_indexes(graph, drawn)
+  claim every lane, index in drawn { is_in_lane(deals, lane, deal_at(graph, index)) }
+
   // Most games hide three hands, so that gets a loop that's unrolled.
   if hands == 3 {
     copy_each(listed, 3, drawn, edit deals)
   } else {
     copy_each(listed, hands, drawn, edit deals)
   }
+
+  prove every lane, index in drawn { is_in_lane(deals, lane, deal_at(graph, index)) } by {
+    deal_is_listed(graph, listed, index)
+  }
 }
 
 inline fn copy_each(listed: [Cards], hands: Size, drawn: [u64], edit deals: [Cards]) {
+  claim every lane, index in drawn {
+    every hand in 0..hands {
+      cell(deals, hands, lane, hand) == cell(listed, hands, index, hand)
+    }
+  }
+
   for lane, index in drawn {
+    invariant every done in 0..lane {
+      every hand in 0..hands {
+        cell(deals, hands, done, hand) == cell(listed, hands, drawn[done], hand)
+      }
+    }
+
     for hand in 0..hands {
-      deals[lane * hands + hand] = listed[Int(index) * hands + hand]
+      invariant every done in 0..lane {
+        every each in 0..hands {
+          cell(deals, hands, done, each) == cell(listed, hands, drawn[done], each)
+        }
+      }
+
+      invariant every each in 0..hand {
+        cell(deals, hands, lane, each) == cell(listed, hands, index, each)
+      }
+
+      put(edit deals, hands, lane, hand, get(listed, hands, Int(index), hand))
     }
   }
 }
 
 pub fn Dealer.write_at(self, index: i128, edit deal: [Cards]) {
-  require 0 <= index < @graph.count, deal.size == @graph.paths.holdings.known.size
+  require 0 <= index < @graph.count, deal.size == @graph.hand_count()
+  claim deal == deal_at(@graph, index)
 
-  match @shortcut {
-    :listed(listed) => deal.copy_from(listed.chunk(Int(index), deal.size))
-    :routes(routes) => write_on_route(routes, @layout, @graph, u64(index), edit deal)
-    :walk => write_by_walk(@graph, @layout, index, edit deal)
-  }
+  if @shortcut is :walk { return write_by_walk(@graph, @layout, index, edit deal) }
+  @write_by_shortcut(u64(index), edit deal)
 }
 
 pub inline fn Dealer.draw_one(self, edit rng: Rng, edit deal: [Cards]) {
-  if @shortcut is :walk {
-    return write_by_walk(@graph, @layout, uniform.below(edit rng, @graph.count), edit deal)
-  }
+  proved require deal.size == @graph.hand_count()
+  claim @graph.has(deal)
 
-  index = uniform.narrow_below(edit rng, u64(@graph.count))
+  if @shortcut is :walk {
+    index = uniform.below(edit rng, @graph.count)
+    write_by_walk(@graph, @layout, index, edit deal)
+    proof index_has_a_deal(@graph, index)
+  } else {
+    index = uniform.narrow_below(edit rng, u64(@graph.count))
+    @write_by_shortcut(index, edit deal)
+    proof index_has_a_deal(@graph, index)
+  }
+}
+
+inline fn Dealer.write_by_shortcut(self, index: u64, edit deal: [Cards]) {
+  proved require @shortcut is not :walk, index < @graph.count, deal.size == @graph.hand_count()
+  claim deal == deal_at(@graph, index)
+
   if @shortcut is :listed(listed) {
-    copy_listed(listed, deal.size, [index], edit deal)
+    copy_listed(listed, deal.size, [index], edit deal, proof_only(@graph))
+    proof index_has_a_deal(@graph, index)
+    proof only_lane_has_deal(deal, deal_at(@graph, index))
   } else if @shortcut is :routes(routes) {
     write_on_route(routes, @layout, @graph, index, edit deal)
   }
@@ -95,26 +179,54 @@ pub inline fn Dealer.draw_one(self, edit rng: Rng, edit deal: [Cards]) {
 
 // Writes deals end to end, which are those that as many calls of `draw_one` would give.
 pub simd fn Dealer.draw_many(self, edit rng: Rng, count: Size, edit deals: [Cards]) {
-  require deals.size == count * @graph.paths.holdings.known.size
+  require deals.size == count * @graph.hand_count()
+  claim are_dealt(@graph, deals, count)
 
-  hands = @graph.paths.holdings.known.size
+  hands = @graph.hand_count()
   var drawn = [u64(0); block_lanes]
   for first in 0..count by block_lanes {
+    invariant are_dealt(@graph, deals, min(first, count))
+
     lanes = min(count - first, block_lanes)
-    edit block = deals[first * hands..(first + lanes) * hands]
-    if @shortcut is not :walk {
-      uniform.fill_below(edit rng, u64(@graph.count), edit drawn[..lanes])
+    spec was = deals
+    @draw_block(edit rng, edit drawn[..lanes], edit deals[first * hands..(first + lanes) * hands])
+    proof block_is_written(was, deals, hands, first, lanes)
+  }
+}
+
+// `drawn` is scratch space, with room for an index for each deal.
+inline fn Dealer.draw_block(self, edit rng: Rng, edit drawn: [u64], edit deals: [Cards]) {
+  proved require deals.size == drawn.size * @graph.hand_count()
+  claim are_dealt(@graph, deals, drawn.size)
+
+  (lanes, hands) = (drawn.size, @graph.hand_count())
+  if @shortcut is :walk {
+    if @graph.paths.hands.size <= block_seats {
+      return draw_by_walks(@graph, @layout, edit rng, lanes, edit deals)
     }
 
-    match @shortcut {
-      :listed(listed) => copy_listed(listed, hands, drawn[..lanes], edit block)
-      :routes(routes) => write_on_routes(routes, @layout, @graph, drawn[..lanes], edit block)
-      :walk if @graph.paths.hands.size <= block_seats =>
-        draw_by_walks(@graph, @layout, edit rng, lanes, edit block)
-      :walk => {
-        for lane in 0..lanes { @draw_one(edit rng, edit block.chunk(lane, hands)) }
-      }
+    for lane in 0..lanes {
+      invariant are_dealt(@graph, deals, lane)
+
+      spec was = deals
+      @draw_one(edit rng, edit deals[lane * hands..(lane + 1) * hands])
+      proof block_is_written(was, deals, hands, lane, 1)
+      proof unfold deal_in(deals[lane * hands..(lane + 1) * hands], hands, 0)
     }
+
+    return
+  }
+
+  uniform.fill_below(edit rng, u64(@graph.count), edit drawn)
+  if @shortcut is :listed(listed) {
+    copy_listed(listed, hands, drawn, edit deals, proof_only(@graph))
+    proof lanes_have_deals(@graph, drawn, deals)
+  } else if @shortcut is :routes(routes) {
+    write_on_routes(routes, @layout, @graph, drawn, edit deals)
+  }
+
+  prove every lane, index in drawn { @graph.has(deal_in(deals, hands, lane)) } by {
+    index_has_a_deal(@graph, index)
   }
 }
 
@@ -126,7 +238,12 @@ simd fn write_on_route(
   index: u64,
   edit deal: [Cards],
 ) {
-  routes.write_deals<1>(layout, [index], proof_only(graph), edit deal)
+  proved require routes.are_for(graph, layout), index < graph.count, deal.size == graph.hand_count()
+  claim deal == deal_at(graph, index)
+
+  routes.write_deals<1>(layout, [index], edit deal, proof_only(graph))
+  proof index_has_a_deal(graph, index)
+  proof only_lane_has_deal(deal, deal_at(graph, index))
 }
 
 simd fn write_on_routes(
@@ -136,13 +253,24 @@ simd fn write_on_routes(
   drawn: [u64],
   edit deals: [Cards],
 ) {
-  routes.write_deals<block_lanes>(layout, drawn, proof_only(graph), edit deals)
+  proved require routes.are_for(graph, layout),
+    are_indexes(graph, drawn),
+    deals.size == drawn.size * graph.hand_count()
+  claim every lane, index in drawn {
+    deal_in(deals, graph.hand_count(), lane) == deal_at(graph, index)
+  }
+
+  routes.write_deals<block_lanes>(layout, drawn, edit deals, proof_only(graph))
+  proof lanes_have_deals(graph, drawn, deals)
 }
 
 simd fn write_by_walk(graph: Graph, layout: Layout, index: i128, edit deal: [Cards]) {
-  proved require layout.is_for(graph), 0 <= index < graph.count
+  proved require layout.is_for(graph), 0 <= index < graph.count, deal.size == graph.hand_count()
+  claim deal == deal_at(graph, index)
 
   walks.write_deals<64, 1>(graph, layout, [index], edit deal)
+  proof index_has_a_deal(graph, index)
+  proof only_lane_has_deal(deal, deal_at(graph, index))
 }
 
 simd fn draw_by_walks(
@@ -152,7 +280,8 @@ simd fn draw_by_walks(
   lanes: Size,
   edit deals: [Cards],
 ) {
-  proved require layout.is_for(graph)
+  proved require layout.is_for(graph), deals.size == lanes * graph.hand_count()
+  claim are_dealt(graph, deals, lanes)
 
   var drawn = [i128(0); block_lanes]
   for lane in 0..lanes {
@@ -162,4 +291,33 @@ simd fn draw_by_walks(
   }
 
   walks.write_deals<block_seats, block_lanes>(graph, layout, drawn[..lanes], edit deals)
+  prove every lane in 0..lanes { graph.has(deal_in(deals, graph.hand_count(), lane)) } by {
+    index_has_a_deal(graph, drawn[lane])
+    lane_has_deal(deals, lanes, lane, deal_at(graph, drawn[lane]))
+  }
+}
+
+spec fn are_indexes(graph: Graph, drawn: [u64]) -> Bool {
+  every index in drawn { index < graph.count }
+}
+
+proof fn deal_is_listed(graph: Graph, listed: [Cards], index: Int) {
+  require is_listed(graph, listed), 0 <= index < graph.count
+  claim is_in_lane(listed, index, deal_at(graph, index)),
+    deal_at(graph, index).size == graph.hand_count()
+
+  unfold is_listed(graph, listed)
+  index_has_a_deal(graph, index)
+  lane_has_deal(listed, Int(graph.count), index, deal_at(graph, index))
+}
+
+proof fn lanes_have_deals(graph: Graph, drawn: [u64], deals: [Cards]) {
+  require are_indexes(graph, drawn), deals.size == drawn.size * graph.hand_count()
+  require every lane, index in drawn { is_in_lane(deals, lane, deal_at(graph, index)) }
+  claim every lane, index in drawn {
+    deal_in(deals, graph.hand_count(), lane) == deal_at(graph, index)
+  } by {
+    index_has_a_deal(graph, index)
+    lane_has_deal(deals, drawn.size, lane, deal_at(graph, index))
+  }
 }

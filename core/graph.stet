@@ -35,6 +35,8 @@ pub type Graph {
   claim @stages.size == @paths.steps.size
   claim every at, stage in @stages { is_stage(@paths, at, stage) }
 
+pub inline fn Graph.hand_count(self) -> Size { @paths.holdings.known.size }
+
 pub spec fn Graph.has(self, deal: [Cards]) -> Bool { @paths.lead_to(deal) }
 
 // The number of the deal's way to finish, before this step.

@@ -34,11 +34,14 @@ pub inline fn narrow_below(edit rng: Rng, bound: u64) -> u64 {
 // Draws what a call of `narrow_below` for each of the numbers would.
 pub inline fn fill_below(edit rng: Rng, bound: u64, edit numbers: [u64]) {
   require 1 <= bound <= max_narrow_bound
+  claim every number in numbers { number < bound }
 
   // A number that's too large is overwritten, since a branch on that would often be mispredicted.
   mask = mask_of_width((bound - 1).bit_width())
   var filled = 0
   while filled < numbers.size {
+    invariant 0 <= filled <= numbers.size, every done in 0..filled { numbers[done] < bound }
+
     number = low_word(edit rng) & mask
     numbers[filled] = number
     filled += Int(number < bound)

@@ -1,0 +1,176 @@
+// Reads the ranks out of an index by multiplying, so that there's no need to divide.
+//
+// The deals along one path have consecutive indexes. Once the first of those is taken off, an index
+// is a number whose digits are the ranks, with the last step's highest.
+import u128 { U128 }
+import ./cards { Cards }
+import ./graph { Graph }
+import ./turns { only_picks_have_choices, stage_at }
+import ./ways { rank_in, rank_is_a_choice }
+
+// A fraction's units are 2^-64.
+spec fn whole() -> Int { 1 << 64 }
+
+// The number of ways to choose the cards that the deal's edge gives at this step.
+pub spec fn choices_at(graph: Graph, deal: [Cards], at: Int) -> Int {
+  number = graph.paths.edge_at(deal, at)
+  if not (0 <= at < graph.paths.steps.size and 0 <= number < graph.paths.edges.size) { return 1 }
+  Int(graph.paths.edges[number].choices(graph.paths.steps[at]))
+}
+
+// The number of ways to choose the cards along the deal's path, before this step.
+pub spec fn scale_at(graph: Graph, deal: [Cards], at: Int) -> Int {
+  opaque
+  if at <= 0 {
+    1
+  } else {
+    scale_at(graph, deal, at - 1) * choices_at(graph, deal, at - 1)
+  }
+}
+
+// The number whose digits are the deal's ranks before this step.
+pub spec fn offset_at(graph: Graph, deal: [Cards], at: Int) -> Int {
+  opaque
+  if not (0 < at <= graph.paths.steps.size) { return 0 }
+  offset_at(graph, deal, at - 1)
+    + scale_at(graph, deal, at - 1) * rank_in(graph.paths.steps[at - 1], deal)
+}
+
+// The fraction is no less than `offset / scale`, and is over it by less than `1 / scale`.
+pub spec fn is_fraction(fraction: u64, offset: Int, scale: Int) -> Bool {
+  opaque
+  offset * whole() <= fraction * scale < (offset + 1) * whole()
+}
+
+pub spec fn is_fraction_at(graph: Graph, deal: [Cards], at: Int, fraction: u64) -> Bool {
+  is_fraction(fraction, offset_at(graph, deal, at), scale_at(graph, deal, at))
+}
+
+// This is (2^128 - 1) over the scale, rounded down.
+pub spec fn is_reciprocal(reciprocal: U128, scale: Int) -> Bool {
+  opaque
+  product = (reciprocal.high * whole() + reciprocal.low) * scale
+  0 < scale < 1 << 63 and whole() * whole() - scale <= product < whole() * whole()
+}
+
+pub inline fn reciprocal_of(scale: u64) -> U128 {
+  proved require 0 < scale < 1 << 63
+  claim is_reciprocal(result, scale)
+
+  (low, _) = (u64.max_value() % scale).div_wide(u64.max_value(), scale)
+  U128 { high: u64.max_value() / scale, low }
+}
+
+// The result is over the true figure by at most 2, which is less than one deal's part.
+pub inline fn fraction_of(offset: u64, reciprocal: U128, scale: ProofOnly<Int>) -> u64 {
+  proved require is_reciprocal(reciprocal, scale), offset < scale
+  claim is_fraction(result, offset, scale)
+
+  proof unfold is_reciprocal(reciprocal, scale)
+  fraction = offset * reciprocal.high + offset.mul_high(reciprocal.low) + 2
+  proof fraction_is_close(fraction, offset, reciprocal.high * whole() + reciprocal.low, scale)
+  fraction
+}
+
+// Returns the rank at this step, and leaves the fraction for the ranks before it.
+pub inline fn take_digit(
+  edit fraction: u64,
+  choices: u64,
+  graph: ProofOnly<Graph>,
+  deal: ProofOnly<List<Cards>>,
+  at: ProofOnly<Size>,
+) -> u64 {
+  proved require graph.has(deal),
+    at < graph.paths.steps.size,
+    choices == choices_at(graph, deal, at)
+  proved require is_fraction_at(graph, deal, at + 1, fraction)
+  claim result == rank_in(graph.paths.steps[at], deal), is_fraction_at(graph, deal, at, fraction)
+
+  U128 { high, low } = u128.mul_wide(fraction, choices)
+  proof offset_is_in_range(graph, deal, at)
+  proof unfold scale_at(graph, deal, at + 1)
+  proof unfold offset_at(graph, deal, at + 1)
+  proof digit_comes_out(
+    fraction,
+    choices,
+    high,
+    low,
+    offset_at(graph, deal, at),
+    scale_at(graph, deal, at),
+    rank_in(graph.paths.steps[at], deal),
+  )
+  fraction = low
+  high
+}
+
+proof fn products_rise(a: Int, b: Int, by_each: Int) {
+  require by_each >= 0
+  claim if a <= b { a * by_each <= b * by_each }
+}
+
+proof fn fraction_is_close(fraction: u64, offset: Int, reciprocal: Int, scale: Int) {
+  require 0 <= offset < scale < 1 << 63,
+    whole() * whole() - scale <= reciprocal * scale < whole() * whole()
+  require (fraction - 2) * whole() <= offset * reciprocal < (fraction - 1) * whole()
+  claim is_fraction(fraction, offset, scale)
+
+  products_rise((fraction - 2) * whole(), offset * reciprocal, scale)
+  products_rise(offset * reciprocal, (fraction - 1) * whole(), scale)
+  products_rise(reciprocal * scale, whole() * whole(), offset)
+  products_rise(whole() * whole() - scale, reciprocal * scale, offset)
+  products_rise(offset, whole(), scale)
+  unfold is_fraction(fraction, offset, scale)
+}
+
+proof fn digit_comes_out(
+  fraction: u64,
+  choices: Int,
+  high: Int,
+  low: u64,
+  offset: Int,
+  scale: Int,
+  digit: Int,
+) {
+  require is_fraction(fraction, offset + scale * digit, scale * choices), 0 <= offset < scale
+  require fraction * choices == high * whole() + low
+  claim high == digit, is_fraction(low, offset, scale)
+
+  unfold is_fraction(fraction, offset + scale * digit, scale * choices)
+  prove fraction * (scale * choices) == (high * scale) * whole() + low * scale
+  products_rise(0, low, scale)
+  products_rise(low, whole() - 1, scale)
+  products_rise(high + 1, digit, scale)
+  products_rise(digit + 1, high, scale)
+  unfold is_fraction(low, offset, scale)
+}
+
+pub proof fn offset_is_in_range(graph: Graph, deal: [Cards], at: Int) {
+  require graph.has(deal), 0 <= at <= graph.paths.steps.size
+  claim 0 <= offset_at(graph, deal, at) < scale_at(graph, deal, at)
+
+  unfold scale_at(graph, deal, at)
+  unfold offset_at(graph, deal, at)
+  if at > 0 {
+    offset_is_in_range(graph, deal, at - 1)
+    rank_is_a_choice(graph.paths, deal, at - 1)
+    ways.digits_are_in_range(
+      offset_at(graph, deal, at - 1),
+      scale_at(graph, deal, at - 1),
+      rank_in(graph.paths.steps[at - 1], deal),
+      choices_at(graph, deal, at - 1),
+    )
+  }
+}
+
+// A step that offers no choice has no digit.
+pub proof fn digit_is_skipped(graph: Graph, deal: [Cards], at: Int) {
+  require graph.has(deal), 0 <= at < graph.stages.size, graph.stages[at].role is not :picks
+  claim scale_at(graph, deal, at + 1) == scale_at(graph, deal, at),
+    offset_at(graph, deal, at + 1) == offset_at(graph, deal, at)
+
+  stage_at(graph, at)
+  only_picks_have_choices(graph, deal, at)
+  rank_is_a_choice(graph.paths, deal, at)
+  unfold scale_at(graph, deal, at + 1)
+  unfold offset_at(graph, deal, at + 1)
+}

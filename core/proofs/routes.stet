@@ -1,0 +1,773 @@
+part of routes
+
+// The indexes of a route's deals.
+spec data Span { first: Int, end: Int }
+
+spec fn span_of(graph: Graph, firsts: [u64], number: Int) -> Span {
+  if not (0 <= number < firsts.size - 1) { return Span { first: 0, end: 0 } }
+  Span { first: Int(firsts[number]), end: min(Int(firsts[number + 1]), Int(graph.count)) }
+}
+
+spec fn has_room(graph: Graph) -> Bool {
+  graph.count < 1 << 63
+    and graph.paths.holdings.known.size <= max_hands
+    and graph.paths.hands.size <= max_hands
+}
+
+spec fn are_firsts(firsts: [u64], count: Int) -> Bool {
+  opaque
+  count > 0
+    and firsts.size == count + search_width
+    and firsts[0] == 0
+    and (every at in count..firsts.size { firsts[at] == u64.max_value() })
+    and every a in 0..firsts.size {
+      every b in 0..a { firsts[b] <= firsts[a] }
+    }
+}
+
+// The spans are those of the whole paths.
+spec fn are_spans(graph: Graph, prefixes: [Prefix], first_path: Int, firsts: [u64]) -> Bool {
+  0 <= first_path <= prefixes.size and every number in 0..prefixes.size - first_path {
+    path = prefixes[first_path + number]
+    path.length == graph.stages.size
+      and span_of(graph, firsts, number) == Span { first: Int(path.first), end: path.end(graph) }
+  }
+}
+
+// What each hand has for certain, counting the single cards from this stage on.
+spec fn are_certain(graph: Graph, deal: [Cards], at: Int, certain: [Cards; max_hands]) -> Bool {
+  opaque
+  every hand, known in graph.paths.holdings.known {
+    hand < max_hands
+      and certain[hand] == known | (held_by(deal, hand) & singles_from(graph.stages, at))
+  }
+}
+
+spec fn are_filled(graph: Graph, deal: [Cards], at: Int, filled: [u8; max_hands]) -> Bool {
+  opaque
+  every seat, hand in graph.paths.hands {
+    seat < max_hands and filled[seat] == width_ahead(graph, deal, at, hand)
+  }
+}
+
+spec fn Draft.is_at(self, graph: Graph, prefixes: [Prefix], span: Span, at: Int) -> Bool {
+  opaque
+  @prefix < prefixes.size
+    and prefixes[@prefix].length == at
+    and prefixes[@prefix].first <= span.first
+    and span.end <= prefixes[@prefix].end(graph)
+    and every index in span.first..span.end {
+      are_certain(graph, deal_at(graph, index), at, @certain)
+        and are_filled(graph, deal_at(graph, index), at, @picks_filled)
+    }
+}
+
+spec fn are_drafts(
+  graph: Graph,
+  prefixes: [Prefix],
+  firsts: [u64],
+  at: Int,
+  drafts: [Draft],
+) -> Bool {
+  every number, draft in drafts {
+    draft.is_at(graph, prefixes, span_of(graph, firsts, number), at)
+  }
+}
+
+spec fn Digit.fits(self, graph: Graph, layout: Layout, deal: [Cards], at: Int) -> Bool {
+  opaque
+  number = graph.paths.edge_at(deal, at)
+  0 <= at < graph.stages.size
+    and 0 <= number < graph.paths.edges.size
+    and @choices == choices_at(graph, deal, at)
+    and @share == graph.paths.edges[number].share
+    and @shift == layout.shift_at(graph, deal, at, graph.stages[at].step)
+}
+
+spec fn Digit.is_for(self, graph: Graph, layout: Layout, span: Span, at: Int) -> Bool {
+  opaque
+  every index in span.first..span.end { @fits(graph, layout, deal_at(graph, index), at) }
+}
+
+spec fn Column.has_digit(self, graph: Graph, layout: Layout, number: Int, span: Span) -> Bool {
+  0 <= number < @digits.size and @digits[number].is_for(graph, layout, span, @stage)
+}
+
+spec fn Column.fits(self, graph: Graph, layout: Layout, number: Int, deal: [Cards]) -> Bool {
+  0 <= number < @digits.size and @digits[number].fits(graph, layout, deal, @stage)
+}
+
+spec fn have_digits(
+  graph: Graph,
+  layout: Layout,
+  firsts: [u64],
+  count: Int,
+  columns: [Column],
+) -> Bool {
+  every column in columns {
+    every number in 0..count {
+      column.has_digit(graph, layout, number, span_of(graph, firsts, number))
+    }
+  }
+}
+
+spec fn Column.is_of(self, graph: Graph) -> Bool {
+  @stage < graph.stages.size
+    and graph.stages[@stage].role is :picks
+    and @largest_pool == graph.stages[@stage].largest_pool
+    and @seat == graph.stages[@stage].step.seat
+}
+
+// The first stage that the columns before this one have read.
+spec fn stage_after(graph: Graph, columns: [Column], number: Int) -> Int {
+  if 0 < number <= columns.size { columns[number - 1].stage } else { graph.stages.size }
+}
+
+spec fn none_pick(graph: Graph, first: Int, end: Int) -> Bool {
+  opaque
+  0 <= first <= end <= graph.stages.size
+    and every at in first..end { graph.stages[at].role is not :picks }
+}
+
+// There's a column for each stage from this one on at which a hand picks.
+spec fn are_columns(graph: Graph, columns: [Column], first: Int) -> Bool {
+  opaque
+  none_pick(graph, first, stage_after(graph, columns, columns.size))
+    and every number, column in columns {
+      column.is_of(graph)
+        and none_pick(graph, column.stage + 1, stage_after(graph, columns, number))
+    }
+}
+
+spec fn Route.is_for(self, graph: Graph, span: Span) -> Bool {
+  opaque
+  every index in span.first..span.end {
+    deal = deal_at(graph, index)
+    are_certain(graph, deal, 0, @certain)
+      and is_reciprocal(@reciprocal, scale_at(graph, deal, graph.stages.size))
+      and index == span.first + offset_at(graph, deal, graph.stages.size)
+  }
+}
+
+spec fn Routes.is_on(self, graph: Graph, index: Int, number: Int) -> Bool {
+  span = span_of(graph, @first_indexes, number)
+  0 <= number < @routes.size and span.first <= index < span.end
+}
+
+spec fn Routes.is_found(self, graph: Graph, index: Int, number: Int, fraction: u64) -> Bool {
+  @is_on(graph, index, number)
+    and is_fraction_at(graph, deal_at(graph, index), graph.stages.size, fraction)
+}
+
+spec fn are_fractions<max_lanes>(
+  graph: Graph,
+  indexes: [i128],
+  at: Int,
+  fractions: [u64; max_lanes],
+) -> Bool {
+  indexes.size <= max_lanes and every lane, index in indexes {
+    is_fraction_at(graph, deal_at(graph, index), at, fractions[lane])
+  }
+}
+
+spec fn is_row<max_lanes>(
+  graph: Graph,
+  layout: Layout,
+  indexes: [i128],
+  at: Int,
+  hand: Int,
+  picks: [u64; max_lanes],
+) -> Bool {
+  indexes.size <= max_lanes and every lane, index in indexes {
+    picks[lane] == layout.picks_ahead(graph, deal_at(graph, index), at, hand)
+  }
+}
+
+spec fn are_picks<max_lanes>(
+  graph: Graph,
+  layout: Layout,
+  indexes: [i128],
+  at: Int,
+  picks: [[u64; max_lanes]; max_hands],
+) -> Bool {
+  graph.paths.hands.size <= max_hands and every seat, hand in graph.paths.hands {
+    is_row(graph, layout, indexes, at, hand, picks[seat])
+  }
+}
+
+proof fn seats_are_few(graph: Graph, count: Int) {
+  hands = graph.paths.hands
+
+  require 0 <= count <= hands.size
+
+  claim count <= graph.paths.holdings.known.size, count == 0 or count - 1 <= hands[count - 1]
+
+  unfold graph.paths.is_sound()
+  unfold steps.are_steps(graph.paths.holdings, hands, graph.paths.steps)
+  if count > 0 { seats_are_few(graph, count - 1) }
+}
+
+proof fn paths_are_listed(graph: Graph, prefixes: [Prefix], first_path: Int) {
+  require share_out(graph, prefixes, first_path, prefixes.size, graph.stages.size, Int(graph.count))
+  claim 0 <= first_path < prefixes.size
+
+  unfold share_out(graph, prefixes, first_path, prefixes.size, graph.stages.size, Int(graph.count))
+}
+
+proof fn paths_rise(graph: Graph, prefixes: [Prefix], first_path: Int, a: Int, b: Int) {
+  require are_prefixes(graph, prefixes),
+    share_out(graph, prefixes, first_path, prefixes.size, graph.stages.size, Int(graph.count))
+  require 0 <= first_path <= a <= b < prefixes.size
+  claim prefixes[a].first <= prefixes[b].first
+
+  if a < b {
+    paths_rise(graph, prefixes, first_path, a, b - 1)
+    prefix_is_within(graph, prefixes, b - 1)
+    unfold share_out(
+      graph,
+      prefixes,
+      first_path,
+      prefixes.size,
+      graph.stages.size,
+      Int(graph.count),
+    )
+  }
+}
+
+proof fn firsts_are_listed(graph: Graph, prefixes: [Prefix], first_path: Size, firsts: [u64]) {
+  count = prefixes.size - first_path
+
+  require are_prefixes(graph, prefixes),
+    share_out(graph, prefixes, first_path, prefixes.size, graph.stages.size, Int(graph.count))
+  require graph.count < 1 << 63, firsts.size == count + search_width
+  require every at, first in firsts {
+    first == if at < count { prefixes[first_path + at].first } else { u64.max_value() }
+  }
+
+  claim are_firsts(firsts, count), are_spans(graph, prefixes, first_path, firsts)
+
+  paths_are_listed(graph, prefixes, first_path)
+  prove every a in 0..firsts.size {
+    every b in 0..a { firsts[b] <= firsts[a] }
+  } by {
+    if a < count {
+      paths_rise(graph, prefixes, first_path, first_path + b, first_path + a)
+    }
+  }
+
+  unfold share_out(graph, prefixes, first_path, prefixes.size, graph.stages.size, Int(graph.count))
+  prove prefixes[first_path].first == 0
+  prove every number in 0..count {
+    path = prefixes[first_path + number]
+    path.length == graph.stages.size
+      and span_of(graph, firsts, number) == Span { first: Int(path.first), end: path.end(graph) }
+  } by {
+    prefix_is_within(graph, prefixes, first_path + number)
+    if number + 1 < count {
+      prove prefixes[first_path + number + 1].first == prefixes[first_path + number].end(graph)
+    }
+  }
+
+  unfold are_firsts(firsts, count)
+}
+
+proof fn draft_starts(graph: Graph, prefixes: [Prefix], span: Span, draft: Draft) {
+  require has_room(graph),
+    draft.prefix < prefixes.size,
+    every filled in draft.picks_filled { filled == 0 }
+
+  (path, end) = (prefixes[draft.prefix], graph.stages.size)
+
+  require path.length == end, span == Span { first: Int(path.first), end: path.end(graph) }
+  require every hand, known in graph.paths.holdings.known { draft.certain[hand] == known }
+
+  claim draft.is_at(graph, prefixes, span, end)
+
+  prove every index in span.first..span.end {
+    are_certain(graph, deal_at(graph, index), end, draft.certain)
+      and are_filled(graph, deal_at(graph, index), end, draft.picks_filled)
+  } by {
+    deal = deal_at(graph, index)
+    unfold singles_from(graph.stages, end)
+    unfold are_certain(graph, deal, end, draft.certain)
+    prove every hand in graph.paths.hands { width_ahead(graph, deal, end, hand) == 0 } by {
+      unfold turns.picks_from(graph.stages, end, hand)
+      unfold width_ahead(graph, deal, end, hand)
+    }
+
+    unfold are_filled(graph, deal, end, draft.picks_filled)
+  }
+
+  unfold draft.is_at(graph, prefixes, span, end)
+}
+
+// What's known of a deal on a draft's route.
+proof fn draft_has_deal(
+  graph: Graph,
+  prefixes: [Prefix],
+  span: Span,
+  at: Int,
+  draft: Draft,
+  index: Int,
+) {
+  require are_prefixes(graph, prefixes),
+    draft.is_at(graph, prefixes, span, at),
+    span.first <= index < span.end
+
+  deal = deal_at(graph, index)
+  claim graph.has(deal),
+    are_certain(graph, deal, at, draft.certain),
+    are_filled(graph, deal, at, draft.picks_filled)
+  claim draft.prefix < prefixes.size,
+    at == 0 or prefixes[draft.prefix].edge == graph.paths.edge_at(deal, at - 1)
+
+  unfold draft.is_at(graph, prefixes, span, at)
+  prefix_is_within(graph, prefixes, draft.prefix)
+  index_has_a_deal(graph, index)
+  deal_has_prefix(graph, prefixes, draft.prefix, deal)
+}
+
+spec fn is_given_back(
+  graph: Graph,
+  stage: Stage,
+  edge: Edge,
+  was: [Cards; max_hands],
+  now: [Cards; max_hands],
+) -> Bool {
+  hands = graph.paths.hands
+  every hand in 0..max_hands {
+    is_given =
+      stage.role is :chooses_owner and edge.share < hands.size and hands[edge.share] == hand
+    now[hand] == if is_given { was[hand] | stage.step.group } else { was[hand] }
+  }
+}
+
+spec fn is_filled_back(
+  stage: Stage,
+  edge: Edge,
+  was: [u8; max_hands],
+  now: [u8; max_hands],
+) -> Bool {
+  every seat in 0..max_hands {
+    now[seat]
+      == was[seat] + if stage.role is :picks and seat == stage.step.seat { edge.pool } else { 0 }
+  }
+}
+
+proof fn single_goes_back(
+  graph: Graph,
+  deal: [Cards],
+  at: Int,
+  was: [Cards; max_hands],
+  now: [Cards; max_hands],
+) {
+  number = graph.paths.edge_at(deal, at)
+
+  require graph.has(deal),
+    0 <= at < graph.stages.size,
+    0 <= number < graph.paths.edges.size,
+    has_room(graph)
+  require are_certain(graph, deal, at + 1, was),
+    is_given_back(graph, graph.stages[at], graph.paths.edges[number], was, now)
+
+  claim are_certain(graph, deal, at, now)
+
+  prove every hand, known in graph.paths.holdings.known {
+    now[hand] == known | (held_by(deal, hand) & singles_from(graph.stages, at))
+  } by {
+    later = held_by(deal, hand) & singles_from(graph.stages, at + 1)
+    prove was[hand] == known | later by { unfold are_certain(graph, deal, at + 1, was) }
+    single_is_given(graph, deal, at, hand)
+    cards_join(known, later, graph.stages[at].step.group)
+  }
+
+  unfold are_certain(graph, deal, at, now)
+}
+
+proof fn cards_join(a: Cards, b: Cards, c: Cards) { claim (a | b) | c == a | (b | c) }
+
+proof fn width_goes_back(
+  graph: Graph,
+  layout: Layout,
+  deal: [Cards],
+  at: Int,
+  was: [u8; max_hands],
+  now: [u8; max_hands],
+) {
+  number = graph.paths.edge_at(deal, at)
+
+  require layout.is_for(graph),
+    graph.has(deal),
+    0 <= at < graph.stages.size,
+    0 <= number < graph.paths.edges.size,
+    has_room(graph)
+  require are_filled(graph, deal, at + 1, was),
+    is_filled_back(graph.stages[at], graph.paths.edges[number], was, now)
+
+  claim are_filled(graph, deal, at, now)
+
+  stage_at(graph, at)
+  prove every seat, hand in graph.paths.hands {
+    now[seat] == width_ahead(graph, deal, at, hand)
+  } by {
+    prove was[seat] == width_ahead(graph, deal, at + 1, hand) by {
+      unfold are_filled(graph, deal, at + 1, was)
+    }
+
+    seats_differ(graph, seat, graph.stages[at].step.seat)
+    if is_picked_by(graph.stages[at], hand) {
+      picks_grow(layout, graph, deal, at)
+      pattern_is_chosen(graph, deal, at, 64)
+    } else {
+      picks_pass(layout, graph, deal, at, hand)
+    }
+  }
+
+  unfold are_filled(graph, deal, at, now)
+}
+
+proof fn draft_goes_back(
+  graph: Graph,
+  layout: Layout,
+  prefixes: [Prefix],
+  span: Span,
+  at: Size,
+  was: Draft,
+  now: Draft,
+) {
+  require layout.is_for(graph),
+    has_room(graph),
+    are_prefixes(graph, prefixes),
+    at < graph.stages.size
+  require was.is_at(graph, prefixes, span, at + 1),
+    was.prefix < prefixes.size,
+    prefixes[was.prefix].edge < graph.paths.edges.size
+
+  (stage, edge) = (graph.stages[at], graph.paths.edges[prefixes[was.prefix].edge])
+
+  require now.prefix == prefixes[was.prefix].before
+  require is_given_back(graph, stage, edge, was.certain, now.certain),
+    is_filled_back(stage, edge, was.picks_filled, now.picks_filled)
+
+  claim now.is_at(graph, prefixes, span, at)
+
+  prove every index in span.first..span.end {
+    are_certain(graph, deal_at(graph, index), at, now.certain)
+      and are_filled(graph, deal_at(graph, index), at, now.picks_filled)
+  } by {
+    draft_has_deal(graph, prefixes, span, at + 1, was, index)
+    single_goes_back(graph, deal_at(graph, index), at, was.certain, now.certain)
+    width_goes_back(graph, layout, deal_at(graph, index), at, was.picks_filled, now.picks_filled)
+  }
+
+  prefix_is_within(graph, prefixes, was.prefix)
+  unfold was.is_at(graph, prefixes, span, at + 1)
+  unfold now.is_at(graph, prefixes, span, at)
+}
+
+proof fn digit_is_read(
+  graph: Graph,
+  layout: Layout,
+  prefixes: [Prefix],
+  span: Span,
+  at: Size,
+  draft: Draft,
+  digit: Digit,
+) {
+  require has_room(graph),
+    are_prefixes(graph, prefixes),
+    at < graph.stages.size,
+    graph.stages[at].role is :picks
+  require draft.is_at(graph, prefixes, span, at + 1),
+    draft.prefix < prefixes.size,
+    prefixes[draft.prefix].edge < graph.paths.edges.size
+
+  (step, edge) = (graph.stages[at].step, graph.paths.edges[prefixes[draft.prefix].edge])
+
+  require digit.choices == choose(edge.pool, edge.share),
+    digit.share == edge.share,
+    step.seat < max_hands
+  require digit.shift
+    == if step.hand == 0 { layout.first_shift(step) } else { draft.picks_filled[step.seat] }
+
+  claim digit.is_for(graph, layout, span, at)
+
+  stage_at(graph, at)
+  prove every index in span.first..span.end {
+    digit.fits(graph, layout, deal_at(graph, index), at)
+  } by {
+    draft_has_deal(graph, prefixes, span, at + 1, draft, index)
+    unfold are_filled(graph, deal_at(graph, index), at + 1, draft.picks_filled)
+    unfold digit.fits(graph, layout, deal_at(graph, index), at)
+  }
+
+  unfold digit.is_for(graph, layout, span, at)
+}
+
+proof fn column_is_added(graph: Graph, was: [Column], now: [Column], at: Size) {
+  require at < graph.stages.size, are_columns(graph, was, at + 1)
+  require now.size == was.size + Int(graph.stages[at].role is :picks),
+    every number, column in was { now[number] == column }
+  require now.size == was.size or (now[was.size].stage == at and now[was.size].is_of(graph))
+  claim are_columns(graph, now, at)
+
+  unfold are_columns(graph, was, at + 1)
+  unfold none_pick(graph, at + 1, stage_after(graph, was, was.size))
+  unfold none_pick(graph, at, stage_after(graph, now, now.size))
+  unfold are_columns(graph, now, at)
+}
+
+proof fn route_is_done(
+  graph: Graph,
+  prefixes: [Prefix],
+  number: Size,
+  span: Span,
+  draft: Draft,
+  route: Route,
+) {
+  require are_prefixes(graph, prefixes),
+    number < prefixes.size,
+    draft.is_at(graph, prefixes, span, 0)
+
+  (path, end) = (prefixes[number], graph.stages.size)
+
+  require path.length == end, span == Span { first: Int(path.first), end: path.end(graph) }
+  require route.certain == draft.certain, is_reciprocal(route.reciprocal, path.scale)
+
+  claim route.is_for(graph, span)
+
+  prefix_is_within(graph, prefixes, number)
+  prove every index in span.first..span.end {
+    deal = deal_at(graph, index)
+    are_certain(graph, deal, 0, route.certain)
+      and is_reciprocal(route.reciprocal, scale_at(graph, deal, end))
+      and index == span.first + offset_at(graph, deal, end)
+  } by {
+    draft_has_deal(graph, prefixes, span, 0, draft, index)
+    index_has_a_deal(graph, index)
+    deal_has_prefix(graph, prefixes, number, deal_at(graph, index))
+    unfold ways.way_at(graph.paths, graph.totals, deal_at(graph, index), end)
+  }
+
+  unfold route.is_for(graph, span)
+}
+
+proof fn routes_are_for(routes: Routes, graph: Graph, layout: Layout) {
+  require routes.are_for(graph, layout)
+
+  (firsts, count) = (routes.first_indexes, routes.routes.size)
+  claim layout.is_for(graph),
+    has_room(graph),
+    are_firsts(firsts, count),
+    are_columns(graph, routes.columns, 0)
+  claim count > 0,
+    firsts.size == count + search_width,
+    firsts[0] == 0,
+    firsts[count] == u64.max_value()
+
+  unfold routes.are_for(graph, layout)
+  unfold are_firsts(firsts, count)
+}
+
+proof fn index_is_on_route(routes: Routes, graph: Graph, layout: Layout, number: Int, index: Int) {
+  require routes.are_for(graph, layout), routes.is_on(graph, index, number)
+
+  (route, deal, end) = (routes.routes[number], deal_at(graph, index), graph.stages.size)
+  claim graph.has(deal),
+    are_certain(graph, deal, 0, route.certain),
+    is_reciprocal(route.reciprocal, scale_at(graph, deal, end))
+  claim index - routes.first_indexes[number] == offset_at(graph, deal, end),
+    offset_at(graph, deal, end) < scale_at(graph, deal, end)
+
+  unfold routes.are_for(graph, layout)
+  unfold route.is_for(graph, span_of(graph, routes.first_indexes, number))
+  index_has_a_deal(graph, index)
+  offset_is_in_range(graph, deal, end)
+}
+
+proof fn column_fits(
+  routes: Routes,
+  graph: Graph,
+  layout: Layout,
+  at: Size,
+  number: Int,
+  index: Int,
+) {
+  require routes.are_for(graph, layout),
+    routes.is_on(graph, index, number),
+    at < routes.columns.size
+
+  (column, span) = (routes.columns[at], span_of(graph, routes.first_indexes, number))
+  claim column.fits(graph, layout, number, deal_at(graph, index))
+
+  prove column.has_digit(graph, layout, number, span) by { unfold routes.are_for(graph, layout) }
+  unfold column.digits[number].is_for(graph, layout, span, column.stage)
+}
+
+proof fn column_is_next(graph: Graph, columns: [Column], number: Size) {
+  require are_columns(graph, columns, 0), number < columns.size
+
+  column = columns[number]
+  claim column.is_of(graph), none_pick(graph, column.stage + 1, stage_after(graph, columns, number))
+  claim column.seat < graph.paths.hands.size,
+    graph.paths.hands[column.seat] == graph.stages[column.stage].step.hand
+
+  unfold are_columns(graph, columns, 0)
+  stage_at(graph, column.stage)
+}
+
+proof fn columns_end(graph: Graph, columns: [Column]) {
+  require are_columns(graph, columns, 0)
+  claim none_pick(graph, 0, stage_after(graph, columns, columns.size))
+
+  unfold are_columns(graph, columns, 0)
+}
+
+proof fn reading_starts<max_lanes>(
+  graph: Graph,
+  layout: Layout,
+  indexes: [i128],
+  picks: [[u64; max_lanes]; max_hands],
+) {
+  require has_room(graph),
+    indexes.size <= max_lanes,
+    every seat in 0..max_hands {
+      every lane in 0..max_lanes { picks[seat][lane] == 0 }
+    }
+
+  claim are_picks(graph, layout, indexes, graph.stages.size, picks)
+
+  prove every hand in graph.paths.hands {
+    every index in indexes {
+      layout.picks_ahead(graph, deal_at(graph, index), graph.stages.size, hand) == 0
+    }
+  } by {
+    picks_run_out(layout, graph, deal_at(graph, index), hand)
+  }
+}
+
+proof fn nothing_is_picked(
+  graph: Graph,
+  layout: Layout,
+  deal: [Cards],
+  first: Int,
+  end: Int,
+  hand: Int,
+) {
+  require graph.has(deal), none_pick(graph, first, end)
+  claim layout.picks_ahead(graph, deal, first, hand) == layout.picks_ahead(graph, deal, end, hand)
+  claim scale_at(graph, deal, first) == scale_at(graph, deal, end),
+    offset_at(graph, deal, first) == offset_at(graph, deal, end)
+  decreases end - first
+
+  unfold none_pick(graph, first, end)
+  if first < end {
+    prove none_pick(graph, first + 1, end)
+    nothing_is_picked(graph, layout, deal, first + 1, end, hand)
+    picks_pass(layout, graph, deal, first, hand)
+    digit_is_skipped(graph, deal, first)
+  }
+}
+
+proof fn stages_are_skipped<max_lanes>(
+  graph: Graph,
+  layout: Layout,
+  indexes: [i128],
+  first: Int,
+  end: Int,
+  fractions: [u64; max_lanes],
+  picks: [[u64; max_lanes]; max_hands],
+) {
+  require have_deals(graph, indexes), none_pick(graph, first, end)
+  require are_fractions(graph, indexes, end, fractions),
+    are_picks(graph, layout, indexes, end, picks)
+  claim are_fractions(graph, indexes, first, fractions),
+    are_picks(graph, layout, indexes, first, picks)
+
+  prove every lane, index in indexes {
+    is_fraction_at(graph, deal_at(graph, index), first, fractions[lane])
+  } by {
+    nothing_is_picked(graph, layout, deal_at(graph, index), first, end, 0)
+  }
+
+  prove every seat, hand in graph.paths.hands {
+    every lane, index in indexes {
+      picks[seat][lane] == layout.picks_ahead(graph, deal_at(graph, index), first, hand)
+    }
+  } by {
+    nothing_is_picked(graph, layout, deal_at(graph, index), first, end, hand)
+  }
+}
+
+proof fn other_picks_pass<max_lanes>(
+  graph: Graph,
+  layout: Layout,
+  indexes: [i128],
+  at: Size,
+  was: [[u64; max_lanes]; max_hands],
+  picks: [[u64; max_lanes]; max_hands],
+) {
+  require at < graph.stages.size, are_picks(graph, layout, indexes, at + 1, was)
+
+  step = graph.stages[at].step
+
+  require step.seat < max_hands, is_row(graph, layout, indexes, at, step.hand, picks[step.seat])
+  require every seat in 0..max_hands { seat == step.seat or picks[seat] == was[seat] }
+
+  claim are_picks(graph, layout, indexes, at, picks)
+
+  stage_at(graph, at)
+  prove every seat, hand in graph.paths.hands {
+    is_row(graph, layout, indexes, at, hand, picks[seat])
+  } by {
+    seats_differ(graph, seat, step.seat)
+    if seat != step.seat {
+      prove is_row(graph, layout, indexes, at + 1, hand, was[seat])
+      prove every lane, index in indexes {
+        was[seat][lane] == layout.picks_ahead(graph, deal_at(graph, index), at, hand)
+      } by {
+        picks_pass(layout, graph, deal_at(graph, index), at, hand)
+      }
+    }
+  }
+}
+
+proof fn picks_are_read<max_lanes>(
+  graph: Graph,
+  layout: Layout,
+  indexes: [i128],
+  picks: [[u64; max_lanes]; max_hands],
+) {
+  require layout.is_for(graph),
+    have_deals(graph, indexes),
+    indexes.size <= max_lanes,
+    are_picks(graph, layout, indexes, 0, picks)
+  claim layout.has_picks(graph, indexes, picks)
+}
+
+proof fn lane_is_whole(
+  routes: Routes,
+  graph: Graph,
+  layout: Layout,
+  number: Int,
+  index: Int,
+  deals: [Cards],
+  lane: Int,
+) {
+  (deal, hands) = (deal_at(graph, index), graph.paths.holdings.known.size)
+
+  require routes.are_for(graph, layout), routes.is_on(graph, index, number), hands <= max_hands
+  require every hand in 0..hands {
+    cell(deals, hands, lane, hand)
+      == routes.routes[number].certain[hand] | dealt_to(graph, deal, hand)
+  }
+
+  claim cells.is_in_lane(deals, lane, deal)
+
+  index_is_on_route(routes, graph, layout, number, index)
+  index_has_a_deal(graph, index)
+  prove every hand in 0..hands { cell(deals, hands, lane, hand) == deal[hand] } by {
+    hand_is_whole(graph, deal, hand)
+    unfold are_certain(graph, deal, 0, routes.routes[number].certain)
+  }
+}
