@@ -39,11 +39,13 @@ pub fn Deals.new(
   max_table_size: TableSize = default_max_table_size,
 ) -> Deals fails Contradiction | TooLarge {
   claim if succeeds { identical(result.evidence, old evidence) }
+  claim if succeeds { result.evidence.fits(result.numbered(0)) }
   claim if fails Contradiction(_) {
     every deal: List<Cards> { not (old evidence).fits(deal) }
   }
 
   dealer = Dealer.new(Graph.new(evidence, max_table_size))
+  proof index_has_a_deal(dealer.graph, 0)
   Deals { evidence, dealer }
 }
 
@@ -56,7 +58,7 @@ pub fn Deals.odds(self) -> Odds { odds.of(@dealer.graph) }
 pub fn Deals.at(self, index: i128) -> List<Cards> {
   require 0 <= index < @count()
   claim result.size == @evidence.hands.size
-  claim @evidence.fits(result)
+  claim @evidence.fits(result), result == @numbered(index), @number_of(result) == index
 
   var deal = List.filled(@evidence.hands.size, Cards(0))
   @dealer.write_at(index, edit deal)
@@ -100,7 +102,16 @@ pub fn Deals.draw_many(self, edit rng: Rng, edit deals: [Cards]) {
 // Returns a deal's index, or none if the deal doesn't fit the evidence.
 pub fn Deals.index_of(self, deal: [Cards]) -> i128? {
   claim (result is not none) == @evidence.fits(deal)
+  claim if result is some(index) {
+    index == @number_of(deal) and 0 <= index < @count() and @numbered(index) == deal
+  }
 
   if not @evidence.allows(deal) { return none }
+  proof deal_has_an_index(@dealer.graph, deal)
   indexes.index_of(@dealer.graph, deal)
 }
+
+// What `at` and `index_of` return, for proofs.
+pub spec fn Deals.numbered(self, index: Int) -> [Cards] { deal_at(@dealer.graph, index) }
+
+pub spec fn Deals.number_of(self, deal: [Cards]) -> Int { @dealer.graph.index(deal) }

@@ -1,8 +1,26 @@
-// Laws in a player's words, which hold of every deal that the package returns, since each one fits
-// its evidence. This file is only here for its proofs.
+// Laws in a player's words. This file is only here for its proofs.
 import ./core/cards { Card, Cards, has }
 import ./core/evidence { Evidence, union }
+import ./deals { Deals }
 
+// These two make the count exact, since they pair the deals that fit with the numbers below it.
+pub proof fn a_deal_that_fits_has_an_index(fitting: Deals, deal: List<Cards>) {
+  require fitting.evidence.allows(deal)
+  claim if fitting.index_of(deal) returns found {
+    found is some(index)
+      and 0 <= index < fitting.count()
+      and if fitting.at(index) returns same { same == deal }
+  }
+}
+
+pub proof fn each_index_has_its_own_deal(fitting: Deals, index: i128) {
+  require 0 <= index < fitting.count()
+  claim if fitting.at(index) returns deal {
+    fitting.evidence.fits(deal) and if fitting.index_of(deal) returns found { found == index }
+  }
+}
+
+// These hold of every deal that the package returns, since each one fits its evidence.
 // No card is lost, and none that has been seen turns up again.
 pub proof fn a_card_is_dealt_just_if_unseen(known: Evidence, deal: [Cards], card: Card) {
   require known.allows(deal)
