@@ -1,4 +1,7 @@
 // Keeps deals end to end in one list, in which a *cell* is one hand of one deal.
+
+must only panic explicitly
+
 import ./cards { Cards }
 
 pub spec fn cell(deals: [Cards], hands: Int, lane: Int, hand: Int) -> Cards {
@@ -7,12 +10,17 @@ pub spec fn cell(deals: [Cards], hands: Int, lane: Int, hand: Int) -> Cards {
   if 0 <= at < deals.size { deals[at] } else { 0 }
 }
 
+pub spec fn has_lane(deals: [Cards], hands: Int, lane: Int) -> Bool {
+  lane * hands + hands <= deals.size
+}
+
 // The list has this deal in this lane.
 pub spec fn is_in_lane(deals: [Cards], lane: Int, deal: [Cards]) -> Bool {
   every hand, held in deal { cell(deals, deal.size, lane, hand) == held }
 }
 
 pub inline fn get(deals: [Cards], hands: Size, lane: Size, hand: Size) -> Cards {
+  proved require hand < hands, has_lane(deals, hands, lane)
   claim result == cell(deals, hands, lane, hand)
 
   proof unfold cell(deals, hands, lane, hand)
@@ -20,7 +28,7 @@ pub inline fn get(deals: [Cards], hands: Size, lane: Size, hand: Size) -> Cards 
 }
 
 pub inline fn put(edit deals: [Cards], hands: Size, lane: Size, hand: Size, cards: Cards) {
-  proved require hand < hands
+  proved require hand < hands, has_lane(deals, hands, lane)
   claim cell(deals, hands, lane, hand) == cards
   claim every other_lane: Size {
     every other in 0..hands {

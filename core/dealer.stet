@@ -2,10 +2,14 @@
 //
 // One deal is a long chain of lookups, each waiting for the last. So the work is done for many
 // deals side by side, a step at a time, and each of those is called a lane.
+
+must only panic explicitly
+
 import random { Rng }
 import ./cards { Cards }
 import ./cells {
-  block_is_written, cell, deal_in, get, is_in_lane, lane_has_deal, only_lane_has_deal, put,
+  block_is_written, cell, deal_in, get, has_lane, is_in_lane, lanes_are_apart, lane_has_deal,
+  only_lane_has_deal, put,
 }
 import ./graph { Graph }
 import ./layout { Layout }
@@ -23,19 +27,20 @@ const max_listed = 256
 
 pub type Dealer { pub readonly graph: Graph, layout: Layout, shortcut: Shortcut }
   claim @layout.is_for(@graph)
-  claim if @shortcut is :listed(listed) { @graph.count <= max_listed and is_listed(@graph, listed) }
-  claim if @shortcut is :routes(routes) {
-    @graph.count < 1 << 63 and routes.are_for(@graph, @layout)
-  }
+  claim if @shortcut is :listed(listed) { is_listed(@graph, listed) }
+  claim if @shortcut is :routes(routes) { routes.are_for(@graph, @layout) }
+  claim @shortcut is :walk or @graph.count < 1 << 63
 
 // `listed` has every deal, end to end.
 type Shortcut = listed(List<Cards>) | routes(Routes) | walk
 
 spec fn is_listed(graph: Graph, listed: [Cards]) -> Bool {
   opaque
-  listed.size == Int(graph.count) * graph.hand_count() and every index in 0..Int(graph.count) {
-    deal_in(listed, graph.hand_count(), index) == deal_at(graph, index)
-  }
+  graph.count <= max_listed
+    and listed.size == Int(graph.count) * graph.hand_count()
+    and every index in 0..Int(graph.count) {
+      deal_in(listed, graph.hand_count(), index) == deal_at(graph, index)
+    }
 }
 
 // Each of the first lanes has one of the graph's deals.
@@ -97,7 +102,13 @@ inline fn copy_listed(
   graph: ProofOnly<Graph>,
 ) {
   proved require is_listed(graph, listed), hands == graph.hand_count(), are_indexes(graph, drawn)
+  proved require deals.size == drawn.size * hands
   claim every lane, index in drawn { is_in_lane(deals, lane, deal_at(graph, index)) }
+
+  prove every index in drawn { index < max_listed and has_lane(listed, hands, index) } by {
+    unfold is_listed(graph, listed)
+    lanes_are_apart(hands, index, Int(graph.count))
+  }
 
   // Most games hide three hands, so that gets a loop that's unrolled.
   if hands == 3 {
@@ -112,6 +123,8 @@ inline fn copy_listed(
 }
 
 inline fn copy_each(listed: [Cards], hands: Size, drawn: [u64], edit deals: [Cards]) {
+  proved require deals.size == drawn.size * hands
+  proved require every index in drawn { index < max_listed and has_lane(listed, hands, index) }
   claim every lane, index in drawn {
     every hand in 0..hands {
       cell(deals, hands, lane, hand) == cell(listed, hands, index, hand)
@@ -142,7 +155,8 @@ inline fn copy_each(listed: [Cards], hands: Size, drawn: [u64], edit deals: [Car
 }
 
 pub fn Dealer.write_at(self, index: i128, edit deal: [Cards]) {
-  require 0 <= index < @graph.count, deal.size == @graph.hand_count()
+  require 0 <= index < @graph.count
+  proved require deal.size == @graph.hand_count()
   claim deal == deal_at(@graph, index)
 
   if @shortcut is :walk { return write_by_walk(@graph, @layout, index, edit deal) }
@@ -179,7 +193,7 @@ inline fn Dealer.write_by_shortcut(self, index: u64, edit deal: [Cards]) {
 
 // Writes deals end to end, which are those that as many calls of `draw_one` would give.
 pub simd fn Dealer.draw_many(self, edit rng: Rng, count: Size, edit deals: [Cards]) {
-  require deals.size == count * @graph.hand_count()
+  proved require deals.size == count * @graph.hand_count()
   claim are_dealt(@graph, deals, count)
 
   hands = @graph.hand_count()
@@ -196,7 +210,7 @@ pub simd fn Dealer.draw_many(self, edit rng: Rng, count: Size, edit deals: [Card
 
 // `drawn` is scratch space, with room for an index for each deal.
 inline fn Dealer.draw_block(self, edit rng: Rng, edit drawn: [u64], edit deals: [Cards]) {
-  proved require deals.size == drawn.size * @graph.hand_count()
+  proved require drawn.size <= block_lanes, deals.size == drawn.size * @graph.hand_count()
   claim are_dealt(@graph, deals, drawn.size)
 
   (lanes, hands) = (drawn.size, @graph.hand_count())
@@ -256,6 +270,7 @@ simd fn write_on_routes(
   proved require routes.are_for(graph, layout),
     are_indexes(graph, drawn),
     deals.size == drawn.size * graph.hand_count()
+  require drawn.size <= block_lanes
   claim every lane, index in drawn {
     deal_in(deals, graph.hand_count(), lane) == deal_at(graph, index)
   }
@@ -280,6 +295,7 @@ simd fn draw_by_walks(
   lanes: Size,
   edit deals: [Cards],
 ) {
+  require lanes <= block_lanes, graph.paths.hands.size <= block_seats
   proved require layout.is_for(graph), deals.size == lanes * graph.hand_count()
   claim are_dealt(graph, deals, lanes)
 

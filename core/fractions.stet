@@ -2,11 +2,14 @@
 //
 // The deals along one path have consecutive indexes. Once the first of those is taken off, an index
 // is a number whose digits are the ranks, with the last step's highest.
+
+must only panic explicitly
+
 import u128 { U128 }
 import ./cards { Cards }
 import ./graph { Graph }
 import ./turns { only_picks_have_choices, stage_at }
-import ./ways { rank_in, rank_is_a_choice }
+import ./ways { products_rise, rank_in, rank_is_a_choice }
 
 // A fraction's units are 2^-64.
 spec fn whole() -> Int { 1 << 64 }
@@ -101,11 +104,6 @@ pub inline fn take_digit(
   )
   fraction = low
   high
-}
-
-proof fn products_rise(a: Int, b: Int, by_each: Int) {
-  require by_each >= 0
-  claim if a <= b { a * by_each <= b * by_each }
 }
 
 proof fn fraction_is_close(fraction: u64, offset: Int, reciprocal: Int, scale: Int) {

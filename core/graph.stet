@@ -1,4 +1,7 @@
 // Counts deals by dynamic programming, and keeps the table as a graph.
+
+must only panic explicitly
+
 import ./cards { Cards, SmallCount }
 import ./evidence { Contradiction, Evidence }
 import ./explore { TableSize, TooLarge, explore }
@@ -7,7 +10,7 @@ import ./groups { group_cards }
 import ./order { order_groups }
 import ./plan { plan }
 import ./steps { Step }
-import ./totals { Totals }
+import ./totals { Totals, search_width, totals_at_ends }
 import ./ways { are_counted, rank_in, way_at }
 
 // A step, and the edges of the layer before it.
@@ -32,6 +35,7 @@ pub type Graph {
   pub readonly count: DealCount,
 }
   claim are_counted(@paths, @totals), @count == @totals.from(@paths.start)
+  claim @totals.narrow.size == @paths.edges.size + search_width
   claim @stages.size == @paths.steps.size
   claim every at, stage in @stages { is_stage(@paths, at, stage) }
 
@@ -80,6 +84,7 @@ pub fn Graph.new(evidence: Evidence, max_size: TableSize) -> Graph fails Contrad
   order_groups(edit grouping.groups, grouping.limits)
   paths = explore(plan(grouping), max_size)
   totals = Totals.of(paths)
+  proof totals_at_ends(totals, paths)
   prove every deal: List<Cards> {
     if paths.lead_to(deal) { totals.from(paths.start) > 0 }
   } by {
@@ -113,7 +118,7 @@ fn stage_of(paths: Paths, totals: Totals, at: Size) -> Stage {
     }
 
     edge = paths.edges[number]
-    leads_on = is_live(totals, edge)
+    leads_on = totals.is_live(edge)
     takes_some |= leads_on & (edge.share > 0)
     leaves_some |= leads_on & (edge.share < edge.pool)
     largest_pool = max(largest_pool, edge.pool)
@@ -154,9 +159,4 @@ spec fn is_covered(
     and if totals.from(edge.node()) > 0 {
       (takes_some or edge.share == 0) and (leaves_some or edge.share >= edge.pool)
     }
-}
-
-// Whether an edge can lead to a deal.
-pub inline fn is_live(totals: Totals, edge: Edge) -> Bool {
-  totals.get(edge.node().last_edge()) > 0
 }

@@ -2,6 +2,8 @@
 // two cards of a group apart, so a count only has to follow how many of them each hand gets.
 part proofs/groups
 
+must only panic explicitly
+
 import ./cards { Cards, lowest }
 import ./evidence { Contradiction, Evidence, Hand, Limit, held_by_elimination, places_each_once }
 import ./holdings {

@@ -1,10 +1,14 @@
 // Turns a deal into its index.
+
+must only panic explicitly
+
 import ./cards { Cards }
 import ./graph { Graph }
 import ./paths { Node, Paths, deal_edge, gives, path_step }
 import ./steps { Step, pool_at, progress_at }
 import ./subsets { rank_of }
-import ./ways
+import ./numbering
+import ./ways { products_rise }
 
 pub fn index_of(graph: Graph, deal: [Cards]) -> i128 {
   proved require graph.has(deal)
@@ -18,6 +22,7 @@ pub fn index_of(graph: Graph, deal: [Cards]) -> i128 {
 
     invariant node == paths.node_at(deal, at)
     invariant Int(index) + Int(scale) * graph.way(deal, at) == graph.index(deal)
+    invariant index >= 0, scale > 0, Int(scale) * graph.totals.from(node) <= graph.count
     invariant progress.next_hand == 0 or left == pool_at(deal, progress.group, progress.next_hand)
 
     proof step_is_read(graph, deal, at)
@@ -34,6 +39,7 @@ pub fn index_of(graph: Graph, deal: [Cards]) -> i128 {
       edge.choices(step),
       graph.way(deal, at + 1),
     )
+    proof digit_fits(graph, deal, at, Int(index), Int(scale))
     index += scale * (graph.totals.skipped(paths.edges, number) + chosen)
     scale *= edge.choices(step)
     node = edge.node()
@@ -92,4 +98,33 @@ proof fn step_is_read(graph: Graph, deal: [Cards], at: Size) {
   if not step.is_single_card {
     steps.step_divides_pool(paths.holdings, paths.hands, step, deal)
   }
+}
+
+// No number on the way is larger than the count.
+proof fn digit_fits(graph: Graph, deal: [Cards], at: Size, index: Int, scale: Int) {
+  (paths, totals) = (graph.paths, graph.totals)
+
+  require graph.has(deal),
+    at < paths.steps.size,
+    index >= 0,
+    scale > 0,
+    index + scale * graph.way(deal, at) == graph.index(deal)
+  require scale * totals.from(paths.node_at(deal, at)) <= graph.count
+
+  (node, number, step) = (paths.node_at(deal, at), paths.edge_at(deal, at), paths.steps[at])
+  (digit, edge) =
+    (totals.before(paths.edges, number) + ways.rank_in(step, deal), paths.edges[number])
+  claim 0 <= number < paths.edges.size, 0 <= scale * digit, index + scale * digit < graph.count
+  claim 0 < scale * edge.choices(step) <= graph.count,
+    (scale * edge.choices(step)) * totals.from(edge.node()) <= graph.count
+
+  deal_edge(paths, deal, at)
+  numbering.deal_has_an_index(graph, deal)
+  ways.way_has_digits(paths, totals, deal, at)
+  ways.way_is_in_range(paths, totals, deal, at + 1)
+  ways.ways_add_up(paths, totals, at, node, paths.left_at(deal, at), number)
+  ways.ways_add_up(paths, totals, at, node, paths.left_at(deal, at), node.last_edge())
+  products_rise(digit, graph.way(deal, at), scale)
+  products_rise(edge.choices(step) * totals.from(edge.node()), totals.from(node), scale)
+  products_rise(1, totals.from(edge.node()), scale * edge.choices(step))
 }

@@ -5,6 +5,8 @@
 // bit for every place, even in a group that it doesn't pick from, and so are ready to use.
 part proofs/layout
 
+must only panic explicitly
+
 import ./cards { Cards, counts_add }
 import ./cells { cell, put }
 import ./graph { Graph, Stage }
@@ -138,7 +140,7 @@ pub inline fn Layout.write_deals<seats, max_lanes>(
   graph: ProofOnly<Graph>,
   indexes: ProofOnly<List<i128>>,
 ) {
-  require lanes <= max_lanes, deals.size == lanes * @turns.size
+  proved require deals.size == lanes * graph.hand_count()
   proved require indexes.size == lanes, @has_picks(graph, indexes, picks)
   claim every lane, index in indexes {
     every hand in 0..graph.paths.holdings.known.size {
@@ -172,6 +174,7 @@ inline fn Layout.write_three_hands<seats, max_lanes>(
   indexes: ProofOnly<List<i128>>,
 ) {
   proved require indexes.size == lanes, @has_picks(graph, indexes, picks)
+  proved require deals.size == lanes * 3
   proved require bytes == @places.tables.size, @turns.size == 3, @turns[2].picks_from == 0
   claim every lane, index in indexes {
     every hand in 0..3 {
@@ -250,6 +253,7 @@ inline fn Layout.write_any_hands<seats, max_lanes>(
   indexes: ProofOnly<List<i128>>,
 ) {
   proved require indexes.size == lanes, @has_picks(graph, indexes, picks)
+  proved require deals.size == lanes * @turns.size
   claim every lane, index in indexes {
     every hand in 0..@turns.size {
       cell(deals, @turns.size, lane, hand)

@@ -50,10 +50,10 @@ pub data Layer { first_edge: Size, end_edge: Size }
 pub data Paths {
   holdings: Holdings,
   // The hand that's in each seat.
-  hands: List<Size>,
+  hands: List<Size> where it.size <= 64,
   steps: List<Step>,
   layers: List<Layer>,
-  edges: List<Edge>,
+  edges: List<Edge> where it.size < 1 << 32,
   // The node that every deal starts from.
   start: Node,
 }

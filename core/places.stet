@@ -2,6 +2,8 @@
 // lie end to end, the first at the top, with each one's lowest card highest.
 part proofs/places
 
+must only panic explicitly
+
 import ./cards { Cards, counts_add, no_cards }
 import ./holdings { Holdings }
 import ./patterns { low_mask, pattern_of }

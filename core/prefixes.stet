@@ -1,21 +1,29 @@
 // Lists every path through the graph, if it has few, with the indexes of the deals along each.
 part proofs/prefixes
 
+must only panic explicitly
+
 import ./cards { Cards }
 import ./fractions { choices_at, offset_at, offset_is_in_range, scale_at }
-import ./graph { Graph, is_live }
+import ./graph { Graph }
 import ./paths { Node, dead_end, deal_edge, is_share, node_edge }
 import ./subsets
 import ./totals { totals_at_ends }
 import ./turns
-import ./ways { rank_in, way_has_digits, way_is_in_range, ways_add_up }
+import ./ways { products_rise, rank_in, way_has_digits, way_is_in_range, ways_add_up }
 
 // The start of a path, as its last edge and the number of the prefix before that. Its edges have
 // `scale` ways to choose their cards, and its deals' indexes start at `first`.
-pub data Prefix { first: u64 = 0, scale: u64 = 1, edge: u32 = 0, before: u32 = 0, length: u32 = 0 }
+pub data Prefix {
+  first: u64 = 0,
+  scale: u64 = 1,
+  edge: u32 = 0,
+  before: Size = 0,
+  length: ProofOnly<Size> = proof_only(0),
+}
 
 // The node that the prefix leads to.
-inline fn Prefix.node(self, graph: Graph) -> Node {
+spec fn Prefix.node(self, graph: Graph) -> Node {
   if @length == 0 or @edge >= graph.paths.edges.size {
     graph.paths.start
   } else {
@@ -60,8 +68,10 @@ pub spec fn covered(graph: Graph, prefixes: [Prefix], first: Int, end: Int) -> I
 // Lists the prefixes that can lead to a deal, by length and then in order, so that the whole paths
 // come last. Also returns where those start, or returns none if there are too many.
 pub inline fn list_prefixes(graph: Graph, max_paths: Size) -> (List<Prefix>, Size)? {
+  require graph.count < 1 << 63, max_paths > 0
   claim if result is some((prefixes, first)) {
-    are_prefixes(graph, prefixes)
+    prefixes.size - first <= max_paths
+      and are_prefixes(graph, prefixes)
       and share_out(graph, prefixes, first, prefixes.size, graph.stages.size, Int(graph.count))
   }
 
@@ -72,6 +82,8 @@ pub inline fn list_prefixes(graph: Graph, max_paths: Size) -> (List<Prefix>, Siz
   for length, stage in graph.stages {
     invariant are_prefixes(graph, prefixes),
       share_out(graph, prefixes, first, prefixes.size, length, Int(graph.count))
+
+    invariant prefixes.size - first <= max_paths
 
     next_first = prefixes.size
     proof layer_starts(graph, prefixes, first, length)
@@ -86,8 +98,9 @@ pub inline fn list_prefixes(graph: Graph, max_paths: Size) -> (List<Prefix>, Siz
       )
 
       prefix = prefixes[before]
-      node = prefix.node(graph)
       proof prefix_is_next(graph, prefixes, first, next_first, length, before)
+      proof prefix_is_within(graph, prefixes, before)
+      node = if length == 0 { graph.paths.start } else { graph.paths.edges[prefix.edge].node() }
       for edge in Int(node.first_edge)..node.last_edge() + 1 {
         invariant before < prefixes.size, prefixes[before] == prefix
         invariant are_listed(
@@ -100,13 +113,14 @@ pub inline fn list_prefixes(graph: Graph, max_paths: Size) -> (List<Prefix>, Siz
         )
 
         proof edge_is_next(graph, prefix, edge)
-        if is_live(graph.totals, graph.paths.edges[edge]) {
+        if graph.totals.is_live(graph.paths.edges[edge]) {
+          proof longer_fits(graph, prefix, edge)
           longer = Prefix {
             first: prefix.first + prefix.scale * u64(graph.totals.skipped(graph.paths.edges, edge)),
             scale: prefix.scale * graph.paths.edges[edge].choices(stage.step),
             edge: u32(edge),
-            before: u32(before),
-            length: u32(length + 1),
+            before,
+            length: proof_only(length + 1),
           }
 
           spec was = prefixes

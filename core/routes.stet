@@ -4,6 +4,8 @@
 // picks. Those picks' ranks are the digits of the index, once the path's first index is taken off.
 part proofs/routes
 
+must only panic explicitly
+
 import u128 { U128 }
 import ./cards { Cards, Shift, SmallCount }
 import ./cells { cell }
@@ -65,7 +67,7 @@ pub type Routes {
 
 // A route that's being read back from its end.
 data Draft {
-  prefix: u32,
+  prefix: Size,
   certain: [Cards; max_hands],
   picks_filled: [u8; max_hands] = [0; max_hands],
 }
@@ -74,6 +76,7 @@ pub spec fn Routes.are_for(self, graph: Graph, layout: Layout) -> Bool {
   opaque
   layout.is_for(graph)
     and has_room(graph)
+    and @routes.size <= max_routes
     and are_firsts(@first_indexes, @routes.size)
     and are_columns(graph, @columns, 0)
     and every number, route in @routes {
@@ -107,6 +110,7 @@ pub simd fn Routes.of(graph: Graph, layout: Layout) -> Routes? {
       have_digits(graph, layout, first_indexes, drafts.size, columns)
 
     spec was = columns
+    proof stage_at(graph, at)
     if stage.role is :picks {
       digits = read_digits(graph, layout, prefixes, at, edit drafts, proof_only(first_indexes))
       columns.push(Column {
@@ -184,7 +188,9 @@ inline fn start_drafts(
   first_path: Size,
   firsts: ProofOnly<List<u64>>,
 ) -> List<Draft> {
-  proved require has_room(graph), are_spans(graph, prefixes, first_path, firsts)
+  proved require has_room(graph),
+    are_prefixes(graph, prefixes),
+    are_spans(graph, prefixes, first_path, firsts)
   claim result.size == prefixes.size - first_path,
     are_drafts(graph, prefixes, firsts, graph.stages.size, result)
 
@@ -196,7 +202,7 @@ inline fn start_drafts(
   }
 
   drafts = List.filled_by(prefixes.size - first_path, number => Draft {
-    prefix: u32(first_path + number),
+    prefix: first_path + number,
     certain: known,
   })
 
@@ -242,6 +248,7 @@ inline fn read_digits(
     }
 
     spec was = drafts[number]
+    proof draft_has_edge(graph, layout, prefixes, span_of(graph, firsts, number), at, was)
     edit draft = drafts[number]
     prefix = prefixes[draft.prefix]
     Edge { share, pool, .. } = graph.paths.edges[prefix.edge]
@@ -288,6 +295,7 @@ inline fn read_others(
     }
 
     spec was = drafts[number]
+    proof draft_has_edge(graph, layout, prefixes, span_of(graph, firsts, number), at, was)
     edit draft = drafts[number]
     prefix = prefixes[draft.prefix]
     if role is :chooses_owner {
@@ -308,6 +316,7 @@ pub inline fn Routes.write_deals<max_lanes>(
   graph: ProofOnly<Graph>,
 ) {
   require indexes.size <= max_lanes
+  proved require deals.size == indexes.size * graph.hand_count()
   proved require @are_for(graph, layout), every index in indexes { index < graph.count }
   claim every lane, index in indexes { cells.is_in_lane(deals, lane, deal_at(graph, index)) }
 
@@ -412,6 +421,7 @@ inline fn Routes.follow<max_lanes>(
   indexes: ProofOnly<List<i128>>,
 ) {
   proved require @are_for(graph, layout), indexes.size == lanes, lanes <= max_lanes
+  proved require deals.size == lanes * graph.hand_count()
   proved require every lane, index in indexes {
     @is_found(graph, index, route_of(lane), fractions[lane])
   }
@@ -502,7 +512,7 @@ inline fn Routes.follow<max_lanes>(
   layout.write_deals(
     lanes,
     picks,
-    (lane, hand) => @routes[route_of(lane)].certain[hand],
+    (lane, hand) => @certain(route_of(lane), hand),
     edit deals,
     graph,
     indexes,
@@ -510,6 +520,11 @@ inline fn Routes.follow<max_lanes>(
   prove every lane, index in indexes { cells.is_in_lane(deals, lane, deal_at(graph, index)) } by {
     lane_is_whole(self, graph, layout, route_of(lane), index, deals, lane)
   }
+}
+
+// This is defined for any numbers, so that a claim can call it.
+inline fn Routes.certain(self, number: Size, hand: Size) -> Cards {
+  if number < @routes.size and hand < max_hands { @routes[number].certain[hand] } else { 0 }
 }
 
 inline fn Column.add_picks<max_lanes>(

@@ -2,6 +2,8 @@
 // choose(the pool's cards above this one, the subset's cards from this one up).
 part proofs/subsets
 
+must only panic explicitly
+
 import u128 { U128 }
 import ./cards { Cards, Count, counts_add }
 
@@ -25,7 +27,7 @@ pub inline fn choose(n: Count, k: Count) -> u64 { triangle[n][k] }
 pub spec fn binomial(n: Int, k: Int) -> Int {
   opaque
 
-  claim result >= 0
+  claim 0 <= result < 1 << 64
 
   if 0 <= n <= 64 and 0 <= k <= 64 { Int(choose(n, k)) } else { 0 }
 }
@@ -62,6 +64,7 @@ pub fn rank_of(pool: Cards, subset: Cards) -> u64 {
   require subset & ~pool == 0
   claim result == rank(pool, subset)
 
+  proof rank_is_in_range(pool, subset)
   var found: u64 = 0, rest = pool
   while rest & subset != 0 {
     invariant found + rank(rest, subset) == rank(pool, subset)

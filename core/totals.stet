@@ -8,7 +8,7 @@ import ./steps { Step }
 // How many numbers a search compares at once.
 pub const search_width = 8
 
-type Narrow = u64 where it < 1 << 63
+pub type Narrow = u64 where it < 1 << 63
 type Wide = i128 where it >= 0
 
 // For each edge, the ways to finish the deal by it or by an earlier edge of its node. The first
@@ -18,6 +18,7 @@ pub type Totals { pub readonly narrow: List<Narrow>, wide: List<Wide> = [] }
 pub inline fn Totals.is_wide(self, edge: Size) -> Bool { edge < @wide.size }
 
 pub inline fn Totals.get(self, edge: Size) -> Wide {
+  require edge < @narrow.size
   claim result == @at(edge)
 
   if @is_wide(edge) { @wide[edge] } else { @narrow[edge] }
@@ -25,10 +26,14 @@ pub inline fn Totals.get(self, edge: Size) -> Wide {
 
 // The ways to finish the deal by the earlier edges of this one's node.
 pub inline fn Totals.skipped(self, edges: [Edge], edge: Size) -> Wide {
+  require 0 < edge < edges.size, edge < @narrow.size
   claim result == @before(edges, edge)
 
   if edges[edge].opens_node { 0 } else { @get(edge - 1) }
 }
+
+// Whether an edge can lead to a deal.
+pub inline fn Totals.is_live(self, edge: Edge) -> Bool { @get(edge.node().last_edge()) > 0 }
 
 pub spec fn Totals.at(self, edge: Int) -> Int {
   claim result >= 0
@@ -130,35 +135,5 @@ fn Totals.add_up_wide(edit self, edges: [Edge], step: Step, layer: Layer) fails 
     spec was = self
     @wide[at] = total
     proof one_more_edge(was, self, edges, step, layer, at)
-  }
-}
-
-// Returns the first edge from this one on whose total is above `way`. Those totals can't be wide.
-pub inline fn Totals.find_edge(self, node: Size, way: u64) -> Size {
-  claim node <= result < @narrow.size, @narrow[result] > way
-  claim every at in node..result { @narrow[at] <= way }
-
-  var first = node
-  loop {
-    invariant node <= first
-    invariant every at in node..first { at < @narrow.size and @narrow[at] <= way }
-    decreases @narrow.size - first
-
-    totals = @narrow[first..first + search_width]
-    var is_past: u32 = 0
-    for lane in 0..search_width {
-      invariant every each in 0..32 {
-        has_bit(is_past, each) == (each < lane and totals[each] > way)
-      }
-
-      is_past |= if totals[lane] > way { u32(1) << lane } else { 0 }
-    }
-
-    prove every at in first..first + search_width {
-      has_bit(is_past, at - first) == (@narrow[at] > way)
-    }
-
-    if is_past != 0 { return first + is_past.trailing_zeros() }
-    first += search_width
   }
 }

@@ -1,4 +1,7 @@
 // Draws a random index. The standard generator only draws below a 64-bit number.
+
+must only panic explicitly
+
 import random { Rng }
 import u128 { U128 }
 

@@ -1,6 +1,8 @@
 // Turns indexes into deals by walking the graph, which undoes `ways.way_at` a step at a time.
 part proofs/walks
 
+must only panic explicitly
+
 import ./cards { Cards, SmallCount }
 import ./cells { cell, get, put }
 import ./graph { Graph, Stage, is_stage }
@@ -14,6 +16,7 @@ import ./paths { deal_edge, first_edge_of, path_step }
 import ./patterns { fits_in, low_bits, pattern_at }
 import ./steps { Step }
 import ./subsets { choose, divide }
+import ./totals { Narrow, search_width }
 import ./turns {
   is_picked_by, seats_differ, single_is_given, singles_are_seated, singles_from, stage_at,
 }
@@ -37,6 +40,7 @@ pub inline fn write_deals<seats, max_lanes>(
   edit deals: [Cards],
 ) {
   require indexes.size <= max_lanes, graph.paths.hands.size <= seats
+  proved require deals.size == indexes.size * graph.hand_count()
   proved require layout.is_for(graph), every index in indexes { 0 <= index < graph.count }
   claim are_written(graph, indexes, deals)
 
@@ -83,7 +87,7 @@ pub inline fn write_deals<seats, max_lanes>(
   layout.write_deals(
     indexes.size,
     picks,
-    (_, hand) => graph.paths.holdings.known[hand],
+    (_, hand) => graph.paths.holdings.known.get(hand) else 0,
     edit deals,
     proof_only(graph),
     proof_only(indexes),
@@ -273,7 +277,7 @@ inline fn cross(
   claim is_on_edge(graph, deal, at, result.0, result.1, result.2)
 
   proof edge_is_found(graph, deal, at)
-  number = graph.totals.find_edge(node, way)
+  number = find_edge(graph.totals.narrow, node, way, proof_only(graph.paths.edge_at(deal, at)))
   prove number == graph.paths.edge_at(deal, at)
   edge = graph.paths.edges[number]
 
@@ -281,6 +285,37 @@ inline fn cross(
   skipped = graph.totals.narrow[number - 1] & (u64(edge.opens_node) -% 1)
   prove skipped == graph.totals.before(graph.paths.edges, number)
   (edge.target, u32(number), way - skipped)
+}
+
+// Returns the first edge from this one on whose total is above `way`. There's one by `last`.
+inline fn find_edge(narrow: [Narrow], node: Size, way: u64, last: ProofOnly<Size>) -> Size {
+  proved require node <= last, last + search_width <= narrow.size, narrow[last] > way
+  claim node <= result < narrow.size, narrow[result] > way
+  claim every at in node..result { narrow[at] <= way }
+
+  var first = node
+  loop {
+    invariant node <= first <= last
+    invariant every at in node..first { at < narrow.size and narrow[at] <= way }
+    decreases narrow.size - first
+
+    totals = narrow[first..first + search_width]
+    var is_past: u32 = 0
+    for lane in 0..search_width {
+      invariant every each in 0..32 {
+        has_bit(is_past, each) == (each < lane and totals[each] > way)
+      }
+
+      is_past |= if totals[lane] > way { u32(1) << lane } else { 0 }
+    }
+
+    prove every at in first..first + search_width {
+      has_bit(is_past, at - first) == (narrow[at] > way)
+    }
+
+    if is_past != 0 { return first + is_past.trailing_zeros() }
+    first += search_width
+  }
 }
 
 inline fn Walks.add_singles<max_lanes, seats>(
@@ -346,6 +381,7 @@ inline fn Walks.add_picks(
 
     spec deal = deal_at(graph, indexes[lane])
     proof pattern_is_chosen(graph, deal, at, width)
+    proof picks_grow(layout, graph, deal, at)
     proof pick_is_found(graph, layout, deal, at, picks[lane])
     edge = graph.paths.edges[@edges[lane]]
     pattern = pattern_at(width, edge.share, @ranks[lane], proof_only(pattern_in(step, deal)))
@@ -373,6 +409,7 @@ inline fn write_singles<seats, max_lanes>(
     }
   }
 
+  proved require deals.size == indexes.size * known.size
   claim are_written(graph, indexes, deals)
 
   hands = graph.paths.holdings.known.size

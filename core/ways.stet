@@ -85,6 +85,11 @@ pub proof fn rank_is_a_choice(paths: Paths, deal: [Cards], at: Int) {
   }
 }
 
+pub proof fn products_rise(a: Int, b: Int, scale: Int) {
+  require scale >= 0
+  claim if a <= b { a * scale <= b * scale }
+}
+
 pub proof fn digits_are_in_range(digit: Int, base: Int, rest: Int, bound: Int) {
   require 0 <= digit < base, 0 <= rest < bound
   claim 0 <= digit + base * rest < base * bound

@@ -6,7 +6,11 @@ spec fn Turn.is_from(self, graph: Graph, at: Int, hand: Int, cards: Cards) -> Bo
   @picks_from == picks_from(graph.stages, at, hand)
     and @gets_rest_of == rests_from(graph.stages, at, hand)
     and @picks_from & ~cards == 0
-    and (@picks_from == 0 or (@seat < hands.size and hands[@seat] == hand))
+    and @is_seated(hands, hand)
+}
+
+spec fn Turn.is_seated(self, hands: [Size], hand: Int) -> Bool {
+  (@picks_from == 0 and @seat == 0) or (@seat < hands.size and hands[@seat] == hand)
 }
 
 spec fn Turn.is_placed(self, places: Places) -> Bool {
@@ -138,9 +142,7 @@ proof fn turns_are_for(layout: Layout, graph: Graph) {
 
   hands = graph.paths.hands
   claim layout.turns.size == graph.paths.holdings.known.size
-  claim every hand, turn in layout.turns {
-    turn.picks_from == 0 or (turn.seat < hands.size and hands[turn.seat] == hand)
-  }
+  claim every hand, turn in layout.turns { turn.is_seated(hands, hand) }
 
   unfold layout.is_for(graph)
 }

@@ -113,6 +113,7 @@ proof fn prefix_is_next(
 
   (prefix, node) = (prefixes[at], prefixes[at].node(graph))
   claim 0 <= first, next_first <= prefixes.size, prefix.length == length, prefix.is_sound(graph)
+  claim length == 0 or prefix.edge < graph.paths.edges.size
   claim prefix.start_of(graph, node.first_edge) == covered(graph, prefixes, first, at)
   claim prefix.start_of(graph, node.last_edge() + 1) == prefix.end(graph)
 
@@ -133,7 +134,7 @@ proof fn prefix_has_edge(graph: Graph, prefix: Prefix, number: Int) {
 
   (step, edge, skipped) =
     (paths.steps[prefix.length], paths.edges[number], totals.before(paths.edges, number))
-  claim number < paths.edges.size, prefix.scale > 0, edge.choices(step) > 0
+  claim 0 < number < paths.edges.size, prefix.scale > 0, edge.choices(step) > 0
   claim paths.is_node(prefix.length + 1, edge.node(), edge.left_after(step))
   claim skipped == if number == node.first_edge { 0 } else { totals.at(number - 1) }
   claim totals.at(number) == skipped + edge.choices(step) * totals.from(edge.node()),
@@ -160,7 +161,7 @@ proof fn edge_is_next(graph: Graph, prefix: Prefix, number: Int) {
     prefix.length < graph.paths.steps.size,
     node.first_edge <= number <= node.last_edge()
 
-  claim number < graph.paths.edges.size,
+  claim 0 < number < graph.paths.edges.size,
     graph.stages[prefix.length].step == graph.paths.steps[prefix.length]
   claim graph.totals.from(graph.paths.edges[number].node()) > 0
     or prefix.start_of(graph, number + 1) == prefix.start_of(graph, number)
@@ -169,6 +170,33 @@ proof fn edge_is_next(graph: Graph, prefix: Prefix, number: Int) {
   prefix_has_edge(graph, prefix, number)
   unfold prefix.start_of(graph, number)
   unfold prefix.start_of(graph, number + 1)
+}
+
+// No number in a longer prefix is larger than the count.
+proof fn longer_fits(graph: Graph, prefix: Prefix, number: Int) {
+  (paths, totals, node) = (graph.paths, graph.totals, prefix.node(graph))
+
+  require prefix.is_sound(graph),
+    prefix.length < paths.steps.size,
+    node.first_edge <= number <= node.last_edge()
+  require prefix.end(graph) <= graph.count,
+    number < paths.edges.size,
+    totals.from(paths.edges[number].node()) > 0
+
+  (skipped, choices) = (
+    totals.before(paths.edges, number),
+    Int(paths.edges[number].choices(paths.steps[prefix.length])),
+  )
+  claim skipped <= graph.count,
+    prefix.first + prefix.scale * skipped <= graph.count,
+    prefix.scale * choices <= graph.count
+
+  prefix_has_edge(graph, prefix, number)
+  unfold prefix.end(graph)
+  products_rise(1, totals.from(paths.edges[number].node()), choices)
+  products_rise(skipped, totals.from(node), prefix.scale)
+  products_rise(choices, totals.from(node), prefix.scale)
+  products_rise(1, prefix.scale, skipped)
 }
 
 proof fn prefix_goes_on(graph: Graph, shorter: Prefix, prefix: Prefix) {
@@ -230,11 +258,6 @@ proof fn prefix_is_added(
   unfold share_out(graph, now, next_first, now.size, length + 1, prefix.end(graph))
 }
 
-proof fn scales_rise(scale: Int, a: Int, b: Int) {
-  require scale >= 0
-  claim if a <= b { scale * a <= scale * b }
-}
-
 // A prefix's deals are among those of the one before it.
 pub proof fn prefix_is_within(graph: Graph, prefixes: [Prefix], at: Int) {
   require are_prefixes(graph, prefixes), 0 <= at < prefixes.size
@@ -256,14 +279,18 @@ pub proof fn prefix_is_within(graph: Graph, prefixes: [Prefix], at: Int) {
   prefix_at(graph, prefixes, at)
   unfold prefix.is_sound(graph)
   unfold prefix.end(graph)
-  scales_rise(prefix.scale, 1, graph.totals.from(prefix.node(graph)))
+  products_rise(1, graph.totals.from(prefix.node(graph)), prefix.scale)
   if prefix.length > 0 {
     prefix_is_within(graph, prefixes, prefix.before)
     prefix_has_edge(graph, shorter, prefix.edge)
     unfold shorter.end(graph)
     prove prefix.end(graph) == shorter.first + shorter.scale * graph.totals.at(prefix.edge)
-    scales_rise(shorter.scale, graph.totals.at(prefix.edge), graph.totals.from(shorter.node(graph)))
-    scales_rise(shorter.scale, 0, graph.totals.before(graph.paths.edges, prefix.edge))
+    products_rise(
+      graph.totals.at(prefix.edge),
+      graph.totals.from(shorter.node(graph)),
+      shorter.scale,
+    )
+    products_rise(0, graph.totals.before(graph.paths.edges, prefix.edge), shorter.scale)
   }
 
   if prefix.length == graph.stages.size {
@@ -326,8 +353,8 @@ proof fn deal_takes_edge(graph: Graph, shorter: Prefix, prefix: Prefix, deal: [C
     unfold prefix.end(graph)
     prove prefix.end(graph) == shorter.first + shorter.scale * total
     offset_is_in_range(graph, deal, at)
-    scales_rise(shorter.scale, way + 1, skipped)
-    scales_rise(shorter.scale, total, way)
+    products_rise(way + 1, skipped, shorter.scale)
+    products_rise(total, way, shorter.scale)
   }
 
   deal_edge(graph.paths, deal, at)

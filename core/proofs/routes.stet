@@ -54,7 +54,7 @@ spec fn Draft.is_at(self, graph: Graph, prefixes: [Prefix], span: Span, at: Int)
   opaque
   @prefix < prefixes.size
     and prefixes[@prefix].length == at
-    and prefixes[@prefix].first <= span.first
+    and prefixes[@prefix].first <= span.first < span.end
     and span.end <= prefixes[@prefix].end(graph)
     and every index in span.first..span.end {
       are_certain(graph, deal_at(graph, index), at, @certain)
@@ -273,6 +273,7 @@ proof fn firsts_are_listed(graph: Graph, prefixes: [Prefix], first_path: Size, f
 
 proof fn draft_starts(graph: Graph, prefixes: [Prefix], span: Span, draft: Draft) {
   require has_room(graph),
+    are_prefixes(graph, prefixes),
     draft.prefix < prefixes.size,
     every filled in draft.picks_filled { filled == 0 }
 
@@ -298,6 +299,7 @@ proof fn draft_starts(graph: Graph, prefixes: [Prefix], span: Span, draft: Draft
     unfold are_filled(graph, deal, end, draft.picks_filled)
   }
 
+  prefix_is_within(graph, prefixes, draft.prefix)
   unfold draft.is_at(graph, prefixes, span, end)
 }
 
@@ -325,6 +327,48 @@ proof fn draft_has_deal(
   prefix_is_within(graph, prefixes, draft.prefix)
   index_has_a_deal(graph, index)
   deal_has_prefix(graph, prefixes, draft.prefix, deal)
+}
+
+// A draft's numbers are in range, since its route has a deal.
+proof fn draft_has_edge(
+  graph: Graph,
+  layout: Layout,
+  prefixes: [Prefix],
+  span: Span,
+  at: Size,
+  draft: Draft,
+) {
+  require layout.is_for(graph),
+    has_room(graph),
+    are_prefixes(graph, prefixes),
+    at < graph.stages.size
+  require draft.is_at(graph, prefixes, span, at + 1)
+
+  (stage, edge) = (graph.stages[at], graph.paths.edges[prefixes[draft.prefix].edge])
+  (step, hands) = (stage.step, graph.paths.hands)
+  claim draft.prefix < prefixes.size,
+    prefixes[draft.prefix].edge < graph.paths.edges.size,
+    step.seat < max_hands
+  claim if stage.role is :chooses_owner {
+    edge.share < hands.size and hands[edge.share] < max_hands
+  }
+
+  claim if stage.role is :picks {
+    draft.picks_filled[step.seat] <= 64
+      and (if step.hand == 0 { layout.first_shift(step) } else { draft.picks_filled[step.seat] })
+        < 64
+  }
+
+  deal = deal_at(graph, span.first)
+  prove span.first < span.end by { unfold draft.is_at(graph, prefixes, span, at + 1) }
+  draft_has_deal(graph, prefixes, span, at + 1, draft, span.first)
+  stage_at(graph, at)
+  single_is_given(graph, deal, at, 0)
+  if stage.role is :chooses_owner { seats_differ(graph, edge.share, edge.share) }
+  if stage.role is :picks {
+    unfold are_filled(graph, deal, at + 1, draft.picks_filled)
+    picks_grow(layout, graph, deal, at)
+  }
 }
 
 spec fn is_given_back(
@@ -560,7 +604,7 @@ proof fn routes_are_for(routes: Routes, graph: Graph, layout: Layout) {
     has_room(graph),
     are_firsts(firsts, count),
     are_columns(graph, routes.columns, 0)
-  claim count > 0,
+  claim 0 < count <= max_routes,
     firsts.size == count + search_width,
     firsts[0] == 0,
     firsts[count] == u64.max_value()
