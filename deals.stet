@@ -11,6 +11,7 @@ import ./core/graph { Graph }
 import ./core/indexes
 import ./core/numbering { deal_at, deal_has_an_index, index_has_a_deal }
 import ./core/odds
+import ./core/uniform { is_drawn }
 
 pub type Card = cards.Card
 pub type Cards = cards.Cards
@@ -69,7 +70,7 @@ pub fn Deals.at(self, index: i128) -> List<Cards> {
 // Returns one of the deals, each equally likely.
 pub fn Deals.draw(self, edit rng: Rng) -> List<Cards> {
   claim result.size == @evidence.hands.size
-  claim @evidence.fits(result)
+  claim @evidence.fits(result), is_drawn(@number_of(result), @count(), old rng, rng)
 
   var deal = List.filled(@evidence.hands.size, Cards(0))
   @draw_into(edit rng, edit deal)
@@ -79,7 +80,7 @@ pub fn Deals.draw(self, edit rng: Rng) -> List<Cards> {
 // Like `draw`, but overwrites a deal that you already have, and so doesn't allocate.
 pub fn Deals.draw_into(self, edit rng: Rng, edit deal: [Cards]) {
   require deal.size == @evidence.hands.size
-  claim @evidence.fits(deal)
+  claim @evidence.fits(deal), is_drawn(@number_of(deal), @count(), old rng, rng)
   claim never allocates
 
   @dealer.draw_one(edit rng, edit deal)

@@ -165,7 +165,7 @@ pub fn Dealer.write_at(self, index: i128, edit deal: [Cards]) {
 
 pub inline fn Dealer.draw_one(self, edit rng: Rng, edit deal: [Cards]) {
   proved require deal.size == @graph.hand_count()
-  claim @graph.has(deal)
+  claim @graph.has(deal), uniform.is_drawn(@graph.index(deal), @graph.count, old rng, rng)
 
   if @shortcut is :walk {
     index = uniform.below(edit rng, @graph.count)
