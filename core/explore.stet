@@ -7,8 +7,8 @@ import ./edges { Starts, are_all_moves, are_starts, between, give_card, give_sha
 import ./holdings { held_by, meets }
 import ./moves { is_on_course, is_planned, is_tracked, state_in }
 import ./paths {
-  Edge, Layer, Node, Paths, are_layers, are_node_edges, dead_end, end, gives, layers_rise, root,
-  share_leaves_pool,
+  Edge, Layer, Node, Paths, are_layers, are_node_edges, dead_end, end, gives, is_boundary,
+  layers_rise, root, share_leaves_pool,
 }
 import ./plan { Plan }
 import ./states { Row, State, States, row_size }
@@ -143,10 +143,23 @@ inline fn add_layer(
       nodes.push(node_between(starts[lane], starts[lane + 1]))
     }
 
+    prove every lane in 0..count { opens_run(edges, starts[lane], starts[lane + 1]) } by {
+      moves_open_node(
+        plan,
+        step,
+        state_in(rows.before, pools, lane),
+        edges,
+        starts[lane],
+        starts[lane + 1],
+        states.after(),
+      )
+    }
+
     prove every at, node in nodes {
       has_node(plan, step, states.before()[at], node, (old edges).size, edges, states.after())
     } by {
       lane = at - was_nodes.size
+      starts_are_boundaries(edges, starts, count, max(lane + 1, 0))
       if lane < 0 {
         node_is_kept(
           plan,

@@ -92,8 +92,14 @@ pub spec fn Paths.is_node(self, at: Int, node: Node, left: Int) -> Bool {
   (step, layer) = (@steps[at], @layers[at])
   root <= layer.first_edge <= node.first_edge
     and node.last_edge() < layer.end_edge <= @edges.size
+    and is_boundary(@edges, node.last_edge() + 1, layer.end_edge)
     and are_node_edges(@holdings, @hands, step, step.pool_size(left), node.edges_in(@edges))
     and every edge in node.edges_in(@edges) { @is_node(at + 1, edge.node(), edge.left_after(step)) }
+}
+
+// No node's edges run on past this number, among those up to `past`.
+pub spec fn is_boundary(edges: [Edge], number: Int, past: Int) -> Bool {
+  number == past or (0 <= number < edges.size and edges[number].opens_node)
 }
 
 pub spec fn Node.edges_in(self, edges: [Edge]) -> [Edge] {

@@ -26,6 +26,7 @@ spec fn has_node(
 ) -> Bool {
   opaque
   (node == dead_end or (root <= first_edge <= node.first_edge and node.last_edge() < edges.size))
+    and (node == dead_end or is_boundary(edges, node.last_edge() + 1, edges.size))
     and are_all_moves(plan, step, state_at(step, state), node.edges_in(edges), next)
 }
 
@@ -156,6 +157,43 @@ spec fn are_finished(
     and every node in sheets[layers.size].nodes { node == end }
 }
 
+spec fn opens_run(edges: [Edge], first: Int, past: Int) -> Bool {
+  first == past or is_boundary(edges, first, edges.size)
+}
+
+proof fn moves_open_node(
+  plan: Plan,
+  step: Step,
+  here: State,
+  edges: [Edge],
+  first: Int,
+  past: Int,
+  next: [State],
+) {
+  require 0 <= first <= past <= edges.size,
+    are_all_moves(plan, step, here, between(edges, first, past), next)
+  claim opens_run(edges, first, past)
+
+  unfold are_all_moves(plan, step, here, between(edges, first, past), next)
+  unfold are_node_edges(
+    plan.terms.holdings,
+    plan.hands,
+    step,
+    here.pool,
+    between(edges, first, past),
+  )
+  if first < past { prove between(edges, first, past)[0].opens_node }
+}
+
+proof fn starts_are_boundaries(edges: [Edge], starts: Starts, count: Int, lane: Int) {
+  require 0 <= lane <= count <= row_size, starts[count] == edges.size
+  require every each in 0..count { opens_run(edges, starts[each], starts[each + 1]) }
+  claim is_boundary(edges, starts[lane], edges.size)
+  decreases count - lane
+
+  if lane < count { starts_are_boundaries(edges, starts, count, lane + 1) }
+}
+
 proof fn node_is_kept(
   plan: Plan,
   step: Step,
@@ -170,6 +208,7 @@ proof fn node_is_kept(
   require has_node(plan, step, state, node, first_edge, was, was_next),
     was.is_prefix_of(edges),
     was_next.is_prefix_of(next)
+  require is_boundary(edges, was.size, edges.size)
   claim has_node(plan, step, state, node, first_edge, edges, next)
 
   unfold has_node(plan, step, state, node, first_edge, was, was_next)
@@ -192,6 +231,7 @@ proof fn moves_are_node(
 ) {
   require root <= first_edge <= first <= past <= edges.size, is_node_between(node, first, past)
   require are_all_moves(plan, step, state_at(step, state), between(edges, first, past), next)
+  require is_boundary(edges, past, edges.size)
   claim has_node(plan, step, state, node, first_edge, edges, next)
 
   prove node.edges_in(edges) == between(edges, first, past)
@@ -317,6 +357,7 @@ proof fn node_in_sheet(plan: Plan, sheets: [Sheet], paths: Paths, at: Int, numbe
   claim node == dead_end
     or (root <= layer.first_edge <= node.first_edge
       and node.last_edge() < layer.end_edge <= paths.edges.size)
+  claim node == dead_end or is_boundary(paths.edges, node.last_edge() + 1, layer.end_edge)
   claim sheet.edges.size == layer.end_edge
   claim are_all_moves(plan, step, state_at(step, sheet.states[number]), found, sheet.next)
   claim found.size == linked.size,

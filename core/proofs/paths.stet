@@ -50,6 +50,7 @@ pub proof fn node_edge(paths: Paths, at: Int, node: Node, left: Int, number: Int
   claim at < paths.layers.size
   claim root <= layer.first_edge <= node.first_edge,
     node.last_edge() < layer.end_edge <= paths.edges.size
+  claim is_boundary(paths.edges, node.last_edge() + 1, layer.end_edge)
   claim edge.opens_node == (number == node.first_edge), edge.pool == step.pool_size(left)
   claim is_share(paths.holdings, paths.hands, step, edge.pool, edge.share)
   claim paths.is_node(at + 1, edge.node(), edge.left_after(step))

@@ -138,3 +138,133 @@ pub proof fn rank_comes_back(pool: Cards, size: Int, wanted: Int) {
     }
   }
 }
+
+// How many of the first subsets of this size lack the card.
+pub spec fn subsets_without(pool: Cards, size: Int, card: Cards, count: Int) -> Int {
+  opaque
+  if count <= 0 {
+    0
+  } else {
+    subsets_without(pool, size, card, count - 1) + Int(subset_at(pool, size, count - 1) & card == 0)
+  }
+}
+
+proof fn part_is_in_pool(card: Cards, others: Cards, part: Cards) {
+  require part & ~others == 0
+  claim part & ~(card | others) == 0, (card | part) & ~(card | others) == 0
+}
+
+proof fn subset_is_in_pool(pool: Cards, size: Int, wanted: Int) {
+  claim subset_at(pool, size, wanted) & ~pool == 0
+  decreases pool
+
+  unfold subset_at(pool, size, wanted)
+  if pool != 0 {
+    others = without_lowest(pool)
+    lowest_splits(pool, 0)
+    subset_is_in_pool(others, size, wanted)
+    subset_is_in_pool(others, size - 1, wanted - binomial(others.count_ones(), size))
+    part_is_in_pool(lowest_of(pool), others, subset_at(others, size, wanted))
+    part_is_in_pool(
+      lowest_of(pool),
+      others,
+      subset_at(others, size - 1, wanted - binomial(others.count_ones(), size)),
+    )
+  }
+}
+
+proof fn subsets_split(pool: Cards, size: Int, card: Cards, count: Int) {
+  require pool != 0, count >= 0
+
+  others = without_lowest(pool)
+  without = binomial(others.count_ones(), size)
+  claim if lowest_of(pool) & card == 0 {
+    subsets_without(pool, size, card, count)
+      == subsets_without(others, size, card, min(count, without))
+        + subsets_without(others, size - 1, card, count - without)
+  }
+
+  claim if lowest_of(pool) == card {
+    subsets_without(pool, size, card, count) == min(count, without)
+  }
+
+  unfold subsets_without(pool, size, card, count)
+  unfold subsets_without(others, size, card, count)
+  unfold subsets_without(others, size - 1, card, count - without)
+  if count > 0 {
+    subsets_split(pool, size, card, count - 1)
+    unfold subsets_without(others, size - 1, card, min(count - 1 - without, 0))
+    unfold subset_at(pool, size, count - 1)
+    lowest_splits(pool, 0)
+    subset_is_in_pool(others, size, count - 1)
+    card_is_missed(
+      lowest_of(pool),
+      others,
+      subset_at(others, size, count - 1),
+      subset_at(others, size - 1, count - 1 - without),
+      card,
+    )
+  }
+}
+
+proof fn card_is_missed(lowest: Cards, others: Cards, first: Cards, second: Cards, card: Cards) {
+  require lowest != 0, lowest & others == 0, first & ~others == 0
+  claim if lowest & card == 0 { (lowest | second) & card == second & card }
+  claim if lowest == card { first & card == 0 and (lowest | second) & card != 0 }
+}
+
+proof fn subsets_lack_card(pool: Cards, size: Int, card: Cards) {
+  require card.count_ones() == 1, pool & card != 0, size <= 64
+
+  width = pool.count_ones()
+  claim subsets_without(pool, size, card, binomial(width, size)) == binomial(width - 1, size)
+
+  decreases pool
+
+  if size < 0 {
+    unfold binomial(width, size)
+    unfold binomial(width - 1, size)
+    unfold subsets_without(pool, size, card, 0)
+  } else {
+    others = without_lowest(pool)
+    lowest_splits(pool, card)
+    binomials_add(width, size)
+    subsets_split(pool, size, card, binomial(width, size))
+    counts_add(card & lowest_of(pool), card & ~lowest_of(pool), card)
+    if lowest_of(pool) & card == 0 {
+      prove others & card != 0
+      subsets_lack_card(others, size, card)
+      subsets_lack_card(others, size - 1, card)
+      binomials_add(width - 1, size)
+    } else {
+      prove lowest_of(pool) == card by { cards.no_cards(card & ~lowest_of(pool)) }
+    }
+  }
+}
+
+proof fn binomials_step(n: Int, k: Int) {
+  require 1 <= n <= 64, 0 <= k <= 64
+  claim n * binomial(n - 1, k) == (n - k) * binomial(n, k)
+
+  binomials_add(n, k)
+  binomial_edges(n - 1, k)
+  binomial_edges(n - 1, k - 1)
+  if n > 1 and k > 0 {
+    binomials_step(n - 1, k)
+    binomials_step(n - 1, k - 1)
+    binomials_add(n - 1, k)
+    prove k * binomial(n - 1, k) == (n - k) * binomial(n - 1, k - 1)
+  }
+}
+
+// Each of a pool's cards is left out of its fair share of the subsets of one size.
+pub proof fn subsets_are_fair(pool: Cards, size: Int, card: Cards) {
+  require card.count_ones() == 1, pool & card != 0, 0 <= size <= 64
+
+  width = pool.count_ones()
+  claim width * subsets_without(pool, size, card, binomial(width, size))
+    == (width - size) * binomial(width, size)
+
+  subsets_lack_card(pool, size, card)
+  binomials_step(width, size)
+}
