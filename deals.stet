@@ -53,7 +53,14 @@ pub fn Deals.new(
 pub fn Deals.count(self) -> DealCount { @dealer.graph.count }
 
 // Works out the odds of every card in every hand at once, so keep the result if you need several.
-pub fn Deals.odds(self) -> Odds { odds.of(@dealer.graph) }
+pub fn Deals.odds(self) -> Odds {
+  claim result.total == @count(),
+    every hand in 0..@evidence.hands.size {
+      every card in 0..64 { result.ways(hand, card) == @count_with(hand, card) }
+    }
+
+  odds.of(@dealer.graph)
+}
 
 // Returns the deal that has this index, as a set of cards for each hand.
 pub fn Deals.at(self, index: i128) -> List<Cards> {
@@ -116,3 +123,8 @@ pub fn Deals.index_of(self, deal: [Cards]) -> i128? {
 pub spec fn Deals.numbered(self, index: Int) -> [Cards] { deal_at(@dealer.graph, index) }
 
 pub spec fn Deals.number_of(self, deal: [Cards]) -> Int { @dealer.graph.index(deal) }
+
+// The number of indexes whose deals have the card in the hand.
+pub spec fn Deals.count_with(self, hand: Size, card: Card) -> Int {
+  odds.deals_with(@dealer.graph, hand, card, Int(@count()))
+}

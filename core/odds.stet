@@ -1,8 +1,17 @@
 // Works out in how many deals each hand holds each card.
-import ./cards { Card, Cards, Count, lowest }
-import ./paths { root }
-import ./graph { DealCount, Graph, Stage }
-import ./subsets { choose, divide }
+part proofs/odds
+
+import ./cards { Card, Cards, has, lowest, only }
+import ./chances { Goal, cards_are_alike, is_in_layer, key_of, start_is_first }
+import ./graph { DealCount, Graph, Stage, is_stage }
+import ./holdings { held_before, held_by }
+import ./numbering { deal_at, index_has_a_deal }
+import ./paths { path_step }
+import ./steps { Step, is_step, progress_at, step_divides_pool }
+import ./subsets { divide }
+import ./totals { Totals }
+import ./turns { ahead_at, nothing_is_ahead, singles_from, stage_at, stage_is_ahead }
+import ./ways
 
 pub type Odds {
   // The number of deals that fit.
@@ -16,85 +25,270 @@ pub fn Odds.ways(self, hand: Size, card: Card) -> i128 { @ways_by_hand[hand][car
 // The same odds as a float. That's rounded, so ask `ways` whether a card is certain.
 pub fn Odds.chance(self, hand: Size, card: Card) -> F64 { F64(@ways(hand, card)) / F64(@total) }
 
-pub simd fn of(graph: Graph) -> Odds {
-  // No number on the way is larger than the count, so most positions need only 64 bits.
-  if graph.totals.is_wide(root) {
-    add_up<i128>(graph, edge => graph.totals.get(edge), (a, b) => a * b, n => n, n => n)
-  } else {
-    add_up<u64>(graph, edge => graph.totals.narrow[edge], (a, b) => a * b, n => n, n => n)
-  }
+// In how many of the first deals the hand holds the card.
+pub spec fn deals_with(graph: Graph, hand: Int, card: Card, count: Int) -> Int {
+  opaque
+  if count <= 0 { return 0 }
+  deals_with(graph, hand, card, count - 1)
+    + Int(has(held_by(deal_at(graph, count - 1), hand), card))
 }
 
-// Works forward through the graph in numbers of type N, whose arithmetic the closures supply.
-inline fn add_up<N: Addable>(
-  graph: Graph,
-  total: fn(Size) -> N,
-  times: fn(N, N) -> N,
-  from_u64: fn(u64) -> N,
-  widen: fn(N) -> i128,
-) -> Odds {
-  var odds = Odds {
-    total: graph.count,
-    ways_by_hand: List.filled(graph.paths.holdings.known.size, [i128(0); 64]),
-  }
+pub spec fn are_exact(odds: Odds, graph: Graph) -> Bool {
+  odds.total == graph.count
+    and odds.ways_by_hand.size == graph.hand_count()
+    and every hand in 0..graph.hand_count() {
+      every card in 0..64 {
+        odds.ways(hand, card) == deals_with(graph, hand, card, Int(graph.count))
+      }
+    }
+}
 
-  for hand, known in graph.paths.holdings.known { odds.set(hand, known, graph.count) }
+// A kind of number that deals are counted in.
+trait Tally {
+  can_hold(totals: Totals) -> Bool
+  total(totals: Totals, edge: Size) -> Self
+  from_u64(number: u64) -> Self
+  times(self, other: Self) -> Self
+  widen(self) -> i128
+}
+
+u64 is Tally {
+  fn can_hold(totals: Totals) -> Bool { not totals.is_wide(0) }
+  fn total(totals: Totals, edge: Size) -> u64 { totals.narrow[edge] }
+  fn from_u64(number: u64) -> u64 { number }
+  fn times(self, other: u64) -> u64 { self * other }
+  fn widen(self) -> i128 { self }
+}
+
+i128 is Tally {
+  fn can_hold(_totals: Totals) -> Bool { true }
+  fn total(totals: Totals, edge: Size) -> i128 { totals.get(edge) }
+  fn from_u64(number: u64) -> i128 { number }
+  fn times(self, other: i128) -> i128 { self * other }
+  fn widen(self) -> i128 { self }
+}
+
+pub simd fn of(graph: Graph) -> Odds {
+  claim are_exact(result, graph)
+
+  // No number on the way is larger than the count, so most positions need only 64 bits.
+  if graph.totals.is_wide(0) { add_up<i128>(graph) } else { add_up<u64>(graph) }
+}
+
+// Works forward through the graph in numbers of type N.
+inline fn add_up<N: Tally + Addable>(graph: Graph) -> Odds {
+  proved require N.can_hold(graph.totals)
+  claim are_exact(result, graph)
+
+  var odds = Odds.of_known_cards(graph)
 
   // For each node of a layer, the ways to deal the cards that come before it. These are counted
   // from 1, and item 0 takes what goes to the ends.
   widest = graph.stages.map(stage => stage.end_edge - stage.first_edge).max() else 1
   var arrivals = List<N>.filled(widest + 1, 0), next_arrivals = List<N>.filled(widest + 1, 0)
-  arrivals[1] = from_u64(1)
+  if not graph.stages.is_empty() {
+    arrivals[graph.paths.start.first_edge - graph.stages[0].first_edge + 1] = N.from_u64(1)
+  }
+
+  proof flow_starts(graph, widened(arrivals))
 
   // The deals in which a given card of the group is still in the pool.
   var unclaimed: i128 = 0
-  for Stage { step, first_edge, end_edge, .. } in graph.stages {
-    var deals_by_share: [N; 65] = [0; 65], node = 0
+  for at, Stage { step, first_edge, end_edge, .. } in graph.stages {
+    invariant are_arrivals(graph, at, widened(arrivals)),
+      odds.are_settled(graph, at),
+      is_unclaimed(graph, at, unclaimed)
+
+    next_size = graph.stages.get(at + 1).map(next => next.end_edge - next.first_edge) else 0
+    next_arrivals[..next_size + 1].fill(0)
+    spec arrived = widened(arrivals)
+    arrivals[0] = 0
+    var deals_by_key: [N; 65] = [0; 65], node = 0
+    spec flows = widened(arrivals)
+    proof layer_starts(graph, at, arrived, flows, widened(next_arrivals), widened(deals_by_key))
     for offset, edge in graph.paths.edges[first_edge..end_edge] {
+      invariant 0 <= node <= offset
+      invariant is_flow(
+        graph,
+        at,
+        first_edge + offset,
+        node,
+        flows,
+        widened(next_arrivals),
+        widened(deals_by_key),
+      )
+
+      spec (was_node, was_next, was_deals) = (node, widened(next_arrivals), widened(deals_by_key))
       node = max(node, (offset + 1) * Int(edge.opens_node))
-      finishes = total(edge.target + edge.target_span)
+      finishes = N.total(graph.totals, edge.node().last_edge())
+      prove finishes.widen() == graph.totals.from(edge.node())
 
       // A dead end can have more arrivals than there are deals, and so could overflow.
-      through = times(arrivals[node], from_u64(edge.choices(step) * u64(finishes != 0)))
-      deals_by_share[edge.share] += times(through, finishes)
-      next_arrivals[max(edge.target - end_edge + 1, 0)] += through
-    }
-
-    arrivals[..end_edge - first_edge + 1].fill(0)
-    swap(edit arrivals, edit next_arrivals)
-    if step.is_single_card {
-      for seat, hand in graph.paths.hands {
-        odds.set(hand, step.group, widen(deals_by_share[seat]))
+      through = arrivals[node].times(N.from_u64(edge.choices(step) * u64(finishes != 0)))
+      prove item(flows, node) == arrivals[node].widen()
+      prove through.widen()
+          == if finishes == 0 { 0 } else { item(flows, node) * edge.choices(step) } by {
+        cases finishes == 0
       }
 
-      continue
+      deals_by_key[key_of(step, edge)] += through.times(finishes)
+      next_arrivals[max(edge.target - end_edge + 1, 0)] += through
+      proof flow_goes_on(
+        graph,
+        at,
+        first_edge + offset,
+        was_node,
+        node,
+        through.widen(),
+        flows,
+        was_next,
+        widened(next_arrivals),
+        was_deals,
+        widened(deals_by_key),
+      )
     }
 
-    ways = ways_per_card(share => widen(deals_by_share[share]), step.group.count_ones())
-    odds.set(step.hand, step.group, ways)
-    unclaimed = (if step.opens_group() { graph.count } else { unclaimed }) - ways
-    if step.last_hand is some(hand) { odds.set(hand, step.group, unclaimed) }
+    proof layer_ends(graph, at, node, flows, widened(next_arrivals), widened(deals_by_key))
+    swap(edit arrivals, edit next_arrivals)
+    if step.is_single_card {
+      odds.settle_card(graph, at, deals_by_key)
+      proof nothing_is_unclaimed(graph, at, unclaimed)
+    } else {
+      left = ways_per_card(step, deals_by_key)
+      odds.settle_share(graph, at, unclaimed, left, proof_only(widened(deals_by_key)))
+      unclaimed = left
+    }
   }
 
+  proof all_are_settled(graph, odds)
   odds
 }
 
-// A group's cards are interchangeable, so each choice of a share is in equally many deals. Dividing
-// first is therefore exact, and keeps every product within the count.
-inline fn ways_per_card(deals_with: fn(Count) -> i128, group_size: Count) -> i128 {
-  var ways: i128 = 0
-  for share in 1..=group_size {
-    deals = deals_with(share)
-    if deals == 0 { continue }
-    ways += divide(deals, choose(group_size, share)).0 * choose(group_size - 1, share - 1)
+inline fn Odds.of_known_cards(graph: Graph) -> Odds {
+  claim result.are_settled(graph, 0), is_unclaimed(graph, 0, 0)
+
+  var odds = Odds {
+    total: graph.count,
+    ways_by_hand: List.filled(graph.hand_count(), [i128(0); 64]),
   }
 
-  ways
+  for hand, known in graph.paths.holdings.known {
+    invariant odds.total == graph.count, odds.ways_by_hand.size == graph.hand_count()
+    invariant every each, cards in graph.paths.holdings.known {
+      every card in 0..64 {
+        odds.ways_by_hand[each][card]
+          == if each < hand and has(cards, card) { graph.count } else { 0 }
+      }
+    }
+
+    odds.set(hand, known, graph.count)
+  }
+
+  proof known_are_settled(graph, odds)
+  odds
+}
+
+// `deals` has the number of deals in which each seat takes this stage's single card.
+inline fn Odds.settle_card<N: Tally + Addable>(edit self, graph: Graph, at: Size, deals: [N; 65]) {
+  proved require @are_settled(graph, at),
+    at < graph.stages.size,
+    graph.stages[at].step.is_single_card
+  proved require are_sums(graph, at, widened(deals))
+  claim @are_settled(graph, at + 1)
+
+  group = graph.stages[at].step.group
+  proof unfold @are_settled(graph, at)
+  for seat, hand in graph.paths.hands {
+    invariant @is_changed_in(old self, graph, group)
+    invariant every done in 0..seat { @is_right_in(graph, graph.paths.hands[done], group) }
+
+    prove every card in 0..64 {
+      not has(group, card) or deals[seat].widen() == deals_with(graph, hand, card, Int(graph.count))
+    } by {
+      if has(group, card) { seat_has_odds(graph, at, seat, card, widened(deals)) }
+    }
+
+    @set(hand, group, deals[seat].widen())
+  }
+
+  proof card_is_settled(graph, at, old self, self)
+}
+
+// `left` is the number of deals in which a given card is still in the pool after this stage.
+inline fn Odds.settle_share(
+  edit self,
+  graph: Graph,
+  at: Size,
+  unclaimed: i128,
+  left: i128,
+  deals: ProofOnly<List<i128>>,
+) {
+  proved require @are_settled(graph, at),
+    at < graph.stages.size,
+    is_unclaimed(graph, at, unclaimed),
+    are_sums(graph, at, deals)
+  spec stage_step = graph.stages[at].step
+
+  proved require not stage_step.is_single_card, is_per_card(stage_step, deals, left)
+  claim @are_settled(graph, at + 1), is_unclaimed(graph, at + 1, left)
+
+  step = graph.stages[at].step
+  ways = (if step.opens_group() { graph.count } else { unclaimed }) - left
+  proof stage_at(graph, at)
+  @set(step.hand, step.group, ways)
+  if step.last_hand is some(hand) { @set(hand, step.group, left) }
+  proof share_is_settled(graph, at, unclaimed, left, deals, old self, self)
+}
+
+// A group's cards are interchangeable, so each is left in an even part of the cards that all the
+// deals leave. Dividing first keeps every product within the count.
+inline fn ways_per_card<N: Tally + Addable>(step: Step, deals_by_left: [N; 65]) -> i128 {
+  proved require not step.is_single_card
+  claim is_per_card(step, widened(deals_by_left), result)
+
+  size = step.group.count_ones()
+  spec deals = widened(deals_by_left)
+  var ways: i128 = 0, spare = 0
+  proof unfold weighted(Goal { stage: 0, seat: 0 }, step, deals, 0)
+  for left in 0..65 {
+    invariant 0 <= spare <= 4096 * left,
+      size * ways + spare == weighted(Goal { stage: 0, seat: 0 }, step, deals, left)
+
+    proof unfold weighted(Goal { stage: 0, seat: 0 }, step, deals, left + 1)
+    if deals_by_left[left].widen() == 0 { continue }
+    (each, over) = divide(deals_by_left[left].widen(), u64(size))
+    ways += each * left
+    spare += Int(over) * left
+  }
+
+  ways + spare / size
 }
 
 fn Odds.set(edit self, hand: Size, cards: Cards, ways: i128) {
+  claim @total == old @total, @ways_by_hand.size == (old @ways_by_hand).size
+  claim every each, row in @ways_by_hand {
+    every card in 0..64 {
+      row[card]
+        == if each == hand and has(cards, card) { ways } else { (old @ways_by_hand)[each][card] }
+    }
+  }
+
   var rest = cards
   while rest != 0 {
+    invariant @total == old @total, @ways_by_hand.size == (old @ways_by_hand).size
+    invariant every card in 0..64 { has(cards, card) or not has(rest, card) }
+    invariant every each, row in @ways_by_hand {
+      every card in 0..64 {
+        row[card]
+          == if each == hand and has(cards, card) and not has(rest, card) {
+            ways
+          } else {
+            (old @ways_by_hand)[each][card]
+          }
+      }
+    }
+
+    proof lowest_is_dropped(rest)
     @ways_by_hand[hand][lowest(rest)] = ways
     rest &= rest - 1
   }
