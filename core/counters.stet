@@ -1,9 +1,11 @@
 // Follows a hand's limits as it takes its share of a group, for a row of states at a time.
 part proofs/counters
 
+must only panic explicitly
+
 import ./cards { Cards, counts_add }
 import ./evidence { Limit }
-import ./fields { Counts, Field, Group, have_fields, is_live, largest_stored }
+import ./fields { Counts, Field, Group, are_small, have_fields, is_live, largest_stored }
 import ./groups { is_whole }
 import ./holdings { Holdings, held_by, is_met, meets }
 import ./states { Row, lane_of, row_size }
@@ -116,7 +118,7 @@ fn counter(terms: Terms, group: Group, at: Size, others: [Limit]) -> Counter {
 // Returns bounds on how many of the later cards a hand with these limits can get. Limits on
 // different cards add up, so each bound uses as many as it can that don't overlap.
 fn range_to_come(later: Cards, limits: [Limit]) -> (Int, Int) {
-  claim result.0 >= 0, 0 <= result.1 <= later.count_ones()
+  claim 0 <= result.0 <= 64, 0 <= result.1 <= later.count_ones()
   claim every held: Cards {
     if are_met(limits, held) { result.0 <= (held & later).count_ones() <= result.1 }
   }
@@ -166,7 +168,7 @@ fn range_to_come(later: Cards, limits: [Limit]) -> (Int, Int) {
     parts_of_later(later, demanded, capped, held)
   }
 
-  (fewest, later.count_ones() - refusals)
+  (min(fewest, 64), later.count_ones() - refusals)
 }
 
 // Returns the fewest and the most cards that a hand can take from the group, so that each of its
@@ -265,6 +267,7 @@ pub inline fn advance(
   edit after: [Row],
 ) {
   proved require terms.suit(group), terms.are_counters(group, hand, counters)
+  proved require are_small(taken)
   claim every lane in 0..row_size {
     terms.is_advanced(
       group,

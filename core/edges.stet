@@ -3,7 +3,7 @@ part proofs/edges
 
 import masks
 import ./cards { Cards }
-import ./fields { Counts }
+import ./fields { Counts, are_pools }
 import ./holdings
 import ./moves {
   are_needless, choice_in, hand_after, have_passed, is_allowed, is_on_course, is_outcome,
@@ -68,8 +68,8 @@ pub inline fn give_share(
   edit states: States,
   edit edges: List<Edge>,
 ) -> Starts {
-  require count <= row_size
-  proved require is_planned(plan, step), not step.is_single_card
+  require count <= row_size, before.size == after.size
+  proved require is_planned(plan, step), not step.is_single_card, are_pools(pools)
   claim states.before() == (old states).before(), (old states).after().is_prefix_of(states.after())
   claim (old edges).is_prefix_of(edges), are_starts(result, count, (old edges).size, edges.size)
   claim every lane in 0..count {
@@ -197,7 +197,7 @@ pub inline fn give_card(
   edit states: States,
   edit edges: List<Edge>,
 ) -> Starts {
-  require count <= row_size
+  require count <= row_size, before.size == passed.size, passed.size == after.size
   spec hand_count = plan.terms.holdings.known.size
 
   proved require is_planned(plan, step), step.is_single_card

@@ -2,6 +2,8 @@
 // fit that. A deal is a set of cards for each hand.
 part meaning
 
+must only panic explicitly
+
 import ./cards { Card, Cards, Count, has, lowest, only }
 
 // A hand has exactly `size` cards, and all of them are among `possible`.
@@ -173,7 +175,8 @@ pub fn Evidence.receive(edit self, hand: Size, card: Card) fails Contradiction {
   }
 
   @unseen |= only(card)
-  @hands[hand].size += 1
+  @hands[hand].size =
+    Count.of(@hands[hand].size + 1) else panic("the hands have only the unseen cards")
   @hands[hand].possible |= only(card)
   proof one_card_apart(old self, self, hand, card)
 }

@@ -249,6 +249,15 @@ fn run_starts(bits: u64, width: Int) -> u64 {
 // A number of cards for each state in a row.
 pub type Counts = [i32; row_size]
 
+// A lane that has no state can have counts that make no sense, but they're never near overflowing.
+pub spec fn are_small(counts: Counts) -> Bool {
+  every count in counts { -30_000 <= count <= 30_000 }
+}
+
+pub spec fn are_pools(counts: Counts) -> Bool {
+  every count in counts { 0 <= count <= 255 }
+}
+
 inline fn Field.bits(self) -> u64 { u64(@mask) <<% @shift }
 
 pub inline fn Field.read(self, states: [Row]) -> Counts {

@@ -70,7 +70,8 @@ pub spec fn Stage.describes(self, deal: [Cards]) -> Bool {
   }
 }
 
-pub fn Graph.new(evidence: Evidence, max_size: TableSize) -> Graph fails Contradiction | TooLarge {
+pub simd fn Graph.new(evidence: Evidence, max_size: TableSize) -> Graph
+    fails Contradiction | TooLarge {
   claim if succeeds { result.paths.holdings.known.size == evidence.hands.size }
   claim if succeeds {
     every deal: List<Cards> { result.has(deal) == evidence.fits(deal) }

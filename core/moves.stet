@@ -1,10 +1,12 @@
 // Works out the shares that a step can give and the states that they lead to, for a row of states.
 part proofs/moves
 
+must only panic explicitly
+
 import masks
 import ./cards { Cards }
 import ./counters { Terms }
-import ./fields { Counts, Group }
+import ./fields { Counts, Group, are_pools, are_small }
 import ./holdings { held_by }
 import ./paths { gives, is_share }
 import ./plan { Plan, are_owners, has_owners, is_owner }
@@ -102,7 +104,8 @@ pub inline fn share_ranges(
   pools: Counts,
 ) -> (Counts, Counts) {
   proved require is_planned(plan, step), not step.is_single_card
-  claim every lane in 0..row_size { 0 <= result.1[lane] <= 65 }
+  proved require are_pools(pools)
+  claim every lane in 0..row_size { 0 <= result.0[lane] <= 20_000 and 0 <= result.1[lane] <= 65 }
   claim every lane in 0..row_size {
     is_range(plan, step, state_in(before, pools, lane), result.0[lane], result.1[lane])
   }
@@ -116,7 +119,13 @@ pub inline fn share_ranges(
     others_take(plan, step, state_in(before, pools, lane), step.first_owner + 1, 0, 0, false)
   }
 
+  proof owners_are_few(plan, step, step.end_owner - 1)
   for at in step.first_owner + 1..step.end_owner {
+    invariant every lane in 0..row_size {
+      0 <= fewest_left[lane] <= 255 * (at - step.first_owner)
+        and -255 * (at - step.first_owner) <= most_left[lane] <= 255 * (at - step.first_owner)
+    }
+
     invariant every lane in 0..row_size {
       others_take(
         plan,
@@ -178,7 +187,8 @@ pub inline fn share_ranges(
   var lowest = [i32(0); row_size], counts = [i32(0); row_size]
   for lane in 0..row_size {
     invariant every done in 0..lane {
-      0 <= counts[done] <= 65
+      0 <= lowest[done] <= 20_000
+        and 0 <= counts[done] <= 65
         and is_range(plan, step, state_in(before, pools, done), lowest[done], counts[done])
     }
 
@@ -209,7 +219,9 @@ pub inline fn take_shares(
   shares: Counts,
   edit after: [Row],
 ) {
+  require before.size == after.size
   proved require is_planned(plan, step), not step.is_single_card
+  proved require are_pools(pools), every share in shares { 0 <= share <= 25_000 }
   claim every lane in 0..row_size {
     is_outcome(plan, step, state_in(before, pools, lane), shares[lane], lane_of(after, lane))
   }
@@ -256,6 +268,7 @@ pub inline fn card_takers(plan: Plan, step: Step, before: [Row], pools: Counts) 
   }
 
   proof owner_at(plan, step, step.first_owner)
+  proof owners_are_few(plan, step, step.end_owner - 1)
   owner_count = step.end_owner - step.first_owner
   var can_take = [u16(0); 64], must_take = [u16(0); 64]
   for at in 0..owner_count {
@@ -372,6 +385,7 @@ pub spec fn is_verdict(plan: Plan, step: Step, here: State, at: Int, can_take: B
 
 // Writes the states that follow if every owner passes up the single card.
 pub inline fn pass_card(plan: Plan, step: Step, before: [Row], edit passed: [Row]) {
+  require before.size == passed.size
   proved require is_planned(plan, step), step.is_single_card
   claim every lane in 0..row_size {
     have_passed(plan, step, lane_of(before, lane), step.end_owner, lane_of(passed, lane))
@@ -428,6 +442,7 @@ pub inline fn take_card(
   passed: [Row],
   edit after: [Row],
 ) {
+  require passed.size == after.size
   proved require is_planned(plan, step),
     step.is_single_card,
     step.first_owner <= at < step.end_owner
@@ -502,7 +517,7 @@ inline fn advance(
   shares: Counts,
   edit after: [Row],
 ) {
-  proved require is_planned(plan, step), step.first_owner <= at < step.end_owner
+  proved require is_planned(plan, step), step.first_owner <= at < step.end_owner, are_small(shares)
   claim at < plan.owners.size
   claim every lane in 0..row_size {
     plan.terms.is_advanced(

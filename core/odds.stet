@@ -1,7 +1,7 @@
 // Works out in how many deals each hand holds each card.
 part proofs/odds
 
-import ./cards { Card, Cards, has, lowest, only }
+import ./cards { Card, Cards, Count, has, lowest, only }
 import ./chances { Goal, cards_are_alike, is_in_layer, key_of, start_is_first }
 import ./graph { DealCount, Graph, Stage, is_stage }
 import ./holdings { held_before, held_by }
@@ -103,11 +103,13 @@ inline fn add_up<N: Tally + Addable>(graph: Graph) -> Odds {
     next_arrivals[..next_size + 1].fill(0)
     spec arrived = widened(arrivals)
     arrivals[0] = 0
-    var deals_by_key: [N; 65] = [0; 65], node = 0
+    var deals_by_key: [N; 65] = [0; 65], top_key = 0, node = 0
     spec flows = widened(arrivals)
     proof layer_starts(graph, at, arrived, flows, widened(next_arrivals), widened(deals_by_key))
     for offset, edge in graph.paths.edges[first_edge..end_edge] {
-      invariant 0 <= node <= offset
+      invariant 0 <= node <= offset,
+        0 <= top_key <= 64,
+        every key in top_key + 1..65 { deals_by_key[key] == 0 }
       invariant is_flow(
         graph,
         at,
@@ -131,6 +133,7 @@ inline fn add_up<N: Tally + Addable>(graph: Graph) -> Odds {
         cases finishes == 0
       }
 
+      top_key = max(top_key, key_of(step, edge))
       deals_by_key[key_of(step, edge)] += through.times(finishes)
       next_arrivals[max(edge.target - end_edge + 1, 0)] += through
       proof flow_goes_on(
@@ -154,7 +157,7 @@ inline fn add_up<N: Tally + Addable>(graph: Graph) -> Odds {
       odds.settle_card(graph, at, deals_by_key)
       proof nothing_is_unclaimed(graph, at, unclaimed)
     } else {
-      left = ways_per_card(step, deals_by_key)
+      left = ways_per_card(step, deals_by_key, top_key)
       odds.settle_share(graph, at, unclaimed, left, proof_only(widened(deals_by_key)))
       unclaimed = left
     }
@@ -242,15 +245,20 @@ inline fn Odds.settle_share(
 
 // A group's cards are interchangeable, so each is left in an even part of the cards that all the
 // deals leave. Dividing first keeps every product within the count.
-inline fn ways_per_card<N: Tally + Addable>(step: Step, deals_by_left: [N; 65]) -> i128 {
-  proved require not step.is_single_card
+inline fn ways_per_card<N: Tally + Addable>(
+  step: Step,
+  deals_by_left: [N; 65],
+  most_left: Count,
+) -> i128 {
+  proved require not step.is_single_card,
+    every left in most_left + 1..65 { deals_by_left[left] == 0 }
   claim is_per_card(step, widened(deals_by_left), result)
 
   size = step.group.count_ones()
   spec deals = widened(deals_by_left)
   var ways: i128 = 0, spare = 0
   proof unfold weighted(Goal { stage: 0, seat: 0 }, step, deals, 0)
-  for left in 0..65 {
+  for left in 0..most_left + 1 {
     invariant 0 <= spare <= 4096 * left,
       size * ways + spare == weighted(Goal { stage: 0, seat: 0 }, step, deals, left)
 
@@ -261,6 +269,7 @@ inline fn ways_per_card<N: Tally + Addable>(step: Step, deals_by_left: [N; 65]) 
     spare += Int(over) * left
   }
 
+  proof rest_are_none(Goal { stage: 0, seat: 0 }, step, deals, most_left + 1, 65)
   ways + spare / size
 }
 

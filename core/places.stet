@@ -86,7 +86,7 @@ inline fn place_group(group: Cards, edit below: Below, edit placed: Cards) {
     proof card_is_added(old below, old placed, below, placed, group, rest)
     placed |= card
     below[placed.count_ones()] = placed
-    rest &= ~card
+    rest &= card - 1
   }
 }
 

@@ -4,6 +4,8 @@
 // each limit, including each hand's size. Those counts are packed into a few words, called a state.
 part proofs/plan
 
+must only panic explicitly
+
 import ./cards { Cards }
 import ./counters { Counter, Terms, add_counters }
 import ./evidence { Contradiction, Limit }
@@ -16,7 +18,7 @@ import ./steps { Progress, Seat, Step, are_seated, are_steps, is_step, none_may_
 pub data Plan {
   terms: Terms,
   // The hand that's in each seat.
-  hands: List<Size>,
+  hands: List<Size> where it.size <= 64,
   steps: List<Step> = [],
   owners: List<Owner> = [],
   counters: List<Counter> = [],
@@ -147,12 +149,14 @@ fn remove_barred_cards(edit grouping: Grouping) fails Contradiction {
 // Returns the hand that's in each seat, and a run for each hand.
 fn seat_hands(holdings: Holdings, limits: [Limit]) -> (List<Size>, List<Run>) {
   proved require are_by_hand(limits)
-  claim are_seated(holdings, result.0), are_runs(holdings, result.0, limits, result.1)
+  claim result.0.size <= 64,
+    are_seated(holdings, result.0),
+    are_runs(holdings, result.0, limits, result.1)
 
   var hands = List<Size>(), runs = List<Run>(), end: Size = 0
   runs.reserve_exact(holdings.open.size)
   for hand, open in holdings.open {
-    invariant runs.size == hand, end <= limits.size
+    invariant hands.size <= 64, runs.size == hand, end <= limits.size
     invariant are_seated(holdings, hands), every seated in hands { seated < hand }
     invariant every at, limit in limits { (limit.hand < hand) == (at < end) }
     invariant every done, run in runs { is_run(holdings, hands, limits, done, run) }
@@ -165,6 +169,7 @@ fn seat_hands(holdings: Holdings, limits: [Limit]) -> (List<Size>, List<Run>) {
       end += 1
     }
 
+    if open != 0 and hands.size == 64 { panic("each seat needs one of 64 cards") }
     runs.push(Run { seat: if open == 0 { 0 } else { u8(hands.size) }, start, end })
     if open != 0 { hands.push(hand) }
   }

@@ -91,6 +91,7 @@ pub fn Totals.of(paths: Paths) -> Totals fails TooLarge {
 
 // Works out a layer's totals from the next layer's. Returns false if one of them needs to be wide.
 fn Totals.add_up(edit self, edges: [Edge], step: Step, layer: Layer) -> Bool {
+  require layer.end_edge <= edges.size, edges.size < @narrow.size
   proved require @wide.is_empty(), root <= layer.first_edge
   claim @wide.is_empty(), @keep(old self, layer)
   claim if result { @add_up_in(edges, step, layer, layer.end_edge) }
@@ -115,7 +116,8 @@ fn Totals.add_up(edit self, edges: [Edge], step: Step, layer: Layer) -> Bool {
 // Every node can be reached, so none has more ways to finish than the root, and an overflow here
 // means that the count itself is too large.
 fn Totals.add_up_wide(edit self, edges: [Edge], step: Step, layer: Layer) fails TooLarge {
-  proved require root <= layer.first_edge <= layer.end_edge, @at(0) == 0, @at(1) == 1
+  require root <= layer.first_edge <= layer.end_edge <= edges.size, edges.size < @narrow.size
+  proved require @at(0) == 0, @at(1) == 1
   proved require @wide.is_empty() or layer.end_edge <= @wide.size
   claim @wide.size == if (old @wide).is_empty() { layer.end_edge } else { (old @wide).size }
   claim @keep(old self, layer)

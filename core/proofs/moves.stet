@@ -598,3 +598,17 @@ pub proof fn step_is_planned(plan: Plan, at: Int) {
   unfold plan.is_sound()
   steps.step_at(plan.terms.holdings, plan.hands, plan.steps, at)
 }
+
+// Each of a group's owners has a later seat than the one before.
+pub proof fn owners_are_few(plan: Plan, step: Step, at: Int) {
+  require is_planned(plan, step), step.first_owner <= at < step.end_owner
+  claim at < plan.owners.size, at - step.first_owner <= plan.owners[at].seat
+  decreases at
+
+  owner_at(plan, step, at)
+  if at > step.first_owner {
+    owners_are_few(plan, step, at - 1)
+    owner_at(plan, step, at - 1)
+    unfold is_planned(plan, step)
+  }
+}

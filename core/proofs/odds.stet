@@ -728,6 +728,16 @@ proof fn share_has_odds(graph: Graph, at: Size, hand: Size, card: Card, count: I
   }
 }
 
+proof fn rest_are_none(goal: Goal, step: Step, deals: [i128], first: Int, end: Int) {
+  require 0 <= first <= end, every key in first..end { item(deals, key) == 0 }
+  claim weighted(goal, step, deals, end) == weighted(goal, step, deals, first)
+
+  if end > first {
+    rest_are_none(goal, step, deals, first, end - 1)
+    unfold weighted(goal, step, deals, end)
+  }
+}
+
 proof fn weights_agree(a: Goal, b: Goal, step: Step, deals: [i128], end: Int) {
   require not step.is_single_card
   claim weighted(a, step, deals, end) == weighted(b, step, deals, end)

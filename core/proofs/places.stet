@@ -404,7 +404,9 @@ proof fn card_is_added(
 
   card = u64(1) << (rest.bit_width() - 1)
   more = placed | card
-  claim rest & ~card < rest, more == first_placed | (group & ~(rest & ~card))
+  claim rest & (card - 1) == rest & ~card,
+    rest & ~card < rest,
+    more == first_placed | (group & ~(rest & ~card))
   claim is_above(group & ~(rest & ~card), rest & ~card)
   claim every now: Below {
     if now == below.with_item_at(more.count_ones(), more) {
@@ -430,6 +432,7 @@ proof fn highest_card(group: Cards, rest: Cards) {
 
   card = u64(1) << (rest.bit_width() - 1)
   claim card.count_ones() == 1
+  claim rest & (card - 1) == rest & ~card by bits
   claim card & ~rest == 0, rest & ~card < card, card <= rest by bits
   claim lowest_of((group & ~rest) | card) == card,
     group & ~(rest & ~card) == (group & ~rest) | card by bits
