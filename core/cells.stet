@@ -23,7 +23,6 @@ pub inline fn get(deals: [Cards], hands: Size, lane: Size, hand: Size) -> Cards 
   proved require hand < hands, has_lane(deals, hands, lane)
   claim result == cell(deals, hands, lane, hand)
 
-  proof unfold cell(deals, hands, lane, hand)
   deals[lane * hands + hand]
 }
 
@@ -38,30 +37,6 @@ pub inline fn put(edit deals: [Cards], hands: Size, lane: Size, hand: Size, card
   }
 
   deals[lane * hands + hand] = cards
-  proof unfold cell(deals, hands, lane, hand)
-  prove every other_lane: Size {
-    every other in 0..hands {
-      (other_lane == lane and other == hand)
-        or cell(deals, hands, other_lane, other) == cell(old deals, hands, other_lane, other)
-    }
-  } by {
-    cells_differ(hands, lane, hand, other_lane, other)
-    unfold cell(deals, hands, other_lane, other)
-    unfold cell(old deals, hands, other_lane, other)
-  }
-}
-
-proof fn cells_differ(hands: Int, lane: Int, hand: Int, other_lane: Int, other: Int) {
-  require 0 <= hand < hands, 0 <= other < hands
-  claim (lane == other_lane and hand == other) or lane * hands + hand != other_lane * hands + other
-
-  lanes_are_apart(hands, lane, other_lane)
-  lanes_are_apart(hands, other_lane, lane)
-}
-
-pub proof fn lanes_are_apart(hands: Int, lane: Int, later: Int) {
-  require hands >= 0
-  claim if lane < later { lane * hands + hands <= later * hands }
 }
 
 // The deal that's in a lane.
@@ -74,23 +49,6 @@ pub spec fn deal_in(deals: [Cards], hands: Int, lane: Int) -> [Cards] {
 pub proof fn lane_has_deal(deals: [Cards], lanes: Int, lane: Int, deal: [Cards]) {
   require 0 <= lane < lanes, deals.size == lanes * deal.size
   claim is_in_lane(deals, lane, deal) == (deal_in(deals, deal.size, lane) == deal)
-
-  lanes_are_apart(deal.size, lane, lanes)
-  lanes_are_apart(deal.size, -1, lane)
-  unfold deal_in(deals, deal.size, lane)
-  prove every hand in 0..deal.size {
-    cell(deals, deal.size, lane, hand) == deal_in(deals, deal.size, lane)[hand]
-  } by {
-    unfold cell(deals, deal.size, lane, hand)
-  }
-}
-
-pub proof fn only_lane_has_deal(deals: [Cards], deal: [Cards]) {
-  require deals.size == deal.size, is_in_lane(deals, 0, deal)
-  claim deals == deal
-
-  lane_has_deal(deals, 1, 0, deal)
-  unfold deal_in(deals, deal.size, 0)
 }
 
 // Writing a block of lanes leaves the earlier ones as they were.
@@ -104,21 +62,5 @@ pub proof fn block_is_written(was: [Cards], now: [Cards], hands: Size, first: Si
   claim every lane in 0..first { deal_in(now, hands, lane) == deal_in(was, hands, lane) }
   claim every lane in first..first + lanes {
     deal_in(now, hands, lane) == deal_in(now[start..end], hands, lane - first)
-  }
-
-  prove every lane in 0..first { deal_in(now, hands, lane) == deal_in(was, hands, lane) } by {
-    lanes_are_apart(hands, lane, first)
-    unfold deal_in(now, hands, lane)
-    unfold deal_in(was, hands, lane)
-  }
-
-  prove every lane in first..first + lanes {
-    deal_in(now, hands, lane) == deal_in(now[start..end], hands, lane - first)
-  } by {
-    lanes_are_apart(hands, lane, first + lanes)
-    lanes_are_apart(hands, first - 1, lane)
-    prove (lane - first) * hands == lane * hands - start
-    unfold deal_in(now, hands, lane)
-    unfold deal_in(now[start..end], hands, lane - first)
   }
 }

@@ -5,20 +5,17 @@
 // that are still in the pool after that step, or for a single card, the card if a certain seat
 // takes it.
 import ./cards { Cards, counts_add, no_cards }
-import ./graph { Graph, is_stage }
+import ./graph { Graph }
 import ./holdings { held_by }
 import ./numbering { deal_at, index_has_a_deal }
-import ./paths { Edge, Node, dead_end, deal_edge, gives, is_share, node_edge, path_step }
-import ./steps { Step, is_step, one_card_is_whole, one_hand_has_card, step_divides_pool }
+import ./paths { Edge, Node, dead_end, deal_edge, node_edge, path_step }
+import ./steps { Step, one_card_is_whole, one_hand_has_card, step_divides_pool }
 import ./subsets {
-  binomial_edges, choose_is_binomial, rank_comes_back, subset_at, subset_comes_back,
-  subsets_are_fair, subsets_without,
+  binomial_edges, rank_comes_back, subset_at, subset_comes_back, subsets_are_fair, subsets_without,
 }
-import ./totals { totals_at_ends }
+import ./totals
 import ./turns { seats_differ, stage_at }
-import ./ways {
-  digits_come_back, edge_with, products_rise, rank_is_a_choice, way_has_digits, ways_add_up,
-}
+import ./ways { digits_come_back, edge_with, rank_is_a_choice, way_has_digits, ways_add_up }
 
 pub spec data Goal { stage: Int, seat: Int }
 
@@ -205,11 +202,9 @@ proof fn goal_is_ahead(graph: Graph, goal: Goal, at: Int) {
   decreases goal.stage - at
 
   path_step(graph.paths, at)
-  unfold is_step(graph.paths.holdings, graph.paths.hands, steps[at])
   if at < goal.stage {
     goal_is_ahead(graph, goal, at + 1)
     path_step(graph.paths, at + 1)
-    unfold is_step(graph.paths.holdings, graph.paths.hands, steps[at + 1])
     group_comes_later(
       group,
       steps[at].group,
@@ -263,16 +258,10 @@ proof fn spot_has_edge(graph: Graph, goal: Goal, spot: Spot, left: Int, number: 
   claim if step.group == goal.group(graph) and step.is_single_card { edge.pool == 1 }
   claim goal.sum_from(graph, spot.at, spot.node.last_edge() + 1, false) == 0
 
-  unfold spot.is_sound(graph, goal, left)
   stage_at(graph, spot.at)
-  unfold is_stage(paths, spot.at, graph.stages[spot.at])
-  unfold is_step(paths.holdings, paths.hands, step)
   node_edge(paths, spot.at, spot.node, left, number)
   ways_add_up(paths, totals, spot.at, spot.node, left, number)
-  unfold is_share(paths.holdings, paths.hands, step, edge.pool, edge.share)
-  choose_is_binomial(edge.pool, edge.share)
   binomial_edges(edge.pool, edge.share)
-  unfold goal.sum_from(graph, spot.at, spot.node.last_edge() + 1, false)
 }
 
 proof fn one_more_way(
@@ -295,14 +284,8 @@ proof fn one_more_way(
   claim spot.ways_by(graph, goal, card, edge, ranks, 0, 0) == 0
   decreases max(ranks, 0)
 
-  unfold spot.ways_by(graph, goal, card, edge, ranks, rests, extra + 1)
-  unfold spot.ways_by(graph, goal, card, edge, ranks, rests, extra)
-  unfold spot.ways_by(graph, goal, card, edge, ranks, rests + 1, 0)
-  unfold spot.ways_by(graph, goal, card, edge, ranks, 0, 0)
   if ranks > 0 {
     one_more_way(graph, goal, card, spot, edge, ranks - 1, rests, extra)
-    unfold spot.after(graph, goal, edge, ranks - 1).ways_keeping(graph, goal, card, rests + 1)
-    unfold spot.after(graph, goal, edge, ranks - 1).ways_keeping(graph, goal, card, 0)
   }
 }
 
@@ -336,19 +319,13 @@ proof fn ways_regroup(
 
   spot_has_edge(graph, goal, spot, left, number)
   if extra > 0 {
-    way = skipped + (extra - 1) + choices * rests
     ways_regroup(graph, goal, card, spot, left, number, rests, extra - 1)
     one_more_way(graph, goal, card, spot, edge, choices, rests, extra - 1)
     ways.digits_are_in_range(extra - 1, choices, rests, finishes)
     digits_come_back(extra - 1, choices, rests)
-    prove edge_with(graph.totals, spot.node.first_edge, spot.node.last_edge(), way) == number
-    unfold spot.ways_keeping(graph, goal, card, way + 1)
-    unfold spot.keeps(graph, goal, card, way)
   } else if rests > 0 {
     ways_regroup(graph, goal, card, spot, left, number, rests - 1, choices)
     one_more_way(graph, goal, card, spot, edge, choices, rests - 1, choices)
-  } else {
-    one_more_way(graph, goal, card, spot, edge, choices, 0, 0)
   }
 }
 
@@ -377,13 +354,10 @@ proof fn spot_moves_on(graph: Graph, goal: Goal, spot: Spot, left: Int, number: 
 
   spot_has_edge(graph, goal, spot, left, number)
   goal_is_ahead(graph, goal, spot.at)
-  unfold goal.kept_by(graph, spot.at, edge, spot.kept, rank)
   if step.group == goal.group(graph) and not step.is_single_card {
     rank_comes_back(spot.kept, edge.share, rank)
     counts_add(subset_at(spot.kept, edge.share, rank), next.kept, spot.kept)
   }
-
-  unfold next.is_sound(graph, goal, edge.left_after(step))
 }
 
 proof fn ranks_count(graph: Graph, goal: Goal, card: Cards, spot: Spot, edge: Edge, ranks: Int) {
@@ -401,11 +375,8 @@ proof fn ranks_count(graph: Graph, goal: Goal, card: Cards, spot: Spot, edge: Ed
       subsets_without(spot.kept, edge.share, card, ranks)
     }
 
-  unfold spot.ranks_keeping(graph, goal, card, edge, ranks)
-  unfold subsets_without(spot.kept, edge.share, card, ranks)
   if ranks > 0 {
     ranks_count(graph, goal, card, spot, edge, ranks - 1)
-    unfold goal.kept_by(graph, spot.at, edge, spot.kept, ranks - 1)
     card_stays(card, spot.kept, subset_at(spot.kept, edge.share, ranks - 1))
   }
 }
@@ -414,7 +385,6 @@ proof fn card_stays(card: Cards, kept: Cards, taken: Cards) {
   require card.count_ones() == 1
   claim (kept & ~taken & card != 0) == (kept & card != 0 and taken & card == 0)
 
-  one_card_is_whole(card, kept)
   one_card_is_whole(card, taken)
 }
 
@@ -446,13 +416,11 @@ proof fn ranks_add_up(
     keeping > 0 or ways == 0,
     size > 0 or ranks == 0 or (sum == 0 and keeping == 0)
 
-  unfold spot.ways_by(graph, goal, card, edge, ranks, rests, 0)
   unfold spot.ranks_keeping(graph, goal, card, edge, ranks)
   if ranks > 0 {
     next = spot.after(graph, goal, edge, ranks - 1)
     ranks_add_up(graph, goal, card, spot, edge, ranks - 1, rests, size, sum)
     unfold is_even(next.kept, card, next.ways_keeping(graph, goal, card, rests), sum)
-    no_cards(next.kept)
   }
 }
 
@@ -460,19 +428,12 @@ proof fn every_way_ends(graph: Graph, goal: Goal, card: Cards, spot: Spot, count
   require spot.at > goal.stage, count >= 0
   claim spot.ways_keeping(graph, goal, card, count) == if spot.kept & card != 0 { count } else { 0 }
 
-  unfold spot.ways_keeping(graph, goal, card, count)
-  unfold spot.keeps(graph, goal, card, count - 1)
   if count > 0 { every_way_ends(graph, goal, card, spot, count - 1) }
 }
 
 proof fn parts_cancel(pool: Int, size: Int, ways: Int, keeping: Int, choices: Int, sum: Int) {
   require size > 0, size * ways == keeping * sum, pool * keeping == size * choices
   claim pool * ways == choices * sum
-
-  prove size * (pool * ways) == size * (choices * sum)
-
-  products_rise(pool * ways + 1, choices * sum, size)
-  products_rise(choices * sum + 1, pool * ways, size)
 }
 
 // If the cards are kept evenly after each of an edge's ranks, then they are over the whole edge.
@@ -522,17 +483,6 @@ proof fn edge_is_even(
 
     parts_cancel(spot.kept.count_ones(), size, ways, keeping, choices, sum)
   }
-
-  unfold is_even(spot.kept, card, ways, choices * sum)
-}
-
-proof fn evens_add(kept: Cards, card: Cards, ways: Int, sum: Int, more_ways: Int, more_sum: Int) {
-  require is_even(kept, card, ways, sum), is_even(kept, card, more_ways, more_sum)
-  claim is_even(kept, card, ways + more_ways, sum + more_sum)
-
-  unfold is_even(kept, card, ways, sum)
-  unfold is_even(kept, card, more_ways, more_sum)
-  unfold is_even(kept, card, ways + more_ways, sum + more_sum)
 }
 
 // The cards are kept evenly over the ways to finish by a node's edges from this one on.
@@ -572,14 +522,11 @@ proof fn node_is_even(graph: Graph, goal: Goal, card: Cards, spot: Spot, left: I
   } by {
     after = spot.after(graph, goal, edge, rank)
     spot_moves_on(graph, goal, spot, left, number, rank)
-    unfold after.ways_keeping(graph, goal, card, 0)
     if finishes > 0 and spot.at < goal.stage {
-      totals_at_ends(totals, graph.paths)
       spot_has_edge(graph, goal, after, edge.left_after(step), edge.target)
       node_is_even(graph, goal, card, after, edge.left_after(step), edge.target)
     } else {
       if finishes > 0 { every_way_ends(graph, goal, card, after, finishes) }
-      unfold is_even(after.kept, card, after.ways_keeping(graph, goal, card, finishes), sum)
     }
   }
 
@@ -588,17 +535,8 @@ proof fn node_is_even(graph: Graph, goal: Goal, card: Cards, spot: Spot, left: I
   unfold goal.sum_from(graph, spot.at, number, number == spot.node.first_edge)
   prove goal.sum_on(graph, spot.at, edge, later) == choices * sum
   if number < spot.node.last_edge() {
-    by_edge = spot.ways_by(graph, goal, card, edge, choices, finishes, 0)
     spot_has_edge(graph, goal, spot, left, number + 1)
     node_is_even(graph, goal, card, spot, left, number + 1)
-    evens_add(
-      spot.kept,
-      card,
-      by_edge,
-      choices * sum,
-      ways - by_edge,
-      goal.sum_from(graph, spot.at, number + 1, false),
-    )
   }
 }
 
@@ -627,17 +565,8 @@ proof fn deal_is_followed(graph: Graph, goal: Goal, deal: [Cards], at: Int) {
   edge = paths.edges[number]
   deal_edge(paths, deal, at)
   goal_is_ahead(graph, goal, at)
-  unfold goal.kept_by(
-    graph,
-    at,
-    edge,
-    spot_of(graph, goal, deal, at).kept,
-    ways.rank_in(step, deal),
-  )
   if step.group == goal.group(graph) {
-    unfold is_step(paths.holdings, paths.hands, step)
     if step.is_single_card {
-      unfold gives(paths.hands, step, edge.share, deal)
       if 0 <= goal.seat < paths.hands.size {
         seats_differ(graph, goal.seat, edge.share)
         one_hand_has_card(
@@ -662,7 +591,6 @@ proof fn way_keeps_card(graph: Graph, goal: Goal, card: Cards, deal: [Cards], at
     == (goal.kept_of(graph, deal) & card != 0)
   decreases goal.stage + 1 - at
 
-  unfold spot_of(graph, goal, deal, at).keeps(graph, goal, card, graph.way(deal, at))
   if at <= goal.stage {
     way_keeps_card(graph, goal, card, deal, at + 1)
     deal_is_followed(graph, goal, deal, at)
@@ -679,17 +607,12 @@ proof fn ways_are_deals(graph: Graph, goal: Goal, card: Cards, count: Int) {
   claim first_spot(graph, goal).ways_keeping(graph, goal, card, count)
     == goal.deals_keeping(graph, card, count)
 
-  unfold first_spot(graph, goal).ways_keeping(graph, goal, card, count)
-  unfold goal.deals_keeping(graph, card, count)
   if count > 0 {
     deal = deal_at(graph, count - 1)
     ways_are_deals(graph, goal, card, count - 1)
     index_has_a_deal(graph, count - 1)
     way_keeps_card(graph, goal, card, deal, 0)
-    prove spot_of(graph, goal, deal, 0) == first_spot(graph, goal) by {
-      unfold graph.paths.node_at(deal, 0)
-      path_step(graph.paths, 0)
-    }
+    prove spot_of(graph, goal, deal, 0) == first_spot(graph, goal) by { path_step(graph.paths, 0) }
   }
 }
 
@@ -698,25 +621,11 @@ pub spec fn Goal.sum(self, graph: Graph) -> Int {
   @sum_from(graph, 0, graph.paths.start.first_edge, true)
 }
 
-pub proof fn start_is_first(graph: Graph) {
-  require graph.stages.size > 0
-
-  start = graph.paths.start
-  claim is_in_layer(graph, 0, start.first_edge), graph.paths.edges[start.first_edge].opens_node
-
-  goal = Goal { stage: 0, seat: 0 }
-  start_is_sound(graph, goal)
-  spot_has_edge(graph, goal, first_spot(graph, goal), 0, start.first_edge)
-}
-
 proof fn start_is_sound(graph: Graph, goal: Goal) {
   require goal.is_in(graph)
   claim first_spot(graph, goal).is_sound(graph, goal, 0), graph.paths.start != dead_end
 
-  totals_at_ends(graph.totals, graph.paths)
   path_step(graph.paths, 0)
-  unfold graph.paths.is_sound()
-  unfold first_spot(graph, goal).is_sound(graph, goal, 0)
 }
 
 // Each of the group's cards is kept in the same number of deals.
@@ -730,11 +639,4 @@ pub proof fn cards_are_alike(graph: Graph, goal: Goal, card: Cards) {
   spot_has_edge(graph, goal, spot, 0, first)
   node_is_even(graph, goal, card, spot, 0, first)
   ways_are_deals(graph, goal, card, Int(graph.count))
-  unfold spot.ways_keeping(graph, goal, card, 0)
-  unfold is_even(
-    spot.kept,
-    card,
-    goal.deals_keeping(graph, card, Int(graph.count)),
-    goal.sum(graph),
-  )
 }

@@ -74,16 +74,12 @@ pub fn add_counters(
   claim terms.are_counters(group, hand, counters[(old counters).size..])
 
   for at in start..end {
-    invariant (old counters).is_prefix_of(counters)
     invariant terms.are_counters_to(group, hand, counters[(old counters).size..], at)
 
     if terms.limits[at].cards & group.cards == 0 { continue }
     others: [Limit] = if at == start { terms.limits[start + 1..end] } else { [] }
     added = counter(terms, group, at, others)
-    spec was = counters[(old counters).size..]
-    proof one_more_counter(terms, group, hand, was, added)
     counters.push(added)
-    prove counters[(old counters).size..] == was + [added]
   }
 }
 
@@ -126,7 +122,6 @@ fn range_to_come(later: Cards, limits: [Limit]) -> (Int, Int) {
   var fewest = 0, refusals = 0, demanded: Cards = 0, capped: Cards = 0
   for limit in limits {
     invariant fewest >= 0, 0 <= refusals <= capped.count_ones()
-    invariant demanded & ~later == 0, capped & ~later == 0
     invariant every held: Cards {
       if are_met(limits, held) {
         fewest <= (held & demanded).count_ones() and refusals <= (capped & ~held).count_ones()
@@ -190,16 +185,8 @@ pub inline fn shares(
   }
 
   var fewest = [i32(0); row_size], most = [i32(group.cards.count_ones()); row_size]
-  prove terms.are_counters_to(group, hand, counters, terms.limits.size)
-  prove every lane in 0..row_size {
-    terms.are_shares_to(group, hand, 0, lane_of(states, lane), fewest[lane], most[lane])
-  }
 
   for at, counter in counters {
-    invariant every lane in 0..row_size {
-      0 <= fewest[lane] <= 127 and -255 <= most[lane] <= group.cards.count_ones()
-    }
-
     invariant every lane in 0..row_size {
       terms.are_shares_to(
         group,
@@ -216,11 +203,6 @@ pub inline fn shares(
     for lane in 0..row_size {
       fewest[lane] = max(fewest[lane], counter.lowest - counts[lane])
       most[lane] = min(most[lane], counter.highest - counts[lane])
-    }
-
-    prove every lane in 0..row_size {
-      fewest[lane] == max(was_fewest[lane], counter.lowest - counts[lane])
-        and most[lane] == min(was_most[lane], counter.highest - counts[lane])
     }
 
     prove every lane in 0..row_size {
@@ -279,19 +261,6 @@ pub inline fn advance(
     )
   }
 
-  prove terms.are_counters_to(group, hand, counters, terms.limits.size)
-  prove every lane in 0..row_size {
-    terms.is_advanced_to(
-      group,
-      hand,
-      0,
-      lane_of(before, lane),
-      taken[lane],
-      lane_of(after, lane),
-      lane_of(after, lane),
-    )
-  }
-
   for at, counter in counters {
     invariant every lane in 0..row_size {
       terms.is_advanced_to(
@@ -321,7 +290,6 @@ pub inline fn advance(
         lane_of(after, lane),
       )
     } by {
-      prove stored[lane] == counter.stored(counts[lane] + taken[lane])
       advance_goes_on(
         terms,
         group,

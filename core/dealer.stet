@@ -7,10 +7,7 @@ must only panic explicitly
 
 import random { Rng }
 import ./cards { Cards }
-import ./cells {
-  block_is_written, cell, deal_in, get, has_lane, is_in_lane, lanes_are_apart, lane_has_deal,
-  only_lane_has_deal, put,
-}
+import ./cells { block_is_written, cell, deal_in, get, has_lane, is_in_lane, lane_has_deal, put }
 import ./graph { Graph }
 import ./layout { Layout }
 import ./numbering { deal_at, index_has_a_deal }
@@ -105,11 +102,6 @@ inline fn copy_listed(
   proved require deals.size == drawn.size * hands
   claim every lane, index in drawn { is_in_lane(deals, lane, deal_at(graph, index)) }
 
-  prove every index in drawn { index < max_listed and has_lane(listed, hands, index) } by {
-    unfold is_listed(graph, listed)
-    lanes_are_apart(hands, index, Int(graph.count))
-  }
-
   // Most games hide three hands, so that gets a loop that's unrolled.
   if hands == 3 {
     copy_each(listed, 3, drawn, edit deals)
@@ -132,21 +124,11 @@ inline fn copy_each(listed: [Cards], hands: Size, drawn: [u64], edit deals: [Car
   }
 
   for lane, index in drawn {
-    invariant every done in 0..lane {
-      every hand in 0..hands {
-        cell(deals, hands, done, hand) == cell(listed, hands, drawn[done], hand)
-      }
-    }
-
     for hand in 0..hands {
       invariant every done in 0..lane {
         every each in 0..hands {
           cell(deals, hands, done, each) == cell(listed, hands, drawn[done], each)
         }
-      }
-
-      invariant every each in 0..hand {
-        cell(deals, hands, lane, each) == cell(listed, hands, index, each)
       }
 
       put(edit deals, hands, lane, hand, get(listed, hands, Int(index), hand))
@@ -185,7 +167,6 @@ inline fn Dealer.write_by_shortcut(self, index: u64, edit deal: [Cards]) {
   if @shortcut is :listed(listed) {
     copy_listed(listed, deal.size, [index], edit deal, proof_only(@graph))
     proof index_has_a_deal(@graph, index)
-    proof only_lane_has_deal(deal, deal_at(@graph, index))
   } else if @shortcut is :routes(routes) {
     write_on_route(routes, @layout, @graph, index, edit deal)
   }
@@ -225,7 +206,6 @@ inline fn Dealer.draw_block(self, edit rng: Rng, edit drawn: [u64], edit deals: 
       spec was = deals
       @draw_one(edit rng, edit deals[lane * hands..(lane + 1) * hands])
       proof block_is_written(was, deals, hands, lane, 1)
-      proof unfold deal_in(deals[lane * hands..(lane + 1) * hands], hands, 0)
     }
 
     return
@@ -257,7 +237,6 @@ simd fn write_on_route(
 
   routes.write_deals<1>(layout, [index], edit deal, proof_only(graph))
   proof index_has_a_deal(graph, index)
-  proof only_lane_has_deal(deal, deal_at(graph, index))
 }
 
 simd fn write_on_routes(
@@ -285,7 +264,6 @@ simd fn write_by_walk(graph: Graph, layout: Layout, index: i128, edit deal: [Car
 
   walks.write_deals<64, 1>(graph, layout, [index], edit deal)
   proof index_has_a_deal(graph, index)
-  proof only_lane_has_deal(deal, deal_at(graph, index))
 }
 
 simd fn draw_by_walks(
@@ -300,11 +278,7 @@ simd fn draw_by_walks(
   claim are_dealt(graph, deals, lanes)
 
   var drawn = [i128(0); block_lanes]
-  for lane in 0..lanes {
-    invariant every done in 0..lane { 0 <= drawn[done] < graph.count }
-
-    drawn[lane] = uniform.below(edit rng, graph.count)
-  }
+  for lane in 0..lanes { drawn[lane] = uniform.below(edit rng, graph.count) }
 
   walks.write_deals<block_seats, block_lanes>(graph, layout, drawn[..lanes], edit deals)
   prove every lane in 0..lanes { graph.has(deal_in(deals, graph.hand_count(), lane)) } by {
@@ -321,10 +295,6 @@ proof fn deal_is_listed(graph: Graph, listed: [Cards], index: Int) {
   require is_listed(graph, listed), 0 <= index < graph.count
   claim is_in_lane(listed, index, deal_at(graph, index)),
     deal_at(graph, index).size == graph.hand_count()
-
-  unfold is_listed(graph, listed)
-  index_has_a_deal(graph, index)
-  lane_has_deal(listed, Int(graph.count), index, deal_at(graph, index))
 }
 
 proof fn lanes_have_deals(graph: Graph, drawn: [u64], deals: [Cards]) {
@@ -334,6 +304,5 @@ proof fn lanes_have_deals(graph: Graph, drawn: [u64], deals: [Cards]) {
     deal_in(deals, graph.hand_count(), lane) == deal_at(graph, index)
   } by {
     index_has_a_deal(graph, index)
-    lane_has_deal(deals, drawn.size, lane, deal_at(graph, index))
   }
 }

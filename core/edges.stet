@@ -6,10 +6,10 @@ import ./cards { Cards }
 import ./fields { Counts, are_pools }
 import ./holdings
 import ./moves {
-  are_needless, choice_in, hand_after, have_passed, is_allowed, is_on_course, is_outcome,
-  is_planned, is_range, is_verdict, owner_at, state_in,
+  choice_in, hand_after, is_allowed, is_on_course, is_outcome, is_planned, is_range, is_verdict,
+  owner_at, state_in,
 }
-import ./paths { Edge, are_node_edges, gives, is_share }
+import ./paths { Edge, are_node_edges, gives }
 import ./plan { Plan }
 import ./states { Row, State, States, lane_of, row_size }
 import ./steps { Step }
@@ -84,26 +84,9 @@ pub inline fn give_share(
 
   (lowest, edge_counts) = moves.share_ranges(plan, step, before, pools)
   starts = make_room(count, edge_counts, edit edges)
-  spec edge_count = edges.size
   var ends = copy starts, offset: i32 = 0
-  prove every lane in 0..count {
-    are_moves(
-      plan,
-      step,
-      state_in(before, pools, lane),
-      lowest[lane],
-      lowest[lane],
-      between(edges, starts[lane], ends[lane]),
-      states.after(),
-    )
-  } by {
-    no_moves(plan, step, state_in(before, pools, lane), lowest[lane], states.after())
-  }
 
   loop {
-    invariant states.before() == (old states).before(),
-      (old states).after().is_prefix_of(states.after())
-    invariant edges.size == edge_count, (old edges).is_prefix_of(edges), 0 <= offset <= 65
     invariant every lane in 0..count { ends[lane] == starts[lane] + min(offset, edge_counts[lane]) }
     invariant every lane in 0..count {
       are_moves(
@@ -120,12 +103,8 @@ pub inline fn give_share(
     decreases 65 - offset
 
     lanes = masks.bitmask_x16(lane => (lane < count) & (edge_counts[lane] > offset))
-    prove every lane in 0..row_size {
-      has_bit(lanes, lane) == (lane < count and edge_counts[lane] > offset)
-    }
 
     if lanes == 0 { break }
-    prove offset < 65 by { lowest_lane(lanes) }
     var shares = [i32(0); row_size]
     for lane in 0..row_size { shares[lane] = lowest[lane] + offset }
     moves.take_shares(plan, step, before, pools, shares, edit after)
@@ -169,7 +148,6 @@ pub inline fn give_share(
       states.after(),
     )
   } by {
-    prove not has_bit(0, lane) and edge_counts[lane] <= offset and ends[lane] == starts[lane + 1]
     shares_are_all(
       plan,
       step,
@@ -213,12 +191,10 @@ pub inline fn give_card(
     )
   }
 
-  proof owner_at(plan, step, step.first_owner)
   owner_count = step.end_owner - step.first_owner
   can_take = moves.card_takers(plan, step, before, pools)
   moves.pass_card(plan, step, before, edit passed)
   starts = make_room(count, count_takers(can_take, owner_count), edit edges)
-  spec edge_count = edges.size
   real_lanes = masks.bitmask_x16(lane => lane < count)
   var ends = copy starts
   prove every lane in 0..count {
@@ -236,9 +212,6 @@ pub inline fn give_card(
   }
 
   for at in reverse 0..owner_count {
-    invariant states.before() == (old states).before(),
-      (old states).after().is_prefix_of(states.after())
-    invariant edges.size == edge_count, (old edges).is_prefix_of(edges)
     invariant every lane in 0..count {
       starts[lane] <= ends[lane]
         and ends[lane] + takers_before(can_take, at, lane) == starts[lane + 1]
@@ -316,7 +289,6 @@ pub inline fn give_card(
       states.after(),
     )
   } by {
-    prove ends[lane] == starts[lane + 1]
     takers_are_all(
       plan,
       step,
@@ -335,15 +307,7 @@ inline fn count_takers(can_take: [u16; 64], owner_count: Size) -> Counts {
 
   var counts = [i32(0); row_size]
   for at in 0..owner_count {
-    invariant every lane in 0..row_size { counts[lane] == takers_before(can_take, at, lane) }
-
-    for lane in 0..row_size {
-      invariant every each in 0..row_size {
-        counts[each] == takers_before(can_take, at + Int(each < lane), each)
-      }
-
-      counts[lane] += i32((can_take[at] >> lane) & 1)
-    }
+    for lane in 0..row_size { counts[lane] += i32((can_take[at] >> lane) & 1) }
   }
 
   counts
@@ -409,10 +373,7 @@ inline fn add_edges(
   states.make_room()
   var rest = lanes
   while rest != 0 {
-    invariant states.before() == (old states).before(),
-      (old states).after().is_prefix_of(states.after())
     invariant every each in 0..row_size { not has_bit(rest, each) or has_bit(lanes, each) }
-    invariant every at in 0..starts[0] { edges[at] == (old edges)[at] }
     invariant every each in 0..count {
       every at in starts[each]..ends[each] { edges[at] == (old edges)[at] }
     }
@@ -436,9 +397,6 @@ inline fn add_edges(
     proof lowest_lane(rest)
     lane = rest.trailing_zeros()
     rest &= rest - 1
-    prove lane < count and every each in 0..count {
-      each == lane or ends[lane] < starts[each] or starts[each + 1] <= ends[lane]
-    }
 
     (share, pool) = (u8(shares[lane]), u8(pools[lane]))
     target = states.add(after, lane, if step.closes_group { 0 } else { pool - share })
@@ -454,20 +412,6 @@ inline fn add_edges(
       pools[lane],
       lane_of(after, lane),
       between(edges, starts[lane], ends[lane] + Int(has_bit(lanes, lane))),
-      states.after(),
-    )
-  } by {
-    prove not has_bit(rest, lane)
-    entry_extends(
-      step,
-      old edges,
-      edges,
-      starts[lane],
-      ends[lane],
-      has_bit(lanes, lane),
-      shares[lane],
-      pools[lane],
-      lane_of(after, lane),
       states.after(),
     )
   }

@@ -3,7 +3,7 @@ part proofs/explore
 
 import ./cards { Cards }
 import ./counters
-import ./edges { Starts, are_all_moves, are_starts, between, give_card, give_share, leads_on }
+import ./edges { Starts, are_all_moves, between, give_card, give_share, leads_on }
 import ./holdings { held_by, meets }
 import ./moves { is_on_course, is_planned, is_tracked, state_in }
 import ./paths {
@@ -45,12 +45,7 @@ pub simd fn explore(take plan: Plan, max_size: TableSize) -> Paths fails TooLarg
   blank = List.filled(plan.state_size, [u64(0); row_size])
   var rows = Rows { before: blank, passed: blank, after: blank }
   spec var sheets = List<Sheet>()
-  for at, step in plan.steps {
-    invariant layers.size == at, states.after().size == 0
-    invariant is_under_way(plan, sheets, layers, edges, start, states.before())
-
-    proof moves.step_is_planned(plan, at)
-    proof layers_are_whole(plan, sheets, layers, edges, start, states.before())
+  for step in plan.steps {
     spec (was, was_start) = (edges, start)
     first_edge = edges.size
     nodes.clear()
@@ -63,7 +58,6 @@ pub simd fn explore(take plan: Plan, max_size: TableSize) -> Paths fails TooLarg
     states.end_step()
   }
 
-  proof layers_are_whole(plan, sheets, layers, edges, start, states.before())
   spec (was, was_start, whole_plan) = (edges, start, plan)
   nodes.clear()
   nodes.grow_to(states.count(), end)
@@ -101,8 +95,6 @@ inline fn add_layer(
   }
 
   while nodes.size < states.count() {
-    invariant states.before() == (old states).before(), (old edges).is_prefix_of(edges)
-    invariant nodes.size <= states.count()
     invariant are_nodes(plan, step, states.before(), nodes, (old edges).size, edges, states.after())
     decreases states.count() - nodes.size
 
@@ -111,10 +103,6 @@ inline fn add_layer(
     var pools = [i32(step.group.count_ones()); row_size]
     if not step.opens_group() {
       for lane in 0..row_size { pools[lane] = left[lane] }
-    }
-
-    prove every lane in 0..count {
-      state_in(rows.before, pools, lane) == state_at(step, states.before()[nodes.size + lane])
     }
 
     spec (was, was_next, was_nodes) = (edges, states.after(), nodes)
@@ -173,9 +161,6 @@ inline fn add_layer(
           states.after(),
         )
       } else {
-        prove is_node_between(nodes[was_nodes.size + lane], starts[lane], starts[lane + 1])
-        prove state_in(rows.before, pools, lane)
-          == state_at(step, states.before()[was_nodes.size + lane])
         moves_are_node(
           plan,
           step,
@@ -213,14 +198,6 @@ fn link_last_layer(layers: [Layer], nodes: [Node], edit edges: [Edge], edit star
   }
 
   for at in first_edge..end_edge {
-    invariant every each, edge in edges {
-      if first_edge <= each < at {
-        is_edge_to((old edges)[each], nodes, edge)
-      } else {
-        edge == (old edges)[each]
-      }
-    }
-
     edit edge = edges[at]
     node = nodes[edge.target]
     (edge.target, edge.target_span) = (node.first_edge, node.span)

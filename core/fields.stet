@@ -35,14 +35,9 @@ pub fn in_turn(groups: [Cards], all: Cards) -> List<Group> {
   paired.reserve_exact(groups.size)
   for at, group in groups {
     invariant paired.size == at and later == left_at(paired, at, all)
-    invariant every done, pair in paired { pair.cards == groups[done] }
     invariant if is_partition(groups, all) { later == groups[at..].sum() }
     invariant if is_partition(groups, all) {
       every next in at..groups.size { groups[next] & ~later == 0 }
-    }
-
-    invariant if is_partition(groups, all) {
-      every done, pair in paired { is_taken_from(pair, left_at(paired, done, all)) }
     }
 
     prove if is_partition(groups, all) {
@@ -51,12 +46,6 @@ pub fn in_turn(groups: [Cards], all: Cards) -> List<Group> {
         and every next in at + 1..groups.size { groups[next] & group == 0 }
     }
 
-    prove if is_partition(groups, all) { group & ~later == 0 }
-    prove if is_partition(groups, all) {
-      every next in at + 1..groups.size { groups[next] & ~(later & ~group) == 0 }
-    }
-
-    prove groups[at..].sum() == group + groups[at + 1..].sum()
     prove if is_partition(groups, all) {
       is_taken_from(Group { cards: group, later: later & ~group }, later)
     }
@@ -123,9 +112,7 @@ pub fn assign_fields(limits: [Limit], groups: [Group], all: Cards) -> (List<Fiel
   claim every group in groups { have_fields(limits, result.0, group) }
 
   var fields = List.filled(limits.size, Field {}), free = FreeBits {}
-  proof none_are_claimed(limits, fields, free, all)
   for done, group in groups {
-    invariant fields.size == limits.size
     invariant are_claimed(limits, fields, free, left_at(groups, done, all))
     invariant are_wide(limits, fields, left_at(groups, done, all))
     invariant every at in 0..done {
@@ -168,16 +155,8 @@ fn FreeBits.claim_fields(edit self, limits: [Limit], group: Group, edit fields: 
   claim only_begun_differ(limits, old fields, fields, left)
 
   for at, limit in limits {
-    invariant are_claimed(limits, fields, self, left)
-    invariant only_begun_differ(limits, old fields, fields, left)
-    invariant every other in 0..limits.size {
-      is_wide(limits[other], fields[other], if other < at { group.later } else { left })
-    }
-
     if begins_in(limit, group) {
-      spec was = self
       field = @claim_field(largest_stored(limit))
-      proof one_more_is_claimed(limits, fields, was, self, left, at, field)
       fields[at] = field
     }
 
@@ -198,8 +177,6 @@ fn FreeBits.release_fields(edit self, limits: [Limit], group: Group, fields: [Fi
 
   proof fewer_are_claimed(limits, fields, self, group)
   for at, limit in limits {
-    invariant are_claimed(limits, fields, self, group.later)
-
     if limit.cards & group.cards != 0 and limit.cards & group.later == 0 {
       spec was = self
       @release(fields[at])
@@ -213,10 +190,7 @@ fn FreeBits.claim_field(edit self, largest: Count) -> Field {
   claim result.can_hold(largest), is_carved_from(result, old self, self)
 
   width = u64(largest).bit_width()
-  if width == 0 {
-    proof empty_field_is_carved(self)
-    return Field {}
-  }
+  if width == 0 { return Field {} }
 
   word = @words.find_where(bits => run_starts(bits, width) != 0) else @words.size
   if word == @words.size { @words.push(u64.max_value()) }
@@ -265,11 +239,7 @@ pub inline fn Field.read(self, states: [Row]) -> Counts {
 
   row = states[@word]
   var counts = [i32(0); row_size]
-  for lane in 0..row_size {
-    invariant every done in 0..lane { counts[done] == @value(lane_of(states, done)) }
-
-    counts[lane] = i32((row[lane] >> @shift) & @mask)
-  }
+  for lane in 0..row_size { counts[lane] = i32((row[lane] >> @shift) & @mask) }
 
   counts
 }

@@ -69,7 +69,6 @@ pub inline fn fraction_of(offset: u64, reciprocal: U128, scale: ProofOnly<Int>) 
   proved require is_reciprocal(reciprocal, scale), offset < scale
   claim is_fraction(result, offset, scale)
 
-  proof unfold is_reciprocal(reciprocal, scale)
   fraction = offset * reciprocal.high + offset.mul_high(reciprocal.low) + 2
   proof fraction_is_close(fraction, offset, reciprocal.high * whole() + reciprocal.low, scale)
   fraction
@@ -112,12 +111,7 @@ proof fn fraction_is_close(fraction: u64, offset: Int, reciprocal: Int, scale: I
   require (fraction - 2) * whole() <= offset * reciprocal < (fraction - 1) * whole()
   claim is_fraction(fraction, offset, scale)
 
-  products_rise((fraction - 2) * whole(), offset * reciprocal, scale)
   products_rise(offset * reciprocal, (fraction - 1) * whole(), scale)
-  products_rise(reciprocal * scale, whole() * whole(), offset)
-  products_rise(whole() * whole() - scale, reciprocal * scale, offset)
-  products_rise(offset, whole(), scale)
-  unfold is_fraction(fraction, offset, scale)
 }
 
 proof fn digit_comes_out(
@@ -135,28 +129,15 @@ proof fn digit_comes_out(
 
   unfold is_fraction(fraction, offset + scale * digit, scale * choices)
   prove fraction * (scale * choices) == (high * scale) * whole() + low * scale
-  products_rise(0, low, scale)
-  products_rise(low, whole() - 1, scale)
-  products_rise(high + 1, digit, scale)
-  products_rise(digit + 1, high, scale)
-  unfold is_fraction(low, offset, scale)
 }
 
 pub proof fn offset_is_in_range(graph: Graph, deal: [Cards], at: Int) {
   require graph.has(deal), 0 <= at <= graph.paths.steps.size
   claim 0 <= offset_at(graph, deal, at) < scale_at(graph, deal, at)
 
-  unfold scale_at(graph, deal, at)
-  unfold offset_at(graph, deal, at)
   if at > 0 {
     offset_is_in_range(graph, deal, at - 1)
     rank_is_a_choice(graph.paths, deal, at - 1)
-    ways.digits_are_in_range(
-      offset_at(graph, deal, at - 1),
-      scale_at(graph, deal, at - 1),
-      rank_in(graph.paths.steps[at - 1], deal),
-      choices_at(graph, deal, at - 1),
-    )
   }
 }
 
@@ -169,6 +150,4 @@ pub proof fn digit_is_skipped(graph: Graph, deal: [Cards], at: Int) {
   stage_at(graph, at)
   only_picks_have_choices(graph, deal, at)
   rank_is_a_choice(graph.paths, deal, at)
-  unfold scale_at(graph, deal, at + 1)
-  unfold offset_at(graph, deal, at + 1)
 }

@@ -10,8 +10,8 @@ import ./groups { group_cards }
 import ./order { order_groups }
 import ./plan { plan }
 import ./steps { Step }
-import ./totals { Totals, search_width, totals_at_ends }
-import ./ways { are_counted, rank_in, way_at }
+import ./totals { Totals, search_width }
+import ./ways { are_counted, way_at }
 
 // A step, and the edges of the layer before it.
 pub data Stage {
@@ -85,12 +85,10 @@ pub simd fn Graph.new(evidence: Evidence, max_size: TableSize) -> Graph
   order_groups(edit grouping.groups, grouping.limits)
   paths = explore(plan(grouping), max_size)
   totals = Totals.of(paths)
-  proof totals_at_ends(totals, paths)
   prove every deal: List<Cards> {
     if paths.lead_to(deal) { totals.from(paths.start) > 0 }
   } by {
     ways.way_is_in_range(paths, totals, deal, 0)
-    unfold paths.node_at(deal, 0)
   }
 
   count = DealCount.of(totals.get(paths.start.last_edge())) else fail Contradiction.no_deal_fits
@@ -114,10 +112,6 @@ fn stage_of(paths: Paths, totals: Totals, at: Size) -> Stage {
 
   var takes_some = false, leaves_some = false, largest_pool: SmallCount = 0
   for number in first_edge..end_edge {
-    invariant every done in first_edge..number {
-      is_covered(totals, paths.edges[done], takes_some, leaves_some, largest_pool)
-    }
-
     edge = paths.edges[number]
     leads_on = totals.is_live(edge)
     takes_some |= leads_on & (edge.share > 0)
@@ -141,7 +135,6 @@ fn stage_of(paths: Paths, totals: Totals, at: Size) -> Stage {
       leaves_some,
       largest_pool,
     )
-    prove takes_some or step.taken_in(deal).count_ones() == 0
     cards.no_cards(step.taken_in(deal))
     prove leaves_some or step.pool_in(deal) & ~step.taken_in(deal) == 0
   }

@@ -137,7 +137,6 @@ fn open_limits(evidence: Evidence, holdings: Holdings) -> List<Limit> fails Cont
   contested = holdings.contested
   var limits = List<Limit>()
   for at, hand in evidence.hands {
-    invariant holdings.has_room_for(limits)
     invariant every deal: List<Cards> {
       if is_within(evidence, contested, deal) {
         has_sizes(deal, evidence.hands[..at]) == meets(deal, limits)
@@ -148,7 +147,6 @@ fn open_limits(evidence: Evidence, holdings: Holdings) -> List<Limit> fails Cont
   }
 
   for at, limit in evidence.limits {
-    invariant holdings.has_room_for(limits)
     invariant every deal: List<Cards> {
       if is_within(evidence, contested, deal) {
         (has_sizes(deal, evidence.hands) and meets(deal, evidence.limits[..at]))
@@ -217,8 +215,6 @@ fn narrow(limit: Limit, possible: Cards, contested: Cards) -> Limit? {
     if is_between(possible, contested, held) {
       (held & limit.cards).count_ones() == known + (held & cards).count_ones()
     }
-  } by {
-    narrowed_count(limit.cards, possible, contested, held)
   }
 
   at_least = max(limit.at_least - known, 0)

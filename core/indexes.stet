@@ -16,12 +16,13 @@ pub fn index_of(graph: Graph, deal: [Cards]) -> i128 {
 
   paths = graph.paths
   var node = paths.start, index: i128 = 0, scale: i128 = 1, left: Cards = 0
-  proof unfold paths.node_at(deal, 0)
   for at, step in paths.steps {
     spec progress = progress_at(paths.holdings, paths.steps, at)
 
     invariant node == paths.node_at(deal, at)
     invariant Int(index) + Int(scale) * graph.way(deal, at) == graph.index(deal)
+
+    // This is why nothing overflows.
     invariant index >= 0, scale > 0, Int(scale) * graph.totals.from(node) <= graph.count
     invariant progress.next_hand == 0 or left == pool_at(deal, progress.group, progress.next_hand)
 
@@ -33,12 +34,6 @@ pub fn index_of(graph: Graph, deal: [Cards]) -> i128 {
     edge = paths.edges[number]
     prove pool == step.pool_in(deal) and taken == step.taken_in(deal)
     prove chosen == ways.rank_in(step, deal) and number == paths.edge_at(deal, at)
-    proof digit_is_added(
-      Int(scale),
-      graph.totals.before(paths.edges, number) + chosen,
-      edge.choices(step),
-      graph.way(deal, at + 1),
-    )
     proof digit_fits(graph, deal, at, Int(index), Int(scale))
     index += scale * (graph.totals.skipped(paths.edges, number) + chosen)
     scale *= edge.choices(step)
@@ -46,7 +41,6 @@ pub fn index_of(graph: Graph, deal: [Cards]) -> i128 {
     left = pool & ~taken
   }
 
-  proof unfold ways.way_at(paths, graph.totals, deal, paths.steps.size)
   index
 }
 
@@ -55,7 +49,6 @@ fn edge_taken(paths: Paths, step: Step, node: Node, deal: [Cards]) -> Size {
   claim result == paths.edge_from(node, step, deal)
 
   edges = paths.edges[node.first_edge..node.last_edge() + 1]
-  proof unfold paths.edge_from(node, step, deal)
   at = edges.find_where(edge => is_given(paths.hands, step, edge.share, deal))
     else panic("a deal that fits has a path")
   node.first_edge + at
@@ -67,10 +60,6 @@ fn is_given(hands: [Size], step: Step, share: Size, deal: [Cards]) -> Bool {
   hand = if step.is_single_card { hands.get(share) else return false } else { step.hand }
   taken = (deal.get(hand) else 0) & step.group
   if step.is_single_card { taken != 0 } else { taken.count_ones() == share }
-}
-
-proof fn digit_is_added(scale: Int, digit: Int, base: Int, rest: Int) {
-  claim scale * (digit + base * rest) == scale * digit + (scale * base) * rest
 }
 
 proof fn step_is_read(graph: Graph, deal: [Cards], at: Size) {
@@ -93,7 +82,6 @@ proof fn step_is_read(graph: Graph, deal: [Cards], at: Size) {
 
   path_step(paths, at)
   deal_edge(paths, deal, at)
-  ways.way_has_digits(paths, graph.totals, deal, at)
   unfold steps.is_step(paths.holdings, paths.hands, step)
   if not step.is_single_card {
     steps.step_divides_pool(paths.holdings, paths.hands, step, deal)
@@ -126,5 +114,4 @@ proof fn digit_fits(graph: Graph, deal: [Cards], at: Size, index: Int, scale: In
   ways.ways_add_up(paths, totals, at, node, paths.left_at(deal, at), node.last_edge())
   products_rise(digit, graph.way(deal, at), scale)
   products_rise(edge.choices(step) * totals.from(edge.node()), totals.from(node), scale)
-  products_rise(1, totals.from(edge.node()), scale * edge.choices(step))
 }

@@ -7,7 +7,7 @@ part proofs/layout
 
 must only panic explicitly
 
-import ./cards { Cards, counts_add }
+import ./cards { Cards }
 import ./cells { cell, put }
 import ./graph { Graph, Stage }
 import ./holdings { held_before, held_by }
@@ -22,7 +22,7 @@ import ./places {
 import ./spreading { gather, gathering_joins, gathering_nothing, spreads_to }
 import ./steps { Seat, Step, step_divides_pool }
 import ./turns {
-  ahead_at, is_picked_by, nothing_is_ahead, picks_are_ahead, picks_from, rest_is_left, rests_from,
+  is_picked_by, nothing_is_ahead, picks_are_ahead, picks_from, rest_is_left, rests_from,
   singles_from, stage_at, stage_describes, stage_is_ahead, turn_is_ahead,
 }
 
@@ -96,8 +96,6 @@ pub simd fn Layout.new(graph: Graph) -> Layout {
     proof turns_grow(graph, at, was, was_cards, turns, cards)
   }
 
-  proof unfold are_turns_from(graph, 0, turns, cards)
-  proof unfold graph.paths.is_sound()
   places = Places.new(graph.paths.holdings, graph.paths.hands, graph.paths.steps, cards)
   for at in 0..turns.size {
     invariant every hand, turn in turns {
@@ -148,8 +146,6 @@ pub inline fn Layout.write_deals<seats, max_lanes>(
         == others(lane, hand) | dealt_to(graph, deal_at(graph, index), hand)
     }
   }
-
-  proof turns_are_for(self, graph)
 
   // Most games hide three hands, so those get copies of the code whose loops are unrolled.
   is_usual = @turns.size == 3 and @turns[2].picks_from == 0
@@ -336,7 +332,6 @@ inline fn Layout.take_turn(
   }
 
   proof turn_is_taken(self, graph, deal, hand)
-  proof unfold @is_taken(graph, deal, hand, taken, taken_places)
   var cards = turn.gets_rest_of & ~taken
   if turn.picks_from != 0 {
     spec wanted = picked_by(graph, deal, hand)
@@ -352,6 +347,5 @@ inline fn Layout.take_turn(
 
   taken_places |= turn.rest_places
   taken |= cards
-  proof unfold @is_taken(graph, deal, hand + 1, taken, taken_places)
   cards
 }

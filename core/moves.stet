@@ -9,7 +9,7 @@ import ./counters { Terms }
 import ./fields { Counts, Group, are_pools, are_small }
 import ./holdings { held_by }
 import ./paths { gives, is_share }
-import ./plan { Plan, are_owners, has_owners, is_owner }
+import ./plan { Plan, has_owners, is_owner }
 import ./states { Row, State, lane_of, row_size }
 import ./steps { Progress, Step, are_seated, holder_of, is_step, none_may_hold, pool_at }
 
@@ -115,9 +115,6 @@ pub inline fn share_ranges(
   var most_left = [i32(0); row_size]
   var is_stuck = [i32(0); row_size]
   proof owner_at(plan, step, step.first_owner)
-  prove every lane in 0..row_size {
-    others_take(plan, step, state_in(before, pools, lane), step.first_owner + 1, 0, 0, false)
-  }
 
   proof owners_are_few(plan, step, step.end_owner - 1)
   for at in step.first_owner + 1..step.end_owner {
@@ -141,18 +138,6 @@ pub inline fn share_ranges(
     (fewest, most) = shares_of(plan, step, at, before)
     spec (was_fewest, was_most, was_stuck) = (fewest_left, most_left, is_stuck)
     for lane in 0..row_size {
-      invariant every each in 0..row_size {
-        if each < lane {
-          fewest_left[each] == was_fewest[each] + fewest[each]
-            and most_left[each] == was_most[each] + most[each]
-            and (is_stuck[each] != 0) == (was_stuck[each] != 0 or fewest[each] > most[each])
-        } else {
-          fewest_left[each] == was_fewest[each]
-            and most_left[each] == was_most[each]
-            and is_stuck[each] == was_stuck[each]
-        }
-      }
-
       fewest_left[lane] += fewest[lane]
       most_left[lane] += most[lane]
       is_stuck[lane] = if fewest[lane] > most[lane] { 1 } else { is_stuck[lane] }
@@ -186,12 +171,6 @@ pub inline fn share_ranges(
   (own_fewest, own_most) = shares_of(plan, step, step.first_owner, before)
   var lowest = [i32(0); row_size], counts = [i32(0); row_size]
   for lane in 0..row_size {
-    invariant every done in 0..lane {
-      0 <= lowest[done] <= 20_000
-        and 0 <= counts[done] <= 65
-        and is_range(plan, step, state_in(before, pools, done), lowest[done], counts[done])
-    }
-
     lowest[lane] = max(own_fewest[lane], pools[lane] - most_left[lane])
     highest = min(own_most[lane], pools[lane] - fewest_left[lane])
     counts[lane] = if is_stuck[lane] == 0 { max(highest - lowest[lane] + 1, 0) } else { 0 }
@@ -360,15 +339,7 @@ inline fn yield_to_others(count: Size, must_take: [u16; 64], edit can_take: [u16
     one_must |= must_take[at]
   }
 
-  for at in 0..count {
-    invariant every each in 0..count {
-      can_take[each]
-        == (old can_take)[each]
-          & if each < at { ~(two_must | (one_must & ~must_take[each])) } else { 0xffff }
-    }
-
-    can_take[at] &= ~(two_must | (one_must & ~must_take[at]))
-  }
+  for at in 0..count { can_take[at] &= ~(two_must | (one_must & ~must_take[at])) }
 }
 
 // Whether the owner can take the single card. If not, no deal gives it to that hand.
@@ -391,17 +362,9 @@ pub inline fn pass_card(plan: Plan, step: Step, before: [Row], edit passed: [Row
     have_passed(plan, step, lane_of(before, lane), step.end_owner, lane_of(passed, lane))
   }
 
-  proof owner_at(plan, step, step.first_owner)
   copy_rows(before, edit passed)
-  prove every lane in 0..row_size {
-    have_passed(plan, step, lane_of(before, lane), step.first_owner, lane_of(before, lane))
-  }
 
   for at in step.first_owner..step.end_owner {
-    invariant every lane in 0..row_size {
-      have_passed(plan, step, lane_of(before, lane), at, lane_of(passed, lane))
-    }
-
     spec was = passed
     advance(plan, step, at, before, [0; row_size], edit passed)
     prove every lane in 0..row_size {
@@ -497,7 +460,6 @@ inline fn shares_of(plan: Plan, step: Step, at: Size, states: [Row]) -> (Counts,
     )
   }
 
-  proof owner_at(plan, step, at)
   owner = plan.owners[at]
   own = plan.counters[owner.first_counter..owner.end_counter]
   counters.shares(
@@ -530,7 +492,6 @@ inline fn advance(
     )
   }
 
-  proof owner_at(plan, step, at)
   owner = plan.owners[at]
   own = plan.counters[owner.first_counter..owner.end_counter]
   group = Group { cards: step.group, later: step.later }
@@ -541,11 +502,7 @@ inline fn copy_rows(from: [Row], edit to: [Row]) {
   require from.size == to.size
   claim to == from
 
-  for word, row in from {
-    invariant every done in 0..word { to[done] == from[done] }
-
-    to[word] = row
-  }
+  for word, row in from { to[word] = row }
 }
 
 // The first hand after those of the owners before this one.

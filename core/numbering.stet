@@ -5,19 +5,14 @@ import ./cells { is_in_lane }
 import ./graph { Graph }
 import ./holdings { Holdings, held_before, held_by, misses_held_before }
 import ./paths {
-  Edge, Node, dead_end, deal_edge, end, gives, is_share, node_edge, one_share_is_given, path_step,
+  Node, dead_end, deal_edge, end, gives, is_share, node_edge, one_share_is_given, path_step,
 }
 import ./steps {
-  Progress, Step, are_seated, cards_ahead, is_step, one_hand_has_card, pool_at, progress_at,
-  step_divides_pool,
+  Progress, Step, cards_ahead, is_step, one_hand_has_card, pool_at, progress_at, step_divides_pool,
 }
-import ./subsets {
-  binomial, choose_is_binomial, rank, rank_comes_back, subset_at, subset_comes_back,
-}
-import ./totals { totals_at_ends }
-import ./ways {
-  digits_are_in_range, edge_with, rank_in, rank_is_a_choice, way_at, way_has_digits, ways_add_up,
-}
+import ./subsets { binomial, rank, rank_comes_back, subset_at, subset_comes_back }
+import ./totals
+import ./ways { edge_with, rank_in, rank_is_a_choice, way_has_digits, ways_add_up }
 
 // The deal that has this index.
 pub spec fn deal_at(graph: Graph, index: Int) -> [Cards] {
@@ -31,21 +26,15 @@ pub proof fn index_has_a_deal(graph: Graph, index: Int) {
   deal = deal_at(graph, index)
   claim graph.has(deal), graph.index(deal) == index, deal.size == graph.paths.holdings.known.size
 
-  unfold deal_at(graph, index)
   start_is_dealt(graph)
   dealing_ends(graph, 0, graph.paths.start, index, graph.paths.holdings.known)
-  unfold graph.paths.node_at(deal, 0)
-  unfold graph.paths.lead_to(deal)
 }
 
 pub proof fn deal_has_an_index(graph: Graph, deal: [Cards]) {
   require graph.has(deal)
   claim 0 <= graph.index(deal) < graph.count, deal_at(graph, graph.index(deal)) == deal
 
-  unfold graph.paths.lead_to(deal)
-  unfold graph.paths.node_at(deal, 0)
   ways.way_is_in_range(graph.paths, graph.totals, deal, 0)
-  unfold deal_at(graph, graph.index(deal))
   dealing_finds(graph, 0, graph.paths.holdings.known, deal)
 }
 
@@ -122,18 +111,6 @@ proof fn start_is_dealt(graph: Graph) {
   holdings = graph.paths.holdings
   claim is_dealt_to(holdings, progress_at(holdings, graph.paths.steps, 0), holdings.known)
   claim graph.paths.is_node(0, graph.paths.start, 0)
-
-  unfold graph.paths.is_sound()
-  unfold steps.are_steps(holdings, graph.paths.hands, graph.paths.steps)
-  prove every a in 0..holdings.known.size {
-    every b in 0..a {
-      holdings.known[a] & holdings.known[b] & holdings.contested == 0
-    }
-  } by {
-    prove holdings.known[a] & holdings.contested == 0
-  }
-
-  unfold is_partial(holdings, holdings.known)
 }
 
 proof fn gift_is_held(dealt: [Cards], hand: Int, cards: Cards, past: Int) {
@@ -145,7 +122,6 @@ proof fn gift_is_held(dealt: [Cards], hand: Int, cards: Cards, past: Int) {
     gift_is_held(dealt, hand, cards, past - 1)
     prove held_by(give(dealt, hand, cards), past - 1)
       == held_by(dealt, past - 1) | if hand == past - 1 { cards } else { 0 }
-    cases hand < past - 1, hand == past - 1
   }
 }
 
@@ -159,7 +135,6 @@ proof fn gift_is_partial(holdings: Holdings, dealt: [Cards], hand: Int, cards: C
   claim is_partial(holdings, more), more.size == dealt.size == holdings.known.size
   claim held_before(more, dealt.size) == held_before(dealt, dealt.size) | cards
 
-  unfold is_partial(holdings, dealt)
   gift_is_held(dealt, hand, cards, dealt.size)
   misses_held_before(dealt, dealt.size, cards)
   prove every a in 0..dealt.size {
@@ -168,12 +143,9 @@ proof fn gift_is_partial(holdings: Holdings, dealt: [Cards], hand: Int, cards: C
     prove dealt[a] & dealt[b] & holdings.contested == 0
       and dealt[a] & cards == 0
       and dealt[b] & cards == 0
-    cases a == hand, b == hand
   }
 
-  prove more[hand] & ~holdings.contested == dealt[hand] & ~holdings.contested
   prove more[hand] & holdings.contested & ~holdings.open[hand] == 0
-  unfold is_partial(holdings, more)
 }
 
 proof fn pools_agree(a: [Cards], b: [Cards], group: Cards, past: Int) {
@@ -219,14 +191,6 @@ proof fn step_gives(
   claim every hand in 0..dealt.size {
     more[hand] == dealt[hand] | gift(hands, step, step.pool_in(dealt), share, chosen, hand)
   }
-
-  unfold is_step(holdings, hands, step)
-  unfold deal_step(hands, step, share, chosen, dealt)
-  prove every hand in 0..dealt.size {
-    more[hand] == dealt[hand] | gift(hands, step, step.pool_in(dealt), share, chosen, hand)
-  } by {
-    unfold gift(hands, step, step.pool_in(dealt), share, chosen, hand)
-  }
 }
 
 proof fn pool_is_free(holdings: Holdings, hands: [Size], step: Step, dealt: [Cards]) {
@@ -235,8 +199,6 @@ proof fn pool_is_free(holdings: Holdings, hands: [Size], step: Step, dealt: [Car
     step.pool_in(dealt) == pool_at(dealt, step.group, dealt.size)
   claim every hand in step.first_hand..dealt.size { held_by(dealt, hand) & step.group == 0 }
 
-  unfold is_partial(holdings, dealt)
-  unfold is_step(holdings, hands, step)
   prove every hand in step.first_hand..dealt.size { held_by(dealt, hand) & step.group == 0 } by {
     prove dealt[hand] & (step.group | step.later) == 0
   }
@@ -325,7 +287,7 @@ proof fn hand_moves_on(
   claim (dealt | given == held & ~now) == (dealt == held & ~was and given == held & settled)
 
   cards_ahead(holdings, hands, step, hand)
-  prove was == now | settled and now & settled == 0 by { unfold is_step(holdings, hands, step) }
+  prove was == now | settled and now & settled == 0
   cards_move_on(was, now, settled, dealt, given, held)
 }
 
@@ -364,7 +326,6 @@ proof fn step_is_dealt(
   claim is_dealt_to(holdings, after, more)
 
   step_is_partial(holdings, hands, step, share, chosen, dealt)
-  pool_is_free(holdings, hands, step, dealt)
   step_gives(holdings, hands, step, share, chosen, dealt)
   prove every hand, held in more { held & after.ahead_of(hand) == 0 } by {
     gift_is_in_group(holdings, hands, step, pool, share, chosen, hand)
@@ -377,10 +338,6 @@ proof fn step_is_dealt(
       gift(hands, step, pool, share, chosen, hand),
       0,
     )
-  }
-
-  prove step.closes_group == (step.end_hand == dealt.size) by {
-    unfold is_step(holdings, hands, step)
   }
 
   group_is_gone(
@@ -422,10 +379,7 @@ proof fn start_has_gifts(
     held_by(deal, hand) & step.group == gift(hands, step, pool, share, chosen, hand)
   }
 
-  pool_is_free(holdings, hands, step, dealt)
   step_gives(holdings, hands, step, share, chosen, dealt)
-  gift_is_in_group(holdings, hands, step, pool, share, chosen, 0)
-  more = deal_step(hands, step, share, chosen, dealt)
   prove every hand in 0..dealt.size {
     dealt[hand] == deal[hand] & ~step.progress_before().ahead_of(hand)
       and if step.first_hand <= hand < step.end_hand {
@@ -442,7 +396,6 @@ proof fn start_has_gifts(
       gift(hands, step, pool, share, chosen, hand),
       deal[hand],
     )
-    prove more[hand] == dealt[hand] | gift(hands, step, pool, share, chosen, hand)
   }
 }
 
@@ -458,12 +411,10 @@ proof fn start_has_pool(
     deal.size == holdings.known.size
   claim step.pool_in(dealt) == step.pool_in(deal)
 
-  unfold is_step(holdings, hands, step)
   prove every hand in 0..step.first_hand {
     held_by(dealt, hand) & step.group == held_by(deal, hand) & step.group
   } by {
     cards_ahead(holdings, hands, step, hand)
-    prove dealt[hand] == deal[hand] & ~step.later
   }
 
   pools_agree(dealt, deal, step.group, step.first_hand)
@@ -491,19 +442,12 @@ proof fn start_makes_choice(
   claim is_start_of(dealt, step.progress_before(), deal), gives(hands, step, share, deal)
   claim step.is_single_card or rank_in(step, deal) == chosen
 
-  pool_is_free(holdings, hands, step, dealt)
   start_has_gifts(holdings, hands, step, share, chosen, dealt, deal)
   start_has_pool(holdings, hands, step, dealt, deal)
   unfold is_step(holdings, hands, step)
-  unfold is_share(holdings, hands, step, pool.count_ones(), share)
-  unfold gives(hands, step, share, deal)
-  if step.is_single_card {
-    unfold gift(hands, step, pool, share, chosen, hands[share])
-    prove held_by(deal, hands[share]) & step.group == step.group
-  } else {
+  if not step.is_single_card {
     rank_comes_back(pool, share, chosen)
     unfold gift(hands, step, pool, share, chosen, step.hand)
-    prove step.taken_in(deal) == subset_at(pool, share, chosen)
   }
 }
 
@@ -560,15 +504,7 @@ proof fn dealing_ends(graph: Graph, at: Int, node: Node, way: Int, dealt: [Cards
 
   decreases paths.steps.size - at
 
-  totals_at_ends(totals, paths)
-  unfold deal_on(graph, at, node, way, dealt)
-  unfold way_at(paths, totals, deal, at)
-  if at == paths.steps.size {
-    unfold paths.is_sound()
-    unfold steps.are_steps(paths.holdings, paths.hands, paths.steps)
-    unfold paths.is_node(at, node, paths.left_at(dealt, at))
-    unfold is_partial(paths.holdings, dealt)
-  } else {
+  if at < paths.steps.size {
     (left, number) =
       (paths.left_at(dealt, at), edge_with(totals, node.first_edge, node.last_edge(), way))
     path_step(paths, at)
@@ -578,7 +514,6 @@ proof fn dealing_ends(graph: Graph, at: Int, node: Node, way: Int, dealt: [Cards
     (within, choices) = (way - totals.before(paths.edges, number), Int(edge.choices(step)))
     quotient_is_in_range(within, choices, totals.from(edge.node()))
     (chosen, rest) = (within % choices, within / choices)
-    choose_is_binomial(edge.pool, edge.share)
     prove edge.pool == step.pool_in(dealt).count_ones()
     prove is_choice(paths.holdings, paths.hands, step, step.pool_in(dealt), edge.share, chosen)
     step_is_dealt(paths.holdings, paths.hands, step, edge.share, chosen, dealt)
@@ -592,7 +527,6 @@ proof fn dealing_ends(graph: Graph, at: Int, node: Node, way: Int, dealt: [Cards
     )
     start_makes_choice(paths.holdings, paths.hands, step, edge.share, chosen, dealt, deal)
     deal_takes_edge(graph, at, node, left, number, deal)
-    unfold paths.node_at(deal, at + 1)
   }
 }
 
@@ -608,9 +542,7 @@ proof fn deal_takes_edge(graph: Graph, at: Int, node: Node, left: Int, number: I
   claim paths.edge_from(node, paths.steps[at], deal) == number
 
   path_step(paths, at)
-  node_edge(paths, at, node, left, number)
   found = paths.edge_from(node, paths.steps[at], deal)
-  prove node.edges_in(paths.edges)[number - node.first_edge] == paths.edges[number]
   one_share_is_given(
     paths.holdings,
     paths.hands,
@@ -641,8 +573,6 @@ proof fn deal_has_gift(graph: Graph, at: Int, deal: [Cards], hand: Int) {
   rank_is_a_choice(paths, deal, at)
   share = paths.edges[number].share
   unfold is_step(paths.holdings, paths.hands, step)
-  unfold gives(paths.hands, step, share, deal)
-  unfold gift(paths.hands, step, step.pool_in(deal), share, rank_in(step, deal), hand)
   if step.is_single_card {
     one_hand_has_card(paths.holdings, deal, step.group, paths.hands[share], hand)
   } else {
@@ -662,11 +592,8 @@ proof fn dealing_finds(graph: Graph, at: Int, dealt: [Cards], deal: [Cards]) {
 
   decreases paths.steps.size - at
 
-  unfold deal_on(graph, at, paths.node_at(deal, at), graph.way(deal, at), dealt)
   if at == paths.steps.size {
     unfold paths.is_sound()
-    unfold steps.are_steps(paths.holdings, paths.hands, paths.steps)
-    prove every hand in 0..deal.size { dealt[hand] == deal[hand] }
   } else {
     path_step(paths, at)
     deal_edge(paths, deal, at)

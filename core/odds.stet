@@ -2,15 +2,15 @@
 part proofs/odds
 
 import ./cards { Card, Cards, Count, has, lowest, only }
-import ./chances { Goal, cards_are_alike, is_in_layer, key_of, start_is_first }
-import ./graph { DealCount, Graph, Stage, is_stage }
+import ./chances { Goal, cards_are_alike, is_in_layer, key_of }
+import ./graph { DealCount, Graph, Stage }
 import ./holdings { held_before, held_by }
 import ./numbering { deal_at, index_has_a_deal }
 import ./paths { path_step }
-import ./steps { Step, is_step, progress_at, step_divides_pool }
+import ./steps { Step, progress_at, step_divides_pool }
 import ./subsets { divide }
 import ./totals { Totals }
-import ./turns { ahead_at, nothing_is_ahead, singles_from, stage_at, stage_is_ahead }
+import ./turns { ahead_at, stage_at, stage_is_ahead }
 import ./ways
 
 pub type Odds {
@@ -123,15 +123,9 @@ inline fn add_up<N: Tally + Addable>(graph: Graph) -> Odds {
       spec (was_node, was_next, was_deals) = (node, widened(next_arrivals), widened(deals_by_key))
       node = max(node, (offset + 1) * Int(edge.opens_node))
       finishes = N.total(graph.totals, edge.node().last_edge())
-      prove finishes.widen() == graph.totals.from(edge.node())
 
       // A dead end can have more arrivals than there are deals, and so could overflow.
       through = arrivals[node].times(N.from_u64(edge.choices(step) * u64(finishes != 0)))
-      prove item(flows, node) == arrivals[node].widen()
-      prove through.widen()
-          == if finishes == 0 { 0 } else { item(flows, node) * edge.choices(step) } by {
-        cases finishes == 0
-      }
 
       top_key = max(top_key, key_of(step, edge))
       deals_by_key[key_of(step, edge)] += through.times(finishes)
@@ -176,7 +170,6 @@ inline fn Odds.of_known_cards(graph: Graph) -> Odds {
   }
 
   for hand, known in graph.paths.holdings.known {
-    invariant odds.total == graph.count, odds.ways_by_hand.size == graph.hand_count()
     invariant every each, cards in graph.paths.holdings.known {
       every card in 0..64 {
         odds.ways_by_hand[each][card]
@@ -200,11 +193,7 @@ inline fn Odds.settle_card<N: Tally + Addable>(edit self, graph: Graph, at: Size
   claim @are_settled(graph, at + 1)
 
   group = graph.stages[at].step.group
-  proof unfold @are_settled(graph, at)
   for seat, hand in graph.paths.hands {
-    invariant @is_changed_in(old self, graph, group)
-    invariant every done in 0..seat { @is_right_in(graph, graph.paths.hands[done], group) }
-
     prove every card in 0..64 {
       not has(group, card) or deals[seat].widen() == deals_with(graph, hand, card, Int(graph.count))
     } by {
@@ -257,12 +246,10 @@ inline fn ways_per_card<N: Tally + Addable>(
   size = step.group.count_ones()
   spec deals = widened(deals_by_left)
   var ways: i128 = 0, spare = 0
-  proof unfold weighted(Goal { stage: 0, seat: 0 }, step, deals, 0)
   for left in 0..most_left + 1 {
     invariant 0 <= spare <= 4096 * left,
       size * ways + spare == weighted(Goal { stage: 0, seat: 0 }, step, deals, left)
 
-    proof unfold weighted(Goal { stage: 0, seat: 0 }, step, deals, left + 1)
     if deals_by_left[left].widen() == 0 { continue }
     (each, over) = divide(deals_by_left[left].widen(), u64(size))
     ways += each * left
@@ -284,20 +271,6 @@ fn Odds.set(edit self, hand: Size, cards: Cards, ways: i128) {
 
   var rest = cards
   while rest != 0 {
-    invariant @total == old @total, @ways_by_hand.size == (old @ways_by_hand).size
-    invariant every card in 0..64 { has(cards, card) or not has(rest, card) }
-    invariant every each, row in @ways_by_hand {
-      every card in 0..64 {
-        row[card]
-          == if each == hand and has(cards, card) and not has(rest, card) {
-            ways
-          } else {
-            (old @ways_by_hand)[each][card]
-          }
-      }
-    }
-
-    proof lowest_is_dropped(rest)
     @ways_by_hand[hand][lowest(rest)] = ways
     rest &= rest - 1
   }

@@ -9,8 +9,7 @@ part proofs/paths
 import ./cards { Cards, SmallCount }
 import ./holdings { Holdings, held_by }
 import ./steps {
-  Step, are_seated, are_steps, is_step, one_hand_has_card, pool_at, progress_at, step_at,
-  step_divides_pool,
+  Step, are_seated, are_steps, is_step, one_hand_has_card, pool_at, progress_at, step_divides_pool,
 }
 import ./subsets { choose }
 

@@ -92,20 +92,17 @@ inline fn Search.find_byte(edit self, level: Int, pattern: ProofOnly<u64>) {
   claim @is_at(pattern, below)
 
   proof byte_is_found(self, pattern, level)
-  spec last = byte_above(pattern, low_bits + 8 * level)
   table = byte_tables.by_level[level][@wanted]
   var byte = Int(table.guide[@rank >> table.shift])
 
   // A first correction is too common to branch on, and a second is rare.
   byte += Int(table.starts[byte + 1] <= @rank)
   while table.starts[byte + 1] <= @rank {
-    invariant 0 <= byte <= last
     decreases 256 - byte
 
     byte += 1
   }
 
-  prove byte == last
   @rank -= table.starts[byte]
   @wanted -= u64(byte.count_ones())
   @found |= u64(byte) << (low_bits + 8 * level)
@@ -219,7 +216,6 @@ fn make_byte_table(below: Count, size: Count) -> ByteTable {
   var guide = [u8(0); 1 << guide_bits], byte = 0
   for high in 0..1 << guide_bits {
     invariant 0 <= byte < 256, starts[byte] <= u64(high) <<% shift
-    invariant every done in 0..high { starts[guide[done]] <= u64(done) <<% shift }
 
     while byte < 255 and starts[byte + 1] <= u64(high) <<% shift {
       invariant 0 <= byte < 256, starts[byte] <= u64(high) <<% shift
@@ -228,7 +224,6 @@ fn make_byte_table(below: Count, size: Count) -> ByteTable {
     }
 
     guide[high] = u8(byte)
-    prove u64(high) <<% shift <= u64(high + 1) <<% shift or high == 511
     if high == 511 { byte = 0 }
   }
 

@@ -10,7 +10,7 @@ import ./patterns { low_mask, pattern_of }
 import ./spreading {
   gather, gathering_grows, gathering_all, low_bits_are_few, spread_byte, spreads_to,
 }
-import ./steps { Step, are_steps, is_step, one_card_is_whole, progress_at, step_at }
+import ./steps { Step, are_steps, is_step, progress_at, step_at }
 import ./subsets { lowest_of, without_lowest }
 
 // For each place, the cards in the places below it.
@@ -44,7 +44,6 @@ pub inline fn Places.new(holdings: Holdings, hands: [Size], steps: [Step], cards
   claim result.cards == cards, every step in steps { result.lay_out(step) }
 
   var below: Below = [0; 65], placed: Cards = 0
-  proof nothing_is_placed(holdings, hands, steps, below, cards)
   for at, step in reverse steps {
     invariant are_placed_from(holdings, steps, at, below, placed, cards)
 
@@ -60,7 +59,6 @@ pub inline fn Places.new(holdings: Holdings, hands: [Size], steps: [Step], cards
   var tables = List.filled(count.ceil_div(8), [Cards(0); 256])
   for byte in 0..tables.size {
     invariant every done in 0..byte { is_table(tables[done], below, count, done, 8) }
-    invariant every later in byte..tables.size { tables[later][0] == 0 }
 
     fill_table(below, cards, byte, edit tables[byte])
   }
@@ -74,12 +72,10 @@ inline fn place_group(group: Cards, edit below: Below, edit placed: Cards) {
   claim placed == old placed | group, are_added(old below, old placed, below, placed, group)
 
   var rest = group
-  proof nothing_is_added(below, placed, group)
   while rest != 0 {
     invariant rest & ~group == 0,
       placed == old placed | (group & ~rest),
       is_above(group & ~rest, rest)
-    invariant are_added(old below, old placed, below, placed, group)
     decreases rest
 
     card = u64(1) << (rest.bit_width() - 1)
@@ -98,10 +94,7 @@ inline fn fill_table(below: Below, cards: Cards, byte: Size, edit table: ByteCar
   claim is_table(table, below, count, byte, 8)
 
   bits = min(cards.count_ones() - 8 * byte, 8)
-  proof table_starts(table, below, cards, byte)
   for bit in 0..bits {
-    invariant is_table(table, below, count, byte, bit)
-
     place = 8 * byte + bit
     spec was = table
     join_card(below[place + 1] & ~below[place], table[..1 << bit], edit table[1 << bit..2 << bit])

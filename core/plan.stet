@@ -9,8 +9,8 @@ must only panic explicitly
 import ./cards { Cards }
 import ./counters { Counter, Terms, add_counters }
 import ./evidence { Contradiction, Limit }
-import ./fields { Group, are_in_turn, assign_fields, have_fields, in_turn, left_at }
-import ./groups { Grouping, is_partition, is_whole, splits_none }
+import ./fields { Group, assign_fields, have_fields, in_turn, left_at }
+import ./groups { Grouping, splits_none }
 import ./holdings { Holdings, held_by, is_met, meets, misses_held_before }
 import ./steps { Progress, Seat, Step, are_seated, are_steps, is_step, none_may_hold, progress_at }
 
@@ -53,9 +53,6 @@ pub fn plan(take grouping: Grouping) -> Plan fails Contradiction {
   spec sound = barred
   Grouping { holdings, groups, limits } = take barred
   turns = in_turn(groups, holdings.contested)
-  prove every limit in limits { limit.cards & ~holdings.contested == 0 } by {
-    prove holdings.open[limit.hand] & ~holdings.contested == 0
-  }
 
   (fields, state_size) = assign_fields(limits, turns, holdings.contested)
   (hands, runs) = seat_hands(holdings, limits)
@@ -119,11 +116,6 @@ fn remove_barred_cards(edit grouping: Grouping) fails Contradiction {
   }
 
   for at in 0..grouping.limits.size {
-    invariant grouping.is_sound(), are_by_hand(grouping.limits)
-    invariant grouping.limits.size == (old grouping).limits.size
-    invariant grouping.holdings.known == (old grouping).holdings.known
-    invariant every deal: List<Cards> { (old grouping).accepts(deal) == grouping.accepts(deal) }
-
     Limit { hand, cards: barred, at_most, .. } = grouping.limits[at]
     if at_most > 0 or barred == 0 { continue }
     spec was = grouping
@@ -132,7 +124,6 @@ fn remove_barred_cards(edit grouping: Grouping) fails Contradiction {
       if limit.hand == hand { limit.cards &= ~barred }
     }
 
-    prove is_barred(was, grouping, hand, barred)
     prove every deal: List<Cards> { was.accepts(deal) == grouping.accepts(deal) } by {
       barring_keeps_deals(was, grouping, at, deal)
     }
@@ -157,17 +148,10 @@ fn seat_hands(holdings: Holdings, limits: [Limit]) -> (List<Size>, List<Run>) {
   runs.reserve_exact(holdings.open.size)
   for hand, open in holdings.open {
     invariant hands.size <= 64, runs.size == hand, end <= limits.size
-    invariant are_seated(holdings, hands), every seated in hands { seated < hand }
     invariant every at, limit in limits { (limit.hand < hand) == (at < end) }
-    invariant every done, run in runs { is_run(holdings, hands, limits, done, run) }
 
     start = end
-    while end < limits.size and limits[end].hand == hand {
-      invariant start <= end <= limits.size
-      invariant every at in start..end { limits[at].hand == hand }
-
-      end += 1
-    }
+    while end < limits.size and limits[end].hand == hand { end += 1 }
 
     if open != 0 and hands.size == 64 { panic("each seat needs one of 64 cards") }
     runs.push(Run { seat: if open == 0 { 0 } else { u8(hands.size) }, start, end })
@@ -194,18 +178,13 @@ fn add_owners(
   for hand, run in runs {
     spec added = owners[(old owners).size..]
 
-    invariant (old owners).is_prefix_of(owners), (old counters).is_prefix_of(counters)
-    invariant are_owners(terms, hands, counters, group, added, 0, hand)
     invariant first_hand == after_owners(added, added.size, 0), first_hand <= hand
 
     if terms.holdings.open[hand] & group.cards == 0 { continue }
-    spec (was_added, was_counters) = (owners[(old owners).size..], counters)
     first_counter = counters.size
     add_counters(terms, group, hand, run.start, run.end, edit counters)
     owner = Owner { seat: run.seat, hand, first_hand, first_counter, end_counter: counters.size }
-    proof one_more_owner(terms, hands, was_counters, counters, group, was_added, owner)
     owners.push(owner)
-    prove owners[(old owners).size..] == was_added + [owner]
     first_hand = hand + 1
   }
 }
@@ -241,13 +220,6 @@ fn add_steps(
   hand_count = terms.holdings.known.size
   var at = first_owner
   loop {
-    spec next_hand = after_owners(owners[first_owner..], at - first_owner, 0)
-
-    invariant first_owner <= at < owners.size
-    invariant at == first_owner or (group.cards.count_ones() != 1 and at + 1 < owners.size)
-    invariant are_owners(terms, hands, counters, group, owners[at..], next_hand, hand_count)
-    invariant are_steps_to(holdings, hands, steps, progress_in(group, next_hand))
-    invariant every step in steps { has_owners(terms, hands, owners, counters, step) }
     decreases owners.size - at
 
     step = step_for(group, owners, at, hand_count)

@@ -4,13 +4,13 @@ part proofs/prefixes
 must only panic explicitly
 
 import ./cards { Cards }
-import ./fractions { choices_at, offset_at, offset_is_in_range, scale_at }
+import ./fractions { offset_at, offset_is_in_range, scale_at }
 import ./graph { Graph }
-import ./paths { Node, dead_end, deal_edge, is_share, node_edge }
+import ./paths { Node }
 import ./subsets
-import ./totals { totals_at_ends }
+import ./totals
 import ./turns
-import ./ways { products_rise, rank_in, way_has_digits, way_is_in_range, ways_add_up }
+import ./ways { way_has_digits, way_is_in_range, ways_add_up }
 
 // The start of a path, as its last edge and the number of the prefix before that. Its edges have
 // `scale` ways to choose their cards, and its deals' indexes start at `first`.

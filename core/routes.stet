@@ -170,13 +170,7 @@ inline fn first_indexes_of(graph: Graph, prefixes: [Prefix], first_path: Size) -
   // A search reads a whole vector of these, even at the last route.
   count = prefixes.size - first_path
   var firsts = List.filled(count + search_width, u64.max_value())
-  for number in 0..count {
-    invariant every at, first in firsts {
-      first == if at < number { prefixes[first_path + at].first } else { u64.max_value() }
-    }
-
-    firsts[number] = prefixes[first_path + number].first
-  }
+  for number in 0..count { firsts[number] = prefixes[first_path + number].first }
 
   proof firsts_are_listed(graph, prefixes, first_path, firsts)
   firsts
@@ -195,11 +189,7 @@ inline fn start_drafts(
     are_drafts(graph, prefixes, firsts, graph.stages.size, result)
 
   var known = [Cards(0); max_hands]
-  for hand, cards in graph.paths.holdings.known {
-    invariant every done in 0..hand { known[done] == graph.paths.holdings.known[done] }
-
-    known[hand] = cards
-  }
+  for hand, cards in graph.paths.holdings.known { known[hand] = cards }
 
   drafts = List.filled_by(prefixes.size - first_path, number => Draft {
     prefix: first_path + number,
@@ -321,13 +311,9 @@ pub inline fn Routes.write_deals<max_lanes>(
   claim every lane, index in indexes { cells.is_in_lane(deals, lane, deal_at(graph, index)) }
 
   wanted: ProofOnly<List<i128>> = proof_only(indexes.map(index => i128(index)))
-  prove wanted.size == indexes.size and every lane, index in indexes { wanted[lane] == index }
-  proof routes_are_for(self, graph, layout)
   var fractions = [u64(0); max_lanes]
   if @routes.size == 1 {
     for lane, index in indexes {
-      invariant every done in 0..lane { @is_found(graph, wanted[done], 0, fractions[done]) }
-
       fractions[lane] = @fraction(0, index, index, graph, proof_only(layout))
     }
 
@@ -335,10 +321,6 @@ pub inline fn Routes.write_deals<max_lanes>(
   } else {
     var numbers = [u16(0); max_lanes]
     for lane, index in indexes {
-      invariant every done in 0..lane {
-        @is_found(graph, wanted[done], numbers[done], fractions[done])
-      }
-
       number = find(@first_indexes, @routes.size, index)
       numbers[lane] = u16(number)
       fractions[lane] =
@@ -355,7 +337,6 @@ inline fn find(firsts: [u64], count: Size, index: u64) -> Size {
   proved require are_firsts(firsts, count), index < 1 << 63
   claim result < count, firsts[result] <= index < firsts[result + 1]
 
-  proof unfold are_firsts(firsts, count)
   var number = 0, candidates = count
   while candidates > search_width {
     invariant number >= 0,
@@ -382,7 +363,7 @@ inline fn find(firsts: [u64], count: Size, index: u64) -> Size {
     spec reached = if nexts[lane] <= index { lane + 1 } else { reached }
   }
 
-  prove is_reached.count_ones() == reached by { cases reached }
+  prove is_reached.count_ones() == reached
   number + is_reached.count_ones()
 }
 
@@ -428,7 +409,6 @@ inline fn Routes.follow<max_lanes>(
 
   claim are_written(graph, indexes, deals)
 
-  proof routes_are_for(self, graph, layout)
   prove every index in indexes {
     graph.has(deal_at(graph, index)) and graph.index(deal_at(graph, index)) == index
   } by {
@@ -438,6 +418,7 @@ inline fn Routes.follow<max_lanes>(
   var picks = [[u64(0); max_lanes]; max_hands]
   proof reading_starts(graph, layout, indexes, picks)
   for number, column in @columns {
+    // The picks have the later stages' patterns, and the fractions have the earlier stages' ranks.
     invariant are_fractions(graph, indexes, stage_after(graph, @columns, number), fractions)
     invariant are_picks(graph, layout, indexes, stage_after(graph, @columns, number), picks)
 
@@ -498,7 +479,6 @@ inline fn Routes.follow<max_lanes>(
     proof other_picks_pass(graph, layout, indexes, column.stage, was, picks)
   }
 
-  proof columns_end(graph, @columns)
   proof stages_are_skipped(
     graph,
     layout,
@@ -508,7 +488,6 @@ inline fn Routes.follow<max_lanes>(
     fractions,
     picks,
   )
-  proof picks_are_read(graph, layout, indexes, picks)
   layout.write_deals(
     lanes,
     picks,
@@ -556,12 +535,6 @@ inline fn Column.add_picks<max_lanes>(
 
   proof stage_at(graph, @stage)
   for lane in 0..lanes {
-    invariant every each, index in indexes {
-      at = @stage + Int(each >= lane)
-      is_fraction_at(graph, deal_at(graph, index), at, fractions[each])
-        and picks[each] == layout.picks_ahead(graph, deal_at(graph, index), at, step.hand)
-    }
-
     spec deal = deal_at(graph, indexes[lane])
     digit = @digits[route_of(lane)]
     proof unfold digit.fits(graph, layout, deal, @stage)

@@ -3,7 +3,6 @@ part proofs/spreading
 
 must only panic explicitly
 
-import ./cards { counts_add }
 import ./patterns { fits_in, low_mask }
 
 // The bits of a word that the mask has, moved down to lie side by side. Spreading undoes this.
@@ -63,8 +62,6 @@ fn make_spread_table() -> SpreadTable {
   }
 
   for byte in 0..256 {
-    invariant every done in 0..byte { is_spread(spreads[done], bits, u64(done)) }
-
     if not check_spread(spreads[byte], bits, u8(byte)) { panic("spreading undoes gathering") }
   }
 
@@ -92,13 +89,10 @@ fn gather_byte(bits: u8, mask: u8) -> u8 {
   for at in reverse 0..8 {
     invariant gathered == gather(u64(bits) >> at, u64(mask) >> at)
 
-    proof unfold gather(u64(bits) >> at, u64(mask) >> at)
     prove (u64(bits) >> at) >> 1 == u64(bits) >> (at + 1)
       and (u64(mask) >> at) >> 1 == u64(mask) >> (at + 1)
     if (u64(mask) >> at) & 1 == 1 { gathered = (gathered <<% 1) | ((u64(bits) >> at) & 1) }
   }
 
-  proof gathered_fits(bits, mask)
-  prove u64(mask).count_ones() <= 8
   u8(gathered)
 }

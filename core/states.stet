@@ -93,12 +93,6 @@ pub inline fn States.read(self, first: Size, edit rows: [Row]) -> [u8; row_size]
     rows[word] = row_at(list, first)
   }
 
-  prove every lane in 0..row_size {
-    if first + lane < @count() { @before()[first + lane].words == lane_of(rows, lane) }
-  } by {
-    prove is_stored(@now.words, @now.pools, first + lane, @before()[first + lane])
-  }
-
   row_at(@now.pools, first)
 }
 
@@ -145,10 +139,6 @@ inline fn Store.add(edit self, edit slots: [u32], rows: [Row], lane: Size, pool:
   while not is_at(@words, @pools, number, rows, lane, pool) {
     slot = (slot + 1) & (slots.size - 1)
     number = min(slots[slot], count)
-  }
-
-  prove number == count or @stored[number] == state by {
-    if number < count { prove is_stored(@words, @pools, number, @stored[number]) }
   }
 
   slots[slot] = number
@@ -240,12 +230,7 @@ fn States.grow(edit self) {
 fn Store.grow_to(edit self, capacity: Size) {
   claim @stored == old @stored
 
-  for word in 0..@words.size {
-    invariant @words.size == (old @words).size
-    invariant every at, list in @words { (old @words)[at].is_prefix_of(list) }
-
-    @words[word].grow_to(capacity, 0)
-  }
+  for word in 0..@words.size { @words[word].grow_to(capacity, 0) }
 
   @pools.grow_to(capacity, 0)
 }

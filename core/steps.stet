@@ -3,7 +3,7 @@
 // owner.
 part proofs/steps
 
-import ./cards { Cards, counts_add }
+import ./cards { Cards }
 import ./fields { Group }
 import ./holdings { Holdings, held_before, held_by, misses_held_before }
 

@@ -2,7 +2,7 @@
 part proofs/totals
 
 import ./explore { TooLarge }
-import ./paths { Edge, Layer, Node, Paths, are_layers, end, first_edge_of, layers_rise, root }
+import ./paths { Edge, Layer, Node, Paths, are_layers, end, first_edge_of, root }
 import ./steps { Step }
 
 // How many numbers a search compares at once.
@@ -69,8 +69,6 @@ pub fn Totals.of(paths: Paths) -> Totals fails TooLarge {
   proved require paths.is_sound()
   claim if succeeds { result.are_of(paths) }
 
-  proof unfold paths.is_sound()
-
   // A search reads a whole vector of totals, even at the last node.
   var totals = Totals { narrow: List.filled(paths.edges.size + search_width, 0) }
   totals.narrow[end.first_edge] = 1
@@ -134,8 +132,6 @@ fn Totals.add_up_wide(edit self, edges: [Edge], step: Step, layer: Layer) fails 
     edge = edges[at]
     ways = @get(edge.node().last_edge()).checked_mul(edge.choices(step)) else fail :too_many_deals
     total = @skipped(edges, at).checked_add(ways) else fail :too_many_deals
-    spec was = self
     @wide[at] = total
-    proof one_more_edge(was, self, edges, step, layer, at)
   }
 }

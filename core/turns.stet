@@ -3,9 +3,9 @@
 // A hand has the cards that only it can hold, some single cards, whatever the earlier hands left of
 // some groups, and its picks from others.
 import ./cards { Cards }
-import ./graph { Graph, Stage, is_stage }
+import ./graph { Graph, Stage }
 import ./holdings { held_before, held_by }
-import ./paths { deal_edge, gives, path_step }
+import ./paths { deal_edge, path_step }
 import ./subsets { binomial_edges, choose, choose_is_binomial }
 import ./ways
 import ./steps { cards_ahead, is_step, one_hand_has_card, progress_at, step_divides_pool }
@@ -77,11 +77,6 @@ pub proof fn stage_at(graph: Graph, at: Int) {
   claim if step.is_single_card {
     step.first_hand == 0 and step.end_hand == paths.holdings.known.size
   }
-
-  prove is_stage(paths, at, stage)
-  unfold is_stage(paths, at, stage)
-  path_step(paths, at)
-  unfold is_step(paths.holdings, paths.hands, step)
 }
 
 pub proof fn stage_is_ahead(graph: Graph, at: Int, hand: Int) {
@@ -102,19 +97,11 @@ pub proof fn nothing_is_ahead(graph: Graph, hand: Int) {
   require 0 <= hand
   claim ahead_at(graph, graph.stages.size, hand) == 0,
     ahead_at(graph, 0, hand) == graph.paths.holdings.contested
-
-  unfold graph.paths.is_sound()
-  unfold steps.are_steps(graph.paths.holdings, graph.paths.hands, graph.paths.steps)
 }
 
 pub proof fn stage_describes(graph: Graph, deal: [Cards], at: Int) {
   require graph.has(deal), 0 <= at < graph.stages.size
   claim graph.stages[at].describes(deal), graph.paths.holdings.admits(deal)
-
-  prove is_stage(graph.paths, at, graph.stages[at])
-
-  unfold is_stage(graph.paths, at, graph.stages[at])
-  unfold graph.paths.lead_to(deal)
 }
 
 // Three sets of cards that don't overlap, and are all among those that are ahead.
@@ -292,13 +279,8 @@ pub proof fn single_is_given(graph: Graph, deal: [Cards], at: Int, hand: Int) {
 
   stage_at(graph, at)
   deal_edge(paths, deal, at)
-  unfold singles_from(graph.stages, at)
   if stage.role is :chooses_owner {
     card_is_added(held_by(deal, hand), singles_from(graph.stages, at + 1), stage.step.group)
-    unfold gives(paths.hands, stage.step, seat, deal)
-    prove stage.step.group.count_ones() == 1 by {
-      unfold is_step(paths.holdings, paths.hands, stage.step)
-    }
 
     one_hand_has_card(paths.holdings, deal, stage.step.group, paths.hands[seat], hand)
   }
@@ -311,9 +293,7 @@ pub proof fn singles_are_seated(graph: Graph, deal: [Cards], at: Int, hand: Int)
   claim held_by(deal, hand) & singles_from(graph.stages, at) == 0
   decreases graph.stages.size - at
 
-  if at == graph.stages.size {
-    unfold singles_from(graph.stages, at)
-  } else {
+  if at < graph.stages.size {
     singles_are_seated(graph, deal, at + 1, hand)
     single_is_given(graph, deal, at, hand)
   }
@@ -326,10 +306,6 @@ pub proof fn seats_differ(graph: Graph, seat: Int, other: Int) {
 
   claim hands[seat] < graph.paths.holdings.known.size,
     (hands[seat] == hands[other]) == (seat == other)
-
-  unfold graph.paths.is_sound()
-  unfold steps.are_steps(graph.paths.holdings, hands, graph.paths.steps)
-  cases seat < other
 }
 
 pub proof fn only_picks_have_choices(graph: Graph, deal: [Cards], at: Int) {
@@ -344,7 +320,6 @@ pub proof fn only_picks_have_choices(graph: Graph, deal: [Cards], at: Int) {
   stage_at(graph, at)
   stage_describes(graph, deal, at)
   deal_edge(graph.paths, deal, at)
-  ways.rank_is_a_choice(graph.paths, deal, at)
   choose_is_binomial(edge.pool, edge.share)
   binomial_edges(edge.pool, edge.share)
 }

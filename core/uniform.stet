@@ -4,7 +4,6 @@ must only panic explicitly
 
 import random { Rng }
 import u128 { U128 }
-import ./ways { digits_come_back }
 
 // The least power of two that's at least the bound.
 pub spec fn span_of(bound: Int) -> Int {
@@ -57,8 +56,8 @@ pub fn below(edit rng: Rng, bound: i128) -> i128 {
   if bound <= max_narrow_bound { return narrow_below(edit rng, u64(bound)) }
   high_mask = mask_of_width(u128.wrap(bound - 1).high.bit_width())
   proof span_has_width(bound, 64 + u128.wrap(bound - 1).high.bit_width())
-  proof unfold has_missed(rng, rng, bound)
   loop {
+    // Every try so far was too large.
     invariant has_missed(old rng, rng, bound)
 
     spec was = rng
@@ -74,7 +73,6 @@ inline fn try_wide(edit rng: Rng, high_mask: u64, bound: ProofOnly<i128>) -> i12
     is_mask(high_mask)
   claim result >= 0, try_once(old rng, bound) == Try { number: Int(result), rng }
 
-  proof unfold try_once(rng, bound)
   (high, low) = (rng.next(), rng.next())
   proof wide_mask_is_remainder(high, low, high_mask)
   U128 { high: high & high_mask, low }.wrap_to_i128()
@@ -87,8 +85,8 @@ pub inline fn narrow_below(edit rng: Rng, bound: u64) -> u64 {
 
   mask = mask_of_width((bound - 1).bit_width())
   proof span_has_width(bound, (bound - 1).bit_width())
-  proof unfold has_missed(rng, rng, bound)
   loop {
+    // Every try so far was too large.
     invariant has_missed(old rng, rng, bound)
 
     spec was = rng
@@ -108,6 +106,7 @@ pub inline fn fill_below(edit rng: Rng, bound: u64, edit numbers: [u64]) {
   proof span_has_width(bound, (bound - 1).bit_width())
   var filled = 0
   while filled < numbers.size {
+    // Only a number that's in range is passed over.
     invariant 0 <= filled <= numbers.size, every done in 0..filled { numbers[done] < bound }
 
     number = try_narrow(edit rng, mask, proof_only(bound))
@@ -121,7 +120,6 @@ inline fn try_narrow(edit rng: Rng, mask: u64, bound: ProofOnly<u64>) -> u64 {
   proved require mask + 1 == span_of(bound), is_mask(mask)
   claim try_once(old rng, bound) == Try { number: Int(result), rng }
 
-  proof unfold try_once(rng, bound)
   (_high, low) = (rng.next(), rng.next())
   proof mask_is_remainder(_high, low, mask)
   low & mask
@@ -148,15 +146,7 @@ proof fn span_has_width(bound: Int, width: Int) {
   claim span_of(bound) == power_of_two(width)
   decreases width
 
-  unfold span_of(bound)
-  if width > 0 {
-    prove power_of_two(width) == 2 * power_of_two(width - 1)
-        and (width == 1 or power_of_two(width - 1) == 2 * power_of_two(width - 2)) by {
-      cases width
-    }
-
-    span_has_width((bound + 1) / 2, width - 1)
-  }
+  if width > 0 { span_has_width((bound + 1) / 2, width - 1) }
 }
 
 proof fn mask_splits(word: u64, mask: u64) {
@@ -167,9 +157,7 @@ proof fn mask_splits(word: u64, mask: u64) {
     word == (word & mask) + (mask + 1) * (word >> width),
     (mask + 1) * (1 << (63 - width)) == 1 << 63
 
-  prove mask == (1 << width) - 1 and word & mask == word % (1 << width) by { cases width }
-  prove word == word % (1 << width) + (1 << width) * (word >> width) by { cases width }
-  prove (1 << width) * (1 << (63 - width)) == 1 << 63 by { cases width }
+  prove mask == (1 << width) - 1 and word & mask == word % (1 << width)
 }
 
 proof fn mask_is_remainder(high: u64, low: u64, mask: u64) {
@@ -177,9 +165,6 @@ proof fn mask_is_remainder(high: u64, low: u64, mask: u64) {
   claim (Int(high) * (1 << 64) + low) % (mask + 1) == low & mask
 
   mask_splits(low, mask)
-  rest = 2 * Int(high) * (1 << (63 - mask.bit_width())) + (low >> mask.bit_width())
-  prove Int(high) * (1 << 64) + low == (low & mask) + (mask + 1) * rest
-  digits_come_back(low & mask, mask + 1, rest)
 }
 
 proof fn wide_mask_is_remainder(high: u64, low: u64, mask: u64) {
@@ -188,11 +173,6 @@ proof fn wide_mask_is_remainder(high: u64, low: u64, mask: u64) {
     == Int(high & mask) * (1 << 64) + low
 
   mask_splits(high, mask)
-  digits_come_back(
-    Int(high & mask) * (1 << 64) + low,
-    (mask + 1) * (1 << 64),
-    high >> mask.bit_width(),
-  )
 }
 
 // Drawing on from here gives what drawing from the first state would.
@@ -212,25 +192,5 @@ proof fn try_is_made(first: Rng, was: Rng, now: Rng, bound: i128, number: i128) 
     is_drawn(number, bound, first, now)
   } else {
     has_missed(first, now, bound)
-  }
-
-  unfold has_missed(first, was, bound)
-  prove every tries: Size {
-    first_hit(was, bound, tries)
-      == if tries == 0 {
-        none
-      } else if number < bound {
-        try_once(was, bound)
-      } else {
-        first_hit(now, bound, tries - 1)
-      }
-  } by {
-    unfold first_hit(was, bound, tries)
-  }
-
-  if number < bound {
-    unfold is_drawn(number, bound, first, now)
-  } else {
-    unfold has_missed(first, now, bound)
   }
 }

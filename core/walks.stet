@@ -5,14 +5,14 @@ must only panic explicitly
 
 import ./cards { Cards, SmallCount }
 import ./cells { cell, get, put }
-import ./graph { Graph, Stage, is_stage }
+import ./graph { Graph, Stage }
 import ./holdings { held_by }
 import ./layout {
   Layout, dealt_to, hand_is_whole, pattern_in, pattern_is_chosen, picks_grow, picks_pass,
   picks_run_out, width_ahead,
 }
 import ./numbering { are_written, deal_at, have_deals, index_has_a_deal }
-import ./paths { deal_edge, first_edge_of, path_step }
+import ./paths { deal_edge, first_edge_of }
 import ./patterns { fits_in, low_bits, pattern_at }
 import ./steps { Step }
 import ./subsets { choose, divide }
@@ -52,8 +52,8 @@ pub inline fn write_deals<seats, max_lanes>(
 
   var walks = start<max_lanes>(graph, indexes)
   var picks = [[u64(0); max_lanes]; seats], singles = [[Cards(0); max_lanes]; seats]
-  proof nothing_is_found(graph, layout, indexes, picks, singles)
   for at, stage in graph.stages {
+    // Each lane is on the path of its index's deal, and has found that deal's choices so far.
     invariant walks.are_at(graph, indexes, at)
     invariant are_picked(graph, layout, indexes, at, picks),
       are_singled(graph, indexes, at, singles)
@@ -69,7 +69,6 @@ pub inline fn write_deals<seats, max_lanes>(
     if stage.role is :picks {
       // The usual widths get loops of their own, which don't test the width.
       proof stage_at(graph, at)
-      proof seat_has_picks(graph, layout, indexes, at, picks)
       edit row = picks[stage.step.seat]
       if stage.largest_pool <= low_bits {
         walks.add_picks(graph, layout, at, stage, low_bits, edit row, indexes)
@@ -101,11 +100,7 @@ inline fn start<max_lanes>(graph: Graph, indexes: [i128]) -> Walks<max_lanes> {
 
   var walks = Walks<max_lanes> { nodes: [graph.paths.start.first_edge; max_lanes] }
   for lane, index in indexes {
-    invariant every node in walks.nodes { node == graph.paths.start.first_edge }
-    invariant every done in 0..lane { walks.is_at(done, graph, indexes[done], 0) }
-
     (walks.wide_rests[lane], walks.rests[lane]) = (index, u64.wrap(index))
-    proof walk_starts(graph, deal_at(graph, indexes[lane]), index)
   }
 
   walks
@@ -118,11 +113,6 @@ inline fn Walks.go_on(edit self, graph: Graph, at: Size, stage: Stage, indexes: 
 
   if graph.totals.is_wide(stage.first_edge) {
     for lane in 0..indexes.size {
-      invariant every each in lane..indexes.size { @is_at(each, graph, indexes[each], at) }
-      invariant every done in 0..lane {
-        @is_at(done, graph, indexes[done], at + 1) and @has_crossed(done, graph, indexes[done], at)
-      }
-
       proof walk_goes_on(
         graph,
         deal_at(graph, indexes[lane]),
@@ -157,7 +147,6 @@ inline fn Walks.go_on(edit self, graph: Graph, at: Size, stage: Stage, indexes: 
   }
 
   for lane in 0..indexes.size {
-    invariant every each in lane..indexes.size { @is_at(each, graph, indexes[each], at) }
     invariant every done in 0..lane {
       is_on_edge(graph, deal_at(graph, indexes[done]), at, @nodes[done], @edges[done], @rests[done])
     }
@@ -200,10 +189,6 @@ inline fn Walks.go_on(edit self, graph: Graph, at: Size, stage: Stage, indexes: 
   }
 
   for lane in 0..indexes.size {
-    invariant every each in lane..indexes.size {
-      is_on_edge(graph, deal_at(graph, indexes[each]), at, @nodes[each], @edges[each], @rests[each])
-    }
-
     invariant every done in 0..lane {
       @is_at(done, graph, indexes[done], at + 1) and @has_crossed(done, graph, indexes[done], at)
     }
@@ -283,7 +268,6 @@ inline fn cross(
 
   // A node's first edge skips nothing. This is a mask, since a branch would be mispredicted.
   skipped = graph.totals.narrow[number - 1] & (u64(edge.opens_node) -% 1)
-  prove skipped == graph.totals.before(graph.paths.edges, number)
   (edge.target, u32(number), way - skipped)
 }
 
@@ -295,8 +279,8 @@ inline fn find_edge(narrow: [Narrow], node: Size, way: u64, last: ProofOnly<Size
 
   var first = node
   loop {
-    invariant node <= first <= last
-    invariant every at in node..first { at < narrow.size and narrow[at] <= way }
+    // No total so far is above the way.
+    invariant node <= first <= last, every at in node..first { narrow[at] <= way }
     decreases narrow.size - first
 
     totals = narrow[first..first + search_width]
@@ -307,10 +291,6 @@ inline fn find_edge(narrow: [Narrow], node: Size, way: u64, last: ProofOnly<Size
       }
 
       is_past |= if totals[lane] > way { u32(1) << lane } else { 0 }
-    }
-
-    prove every at in first..first + search_width {
-      has_bit(is_past, at - first) == (narrow[at] > way)
     }
 
     if is_past != 0 { return first + is_past.trailing_zeros() }
@@ -422,21 +402,9 @@ inline fn write_singles<seats, max_lanes>(
   }
 
   for seat, hand in graph.paths.hands {
-    invariant every lane, index in indexes {
-      every any_hand in 0..hands {
-        lacks_singles(graph, deal_at(graph, index), any_hand, cell(deals, hands, lane, any_hand))
-      }
-    }
-
-    invariant every lane, index in indexes {
-      every done in 0..seat { is_held(graph, deal_at(graph, index), done, deals, lane) }
-    }
-
     proof seats_differ(graph, seat, seat)
     prove every done in 0..seat {
       graph.paths.hands[done] != hand and graph.paths.hands[done] < hands
-    } by {
-      seats_differ(graph, done, seat)
     }
 
     for lane in 0..indexes.size {

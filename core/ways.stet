@@ -3,11 +3,10 @@
 // A node's ways to finish are numbered edge by edge. Within an edge, the number is the rank of the
 // chosen cards, plus the number of such choices times the number of the way to finish from there.
 import ./cards { Cards }
-import ./holdings { held_by }
-import ./paths { Node, Paths, dead_end, deal_edge, end, gives, node_edge, path_step }
-import ./steps { Step, is_step, step_divides_pool }
+import ./paths { Node, Paths, dead_end, deal_edge }
+import ./steps { Step, step_divides_pool }
 import ./subsets { choose_is_binomial, rank, rank_is_in_range }
-import ./totals { Totals, totals_at, totals_at_ends }
+import ./totals { Totals, totals_at }
 
 pub spec fn are_counted(paths: Paths, totals: Totals) -> Bool {
   paths.is_sound() and totals.are_of(paths)
@@ -59,7 +58,6 @@ pub proof fn ways_add_up(
 
   decreases number
 
-  node_edge(paths, at, node, left, number)
   totals_at(totals, paths, at, number)
   if number > node.first_edge { ways_add_up(paths, totals, at, node, left, number - 1) }
 }
@@ -78,7 +76,6 @@ pub proof fn rank_is_a_choice(paths: Paths, deal: [Cards], at: Int) {
   if not step.is_single_card {
     edge = paths.edges[number]
     step_divides_pool(paths.holdings, paths.hands, step, deal)
-    unfold gives(paths.hands, step, edge.share, deal)
     prove step.taken_in(deal) & step.pool_in(deal) == step.taken_in(deal)
     rank_is_in_range(step.pool_in(deal), step.taken_in(deal))
     choose_is_binomial(edge.pool, edge.share)
@@ -114,23 +111,12 @@ pub proof fn way_is_in_range(paths: Paths, totals: Totals, deal: [Cards], at: In
 
   decreases paths.steps.size - at
 
-  unfold way_at(paths, totals, deal, at)
-  if at == paths.steps.size {
-    unfold paths.lead_to(deal)
-    totals_at_ends(totals, paths)
-  } else {
+  if at < paths.steps.size {
     deal_edge(paths, deal, at)
     rank_is_a_choice(paths, deal, at)
     way_is_in_range(paths, totals, deal, at + 1)
     ways_add_up(paths, totals, at, node, paths.left_at(deal, at), number)
     ways_add_up(paths, totals, at, node, paths.left_at(deal, at), node.last_edge())
-    (step, edge) = (paths.steps[at], paths.edges[number])
-    digits_are_in_range(
-      rank_in(step, deal),
-      edge.choices(step),
-      way_at(paths, totals, deal, at + 1),
-      totals.from(edge.node()),
-    )
   }
 }
 
@@ -162,9 +148,6 @@ pub proof fn way_has_digits(paths: Paths, totals: Totals, deal: [Cards], at: Int
     within % choices == rank_in(step, deal)
   claim edge_with(totals, node.first_edge, node.last_edge(), way) == number
 
-  deal_edge(paths, deal, at)
   rank_is_a_choice(paths, deal, at)
   way_is_in_range(paths, totals, deal, at)
-  unfold way_at(paths, totals, deal, at)
-  digits_come_back(rank_in(step, deal), choices, way_at(paths, totals, deal, at + 1))
 }

@@ -156,18 +156,6 @@ spec fn Terms.is_advanced_to(
   }
 }
 
-proof fn one_more_counter(
-  terms: Terms,
-  group: Group,
-  hand: Int,
-  counters: [Counter],
-  added: Counter,
-) {
-  require terms.are_counters_to(group, hand, counters, added.limit)
-  require terms.is_counter(group, added), terms.is_counted(group, hand, added.limit)
-  claim terms.are_counters_to(group, hand, counters + [added], added.limit + 1)
-}
-
 proof fn demands_add_up(limit: Limit, later: Cards, demanded: Cards, held: Cards) {
   require is_met(limit, held), limit.cards & later & demanded == 0
   claim (held & (demanded | (limit.cards & later))).count_ones()
@@ -227,10 +215,6 @@ proof fn counter_reads_count(
   claim counter.field == terms.fields[counter.limit]
   claim counter.source.value(words)
     == count_of(limit, counter.field.value(words), group.cards | group.later)
-
-  unfold terms.suit(group)
-  unfold terms.is_counter(group, counter)
-  prove is_whole(limit.cards, group.cards)
 }
 
 proof fn counter_bounds_share(
@@ -255,12 +239,8 @@ proof fn counter_bounds_share(
     <= counter.highest
 
   limit = terms.limits[counter.limit]
-  counter_reads_count(terms, group, hand, counter, words)
   group_counts(limit, group, held)
-  prove is_met(limit, held)
   prove tracks(limit, counter.field.value(words), group.cards | group.later, held)
-  unfold tracks(limit, counter.field.value(words), group.cards | group.later, held)
-  unfold terms.is_counter(group, counter)
 }
 
 proof fn shares_narrow(
@@ -283,14 +263,9 @@ proof fn shares_narrow(
   (low, high) = (max(fewest, counter.lowest - count), min(most, counter.highest - count))
   claim terms.are_shares_to(group, hand, counter.limit + 1, words, low, high)
 
-  unfold terms.are_shares_to(group, hand, after_counters(counters, at), words, fewest, most)
   counter_reads_count(terms, group, hand, counter, words)
-  prove permits(terms.limits[counter.limit], group, counter.field.value(words), low, high) by {
-    unfold terms.is_counter(group, counter)
-  }
+  prove permits(terms.limits[counter.limit], group, counter.field.value(words), low, high)
 
-  prove terms.count_none(group, hand, after_counters(counters, at), counter.limit)
-  prove terms.permit_to(group, hand, counter.limit + 1, words, low, high)
   prove every deal: List<Cards> {
     if meets(deal, terms.limits)
         and terms.track(hand, group.cards | group.later, words, held_by(deal, hand)) {
@@ -299,8 +274,6 @@ proof fn shares_narrow(
   } by {
     counter_bounds_share(terms, group, hand, counter, words, deal)
   }
-
-  unfold terms.are_shares_to(group, hand, counter.limit + 1, words, low, high)
 }
 
 proof fn shares_are_final(
@@ -318,10 +291,6 @@ proof fn shares_are_final(
   require terms.are_shares_to(group, hand, end, words, fewest, most)
 
   claim terms.are_shares(group, hand, words, fewest, most)
-
-  unfold terms.are_shares_to(group, hand, end, words, fewest, most)
-  unfold terms.are_shares_to(group, hand, terms.limits.size, words, fewest, most)
-  unfold terms.are_shares(group, hand, words, fewest, most)
 }
 
 proof fn counter_records(
@@ -342,20 +311,12 @@ proof fn counter_records(
   limit = terms.limits[counter.limit]
   claim records(limit, group, counter.field.value(from), share, counter.field.value(now))
 
-  counter_reads_count(terms, group, hand, counter, from)
   group_counts(limit, group, 0)
   count = counter.source.value(from) + share
   if limit.cards & group.later != 0
       and 0 <= count <= min(limit.at_most, (limit.cards & ~group.later).count_ones()) {
-    prove have_fields(terms.limits, terms.fields, group)
-    prove counter.field.can_hold(largest_stored(limit)) by {
-      unfold have_fields(terms.limits, terms.fields, group)
-    }
-
-    unfold terms.is_counter(group, counter)
+    prove counter.field.can_hold(largest_stored(limit))
   }
-
-  unfold records(limit, group, counter.field.value(from), share, counter.field.value(now))
 }
 
 proof fn advance_goes_on(
@@ -382,22 +343,8 @@ proof fn advance_goes_on(
   claim terms.is_advanced_to(group, hand, counter.limit + 1, from, share, first, now)
 
   counter_records(terms, group, hand, counter, from, share, was, now)
-  counter_reads_count(terms, group, hand, counter, from)
   group_counts(terms.limits[counter.limit], group, 0)
   prove have_fields(terms.limits, terms.fields, group)
-  prove every other, limit in terms.limits {
-    if other != counter.limit and is_live(limit, group) {
-      terms.fields[other].value(now) == terms.fields[other].value(was)
-    }
-  } by {
-    prove terms.fields[other].misses(counter.field) by {
-      unfold have_fields(terms.limits, terms.fields, group)
-    }
-  }
-
-  prove terms.count_none(group, hand, after_counters(counters, at), counter.limit)
-  unfold terms.is_advanced_to(group, hand, after_counters(counters, at), from, share, first, was)
-  unfold terms.is_advanced_to(group, hand, counter.limit + 1, from, share, first, now)
 }
 
 proof fn advance_is_final(
@@ -416,29 +363,6 @@ proof fn advance_is_final(
   require terms.is_advanced_to(group, hand, end, from, share, was, now)
 
   claim terms.is_advanced(group, hand, from, share, was, now)
-
-  unfold terms.is_advanced_to(group, hand, end, from, share, was, now)
-  prove every other in 0..terms.holdings.known.size {
-    if other != hand {
-      terms.view(group, other, now) == terms.view(group, other, was)
-    }
-  } by {
-    prove every at in 0..terms.limits.size {
-      terms.view(group, other, now)[at] == terms.view(group, other, was)[at]
-    }
-  }
-
-  own = terms.view(group, hand, was)
-  if own == terms.view(group, hand, from) or terms.record(group, hand, from, 0, own) {
-    unfold terms.record(group, hand, from, 0, own)
-    prove every at, limit in terms.limits {
-      if limit.hand == hand and is_live(limit, group) and not touches(limit, group) {
-        own[at] == terms.fields[at].value(from)
-      }
-    }
-
-    unfold terms.record(group, hand, from, share, terms.view(group, hand, now))
-  }
 }
 
 pub proof fn shares_are_permitted(
@@ -452,29 +376,6 @@ pub proof fn shares_are_permitted(
 ) {
   require terms.are_shares(group, hand, words, fewest, most), fewest <= share <= most
   claim terms.permit(group, hand, words, share)
-
-  unfold terms.are_shares(group, hand, words, fewest, most)
-  unfold terms.are_shares_to(group, hand, terms.limits.size, words, fewest, most)
-  unfold terms.permit(group, hand, words, share)
-}
-
-pub proof fn shares_miss_no_deal(
-  terms: Terms,
-  group: Group,
-  hand: Int,
-  words: [u64],
-  fewest: Int,
-  most: Int,
-  deal: [Cards],
-) {
-  require terms.are_shares(group, hand, words, fewest, most),
-    meets(deal, terms.limits),
-    deal.size <= 1 << 48
-  require terms.track(hand, group.cards | group.later, words, held_by(deal, hand))
-  claim fewest <= (held_by(deal, hand) & group.cards).count_ones() <= most
-
-  unfold terms.are_shares(group, hand, words, fewest, most)
-  unfold terms.are_shares_to(group, hand, terms.limits.size, words, fewest, most)
 }
 
 proof fn share_is_tracked(limit: Limit, group: Group, value: Int, stored: Int, held: Cards) {
@@ -488,40 +389,12 @@ proof fn share_is_tracked(limit: Limit, group: Group, value: Int, stored: Int, h
 
   group_counts(limit, group, held)
   prove share <= group.cards.count_ones()
-  unfold tracks(limit, value, group.cards | group.later, held)
-  unfold records(limit, group, value, share, stored)
-  unfold tracks(limit, stored, group.later, held)
 }
 
 proof fn idle_is_tracked(limit: Limit, group: Group, value: Int, stored: Int, held: Cards) {
   require not touches(limit, group), tracks(limit, value, group.cards | group.later, held)
   require stored == value or not is_live(limit, group)
   claim tracks(limit, stored, group.later, held)
-
-  prove limit.cards & (group.cards | group.later) == limit.cards & group.later
-  prove limit.cards & ~(group.cards | group.later) == limit.cards & ~group.later
-
-  unfold is_live(limit, group)
-  unfold tracks(limit, value, group.cards | group.later, held)
-  unfold tracks(limit, stored, group.later, held)
-}
-
-proof fn unused_is_tracked(
-  limit: Limit,
-  group: Group,
-  left: Cards,
-  value: Int,
-  stored: Int,
-  held: Cards,
-) {
-  require left == group.later or left == group.cards | group.later
-  require not is_live(limit, group), tracks(limit, value, left, held)
-  claim tracks(limit, stored, left, held)
-
-  prove limit.cards & left == 0 or limit.cards & ~left == 0
-
-  unfold tracks(limit, value, left, held)
-  unfold tracks(limit, stored, left, held)
 }
 
 // A hand that takes its share of the group is still tracked.
@@ -541,18 +414,12 @@ pub proof fn taker_is_tracked(
 
   claim terms.track(hand, group.later, to, held)
 
-  unfold terms.suit(group)
-  unfold terms.track(hand, group.cards | group.later, from, held)
-  unfold terms.permit(group, hand, from, share)
-  unfold terms.record(group, hand, from, share, view)
   prove every at, limit in terms.limits {
     if limit.hand == hand { tracks(limit, terms.fields[at].value(to), group.later, held) }
   } by {
     (value, stored) = (terms.fields[at].value(from), terms.fields[at].value(to))
-    prove view[at] == stored or not is_live(limit, group)
     if touches(limit, group) {
       prove is_whole(limit.cards, group.cards)
-      group_counts(limit, group, held)
       share_is_tracked(limit, group, value, stored, held)
     } else {
       idle_is_tracked(limit, group, value, stored, held)
@@ -576,21 +443,6 @@ pub proof fn waiter_is_tracked(
   claim terms.track(hand, left, to, held)
 
   unfold terms.track(hand, left, from, held)
-  prove every at, limit in terms.limits {
-    if limit.hand == hand { tracks(limit, terms.fields[at].value(to), left, held) }
-  } by {
-    prove terms.view(group, hand, to)[at] == terms.view(group, hand, from)[at]
-    if not is_live(limit, group) {
-      unused_is_tracked(
-        limit,
-        group,
-        left,
-        terms.fields[at].value(from),
-        terms.fields[at].value(to),
-        held,
-      )
-    }
-  }
 }
 
 // And so is one that may hold none of the group.
@@ -607,13 +459,11 @@ pub proof fn outsider_is_tracked(
   require terms.track(hand, group.cards | group.later, words, held)
   claim terms.track(hand, group.later, words, held)
 
-  unfold terms.track(hand, group.cards | group.later, words, held)
   prove every at, limit in terms.limits {
     if limit.hand == hand {
       tracks(limit, terms.fields[at].value(words), group.later, held)
     }
   } by {
-    prove limit.cards & ~terms.holdings.open[hand] == 0
     idle_is_tracked(
       limit,
       group,
@@ -633,7 +483,6 @@ pub proof fn start_is_tracked(terms: Terms, hand: Size, words: [u64], held: Card
   prove every at, limit in terms.limits {
     tracks(limit, terms.fields[at].value(words), contested, held)
   } by {
-    prove limit.cards & ~terms.holdings.open[limit.hand] == 0
     prove terms.holdings.open[limit.hand] & ~contested == 0
     prove limit.cards & contested == limit.cards and limit.cards & ~contested == 0
     unfold tracks(limit, terms.fields[at].value(words), contested, held)
@@ -650,8 +499,6 @@ pub proof fn end_is_met(terms: Terms, words: [u64], deal: [Cards]) {
   claim meets(deal, terms.limits)
 
   prove every at, limit in terms.limits { is_met(limit, held_by(deal, limit.hand)) } by {
-    prove terms.track(limit.hand, 0, words, held_by(deal, limit.hand))
-    unfold terms.track(limit.hand, 0, words, held_by(deal, limit.hand))
     prove tracks(limit, terms.fields[at].value(words), 0, held_by(deal, limit.hand))
   }
 }

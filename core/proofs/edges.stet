@@ -78,40 +78,6 @@ proof fn lowest_lane(lanes: u16) {
   }
 }
 
-proof fn entry_extends(
-  step: Step,
-  was: [Edge],
-  now: [Edge],
-  first: Size,
-  end: Size,
-  is_added: Bool,
-  share: Int,
-  pool: Int,
-  words: [u64],
-  next: [State],
-) {
-  require first <= end, end + Int(is_added) <= was.size == now.size
-  require every at in first..end { now[at] == was[at] }
-  require if is_added {
-    is_entry(step, now[end], end == first, share, pool, words, next)
-  }
-
-  claim is_extended(
-    step,
-    between(was, first, end),
-    is_added,
-    share,
-    pool,
-    words,
-    between(now, first, end + Int(is_added)),
-    next,
-  )
-}
-
-proof fn no_moves(plan: Plan, step: Step, here: State, low: Int, next: [State]) {
-  claim are_moves(plan, step, here, low, low, [], next)
-}
-
 proof fn moves_grow(
   plan: Plan,
   step: Step,
@@ -147,16 +113,6 @@ proof fn moves_grow(
   }
 
   claim are_moves(plan, step, here, range.0, range.1, now, next)
-
-  unfold are_moves(plan, step, here, was_range.0, was_range.1, was, was_next)
-  prove every at, edge in was { now[at] == edge }
-  prove are_node_edges(plan.terms.holdings, plan.hands, step, here.pool, now) by {
-    unfold are_node_edges(plan.terms.holdings, plan.hands, step, here.pool, was)
-    unfold is_allowed(plan, step, here, share)
-    unfold are_node_edges(plan.terms.holdings, plan.hands, step, here.pool, now)
-  }
-
-  unfold are_moves(plan, step, here, range.0, range.1, now, next)
 }
 
 proof fn share_is_added(
@@ -181,11 +137,6 @@ proof fn share_is_added(
   require is_extended(step, was, offset < count, share, here.pool, words, now, next)
 
   claim are_moves(plan, step, here, lowest, end, now, next)
-
-  unfold is_range(plan, step, here, lowest, count)
-  prove every deal: List<Cards> {
-    gives(plan.hands, step, share, deal) == (choice_in(step, deal) == share)
-  }
 
   moves_grow(
     plan,
@@ -215,10 +166,6 @@ proof fn shares_are_all(
   require is_range(plan, step, here, lowest, count),
     are_moves(plan, step, here, lowest, lowest + count, edges, next)
   claim are_all_moves(plan, step, here, edges, next)
-
-  unfold is_range(plan, step, here, lowest, count)
-  unfold are_moves(plan, step, here, lowest, lowest + count, edges, next)
-  unfold are_all_moves(plan, step, here, edges, next)
 }
 
 // A deal that's on course gives a single card to one of its owners.
@@ -230,7 +177,6 @@ proof fn choice_is_owner(plan: Plan, step: Step, here: State, deal: [Cards]) {
     plan.terms.holdings.open[choice] & step.group != 0
   claim holdings.held_by(deal, choice) & step.group != 0
 
-  unfold is_on_course(plan, step, here, deal)
   moves.choice_has_card(plan, step, deal, choice)
 }
 
@@ -240,7 +186,6 @@ proof fn no_later_takers(plan: Plan, step: Step, here: State, next: [State]) {
   (low, high) = (hand_after(plan, step, step.end_owner), plan.terms.holdings.known.size)
   claim are_moves(plan, step, here, low, high, [], next)
 
-  owner_at(plan, step, step.first_owner)
   owner_at(plan, step, step.end_owner - 1)
   prove every deal: List<Cards> {
     if is_on_course(plan, step, here, deal) { choice_in(step, deal) < low }
@@ -276,14 +221,12 @@ proof fn taker_is_added(
   claim are_moves(plan, step, here, low, high, now, next)
 
   owner_at(plan, step, at)
-  unfold is_verdict(plan, step, here, at, is_added)
   prove every deal: List<Cards> {
     if is_on_course(plan, step, here, deal) and low <= choice_in(step, deal) < was_low {
       is_added and gives(plan.hands, step, seat, deal)
     }
   } by {
     choice_is_owner(plan, step, here, deal)
-    prove choice_in(step, deal) == plan.owners[at].hand
   }
 
   moves_grow(
@@ -310,13 +253,9 @@ proof fn takers_are_all(plan: Plan, step: Step, here: State, edges: [Edge], next
 
   claim are_all_moves(plan, step, here, edges, next)
 
-  owner_at(plan, step, step.first_owner)
   prove every deal: List<Cards> {
     if is_on_course(plan, step, here, deal) { 0 <= choice_in(step, deal) < high }
   } by {
     choice_is_owner(plan, step, here, deal)
   }
-
-  unfold are_moves(plan, step, here, step.first_hand, high, edges, next)
-  unfold are_all_moves(plan, step, here, edges, next)
 }

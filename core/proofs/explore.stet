@@ -173,16 +173,6 @@ proof fn moves_open_node(
   require 0 <= first <= past <= edges.size,
     are_all_moves(plan, step, here, between(edges, first, past), next)
   claim opens_run(edges, first, past)
-
-  unfold are_all_moves(plan, step, here, between(edges, first, past), next)
-  unfold are_node_edges(
-    plan.terms.holdings,
-    plan.hands,
-    step,
-    here.pool,
-    between(edges, first, past),
-  )
-  if first < past { prove between(edges, first, past)[0].opens_node }
 }
 
 proof fn starts_are_boundaries(edges: [Edge], starts: Starts, count: Int, lane: Int) {
@@ -210,12 +200,6 @@ proof fn node_is_kept(
     was_next.is_prefix_of(next)
   require is_boundary(edges, was.size, edges.size)
   claim has_node(plan, step, state, node, first_edge, edges, next)
-
-  unfold has_node(plan, step, state, node, first_edge, was, was_next)
-  prove node.edges_in(edges) == node.edges_in(was)
-  unfold are_all_moves(plan, step, state_at(step, state), node.edges_in(was), was_next)
-  unfold are_all_moves(plan, step, state_at(step, state), node.edges_in(was), next)
-  unfold has_node(plan, step, state, node, first_edge, edges, next)
 }
 
 proof fn moves_are_node(
@@ -233,20 +217,6 @@ proof fn moves_are_node(
   require are_all_moves(plan, step, state_at(step, state), between(edges, first, past), next)
   require is_boundary(edges, past, edges.size)
   claim has_node(plan, step, state, node, first_edge, edges, next)
-
-  prove node.edges_in(edges) == between(edges, first, past)
-}
-
-proof fn layers_are_whole(
-  plan: Plan,
-  sheets: [Sheet],
-  layers: [Layer],
-  edges: [Edge],
-  start: Node,
-  states: [State],
-) {
-  require is_under_way(plan, sheets, layers, edges, start, states)
-  claim edges.size >= root, sheets.size == layers.size
 }
 
 proof fn link_is_added(
@@ -266,23 +236,11 @@ proof fn link_is_added(
   claim edges.size == sheet.edges.size,
     every at in was.size..edges.size { edges[at] == sheet.edges[at] }
 
-  unfold is_under_way(plan, sheets, layers, was, was_start, sheet.states)
   all = sheets + [sheet]
   prove every at in 0..sheets.size {
     is_linked(layers[at], all[at].edges, all[at + 1].nodes, edges)
   } by {
-    if at + 1 < sheets.size {
-      layers_rise(layers, was.size, at, layers.size - 1)
-      prove is_linked(layers[at], sheets[at].edges, sheets[at + 1].nodes, was)
-      unfold is_linked(layers[at], sheets[at].edges, sheets[at + 1].nodes, was)
-      prove every edge in 0..layers[at].end_edge { edges[edge] == was[edge] }
-    } else {
-      prove sheets[at].edges.size == layers[at].end_edge by {
-        unfold is_sheet(plan, plan.steps[at], layers[at], sheets[at])
-      }
-    }
-
-    unfold is_linked(layers[at], all[at].edges, all[at + 1].nodes, edges)
+    if at + 1 < sheets.size { layers_rise(layers, was.size, at, layers.size - 1) }
   }
 }
 
@@ -315,12 +273,6 @@ proof fn one_more_sheet(
   claim is_under_way(plan, sheets + [sheet], layers + [layer], edges, start, sheet.next)
 
   link_is_added(plan, sheets, layers, was, was_start, sheet, edges, start)
-  unfold is_under_way(plan, sheets, layers, was, was_start, sheet.states)
-  prove is_sheet(plan, plan.steps[layers.size], layer, sheet)
-  prove are_layers(layers + [layer], edges.size)
-  prove are_sheets(plan, sheets + [sheet], layers + [layer])
-  prove are_linked(sheets + [sheet], layers + [layer], edges, start)
-  unfold is_under_way(plan, sheets + [sheet], layers + [layer], edges, start, sheet.next)
 }
 
 proof fn sheets_are_linked(
@@ -337,9 +289,6 @@ proof fn sheets_are_linked(
   require is_link(layers, last.nodes, was, was_start, edges, start)
   require last.nodes.size == last.states.size, every node in last.nodes { node == end }
   claim are_finished(plan, sheets + [last], layers, edges, start)
-
-  link_is_added(plan, sheets, layers, was, was_start, last, edges, start)
-  unfold is_under_way(plan, sheets, layers, was, was_start, last.states)
 }
 
 // What the sheets say about the node of one state.
@@ -363,16 +312,9 @@ proof fn node_in_sheet(plan: Plan, sheets: [Sheet], paths: Paths, at: Int, numbe
   claim found.size == linked.size,
     every each, edge in linked { is_edge_to(found[each], sheets[at + 1].nodes, edge) }
 
-  unfold describe(plan, sheets, paths)
   unfold is_sheet(plan, step, layer, sheet)
-  if at + 1 < plan.steps.size {
-    unfold is_sheet(plan, plan.steps[at + 1], paths.layers[at + 1], sheets[at + 1])
-  }
 
-  prove has_node(plan, step, sheet.states[number], node, layer.first_edge, sheet.edges, sheet.next)
-  unfold has_node(plan, step, sheet.states[number], node, layer.first_edge, sheet.edges, sheet.next)
   prove is_linked(layer, sheet.edges, sheets[at + 1].nodes, paths.edges)
-  unfold is_linked(layer, sheet.edges, sheets[at + 1].nodes, paths.edges)
 }
 
 proof fn sheets_match(plan: Plan, sheets: [Sheet], paths: Paths) {
@@ -386,8 +328,6 @@ proof fn sheets_match(plan: Plan, sheets: [Sheet], paths: Paths) {
   claim sheets[0].nodes.first() == paths.start,
     sheets[0].states.size == 1,
     sheets[0].states[0].pool == 0
-
-  unfold describe(plan, sheets, paths)
 }
 
 proof fn node_is_sound(plan: Plan, sheets: [Sheet], paths: Paths, at: Int, number: Int) {
@@ -399,33 +339,19 @@ proof fn node_is_sound(plan: Plan, sheets: [Sheet], paths: Paths, at: Int, numbe
 
   decreases sheets.size - at
 
-  sheets_match(plan, sheets, paths)
   if at < plan.steps.size and node != dead_end {
     node_in_sheet(plan, sheets, paths, at, number)
     (step, next) = (plan.steps[at], sheets[at].next)
     (found, linked) = (node.edges_in(sheets[at].edges), node.edges_in(paths.edges))
     pool = step.pool_size(state.pool)
-    unfold are_all_moves(plan, step, state_at(step, state), found, next)
-    unfold are_node_edges(paths.holdings, paths.hands, step, pool, found)
-    prove are_node_edges(paths.holdings, paths.hands, step, pool, linked) by {
-      prove every each, edge in linked {
-        edge.share == found[each].share
-          and edge.pool == found[each].pool
-          and edge.opens_node == found[each].opens_node
-      }
-
-      unfold are_node_edges(paths.holdings, paths.hands, step, pool, linked)
-    }
+    prove are_node_edges(paths.holdings, paths.hands, step, pool, linked)
 
     prove every each, edge in linked {
       paths.is_node(at + 1, edge.node(), edge.left_after(step))
     } by {
-      prove leads_on(plan, step, state_at(step, state), found[each], next)
       node_is_sound(plan, sheets, paths, at + 1, found[each].target)
     }
   }
-
-  unfold paths.is_node(at, node, state.pool)
 }
 
 // The number of the state that the deal is in before this step, or -1 if it has left the paths.
@@ -464,7 +390,6 @@ proof fn deal_moves_on(plan: Plan, sheets: [Sheet], paths: Paths, deal: [Cards],
   moves.step_is_planned(plan, at)
   moves.owner_at(plan, plan.steps[at], plan.steps[at].first_owner)
   unfold is_followed(plan, sheets, paths, deal, at)
-  unfold paths.node_at(deal, at + 1)
   (step, number, node) =
     (plan.steps[at], number_at(sheets, paths, deal, at), paths.node_at(deal, at))
   edge = paths.edge_from(node, step, deal)
@@ -473,27 +398,18 @@ proof fn deal_moves_on(plan: Plan, sheets: [Sheet], paths: Paths, deal: [Cards],
     (here, next) = (state_at(step, sheets[at].states[number]), sheets[at].next)
     (found, linked) = (node.edges_in(sheets[at].edges), node.edges_in(paths.edges))
     prove here.pool == step.pool_in(deal).count_ones()
-    unfold are_all_moves(plan, step, here, found, next)
     if edge == 0 {
-      prove every each in 0..found.size {
-        not gives(plan.hands, step, found[each].share, deal)
-      } by {
-        prove found[each].share == linked[each].share
-      }
+      prove every each in 0..found.size { not gives(plan.hands, step, found[each].share, deal) }
 
-      prove not is_on_course(plan, step, here, deal)
       unfold is_on_course(plan, step, here, deal)
     } else {
       taken = found[edge - node.first_edge]
-      prove taken == sheets[at].edges[edge] and linked[edge - node.first_edge] == paths.edges[edge]
       prove is_edge_to(taken, sheets[at + 1].nodes, paths.edges[edge])
         and leads_on(plan, step, here, taken, next)
       moves.move_is_tracked(plan, step, here, taken.share, next[taken.target].words, deal)
       share_leaves_pool(paths.holdings, paths.hands, step, taken.share, deal)
     }
   }
-
-  unfold is_followed(plan, sheets, paths, deal, at + 1)
 }
 
 proof fn deal_is_followed(plan: Plan, sheets: [Sheet], paths: Paths, deal: [Cards], at: Int) {
@@ -508,17 +424,12 @@ proof fn deal_is_followed(plan: Plan, sheets: [Sheet], paths: Paths, deal: [Card
     deal_moves_on(plan, sheets, paths, deal, at - 1)
   } else {
     sheets_match(plan, sheets, paths)
-    unfold plan.is_sound()
     words = sheets[0].states[0].words
     prove every hand in 0..deal.size {
       plan.terms.track(hand, plan.terms.holdings.contested, words, held_by(deal, hand))
     } by {
       counters.start_is_tracked(plan.terms, hand, words, held_by(deal, hand))
     }
-
-    prove is_tracked(plan.terms, progress_at(paths.holdings, paths.steps, 0), words, deal)
-    unfold paths.node_at(deal, 0)
-    unfold is_followed(plan, sheets, paths, deal, at)
   }
 }
 
@@ -530,11 +441,8 @@ proof fn paths_lead_to_deal(plan: Plan, sheets: [Sheet], paths: Paths, deal: [Ca
   last = plan.steps.size
   if plan.terms.holdings.admits(deal) {
     deal_is_followed(plan, sheets, paths, deal, last)
-    unfold is_followed(plan, sheets, paths, deal, last)
     number = number_at(sheets, paths, deal, last)
     if number >= 0 {
-      unfold plan.is_sound()
-      unfold steps.are_steps(paths.holdings, paths.hands, paths.steps)
       unfold is_tracked(
         plan.terms,
         progress_at(paths.holdings, paths.steps, last),
@@ -544,8 +452,6 @@ proof fn paths_lead_to_deal(plan: Plan, sheets: [Sheet], paths: Paths, deal: [Ca
       counters.end_is_met(plan.terms, sheets[last].states[number].words, deal)
     }
   }
-
-  unfold paths.lead_to(deal)
 }
 
 proof fn sheets_are_paths(plan: Plan, sheets: [Sheet], paths: Paths) {
@@ -554,12 +460,7 @@ proof fn sheets_are_paths(plan: Plan, sheets: [Sheet], paths: Paths) {
   require are_finished(plan, sheets, paths.layers, paths.edges, paths.start)
   claim paths.is_sound(), every deal: List<Cards> { paths.lead_to(deal) == plan.terms.accept(deal) }
 
-  prove describe(plan, sheets, paths) by { unfold describe(plan, sheets, paths) }
-
-  sheets_match(plan, sheets, paths)
   node_is_sound(plan, sheets, paths, 0, 0)
-  unfold plan.is_sound()
-  unfold paths.is_sound()
   prove every deal: List<Cards> { paths.lead_to(deal) == plan.terms.accept(deal) } by {
     paths_lead_to_deal(plan, sheets, paths, deal)
   }

@@ -50,18 +50,6 @@ spec fn is_carved_from(field: Field, was: FreeBits, now: FreeBits) -> Bool {
   }
 }
 
-proof fn none_are_claimed(limits: [Limit], fields: [Field], free: FreeBits, all: Cards) {
-  require limits.size == fields.size, every field in fields { field == Field {} }
-  require every limit in limits { limit.cards & ~all == 0 }
-  claim are_claimed(limits, fields, free, all), are_wide(limits, fields, all)
-
-  prove free.lacks(Field {}) and Field {}.misses(Field {})
-}
-
-proof fn empty_field_is_carved(free: FreeBits) {
-  claim is_carved_from(Field {}, free, free), Field {}.can_hold(0)
-}
-
 proof fn run_is_field(bits: u64, largest: Count, field: Field) {
   width = u64(largest).bit_width()
 
@@ -82,46 +70,12 @@ proof fn field_is_carved(field: Field, was: FreeBits, now: FreeBits) {
 
   require if field.word < was.words.size { field.bits() & ~was.words[field.word] == 0 }
   claim is_carved_from(field, was, now)
-
-  prove every other: Field {
-    if was.lacks(other) {
-      now.lacks(other) and other.misses(field) and field.misses(other)
-    }
-  } by {
-    cases other.word == field.word
-  }
-}
-
-proof fn one_more_is_claimed(
-  limits: [Limit],
-  fields: [Field],
-  was: FreeBits,
-  now: FreeBits,
-  left: Cards,
-  at: Size,
-  field: Field,
-) {
-  require are_claimed(limits, fields, was, left), is_carved_from(field, was, now), at < fields.size
-  claim are_claimed(limits, fields.with_item_at(at, field), now, left)
-
-  unfold are_claimed(limits, fields, was, left)
-  unfold is_carved_from(field, was, now)
-  unfold are_claimed(limits, fields.with_item_at(at, field), now, left)
 }
 
 proof fn claimed_are_fields(limits: [Limit], fields: [Field], free: FreeBits, group: Group) {
   require are_claimed(limits, fields, free, group.cards | group.later)
   require are_wide(limits, fields, group.later)
   claim have_fields(limits, fields, group)
-
-  prove every limit in limits {
-    if is_live(limit, group) {
-      has_left(limit, group.cards | group.later) and limit.cards & ~group.later != 0
-    }
-  }
-
-  unfold are_claimed(limits, fields, free, group.cards | group.later)
-  unfold have_fields(limits, fields, group)
 }
 
 proof fn fields_are_kept(
@@ -134,27 +88,11 @@ proof fn fields_are_kept(
   require have_fields(limits, was, earlier), (group.cards | group.later) & ~earlier.later == 0
   require only_begun_differ(limits, was, now, group.cards | group.later)
   claim have_fields(limits, now, earlier)
-
-  prove every at, limit in limits {
-    if is_live(limit, earlier) { now[at] == was[at] }
-  } by {
-    prove limit.cards & ~(group.cards | group.later) != 0
-  }
-
-  unfold have_fields(limits, was, earlier)
-  unfold have_fields(limits, now, earlier)
 }
 
 proof fn fewer_are_claimed(limits: [Limit], fields: [Field], free: FreeBits, group: Group) {
   require are_claimed(limits, fields, free, group.cards | group.later)
   claim are_claimed(limits, fields, free, group.later)
-
-  prove every limit in limits {
-    if has_left(limit, group.later) { has_left(limit, group.cards | group.later) }
-  }
-
-  unfold are_claimed(limits, fields, free, group.cards | group.later)
-  unfold are_claimed(limits, fields, free, group.later)
 }
 
 proof fn one_is_released(
@@ -174,15 +112,6 @@ proof fn one_is_released(
   }
 
   claim are_claimed(limits, fields, now, group.later)
-
-  prove has_left(limits[at], group.cards | group.later) and not has_left(limits[at], group.later)
-  prove every limit in limits {
-    if has_left(limit, group.later) { has_left(limit, group.cards | group.later) }
-  }
-
-  unfold are_claimed(limits, fields, first, group.cards | group.later)
-  unfold are_claimed(limits, fields, was, group.later)
-  unfold are_claimed(limits, fields, now, group.later)
 }
 
 proof fn put_writes(field: Field, was: [u64], count: i32, now: [u64]) {
@@ -206,15 +135,12 @@ proof fn put_reads_back(field: Field, word: u64, count: i32) {
   require count >= 0, field.can_hold(count)
   claim (field.put(word, count) >> field.shift) & field.mask == count
 
-  unfold field.can_hold(count)
   prove (field.put(word, count) >> field.shift) & field.mask == u64.wrap(count) by bits
 }
 
 proof fn put_leaves_others(field: Field, word: u64, count: i32, other: Field) {
   require other.bits() & field.bits() == 0
   claim (field.put(word, count) >> other.shift) & other.mask == (word >> other.shift) & other.mask
-
-  prove (field.put(word, count) ^ word) & other.bits() == 0
 
   same_field(field.put(word, count), word, other)
 }

@@ -75,10 +75,7 @@ proof fn known_is_exclusive(
   require hand != other, held & ~evidence.hands[other].possible == 0
   claim held & holdings.known[hand] == 0
 
-  prove evidence.hands[hand].possible & evidence.hands[other].possible & ~holdings.contested
-      == 0 by {
-    cases hand < other
-  }
+  prove evidence.hands[hand].possible & evidence.hands[other].possible & ~holdings.contested == 0
 }
 
 proof fn admitted_are_apart(
@@ -91,11 +88,7 @@ proof fn admitted_are_apart(
   require are_holdings_of(holdings, evidence), holdings.admits(deal), b < a < deal.size
   claim deal[a] & deal[b] == 0
 
-  prove deal[a] & ~evidence.hands[a].possible == 0
-
   known_is_exclusive(evidence, holdings, b, a, deal[a])
-  prove deal[a] & deal[b] & holdings.contested == 0
-  prove deal[b] & ~holdings.contested == holdings.known[b]
 }
 
 proof fn admitted_is_placed(evidence: Evidence, holdings: Holdings, deal: [Cards]) {
@@ -103,7 +96,6 @@ proof fn admitted_is_placed(evidence: Evidence, holdings: Holdings, deal: [Cards
   claim is_placed(evidence, deal), is_within(evidence, holdings.contested, deal)
 
   possible = possible_cards(evidence)
-  prove every at in 0..deal.size { is_between(possible[at], holdings.contested, deal[at]) }
   prove every a in 0..deal.size {
     every b in 0..a { deal[a] & deal[b] == 0 }
   } by {
@@ -128,14 +120,11 @@ proof fn split_keeps_partition(groups: [Cards], all: Cards, at: Size, inside: Ca
   claim is_partition(groups.with_item_at(at, groups[at] & ~inside) + [inside], all)
 
   prove (groups[at] & ~inside) + inside == groups[at]
-  prove groups[at] & ~all == 0
   prove inside & ~all == 0 and (groups[at] & ~inside) & ~all == 0
   prove every other in 0..groups.size {
     if other != at {
       groups[other] & inside == 0 and groups[other] & (groups[at] & ~inside) == 0
     }
-  } by {
-    prove groups[other] & groups[at] == 0
   }
 }
 
@@ -161,13 +150,6 @@ proof fn fitting_has_owners(evidence: Evidence, deal: [Cards]) {
 
   misses_held_before(deal, deal.size, missing)
   held_before_is_union(deal, deal.size)
-}
-
-proof fn narrowed_count(cards: Cards, possible: Cards, contested: Cards, held: Cards) {
-  require is_between(possible, contested, held)
-  claim (held & cards).count_ones()
-    == (cards & possible & ~contested).count_ones()
-      + (held & (cards & possible & contested)).count_ones()
 }
 
 spec fn is_open(limit: Limit, hand: Size, open: Cards) -> Bool {

@@ -67,11 +67,6 @@ spec fn Layout.is_taken(
 proof fn turns_start(graph: Graph, turns: [Turn]) {
   require turns.size == graph.paths.holdings.known.size, every turn in turns { turn == Turn {} }
   claim are_turns_from(graph, graph.stages.size, turns, 0)
-
-  prove every hand, turn in turns { turn.is_from(graph, graph.stages.size, hand, 0) } by {
-    unfold picks_from(graph.stages, graph.stages.size, hand)
-    unfold rests_from(graph.stages, graph.stages.size, hand)
-  }
 }
 
 spec fn Turn.with_stage(self, stage: Stage, hand: Int) -> Turn {
@@ -105,8 +100,6 @@ proof fn turn_grows(
   claim turn.with_stage(stage, hand).is_from(graph, at, hand, cards)
 
   stage_at(graph, at)
-  unfold picks_from(graph.stages, at, hand)
-  unfold rests_from(graph.stages, at, hand)
 }
 
 proof fn turns_grow(
@@ -128,13 +121,10 @@ proof fn turns_grow(
 
   claim are_turns_from(graph, at, now, cards)
 
-  unfold are_turns_from(graph, at + 1, was, was_cards)
   prove cards & ~graph.paths.holdings.contested == 0 by { stage_at(graph, at) }
   prove every hand, turn in now { turn.is_from(graph, at, hand, cards) } by {
     turn_grows(graph, at, hand, was[hand], was_cards, cards)
   }
-
-  unfold are_turns_from(graph, at, now, cards)
 }
 
 proof fn turns_are_for(layout: Layout, graph: Graph) {
@@ -143,8 +133,6 @@ proof fn turns_are_for(layout: Layout, graph: Graph) {
   hands = graph.paths.hands
   claim layout.turns.size == graph.paths.holdings.known.size
   claim every hand, turn in layout.turns { turn.is_seated(hands, hand) }
-
-  unfold layout.is_for(graph)
 }
 
 proof fn turn_is_for(layout: Layout, graph: Graph, hand: Int) {
@@ -152,14 +140,11 @@ proof fn turn_is_for(layout: Layout, graph: Graph, hand: Int) {
   claim layout.turns.size == graph.paths.holdings.known.size
   claim layout.turns[hand].is_from(graph, 0, hand, layout.places.cards),
     layout.turns[hand].is_placed(layout.places)
-
-  unfold layout.is_for(graph)
 }
 
 proof fn nothing_is_taken(layout: Layout, graph: Graph, deal: [Cards]) {
   claim layout.is_taken(graph, deal, 0, 0, 0)
 
-  unfold dealt_before(graph, deal, 0)
   no_cards_have_no_places(layout.places)
 }
 
@@ -167,7 +152,6 @@ proof fn hand_is_new(graph: Graph, deal: [Cards], hand: Int) {
   require graph.has(deal), 0 <= hand < graph.paths.holdings.known.size
   claim held_by(deal, hand) & graph.paths.holdings.contested & held_before(deal, hand) == 0
 
-  unfold graph.paths.lead_to(deal)
   steps.pool_gives(graph.paths.holdings, deal, graph.paths.holdings.contested, hand)
 }
 
@@ -209,7 +193,6 @@ proof fn first_turn(layout: Layout, graph: Graph, deal: [Cards], picks: u64) {
   claim picks & turn.pick_places == layout.places.of(picked),
     turn.picks_from == 0 or picks == layout.places.of(picked)
 
-  turns_are_for(layout, graph)
   turn_is_for(layout, graph, 0)
   unfold picked_by(graph, deal, 0)
   unfold layout.picks_ahead(graph, deal, 0, 0)
@@ -229,7 +212,6 @@ proof fn later_turn(layout: Layout, graph: Graph, deal: [Cards], hand: Int, pick
   pool = turn.pick_places & ~places.of(taken)
   claim places.of(picked) & ~pool == 0, spreads_to(picks, pool, places.of(picked))
 
-  turns_are_for(layout, graph)
   turn_is_for(layout, graph, hand)
   turn_is_ahead(graph, 0, hand)
   nothing_is_ahead(graph, hand)
@@ -253,8 +235,6 @@ pub proof fn hand_is_whole(graph: Graph, deal: [Cards], hand: Int) {
       | dealt_to(graph, deal, hand)
 
   unfold graph.paths.lead_to(deal)
-  prove deal[hand] & ~graph.paths.holdings.contested == graph.paths.holdings.known[hand]
-  unfold dealt_to(graph, deal, hand)
 }
 
 pub proof fn picks_run_out(layout: Layout, graph: Graph, deal: [Cards], hand: Int) {
@@ -262,8 +242,6 @@ pub proof fn picks_run_out(layout: Layout, graph: Graph, deal: [Cards], hand: In
     width_ahead(graph, deal, graph.stages.size, hand) == 0
 
   unfold picks_from(graph.stages, graph.stages.size, hand)
-  unfold layout.picks_ahead(graph, deal, graph.stages.size, hand)
-  unfold width_ahead(graph, deal, graph.stages.size, hand)
   no_cards_have_no_places(layout.places)
   gathering_nothing(0, layout.places.of(layout.pool_of(graph, deal, hand)))
 }
@@ -273,14 +251,7 @@ pub proof fn picks_pass(layout: Layout, graph: Graph, deal: [Cards], at: Int, ha
   claim layout.picks_ahead(graph, deal, at, hand) == layout.picks_ahead(graph, deal, at + 1, hand)
   claim width_ahead(graph, deal, at, hand) == width_ahead(graph, deal, at + 1, hand)
 
-  prove picks_from(graph.stages, at, hand) == picks_from(graph.stages, at + 1, hand) by {
-    unfold picks_from(graph.stages, at, hand)
-  }
-
-  unfold layout.picks_ahead(graph, deal, at, hand)
-  unfold layout.picks_ahead(graph, deal, at + 1, hand)
-  unfold width_ahead(graph, deal, at, hand)
-  unfold width_ahead(graph, deal, at + 1, hand)
+  prove picks_from(graph.stages, at, hand) == picks_from(graph.stages, at + 1, hand)
 }
 
 // Where a stage's pattern goes in its hand's picks.
@@ -325,16 +296,13 @@ proof fn pool_is_picked_from(layout: Layout, graph: Graph, deal: [Cards], at: In
   claim hand == 0 or pool & step.later == later & ~held_before(deal, hand)
 
   stage_at(graph, at)
-  stage_describes(graph, deal, at)
   prove step.pool_in(deal) == step.group & ~held_before(deal, hand) by {
     step_divides_pool(graph.paths.holdings, graph.paths.hands, step, deal)
   }
 
   stage_is_ahead(graph, at, hand)
   picks_are_ahead(graph, at, hand)
-  picks_are_ahead(graph, at + 1, hand)
   turn_is_for(layout, graph, hand)
-  unfold picks_from(graph.stages, at, hand)
   group_is_in_pool(
     layout.places.cards,
     picks_from(graph.stages, 0, hand),
@@ -364,20 +332,11 @@ pub proof fn picks_grow(layout: Layout, graph: Graph, deal: [Cards], at: Int) {
   (picked, taken) = (held_by(deal, hand) & later, step.taken_in(deal))
   stage_at(graph, at)
   pool_is_picked_from(layout, graph, deal, at)
-  prove places.lay_out(step) by { unfold layout.is_for(graph) }
   group_is_gathered(places, step, pool, taken)
-  unfold width_ahead(graph, deal, at, hand)
-  unfold width_ahead(graph, deal, at + 1, hand)
-  counts_add(later & ~held_before(deal, hand), step.pool_in(deal), now & ~held_before(deal, hand))
   prove held_by(deal, hand) & now == picked | taken
-  prove (pool & step.later).count_ones() == shift by {
-    prove hand != 0 or pool & step.later == step.later & places.cards
-  }
 
   places_follow_cards(places, picked, taken)
   gathering_joins(places.of(picked), places.of(taken), places.of(picked | taken), places.of(pool))
-  unfold layout.picks_ahead(graph, deal, at, hand)
-  unfold layout.picks_ahead(graph, deal, at + 1, hand)
 }
 
 // A stage's pattern is the one that has its edge's share and its rank.

@@ -104,14 +104,8 @@ pub proof fn owner_at(plan: Plan, step: Step, at: Int) {
 
   claim step.closes_group == (step.end_hand == hand_count), step.group & ~holdings.contested == 0
 
-  unfold is_planned(plan, step)
   unfold has_owners(plan.terms, plan.hands, plan.owners, plan.counters, step)
-  unfold is_step(holdings, plan.hands, step)
-  owners = plan.owners[step.first_owner..step.end_owner]
-  prove owners[at - step.first_owner] == owner
   prove is_owner(plan.terms, plan.hands, plan.counters, step.turn(), owner)
-  unfold is_owner(plan.terms, plan.hands, plan.counters, step.turn(), owner)
-  prove owner.first_hand == hand_after(plan, step, at)
   if at > step.first_owner { owner_at(plan, step, at - 1) }
 }
 
@@ -136,9 +130,6 @@ proof fn course_is_in_range(
 
   owner_at(plan, step, at)
   unfold is_on_course(plan, step, here, deal)
-  unfold is_tracked(plan.terms, step.progress_before(), here.words, deal)
-  prove step.progress_before().ahead_of(hand) == step.group | step.later
-  counters.shares_miss_no_deal(plan.terms, step.turn(), hand, here.words, fewest, most, deal)
 }
 
 proof fn owner_takes(plan: Plan, step: Step, at: Int, deal: [Cards]) {
@@ -191,7 +182,6 @@ proof fn one_more_takes(
     is_stuck or fewest > most,
   )
 
-  unfold others_take(plan, step, here, at, fewest_left, most_left, is_stuck)
   prove every deal: List<Cards> {
     if is_on_course(plan, step, here, deal) {
       fewest
@@ -202,16 +192,6 @@ proof fn one_more_takes(
     course_is_in_range(plan, step, here, at, fewest, most, deal)
     owner_takes(plan, step, at, deal)
   }
-
-  unfold others_take(
-    plan,
-    step,
-    here,
-    at + 1,
-    fewest_left + fewest,
-    most_left + most,
-    is_stuck or fewest > most,
-  )
 }
 
 // In a step that isn't for a single card, only its own hand acts, and any last one.
@@ -226,7 +206,6 @@ proof fn who_acts(plan: Plan, step: Step) {
 
   owner_at(plan, step, step.first_owner)
   if step.last_hand is not none { owner_at(plan, step, step.first_owner + 1) }
-  unfold is_step(plan.terms.holdings, plan.hands, step)
 }
 
 proof fn range_is_left(
@@ -260,21 +239,6 @@ proof fn range_is_left(
       most,
       share,
     )
-    if step.last_hand is some(last) {
-      counters.shares_are_permitted(
-        plan.terms,
-        step.turn(),
-        last,
-        here.words,
-        fewest_left,
-        most_left,
-        here.pool - share,
-      )
-    }
-
-    unfold is_step(plan.terms.holdings, plan.hands, step)
-    prove is_share(plan.terms.holdings, plan.hands, step, here.pool, share)
-    unfold is_allowed(plan, step, here, share)
   }
 
   prove every deal: List<Cards> {
@@ -284,10 +248,7 @@ proof fn range_is_left(
     owner_takes(plan, step, step.first_owner, deal)
     owner_takes(plan, step, step.end_owner - 1, deal)
     prove here.pool == choice_in(step, deal) + taken_by_others(plan, step, step.end_owner, deal)
-    unfold choice_in(step, deal)
   }
-
-  unfold is_range(plan, step, here, lowest, count)
 }
 
 proof fn share_has_outcome(
@@ -309,7 +270,6 @@ proof fn share_has_outcome(
   claim is_outcome(plan, step, here, share, words)
 
   who_acts(plan, step)
-  unfold is_outcome(plan, step, here, share, words)
 }
 
 // A single card goes to the hand that the deal chooses, and to no other.
@@ -320,7 +280,6 @@ pub proof fn choice_has_card(plan: Plan, step: Step, deal: [Cards], hand: Int) {
   claim plan.terms.holdings.open[choice_in(step, deal)] & step.group != 0
 
   owner_at(plan, step, step.first_owner)
-  unfold choice_in(step, deal)
   steps.card_has_holder(plan.terms.holdings, deal, step.group)
   steps.one_hand_has_card(plan.terms.holdings, deal, step.group, holder_of(deal, step.group), hand)
 }
@@ -338,18 +297,12 @@ proof fn shares_are_wish(plan: Plan, step: Step, here: State, at: Int, fewest: I
     counters.shares_are_permitted(plan.terms, step.turn(), hand, here.words, fewest, most, 1)
   }
 
-  if not must {
-    counters.shares_are_permitted(plan.terms, step.turn(), hand, here.words, fewest, most, 0)
-  }
-
   prove every deal: List<Cards> {
     if is_on_course(plan, step, here, deal) { fewest <= Int(choice_in(step, deal) == hand) <= most }
   } by {
     course_is_in_range(plan, step, here, at, fewest, most, deal)
     choice_has_card(plan, step, deal, hand)
   }
-
-  unfold is_wish(plan, step, here, at, can, must)
 }
 
 // The owners from `first` up to `end` either can all pass the card up, or one of them takes it.
@@ -397,8 +350,6 @@ proof fn wishes_add_up(
     owner_at(plan, step, at)
     prove has_bit(any_of(must, first, end), lane)
       == (has_bit(any_of(must, first, end - 1), lane) or has_bit(must[end - 1], lane))
-    prove is_wish(plan, step, here, at, has_bit(can[end - 1], lane), has_bit(must[end - 1], lane))
-    unfold is_wish(plan, step, here, at, has_bit(can[end - 1], lane), has_bit(must[end - 1], lane))
   }
 }
 
@@ -444,24 +395,7 @@ proof fn wishes_give_verdict(
     has_bit(can[at], lane),
     has_bit(must[at], lane),
   )
-  unfold is_wish(
-    plan,
-    step,
-    here,
-    step.first_owner + at,
-    has_bit(can[at], lane),
-    has_bit(must[at], lane),
-  )
-  if can_take {
-    prove is_share(plan.terms.holdings, plan.hands, step, here.pool, owner.seat)
-    prove is_allowed(plan, step, here, owner.seat) by {
-      unfold is_allowed(plan, step, here, owner.seat)
-    }
-  } else {
-    prove are_needless(plan, step, here, owner.hand, owner.hand + 1)
-  }
-
-  unfold is_verdict(plan, step, here, step.first_owner + at, can_take)
+  if can_take { prove is_allowed(plan, step, here, owner.seat) }
 }
 
 proof fn one_more_passes(plan: Plan, step: Step, from: [u64], at: Int, was: [u64], now: [u64]) {
@@ -471,8 +405,6 @@ proof fn one_more_passes(plan: Plan, step: Step, from: [u64], at: Int, was: [u64
   claim have_passed(plan, step, from, at + 1, now)
 
   owner_at(plan, step, at)
-  unfold have_passed(plan, step, from, at, was)
-  unfold have_passed(plan, step, from, at + 1, now)
 }
 
 proof fn card_has_outcome(
@@ -490,12 +422,6 @@ proof fn card_has_outcome(
 
   owner_at(plan, step, at)
   owner_at(plan, step, step.end_owner - 1)
-  prove every hand in 0..plan.terms.holdings.known.size {
-    if acts(plan, step, hand) { hand < hand_after(plan, step, step.end_owner) }
-  }
-
-  unfold have_passed(plan, step, here.words, step.end_owner, passed)
-  unfold is_outcome(plan, step, here, plan.owners[at].seat, words)
 }
 
 // A deal that takes an allowed share is still tracked by the state that follows.
@@ -522,8 +448,6 @@ pub proof fn move_is_tracked(
   } by {
     hand_is_tracked(plan, step, here, share, words, deal, hand)
   }
-
-  unfold is_tracked(terms, after, words, deal)
 }
 
 proof fn hand_is_tracked(
@@ -547,16 +471,10 @@ proof fn hand_is_tracked(
 
   claim terms.track(hand, step.progress_after(hand_count).ahead_of(hand), words, held)
 
-  owner_at(plan, step, step.first_owner)
   steps.cards_ahead(terms.holdings, plan.hands, step, hand)
-  prove terms.track(hand, left, here.words, held) by {
-    unfold is_tracked(terms, step.progress_before(), here.words, deal)
-  }
 
-  unfold is_outcome(plan, step, here, share, words)
   if acts(plan, step, hand) {
     share_is_given(plan, step, here, share, deal, hand)
-    unfold is_allowed(plan, step, here, share)
     counters.taker_is_tracked(terms, step.turn(), hand, here.words, words, held)
   } else {
     counters.waiter_is_tracked(terms, step.turn(), hand, left, here.words, words, held)
@@ -581,7 +499,6 @@ proof fn share_is_given(
   claim (held_by(deal, hand) & step.group).count_ones() == cards_for(plan, step, here, share, hand)
 
   owner_at(plan, step, step.first_owner)
-  unfold gives(plan.hands, step, share, deal)
   if step.is_single_card {
     steps.one_hand_has_card(plan.terms.holdings, deal, step.group, plan.hands[share], hand)
   } else {
@@ -594,9 +511,6 @@ pub proof fn step_is_planned(plan: Plan, at: Int) {
   require plan.is_sound(), 0 <= at < plan.steps.size
   claim is_planned(plan, plan.steps[at])
   claim steps.progress_at(plan.terms.holdings, plan.steps, at) == plan.steps[at].progress_before()
-
-  unfold plan.is_sound()
-  steps.step_at(plan.terms.holdings, plan.hands, plan.steps, at)
 }
 
 // Each of a group's owners has a later seat than the one before.
@@ -609,6 +523,5 @@ pub proof fn owners_are_few(plan: Plan, step: Step, at: Int) {
   if at > step.first_owner {
     owners_are_few(plan, step, at - 1)
     owner_at(plan, step, at - 1)
-    unfold is_planned(plan, step)
   }
 }

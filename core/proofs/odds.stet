@@ -110,10 +110,6 @@ proof fn layer_is(graph: Graph, at: Int) {
   stage = graph.stages[at]
   claim stage.first_edge <= stage.end_edge <= graph.paths.edges.size
   claim at + 1 == graph.stages.size or graph.stages[at + 1].first_edge == stage.end_edge
-
-  path_step(graph.paths, at)
-  unfold is_stage(graph.paths, at, stage)
-  if at + 1 < graph.stages.size { unfold is_stage(graph.paths, at + 1, graph.stages[at + 1]) }
 }
 
 // The sum changes with one node's arrivals, if those in the layer are otherwise the same.
@@ -142,15 +138,8 @@ proof fn arrivals_grow(
 
   decreases graph.paths.edges.size - number
 
-  unfold sum_through(graph, goal, at, now, number)
-  unfold sum_through(graph, goal, at, was, number)
   if is_in_layer(graph, at, number) {
     arrivals_grow(graph, goal, at, was, now, target, more, number + 1)
-    prove item(now, number - first + 1)
-      == item(was, number - first + 1) + if number == target { more } else { 0 }
-    cases number == target
-  } else if number <= target {
-    unfold goal.sum_from(graph, at, target, true)
   }
 }
 
@@ -158,7 +147,6 @@ proof fn none_arrive(graph: Graph, goal: Goal, at: Int, number: Int) {
   claim sum_through(graph, goal, at, [], number) == 0
   decreases graph.paths.edges.size - number
 
-  unfold sum_through(graph, goal, at, [], number)
   if is_in_layer(graph, at, number) { none_arrive(graph, goal, at, number + 1) }
 }
 
@@ -181,14 +169,7 @@ proof fn deals_grow(
   claim weighted(goal, step, [], end) == 0
   decreases max(end, 0)
 
-  unfold weighted(goal, step, now, end)
-  unfold weighted(goal, step, was, end)
-  unfold weighted(goal, step, [], end)
-  if end > 0 {
-    deals_grow(goal, step, was, now, key, more, end - 1)
-    prove item(now, end - 1) == item(was, end - 1) + if end - 1 == key { more } else { 0 }
-    cases end - 1 == key
-  }
+  if end > 0 { deals_grow(goal, step, was, now, key, more, end - 1) }
 }
 
 proof fn flow_starts(graph: Graph, arrivals: [i128]) {
@@ -205,7 +186,6 @@ proof fn flow_starts(graph: Graph, arrivals: [i128]) {
         == sum_through(graph, Goal { stage, seat }, 0, arrivals, first_of(graph, 0))
     }
   } by {
-    start_is_first(graph)
     none_arrive(graph, Goal { stage, seat }, 0, first_of(graph, 0))
     arrivals_grow(
       graph,
@@ -218,8 +198,6 @@ proof fn flow_starts(graph: Graph, arrivals: [i128]) {
       first_of(graph, 0),
     )
   }
-
-  unfold are_arrivals(graph, 0, arrivals)
 }
 
 proof fn layer_starts(
@@ -252,22 +230,13 @@ proof fn layer_starts(
     }
   } by {
     goal = Goal { stage, seat }
-    prove goal.sum(graph) == sum_through(graph, goal, at, arrived, first) by {
-      unfold are_arrivals(graph, at, arrived)
-    }
 
     arrivals_grow(graph, goal, at, arrived, arrivals, -1, 0, first)
-    if stage == at {
-      deals_grow(goal, graph.stages[at].step, [], deals, 65, 0, 65)
-    } else {
+    if stage > at {
       none_arrive(graph, goal, at + 1, first_of(graph, at + 1))
       arrivals_grow(graph, goal, at + 1, [], next, -1, 0, first_of(graph, at + 1))
     }
-
-    unfold sum_at(graph, goal, at, first, 0, arrivals, next, deals)
   }
-
-  unfold is_flow(graph, at, first, 0, arrivals, next, deals)
 }
 
 proof fn flow_goes_on(
@@ -305,31 +274,16 @@ proof fn flow_goes_on(
     }
   } by {
     goal = Goal { stage: later, seat }
-    onward = goal.sum_from(graph, at + 1, edge.target, true)
     prove goal.sum(graph)
-        == sum_at(graph, goal, at, number, was_node, arrivals, was_next, was_deals) by {
-      unfold is_flow(graph, at, number, was_node, arrivals, was_next, was_deals)
-    }
+      == sum_at(graph, goal, at, number, was_node, arrivals, was_next, was_deals)
 
     edge_is_passed(graph, goal, at, number, was_node, node, arrivals)
     if later == at {
       deals_grow(goal, stage.step, was_deals, deals, key, through * finishes, 65)
-      prove item(arrivals, node) * goal.sum_on(graph, at, edge, onward)
-        == goal.weight(stage.step, key) * (through * finishes)
     } else {
       arrivals_grow(graph, goal, at + 1, was_next, next, edge.target, through, stage.end_edge)
-      prove edge.target >= stage.end_edge or onward == 0 by {
-        unfold goal.sum_from(graph, at + 1, edge.target, true)
-      }
-
-      prove item(arrivals, node) * goal.sum_on(graph, at, edge, onward) == through * onward
     }
-
-    unfold sum_at(graph, goal, at, number, was_node, arrivals, was_next, was_deals)
-    unfold sum_at(graph, goal, at, number + 1, node, arrivals, next, deals)
   }
-
-  unfold is_flow(graph, at, number + 1, node, arrivals, next, deals)
 }
 
 proof fn edge_is_passed(
@@ -357,11 +311,6 @@ proof fn edge_is_passed(
     )
       + item(arrivals, node) * goal.sum_from(graph, at, number + 1, false)
       + sum_through(graph, goal, at, arrivals, number + 1)
-
-  unfold sum_through(graph, goal, at, arrivals, number)
-  unfold goal.sum_from(graph, at, number, false)
-  unfold goal.sum_from(graph, at, number, true)
-  cases edge.opens_node
 }
 
 proof fn layer_ends(
@@ -389,13 +338,7 @@ proof fn layer_ends(
     }
   } by {
     unfold is_flow(graph, at, end, node, arrivals, next, deals)
-    unfold sum_at(graph, Goal { stage, seat }, at, end, node, arrivals, next, deals)
-    unfold sum_through(graph, Goal { stage, seat }, at, arrivals, end)
-    unfold Goal { stage, seat }.sum_from(graph, at, end, false)
   }
-
-  unfold are_arrivals(graph, at + 1, next)
-  unfold are_sums(graph, at, deals)
 }
 
 // In how many of the first deals no hand before this one holds the card.
@@ -459,15 +402,6 @@ spec fn Odds.is_right_in(self, graph: Graph, hand: Size, group: Cards) -> Bool {
   }
 }
 
-proof fn lowest_is_dropped(cards: Cards) {
-  require cards != 0
-  claim every card in 0..64 {
-    has(cards & (cards - 1), card) == (has(cards, card) and card != lowest(cards))
-  }
-
-  claim has(cards, lowest(cards))
-}
-
 proof fn card_is_in(a: Cards, b: Cards, card: Card) {
   claim only(card).count_ones() == 1, has(a, card) == (a & only(card) != 0), not has(0, card)
   claim has(a & b, card) == (has(a, card) and has(b, card)),
@@ -483,14 +417,10 @@ proof fn known_has_odds(graph: Graph, hand: Size, card: Card, count: Int) {
   claim deals_with(graph, hand, card, count)
     == if has(holdings.known[hand], card) { count } else { 0 }
 
-  unfold deals_with(graph, hand, card, count)
   if count > 0 {
     deal = deal_at(graph, count - 1)
     known_has_odds(graph, hand, card, count - 1)
     index_has_a_deal(graph, count - 1)
-    prove deal[hand] & ~holdings.contested == holdings.known[hand] by {
-      unfold graph.paths.lead_to(deal)
-    }
 
     card_is_in(deal[hand], holdings.contested, card)
   }
@@ -511,34 +441,15 @@ proof fn known_are_settled(graph: Graph, odds: Odds) {
   prove every hand, row in odds.ways_by_hand {
     every card in 0..64 { row[card] == settled_ways(graph, 0, hand, card) }
   } by {
-    nothing_is_ahead(graph, hand)
-    unfold settled_ways(graph, 0, hand, card)
-    prove holdings.known[hand] & holdings.contested == 0 by {
-      unfold graph.paths.is_sound()
-      unfold steps.are_steps(holdings, graph.paths.hands, graph.paths.steps)
-    }
+    prove holdings.known[hand] & holdings.contested == 0 by { unfold graph.paths.is_sound() }
 
-    card_is_in(holdings.known[hand], holdings.contested, card)
     if not has(holdings.contested, card) { known_has_odds(graph, hand, card, Int(graph.count)) }
   }
-
-  unfold odds.are_settled(graph, 0)
-  unfold is_unclaimed(graph, 0, 0)
 }
 
 proof fn all_are_settled(graph: Graph, odds: Odds) {
   require odds.are_settled(graph, graph.stages.size)
   claim are_exact(odds, graph)
-
-  unfold odds.are_settled(graph, graph.stages.size)
-  prove every hand in 0..graph.hand_count() {
-    every card in 0..64 {
-      odds.ways_by_hand[hand][card] == deals_with(graph, hand, card, Int(graph.count))
-    }
-  } by {
-    nothing_is_ahead(graph, hand)
-    unfold settled_ways(graph, graph.stages.size, hand, card)
-  }
 }
 
 // A stage settles its group's cards for the hands that it passes.
@@ -555,9 +466,6 @@ proof fn ways_are_settled(graph: Graph, at: Size, hand: Size, card: Card) {
 
   stage_at(graph, at)
   stage_is_ahead(graph, at, hand)
-  card_is_in(step.group, step.later, card)
-  unfold settled_ways(graph, at, hand, card)
-  unfold settled_ways(graph, at + 1, hand, card)
 }
 
 proof fn single_has_odds(graph: Graph, at: Size, seat: Size, card: Card, count: Int) {
@@ -571,11 +479,9 @@ proof fn single_has_odds(graph: Graph, at: Size, seat: Size, card: Card, count: 
     == deals_with(graph, graph.paths.hands[seat], card, count)
 
   unfold goal.deals_keeping(graph, only(card), count)
-  unfold deals_with(graph, graph.paths.hands[seat], card, count)
   if count > 0 {
     held = held_by(deal_at(graph, count - 1), graph.paths.hands[seat])
     single_has_odds(graph, at, seat, card, count - 1)
-    stage_at(graph, at)
     card_is_in(held, step.group, card)
     card_is_in(held & step.group, 0, card)
   }
@@ -586,7 +492,6 @@ proof fn one_key_counts(goal: Goal, step: Step, deals: [i128], end: Int) {
   claim weighted(goal, step, deals, end) == if goal.seat < end { item(deals, goal.seat) } else { 0 }
   decreases max(end, 0)
 
-  unfold weighted(goal, step, deals, end)
   if end > 0 { one_key_counts(goal, step, deals, end - 1) }
 }
 
@@ -600,15 +505,11 @@ proof fn seat_has_odds(graph: Graph, at: Size, seat: Size, card: Card, deals: [i
   claim item(deals, seat) == deals_with(graph, graph.paths.hands[seat], card, Int(graph.count))
 
   stage_at(graph, at)
-  prove step.group.count_ones() == 1 by {
-    unfold is_step(graph.paths.holdings, graph.paths.hands, step)
-  }
+  prove step.group.count_ones() == 1
 
-  card_is_in(step.group, 0, card)
   cards_are_alike(graph, goal, only(card))
   single_has_odds(graph, at, seat, card, Int(graph.count))
   one_key_counts(goal, step, deals, 65)
-  unfold are_sums(graph, at, deals)
 }
 
 proof fn unseated_has_none(graph: Graph, at: Size, hand: Size, card: Card, count: Int) {
@@ -618,16 +519,11 @@ proof fn unseated_has_none(graph: Graph, at: Size, hand: Size, card: Card, count
   require graph.stages[at].step.is_single_card, has(graph.stages[at].step.group, card)
   claim deals_with(graph, hand, card, count) == 0
 
-  unfold deals_with(graph, hand, card, count)
   if count > 0 {
     deal = deal_at(graph, count - 1)
     unseated_has_none(graph, at, hand, card, count - 1)
     index_has_a_deal(graph, count - 1)
-    stage_at(graph, at)
     turns.singles_are_seated(graph, deal, at, hand)
-    unfold singles_from(graph.stages, at)
-    card_is_in(singles_from(graph.stages, at + 1), graph.stages[at].step.group, card)
-    card_is_in(held_by(deal, hand), singles_from(graph.stages, at), card)
   }
 }
 
@@ -642,7 +538,6 @@ proof fn card_is_settled(graph: Graph, at: Size, was: Odds, now: Odds) {
   claim now.are_settled(graph, at + 1)
 
   stage_at(graph, at)
-  unfold was.are_settled(graph, at)
   prove every hand, row in now.ways_by_hand {
     every card in 0..64 { row[card] == settled_ways(graph, at + 1, hand, card) }
   } by {
@@ -651,8 +546,6 @@ proof fn card_is_settled(graph: Graph, at: Size, was: Odds, now: Odds) {
       unseated_has_none(graph, at, hand, card, Int(graph.count))
     }
   }
-
-  unfold now.are_settled(graph, at + 1)
 }
 
 proof fn nothing_is_unclaimed(graph: Graph, at: Size, unclaimed: i128) {
@@ -660,7 +553,6 @@ proof fn nothing_is_unclaimed(graph: Graph, at: Size, unclaimed: i128) {
   claim is_unclaimed(graph, at + 1, unclaimed)
 
   stage_at(graph, at)
-  unfold is_unclaimed(graph, at + 1, unclaimed)
 }
 
 // Where a step puts one of its group's cards.
@@ -688,14 +580,11 @@ proof fn card_is_shared(graph: Graph, deal: [Cards], at: Size, hand: Size, card:
   stage_at(graph, at)
   turns.stage_describes(graph, deal, at)
   step_divides_pool(graph.paths.holdings, graph.paths.hands, step, deal)
-  prove step.last_hand is none or step.end_hand == graph.hand_count() by {
-    unfold is_step(graph.paths.holdings, graph.paths.hands, step)
-  }
+  prove step.last_hand is none or step.end_hand == graph.hand_count()
 
   card_is_in(pool & ~taken, 0, card)
   card_is_in(pool, taken, card)
   card_is_in(taken, pool, card)
-  card_is_in(held_by(deal, hand), step.group, card)
   card_is_in(step.group, held_before(deal, step.first_hand), card)
   card_is_in(step.group, held_before(deal, step.end_hand), card)
 }
@@ -717,10 +606,6 @@ proof fn share_has_odds(graph: Graph, at: Size, hand: Size, card: Card, count: I
   claim step.end_hand == graph.hand_count()
     or deals_leaving(graph, step.end_hand, card, count) == kept
 
-  unfold goal.deals_keeping(graph, only(card), count)
-  unfold deals_with(graph, hand, card, count)
-  unfold deals_leaving(graph, step.first_hand, card, count)
-  unfold deals_leaving(graph, step.end_hand, card, count)
   if count > 0 {
     share_has_odds(graph, at, hand, card, count - 1)
     index_has_a_deal(graph, count - 1)
@@ -732,10 +617,7 @@ proof fn rest_are_none(goal: Goal, step: Step, deals: [i128], first: Int, end: I
   require 0 <= first <= end, every key in first..end { item(deals, key) == 0 }
   claim weighted(goal, step, deals, end) == weighted(goal, step, deals, first)
 
-  if end > first {
-    rest_are_none(goal, step, deals, first, end - 1)
-    unfold weighted(goal, step, deals, end)
-  }
+  if end > first { rest_are_none(goal, step, deals, first, end - 1) }
 }
 
 proof fn weights_agree(a: Goal, b: Goal, step: Step, deals: [i128], end: Int) {
@@ -743,8 +625,6 @@ proof fn weights_agree(a: Goal, b: Goal, step: Step, deals: [i128], end: Int) {
   claim weighted(a, step, deals, end) == weighted(b, step, deals, end)
   decreases max(end, 0)
 
-  unfold weighted(a, step, deals, end)
-  unfold weighted(b, step, deals, end)
   if end > 0 { weights_agree(a, b, step, deals, end - 1) }
 }
 
@@ -759,10 +639,8 @@ proof fn left_is_kept(graph: Graph, at: Size, card: Card, left: i128, deals: [i1
   claim left == kept
 
   stage_at(graph, at)
-  card_is_in(step.group, 0, card)
   cards_are_alike(graph, goal, only(card))
   weights_agree(goal, Goal { stage: 0, seat: 0 }, step, deals, 65)
-  unfold are_sums(graph, at, deals)
   ways.products_rise(left + 1, kept, step.group.count_ones())
   ways.products_rise(kept + 1, left, step.group.count_ones())
 }
@@ -813,11 +691,9 @@ proof fn share_is_settled(
     if has(step.group, card) and step.first_hand <= hand < step.end_hand {
       share_has_odds(graph, at, hand, card, Int(graph.count))
       left_is_kept(graph, at, card, left, deals)
-      unfold is_unclaimed(graph, at, unclaimed)
     }
   }
 
-  unfold now.are_settled(graph, at + 1)
   prove every card in 0..64 {
     if has(step.group, card) {
       step.end_hand == graph.hand_count()
@@ -829,6 +705,4 @@ proof fn share_is_settled(
       left_is_kept(graph, at, card, left, deals)
     }
   }
-
-  unfold is_unclaimed(graph, at + 1, left)
 }

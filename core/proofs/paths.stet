@@ -14,8 +14,6 @@ pub proof fn share_leaves_pool(
   claim step.left_after(step.pool_in(deal).count_ones(), share)
     == pool_at(deal, after.group, after.next_hand).count_ones()
 
-  unfold is_step(holdings, hands, step)
-  unfold gives(hands, step, share, deal)
   if not step.is_single_card { step_divides_pool(holdings, hands, step, deal) }
 }
 
@@ -35,7 +33,6 @@ pub proof fn path_step(paths: Paths, at: Int) {
   claim progress_at(paths.holdings, paths.steps, at) == paths.steps[at].progress_before()
 
   unfold paths.is_sound()
-  step_at(paths.holdings, paths.hands, paths.steps, at)
 }
 
 // What a node says about one of its edges.
@@ -58,20 +55,6 @@ pub proof fn node_edge(paths: Paths, at: Int, node: Node, left: Int, number: Int
   claim every other in Int(node.first_edge)..node.last_edge() + 1 {
     other == number or paths.edges[other].share != edge.share
   }
-
-  path_step(paths, at)
-  unfold paths.is_node(at, node, left)
-  edges = node.edges_in(paths.edges)
-  unfold are_node_edges(paths.holdings, paths.hands, step, step.pool_size(left), edges)
-  prove edges[number - node.first_edge] == edge
-  prove every other in Int(node.first_edge)..node.last_edge() + 1 {
-    other == number or paths.edges[other].share != edge.share
-  } by {
-    prove edges[other - node.first_edge] == paths.edges[other]
-    cases other < number
-  }
-
-  unfold paths.is_node(at + 1, edge.node(), edge.left_after(step))
 }
 
 // A step gives just one share in a deal.
@@ -87,9 +70,6 @@ pub proof fn one_share_is_given(
   require gives(hands, step, a, deal), gives(hands, step, b, deal)
   claim a == b
 
-  unfold is_step(holdings, hands, step)
-  unfold gives(hands, step, a, deal)
-  unfold gives(hands, step, b, deal)
   if step.is_single_card {
     one_hand_has_card(holdings, deal, step.group, hands[a], hands[b])
   }
@@ -105,16 +85,11 @@ pub proof fn deal_reaches_node(paths: Paths, deal: [Cards], at: Int) {
   require paths.is_sound(), paths.holdings.admits(deal), 0 <= at <= paths.steps.size
   claim paths.is_node(at, paths.node_at(deal, at), paths.left_at(deal, at))
 
-  unfold paths.node_at(deal, at)
-  if at == 0 {
-    unfold paths.is_sound()
-  } else {
+  if at > 0 {
     deal_reaches_node(paths, deal, at - 1)
     path_step(paths, at - 1)
     (step, edge) = (paths.steps[at - 1], paths.edge_at(deal, at - 1))
-    if edge == 0 {
-      unfold paths.is_node(at, dead_end, paths.left_at(deal, at))
-    } else {
+    if edge != 0 {
       node_edge(paths, at - 1, paths.node_at(deal, at - 1), paths.left_at(deal, at - 1), edge)
       prove paths.edges[edge].pool == step.pool_in(deal).count_ones()
       share_leaves_pool(paths.holdings, paths.hands, step, paths.edges[edge].share, deal)
@@ -127,11 +102,7 @@ proof fn deal_goes_through(paths: Paths, deal: [Cards], at: Int) {
   claim paths.node_at(deal, at) != dead_end, at == paths.steps.size or paths.edge_at(deal, at) != 0
   decreases paths.steps.size - at
 
-  unfold paths.lead_to(deal)
-  if at < paths.steps.size {
-    deal_goes_through(paths, deal, at + 1)
-    unfold paths.node_at(deal, at + 1)
-  }
+  if at < paths.steps.size { deal_goes_through(paths, deal, at + 1) }
 }
 
 // What's known of the edge that a deal takes on its way to the end.
@@ -149,10 +120,8 @@ pub proof fn deal_edge(paths: Paths, deal: [Cards], at: Int) {
   claim gives(paths.hands, step, edge.share, deal), edge.pool == step.pool_in(deal).count_ones()
   claim paths.node_at(deal, at + 1) == edge.node(), edge.opens_node == (number == node.first_edge)
 
-  unfold paths.lead_to(deal)
   path_step(paths, at)
   deal_goes_through(paths, deal, at)
   deal_reaches_node(paths, deal, at)
   node_edge(paths, at, node, paths.left_at(deal, at), number)
-  unfold paths.node_at(deal, at + 1)
 }

@@ -107,7 +107,6 @@ pub proof fn ranked_fits(pattern: u64, width: Int, size: Int, number: Int, wider
   require is_ranked(pattern, width, size, number), 0 <= width <= wider <= 64
   claim is_ranked(pattern, wider, size, number), fits_in(pattern, width)
 
-  unfold is_ranked(pattern, width, size, number)
   prove fits_in(pattern, wider) by bits
 }
 
@@ -127,9 +126,7 @@ proof fn pattern_rank_is_in_range(pattern: u64, width: Int) {
   claim rank_above(pattern, 0) < binomial(width, pattern.count_ones())
   decreases width
 
-  if width == 0 {
-    binomial_edges(0, 0)
-  } else {
+  if width > 0 {
     rest = pattern & low_mask(width - 1)
     low_bits_split(pattern, width - 1)
     prove pattern & low_mask(width) == pattern
@@ -155,7 +152,6 @@ proof fn ranks_add(high: u64, low: u64, width: Int) {
     prove fits_in(rest | low, bit) by bits
     prove high | low == (rest | low) | top
     ranks_add(rest, low, width)
-    top_bit_adds(bit, rest, low.count_ones())
     top_bit_adds(bit, rest | low, 0)
   }
 }
@@ -169,7 +165,6 @@ proof fn top_bit_splits(pattern: u16) {
         == choose(top, size) + rank_above(u64(Int(pattern) ^ (1 << top)), 0)
   }
 
-  choose_is_binomial(top, size)
   if pattern != 0 {
     prove Int(pattern) ^ (1 << top) == u64(pattern) ^ (u64(1) <<% top) by bits
   }
@@ -181,12 +176,9 @@ proof fn search_starts(pattern: u64, width: SmallCount, size: SmallCount, number
   search = Search { wanted: size, rank: number }
   claim every bit in Int(width)..65 { search.is_at(pattern, bit) }
 
-  unfold is_ranked(pattern, width, size, number)
   prove every bit in Int(width)..65 { search.is_at(pattern, bit) } by {
     ranked_fits(pattern, width, size, number, bit)
-    unfold is_ranked(pattern, bit, size, number)
     prove pattern & low_mask(bit) == pattern
-    unfold search.is_at(pattern, bit)
   }
 }
 
@@ -209,19 +201,13 @@ proof fn bit_is_found(search: Search, pattern: u64, bit: Int) {
   low_bits_split(pattern, bit)
   top_bit_adds(bit, rest, 0)
   pattern_rank_is_in_range(rest, bit)
-  choose_is_binomial(bit, Int(search.wanted))
-  prove is_set == has_bit(pattern, bit)
 }
 
 proof fn starts_rise(table: ByteTable, below: Int, size: Int, byte: Int, later: Int) {
   require table.is_for(below, size), 0 <= byte <= later <= 256
   claim table.starts[byte] <= table.starts[later]
 
-  if later > byte {
-    starts_rise(table, below, size, byte, later - 1)
-    unfold table.is_for(below, size)
-    unfold is_start(table.starts[later - 1], table.starts[later], below, size, later - 1)
-  }
+  if later > byte { starts_rise(table, below, size, byte, later - 1) }
 }
 
 proof fn byte_splits(pattern: u64, below: Int) {
@@ -235,8 +221,6 @@ proof fn byte_splits(pattern: u64, below: Int) {
   claim pattern & ~low_mask(below) == (pattern & ~low_mask(below + 8)) | high
   claim high.count_ones() == byte.count_ones(), byte.count_ones() <= 8, byte << below == high
   claim byte_above(pattern, below).count_ones() == byte.count_ones()
-
-  cases below == low_bits, below == low_bits + 8
 }
 
 proof fn byte_has_ranks(table: ByteTable, search: Search, pattern: u64, below: Int) {
@@ -253,35 +237,18 @@ proof fn byte_has_ranks(table: ByteTable, search: Search, pattern: u64, below: I
   }.is_at(pattern, below)
 
   (high, low) = (u64(byte) <<% below, pattern & low_mask(below))
-  unfold search.is_at(pattern, below + 8)
   byte_splits(pattern, below)
   ranks_add(high, low, below)
   pattern_rank_is_in_range(low, below)
-  prove is_start(table.starts[byte], table.starts[byte + 1], below, search.wanted, byte) by {
-    unfold table.is_for(below, search.wanted)
-  }
-
-  unfold is_start(table.starts[byte], table.starts[byte + 1], below, search.wanted, byte)
-  prove search.rank == table.starts[byte] + rank_above(low, 0)
+  prove is_start(table.starts[byte], table.starts[byte + 1], below, search.wanted, byte)
 }
 
 proof fn wanted_is_in_range(search: Search, pattern: u64, bit: Int) {
   require 0 <= bit <= 64, search.is_at(pattern, bit)
   claim search.wanted <= bit
 
-  unfold search.is_at(pattern, bit)
   pattern_rank_is_in_range(pattern & low_mask(bit), bit)
   binomial_edges(bit, search.wanted)
-}
-
-proof fn guide_is_low(table: ByteTable, below: Int, size: Int, number: u64) {
-  require table.is_for(below, size), number < table.starts[256]
-  claim number >> table.shift < 1 << guide_bits,
-    table.starts[table.guide[number >> table.shift]] <= number
-
-  unfold table.is_for(below, size)
-  prove number >> table.shift <= (table.starts[256] - 1) >> table.shift by bits
-  prove (number >> table.shift) <<% table.shift <= number by bits
 }
 
 proof fn byte_is_found(search: Search, pattern: u64, level: Int) {
@@ -319,14 +286,8 @@ proof fn table_finds_byte(table: ByteTable, search: Search, pattern: u64, below:
   byte = byte_above(pattern, below)
   byte_has_ranks(table, search, pattern, below)
   prove every each in 0..257 { (table.starts[each] <= search.rank) == (each <= byte) } by {
-    if each <= byte {
-      starts_rise(table, below, search.wanted, each, byte)
-    } else {
-      starts_rise(table, below, search.wanted, byte + 1, each)
-    }
+    if each <= byte { starts_rise(table, below, search.wanted, each, byte) }
   }
-
-  guide_is_low(table, below, search.wanted, search.rank)
 }
 
 proof fn search_ends(search: Search, pattern: u64) {
@@ -335,7 +296,5 @@ proof fn search_ends(search: Search, pattern: u64) {
   claim search.found | low_table.patterns[low_table.starts[search.wanted] + search.rank] == pattern
 
   rest = pattern & 0xffff
-  unfold search.is_at(pattern, low_bits)
   prove is_listed(low_table.patterns, low_table.starts, u64(Int(rest)))
-  unfold is_listed(low_table.patterns, low_table.starts, rest)
 }

@@ -98,8 +98,6 @@ spec fn is_table(table: ByteCards, below: Below, count: Int, byte: Int, bits: In
 proof fn one_card_splits(card: Cards, cards: Cards) {
   require card.count_ones() == 1
   claim card != 0, cards & card == 0 or cards & card == card
-
-  one_card_is_whole(card, cards)
 }
 
 proof fn place_has_card(below: Below, all: Cards, place: Int, cards: Cards) {
@@ -110,7 +108,6 @@ proof fn place_has_card(below: Below, all: Cards, place: Int, cards: Cards) {
   claim below[place + 1] == below[place] | card, below[place] & card == 0
 
   unfold are_places(below, all)
-  prove is_place(below, place)
   one_card_splits(card, cards)
 }
 
@@ -118,10 +115,7 @@ proof fn places_rise(below: Below, all: Cards, place: Int, higher: Int) {
   require are_places(below, all), 0 <= place <= higher <= all.count_ones()
   claim below[place] & ~below[higher] == 0
 
-  if place < higher {
-    places_rise(below, all, place, higher - 1)
-    place_has_card(below, all, higher - 1, 0)
-  }
+  if place < higher { places_rise(below, all, place, higher - 1) }
 }
 
 proof fn bit_is_added(bits: u64, at: Int, is_set: Bool, low: Int) {
@@ -141,7 +135,6 @@ proof fn places_are_low(below: Below, cards: Cards, end: Int, low: Int) {
   claim places_below(below, cards, end) & ~low_mask(end) == 0
   claim places_below(below, cards, end) & low_mask(low) == places_below(below, cards, low)
 
-  unfold places_below(below, cards, end)
   if end > 0 {
     places_are_low(below, cards, end - 1, min(low, end - 1))
     bit_is_added(
@@ -173,10 +166,7 @@ proof fn places_count(below: Below, all: Cards, cards: Cards, end: Int) {
   require are_places(below, all), 0 <= end <= all.count_ones()
   claim places_below(below, cards, end).count_ones() == (cards & below[end]).count_ones()
 
-  unfold places_below(below, cards, end)
-  if end == 0 {
-    unfold are_places(below, all)
-  } else {
+  if end > 0 {
     card = card_in(below, end - 1)
     places_count(below, all, cards, end - 1)
     place_has_card(below, all, end - 1, cards)
@@ -201,14 +191,9 @@ proof fn places_combine(below: Below, all: Cards, a: Cards, b: Cards, end: Int) 
   claim places_below(below, a | b, end) == of_a | of_b,
     places_below(below, a & ~b, end) == of_a & ~of_b
 
-  unfold places_below(below, a, end)
-  unfold places_below(below, b, end)
-  unfold places_below(below, a | b, end)
-  unfold places_below(below, a & ~b, end)
   if end > 0 {
     card = card_in(below, end - 1)
     places_combine(below, all, a, b, end - 1)
-    place_has_card(below, all, end - 1, a)
     place_has_card(below, all, end - 1, b)
     places_are_low(below, a, end - 1, 0)
     places_are_low(below, b, end - 1, 0)
@@ -230,10 +215,6 @@ pub proof fn places_follow_cards(places: Places, a: Cards, b: Cards) {
     places.of(a & ~b) == places.of(a) & ~places.of(b)
 
   places_combine(places.below, places.cards, a, b, places.cards.count_ones())
-  unfold places.of(a)
-  unfold places.of(b)
-  unfold places.of(a | b)
-  unfold places.of(a & ~b)
 }
 
 pub proof fn no_cards_have_no_places(places: Places) {
@@ -255,8 +236,6 @@ proof fn full_mask(bits: u64, count: Int) {
   claim bits == low_mask(count)
 
   low_bits_are_few(bits, count)
-  counts_add(bits, low_mask(count) & ~bits, low_mask(count))
-  no_cards(low_mask(count) & ~bits)
 }
 
 // Gathering over every place changes nothing.
@@ -306,12 +285,7 @@ proof fn group_is_gathered_below(
     == pattern_of(pool & (below[end] & step.group), taken) <<% shift
 
   (bits, mask) = (places_below(below, taken, count), places_below(below, pool, count))
-  if end == 0 {
-    unfold are_places(below, all)
-    unfold places_below(below, pool, 0)
-    unfold gather(bits, 0)
-    unfold pattern_of(0, taken)
-  } else {
+  if end > 0 {
     place = end - 1
     card = card_in(below, place)
     (was, now) = (pool & (below[place] & step.group), pool & (below[end] & step.group))
@@ -374,18 +348,9 @@ pub proof fn group_is_gathered(places: Places, step: Step, pool: Cards, taken: C
   claim shift < 64,
     gather(places.of(taken), places.of(pool)) == pattern_of(pool & step.group, taken) <<% shift
 
-  counts_add(pool & step.later, step.group, (pool & step.later) | step.group)
   no_cards(step.group)
   group_is_gathered_below(places.below, places.cards, step, pool, taken, places.cards.count_ones())
-  unfold are_places(places.below, places.cards)
   prove pool & (places.cards & step.group) == pool & step.group
-  unfold places.of(taken)
-  unfold places.of(pool)
-}
-
-proof fn nothing_is_added(below: Below, placed: Cards, group: Cards) {
-  require are_places(below, placed)
-  claim are_added(below, placed, below, placed, group)
 }
 
 proof fn card_is_added(
@@ -457,34 +422,15 @@ proof fn place_is_added(
 
   claim are_added(first, first_placed, now, more, group)
 
-  unfold are_added(first, first_placed, below, placed, group)
-  unfold are_places(below, placed)
   prove every place in 0..count + 1 { is_place(now, place) } by {
     if place < count { prove is_place(below, place) }
   }
 
-  prove are_places(now, more)
   prove every place in first_placed.count_ones()..count + 1 {
     is_in_group(now, place, group, first_placed)
   } by {
     if place < count { prove is_in_group(below, place, group, first_placed) }
   }
-
-  unfold are_added(first, first_placed, now, more, group)
-}
-
-proof fn nothing_is_placed(
-  holdings: Holdings,
-  hands: [Size],
-  steps: [Step],
-  below: Below,
-  cards: Cards,
-) {
-  require are_steps(holdings, hands, steps), below[0] == 0
-  claim are_placed_from(holdings, steps, steps.size, below, 0, cards)
-
-  unfold are_steps(holdings, hands, steps)
-  prove are_places(below, 0)
 }
 
 proof fn step_is_unplaced(
@@ -505,8 +451,6 @@ proof fn step_is_unplaced(
   claim placed == cards & if step.closes_group { step.later } else { step.group | step.later }
 
   step_at(holdings, hands, steps, at)
-  unfold is_step(holdings, hands, step)
-  unfold are_placed_from(holdings, steps, at + 1, below, placed, cards)
 }
 
 proof fn layout_is_kept(
@@ -522,23 +466,18 @@ proof fn layout_is_kept(
   claim is_laid_out(below, placed, step)
 
   unfold are_added(was, was_placed, below, placed, group)
-  unfold is_laid_out(was, was_placed, step)
   prove step.later & placed == step.later & was_placed
   prove every place in 0..placed.count_ones() {
     card_in(below, place) & step.group == 0
       or is_in_group(below, place, step.group, step.later & placed)
   } by {
     if place < was_placed.count_ones() {
-      prove below[place] == was[place] and below[place + 1] == was[place + 1]
       prove card_in(was, place) & step.group == 0
         or is_in_group(was, place, step.group, step.later & was_placed)
     } else {
-      prove is_in_group(below, place, group, was_placed)
       prove card_in(below, place) & ~group == 0
     }
   }
-
-  unfold is_laid_out(below, placed, step)
 }
 
 proof fn group_is_laid_out(
@@ -566,20 +505,14 @@ proof fn group_is_laid_out(
     if place < was_placed.count_ones() {
       places_rise(was, was_placed, place + 1, was_placed.count_ones())
       unfold are_places(was, was_placed)
-      prove below[place + 1] == was[place + 1]
       prove below[place + 1] & step.group == 0
     } else {
-      places_rise(below, placed, place + 1, placed.count_ones())
-      places_rise(below, placed, place, placed.count_ones())
-      unfold are_places(below, placed)
       prove is_in_group(below, place, group, was_placed)
       prove below[place + 1] & step.group == below[place + 1] & group
       prove below[place] & ~step.group == below[place] & ~group
         and step.later & placed == was_placed
     }
   }
-
-  unfold is_laid_out(below, placed, step)
 }
 
 proof fn rests_are_equal(group: Cards, a: Cards, b: Cards) {
@@ -615,7 +548,6 @@ proof fn step_is_placed(
 
   step_at(holdings, hands, steps, at)
   unfold is_step(holdings, hands, step)
-  unfold are_placed_from(holdings, steps, at + 1, was, was_placed, cards)
   if step.closes_group {
     group_is_laid_out(was, was_placed, below, placed, cards, step)
     prove every next in at + 1..steps.size {
@@ -625,23 +557,10 @@ proof fn step_is_placed(
       prove (steps[next].group | steps[next].later) & ~step.later == 0
       layout_is_kept(was, was_placed, below, placed, group, steps[next])
     }
-
-    prove are_places(below, placed) by { unfold are_added(was, was_placed, below, placed, group) }
   } else {
-    prove at + 1 < steps.size by { unfold are_steps(holdings, hands, steps) }
     step_at(holdings, hands, steps, at + 1)
-    unfold is_step(holdings, hands, steps[at + 1])
     rests_are_equal(step.group, step.later, steps[at + 1].later)
-    unfold is_laid_out(below, placed, steps[at + 1])
-    unfold is_laid_out(below, placed, step)
   }
-
-  unfold are_placed_from(holdings, steps, at, below, placed, cards)
-}
-
-proof fn table_starts(table: ByteCards, below: Below, all: Cards, byte: Size) {
-  require table[0] == 0
-  claim is_table(table, below, all.count_ones(), byte, 0)
 }
 
 proof fn byte_grows(places: u64, byte: Size, bit: Size) {
@@ -650,9 +569,7 @@ proof fn byte_grows(places: u64, byte: Size, bit: Size) {
   low = from_byte(places, byte) & low_mask(bit) & 255
   claim low < 1 << bit by bits
   claim from_byte(places, byte) & low_mask(bit + 1) & 255
-      == low + if has_bit(places, 8 * byte + bit) { 1 << bit } else { 0 } by {
-    cases bit
-  }
+    == low + if has_bit(places, 8 * byte + bit) { 1 << bit } else { 0 }
 }
 
 proof fn card_is_joined(cards: Cards, skipped: Cards, below: Cards, card: Cards) {
@@ -684,24 +601,17 @@ proof fn table_doubles(
 
   claim is_table(table, below, count, byte, bit + 1)
 
-  unfold is_table(was, below, count, byte, bit)
   places_rise(below, all, 8 * byte, place)
   prove every cards: Cards {
     table[from_byte(places_below(below, cards, count), byte) & low_mask(bit + 1) & 255]
       == cards & below[place + 1] & ~below[8 * byte]
   } by {
     places = places_below(below, cards, count)
-    low = Int(from_byte(places, byte) & low_mask(bit) & 255)
     byte_grows(places, byte, bit)
     place_has_bit(below, cards, count, place)
     place_has_card(below, all, place, cards)
-    prove was[low] == cards & below[place] & ~below[8 * byte]
-    prove table[low] == was[low] and table[low + (1 << bit)] == was[low] | card_in(below, place)
     card_is_joined(cards, below[8 * byte], below[place], card_in(below, place))
-    cases has_bit(places, place)
   }
-
-  unfold is_table(table, below, count, byte, bit + 1)
 }
 
 proof fn table_ends(table: ByteCards, below: Below, all: Cards, byte: Size, bits: Int) {
@@ -714,7 +624,6 @@ proof fn table_ends(table: ByteCards, below: Below, all: Cards, byte: Size, bits
 
   claim is_table(table, below, count, byte, 8)
 
-  unfold is_table(table, below, count, byte, bits)
   prove every cards: Cards {
     from_byte(places_below(below, cards, count), byte) & low_mask(bits) & 255
       == from_byte(places_below(below, cards, count), byte) & low_mask(8) & 255
@@ -722,8 +631,6 @@ proof fn table_ends(table: ByteCards, below: Below, all: Cards, byte: Size, bits
     places_are_low(below, cards, count, 0)
     top_byte_is_short(places_below(below, cards, count), count, byte, bits)
   }
-
-  unfold is_table(table, below, count, byte, 8)
 }
 
 proof fn top_byte_is_short(places: u64, count: Int, byte: Size, bits: Int) {
@@ -739,8 +646,6 @@ proof fn bytes_start(places: Places, cards: Cards) {
   claim places.below_byte(0) == 0, places.below_byte(places.tables.size) == places.cards
   claim places.of(cards) & low_mask(8 * places.tables.size) == places.of(cards)
 
-  unfold are_places(places.below, places.cards)
-  unfold places.of(cards)
   places_are_low(places.below, cards, places.cards.count_ones(), 0)
   wider_mask(places.of(cards), places.cards.count_ones(), 8 * places.tables.size)
 }
@@ -758,14 +663,10 @@ proof fn byte_has_cards(places: Places, byte: Size, cards: Cards) {
   claim from_byte(places.of(cards), byte) >> 8 == from_byte(places.of(cards), byte + 1)
 
   count = places.cards.count_ones()
-  unfold places.of(cards)
   prove places.tables[byte][from_byte(places.of(cards), byte) & low_mask(8) & 255]
-      == cards & places.below_byte(byte + 1) & ~places.below_byte(byte) by {
-    unfold is_table(places.tables[byte], places.below, count, byte, 8)
-  }
+    == cards & places.below_byte(byte + 1) & ~places.below_byte(byte)
 
   places_rise(places.below, places.cards, min(8 * byte, count), min(8 * byte + 8, count))
-  byte_has_places(places.of(cards), places.of(cards), byte)
 }
 
 proof fn byte_has_places(places: u64, pool: u64, byte: Size) {
@@ -776,6 +677,4 @@ proof fn byte_has_places(places: u64, pool: u64, byte: Size) {
   claim (places & low_mask(8 * byte)) | (picked << (8 * byte)) == places & low_mask(8 * byte + 8)
   claim from_byte(places, byte) >> 8 == from_byte(places, byte + 1),
     from_byte(pool, byte) >> 8 == from_byte(pool, byte + 1)
-
-  cases byte
 }

@@ -53,8 +53,6 @@ proof fn barring_keeps_deals(was: Grouping, now: Grouping, at: Size, deal: [Card
 
   Limit { hand, cards: barred, .. } = was.limits[at]
   held = held_by(deal, hand)
-  prove barred & ~was.holdings.open[hand] == 0
-  prove barred & ~was.holdings.contested == 0
   if held & barred == 0 {
     prove every other, limit in was.limits {
       is_met(limit, held_by(deal, limit.hand))
@@ -63,14 +61,11 @@ proof fn barring_keeps_deals(was: Grouping, now: Grouping, at: Size, deal: [Card
       prove limit.hand != hand or held & limit.cards == held & (limit.cards & ~barred)
     }
 
-    prove meets(deal, was.limits) == meets(deal, now.limits)
     prove (held & was.holdings.contested & ~was.holdings.open[hand] == 0)
       == (held & was.holdings.contested & ~now.holdings.open[hand] == 0)
-    prove was.holdings.admits(deal) == now.holdings.admits(deal)
   } else {
     prove not is_met(was.limits[at], held)
     prove held & now.holdings.contested & ~now.holdings.open[hand] != 0
-    prove not now.holdings.admits(deal)
   }
 }
 
@@ -88,7 +83,6 @@ proof fn barring_is_sound(was: Grouping, now: Grouping, at: Size) {
     prove was.limits[other].cards & ~was.holdings.open[limit.hand] == 0
   }
 
-  difference_splits_none(was.holdings.open[hand], barred, was.groups)
   prove every other, limit in now.limits { splits_none(limit.cards, was.groups) } by {
     difference_splits_none(was.limits[other].cards, barred, was.groups)
   }
@@ -116,27 +110,10 @@ proof fn cards_need_owners(holdings: Holdings, group: Cards, deal: [Cards]) {
   claim not holdings.admits(deal)
 
   if holdings.admits(deal) {
-    prove every hand in 0..deal.size { deal[hand] & group == 0 } by {
-      prove holdings.open[hand] & group == 0
-    }
+    prove every hand in 0..deal.size { deal[hand] & group == 0 }
 
     misses_held_before(deal, deal.size, group)
   }
-}
-
-proof fn owner_is_kept(
-  terms: Terms,
-  hands: [Size],
-  was: [Counter],
-  now: [Counter],
-  group: Group,
-  owner: Owner,
-) {
-  require is_owner(terms, hands, was, group, owner), was.is_prefix_of(now)
-  claim is_owner(terms, hands, now, group, owner)
-
-  unfold is_owner(terms, hands, was, group, owner)
-  prove was[owner.first_counter..owner.end_counter] == now[owner.first_counter..owner.end_counter]
 }
 
 proof fn owners_are_kept(
@@ -151,40 +128,6 @@ proof fn owners_are_kept(
   require has_owners(terms, hands, was_owners, was_counters, step)
   require was_owners.is_prefix_of(owners), was_counters.is_prefix_of(counters)
   claim has_owners(terms, hands, owners, counters, step)
-
-  unfold has_owners(terms, hands, was_owners, was_counters, step)
-  unfold has_owners(terms, hands, owners, counters, step)
-  prove was_owners[step.first_owner..step.end_owner] == owners[step.first_owner..step.end_owner]
-  prove every owner in was_owners[step.first_owner..step.end_owner] {
-    is_owner(terms, hands, counters, step.turn(), owner)
-  } by {
-    owner_is_kept(terms, hands, was_counters, counters, step.turn(), owner)
-  }
-}
-
-proof fn one_more_owner(
-  terms: Terms,
-  hands: [Size],
-  was: [Counter],
-  now: [Counter],
-  group: Group,
-  owners: [Owner],
-  owner: Owner,
-) {
-  require terms.suit(group), are_owners(terms, hands, was, group, owners, 0, owner.hand)
-  require was.is_prefix_of(now), owner.first_counter == was.size, owner.end_counter == now.size
-  require terms.are_counters(group, owner.hand, now[was.size..])
-  require owner.first_hand == after_owners(owners, owners.size, 0)
-  require owner.first_hand <= owner.hand < terms.holdings.open.size
-  require terms.holdings.open[owner.hand] & group.cards != 0
-  require owner.seat < hands.size, hands[owner.seat] == owner.hand
-  claim are_owners(terms, hands, now, group, owners + [owner], 0, owner.hand + 1)
-
-  prove is_whole(terms.holdings.open[owner.hand], group.cards)
-  prove is_owner(terms, hands, now, group, owner)
-  prove every earlier in owners { is_owner(terms, hands, now, group, earlier) } by {
-    owner_is_kept(terms, hands, was, now, group, earlier)
-  }
 }
 
 proof fn step_is_sound(
@@ -209,25 +152,6 @@ proof fn step_is_sound(
       and group.cards.count_ones() != 1
       and step.end_hand == owners[at].hand + 1
       and are_owners(terms, hands, counters, group, owners[at + 1..], step.end_hand, hand_count))
-
-  left = owners[at..]
-  unfold terms.suit(group)
-  prove is_owner(terms, hands, counters, group, left[0])
-  unfold is_owner(terms, hands, counters, group, left[0])
-  if left.size > 1 {
-    prove is_owner(terms, hands, counters, group, left[1])
-      and left[1].first_hand == left[0].hand + 1
-    unfold is_owner(terms, hands, counters, group, left[1])
-    prove every next, owner in owners[at + 1..] {
-      owner == left[next + 1]
-        and after_owners(owners[at + 1..], next, left[0].hand + 1)
-          == after_owners(left, next + 1, next_hand)
-    }
-  }
-
-  prove owners[step.first_owner..step.end_owner] == left and step.turn() == group
-  unfold has_owners(terms, hands, owners, counters, step)
-  unfold is_step(terms.holdings, hands, step)
 }
 
 proof fn one_more_step(holdings: Holdings, hands: [Size], steps: [Step], step: Step) {

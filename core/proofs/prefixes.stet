@@ -62,26 +62,17 @@ spec fn are_listed(
 proof fn listing_starts(graph: Graph, prefixes: [Prefix]) {
   require prefixes.size == 1, prefixes[0] == Prefix {}
   claim are_prefixes(graph, prefixes), share_out(graph, prefixes, 0, 1, 0, Int(graph.count))
-
-  unfold graph.paths.is_sound()
-  prove prefixes[0].is_sound(graph)
-  prove prefixes[0].goes_on_from(graph, prefixes[0])
-  unfold prefixes[0].end(graph)
 }
 
 proof fn layer_starts(graph: Graph, prefixes: [Prefix], first: Int, length: Int) {
   require share_out(graph, prefixes, first, prefixes.size, length, Int(graph.count))
   claim 0 <= first <= prefixes.size,
     share_out(graph, prefixes, prefixes.size, prefixes.size, length + 1, 0)
-
-  unfold share_out(graph, prefixes, first, prefixes.size, length, Int(graph.count))
 }
 
 proof fn layer_ends(graph: Graph, prefixes: [Prefix], first: Int, next_first: Int, length: Int) {
   require share_out(graph, prefixes, first, next_first, length, Int(graph.count))
   claim covered(graph, prefixes, first, next_first) == graph.count
-
-  unfold share_out(graph, prefixes, first, next_first, length, Int(graph.count))
 }
 
 proof fn prefix_at(graph: Graph, prefixes: [Prefix], at: Int) {
@@ -94,9 +85,6 @@ proof fn prefix_at(graph: Graph, prefixes: [Prefix], at: Int) {
   } else {
     prefixes[prefix.before].is_sound(graph) and prefix.adds_edge_to(graph, prefixes[prefix.before])
   }
-
-  unfold are_prefixes(graph, prefixes)
-  unfold prefix.goes_on_from(graph, prefixes[prefix.before])
 }
 
 proof fn prefix_is_next(
@@ -116,12 +104,6 @@ proof fn prefix_is_next(
   claim length == 0 or prefix.edge < graph.paths.edges.size
   claim prefix.start_of(graph, node.first_edge) == covered(graph, prefixes, first, at)
   claim prefix.start_of(graph, node.last_edge() + 1) == prefix.end(graph)
-
-  unfold share_out(graph, prefixes, first, next_first, length, Int(graph.count))
-  prefix_at(graph, prefixes, at)
-  unfold prefix.start_of(graph, node.first_edge)
-  unfold prefix.start_of(graph, node.last_edge() + 1)
-  unfold prefix.end(graph)
 }
 
 // What's known of an edge that goes on from a prefix.
@@ -141,17 +123,9 @@ proof fn prefix_has_edge(graph: Graph, prefix: Prefix, number: Int) {
     totals.at(number) <= totals.from(node)
   claim every earlier in Int(node.first_edge)..number { totals.at(earlier) <= skipped }
 
-  unfold prefix.is_sound(graph)
-  totals_at_ends(totals, paths)
-  prove node != dead_end
-  node_edge(paths, prefix.length, node, prefix.left(graph), number)
   ways_add_up(paths, totals, prefix.length, node, prefix.left(graph), number)
   ways_add_up(paths, totals, prefix.length, node, prefix.left(graph), node.last_edge())
-  prove edge.choices(step) > 0 by {
-    unfold is_share(graph.paths.holdings, graph.paths.hands, step, edge.pool, edge.share)
-    subsets.choose_is_binomial(edge.pool, edge.share)
-    subsets.binomial_edges(edge.pool, edge.share)
-  }
+  prove edge.choices(step) > 0 by { subsets.binomial_edges(edge.pool, edge.share) }
 }
 
 proof fn edge_is_next(graph: Graph, prefix: Prefix, number: Int) {
@@ -166,10 +140,7 @@ proof fn edge_is_next(graph: Graph, prefix: Prefix, number: Int) {
   claim graph.totals.from(graph.paths.edges[number].node()) > 0
     or prefix.start_of(graph, number + 1) == prefix.start_of(graph, number)
 
-  turns.stage_at(graph, prefix.length)
   prefix_has_edge(graph, prefix, number)
-  unfold prefix.start_of(graph, number)
-  unfold prefix.start_of(graph, number + 1)
 }
 
 // No number in a longer prefix is larger than the count.
@@ -192,11 +163,6 @@ proof fn longer_fits(graph: Graph, prefix: Prefix, number: Int) {
     prefix.scale * choices <= graph.count
 
   prefix_has_edge(graph, prefix, number)
-  unfold prefix.end(graph)
-  products_rise(1, totals.from(paths.edges[number].node()), choices)
-  products_rise(skipped, totals.from(node), prefix.scale)
-  products_rise(choices, totals.from(node), prefix.scale)
-  products_rise(1, prefix.scale, skipped)
 }
 
 proof fn prefix_goes_on(graph: Graph, shorter: Prefix, prefix: Prefix) {
@@ -208,11 +174,6 @@ proof fn prefix_goes_on(graph: Graph, shorter: Prefix, prefix: Prefix) {
     prefix.end(graph) == shorter.start_of(graph, prefix.edge + 1)
 
   prefix_has_edge(graph, shorter, prefix.edge)
-  prove prefix.is_sound(graph)
-  unfold shorter.start_of(graph, prefix.edge)
-  unfold shorter.start_of(graph, prefix.edge + 1)
-  unfold prefix.end(graph)
-  unfold prefix.goes_on_from(graph, shorter)
 }
 
 proof fn prefix_is_added(
@@ -244,18 +205,7 @@ proof fn prefix_is_added(
     prefix_goes_on(graph, shorter, prefix)
   }
 
-  prove are_prefixes(graph, now) by {
-    unfold are_prefixes(graph, was)
-    unfold are_prefixes(graph, now)
-  }
-
-  prove share_out(graph, now, first, next_first, length, Int(graph.count)) by {
-    unfold share_out(graph, was, first, next_first, length, Int(graph.count))
-    unfold share_out(graph, now, first, next_first, length, Int(graph.count))
-  }
-
-  unfold share_out(graph, was, next_first, was.size, length + 1, prefix.first)
-  unfold share_out(graph, now, next_first, now.size, length + 1, prefix.end(graph))
+  prove are_prefixes(graph, now)
 }
 
 // A prefix's deals are among those of the one before it.
@@ -277,25 +227,10 @@ pub proof fn prefix_is_within(graph: Graph, prefixes: [Prefix], at: Int) {
   decreases prefix.length
 
   prefix_at(graph, prefixes, at)
-  unfold prefix.is_sound(graph)
-  unfold prefix.end(graph)
-  products_rise(1, graph.totals.from(prefix.node(graph)), prefix.scale)
   if prefix.length > 0 {
     prefix_is_within(graph, prefixes, prefix.before)
     prefix_has_edge(graph, shorter, prefix.edge)
-    unfold shorter.end(graph)
     prove prefix.end(graph) == shorter.first + shorter.scale * graph.totals.at(prefix.edge)
-    products_rise(
-      graph.totals.at(prefix.edge),
-      graph.totals.from(shorter.node(graph)),
-      shorter.scale,
-    )
-    products_rise(0, graph.totals.before(graph.paths.edges, prefix.edge), shorter.scale)
-  }
-
-  if prefix.length == graph.stages.size {
-    totals_at_ends(graph.totals, graph.paths)
-    unfold graph.paths.is_node(prefix.length, prefix.node(graph), prefix.left(graph))
   }
 }
 
@@ -319,14 +254,10 @@ pub proof fn deal_has_prefix(graph: Graph, prefixes: [Prefix], at: Int, deal: [C
 
   prefix_at(graph, prefixes, at)
   unfold scale_at(graph, deal, prefix.length)
-  unfold offset_at(graph, deal, prefix.length)
-  if prefix.length == 0 {
-    unfold graph.paths.node_at(deal, 0)
-  } else {
+  if prefix.length > 0 {
     prefix_is_within(graph, prefixes, at)
     deal_has_prefix(graph, prefixes, prefix.before, deal)
     deal_takes_edge(graph, prefixes[prefix.before], prefix, deal)
-    deal_edge(graph.paths, deal, prefix.length - 1)
     way_has_digits(graph.paths, graph.totals, deal, prefix.length - 1)
   }
 }
@@ -350,13 +281,9 @@ proof fn deal_takes_edge(graph: Graph, shorter: Prefix, prefix: Prefix, deal: [C
   )
   prefix_has_edge(graph, shorter, prefix.edge)
   prove skipped <= way < total by {
-    unfold prefix.end(graph)
     prove prefix.end(graph) == shorter.first + shorter.scale * total
     offset_is_in_range(graph, deal, at)
-    products_rise(way + 1, skipped, shorter.scale)
-    products_rise(total, way, shorter.scale)
   }
 
-  deal_edge(graph.paths, deal, at)
   way_is_in_range(graph.paths, graph.totals, deal, at)
 }

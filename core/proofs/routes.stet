@@ -202,16 +202,12 @@ proof fn seats_are_few(graph: Graph, count: Int) {
 
   claim count <= graph.paths.holdings.known.size, count == 0 or count - 1 <= hands[count - 1]
 
-  unfold graph.paths.is_sound()
-  unfold steps.are_steps(graph.paths.holdings, hands, graph.paths.steps)
   if count > 0 { seats_are_few(graph, count - 1) }
 }
 
 proof fn paths_are_listed(graph: Graph, prefixes: [Prefix], first_path: Int) {
   require share_out(graph, prefixes, first_path, prefixes.size, graph.stages.size, Int(graph.count))
   claim 0 <= first_path < prefixes.size
-
-  unfold share_out(graph, prefixes, first_path, prefixes.size, graph.stages.size, Int(graph.count))
 }
 
 proof fn paths_rise(graph: Graph, prefixes: [Prefix], first_path: Int, a: Int, b: Int) {
@@ -223,14 +219,6 @@ proof fn paths_rise(graph: Graph, prefixes: [Prefix], first_path: Int, a: Int, b
   if a < b {
     paths_rise(graph, prefixes, first_path, a, b - 1)
     prefix_is_within(graph, prefixes, b - 1)
-    unfold share_out(
-      graph,
-      prefixes,
-      first_path,
-      prefixes.size,
-      graph.stages.size,
-      Int(graph.count),
-    )
   }
 }
 
@@ -246,7 +234,6 @@ proof fn firsts_are_listed(graph: Graph, prefixes: [Prefix], first_path: Size, f
 
   claim are_firsts(firsts, count), are_spans(graph, prefixes, first_path, firsts)
 
-  paths_are_listed(graph, prefixes, first_path)
   prove every a in 0..firsts.size {
     every b in 0..a { firsts[b] <= firsts[a] }
   } by {
@@ -254,21 +241,6 @@ proof fn firsts_are_listed(graph: Graph, prefixes: [Prefix], first_path: Size, f
       paths_rise(graph, prefixes, first_path, first_path + b, first_path + a)
     }
   }
-
-  unfold share_out(graph, prefixes, first_path, prefixes.size, graph.stages.size, Int(graph.count))
-  prove prefixes[first_path].first == 0
-  prove every number in 0..count {
-    path = prefixes[first_path + number]
-    path.length == graph.stages.size
-      and span_of(graph, firsts, number) == Span { first: Int(path.first), end: path.end(graph) }
-  } by {
-    prefix_is_within(graph, prefixes, first_path + number)
-    if number + 1 < count {
-      prove prefixes[first_path + number + 1].first == prefixes[first_path + number].end(graph)
-    }
-  }
-
-  unfold are_firsts(firsts, count)
 }
 
 proof fn draft_starts(graph: Graph, prefixes: [Prefix], span: Span, draft: Draft) {
@@ -283,24 +255,6 @@ proof fn draft_starts(graph: Graph, prefixes: [Prefix], span: Span, draft: Draft
   require every hand, known in graph.paths.holdings.known { draft.certain[hand] == known }
 
   claim draft.is_at(graph, prefixes, span, end)
-
-  prove every index in span.first..span.end {
-    are_certain(graph, deal_at(graph, index), end, draft.certain)
-      and are_filled(graph, deal_at(graph, index), end, draft.picks_filled)
-  } by {
-    deal = deal_at(graph, index)
-    unfold singles_from(graph.stages, end)
-    unfold are_certain(graph, deal, end, draft.certain)
-    prove every hand in graph.paths.hands { width_ahead(graph, deal, end, hand) == 0 } by {
-      unfold turns.picks_from(graph.stages, end, hand)
-      unfold width_ahead(graph, deal, end, hand)
-    }
-
-    unfold are_filled(graph, deal, end, draft.picks_filled)
-  }
-
-  prefix_is_within(graph, prefixes, draft.prefix)
-  unfold draft.is_at(graph, prefixes, span, end)
 }
 
 // What's known of a deal on a draft's route.
@@ -323,7 +277,6 @@ proof fn draft_has_deal(
   claim draft.prefix < prefixes.size,
     at == 0 or prefixes[draft.prefix].edge == graph.paths.edge_at(deal, at - 1)
 
-  unfold draft.is_at(graph, prefixes, span, at)
   prefix_is_within(graph, prefixes, draft.prefix)
   index_has_a_deal(graph, index)
   deal_has_prefix(graph, prefixes, draft.prefix, deal)
@@ -360,15 +313,11 @@ proof fn draft_has_edge(
   }
 
   deal = deal_at(graph, span.first)
-  prove span.first < span.end by { unfold draft.is_at(graph, prefixes, span, at + 1) }
   draft_has_deal(graph, prefixes, span, at + 1, draft, span.first)
   stage_at(graph, at)
   single_is_given(graph, deal, at, 0)
   if stage.role is :chooses_owner { seats_differ(graph, edge.share, edge.share) }
-  if stage.role is :picks {
-    unfold are_filled(graph, deal, at + 1, draft.picks_filled)
-    picks_grow(layout, graph, deal, at)
-  }
+  if stage.role is :picks { picks_grow(layout, graph, deal, at) }
 }
 
 spec fn is_given_back(
@@ -420,12 +369,9 @@ proof fn single_goes_back(
     now[hand] == known | (held_by(deal, hand) & singles_from(graph.stages, at))
   } by {
     later = held_by(deal, hand) & singles_from(graph.stages, at + 1)
-    prove was[hand] == known | later by { unfold are_certain(graph, deal, at + 1, was) }
     single_is_given(graph, deal, at, hand)
     cards_join(known, later, graph.stages[at].step.group)
   }
-
-  unfold are_certain(graph, deal, at, now)
 }
 
 proof fn cards_join(a: Cards, b: Cards, c: Cards) { claim (a | b) | c == a | (b | c) }
@@ -454,10 +400,6 @@ proof fn width_goes_back(
   prove every seat, hand in graph.paths.hands {
     now[seat] == width_ahead(graph, deal, at, hand)
   } by {
-    prove was[seat] == width_ahead(graph, deal, at + 1, hand) by {
-      unfold are_filled(graph, deal, at + 1, was)
-    }
-
     seats_differ(graph, seat, graph.stages[at].step.seat)
     if is_picked_by(graph.stages[at], hand) {
       picks_grow(layout, graph, deal, at)
@@ -466,8 +408,6 @@ proof fn width_goes_back(
       picks_pass(layout, graph, deal, at, hand)
     }
   }
-
-  unfold are_filled(graph, deal, at, now)
 }
 
 proof fn draft_goes_back(
@@ -505,8 +445,6 @@ proof fn draft_goes_back(
   }
 
   prefix_is_within(graph, prefixes, was.prefix)
-  unfold was.is_at(graph, prefixes, span, at + 1)
-  unfold now.is_at(graph, prefixes, span, at)
 }
 
 proof fn digit_is_read(
@@ -541,11 +479,7 @@ proof fn digit_is_read(
     digit.fits(graph, layout, deal_at(graph, index), at)
   } by {
     draft_has_deal(graph, prefixes, span, at + 1, draft, index)
-    unfold are_filled(graph, deal_at(graph, index), at + 1, draft.picks_filled)
-    unfold digit.fits(graph, layout, deal_at(graph, index), at)
   }
-
-  unfold digit.is_for(graph, layout, span, at)
 }
 
 proof fn column_is_added(graph: Graph, was: [Column], now: [Column], at: Size) {
@@ -554,11 +488,6 @@ proof fn column_is_added(graph: Graph, was: [Column], now: [Column], at: Size) {
     every number, column in was { now[number] == column }
   require now.size == was.size or (now[was.size].stage == at and now[was.size].is_of(graph))
   claim are_columns(graph, now, at)
-
-  unfold are_columns(graph, was, at + 1)
-  unfold none_pick(graph, at + 1, stage_after(graph, was, was.size))
-  unfold none_pick(graph, at, stage_after(graph, now, now.size))
-  unfold are_columns(graph, now, at)
 }
 
 proof fn route_is_done(
@@ -587,30 +516,10 @@ proof fn route_is_done(
       and is_reciprocal(route.reciprocal, scale_at(graph, deal, end))
       and index == span.first + offset_at(graph, deal, end)
   } by {
-    draft_has_deal(graph, prefixes, span, 0, draft, index)
     index_has_a_deal(graph, index)
     deal_has_prefix(graph, prefixes, number, deal_at(graph, index))
     unfold ways.way_at(graph.paths, graph.totals, deal_at(graph, index), end)
   }
-
-  unfold route.is_for(graph, span)
-}
-
-proof fn routes_are_for(routes: Routes, graph: Graph, layout: Layout) {
-  require routes.are_for(graph, layout)
-
-  (firsts, count) = (routes.first_indexes, routes.routes.size)
-  claim layout.is_for(graph),
-    has_room(graph),
-    are_firsts(firsts, count),
-    are_columns(graph, routes.columns, 0)
-  claim 0 < count <= max_routes,
-    firsts.size == count + search_width,
-    firsts[0] == 0,
-    firsts[count] == u64.max_value()
-
-  unfold routes.are_for(graph, layout)
-  unfold are_firsts(firsts, count)
 }
 
 proof fn index_is_on_route(routes: Routes, graph: Graph, layout: Layout, number: Int, index: Int) {
@@ -623,8 +532,6 @@ proof fn index_is_on_route(routes: Routes, graph: Graph, layout: Layout, number:
   claim index - routes.first_indexes[number] == offset_at(graph, deal, end),
     offset_at(graph, deal, end) < scale_at(graph, deal, end)
 
-  unfold routes.are_for(graph, layout)
-  unfold route.is_for(graph, span_of(graph, routes.first_indexes, number))
   index_has_a_deal(graph, index)
   offset_is_in_range(graph, deal, end)
 }
@@ -645,7 +552,6 @@ proof fn column_fits(
   claim column.fits(graph, layout, number, deal_at(graph, index))
 
   prove column.has_digit(graph, layout, number, span) by { unfold routes.are_for(graph, layout) }
-  unfold column.digits[number].is_for(graph, layout, span, column.stage)
 }
 
 proof fn column_is_next(graph: Graph, columns: [Column], number: Size) {
@@ -656,15 +562,7 @@ proof fn column_is_next(graph: Graph, columns: [Column], number: Size) {
   claim column.seat < graph.paths.hands.size,
     graph.paths.hands[column.seat] == graph.stages[column.stage].step.hand
 
-  unfold are_columns(graph, columns, 0)
   stage_at(graph, column.stage)
-}
-
-proof fn columns_end(graph: Graph, columns: [Column]) {
-  require are_columns(graph, columns, 0)
-  claim none_pick(graph, 0, stage_after(graph, columns, columns.size))
-
-  unfold are_columns(graph, columns, 0)
 }
 
 proof fn reading_starts<max_lanes>(
@@ -704,9 +602,7 @@ proof fn nothing_is_picked(
     offset_at(graph, deal, first) == offset_at(graph, deal, end)
   decreases end - first
 
-  unfold none_pick(graph, first, end)
   if first < end {
-    prove none_pick(graph, first + 1, end)
     nothing_is_picked(graph, layout, deal, first + 1, end, hand)
     picks_pass(layout, graph, deal, first, hand)
     digit_is_skipped(graph, deal, first)
@@ -766,7 +662,6 @@ proof fn other_picks_pass<max_lanes>(
   } by {
     seats_differ(graph, seat, step.seat)
     if seat != step.seat {
-      prove is_row(graph, layout, indexes, at + 1, hand, was[seat])
       prove every lane, index in indexes {
         was[seat][lane] == layout.picks_ahead(graph, deal_at(graph, index), at, hand)
       } by {
@@ -774,19 +669,6 @@ proof fn other_picks_pass<max_lanes>(
       }
     }
   }
-}
-
-proof fn picks_are_read<max_lanes>(
-  graph: Graph,
-  layout: Layout,
-  indexes: [i128],
-  picks: [[u64; max_lanes]; max_hands],
-) {
-  require layout.is_for(graph),
-    have_deals(graph, indexes),
-    indexes.size <= max_lanes,
-    are_picks(graph, layout, indexes, 0, picks)
-  claim layout.has_picks(graph, indexes, picks)
 }
 
 proof fn lane_is_whole(
@@ -809,9 +691,7 @@ proof fn lane_is_whole(
   claim cells.is_in_lane(deals, lane, deal)
 
   index_is_on_route(routes, graph, layout, number, index)
-  index_has_a_deal(graph, index)
   prove every hand in 0..hands { cell(deals, hands, lane, hand) == deal[hand] } by {
     hand_is_whole(graph, deal, hand)
-    unfold are_certain(graph, deal, 0, routes.routes[number].certain)
   }
 }

@@ -20,7 +20,6 @@ pub proof fn gathered_fits(bits: u64, mask: u64) {
   claim fits_in(gather(bits, mask), mask.count_ones())
   decreases mask
 
-  unfold gather(bits, mask)
   if mask != 0 {
     gathered_fits(bits >> 1, mask >> 1)
     lowest_bit_counts(mask)
@@ -39,9 +38,6 @@ pub proof fn gathering_joins(a: u64, b: u64, both: u64, mask: u64) {
   claim gather(both, mask) == gather(a, mask) | gather(b, mask)
   decreases mask
 
-  unfold gather(a, mask)
-  unfold gather(b, mask)
-  unfold gather(both, mask)
   if mask != 0 { gathering_joins(a >> 1, b >> 1, both >> 1, mask >> 1) }
 }
 
@@ -50,7 +46,6 @@ pub proof fn gathering_nothing(bits: u64, mask: u64) {
   claim gather(bits, mask) == 0
   decreases mask
 
-  unfold gather(bits, mask)
   if mask != 0 { gathering_nothing(bits >> 1, mask >> 1) }
 }
 
@@ -75,10 +70,6 @@ proof fn shifts_add(low: u64, high: u64, width: Int, bit: u64) {
 pub proof fn low_bits_are_few(mask: u64, at: Int) {
   require 0 <= at <= 64
   claim (mask & low_mask(at)).count_ones() <= at, low_mask(at).count_ones() == at
-
-  prove low_mask(at).count_ones() == at by { cases at }
-
-  counts_add(mask & low_mask(at), ~mask & low_mask(at), low_mask(at))
 }
 
 // The bits from `at` up are gathered above the others.
@@ -92,16 +83,11 @@ pub proof fn gathering_splits(bits: u64, mask: u64, at: Int) {
 
   decreases at
 
-  low_bits_are_few(mask, at)
-  unfold gather(bits, low)
   if at > 0 {
     gathering_splits(bits >> 1, mask >> 1, at - 1)
     prove (mask >> 1) & low_mask(at - 1) == low >> 1 and low & 1 == mask & 1 by bits
     prove (bits >> 1) >> (at - 1) == bits >> at and (mask >> 1) >> (at - 1) == mask >> at by bits
     lowest_bit_counts(low)
-    unfold gather(bits, mask)
-    unfold gather(bits >> 1, low >> 1)
-    unfold gather(bits >> 1, mask >> 1)
     shifts_add(
       gather(bits >> 1, low >> 1),
       gather(bits >> at, mask >> at),
@@ -139,7 +125,6 @@ proof fn byte_is_spread(gathered: u64, mask: u64, wanted: u64) {
   claim spread_table.bits[spread.first + (gathered & spread.mask)] == wanted & mask & 255
   claim spreads_to(gathered >> spread.width, mask >> 8, wanted >> 8)
 
-  prove is_spread(spread, spread_table.bits, u64(Int(u8.wrap(mask))))
   spread_is_read(spread, spread_table.bits, gathered, mask, wanted)
 }
 
@@ -156,18 +141,14 @@ proof fn spread_is_read(
 
   (byte, subset) = (mask & 255, wanted & mask & 255)
   unfold is_spread(spread, bits, byte)
-  prove is_entry(spread, bits, byte, u64(Int(subset)))
   gathering_splits(wanted, mask, 8)
   gathering_joins(subset, subset, wanted, byte)
   gathered_fits(wanted, byte)
-  gathered_fits(wanted >> 8, mask >> 8)
-  prove (mask >> 8).count_ones() <= 56
   parts_come_apart(
     gather(wanted, byte),
     gather(wanted >> 8, mask >> 8),
     byte.count_ones(),
     (mask >> 8).count_ones(),
   )
-  if mask == 0 { unfold gather(subset, byte) }
   prove gathered & spread.mask == gather(subset, byte)
 }

@@ -5,8 +5,6 @@ pub proof fn step_at(holdings: Holdings, hands: [Size], steps: [Step], at: Int) 
   require are_steps(holdings, hands, steps), 0 <= at < steps.size
   claim holdings.is_sound(), are_seated(holdings, hands), is_step(holdings, hands, steps[at])
   claim progress_at(holdings, steps, at) == steps[at].progress_before()
-
-  unfold are_steps(holdings, hands, steps)
 }
 
 // Hands that may hold none of a group leave its pool as it was.
@@ -18,7 +16,6 @@ pub proof fn pool_passes(holdings: Holdings, deal: [Cards], group: Cards, first:
 
   if end > first {
     pool_passes(holdings, deal, group, first, end - 1)
-    prove holdings.open[end - 1] & group == 0
     prove deal[end - 1] & holdings.contested & ~holdings.open[end - 1] == 0
     prove deal[end - 1] & group == 0
   }
@@ -32,12 +29,9 @@ pub proof fn pool_gives(holdings: Holdings, deal: [Cards], group: Cards, hand: I
   claim taken & ~pool == 0, pool_at(deal, group, hand + 1) == pool & ~taken
   claim pool.count_ones() == taken.count_ones() + pool_at(deal, group, hand + 1).count_ones()
 
-  prove every other in 0..hand { deal[other] & taken == 0 } by {
-    prove deal[hand] & deal[other] & holdings.contested == 0
-  }
+  prove every other in 0..hand { deal[other] & taken == 0 }
 
   misses_held_before(deal, hand, taken)
-  counts_add(taken, pool_at(deal, group, hand + 1), pool)
 }
 
 pub proof fn pool_runs_out(holdings: Holdings, deal: [Cards], group: Cards, first: Int) {
@@ -69,7 +63,6 @@ pub proof fn step_divides_pool(holdings: Holdings, hands: [Size], step: Step, de
   }
 
   unfold is_step(holdings, hands, step)
-  prove step.group & ~holdings.contested == 0
   pool_passes(holdings, deal, step.group, step.first_hand, step.hand)
   pool_gives(holdings, deal, step.group, step.hand)
   if step.last_hand is some(last) {
@@ -79,7 +72,6 @@ pub proof fn step_divides_pool(holdings: Holdings, hands: [Size], step: Step, de
     pool_runs_out(holdings, deal, step.group, last + 1)
   } else {
     pool_passes(holdings, deal, step.group, step.hand + 1, step.end_hand)
-    if step.end_hand == deal.size { pool_runs_out(holdings, deal, step.group, deal.size) }
   }
 }
 
@@ -87,8 +79,6 @@ pub proof fn one_card_is_whole(card: Cards, cards: Cards) {
   require card.count_ones() == 1
   claim cards & card == 0 or cards & card == card
   claim (cards & card).count_ones() == Int(cards & card != 0)
-
-  counts_add(cards & card, ~cards & card, card)
 }
 
 // A single card is in just one hand.
@@ -107,7 +97,7 @@ pub proof fn one_hand_has_card(
   one_card_is_whole(card, deal[hand])
   prove deal[hand] & holdings.contested & ~holdings.open[hand] == 0
   if other != hand and 0 <= other < deal.size {
-    prove deal[hand] & deal[other] & holdings.contested == 0 by { cases other < hand }
+    prove deal[hand] & deal[other] & holdings.contested == 0
   }
 }
 
@@ -133,6 +123,5 @@ pub proof fn cards_ahead(holdings: Holdings, hands: [Size], step: Step, hand: In
   claim step.progress_after(holdings.known.size).ahead_of(hand)
     == if hand < step.end_hand { step.later } else { step.group | step.later }
 
-  unfold is_step(holdings, hands, step)
   prove (step.group | step.later) & ~step.group == step.later
 }

@@ -17,9 +17,6 @@ pub proof fn binomials_add(n: Int, k: Int) {
   claim binomial(n, k) == binomial(n - 1, k - 1) + binomial(n - 1, k)
 
   triangle_is_pascals()
-  unfold binomial(n, k)
-  unfold binomial(n - 1, k - 1)
-  unfold binomial(n - 1, k)
 }
 
 pub proof fn binomial_edges(n: Int, k: Int) {
@@ -27,7 +24,6 @@ pub proof fn binomial_edges(n: Int, k: Int) {
   claim (binomial(n, k) > 0) == (0 <= k <= n), if k == 0 or k == n { binomial(n, k) == 1 }
 
   triangle_is_pascals()
-  unfold binomial(n, k)
 }
 
 pub proof fn choose_is_binomial(n: Count, k: Count) { claim choose(n, k) == binomial(n, k) }
@@ -41,11 +37,6 @@ pub proof fn lowest_splits(pool: Cards, subset: Cards) {
   claim pool.count_ones() == others.count_ones() + 1
   claim subset & card == 0 or subset & card == card
   claim (subset & pool).count_ones() == (subset & others).count_ones() + Int(subset & card != 0)
-
-  prove card.count_ones() == 1
-  counts_add(card, others, pool)
-  prove subset & card == 0 or subset & card == card by bits
-  counts_add(subset & card, subset & others, subset & pool)
 }
 
 proof fn rank_unfolds(pool: Cards, subset: Cards) {
@@ -69,10 +60,7 @@ pub proof fn rank_is_in_range(pool: Cards, subset: Cards) {
   claim rank(pool, subset) < binomial(pool.count_ones(), (subset & pool).count_ones())
   decreases pool
 
-  unfold rank(pool, subset)
-  if pool == 0 {
-    binomial_edges(0, 0)
-  } else {
+  if pool != 0 {
     lowest_splits(pool, subset)
     rank_is_in_range(without_lowest(pool), subset)
     binomials_add(pool.count_ones(), (subset & pool).count_ones())
@@ -101,8 +89,6 @@ proof fn rank_reads_pool(pool: Cards, a: Cards, b: Cards) {
   claim rank(pool, a) == rank(pool, b)
   decreases pool
 
-  unfold rank(pool, a)
-  unfold rank(pool, b)
   if pool != 0 {
     prove a & lowest_of(pool) == b & lowest_of(pool)
     rank_reads_pool(without_lowest(pool), a, b)
@@ -158,18 +144,12 @@ proof fn subset_is_in_pool(pool: Cards, size: Int, wanted: Int) {
   claim subset_at(pool, size, wanted) & ~pool == 0
   decreases pool
 
-  unfold subset_at(pool, size, wanted)
   if pool != 0 {
     others = without_lowest(pool)
     lowest_splits(pool, 0)
     subset_is_in_pool(others, size, wanted)
     subset_is_in_pool(others, size - 1, wanted - binomial(others.count_ones(), size))
     part_is_in_pool(lowest_of(pool), others, subset_at(others, size, wanted))
-    part_is_in_pool(
-      lowest_of(pool),
-      others,
-      subset_at(others, size - 1, wanted - binomial(others.count_ones(), size)),
-    )
   }
 }
 
@@ -188,14 +168,8 @@ proof fn subsets_split(pool: Cards, size: Int, card: Cards, count: Int) {
     subsets_without(pool, size, card, count) == min(count, without)
   }
 
-  unfold subsets_without(pool, size, card, count)
-  unfold subsets_without(others, size, card, count)
-  unfold subsets_without(others, size - 1, card, count - without)
   if count > 0 {
     subsets_split(pool, size, card, count - 1)
-    unfold subsets_without(others, size - 1, card, min(count - 1 - without, 0))
-    unfold subset_at(pool, size, count - 1)
-    lowest_splits(pool, 0)
     subset_is_in_pool(others, size, count - 1)
     card_is_missed(
       lowest_of(pool),
@@ -221,11 +195,7 @@ proof fn subsets_lack_card(pool: Cards, size: Int, card: Cards) {
 
   decreases pool
 
-  if size < 0 {
-    unfold binomial(width, size)
-    unfold binomial(width - 1, size)
-    unfold subsets_without(pool, size, card, 0)
-  } else {
+  if size >= 0 {
     others = without_lowest(pool)
     lowest_splits(pool, card)
     binomials_add(width, size)
@@ -248,12 +218,9 @@ proof fn binomials_step(n: Int, k: Int) {
 
   binomials_add(n, k)
   binomial_edges(n - 1, k)
-  binomial_edges(n - 1, k - 1)
   if n > 1 and k > 0 {
     binomials_step(n - 1, k)
     binomials_step(n - 1, k - 1)
-    binomials_add(n - 1, k)
-    prove k * binomial(n - 1, k) == (n - k) * binomial(n - 1, k - 1)
   }
 }
 

@@ -49,13 +49,6 @@ proof fn one_more_edge(
   }
 
   claim now.add_up_in(edges, step, layer, at + 1)
-
-  prove every edge in layer.first_edge..at + 1 { now.add_up_at(edges, step, layer, edge) } by {
-    if edge < at { prove was.add_up_at(edges, step, layer, edge) }
-    last = edges[edge].node().last_edge()
-    prove last == at or now.at(last) == was.at(last)
-    prove now.at(edge - 1) == was.at(edge - 1)
-  }
 }
 
 proof fn layer_is_kept(
@@ -70,16 +63,6 @@ proof fn layer_is_kept(
     root <= added.end_edge <= layer.first_edge,
     was.is_layer(edges, step, layer)
   claim now.is_layer(edges, step, layer)
-
-  unfold was.is_layer(edges, step, layer)
-  prove every edge in layer.first_edge..layer.end_edge {
-    now.add_up_at(edges, step, layer, edge)
-  } by {
-    prove was.add_up_at(edges, step, layer, edge)
-    last = edges[edge].node().last_edge()
-    prove root <= last < layer.end_edge or now.at(last) == was.at(last)
-    prove edge == layer.first_edge or now.at(edge - 1) == was.at(edge - 1)
-  }
 }
 
 proof fn one_more_layer(paths: Paths, was: Totals, now: Totals, at: Size) {
@@ -95,12 +78,10 @@ proof fn one_more_layer(paths: Paths, was: Totals, now: Totals, at: Size) {
 
   claim now.are_from(paths, at)
 
-  prove now.is_layer(paths.edges, paths.steps[at], layer)
   prove every later in at + 1..paths.layers.size {
     now.is_layer(paths.edges, paths.steps[later], paths.layers[later])
       and layer.end_edge <= paths.layers[later].first_edge
   } by {
-    layers_rise(paths.layers, paths.edges.size, at, later)
     layer_is_kept(was, now, paths.edges, paths.steps[later], layer, paths.layers[later])
   }
 }
@@ -115,14 +96,4 @@ pub proof fn totals_at(totals: Totals, paths: Paths, at: Int, edge: Int) {
 
   claim at < paths.steps.size, totals.add_up_at(paths.edges, paths.steps[at], layer, edge)
   claim totals.is_wide(Size(edge)) == totals.is_wide(layer.first_edge)
-
-  unfold totals.are_of(paths)
-  unfold totals.is_layer(paths.edges, paths.steps[at], layer)
-}
-
-pub proof fn totals_at_ends(totals: Totals, paths: Paths) {
-  require totals.are_of(paths)
-  claim totals.at(0) == 0, totals.at(1) == 1, totals.narrow.size == paths.edges.size + search_width
-
-  unfold totals.are_of(paths)
 }

@@ -59,13 +59,6 @@ spec fn is_on_edge(
     and within == graph.way(deal, at) - graph.totals.before(graph.paths.edges, edge)
 }
 
-proof fn walk_starts(graph: Graph, deal: [Cards], index: i128) {
-  require graph.index(deal) == index
-  claim is_walked(graph, deal, 0, graph.paths.start.first_edge, u64.wrap(index), index)
-
-  unfold graph.paths.node_at(deal, 0)
-}
-
 proof fn edge_is_found(graph: Graph, deal: [Cards], at: Int) {
   require graph.has(deal), 0 <= at < graph.stages.size
 
@@ -86,8 +79,6 @@ proof fn edge_is_found(graph: Graph, deal: [Cards], at: Int) {
     within % edge.choices(step) == rank_in(step, deal)
 
   stage_at(graph, at)
-  unfold is_stage(paths, at, graph.stages[at])
-  path_step(paths, at)
   deal_edge(paths, deal, at)
   way_is_in_range(paths, totals, deal, at)
   way_has_digits(paths, totals, deal, at)
@@ -104,7 +95,6 @@ proof fn walk_goes_on(graph: Graph, deal: [Cards], at: Int, node: u32, rest: u64
     rest == graph.way(deal, at) and not graph.totals.is_wide(node)
   }
 
-  unfold is_walked(graph, deal, at, node, rest, wide_rest)
   edge_is_found(graph, deal, at)
 }
 
@@ -123,7 +113,6 @@ proof fn walk_arrives(graph: Graph, deal: [Cards], at: Int, node: u32, rest: u64
   claim is_walked(graph, deal, at + 1, node, rest, wide_rest)
 
   edge_is_found(graph, deal, at)
-  unfold is_walked(graph, deal, at + 1, node, rest, wide_rest)
 }
 
 proof fn edge_has_digits(
@@ -151,7 +140,6 @@ proof fn edge_has_digits(
     within == graph.way(deal, at + 1)
   }
 
-  unfold is_on_edge(graph, deal, at, node, number, within)
   edge_is_found(graph, deal, at)
   turns.only_picks_have_choices(graph, deal, at)
 }
@@ -216,31 +204,6 @@ spec fn are_picked<seats, max_lanes>(
   }
 }
 
-proof fn nothing_is_found<seats, max_lanes>(
-  graph: Graph,
-  layout: Layout,
-  indexes: [i128],
-  picks: [[u64; max_lanes]; seats],
-  singles: [[Cards; max_lanes]; seats],
-) {
-  require indexes.size <= max_lanes, graph.paths.hands.size <= seats
-  require every seat in 0..seats {
-    every lane in 0..max_lanes { picks[seat][lane] == 0 and singles[seat][lane] == 0 }
-  }
-
-  claim are_picked(graph, layout, indexes, 0, picks), are_singled(graph, indexes, 0, singles)
-
-  prove every index in indexes {
-    every hand in graph.paths.hands {
-      is_picked(graph, layout, deal_at(graph, index), 0, hand, 0)
-        and is_singled(graph, deal_at(graph, index), 0, hand, 0)
-    }
-  } by {
-    unfold is_picked(graph, layout, deal_at(graph, index), 0, hand, 0)
-    unfold is_singled(graph, deal_at(graph, index), 0, hand, 0)
-  }
-}
-
 proof fn single_is_found(graph: Graph, deal: [Cards], at: Int, seat: Int, was: Cards, now: Cards) {
   (paths, number) = (graph.paths, graph.paths.edge_at(deal, at))
 
@@ -265,8 +228,6 @@ proof fn single_is_found(graph: Graph, deal: [Cards], at: Int, seat: Int, was: C
     graph.stages[at].step.group,
     held_by(deal, paths.hands[seat]) & singles_from(graph.stages, at + 1),
   )
-  unfold is_singled(graph, deal, at, paths.hands[seat], was)
-  unfold is_singled(graph, deal, at + 1, paths.hands[seat], now)
 }
 
 proof fn singles_pass<seats, max_lanes>(
@@ -280,28 +241,11 @@ proof fn singles_pass<seats, max_lanes>(
     graph.stages[at].role is not :chooses_owner
   require are_singled(graph, indexes, at, singles)
   claim are_singled(graph, indexes, at + 1, singles)
-
-  prove every lane, index in indexes {
-    every seat, hand in graph.paths.hands {
-      is_singled(graph, deal_at(graph, index), at + 1, hand, singles[seat][lane])
-    }
-  } by {
-    single_is_found(
-      graph,
-      deal_at(graph, index),
-      at,
-      seat,
-      singles[seat][lane],
-      singles[seat][lane],
-    )
-  }
 }
 
 proof fn rotation_splits(a: u64, b: u64, turn: Int) {
   require 0 <= turn < 64
   claim (a | b).rotate_left(turn) == a.rotate_left(turn) | b.rotate_left(turn)
-
-  cases turn
 }
 
 // A part moves from what's ahead to what's found.
@@ -317,9 +261,7 @@ proof fn rotations_add(picks: u64, pattern: u64, width: Int, later: Int) {
   prove pattern.rotate_left(later) == pattern <<% later by bits
 
   rotation_splits(picks.rotate_left(width), pattern, later)
-  prove picks.rotate_left(width).rotate_left(later) == picks.rotate_left(width + later) by {
-    cases later
-  }
+  prove picks.rotate_left(width).rotate_left(later) == picks.rotate_left(width + later)
 }
 
 proof fn pick_is_found(graph: Graph, layout: Layout, deal: [Cards], at: Int, picks: u64) {
@@ -343,7 +285,6 @@ proof fn pick_is_found(graph: Graph, layout: Layout, deal: [Cards], at: Int, pic
 
   picks_grow(layout, graph, deal, at)
   unfold is_picked(graph, layout, deal, at, step.hand, picks)
-  unfold is_picked(graph, layout, deal, at + 1, step.hand, more)
   (shift, ahead) =
     (layout.shift_at(graph, deal, at, step), layout.picks_ahead(graph, deal, at + 1, step.hand))
   if step.hand == 0 {
@@ -353,21 +294,6 @@ proof fn pick_is_found(graph: Graph, layout: Layout, deal: [Cards], at: Int, pic
     pattern_is_chosen(graph, deal, at, 64)
     rotations_add(picks, pattern, pool, width_ahead(graph, deal, at + 1, step.hand))
   }
-}
-
-proof fn seat_has_picks<seats, max_lanes>(
-  graph: Graph,
-  layout: Layout,
-  indexes: [i128],
-  at: Int,
-  picks: [[u64; max_lanes]; seats],
-) {
-  require 0 <= at < graph.stages.size, are_picked(graph, layout, indexes, at, picks)
-
-  step = graph.stages[at].step
-  claim step.seat < seats, is_row(graph, layout, indexes, at, step.hand, picks[step.seat])
-
-  stage_at(graph, at)
 }
 
 proof fn other_picks_pass<seats, max_lanes>(
@@ -399,13 +325,10 @@ proof fn other_picks_pass<seats, max_lanes>(
   } by {
     seats_differ(graph, seat, stage.step.seat)
     if not is_picked_by(stage, hand) {
-      prove is_row(graph, layout, indexes, at, hand, was[seat])
       prove every lane, index in indexes {
         is_picked(graph, layout, deal_at(graph, index), at + 1, hand, was[seat][lane])
       } by {
         picks_pass(layout, graph, deal_at(graph, index), at, hand)
-        unfold is_picked(graph, layout, deal_at(graph, index), at, hand, was[seat][lane])
-        unfold is_picked(graph, layout, deal_at(graph, index), at + 1, hand, was[seat][lane])
       }
     }
   }
@@ -428,14 +351,6 @@ proof fn picks_are_found<seats, max_lanes>(
   } by {
     prove is_row(graph, layout, indexes, graph.stages.size, hand, picks[seat])
     picks_run_out(layout, graph, deal_at(graph, index), hand)
-    unfold is_picked(
-      graph,
-      layout,
-      deal_at(graph, index),
-      graph.stages.size,
-      hand,
-      picks[seat][lane],
-    )
   }
 }
 
@@ -462,23 +377,12 @@ proof fn only_singles_are_left(graph: Graph, deal: [Cards], hand: Int) {
   )
 
   hand_is_whole(graph, deal, hand)
-  unfold lacks_singles(
-    graph,
-    deal,
-    hand,
-    graph.paths.holdings.known[hand] | dealt_to(graph, deal, hand),
-  )
 }
 
 proof fn singles_are_added(graph: Graph, deal: [Cards], hand: Int, cards: Cards, singles: Cards) {
   require lacks_singles(graph, deal, hand, cards),
     is_singled(graph, deal, graph.stages.size, hand, singles)
   claim cards | singles == held_by(deal, hand), lacks_singles(graph, deal, hand, cards | singles)
-
-  unfold lacks_singles(graph, deal, hand, cards)
-  unfold lacks_singles(graph, deal, hand, cards | singles)
-  unfold is_singled(graph, deal, graph.stages.size, hand, singles)
-  unfold singles_from(graph.stages, graph.stages.size)
 }
 
 proof fn lane_is_whole(graph: Graph, deal: [Cards], deals: [Cards], lane: Int) {
@@ -493,11 +397,9 @@ proof fn lane_is_whole(graph: Graph, deal: [Cards], deals: [Cards], lane: Int) {
 
   claim cells.is_in_lane(deals, lane, deal)
 
-  prove deal.size == hands by { unfold graph.paths.lead_to(deal) }
   prove every hand in 0..hands { cell(deals, hands, lane, hand) == held_by(deal, hand) } by {
     if every seated in graph.paths.hands { seated != hand } {
       singles_are_seated(graph, deal, 0, hand)
-      unfold lacks_singles(graph, deal, hand, cell(deals, hands, lane, hand))
     }
   }
 }
