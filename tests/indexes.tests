@@ -24,3 +24,20 @@ test "indexes near the ends of the largest counts come back" {
     }
   }
 }
+
+test "64 hands can each need a card, with an empty hand between each two" {
+  var evidence = Evidence.new(u64.max_value(), List.filled_by(128, hand => hand % 2))
+  for seat in 0..64 { evidence.lacks(2 * seat + 1, ~(u64(0b11) << (seat / 2 * 2))) }
+  fitting = Deals.new(evidence)
+  expect fitting.count() == 1 << 32
+  expect fitting.odds().ways(127, 63) == 1 << 31
+  for index in [0, 1, 0x1234_5678, fitting.count() - 1] {
+    expect fitting.index_of(fitting.at(index)) == index
+  }
+}
+
+test "a hand can receive the whole deck" {
+  var evidence = Evidence.new(0, [0, 0])
+  for card in 0..64 { evidence.receive(1, card) }
+  expect Deals.new(evidence).at(0) == [0, u64.max_value()]
+}
