@@ -1,6 +1,6 @@
 #!/bin/sh
 # Adds the package to a new program, which has to be told of no guard and no endless loop, either in
-# the package or in its own calls.
+# the package or in its own calls. Run it from the project's top. Adding the package can take minutes.
 set -eu
 package=$PWD
 folder=$(mktemp -d)
