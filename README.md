@@ -2,7 +2,7 @@
 
 A package that counts and samples the hidden hands that fit everything seen in a card game, so that a computer player can imagine its opponents' cards without peeking. It never deals at random and throws failures away. It counts the deals exactly and gives each one an index, so evidence that one deal in a trillion fits is as easy to draw from as any other.
 
-Add it with `stet add PATH/TO/deals games/deals`, and then:
+Add it with `stet add PATH/TO/deals games/deals`, which can take a few minutes the first time on a machine, and then:
 
 ```stet
 import random
@@ -50,7 +50,7 @@ A card is a number from 0 to 63, and a set of cards is a u64 in which card n is 
 | Deals | What it returns |
 |-|-|
 | `Deals.new(evidence)` | All the deals that fit. Make a new one when the evidence changes |
-| `count()` | How many there are, as an i128 |
+| `count()` | How many there are, as an i128 that's at least 1 |
 | `odds()` | Every card's odds: `ways(hand, card)` out of `total` exactly, or `chance(hand, card)` as a float |
 | `draw(edit rng)` | One deal, each equally likely. `draw_into(edit rng, edit deal)` reuses a deal's memory |
 | `draw_many(edit rng, edit deals)` | Fills a list with deals, end to end. They're the ones that repeated `draw`s would give, usually in about half the time of `draw_into` |
@@ -80,19 +80,33 @@ bench/main.stet gave about these times for single positions:
 The table grows exponentially with the number of hands, and of limits that cut across each other. Four hidden hands that each have limits on both suits and ranks can take a second to count, or outgrow the default size.
 
 ## How far you can trust it
-**Proved**
+**Proved,** for any evidence, and of the same code that runs
+- Each deal from `draw`, `draw_into`, `draw_many` and `at` fits all the evidence. So it has each unseen card in exactly one hand, and no other card.
+- Each deal that fits has exactly one index below `count()`, and each of those indexes has one deal. `at` and `index_of` undo each other, so the count is exact. It's never 0, which a caller's proofs can use.
+- `Deals.new` reports a contradiction only if no deal fits, and never succeeds if none does.
+- `odds().ways(hand, card)` is exactly the number of deals that fit and have the card in that hand.
+- `draw` and `draw_into` give the deal whose index is the first number below the count that they take from the generator. Each try is the low bits of two fresh words, with enough bits for any index. So they're as even as the generator's words are.
 - Recording a fact keeps exactly the deals that agree with it, so nothing is relaxed and no possible deal is lost. That includes how `play` and `receive` adjust what was known before.
 - A fact that's refused leaves the evidence as it was, and `play` refuses a card only if no deal that fits has it in that hand.
 - `allows` accepts exactly the deals that fit, and `index_of` returns none for exactly those that don't.
-- A deal that fits has each unseen card in exactly one hand, and no other card.
 - `draw_into` and `draw_many` don't allocate.
 
-**Checked on every call**
-- Each deal from `at` passes `allows` before you get it. One that didn't would be a panic.
+The claims to read are in deals.stet, proved.stet and core/evidence.stet. core/meaning.stet says what it is for a deal to fit, and core/uniform.stet what a draw takes from the generator. core/proofs/ has only lemmas.
+
+**Where the proofs stop**
+- They're about calls that return. The code that turns an index into a deal has its bounds and its arithmetic proved too, but the code that counts and works out odds keeps about 55 guards. One of those that failed would be a panic, and never a wrong answer.
+- They don't say when `Deals.new` may fail with `TooLarge`, or what a contradiction blames.
+- They take the standard library and its generator on trust. A draw tries again until its number is in range, so it has no limit on its time, though each try succeeds more often than not.
+
+**Checked as the package is built or run**
+- The constant tables that find a choice of cards are checked as they're built, and the proofs rely on those checks.
+- Three assumptions are checked on each call that needs them, and would panic: a hand never has more than 64 cards, no more than 64 hands still need cards, and `index_of` finds an edge at each step for a deal that fits.
 
 **Only tested**
-- Each deal from `draw`, `draw_into` and `draw_many` fits the evidence. They find it by the same tables as `at`, but leave out its check.
-- Each index and each seed gives the deal that a plain version of the numbering gives, on random evidence. The load's counts, odds and draws match checksums from before the package was tuned.
-- The count and the odds are exact, each deal has exactly one index, and `Deals.new` reports a contradiction just when no deal fits. Small random games are compared with a list of every deal. Full-size counts are compared with a plain version and with known figures, and whole games are played to see that the real deal always has an index.
-- Draws are uniform, by how often each deal and each range of indexes comes up.
-- Calls with valid arguments don't panic.
+- `draw_many` gives the deals that repeated `draw`s would, and so is as even. That they fit is proved.
+- Draws are even with the standard generator, by how often each deal and each range of indexes comes up.
+- Which deal each index and each seed has. They're compared with a plain version of the numbering on random evidence, and the load's counts, odds and draws match checksums from before the package was tuned.
+- Evidence is refused as `TooLarge` only if it has 2^127 deals or outgrows the table.
+- `chance`, which divides the exact odds as floats, the errors' messages, and the module `standard`.
+- A program that imports the package and calls `at(0)`, `odds` and the three draws is warned of no guard or loop. slow/importer.sh checks that, and isn't part of `stet test --scripts`.
+- Calls with valid arguments come to an end and don't panic. Small random games are compared with a list of every deal, full-size counts with a plain version and with known figures, and whole games are played to see that the real deal always has an index.
