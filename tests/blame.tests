@@ -1,5 +1,6 @@
 // What a contradiction names as being at fault.
-import deals { Deals, Evidence, Limit }
+import deals { Card, Cards, Contradiction, Deals, Evidence, Limit, TooLarge }
+import random { Rng }
 
 // Twelve cards in three hands. Each hexadecimal digit of a mask is a suit.
 fn three_suits() -> Evidence { Evidence.new(0xfff, [4, 4, 4]) }
@@ -31,4 +32,104 @@ test "a limit that can't be met isn't taken for a table that's too small" {
   evidence.holds_between(7, 0xffff, 0, 3)
   evidence.holds_between(7, deck, 0, 7)
   expect Deals.new(evidence) fails :limit_cannot_be_met(Limit { hand: 7, at_most: 7, .. })
+}
+
+const small_deck: Cards = 0b11_1111
+
+// The facts needn't be true of any deal.
+fn any_evidence(edit rng: Rng) -> Evidence {
+  var sizes = List.filled(rng.between(2, 4), 0)
+  for _ in 0..small_deck.count_ones() { sizes[rng.below(sizes.size)] += 1 }
+
+  var evidence = Evidence.new(small_deck, sizes)
+  for _ in 0..rng.between(1, 5) {
+    (hand, cards) = (rng.below(sizes.size), rng.next() & small_deck)
+    match rng.below(6) {
+      0 => evidence.lacks(hand, cards & rng.next())
+      1 => evidence.holds(hand, cards & rng.next())
+      2 => evidence.holds_between(hand, cards & rng.next(), 0, 0)
+      else => evidence.holds_between(hand, cards, rng.below(3), rng.between(1, 3))
+    }
+  }
+
+  evidence
+}
+
+// Every set of cards that the hand could hold if there were no limits.
+fn holdable(evidence: Evidence, hand: Size) -> List<Cards> {
+  var elsewhere: Cards = 0
+  for other, each in evidence.hands {
+    if other != hand { elsewhere |= each.possible }
+  }
+
+  List.filled_by(Int(small_deck) + 1, held => Cards(held)).filter(held => {
+    held.count_ones() == evidence.hands[hand].size
+      and held & ~evidence.hands[hand].possible == 0
+      and evidence.hands[hand].possible & ~held & ~elsewhere == 0
+  })
+}
+
+// Those that meet the hand's own limits among these.
+fn meeting(evidence: Evidence, hand: Size, limits: [Limit]) -> List<Cards> {
+  own = limits.filter(limit => limit.hand == hand)
+  holdable(evidence, hand).filter(held => {
+    own.all(limit => limit.at_least <= (held & limit.cards).count_ones() <= limit.at_most)
+  })
+}
+
+fn every_hand(evidence: Evidence) -> List<Int> { List.filled_by(evidence.hands.size, hand => hand) }
+
+fn is_barred(evidence: Evidence, hand: Size, card: Card) -> Bool {
+  var open = if evidence.hands[hand].size == 0 { 0 } else { evidence.hands[hand].possible }
+  for limit in evidence.limits {
+    if limit.hand == hand and limit.at_most == 0 { open &= ~limit.cards }
+  }
+
+  (open >> card) & 1 == 0
+}
+
+fn expect_no_culprit(evidence: Evidence) {
+  hands = every_hand(evidence)
+  for hand in hands { expect not holdable(evidence, hand).is_empty() }
+  for limit in evidence.limits { expect not meeting(evidence, limit.hand, [limit]).is_empty() }
+
+  // Limits of one hand that clash have no one culprit, and may be found before a card that has.
+  limits_clash = hands.any(hand => meeting(evidence, hand, evidence.limits).is_empty())
+  for card in 0..small_deck.count_ones() {
+    expect evidence.hands.any(hand => (hand.possible >> card) & 1 == 1)
+    expect limits_clash or not hands.all(hand => is_barred(evidence, hand, card))
+  }
+}
+
+fn expect_fair_blame(evidence: Evidence, reason: Contradiction) {
+  match reason {
+    :card_has_no_owner(card) => {
+      for hand in every_hand(evidence) {
+        expect meeting(evidence, hand, evidence.limits).all(held => (held >> card) & 1 == 0)
+      }
+    }
+    :hand_size_cannot_be_met(hand) => { expect holdable(evidence, hand).is_empty() }
+    :limit_cannot_be_met(limit) => {
+      expect evidence.limits.has(limit) and meeting(evidence, limit.hand, [limit]).is_empty()
+    }
+    else => {
+      expect reason is :no_deal_fits
+      expect_no_culprit(evidence)
+    }
+  }
+}
+
+test "a card, a hand or a limit is named just if it's at fault, however small the table" (
+  seed: u64,
+) {
+  var rng = random.new(seed)
+  for _ in 0..20 {
+    evidence = any_evidence(edit rng)
+    _ = Deals.new(evidence, max_table_size: [0, 10_000][rng.below(2)]) catch failure {
+      match failure {
+        Contradiction(reason) => expect_fair_blame(evidence, reason)
+        TooLarge(_) => expect_no_culprit(evidence)
+      }
+    }
+  }
 }
