@@ -18,8 +18,8 @@
 - A fact is about the hand as it is when the fact is recorded. Cards that have already been seen don't count toward a limit, and `lacks` ignores them, but `holds` refuses them.
 - What was known of a hand doesn't apply to a card that it receives later.
 - A limit whose minimum is above its maximum is a contradiction, which `Deals.new` reports.
-- A contradiction names the card, hand or limit at fault if one is enough to show it. Otherwise it only says that no deal fits.
-- Evidence that outgrows the table is reported as too large, even if it's also contradictory. How large a table some evidence needs may shrink between versions.
+- A contradiction names the card, hand or limit at fault if one is enough to show it, given the hands' sizes and what `lacks` and `holds` recorded. If it takes several limits or hands together, it may only say that no deal fits.
+- Evidence that outgrows the table is reported as too large, even if it's also contradictory, unless one card, hand or limit shows that. How large a table some evidence needs may shrink between versions.
 - An index only has a meaning for the evidence that it came from. The same calls in the same order give the same indexes, and the same draws from the same seed.
 - `draw_many` leaves the generator where as many single draws would. A list that doesn't hold a whole number of deals is the caller's mistake, and panics.
 - A hand, a card, a limit's end or an index that's out of range is the caller's mistake, and panics.

@@ -192,11 +192,31 @@ fn open_limit(limit: Limit, hand: Hand, contested: Cards) -> Limit? {
   }
 
   var open = try narrow(limit, hand.possible, contested)
-  if limit.at_least > hand.size { return none }
+  if not can_fill_hand(limit, hand, contested) { return none }
 
   // The hand's size already enforces such a maximum.
   if limit.at_most >= hand.size { open.at_most = open.cards.count_ones() }
   open
+}
+
+// Whether the cards outside a limit can make up the rest of its hand. That has to include any of
+// them that no other hand can hold.
+fn can_fill_hand(limit: Limit, hand: Hand, contested: Cards) -> Bool {
+  claim every held: Cards {
+    if is_between(hand.possible, contested, held) and held.count_ones() == hand.size {
+      result or not is_met(limit, held)
+    }
+  }
+
+  others = hand.possible & ~limit.cards
+  prove every held: Cards {
+    if is_between(hand.possible, contested, held) {
+      held.count_ones() == (held & limit.cards).count_ones() + (held & others).count_ones()
+    }
+  }
+
+  limit.at_least + (others & ~contested).count_ones() <= hand.size
+    and hand.size <= limit.at_most + others.count_ones()
 }
 
 // Returns what a limit asks of the contested cards that its hand may hold, or none if they can't

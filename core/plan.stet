@@ -6,7 +6,7 @@ part proofs/plan
 
 must only panic explicitly
 
-import ./cards { Cards }
+import ./cards { Cards, lowest }
 import ./counters { Counter, Terms, add_counters }
 import ./evidence { Contradiction, Limit }
 import ./fields { Group, assign_fields, have_fields, in_turn, left_at }
@@ -79,7 +79,7 @@ pub fn plan(take grouping: Grouping) -> Plan fails Contradiction {
         cards_need_owners(terms.holdings, group.cards, deal)
       }
 
-      fail :no_deal_fits
+      fail :card_has_no_owner(lowest(group.cards))
     }
 
     add_steps(

@@ -30,7 +30,11 @@ test "voids that are each possible can be impossible together" {
   var evidence = fresh([13, 13, 13, 13])
   for hand in 0..3 { evidence.lacks(hand, suit(0) & 0x7f) }
   evidence.holds_between(3, suit(1), 7, 13)
-  expect Deals.new(evidence) fails :no_deal_fits
+  expect Deals.new(evidence) fails :limit_cannot_be_met(limit) and limit == evidence.limits[0]
+
+  var crowded = fresh([13, 13, 13, 13])
+  for hand in 0..2 { crowded.lacks(hand, ~suit(0)) }
+  expect Deals.new(crowded) fails :no_deal_fits
 }
 
 test "two hands can't both have most of the trumps" {
