@@ -162,6 +162,11 @@ pub fn Evidence.receive(edit self, hand: Size, card: Card) fails Contradiction {
   claim fails == has(old @unseen, card)
   claim if fails { identical(self, old self) }
   claim if succeeds { is_without(old self, self, hand, card) }
+  claim if succeeds {
+    every deal: List<Cards> {
+      if @fits(deal) { has(deal[hand], card) }
+    }
+  }
 
   if has(@unseen, card) { fail :card_is_still_hidden(card) }
   proof masks_of_one_card(@unseen, card)
@@ -179,6 +184,7 @@ pub fn Evidence.receive(edit self, hand: Size, card: Card) fails Contradiction {
     Count.of(@hands[hand].size + 1) else panic("the hands have only the unseen cards")
   @hands[hand].possible |= only(card)
   proof one_card_apart(old self, self, hand, card)
+  proof only_owner_has(self, hand, card)
 }
 
 // Whether some one fact says that the hand can't have the card.

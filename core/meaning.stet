@@ -56,6 +56,17 @@ pub proof fn held_by_elimination(deal: [Cards], hand: Size, cards: Cards) {
   misses_union(deal, cards & ~deal[hand])
 }
 
+proof fn only_owner_has(known: Evidence, hand: Size, card: Card) {
+  require hand < known.hands.size, only(card) & ~known.unseen == 0
+  require every other, each in known.hands { other == hand or each.possible & only(card) == 0 }
+  claim every deal: List<Cards> {
+    if known.fits(deal) { has(deal[hand], card) }
+  } by {
+    held_by_elimination(deal, hand, only(card))
+    masks_of_one_card(deal[hand], card)
+  }
+}
+
 proof fn union_gains(deal: [Cards], hand: Size, cards: Cards) {
   require hand < deal.size
   claim union(deal.with_item_at(hand, deal[hand] | cards)) == union(deal) | cards
