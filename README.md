@@ -86,6 +86,7 @@ The table grows exponentially with the number of hands, and of limits that cut a
 - `Deals.new` reports a contradiction only if no deal fits, and never succeeds if none does.
 - `odds().ways(hand, card)` is exactly the number of deals that fit and have the card in that hand.
 - `draw` and `draw_into` give the deal whose index is the first number below the count that they take from the generator. Each try is the low bits of two fresh words, with enough bits for any index. So they're as even as the generator's words are.
+- `draw_many` gives the deals that repeated `draw`s would, and leaves the generator where they would. So it's as even.
 - Recording a fact keeps exactly the deals that agree with it, so nothing is relaxed and no possible deal is lost. That includes how `play` and `receive` adjust what was known before.
 - A fact that's refused leaves the evidence as it was, and `play` refuses a card only if no deal that fits has it in that hand.
 - `allows` accepts exactly the deals that fit, and `index_of` returns none for exactly those that don't.
@@ -103,7 +104,6 @@ The claims to read are in deals.stet, proved.stet and core/evidence.stet. core/m
 - Three assumptions are checked on each call that needs them, and would panic: a hand never has more than 64 cards, no more than 64 hands still need cards, and `index_of` finds an edge at each step for a deal that fits.
 
 **Only tested**
-- `draw_many` gives the deals that repeated `draw`s would, and so is as even. That they fit is proved.
 - Draws are even with the standard generator, by how often each deal and each range of indexes comes up.
 - Which deal each index and each seed has. They're compared with a plain version of the numbering on random evidence, and the load's counts, odds and draws match checksums from before the package was tuned.
 - Evidence is refused as `TooLarge` only if it has 2^127 deals or outgrows the table.

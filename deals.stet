@@ -4,14 +4,14 @@ pub module
 
 import random { Rng }
 import ./core/cards
-import ./core/dealer { Dealer }
+import ./core/dealer { Dealer, indexes_in }
 import ./core/evidence
 import ./core/explore
 import ./core/graph { Graph }
 import ./core/indexes
 import ./core/numbering { deal_at, deal_has_an_index, index_has_a_deal }
 import ./core/odds
-import ./core/uniform { is_drawn }
+import ./core/uniform { are_drawn, is_drawn }
 
 pub type Card = cards.Card
 pub type Cards = cards.Cards
@@ -101,10 +101,23 @@ pub fn Deals.draw_many(self, edit rng: Rng, edit deals: [Cards]) {
     every deal in deals.chunks(@evidence.hands.size) { @evidence.fits(deal) }
   }
 
+  claim if deals.is_empty() {
+    rng == old rng
+  } else {
+    are_drawn(
+      deals.chunks(@evidence.hands.size).map(deal => @number_of(deal)),
+      @count(),
+      old rng,
+      rng,
+    )
+  }
+
   claim never allocates
 
   if deals.is_empty() { return }
   @dealer.draw_many(edit rng, deals.size / @evidence.hands.size, edit deals)
+  prove deals.chunks(@evidence.hands.size).map(deal => @number_of(deal))
+    == indexes_in(@dealer.graph, deals, deals.size / @evidence.hands.size)
 }
 
 // Returns a deal's index, or none if the deal doesn't fit the evidence.

@@ -12,7 +12,7 @@ import ./graph { Graph }
 import ./layout { Layout }
 import ./numbering { deal_at, index_has_a_deal }
 import ./routes { Routes }
-import ./uniform
+import ./uniform { are_drawn, as_ints, more_are_drawn, none_are_drawn, one_more_is_drawn }
 import ./walks
 
 // A block's scratch space has to fit in the fastest cache.
@@ -43,6 +43,11 @@ spec fn is_listed(graph: Graph, listed: [Cards]) -> Bool {
 // Each of the first lanes has one of the graph's deals.
 pub spec fn are_dealt(graph: Graph, deals: [Cards], lanes: Int) -> Bool {
   every lane in 0..lanes { graph.has(deal_in(deals, graph.hand_count(), lane)) }
+}
+
+// The indexes of the deals in the first lanes.
+pub spec fn indexes_in(graph: Graph, deals: [Cards], lanes: Int) -> [Int] {
+  range_list(0, lanes).map(lane => graph.index(deal_in(deals, graph.hand_count(), lane)))
 }
 
 pub fn Dealer.new(take graph: Graph) -> Dealer {
@@ -176,16 +181,22 @@ inline fn Dealer.write_by_shortcut(self, index: u64, edit deal: [Cards]) {
 pub simd fn Dealer.draw_many(self, edit rng: Rng, count: Size, edit deals: [Cards]) {
   proved require deals.size == count * @graph.hand_count()
   claim are_dealt(@graph, deals, count)
+  claim are_drawn(indexes_in(@graph, deals, count), @graph.count, old rng, rng)
 
   hands = @graph.hand_count()
   var drawn = [u64(0); block_lanes]
+  proof none_are_drawn(@graph.count, rng)
   for first in 0..count by block_lanes {
     invariant are_dealt(@graph, deals, min(first, count))
+    invariant are_drawn(indexes_in(@graph, deals, min(first, count)), @graph.count, old rng, rng)
 
     lanes = min(count - first, block_lanes)
-    spec was = deals
+    spec (was, between) = (deals, rng)
     @draw_block(edit rng, edit drawn[..lanes], edit deals[first * hands..(first + lanes) * hands])
     proof block_is_written(was, deals, hands, first, lanes)
+    proof indexes_are_added(@graph, was, deals, first, lanes)
+    spec added = indexes_in(@graph, deals[first * hands..(first + lanes) * hands], lanes)
+    proof more_are_drawn(indexes_in(@graph, was, first), added, @graph.count, old rng, between, rng)
   }
 }
 
@@ -193,6 +204,7 @@ pub simd fn Dealer.draw_many(self, edit rng: Rng, count: Size, edit deals: [Card
 inline fn Dealer.draw_block(self, edit rng: Rng, edit drawn: [u64], edit deals: [Cards]) {
   proved require drawn.size <= block_lanes, deals.size == drawn.size * @graph.hand_count()
   claim are_dealt(@graph, deals, drawn.size)
+  claim are_drawn(indexes_in(@graph, deals, drawn.size), @graph.count, old rng, rng)
 
   (lanes, hands) = (drawn.size, @graph.hand_count())
   if @shortcut is :walk {
@@ -200,12 +212,24 @@ inline fn Dealer.draw_block(self, edit rng: Rng, edit drawn: [u64], edit deals: 
       return draw_by_walks(@graph, @layout, edit rng, lanes, edit deals)
     }
 
+    proof none_are_drawn(@graph.count, rng)
     for lane in 0..lanes {
       invariant are_dealt(@graph, deals, lane)
+      invariant are_drawn(indexes_in(@graph, deals, lane), @graph.count, old rng, rng)
 
-      spec was = deals
+      spec (was, between) = (deals, rng)
       @draw_one(edit rng, edit deals[lane * hands..(lane + 1) * hands])
       proof block_is_written(was, deals, hands, lane, 1)
+      spec index = @graph.index(deals[lane * hands..(lane + 1) * hands])
+      prove indexes_in(@graph, deals, lane + 1) == indexes_in(@graph, was, lane) + [index]
+      proof one_more_is_drawn(
+        indexes_in(@graph, was, lane),
+        index,
+        @graph.count,
+        old rng,
+        between,
+        rng,
+      )
     }
 
     return
@@ -219,9 +243,7 @@ inline fn Dealer.draw_block(self, edit rng: Rng, edit drawn: [u64], edit deals: 
     write_on_routes(routes, @layout, @graph, drawn, edit deals)
   }
 
-  prove every lane, index in drawn { @graph.has(deal_in(deals, hands, lane)) } by {
-    index_has_a_deal(@graph, index)
-  }
+  proof lanes_have_indexes(@graph, as_ints(drawn), deals)
 }
 
 // These are the copies of the code for one lane and for a block.
@@ -276,15 +298,32 @@ simd fn draw_by_walks(
   require lanes <= block_lanes, graph.paths.hands.size <= block_seats
   proved require layout.is_for(graph), deals.size == lanes * graph.hand_count()
   claim are_dealt(graph, deals, lanes)
+  claim are_drawn(indexes_in(graph, deals, lanes), graph.count, old rng, rng)
 
   var drawn = [i128(0); block_lanes]
-  for lane in 0..lanes { drawn[lane] = uniform.below(edit rng, graph.count) }
+  spec var indexes = List<Int>()
+  proof none_are_drawn(graph.count, rng)
+  for lane in 0..lanes {
+    invariant indexes.size == lane, are_drawn(indexes, graph.count, old rng, rng)
+    invariant every done in 0..lane {
+      indexes[done] == drawn[done] and 0 <= drawn[done] < graph.count
+    }
+
+    spec between = rng
+    drawn[lane] = uniform.below(edit rng, graph.count)
+    proof one_more_is_drawn(indexes, drawn[lane], graph.count, old rng, between, rng)
+    spec indexes = indexes + [Int(drawn[lane])]
+  }
 
   walks.write_deals<block_seats, block_lanes>(graph, layout, drawn[..lanes], edit deals)
-  prove every lane in 0..lanes { graph.has(deal_in(deals, graph.hand_count(), lane)) } by {
+  prove every lane in 0..lanes {
+    deal_in(deals, graph.hand_count(), lane) == deal_at(graph, indexes[lane])
+  } by {
     index_has_a_deal(graph, drawn[lane])
     lane_has_deal(deals, lanes, lane, deal_at(graph, drawn[lane]))
   }
+
+  proof lanes_have_indexes(graph, indexes, deals)
 }
 
 spec fn are_indexes(graph: Graph, drawn: [u64]) -> Bool {
@@ -305,4 +344,32 @@ proof fn lanes_have_deals(graph: Graph, drawn: [u64], deals: [Cards]) {
   } by {
     index_has_a_deal(graph, index)
   }
+}
+
+proof fn lanes_have_indexes(graph: Graph, indexes: [Int], deals: [Cards]) {
+  require every lane, index in indexes {
+    0 <= index < graph.count and deal_in(deals, graph.hand_count(), lane) == deal_at(graph, index)
+  }
+
+  claim are_dealt(graph, deals, indexes.size), indexes_in(graph, deals, indexes.size) == indexes
+
+  prove every index in indexes {
+    graph.has(deal_at(graph, index)) and graph.index(deal_at(graph, index)) == index
+  } by {
+    index_has_a_deal(graph, index)
+  }
+}
+
+// A block's indexes follow those of the lanes before it.
+proof fn indexes_are_added(graph: Graph, was: [Cards], now: [Cards], first: Size, lanes: Size) {
+  (start, end) = (first * graph.hand_count(), (first + lanes) * graph.hand_count())
+
+  require start <= end <= now.size,
+    was.size == now.size,
+    every at in 0..start { now[at] == was[at] }
+
+  claim indexes_in(graph, now, first + lanes)
+    == indexes_in(graph, was, first) + indexes_in(graph, now[start..end], lanes)
+
+  block_is_written(was, now, graph.hand_count(), first, lanes)
 }

@@ -44,6 +44,16 @@ pub spec fn is_drawn(number: Int, bound: i128, was: Rng, now: Rng) -> Bool {
   }
 }
 
+// The numbers were drawn one after another, each from the generator that the last one left.
+pub spec fn are_drawn(numbers: [Int], bound: i128, was: Rng, now: Rng) -> Bool {
+  opaque
+  last = numbers.last() else return now == was
+  any between: Rng {
+    are_drawn(numbers[..numbers.size - 1], bound, was, between)
+      and is_drawn(last, bound, between, now)
+  }
+}
+
 const max_narrow_bound: u64 = 1 << 63
 
 // Returns a number from 0 to `bound - 1`, each equally likely.
@@ -100,18 +110,27 @@ pub inline fn narrow_below(edit rng: Rng, bound: u64) -> u64 {
 pub inline fn fill_below(edit rng: Rng, bound: u64, edit numbers: [u64]) {
   require 1 <= bound <= max_narrow_bound
   claim every number in numbers { number < bound }
+  claim are_drawn(as_ints(numbers), bound, old rng, rng)
 
   // A number that's too large is overwritten, since a branch on that would often be mispredicted.
   mask = mask_of_width((bound - 1).bit_width())
   proof span_has_width(bound, (bound - 1).bit_width())
   var filled = 0
+  spec var settled = rng
   while filled < numbers.size {
     // Only a number that's in range is passed over.
     invariant 0 <= filled <= numbers.size, every done in 0..filled { numbers[done] < bound }
+    invariant are_drawn(as_ints(numbers[..filled]), bound, old rng, settled)
+    invariant has_missed(settled, rng, bound)
 
+    spec (was, kept) = (rng, as_ints(numbers[..filled]))
     number = try_narrow(edit rng, mask, proof_only(bound))
+    proof try_is_made(settled, was, rng, bound, number)
+    proof one_more_is_drawn(kept, number, bound, old rng, settled, rng)
     numbers[filled] = number
     filled += Int(number < bound)
+    prove as_ints(numbers[..filled]) == if number < bound { kept + [Int(number)] } else { kept }
+    spec settled = if number < bound { rng } else { settled }
   }
 }
 
@@ -126,6 +145,8 @@ inline fn try_narrow(edit rng: Rng, mask: u64, bound: ProofOnly<u64>) -> u64 {
 }
 
 inline fn mask_of_width(width: Int) -> u64 { (u64.max_value() >> 1) >> (63 - width) }
+
+pub spec fn as_ints(numbers: [u64]) -> [Int] { numbers.map(number => Int(number)) }
 
 spec fn is_mask(mask: u64) -> Bool { mask < 1 << 63 and mask == mask_of_width(mask.bit_width()) }
 
@@ -192,5 +213,46 @@ proof fn try_is_made(first: Rng, was: Rng, now: Rng, bound: i128, number: i128) 
     is_drawn(number, bound, first, now)
   } else {
     has_missed(first, now, bound)
+  }
+}
+
+pub proof fn one_more_is_drawn(
+  numbers: [Int],
+  number: Int,
+  bound: i128,
+  first: Rng,
+  was: Rng,
+  now: Rng,
+) {
+  claim if are_drawn(numbers, bound, first, was) and is_drawn(number, bound, was, now) {
+    are_drawn(numbers + [number], bound, first, now)
+  }
+}
+
+pub proof fn none_are_drawn(bound: i128, rng: Rng) { claim are_drawn([], bound, rng, rng) }
+
+pub proof fn more_are_drawn(
+  numbers: [Int],
+  more: [Int],
+  bound: i128,
+  first: Rng,
+  was: Rng,
+  now: Rng,
+) {
+  require are_drawn(numbers, bound, first, was), are_drawn(more, bound, was, now)
+  claim are_drawn(numbers + more, bound, first, now)
+  decreases more.size
+
+  if more.last() is some(last) {
+    others = more[..more.size - 1]
+    prove numbers + more == (numbers + others) + [last]
+    prove every between: Rng {
+      if are_drawn(others, bound, was, between) and is_drawn(last, bound, between, now) {
+        are_drawn(numbers + more, bound, first, now)
+      }
+    } by {
+      more_are_drawn(numbers, others, bound, first, was, between)
+      one_more_is_drawn(numbers + others, last, bound, first, between, now)
+    }
   }
 }
