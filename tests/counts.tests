@@ -1,5 +1,7 @@
 // Counts that are known from elsewhere, and the edges of what can be counted.
+import big { Integer }
 import deals { Deals, Evidence }
+import random
 
 fn fresh(hand_sizes: [Int]) -> Evidence {
   size = hand_sizes.sum()
@@ -56,6 +58,47 @@ test "a count is refused if only the sum of its parts is too large" {
   var evidence = fresh([24, 14, 12, 7, 7])
   evidence.holds_between(0, suit(0), 1, 12)
   expect Deals.new(evidence) fails :too_many_deals
+}
+
+fn choose(n: Int, k: Int) -> Integer {
+  var ways: i128 = if 0 <= k <= n { 1 } else { 0 }
+  for taken in 0..k { ways = ways * (n - taken) / (taken + 1) }
+  Integer.from_i128(ways)
+}
+
+// The deals in which one hand has at most so many of the first suit.
+fn count_by_formula(sizes: [Int], hand: Size, at_most: Int) -> Integer {
+  var count = Integer.from_int(0), left = sizes.sum() - sizes[hand]
+  for held in 0..=at_most {
+    count = count.add(choose(13, held).mul(choose(sizes.sum() - 13, sizes[hand] - held)))
+  }
+
+  for other, size in sizes {
+    if other == hand { continue }
+    count = count.mul(choose(left, size))
+    left -= size
+  }
+
+  count
+}
+
+test "a deck that grows a card at a time is counted until 2^127 deals fit, and then refused" (
+  seed: u64,
+) {
+  var rng = random.new(seed)
+  var sizes = List.filled(rng.between(6, 7), 3)
+  (hand, at_most) = (rng.below(sizes.size), rng.below(3))
+  while sizes.sum() <= 64 {
+    var evidence = fresh(sizes)
+    evidence.holds_between(hand, suit(0), 0, at_most)
+    count = count_by_formula(sizes, hand, at_most).to_i128() else {
+      expect Deals.new(evidence) fails :too_many_deals
+      return
+    }
+
+    if count > 1 << 123 { expect Deals.new(evidence).count() == count }
+    sizes[rng.below(sizes.size)] += 1
+  }
 }
 
 // The plain suit is dealt first, in the three ways that can be finished.
