@@ -113,10 +113,6 @@ inline fn copy_listed(
   } else {
     copy_each(listed, hands, drawn, edit deals)
   }
-
-  prove every lane, index in drawn { is_in_lane(deals, lane, deal_at(graph, index)) } by {
-    deal_is_listed(graph, listed, index)
-  }
 }
 
 inline fn copy_each(listed: [Cards], hands: Size, drawn: [u64], edit deals: [Cards]) {
@@ -130,12 +126,6 @@ inline fn copy_each(listed: [Cards], hands: Size, drawn: [u64], edit deals: [Car
 
   for lane, index in drawn {
     for hand in 0..hands {
-      invariant every done in 0..lane {
-        every each in 0..hands {
-          cell(deals, hands, done, each) == cell(listed, hands, drawn[done], each)
-        }
-      }
-
       put(edit deals, hands, lane, hand, get(listed, hands, Int(index), hand))
     }
   }
@@ -185,8 +175,8 @@ pub simd fn Dealer.draw_many(self, edit rng: Rng, count: Size, edit deals: [Card
 
   hands = @graph.hand_count()
   var drawn = [u64(0); block_lanes]
-  proof none_are_drawn(@graph.count, rng)
   for first in 0..count by block_lanes {
+    // The earlier blocks have the deals that single draws would have given.
     invariant are_dealt(@graph, deals, min(first, count))
     invariant are_drawn(indexes_in(@graph, deals, min(first, count)), @graph.count, old rng, rng)
 
@@ -302,16 +292,10 @@ simd fn draw_by_walks(
 
   var drawn = [i128(0); block_lanes]
   spec var indexes = List<Int>()
-  proof none_are_drawn(graph.count, rng)
   for lane in 0..lanes {
     invariant indexes.size == lane, are_drawn(indexes, graph.count, old rng, rng)
-    invariant every done in 0..lane {
-      indexes[done] == drawn[done] and 0 <= drawn[done] < graph.count
-    }
 
-    spec between = rng
     drawn[lane] = uniform.below(edit rng, graph.count)
-    proof one_more_is_drawn(indexes, drawn[lane], graph.count, old rng, between, rng)
     spec indexes = indexes + [Int(drawn[lane])]
   }
 
@@ -322,18 +306,10 @@ simd fn draw_by_walks(
     index_has_a_deal(graph, drawn[lane])
     lane_has_deal(deals, lanes, lane, deal_at(graph, drawn[lane]))
   }
-
-  proof lanes_have_indexes(graph, indexes, deals)
 }
 
 spec fn are_indexes(graph: Graph, drawn: [u64]) -> Bool {
   every index in drawn { index < graph.count }
-}
-
-proof fn deal_is_listed(graph: Graph, listed: [Cards], index: Int) {
-  require is_listed(graph, listed), 0 <= index < graph.count
-  claim is_in_lane(listed, index, deal_at(graph, index)),
-    deal_at(graph, index).size == graph.hand_count()
 }
 
 proof fn lanes_have_deals(graph: Graph, drawn: [u64], deals: [Cards]) {
@@ -370,6 +346,4 @@ proof fn indexes_are_added(graph: Graph, was: [Cards], now: [Cards], first: Size
 
   claim indexes_in(graph, now, first + lanes)
     == indexes_in(graph, was, first) + indexes_in(graph, now[start..end], lanes)
-
-  block_is_written(was, now, graph.hand_count(), first, lanes)
 }

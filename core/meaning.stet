@@ -63,7 +63,6 @@ proof fn only_owner_has(known: Evidence, hand: Size, card: Card) {
     if known.fits(deal) { has(deal[hand], card) }
   } by {
     held_by_elimination(deal, hand, only(card))
-    masks_of_one_card(deal[hand], card)
   }
 }
 

@@ -121,12 +121,13 @@ pub inline fn fill_below(edit rng: Rng, bound: u64, edit numbers: [u64]) {
     // Only a number that's in range is passed over.
     invariant 0 <= filled <= numbers.size, every done in 0..filled { numbers[done] < bound }
     invariant are_drawn(as_ints(numbers[..filled]), bound, old rng, settled)
+
+    // Every try since the last number that was kept has been too large.
     invariant has_missed(settled, rng, bound)
 
     spec (was, kept) = (rng, as_ints(numbers[..filled]))
     number = try_narrow(edit rng, mask, proof_only(bound))
     proof try_is_made(settled, was, rng, bound, number)
-    proof one_more_is_drawn(kept, number, bound, old rng, settled, rng)
     numbers[filled] = number
     filled += Int(number < bound)
     prove as_ints(numbers[..filled]) == if number < bound { kept + [Int(number)] } else { kept }
@@ -245,14 +246,12 @@ pub proof fn more_are_drawn(
 
   if more.last() is some(last) {
     others = more[..more.size - 1]
-    prove numbers + more == (numbers + others) + [last]
     prove every between: Rng {
       if are_drawn(others, bound, was, between) and is_drawn(last, bound, between, now) {
         are_drawn(numbers + more, bound, first, now)
       }
     } by {
       more_are_drawn(numbers, others, bound, first, was, between)
-      one_more_is_drawn(numbers + others, last, bound, first, between, now)
     }
   }
 }
