@@ -1,6 +1,8 @@
 # Notes
 
 ## Open questions about the spec
+- **May a repeated limit be dropped, though that changes some indexes?** Each copy of a limit sways the order of the groups and takes room in the table, so repeating true facts can get easy evidence refused as too large. `push_unique` in `holds_between` would cure that for exact repeats, but evidence that has one would get other indexes and draws, as the load's games of Clue do. Repeats are kept, because of the last question below.
+- **Should `holds` refuse a card that the hand is known to lack?** `play` does, and changes nothing. `holds` records it, and then every `Deals.new` reports the contradiction, so a caller who may want to take a fact back has to keep a copy of the evidence.
 - **How large is a deck?** The spec speaks of masks, so a set of cards is 64 bits. A game with a larger deck has to number just its unseen cards, and can't have more than 64 of those.
 - **How large is a count?** Counts and indexes are exact up to 2^127 - 1, which is three billion times the number of bridge deals. Evidence that more deals fit is refused. A fresh 52-card deck in seven or more even hands is such a case.
 - **What is a "passed card"?** It's taken to be a card whose face the observer saw. A card that goes face down from one hidden hand to another can't be recorded.

@@ -79,6 +79,8 @@ bench/main.stet gave about these times for single positions:
 
 The table grows exponentially with the number of hands, and of limits that cut across each other. Four hidden hands that each have limits on both suits and ranks can take a second to count, or outgrow the default size.
 
+Record each limit once, and not on every turn, since `play` keeps it up to date. A repeat counts as another limit, and ten copies of each limit on a suit can get a position like the third one refused as `TooLarge`.
+
 ## How far you can trust it
 **Proved,** for any evidence, and of the same code that runs
 - Each deal from `draw`, `draw_into`, `draw_many` and `at` fits all the evidence. So it has each unseen card in exactly one hand, and no other card.
@@ -96,7 +98,7 @@ The claims to read are in deals.stet, proved.stet and core/evidence.stet. core/m
 
 **Where the proofs stop**
 - They're about calls that return. The code that turns an index into a deal has its bounds and its arithmetic proved too, but the code that counts and works out odds keeps about 55 guards. One of those that failed would be a panic, and never a wrong answer.
-- They don't say when `Deals.new` may fail with `TooLarge`, or what a contradiction blames.
+- They don't say when `Deals.new` may fail with `TooLarge`, so only tests show that it ever succeeds. Nor do they say what a contradiction blames.
 - They take the standard library and its generator on trust. A draw tries again until its number is in range, so it has no limit on its time, though each try succeeds more often than not.
 
 **Checked as the package is built or run**
@@ -106,7 +108,8 @@ The claims to read are in deals.stet, proved.stet and core/evidence.stet. core/m
 **Only tested**
 - Draws are even with the standard generator, by how often each deal and each range of indexes comes up.
 - Which deal each index and each seed has. They're compared with a plain version of the numbering on random evidence, and the load's counts, odds and draws match checksums from before the package was tuned.
-- Evidence is refused as `TooLarge` only if it has 2^127 deals or outgrows the table.
+- Evidence is refused as `TooLarge` only if it has 2^127 deals or outgrows the table. Random decks on both sides of 2^127 are compared with a formula.
+- A contradiction names a card, a hand or a limit that's at fault, if one is enough to show it. Small random evidence is compared with a list of every hand.
 - `chance`, which divides the exact odds as floats, the errors' messages, and the module `standard`.
-- A program that imports the package and calls `at(0)`, `odds` and the three draws is warned of no guard or loop. slow/importer.sh checks that, and isn't part of `stet test --scripts`.
-- Calls with valid arguments come to an end and don't panic. Small random games are compared with a list of every deal, full-size counts with a plain version and with known figures, and whole games are played to see that the real deal always has an index.
+- A program that imports the package and calls `at(0)`, `odds` and the three draws is warned of no guard or loop by `stet check`, though `stet add` reports those that the package has. slow/importer.sh checks that, and isn't part of `stet test --scripts`.
+- Calls with valid arguments come to an end and don't panic. Small random games are compared with a list of every deal, full-size counts with a plain version and with known figures, and whole games are played to see that the real deal always has an index. Odd and untrue evidence is tried at full size too.
