@@ -4,7 +4,7 @@ part proofs/groups
 
 must only panic explicitly
 
-import ./cards { Cards, lowest }
+import ./cards { Cards, Count, lowest }
 import ./evidence { Contradiction, Evidence, Hand, Limit, held_by_elimination, places_each_once }
 import ./holdings {
   Holdings, held_before, held_before_is_union, held_by, is_met, meets, misses_held_before,
@@ -191,12 +191,11 @@ fn open_limit(limit: Limit, hand: Hand, contested: Cards) -> Limit? {
     }
   }
 
-  var open = try narrow(limit, hand.possible, contested)
   if not can_fill_hand(limit, hand, contested) { return none }
 
   // The hand's size already enforces such a maximum.
-  if limit.at_most >= hand.size { open.at_most = open.cards.count_ones() }
-  open
+  at_most: Count = if limit.at_most >= hand.size { 64 } else { limit.at_most }
+  narrow(Limit { ..limit, at_most }, hand.possible, contested)
 }
 
 // Whether the cards outside a limit can make up the rest of its hand. That has to include any of

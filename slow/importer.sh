@@ -1,6 +1,8 @@
 #!/bin/sh
 # Adds the package to a new program, which has to be told of no guard and no endless loop, either in
 # the package or in its own calls. Run it from the project's top. Adding the package can take minutes.
+# Run it after changing a proof: importers don't get proofs/, so one that needs a long search can
+# pass here and fail for them.
 set -eu
 package=$PWD
 folder=$(mktemp -d)
