@@ -1,0 +1,100 @@
+// Limits on the same hand and the same unseen cards act as one.
+import deals { Cards, Deals, Evidence, Limit }
+import random
+import deals/standard { clubs, deck, diamonds, hearts, spades }
+
+const aces: Cards = 0x8_0040_0200_1000
+const kings: Cards = aces >> 1
+
+fn bridge_position() -> Evidence {
+  var evidence = Evidence.new(deck, [13, 13, 13, 13])
+  for hand in 0..4 {
+    for suit in [clubs, diamonds, hearts, spades] { evidence.holds_between(hand, suit, 2, 5) }
+  }
+
+  evidence
+}
+
+fn with_aces_and_kings(times: Int) -> Deals {
+  var evidence = bridge_position()
+  for _ in 0..times {
+    evidence.holds_between(0, aces, 2, 3)
+    evidence.holds_between(2, kings, 1, 2)
+  }
+
+  Deals.new(evidence)
+}
+
+fn first_draws(fitting: Deals, count: Int) -> List<List<Cards>> {
+  var rng = random.new(1)
+  List.filled_by(count, _ => fitting.draw(edit rng))
+}
+
+test "limits that are recorded again and again give the same deals" {
+  (once, repeated) = (with_aces_and_kings(1), with_aces_and_kings(each(10, 10_000)))
+  expect once.count() == 1_443_849_586_546_602_731_348_160_000
+  expect repeated.count() == once.count()
+  expect repeated.at(123_456_789) == once.at(123_456_789)
+  expect first_draws(repeated, 100) == first_draws(once, 100)
+}
+
+test "a range can be narrowed in steps" {
+  var evidence = bridge_position()
+  for (at_least, at_most) in [(0, 3), (1, 4), (1, 3), (0, 2), (1, 2)] {
+    for hand, cards in [aces, aces, kings, kings] {
+      evidence.holds_between(hand, cards, at_least, at_most)
+    }
+  }
+
+  expect Deals.new(evidence).count() == 1_483_860_279_137_545_077_531_840_000
+}
+
+test "ranges with no number in common are named, even in a game that's too large to count" {
+  var evidence = bridge_position()
+  for hand in 0..4 {
+    for below_ace in 0..6 { evidence.holds_between(hand, aces >> below_ace, 0, 2) }
+  }
+
+  evidence.holds_between(1, spades, 6, 7)
+  expect Deals.new(evidence) fails :limit_cannot_be_met(Limit { hand: 1, cards, .. })
+    and cards == spades
+}
+
+// Six cards in two hands, with a limit on how many of the lowest three are in hand 0.
+fn six_cards(at_least: Int, at_most: Int) -> Evidence {
+  var evidence = Evidence.new(0b11_1111, [3, 3])
+  evidence.holds_between(0, 0b111, at_least, at_most)
+  evidence
+}
+
+test "a second range narrows the first only if it's on the same hand" {
+  var evidence = six_cards(1, 2)
+  expect Deals.new(evidence).count() == 18
+
+  (hand, in_hand_0) = each((0, 2), (1, 1))
+  evidence.holds_between(hand, 0b111, 2, 3)
+  fitting = Deals.new(evidence)
+  expect fitting.count() == 9
+  for index in 0..9 {
+    expect (fitting.at(index)[0] & 0b111).count_ones() == in_hand_0
+  }
+}
+
+test "a limit that's recorded again after a play is about the hand as it is now" {
+  var evidence = six_cards(1, 2)
+  evidence.play(0, 0)
+  expect Deals.new(evidence).count() == 9
+  evidence.holds_between(0, 0b111, 1, 2)
+  expect Deals.new(evidence).count() == 6
+}
+
+test "limits whose cards become the same through play act as one" {
+  var agreeing = six_cards(1, 2), clashing = six_cards(2, 2)
+  agreeing.holds_between(0, 0b11, 0, 1)
+  agreeing.play(1, 2)
+  expect Deals.new(agreeing).count() == 6
+
+  clashing.holds_between(0, 0b11, 0, 1)
+  clashing.play(1, 2)
+  expect Deals.new(clashing) fails :limit_cannot_be_met(Limit { hand: 0, cards: 0b11, .. })
+}
