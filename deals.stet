@@ -5,7 +5,7 @@ pub module
 import random { Rng }
 import ./core/cards
 import ./core/dealer { Dealer, indexes_in }
-import ./core/evidence
+import ./core/evidence { have_clash }
 import ./core/explore
 import ./core/graph { Graph }
 import ./core/indexes
@@ -44,6 +44,8 @@ pub fn Deals.new(
   claim if fails Contradiction(_) {
     every deal: List<Cards> { not (old evidence).fits(deal) }
   }
+
+  claim if have_clash((old evidence).limits) { fails Contradiction(_) }
 
   dealer = Dealer.new(Graph.new(evidence, max_table_size))
   proof index_has_a_deal(dealer.graph, 0)

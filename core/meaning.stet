@@ -15,6 +15,15 @@ pub spec fn Evidence.fits(self, deal: [Cards]) -> Bool {
     }
 }
 
+// Two limits on the same hand and cards leave no number between them.
+pub spec fn have_clash(limits: [Limit]) -> Bool {
+  any a in limits {
+    any b in limits {
+      a.hand == b.hand and a.cards == b.cards and a.at_least > b.at_most
+    }
+  }
+}
+
 // The deals that fit `fewer` are just those that fit `more` and have the card in the hand, with
 // that card taken out.
 pub spec fn is_without(fewer: Evidence, more: Evidence, hand: Size, card: Card) -> Bool {

@@ -1,6 +1,7 @@
 // What a contradiction names as being at fault.
 import deals { Card, Cards, Contradiction, Deals, Evidence, Limit, TooLarge }
 import random { Rng }
+import ./numbering { acting_limits }
 
 // Twelve cards in three hands. Each hexadecimal digit of a mask is a suit.
 fn three_suits() -> Evidence { Evidence.new(0xfff, [4, 4, 4]) }
@@ -91,7 +92,9 @@ fn is_barred(evidence: Evidence, hand: Size, card: Card) -> Bool {
 fn expect_no_culprit(evidence: Evidence) {
   hands = every_hand(evidence)
   for hand in hands { expect not holdable(evidence, hand).is_empty() }
-  for limit in evidence.limits { expect not meeting(evidence, limit.hand, [limit]).is_empty() }
+  for limit in acting_limits(evidence) {
+    expect not meeting(evidence, limit.hand, [limit]).is_empty()
+  }
 
   // Limits of one hand that clash have no one culprit, and may be found before a card that has.
   limits_clash = hands.any(hand => meeting(evidence, hand, evidence.limits).is_empty())
@@ -110,7 +113,8 @@ fn expect_fair_blame(evidence: Evidence, reason: Contradiction) {
     }
     :hand_size_cannot_be_met(hand) => { expect holdable(evidence, hand).is_empty() }
     :limit_cannot_be_met(limit) => {
-      expect evidence.limits.has(limit) and meeting(evidence, limit.hand, [limit]).is_empty()
+      expect acting_limits(evidence).has(limit)
+        and meeting(evidence, limit.hand, [limit]).is_empty()
     }
     else => {
       expect reason is :no_deal_fits

@@ -42,13 +42,26 @@ pub fn Numbering.new(evidence: Evidence) -> Numbering {
   Numbering { known: evidence.hands.map(hand => hand.possible & ~contested), limits, steps }
 }
 
+// Limits on the same hand and cards act as one, which stands where the first of them did.
+pub fn acting_limits(evidence: Evidence) -> List<Limit> {
+  var acting = List<Limit>()
+  for Limit { hand, cards, .. } in evidence.limits {
+    alike = evidence.limits.filter(other => other.hand == hand and other.cards == cards)
+    at_least = alike.map(other => other.at_least).max() else panic("a limit is like itself")
+    at_most = alike.map(other => other.at_most).min() else panic("a limit is like itself")
+    acting.push_unique(Limit { hand, cards, at_least, at_most })
+  }
+
+  acting
+}
+
 fn limits_on(evidence: Evidence, contested: Cards) -> List<Limit> {
   var all = List<Limit>()
   for at, hand in evidence.hands {
     all.push(Limit { hand: at, cards: hand.possible, at_least: hand.size, at_most: hand.size })
   }
 
-  for limit in evidence.limits {
+  for limit in acting_limits(evidence) {
     at_most = if limit.at_most >= evidence.hands[limit.hand].size { 64 } else { limit.at_most }
     all.push(Limit { ..limit, at_most })
   }

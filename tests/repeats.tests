@@ -1,7 +1,8 @@
 // Limits on the same hand and the same unseen cards act as one.
 import deals { Cards, Deals, Evidence, Limit }
-import random
+import random { Rng }
 import deals/standard { clubs, deck, diamonds, hearts, spades }
+import ./numbering { acting_limits }
 
 const aces: Cards = 0x8_0040_0200_1000
 const kings: Cards = aces >> 1
@@ -97,4 +98,62 @@ test "limits whose cards become the same through play act as one" {
   clashing.holds_between(0, 0b11, 0, 1)
   clashing.play(1, 2)
   expect Deals.new(clashing) fails :limit_cannot_be_met(Limit { hand: 0, cards: 0b11, .. })
+}
+
+// Ten cards in three hands. The limits are on a few sets that differ by a card, so that plays make
+// more of them the same. Most are true of one real deal.
+fn any_game(edit rng: Rng) -> Evidence {
+  var real = List.filled(3, Cards(0))
+  for card in 0..10 { real[rng.below(3)] |= u64(1) << card }
+
+  var evidence = Evidence.new(0x3ff, real.map(held => held.count_ones()))
+  sets = [rng.next(), rng.next()]
+  for _ in 0..rng.below(30) {
+    (hand, card) = (rng.below(3), u64(1) << rng.below(10))
+    if real[hand] & card != 0 {
+      evidence.play(hand, card.trailing_zeros()) catch :hand_cannot_hold(_, _) { break }
+      real[hand] &= ~card
+      continue
+    }
+
+    cards = sets[rng.below(2)] ^ if rng.chance(0.3) { card } else { 0 }
+    held = (real[hand] & cards).count_ones() + Int(rng.chance(0.05))
+    evidence.holds_between(hand, cards, max(held - rng.below(3), 0), held + rng.below(3))
+  }
+
+  evidence
+}
+
+// The failure, or else the count, a deal by its index and some draws, for tables of several sizes.
+fn outcomes(evidence: Evidence) -> List<Text> {
+  [0, 5, 10, 20, 40, 80, 160, 100_000].map(max_table_size => {
+    fitting = Deals.new(evidence, max_table_size) catch failure { return "{failure}" }
+    "{fitting.count()} {fitting.at(fitting.count() / 2)} {first_draws(fitting, 3)}"
+  })
+}
+
+test "limits give what one for each hand and set of cards would, in a table of any size" (
+  seed: u64,
+) {
+  var rng = random.new(seed)
+  evidence = any_game(edit rng)
+  var once = Evidence.new(evidence.unseen, evidence.hands.map(hand => Int(hand.size)))
+  for limit in acting_limits(evidence) {
+    once.holds_between(limit.hand, limit.cards, limit.at_least, limit.at_most)
+  }
+
+  expect outcomes(evidence) == outcomes(once)
+}
+
+test "saying again what's known, or less, changes nothing" (seed: u64) {
+  var rng = random.new(seed)
+  evidence = any_game(edit rng)
+  var repeated = copy evidence
+  for _ in 0..rng.between(1, 200) {
+    Limit { hand, cards, at_least, at_most } = rng.choice(evidence.limits) else return
+    (fewer, more) = (max(at_least - rng.below(2), 0), at_most + rng.below(2))
+    repeated.holds_between(hand, cards | ~evidence.unseen, fewer, more)
+  }
+
+  expect outcomes(repeated) == outcomes(evidence)
 }
