@@ -1,7 +1,6 @@
 # Notes
 
 ## Open questions about the spec
-- **May a repeated limit be dropped, though that changes some indexes?** Each copy of a limit sways the order of the groups and takes room in the table, so repeating true facts can get easy evidence refused as too large. `push_unique` in `holds_between` would cure that for exact repeats, but evidence that has one would get other indexes and draws, as the load's games of Clue do. Repeats are kept, because of the last question below.
 - **Should `holds` refuse a card that the hand is known to lack?** `play` does, and changes nothing. `holds` records it, and then every `Deals.new` reports the contradiction, so a caller who may want to take a fact back has to keep a copy of the evidence.
 - **How large is a deck?** The spec speaks of masks, so a set of cards is 64 bits. A game with a larger deck has to number just its unseen cards, and can't have more than 64 of those.
 - **How large is a count?** Counts and indexes are exact up to 2^127 - 1, which is three billion times the number of bridge deals. Evidence that more deals fit is refused. A fresh 52-card deck in seven or more even hands is such a case.
@@ -15,11 +14,13 @@
 4. Every deal that fits is equally likely to be drawn, and a card's odds are its exact share of those deals.
 5. If no deal fits my evidence, I'm told so. Nothing that I recorded is dropped or loosened to make one fit.
 6. Recording a fact never rules out a deal that agrees with it, so the real deal is always among those counted.
+7. Recording a limit again never gets my evidence refused.
 
 ## Other rules
 - A fact is about the hand as it is when the fact is recorded. Cards that have already been seen don't count toward a limit, and `lacks` ignores them, but `holds` refuses them.
 - What was known of a hand doesn't apply to a card that it receives later.
-- A limit whose minimum is above its maximum is a contradiction, which `Deals.new` reports.
+- A limit whose minimum is above its maximum is a contradiction, which `Deals.new` reports. For limits that act as one, it names their highest minimum and lowest maximum, as in "from 6 to 5".
+- `evidence.limits` lists every limit that was recorded, including repeats. Limits act as one only if their unseen cards are the same, even where the hand is known to lack the cards that differ.
 - A contradiction names the card, hand or limit at fault if one is enough to show it, given the hands' sizes and what `lacks` and `holds` recorded. If it takes several limits or hands together, it may only say that no deal fits.
 - Evidence that outgrows the table is reported as too large, even if it's also contradictory, unless one card, hand or limit shows that. How large a table some evidence needs may shrink between versions.
 - An index only has a meaning for the evidence that it came from. The same calls in the same order give the same indexes, and the same draws from the same seed.

@@ -59,6 +59,8 @@ A card is a number from 0 to 63, and a set of cards is a u64 in which card n is 
 
 A call that meets impossible evidence fails with a `Contradiction`, and changes nothing. Some only show when the facts are put together, in `Deals.new`. That can also fail with `TooLarge`, if 2^127 or more deals fit, or if counting them outgrows its `max_table_size`, which by default allows several hundred MB. It never approximates.
 
+Limits on the same hand and the same unseen cards act as one, with the highest minimum and the lowest maximum, even if their cards only became the same through play. So you can repeat a limit or narrow it in steps, and it needs no more table. One that adds nothing changes no count, odds, index or seeded draw. If they leave no number between them, `Deals.new` fails with `limit_cannot_be_met`.
+
 ## How it works
 Cards that have the same possible owners, and count toward the same limits, form a group. Dealing goes a step at a time, and each step gives one hand its share of one group. All that matters between steps is how many cards have counted toward each hand's size and each limit. Those counts are packed into a state, and dynamic programming finds the number of ways to finish from each state. An index then picks a path through the states, and a choice of cards at each step.
 
@@ -79,13 +81,11 @@ bench/main.stet gave about these times for single positions:
 
 The table grows exponentially with the number of hands, and of limits that cut across each other. Four hidden hands that each have limits on both suits and ranks can take a second to count, or outgrow the default size.
 
-Record each limit once, and not on every turn, since `play` keeps it up to date. A repeat counts as another limit, and ten copies of each limit on a suit can get a position like the third one refused as `TooLarge`.
-
 ## How far you can trust it
 **Proved,** for any evidence, and of the same code that runs
 - Each deal from `draw`, `draw_into`, `draw_many` and `at` fits all the evidence. So it has each unseen card in exactly one hand, and no other card.
 - Each deal that fits has exactly one index below `count()`, and each of those indexes has one deal. `at` and `index_of` undo each other, so the count is exact. It's never 0, which a caller's proofs can use.
-- `Deals.new` reports a contradiction only if no deal fits, and never succeeds if none does.
+- `Deals.new` reports a contradiction only if no deal fits, and never succeeds if none does. If two limits on the same hand and cards leave no number between them, it reports a contradiction however small the table.
 - `odds().ways(hand, card)` is exactly the number of deals that fit and have the card in that hand.
 - `draw` and `draw_into` give the deal whose index is the first number below the count that they take from the generator. Each try is the low bits of two fresh words, with enough bits for any index. So they're as even as the generator's words are.
 - `draw_many` gives the deals that repeated `draw`s would, and leaves the generator where they would. So it's as even.
@@ -94,7 +94,7 @@ Record each limit once, and not on every turn, since `play` keeps it up to date.
 - `allows` accepts exactly the deals that fit, and `index_of` returns none for exactly those that don't.
 - `draw_into` and `draw_many` don't allocate.
 
-The claims to read are in deals.stet, proved.stet and core/evidence.stet. core/meaning.stet says what it is for a deal to fit, and core/uniform.stet what a draw takes from the generator. core/proofs/ has only lemmas.
+The claims to read are in deals.stet, proved.stet, core/evidence.stet and core/limits.stet. core/meaning.stet says what it is for a deal to fit, and core/uniform.stet what a draw takes from the generator. core/proofs/ has only lemmas.
 
 **Where the proofs stop**
 - They're about calls that return. The code that turns an index into a deal has its bounds and its arithmetic proved too, but the code that counts and works out odds keeps about 55 guards. One of those that failed would be a panic, and never a wrong answer.
@@ -107,7 +107,8 @@ The claims to read are in deals.stet, proved.stet and core/evidence.stet. core/m
 
 **Only tested**
 - Draws are even with the standard generator, by how often each deal and each range of indexes comes up.
-- Which deal each index and each seed has. They're compared with a plain version of the numbering on random evidence, and the load's counts, odds and draws match checksums from before the package was tuned.
+- Which deal each index and each seed has. They're compared with a plain version of the numbering on random evidence, and the load's counts, odds and draws match recorded checksums.
+- Repeated and narrowed limits give the same indexes and draws as one limit, in as small a table. Random games are compared with their limits recorded once, at several sizes of table. The step that combines them is proved to leave one for each hand and set of cards, with the right ends.
 - Evidence is refused as `TooLarge` only if it has 2^127 deals or outgrows the table. Random decks on both sides of 2^127 are compared with a formula.
 - A contradiction names a card, a hand or a limit that's at fault, if one is enough to show it. Small random evidence is compared with a list of every hand.
 - `chance`, which divides the exact odds as floats, the errors' messages, and the module `standard`.

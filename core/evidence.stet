@@ -103,7 +103,7 @@ pub fn Evidence.holds(edit self, hand: Size, cards: Cards) fails Contradiction {
 }
 
 // Records how many of these cards a hand has now, as when a bid promises five or six trumps. Cards
-// that have already been seen don't count.
+// that have already been seen don't count. Limits on the same hand and cards act as one.
 pub fn Evidence.holds_between(
   edit self,
   hand: Size,

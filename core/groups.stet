@@ -5,10 +5,13 @@ part proofs/groups
 must only panic explicitly
 
 import ./cards { Cards, Count, lowest }
-import ./evidence { Contradiction, Evidence, Hand, Limit, held_by_elimination, places_each_once }
+import ./evidence {
+  Contradiction, Evidence, Hand, Limit, have_clash, held_by_elimination, places_each_once,
+}
 import ./holdings {
   Holdings, held_before, held_before_is_union, held_by, is_met, meets, misses_held_before,
 }
+import ./limits { combine }
 
 pub data Grouping {
   holdings: Holdings,
@@ -56,6 +59,7 @@ pub fn group_cards(evidence: Evidence) -> Grouping fails Contradiction {
   }
 
   claim every deal: List<Cards> { evidence.fits(deal) == (succeeds and result.accepts(deal)) }
+  claim if have_clash(evidence.limits) { fails }
 
   holdings = find_holdings(evidence)
   prove every deal: List<Cards> {
@@ -127,6 +131,7 @@ fn find_holdings(evidence: Evidence) -> Holdings fails Contradiction {
 fn open_limits(evidence: Evidence, holdings: Holdings) -> List<Limit> fails Contradiction {
   proved require are_holdings_of(holdings, evidence)
   claim if succeeds { holdings.has_room_for(result) }
+  claim if have_clash(evidence.limits) { fails }
   claim every deal: List<Cards> {
     if is_within(evidence, holdings.contested, deal) {
       (has_sizes(deal, evidence.hands) and meets(deal, evidence.limits))
@@ -146,11 +151,12 @@ fn open_limits(evidence: Evidence, holdings: Holdings) -> List<Limit> fails Cont
     add_limit(edit limits, open_size(at, hand, contested) else fail :hand_size_cannot_be_met(at))
   }
 
-  for at, limit in evidence.limits {
+  combined = combine(evidence.limits)
+  for at, limit in combined {
+    invariant every done in combined[..at] { done.at_least <= done.at_most }
     invariant every deal: List<Cards> {
       if is_within(evidence, contested, deal) {
-        (has_sizes(deal, evidence.hands) and meets(deal, evidence.limits[..at]))
-          == meets(deal, limits)
+        (has_sizes(deal, evidence.hands) and meets(deal, combined[..at])) == meets(deal, limits)
       }
     }
 
@@ -184,6 +190,7 @@ fn open_size(at: Size, hand: Hand, contested: Cards) -> Limit? {
 }
 
 fn open_limit(limit: Limit, hand: Hand, contested: Cards) -> Limit? {
+  claim if limit.at_least > limit.at_most { result is none }
   claim if result is some(open) { is_open(open, limit.hand, hand.possible & contested) }
   claim every held: Cards {
     if is_between(hand.possible, contested, held) and held.count_ones() == hand.size {

@@ -109,15 +109,21 @@ test "a table that's too large is refused, and not approximated" {
   expect Deals.new(evidence, max_table_size: 6).count() == 1287 * 1287 + 2 * 1716 * 1716
 }
 
-// A limit only takes room if its cards are in several groups, so another limit splits the suit.
+// A limit only takes room if its cards are in several groups, so another limit splits the suit. The
+// 400 limits differ in which of hand 2's cards they include.
 test "the room that many limits take counts toward the table's size" {
-  var evidence = fresh([13, 13])
+  var evidence = fresh([13, 13, 13])
+  evidence.holds(2, suit(2))
+  evidence.lacks(2, ~suit(2))
   evidence.holds_between(0, 1, 1, 1)
   evidence.holds_between(0, suit(0), 5, 7)
   count = 495 * 1287 + (792 + 924) * 1716
   expect Deals.new(evidence, max_table_size: 17).count() == count
 
-  for _ in 0..400 { evidence.holds_between(0, suit(0), 5, 7) }
+  for others in 1..=400 {
+    evidence.holds_between(0, suit(0) | (u64(others) << 26), 5, 7)
+  }
+
   expect Deals.new(evidence, max_table_size: 17) fails :table_is_full(17)
   expect Deals.new(evidence).count() == count
 }
