@@ -81,8 +81,14 @@ pub fn Evidence.lacks(edit self, hand: Size, cards: Cards) {
 // Records that a hand has all of these cards, as when they were passed to it.
 pub fn Evidence.holds(edit self, hand: Size, cards: Cards) fails Contradiction {
   require hand < @hands.size
-  claim fails == (cards & ~(old @unseen) != 0)
+  claim fails == any card in 0..64 { has(cards, card) and (old self).rules_out(hand, card) }
   claim if fails { identical(self, old self) }
+  claim if fails {
+    every deal: List<Cards> {
+      if @fits(deal) { deal[hand] & cards != cards }
+    }
+  }
+
   claim if succeeds {
     every deal: List<Cards> {
       @fits(deal) == ((old self).fits(deal) and deal[hand] & cards == cards)
@@ -128,6 +134,7 @@ pub fn Evidence.holds_between(
 // that had at least five trumps and plays one has at least four.
 pub fn Evidence.play(edit self, hand: Size, card: Card) fails Contradiction {
   require hand < @hands.size
+  claim fails == (old self).rules_out(hand, card)
   claim if fails { identical(self, old self) }
   claim if fails {
     every deal: List<Cards> {
