@@ -1,7 +1,6 @@
 # Notes
 
 ## Open questions about the spec
-- **Should `holds` refuse a card that the hand is known to lack?** `play` does, and changes nothing. `holds` records it, and then every `Deals.new` reports the contradiction, so a caller who may want to take a fact back has to keep a copy of the evidence.
 - **How large is a deck?** The spec speaks of masks, so a set of cards is 64 bits. A game with a larger deck has to number just its unseen cards, and can't have more than 64 of those.
 - **How large is a count?** Counts and indexes are exact up to 2^127 - 1, which is three billion times the number of bridge deals. Evidence that more deals fit is refused. A fresh 52-card deck in seven or more even hands is such a case.
 - **What is a "passed card"?** It's taken to be a card whose face the observer saw. A card that goes face down from one hidden hand to another can't be recorded.
@@ -15,9 +14,12 @@
 5. If no deal fits my evidence, I'm told so. Nothing that I recorded is dropped or loosened to make one fit.
 6. Recording a fact never rules out a deal that agrees with it, so the real deal is always among those counted.
 7. Recording a limit again never gets my evidence refused.
+8. `holds` refuses only cards that no fitting deal has together in that hand, and a refusal changes nothing.
 
 ## Other rules
 - A fact is about the hand as it is when the fact is recorded. Cards that have already been seen don't count toward a limit, and `lacks` ignores them, but `holds` refuses them.
+- `play` and `holds` refuse an unseen card if the hand is empty, lacks it, or has a limit of none that includes it, or if another hand holds it. Any other contradiction is left to `Deals.new`.
+- If any card given to `holds` isn't unseen, it fails with `card_is_not_hidden`, and otherwise with `hand_cannot_hold`. Either names the lowest such card.
 - What was known of a hand doesn't apply to a card that it receives later.
 - A limit whose minimum is above its maximum is a contradiction, which `Deals.new` reports. For limits that act as one, it names their highest minimum and lowest maximum, as in "from 6 to 5".
 - `evidence.limits` lists every limit that was recorded, including repeats. Limits act as one only if their unseen cards are the same, even where the hand is known to lack the cards that differ.

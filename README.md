@@ -42,7 +42,7 @@ A card is a number from 0 to 63, and a set of cards is a u64 in which card n is 
 |-|-|
 | `Evidence.new(unseen, hand_sizes)` | The cards that you can't see, and how many each hand has |
 | `lacks(hand, cards)` | The hand has none of these |
-| `holds(hand, cards)` | The hand has all of these |
+| `holds(hand, cards)` | The hand has all of these. If `play` would refuse one of them, none is recorded |
 | `holds_between(hand, cards, at_least, at_most)` | The hand now has that many of these. For no maximum, pass 64 |
 | `play(hand, card)` | The card left the hand face up. Sizes and limits are adjusted for you |
 | `receive(hand, card)` | A card that had been seen went into the hand |
@@ -91,6 +91,7 @@ The table grows exponentially with the number of hands, and of limits that cut a
 - `draw_many` gives the deals that repeated `draw`s would, and leaves the generator where they would. So it's as even.
 - Recording a fact keeps exactly the deals that agree with it, so nothing is relaxed and no possible deal is lost. That includes how `play` and `receive` adjust what was known before.
 - A fact that's refused leaves the evidence as it was, and `play` refuses a card only if no deal that fits has it in that hand.
+- `holds` refuses its cards just if `play` would refuse one of them, and so only if no deal that fits has them all in that hand.
 - `allows` accepts exactly the deals that fit, and `index_of` returns none for exactly those that don't.
 - `draw_into` and `draw_many` don't allocate.
 
@@ -111,6 +112,7 @@ The claims to read are in deals.stet, proved.stet, core/evidence.stet and core/l
 - Repeated and narrowed limits give the same indexes and draws as one limit, in as small a table. Random games are compared with their limits recorded once, at several sizes of table. The step that combines them is proved to leave one for each hand and set of cards, with the right ends.
 - Evidence is refused as `TooLarge` only if it has 2^127 deals or outgrows the table. Random decks on both sides of 2^127 are compared with a formula.
 - A contradiction names a card, a hand or a limit that's at fault, if one is enough to show it. Small random evidence is compared with a list of every hand.
+- `play` and `holds` do refuse a card that the hand is known to lack, and `holds` names the lowest.
 - `chance`, which divides the exact odds as floats, the errors' messages, and the module `standard`.
 - A program that imports the package and calls `at(0)`, `odds` and the three draws is warned of no guard or loop by `stet check`, though `stet add` reports those that the package has. slow/importer.sh checks that, and isn't part of `stet test --scripts`.
 - Calls with valid arguments come to an end and don't panic. Small random games are compared with a list of every deal, full-size counts with a plain version and with known figures, and whole games are played to see that the real deal always has an index. Odd and untrue evidence is tried at full size too.

@@ -78,7 +78,8 @@ pub fn Evidence.lacks(edit self, hand: Size, cards: Cards) {
   @hands[hand].possible &= ~cards
 }
 
-// Records that a hand has all of these cards, as when they were passed to it.
+// Records that a hand has all of these cards, as when they were passed to it. If `play` would
+// refuse one of them, so does this, and it records none.
 pub fn Evidence.holds(edit self, hand: Size, cards: Cards) fails Contradiction {
   require hand < @hands.size
   claim fails == any card in 0..64 { has(cards, card) and (old self).rules_out(hand, card) }
@@ -97,6 +98,10 @@ pub fn Evidence.holds(edit self, hand: Size, cards: Cards) fails Contradiction {
 
   seen = cards & ~@unseen
   if seen != 0 { fail :card_is_not_hidden(lowest(seen)) }
+  for card in 0..64 {
+    if has(cards, card) and @rules_out(hand, card) { fail :hand_cannot_hold(hand, card) }
+  }
+
   for other in 0..@hands.size {
     if other != hand { @hands[other].possible &= ~cards }
   }

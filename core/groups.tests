@@ -31,10 +31,10 @@ test "a card with one possible owner is known, and counts toward that hand's lim
   expect grouping.limits.has(Limit { hand: 2, cards: 0x00c, at_least: 1, at_most: 1 })
 }
 
-test "a card that was passed to two hands has no owner" {
+test "a card has no owner if the hand that it was passed to lacks it" {
   var evidence = three_suits()
   evidence.holds(0, 0x010)
-  evidence.holds(1, 0x030)
+  evidence.lacks(0, 0x030)
   expect group_cards(evidence) fails :card_has_no_owner(4)
 }
 

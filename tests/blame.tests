@@ -37,6 +37,13 @@ test "a limit that can't be met isn't taken for a table that's too small" {
 
 const small_deck: Cards = 0b11_1111
 
+// This is what `holds` records, but it's never refused.
+fn bar_from_others(edit evidence: Evidence, hand: Size, cards: Cards) {
+  for other in 0..evidence.hands.size {
+    if other != hand { evidence.lacks(other, cards) }
+  }
+}
+
 // The facts needn't be true of any deal.
 fn any_evidence(edit rng: Rng) -> Evidence {
   var sizes = List.filled(rng.between(2, 4), 0)
@@ -47,7 +54,7 @@ fn any_evidence(edit rng: Rng) -> Evidence {
     (hand, cards) = (rng.below(sizes.size), rng.next() & small_deck)
     match rng.below(6) {
       0 => evidence.lacks(hand, cards & rng.next())
-      1 => evidence.holds(hand, cards & rng.next())
+      1 => bar_from_others(edit evidence, hand, cards & rng.next())
       2 => evidence.holds_between(hand, cards & rng.next(), 0, 0)
       else => evidence.holds_between(hand, cards, rng.below(3), rng.between(1, 3))
     }
