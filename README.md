@@ -61,6 +61,8 @@ A call that meets impossible evidence fails with a `Contradiction`, and changes 
 
 Limits on the same hand and the same unseen cards act as one, with the highest minimum and the lowest maximum, even if their cards only became the same through play. So you can repeat a limit or narrow it in steps, and it needs no more table. One that adds nothing changes no count, odds, index or seeded draw. If they leave no number between them, `Deals.new` fails with `limit_cannot_be_met`.
 
+Within a version of this package, the same calls give the same deals. An index or a seed may mean another deal in a later version, so to keep a deal, save its cards.
+
 ## How it works
 Cards that have the same possible owners, and count toward the same limits, form a group. Dealing goes a step at a time, and each step gives one hand its share of one group. All that matters between steps is how many cards have counted toward each hand's size and each limit. Those counts are packed into a state, and dynamic programming finds the number of ways to finish from each state. An index then picks a path through the states, and a choice of cards at each step.
 

@@ -1,6 +1,5 @@
-// A plain version of the order in which deals are numbered and drawn. Callers may have kept an
-// index or a seed, so a faster design has to give the same deals. It calls nothing of the
-// package's.
+// A plain version of the order in which deals are numbered and drawn. A later version may
+// choose another order, and this then has to follow. It calls nothing of the package's.
 import deals { Cards, Evidence, Limit }
 import random { Rng }
 
