@@ -59,7 +59,7 @@ A card is a number from 0 to 63, and a set of cards is a u64 in which card n is 
 
 A call that meets impossible evidence fails with a `Contradiction`, and changes nothing. Some only show when the facts are put together, in `Deals.new`. That can also fail with `TooLarge`, if 2^127 or more deals fit, or if counting them outgrows its `max_table_size`, which by default allows several hundred MB. It never approximates.
 
-Limits on the same hand and the same unseen cards act as one, with the highest minimum and the lowest maximum, even if their cards only became the same through play. So you can repeat a limit or narrow it in steps, and it needs no more table. One that adds nothing changes no count, odds, index or seeded draw. If they leave no number between them, `Deals.new` fails with `limit_cannot_be_met`.
+Limits on the same hand and the same unseen cards act as one, with the highest minimum and the lowest maximum, even if their cards only became the same through play. So you can repeat a limit or narrow it in steps, and they need no more table than that one limit would. One that adds nothing changes no count, odds, index or seeded draw. If they leave no number between them, `Deals.new` fails with `limit_cannot_be_met`.
 
 Within a version of this package, the same calls give the same deals. An index or a seed may mean another deal in a later version, so to keep a deal, save its cards.
 
