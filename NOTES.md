@@ -12,19 +12,26 @@ None.
 6. Recording a fact never rules out a deal that agrees with it, so the real deal is always among those counted.
 7. Recording a limit again never gets my evidence refused.
 8. `holds` refuses only cards that no fitting deal has together in that hand, and a refusal changes nothing.
+9. Every deal that I'm given has each hand's points within every range that I recorded, as adjusted by play.
+10. Every deal that fits, points included, has exactly one index and is equally likely to be drawn.
+11. Recording points, and playing or receiving cards afterward, keeps exactly the deals that agree.
 
 ## Other rules
 - There are at most 64 cards. A game with a larger deck has to number just its unseen cards, and can't have more than 64 of those.
 - Counts and indexes are exact up to 2^127 - 1, and evidence that more deals fit is refused. A fresh 52-card deck in seven or more even hands is such a case.
 - A passed card is one whose face was seen. A card that goes face down from one hidden hand to another can't be recorded.
 - A fact is about the hand as it is when the fact is recorded. Cards that have already been seen don't count toward a limit, and `lacks` ignores them, but `holds` refuses them.
-- `play` and `holds` refuse an unseen card if the hand is empty, lacks it, or has a limit of none that includes it, or if another hand holds it. Any other contradiction is left to `Deals.new`.
+- `play` and `holds` refuse an unseen card if the hand is empty, lacks it, or has a limit of none that includes it, if the card alone is worth more than the maximum of one of the hand's point limits, or if another hand holds it. Any other contradiction is left to `Deals.new`.
 - If any card given to `holds` isn't unseen, it fails with `card_is_not_hidden`, and otherwise with `hand_cannot_hold`. Either names the lowest such card.
-- What was known of a hand doesn't apply to a card that it receives later.
+- What was known of a hand doesn't apply to a card that it receives later. So that card counts nothing toward earlier point limits, even when it's played again.
+- A card that a hand plays takes its points off both ends of the hand's point limits, and the minimum stops at 0. That includes a maximum of 2,000, which stays above all the points that are left.
 - A limit whose minimum is above its maximum is a contradiction, which `Deals.new` reports. For limits that act as one, it names their highest minimum and lowest maximum, as in "from 6 to 5".
 - `evidence.limits` lists every limit that was recorded, including repeats. Limits act as one only if their unseen cards are the same, even where the hand is known to lack the cards that differ.
+- Point limits on one hand act as one if their scales agree on every unseen card, and are never combined with limits on numbers of cards. `evidence.point_limits` lists every one that was recorded.
+- `Deals.new` names a point limit, however small the table, if its range is empty or lies wholly below the least or above the most that the hand could have, given its size and what `lacks` and `holds` recorded. If a card, a hand or a limit on a number of cards is at fault too, that may be named instead. Any other contradiction that involves points may only say that no deal fits, or that the evidence is too large.
+- Three hidden bridge hands, each with a range of high-card points and limits on its suits, fit the default table.
 - A contradiction names the card, hand or limit at fault if one is enough to show it, given the hands' sizes and what `lacks` and `holds` recorded. If it takes several limits or hands together, it may only say that no deal fits.
 - Evidence that outgrows the table is reported as too large, even if it's also contradictory, unless one card, hand or limit shows that. So a contradiction that takes several different limits may be reported as too large. How large a table some evidence needs may shrink between versions.
 - An index only has a meaning for the evidence that it came from. Within a version, the same calls in the same order give the same indexes, and the same draws from the same seed. In a later version, either may mean another deal.
 - `draw_many` leaves the generator where as many single draws would. A list that doesn't hold a whole number of deals is the caller's mistake, and panics.
-- A hand, a card, a limit's end or an index that's out of range is the caller's mistake, and panics.
+- A hand, a card, a card's points, a limit's end or an index that's out of range is the caller's mistake, and panics.
