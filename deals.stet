@@ -11,6 +11,7 @@ import ./core/graph { Graph }
 import ./core/indexes
 import ./core/numbering { deal_at, deal_has_an_index, index_has_a_deal }
 import ./core/odds
+import ./core/scales
 import ./core/uniform { are_drawn, is_drawn }
 
 pub type Card = cards.Card
@@ -22,8 +23,11 @@ pub type Evidence = evidence.Evidence
 pub type Hand = evidence.Hand
 pub type Limit = evidence.Limit
 pub type Odds = odds.Odds
+pub type Points = scales.Points
+pub type Scale = scales.Scale
 pub type TableSize = explore.TableSize
 pub type TooLarge = explore.TooLarge
+pub type Worth = scales.Worth
 
 // Many limits that overlap can make the table grow exponentially. This stops it at a few hundred
 // MB.

@@ -3,7 +3,7 @@
 
 pub module
 
-import ./deals { Card, Cards }
+import ./deals { Card, Cards, Scale }
 
 // A card's number is 13 times its suit's position here, plus its rank's.
 const suit_letters = "CDHS"
@@ -14,6 +14,9 @@ pub const diamonds: Cards = clubs << 13
 pub const hearts: Cards = clubs << 26
 pub const spades: Cards = clubs << 39
 pub const deck: Cards = clubs | diamonds | hearts | spades
+
+// An ace is worth 4, a king 3, a queen 2 and a jack 1.
+pub const high_card_points: Scale = Scale.new(List.filled_by(52, card => max(card % 13 - 8, 0)))
 
 pub type NameError = not_a_card(Text) | repeated(Text)
 

@@ -20,3 +20,9 @@ test "a bad name is refused" {
   expect card(each("", "Q", "SQ", "1S", "10S", "QX", "é")) fails :not_a_card(_)
   expect cards("QS 2C QS") fails :repeated("QS")
 }
+
+test "only aces, kings, queens and jacks have high-card points" {
+  suit = each("C", "D", "H", "S")
+  expect ["A", "K", "Q", "J"].map(rank => high_card_points.worth(card(rank + suit))) == [4, 3, 2, 1]
+  expect high_card_points.points(u64.max_value()) == 40
+}

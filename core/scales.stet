@@ -1,0 +1,56 @@
+// What each card is worth in some game, and so how many points a set of cards has.
+
+must only panic explicitly
+
+import arrays
+import ./cards { Card, Cards, has, only }
+
+// The points of one card.
+pub type Worth = Int where 0 <= it <= 31
+
+// The points of a hand. No 64 cards are worth 2,000, so as a maximum that means none.
+pub type Points = Int where 0 <= it <= 2000
+
+// `digits[n]` has the cards whose worth has bit n set, so adding up a hand takes no loop.
+pub type Scale { internal readonly digits: [Cards; 5] }
+
+Scale is Equal
+
+// Card n is worth `worths[n]`, and any card past the end of the list is worth nothing.
+pub fn Scale.new(worths: [Int]) -> Scale {
+  require worths.size <= 64, worths.all(worth => 0 <= worth <= 31)
+  claim every card in 0..64 { result.worth(card) == (worths.get(card) else 0) }
+
+  Scale { digits: arrays.map([0, 1, 2, 3, 4], place => with_digit(worths, place)) }
+}
+
+fn with_digit(worths: [Int], place: Card) -> Cards {
+  require worths.size <= 64
+  claim every card in 0..64 {
+    has(result, card) == (((worths.get(card) else 0) >> place) & 1 == 1)
+  }
+
+  var found: Cards = 0
+  for card, worth in worths {
+    if (worth >> place) & 1 == 1 { found |= only(card) }
+  }
+
+  found
+}
+
+pub fn Scale.worth(self, card: Card) -> Worth {
+  Int(has(@digits[0], card))
+    + 2 * Int(has(@digits[1], card))
+    + 4 * Int(has(@digits[2], card))
+    + 8 * Int(has(@digits[3], card))
+    + 16 * Int(has(@digits[4], card))
+}
+
+// What the cards are worth together.
+pub fn Scale.points(self, cards: Cards) -> Points {
+  (cards & @digits[0]).count_ones()
+    + 2 * (cards & @digits[1]).count_ones()
+    + 4 * (cards & @digits[2]).count_ones()
+    + 8 * (cards & @digits[3]).count_ones()
+    + 16 * (cards & @digits[4]).count_ones()
+}
