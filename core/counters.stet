@@ -4,14 +4,13 @@ part proofs/counters
 must only panic explicitly
 
 import ./cards { Cards, counts_add }
-import ./evidence { Limit }
 import ./fields { Counts, Field, Group, are_small, have_fields, is_live, largest_stored }
 import ./groups { is_whole }
-import ./holdings { Holdings, held_by, is_met, meets }
+import ./holdings { Holdings, OpenLimit, held_by, is_met, meets }
 import ./states { Row, lane_of, row_size }
 
 // What a deal has to meet, and where a state has each limit's count.
-pub data Terms { holdings: Holdings, limits: List<Limit>, fields: List<Field> }
+pub data Terms { holdings: Holdings, limits: List<OpenLimit>, fields: List<Field> }
   where limits.size == fields.size
 
 pub spec fn Terms.accept(self, deal: [Cards]) -> Bool {
@@ -48,7 +47,7 @@ pub data Counter {
   highest_settled: i8,
 }
 
-pub spec fn is_run_of(limits: [Limit], hand: Int, start: Int, end: Int) -> Bool {
+pub spec fn is_run_of(limits: [OpenLimit], hand: Int, start: Int, end: Int) -> Bool {
   0 <= start <= end <= limits.size
     and every at, limit in limits { (limit.hand == hand) == (start <= at < end) }
 }
@@ -77,14 +76,14 @@ pub fn add_counters(
     invariant terms.are_counters_to(group, hand, counters[(old counters).size..], at)
 
     if terms.limits[at].cards & group.cards == 0 { continue }
-    others: [Limit] = if at == start { terms.limits[start + 1..end] } else { [] }
+    others: [OpenLimit] = if at == start { terms.limits[start + 1..end] } else { [] }
     added = counter(terms, group, at, others)
     counters.push(added)
   }
 }
 
 // `others` has more limits of the same hand, which may show sooner that this one can't be met.
-fn counter(terms: Terms, group: Group, at: Size, others: [Limit]) -> Counter {
+fn counter(terms: Terms, group: Group, at: Size, others: [OpenLimit]) -> Counter {
   require at < terms.limits.size
   proved require every other in others {
     other.hand == terms.limits[at].hand and terms.limits.has(other)
@@ -113,7 +112,7 @@ fn counter(terms: Terms, group: Group, at: Size, others: [Limit]) -> Counter {
 
 // Returns bounds on how many of the later cards a hand with these limits can get. Limits on
 // different cards add up, so each bound uses as many as it can that don't overlap.
-fn range_to_come(later: Cards, limits: [Limit]) -> (Int, Int) {
+fn range_to_come(later: Cards, limits: [OpenLimit]) -> (Int, Int) {
   claim 0 <= result.0 <= 64, 0 <= result.1 <= later.count_ones()
   claim every held: Cards {
     if are_met(limits, held) { result.0 <= (held & later).count_ones() <= result.1 }

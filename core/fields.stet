@@ -3,8 +3,8 @@
 part proofs/fields
 
 import ./cards { Cards, Count, Shift }
-import ./evidence { Limit }
 import ./groups { is_partition }
+import ./holdings { OpenLimit }
 import ./states { Row, lane_of, row_size }
 
 // A group, and all the cards that are dealt after it.
@@ -81,13 +81,13 @@ pub spec fn Field.misses(self, other: Field) -> Bool {
 }
 
 // Dealing has begun on the limit's cards by the end of this group, and hadn't ended before it.
-pub spec fn is_live(limit: Limit, group: Group) -> Bool {
+pub spec fn is_live(limit: OpenLimit, group: Group) -> Bool {
   opaque
   limit.cards & (group.cards | group.later) != 0 and limit.cards & ~group.later != 0
 }
 
 // The limits that are live during this group have fields of their own, which are wide enough.
-pub spec fn have_fields(limits: [Limit], fields: [Field], group: Group) -> Bool {
+pub spec fn have_fields(limits: [OpenLimit], fields: [Field], group: Group) -> Bool {
   opaque
   limits.size == fields.size
     and (every at, limit in limits {
@@ -105,7 +105,7 @@ pub spec fn have_fields(limits: [Limit], fields: [Field], group: Group) -> Bool 
 }
 
 // Returns a field for each limit, and the number of words in a state.
-pub fn assign_fields(limits: [Limit], groups: [Group], all: Cards) -> (List<Field>, Size) {
+pub fn assign_fields(limits: [OpenLimit], groups: [Group], all: Cards) -> (List<Field>, Size) {
   proved require are_in_turn(groups, all)
   proved require every limit in limits { limit.cards & ~all == 0 }
   claim result.0.size == limits.size
@@ -138,7 +138,7 @@ pub fn assign_fields(limits: [Limit], groups: [Group], all: Cards) -> (List<Fiel
 }
 
 // A limit with no real maximum is settled as soon as it reaches its minimum.
-pub fn largest_stored(limit: Limit) -> Count {
+pub fn largest_stored(limit: OpenLimit) -> Count {
   if limit.at_most >= limit.cards.count_ones() { limit.at_least } else { limit.at_most }
 }
 
@@ -146,7 +146,7 @@ pub fn largest_stored(limit: Limit) -> Count {
 type FreeBits { words: List<u64> where it.size >= 1 = [u64.max_value()] }
 
 // Gives a field to each limit that begins in this group and goes on after it.
-fn FreeBits.claim_fields(edit self, limits: [Limit], group: Group, edit fields: [Field]) {
+fn FreeBits.claim_fields(edit self, limits: [OpenLimit], group: Group, edit fields: [Field]) {
   require fields.size == limits.size
   spec left = group.cards | group.later
 
@@ -164,13 +164,13 @@ fn FreeBits.claim_fields(edit self, limits: [Limit], group: Group, edit fields: 
   }
 }
 
-fn begins_in(limit: Limit, group: Group) -> Bool {
+fn begins_in(limit: OpenLimit, group: Group) -> Bool {
   limit.cards & group.cards != 0
     and limit.cards & ~(group.cards | group.later) == 0
     and limit.cards & group.later != 0
 }
 
-fn FreeBits.release_fields(edit self, limits: [Limit], group: Group, fields: [Field]) {
+fn FreeBits.release_fields(edit self, limits: [OpenLimit], group: Group, fields: [Field]) {
   require fields.size == limits.size
   proved require are_claimed(limits, fields, self, group.cards | group.later)
   claim are_claimed(limits, fields, self, group.later)

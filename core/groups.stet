@@ -6,10 +6,12 @@ must only panic explicitly
 
 import ./cards { Cards, Count, lowest }
 import ./evidence {
-  Contradiction, Evidence, Hand, Limit, have_clash, held_by_elimination, places_each_once,
+  Contradiction, Evidence, Hand, Limit, have_clash, held_by_elimination, is_obeyed, obeys,
+  places_each_once,
 }
 import ./holdings {
-  Holdings, held_before, held_before_is_union, held_by, is_met, meets, misses_held_before,
+  Holdings, OpenLimit, held_before, held_before_is_union, held_by, is_met, meets,
+  misses_held_before,
 }
 import ./limits { combine }
 
@@ -18,7 +20,7 @@ pub data Grouping {
   // Each group has at least two possible owners.
   groups: List<Cards>,
   // What the groups' cards still have to meet. Each hand's size is one of these.
-  limits: List<Limit>,
+  limits: List<OpenLimit>,
 }
 
 pub spec fn Grouping.accepts(self, deal: [Cards]) -> Bool {
@@ -66,7 +68,7 @@ pub fn group_cards(evidence: Evidence) -> Grouping fails Contradiction {
     evidence.fits(deal)
         == (holdings.admits(deal)
           and has_sizes(deal, evidence.hands)
-          and meets(deal, evidence.limits))
+          and obeys(deal, evidence.limits))
       and if holdings.admits(deal) { is_within(evidence, holdings.contested, deal) }
   } by {
     fitting_is_admitted(evidence, holdings, deal)
@@ -128,19 +130,19 @@ fn find_holdings(evidence: Evidence) -> Holdings fails Contradiction {
   }
 }
 
-fn open_limits(evidence: Evidence, holdings: Holdings) -> List<Limit> fails Contradiction {
+fn open_limits(evidence: Evidence, holdings: Holdings) -> List<OpenLimit> fails Contradiction {
   proved require are_holdings_of(holdings, evidence)
   claim if succeeds { holdings.has_room_for(result) }
   claim if have_clash(evidence.limits) { fails }
   claim every deal: List<Cards> {
     if is_within(evidence, holdings.contested, deal) {
-      (has_sizes(deal, evidence.hands) and meets(deal, evidence.limits))
+      (has_sizes(deal, evidence.hands) and obeys(deal, evidence.limits))
         == (succeeds and meets(deal, result))
     }
   }
 
   contested = holdings.contested
-  var limits = List<Limit>()
+  var limits = List<OpenLimit>()
   for at, hand in evidence.hands {
     invariant every deal: List<Cards> {
       if is_within(evidence, contested, deal) {
@@ -156,7 +158,7 @@ fn open_limits(evidence: Evidence, holdings: Holdings) -> List<Limit> fails Cont
     invariant every done in combined[..at] { done.at_least <= done.at_most }
     invariant every deal: List<Cards> {
       if is_within(evidence, contested, deal) {
-        (has_sizes(deal, evidence.hands) and meets(deal, combined[..at])) == meets(deal, limits)
+        (has_sizes(deal, evidence.hands) and obeys(deal, combined[..at])) == meets(deal, limits)
       }
     }
 
@@ -168,7 +170,7 @@ fn open_limits(evidence: Evidence, holdings: Holdings) -> List<Limit> fails Cont
 }
 
 // A limit that every deal meets would only split groups for nothing.
-fn add_limit(edit limits: List<Limit>, limit: Limit) {
+fn add_limit(edit limits: List<OpenLimit>, limit: OpenLimit) {
   claim limits == old limits or limits == old limits + [limit]
   claim every deal: List<Cards> {
     meets(deal, limits) == (meets(deal, old limits) and is_met(limit, held_by(deal, limit.hand)))
@@ -177,7 +179,7 @@ fn add_limit(edit limits: List<Limit>, limit: Limit) {
   if limit.at_least > 0 or limit.at_most < limit.cards.count_ones() { limits.push(limit) }
 }
 
-fn open_size(at: Size, hand: Hand, contested: Cards) -> Limit? {
+fn open_size(at: Size, hand: Hand, contested: Cards) -> OpenLimit? {
   claim if result is some(open) { is_open(open, at, hand.possible & contested) }
   claim every held: Cards {
     if is_between(hand.possible, contested, held) {
@@ -189,12 +191,12 @@ fn open_size(at: Size, hand: Hand, contested: Cards) -> Limit? {
   narrow(size, hand.possible, contested)
 }
 
-fn open_limit(limit: Limit, hand: Hand, contested: Cards) -> Limit? {
+fn open_limit(limit: Limit, hand: Hand, contested: Cards) -> OpenLimit? {
   claim if limit.at_least > limit.at_most { result is none }
   claim if result is some(open) { is_open(open, limit.hand, hand.possible & contested) }
   claim every held: Cards {
     if is_between(hand.possible, contested, held) and held.count_ones() == hand.size {
-      is_met(limit, held) == (result is some(open) and is_met(open, held))
+      is_obeyed(limit, held) == (result is some(open) and is_met(open, held))
     }
   }
 
@@ -210,7 +212,7 @@ fn open_limit(limit: Limit, hand: Hand, contested: Cards) -> Limit? {
 fn can_fill_hand(limit: Limit, hand: Hand, contested: Cards) -> Bool {
   claim every held: Cards {
     if is_between(hand.possible, contested, held) and held.count_ones() == hand.size {
-      result or not is_met(limit, held)
+      result or not is_obeyed(limit, held)
     }
   }
 
@@ -227,11 +229,11 @@ fn can_fill_hand(limit: Limit, hand: Hand, contested: Cards) -> Bool {
 
 // Returns what a limit asks of the contested cards that its hand may hold, or none if they can't
 // meet it.
-fn narrow(limit: Limit, possible: Cards, contested: Cards) -> Limit? {
+fn narrow(limit: Limit, possible: Cards, contested: Cards) -> OpenLimit? {
   claim if result is some(open) { is_open(open, limit.hand, possible & contested) }
   claim every held: Cards {
     if is_between(possible, contested, held) {
-      is_met(limit, held) == (result is some(open) and is_met(open, held))
+      is_obeyed(limit, held) == (result is some(open) and is_met(open, held))
     }
   }
 
@@ -246,7 +248,7 @@ fn narrow(limit: Limit, possible: Cards, contested: Cards) -> Limit? {
   at_least = max(limit.at_least - known, 0)
   at_most = min(limit.at_most - known, cards.count_ones())
   if at_least > at_most { return none }
-  Limit { hand: limit.hand, cards, at_least, at_most }
+  OpenLimit { hand: limit.hand, cards, at_least, at_most }
 }
 
 // Splits each group that's partly inside the cards and partly outside.

@@ -27,8 +27,8 @@ test "a card with one possible owner is known, and counts toward that hand's lim
   evidence.holds_between(2, 0x00f, 3, 3)
   grouping = group_cards(evidence)
   expect grouping.holdings.known == [0, 0, 0x003]
-  expect grouping.limits.has(Limit { hand: 2, cards: 0xffc, at_least: 2, at_most: 2 })
-  expect grouping.limits.has(Limit { hand: 2, cards: 0x00c, at_least: 1, at_most: 1 })
+  expect grouping.limits.has(OpenLimit { hand: 2, cards: 0xffc, at_least: 2, at_most: 2 })
+  expect grouping.limits.has(OpenLimit { hand: 2, cards: 0x00c, at_least: 1, at_most: 1 })
 }
 
 test "a card has no owner if the hand that it was passed to lacks it" {

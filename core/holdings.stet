@@ -1,8 +1,8 @@
 // Which hands may hold which cards, once the cards that have only one possible owner are set aside.
 part proofs/holdings
 
-import ./cards { Cards }
-import ./evidence { Limit }
+import ./cards { Cards, Count }
+import ./evidence
 
 pub data Holdings {
   // The cards that had more than one possible owner.
@@ -11,6 +11,9 @@ pub data Holdings {
   known: List<Cards>,
   open: List<Cards>,
 } where known.size == open.size
+
+// What a hand's size or one of its limits asks of the contested cards that it may hold.
+pub data OpenLimit { hand: Size, cards: Cards, at_least: Count, at_most: Count }
 
 pub spec fn Holdings.is_sound(self) -> Bool {
   every hand in 0..@known.size {
@@ -39,16 +42,16 @@ pub spec fn held_by(deal: [Cards], hand: Int) -> Cards {
   if 0 <= hand < deal.size { deal[hand] } else { 0 }
 }
 
-pub spec fn is_met(limit: Limit, held: Cards) -> Bool {
+pub spec fn is_met(limit: OpenLimit, held: Cards) -> Bool {
   limit.at_least <= (held & limit.cards).count_ones() <= limit.at_most
 }
 
-pub spec fn meets(deal: [Cards], limits: [Limit]) -> Bool {
+pub spec fn meets(deal: [Cards], limits: [OpenLimit]) -> Bool {
   every limit in limits { is_met(limit, held_by(deal, limit.hand)) }
 }
 
 // Each limit is on cards that its hand may hold, and there are enough of them.
-pub spec fn Holdings.has_room_for(self, limits: [Limit]) -> Bool {
+pub spec fn Holdings.has_room_for(self, limits: [OpenLimit]) -> Bool {
   every limit in limits {
     limit.hand < @open.size
       and limit.cards & ~@open[limit.hand] == 0

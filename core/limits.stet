@@ -4,8 +4,7 @@
 must only panic explicitly
 
 import ./cards { Cards }
-import ./evidence { Limit, have_clash }
-import ./holdings { meets }
+import ./evidence { Limit, have_clash, obeys }
 
 // A combined limit stands where the first of its parts did, so a repeat changes no index.
 pub fn combine(limits: [Limit]) -> List<Limit> {
@@ -18,7 +17,7 @@ pub fn combine(limits: [Limit]) -> List<Limit> {
   }
 
   claim every one in result { has_ends_among(one, limits) }
-  claim every deal: List<Cards> { meets(deal, result) == meets(deal, limits) }
+  claim every deal: List<Cards> { obeys(deal, result) == obeys(deal, limits) }
   claim if have_clash(limits) {
     any one in result { one.at_least > one.at_most }
   }

@@ -9,10 +9,17 @@ pub spec fn Evidence.fits(self, deal: [Cards]) -> Bool {
     and (every at, held in deal {
       held & ~@hands[at].possible == 0 and held.count_ones() == @hands[at].size
     })
-    and every limit in @limits {
-      limit.hand < deal.size
-        and limit.at_least <= (deal[limit.hand] & limit.cards).count_ones() <= limit.at_most
-    }
+    and obeys(deal, @limits)
+}
+
+pub spec fn obeys(deal: [Cards], limits: [Limit]) -> Bool {
+  every limit in limits {
+    limit.hand < deal.size and is_obeyed(limit, deal[limit.hand])
+  }
+}
+
+pub spec fn is_obeyed(limit: Limit, held: Cards) -> Bool {
+  limit.at_least <= (held & limit.cards).count_ones() <= limit.at_most
 }
 
 // Two limits on the same hand and cards leave no number between them.

@@ -1,11 +1,11 @@
 // Chooses the order in which groups are dealt. Any order gives the same count, but a limit only
 // multiplies the number of states while some of its cards have been dealt and some haven't.
 import ./cards { Cards }
-import ./evidence { Limit }
 import ./groups { is_partition, splits_none }
+import ./holdings { OpenLimit }
 
 // Takes next whichever group leaves the fewest states, by a rough estimate.
-pub fn order_groups(edit groups: [Cards], limits: [Limit]) {
+pub fn order_groups(edit groups: [Cards], limits: [OpenLimit]) {
   claim is_reordered(groups, old groups)
 
   var dealt: Cards = 0
@@ -26,14 +26,14 @@ pub spec fn is_reordered(groups: [Cards], before: [Cards]) -> Bool {
   }
 }
 
-fn estimate_states(limits: [Limit], dealt: Cards) -> F64 {
+fn estimate_states(limits: [OpenLimit], dealt: Cards) -> F64 {
   var states = 1.0
   for limit in limits { states *= F64(distinct_counts(limit, dealt)) }
   states
 }
 
 // How many values the limit's counter can have once these cards have been dealt.
-fn distinct_counts(limit: Limit, dealt: Cards) -> Int {
+fn distinct_counts(limit: OpenLimit, dealt: Cards) -> Int {
   later = (limit.cards & ~dealt).count_ones()
   lowest = max(limit.at_least - later, 0)
   highest = min(limit.at_most, (limit.cards & dealt).count_ones())

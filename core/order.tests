@@ -1,14 +1,14 @@
 test "a limit's groups are kept together" {
   var groups: List<Cards> = [0x001, 0x010, 0x00e, 0x0e0]
   limits =
-    [0x00f, 0x0f0].map(cards => Limit { hand: 0, cards: u64(cards), at_least: 2, at_most: 2 })
+    [0x00f, 0x0f0].map(cards => OpenLimit { hand: 0, cards: u64(cards), at_least: 2, at_most: 2 })
   order_groups(edit groups, limits)
   expect groups == [0x001, 0x00e, 0x010, 0x0e0]
 }
 
 test "a counter has one value before its cards and after them, and one for all that settle it" {
-  limit = Limit { hand: 0, cards: 0xff, at_least: 1, at_most: 8 }
+  limit = OpenLimit { hand: 0, cards: 0xff, at_least: 1, at_most: 8 }
   expect distinct_counts(limit, 0) == 1 and distinct_counts(limit, 0xff) == 1
   expect distinct_counts(limit, 0x0f) == 2
-  expect distinct_counts(Limit { ..limit, at_most: 3 }, 0x0f) == 4
+  expect distinct_counts(OpenLimit { ..limit, at_most: 3 }, 0x0f) == 4
 }

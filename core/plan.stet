@@ -8,10 +8,10 @@ must only panic explicitly
 
 import ./cards { Cards, lowest }
 import ./counters { Counter, Terms, add_counters }
-import ./evidence { Contradiction, Limit }
+import ./evidence { Contradiction }
 import ./fields { Group, assign_fields, have_fields, in_turn, left_at }
 import ./groups { Grouping, splits_none }
-import ./holdings { Holdings, held_by, is_met, meets, misses_held_before }
+import ./holdings { Holdings, OpenLimit, held_by, is_met, meets, misses_held_before }
 import ./steps { Progress, Seat, Step, are_seated, are_steps, is_step, none_may_hold, progress_at }
 
 // The lists are flat, so that a plan takes few allocations.
@@ -116,7 +116,7 @@ fn remove_barred_cards(edit grouping: Grouping) fails Contradiction {
   }
 
   for at in 0..grouping.limits.size {
-    Limit { hand, cards: barred, at_most, .. } = grouping.limits[at]
+    OpenLimit { hand, cards: barred, at_most, .. } = grouping.limits[at]
     if at_most > 0 or barred == 0 { continue }
     spec was = grouping
     grouping.holdings.open[hand] &= ~barred
@@ -138,7 +138,7 @@ fn remove_barred_cards(edit grouping: Grouping) fails Contradiction {
 }
 
 // Returns the hand that's in each seat, and a run for each hand.
-fn seat_hands(holdings: Holdings, limits: [Limit]) -> (List<Size>, List<Run>) {
+fn seat_hands(holdings: Holdings, limits: [OpenLimit]) -> (List<Size>, List<Run>) {
   proved require are_by_hand(limits)
   claim result.0.size <= 64,
     are_seated(holdings, result.0),

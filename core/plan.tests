@@ -2,7 +2,7 @@ import ./cards { Count }
 import ./states { Row, row_size }
 
 // Each hand may hold the cards that its limits are on.
-fn plan_of(groups: [Cards], limits: [Limit]) -> Plan {
+fn plan_of(groups: [Cards], limits: [OpenLimit]) -> Plan {
   var open = List<Cards>()
   for limit in limits {
     open.grow_to(limit.hand + 1, 0)
@@ -13,8 +13,8 @@ fn plan_of(groups: [Cards], limits: [Limit]) -> Plan {
   plan(Grouping { holdings, groups, limits })
 }
 
-fn size_limit(hand: Size, cards: Cards, size: Count) -> Limit {
-  Limit { hand, cards, at_least: size, at_most: size }
+fn size_limit(hand: Size, cards: Cards, size: Count) -> OpenLimit {
+  OpenLimit { hand, cards, at_least: size, at_most: size }
 }
 
 // Two suits of four cards. Hand 0 has three cards, of which one or more are of the low suit. Hand 1
@@ -26,7 +26,7 @@ fn two_suits() -> Plan {
       size_limit(0, 0xff, 3),
       size_limit(1, 0xff, 3),
       size_limit(2, 0x0f, 2),
-      Limit { hand: 0, cards: 0x0f, at_least: 1, at_most: 4 },
+      OpenLimit { hand: 0, cards: 0x0f, at_least: 1, at_most: 4 },
     ],
   )
 }
@@ -74,7 +74,7 @@ test "a share leaves every limit within reach, and each way through ends in the 
 }
 
 test "a share leaves room for what a hand's later limits ask, and no more than they allow" {
-  trumps = Limit { hand: 0, cards: 0xff00, at_least: 2, at_most: 3 }
+  trumps = OpenLimit { hand: 0, cards: 0xff00, at_least: 2, at_most: 3 }
   suits = plan_of([0x00ff, 0xff00], [size_limit(0, 0xffff, 7), size_limit(1, 0xffff, 9), trumps])
   plain = Group { cards: 0x00ff, later: 0xff00 }
   expect suits.first_shares(plain, suits.owners[0], [[0; row_size]]) == (4, 5)

@@ -1,10 +1,10 @@
 part of counters
 
-spec fn are_met(limits: [Limit], held: Cards) -> Bool {
+spec fn are_met(limits: [OpenLimit], held: Cards) -> Bool {
   every limit in limits { is_met(limit, held) }
 }
 
-spec fn touches(limit: Limit, group: Group) -> Bool { limit.cards & group.cards != 0 }
+spec fn touches(limit: OpenLimit, group: Group) -> Bool { limit.cards & group.cards != 0 }
 
 spec fn Terms.seen(self, group: Group, hand: Int, words: [u64], at: Int) -> Int {
   if 0 <= at < @limits.size and @limits[at].hand == hand and is_live(@limits[at], group) {
@@ -15,16 +15,16 @@ spec fn Terms.seen(self, group: Group, hand: Int, words: [u64], at: Int) -> Int 
 }
 
 // A limit's count, given the value in its field. That means nothing until the limit has begun.
-spec fn count_of(limit: Limit, value: Int, left: Cards) -> Int {
+spec fn count_of(limit: OpenLimit, value: Int, left: Cards) -> Int {
   if limit.cards & ~left == 0 { 0 } else { value }
 }
 
-spec fn to_come(limit: Limit, left: Cards, held: Cards) -> Int {
+spec fn to_come(limit: OpenLimit, left: Cards, held: Cards) -> Int {
   (held & (limit.cards & left)).count_ones()
 }
 
 // The count may not be the true one, but it decides the limit in the same way.
-spec fn tracks(limit: Limit, value: Int, left: Cards, held: Cards) -> Bool {
+spec fn tracks(limit: OpenLimit, value: Int, left: Cards, held: Cards) -> Bool {
   opaque
   if limit.cards & left == 0 { return is_met(limit, held) }
   count = count_of(limit, value, left)
@@ -33,13 +33,13 @@ spec fn tracks(limit: Limit, value: Int, left: Cards, held: Cards) -> Bool {
       == (limit.at_least <= count + to_come(limit, left, held) <= limit.at_most)
 }
 
-spec fn permits(limit: Limit, group: Group, value: Int, fewest: Int, most: Int) -> Bool {
+spec fn permits(limit: OpenLimit, group: Group, value: Int, fewest: Int, most: Int) -> Bool {
   count = count_of(limit, value, group.cards | group.later)
   count + most <= limit.at_most
     and (limit.cards & group.later != 0 or count + fewest >= limit.at_least)
 }
 
-spec fn records(limit: Limit, group: Group, value: Int, share: Int, stored: Int) -> Bool {
+spec fn records(limit: OpenLimit, group: Group, value: Int, share: Int, stored: Int) -> Bool {
   opaque
   count = count_of(limit, value, group.cards | group.later) + share
   cards_left = (limit.cards & group.later).count_ones()
@@ -156,13 +156,13 @@ spec fn Terms.is_advanced_to(
   }
 }
 
-proof fn demands_add_up(limit: Limit, later: Cards, demanded: Cards, held: Cards) {
+proof fn demands_add_up(limit: OpenLimit, later: Cards, demanded: Cards, held: Cards) {
   require is_met(limit, held), limit.cards & later & demanded == 0
   claim (held & (demanded | (limit.cards & later))).count_ones()
     >= (held & demanded).count_ones() + limit.at_least - (limit.cards & ~later).count_ones()
 }
 
-proof fn refusals_add_up(limit: Limit, later: Cards, capped: Cards, held: Cards) {
+proof fn refusals_add_up(limit: OpenLimit, later: Cards, capped: Cards, held: Cards) {
   require is_met(limit, held), limit.cards & later & capped == 0
   claim ((capped | (limit.cards & later)) & ~held).count_ones()
     >= (capped & ~held).count_ones() + (limit.cards & later).count_ones() - limit.at_most
@@ -175,7 +175,7 @@ proof fn parts_of_later(later: Cards, demanded: Cards, capped: Cards, held: Card
 }
 
 // How a group that counts toward a limit divides the limit's cards.
-proof fn group_counts(limit: Limit, group: Group, held: Cards) {
+proof fn group_counts(limit: OpenLimit, group: Group, held: Cards) {
   left = group.cards | group.later
 
   require group.cards != 0, group.cards & group.later == 0, group.cards & ~limit.cards == 0
@@ -378,7 +378,7 @@ pub proof fn shares_are_permitted(
   claim terms.permit(group, hand, words, share)
 }
 
-proof fn share_is_tracked(limit: Limit, group: Group, value: Int, stored: Int, held: Cards) {
+proof fn share_is_tracked(limit: OpenLimit, group: Group, value: Int, stored: Int, held: Cards) {
   share = (held & group.cards).count_ones()
 
   require group.cards != 0, group.cards & group.later == 0, group.cards & ~limit.cards == 0
@@ -391,7 +391,7 @@ proof fn share_is_tracked(limit: Limit, group: Group, value: Int, stored: Int, h
   prove share <= group.cards.count_ones()
 }
 
-proof fn idle_is_tracked(limit: Limit, group: Group, value: Int, stored: Int, held: Cards) {
+proof fn idle_is_tracked(limit: OpenLimit, group: Group, value: Int, stored: Int, held: Cards) {
   require not touches(limit, group), tracks(limit, value, group.cards | group.later, held)
   require stored == value or not is_live(limit, group)
   claim tracks(limit, stored, group.later, held)

@@ -6,7 +6,7 @@ spec fn FreeBits.lacks(self, field: Field) -> Bool {
 }
 
 // The limits that have cards left each have bits of their own, which aren't free.
-spec fn are_claimed(limits: [Limit], fields: [Field], free: FreeBits, left: Cards) -> Bool {
+spec fn are_claimed(limits: [OpenLimit], fields: [Field], free: FreeBits, left: Cards) -> Bool {
   opaque
   limits.size == fields.size
     and (every at, limit in limits {
@@ -21,21 +21,21 @@ spec fn are_claimed(limits: [Limit], fields: [Field], free: FreeBits, left: Card
     }
 }
 
-spec fn has_left(limit: Limit, left: Cards) -> Bool {
+spec fn has_left(limit: OpenLimit, left: Cards) -> Bool {
   opaque
   limit.cards & left != 0
 }
 
-spec fn is_wide(limit: Limit, field: Field, left: Cards) -> Bool {
+spec fn is_wide(limit: OpenLimit, field: Field, left: Cards) -> Bool {
   opaque
   if limit.cards & left != 0 and limit.cards & ~left != 0 { field.can_hold(largest_stored(limit)) }
 }
 
-spec fn are_wide(limits: [Limit], fields: [Field], left: Cards) -> Bool {
+spec fn are_wide(limits: [OpenLimit], fields: [Field], left: Cards) -> Bool {
   limits.size == fields.size and every at, limit in limits { is_wide(limit, fields[at], left) }
 }
 
-spec fn only_begun_differ(limits: [Limit], was: [Field], now: [Field], left: Cards) -> Bool {
+spec fn only_begun_differ(limits: [OpenLimit], was: [Field], now: [Field], left: Cards) -> Bool {
   limits.size == was.size == now.size
     and every at, limit in limits { limit.cards & ~left == 0 or now[at] == was[at] }
 }
@@ -72,14 +72,14 @@ proof fn field_is_carved(field: Field, was: FreeBits, now: FreeBits) {
   claim is_carved_from(field, was, now)
 }
 
-proof fn claimed_are_fields(limits: [Limit], fields: [Field], free: FreeBits, group: Group) {
+proof fn claimed_are_fields(limits: [OpenLimit], fields: [Field], free: FreeBits, group: Group) {
   require are_claimed(limits, fields, free, group.cards | group.later)
   require are_wide(limits, fields, group.later)
   claim have_fields(limits, fields, group)
 }
 
 proof fn fields_are_kept(
-  limits: [Limit],
+  limits: [OpenLimit],
   was: [Field],
   now: [Field],
   earlier: Group,
@@ -90,13 +90,13 @@ proof fn fields_are_kept(
   claim have_fields(limits, now, earlier)
 }
 
-proof fn fewer_are_claimed(limits: [Limit], fields: [Field], free: FreeBits, group: Group) {
+proof fn fewer_are_claimed(limits: [OpenLimit], fields: [Field], free: FreeBits, group: Group) {
   require are_claimed(limits, fields, free, group.cards | group.later)
   claim are_claimed(limits, fields, free, group.later)
 }
 
 proof fn one_is_released(
-  limits: [Limit],
+  limits: [OpenLimit],
   fields: [Field],
   first: FreeBits,
   was: FreeBits,

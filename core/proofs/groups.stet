@@ -131,7 +131,7 @@ proof fn split_keeps_partition(groups: [Cards], all: Cards, at: Size, inside: Ca
 proof fn fitting_is_admitted(evidence: Evidence, holdings: Holdings, deal: [Cards]) {
   require are_holdings_of(holdings, evidence)
   claim evidence.fits(deal)
-    == (holdings.admits(deal) and has_sizes(deal, evidence.hands) and meets(deal, evidence.limits))
+    == (holdings.admits(deal) and has_sizes(deal, evidence.hands) and obeys(deal, evidence.limits))
   claim if holdings.admits(deal) { is_within(evidence, holdings.contested, deal) }
 
   if is_placed(evidence, deal) { placed_is_admitted(evidence, holdings, deal) }
@@ -152,6 +152,6 @@ proof fn fitting_has_owners(evidence: Evidence, deal: [Cards]) {
   held_before_is_union(deal, deal.size)
 }
 
-spec fn is_open(limit: Limit, hand: Size, open: Cards) -> Bool {
+spec fn is_open(limit: OpenLimit, hand: Size, open: Cards) -> Bool {
   limit.hand == hand and limit.cards & ~open == 0 and limit.at_least <= limit.cards.count_ones()
 }

@@ -1,18 +1,24 @@
 part of plan
 
-spec fn are_by_hand(limits: [Limit]) -> Bool {
+spec fn are_by_hand(limits: [OpenLimit]) -> Bool {
   every a in 0..limits.size {
     every b in 0..a { limits[b].hand <= limits[a].hand }
   }
 }
 
-spec fn is_run(holdings: Holdings, hands: [Size], limits: [Limit], hand: Int, run: Run) -> Bool {
+spec fn is_run(
+  holdings: Holdings,
+  hands: [Size],
+  limits: [OpenLimit],
+  hand: Int,
+  run: Run,
+) -> Bool {
   0 <= hand < holdings.open.size
     and (holdings.open[hand] == 0 or (run.seat < hands.size and hands[run.seat] == hand))
     and counters.is_run_of(limits, hand, run.start, run.end)
 }
 
-spec fn are_runs(holdings: Holdings, hands: [Size], limits: [Limit], runs: [Run]) -> Bool {
+spec fn are_runs(holdings: Holdings, hands: [Size], limits: [OpenLimit], runs: [Run]) -> Bool {
   runs.size == holdings.open.size
     and every hand, run in runs { is_run(holdings, hands, limits, hand, run) }
 }
@@ -41,7 +47,11 @@ spec fn is_barred(was: Grouping, now: Grouping, hand: Size, barred: Cards) -> Bo
     and now.limits.size == was.limits.size
     and every at, limit in was.limits {
       now.limits[at]
-        == if limit.hand == hand { Limit { ..limit, cards: limit.cards & ~barred } } else { limit }
+        == if limit.hand == hand {
+          OpenLimit { ..limit, cards: limit.cards & ~barred }
+        } else {
+          limit
+        }
     }
 }
 
@@ -51,7 +61,7 @@ proof fn barring_keeps_deals(was: Grouping, now: Grouping, at: Size, deal: [Card
     is_barred(was, now, was.limits[at].hand, was.limits[at].cards)
   claim was.accepts(deal) == now.accepts(deal)
 
-  Limit { hand, cards: barred, .. } = was.limits[at]
+  OpenLimit { hand, cards: barred, .. } = was.limits[at]
   held = held_by(deal, hand)
   if held & barred == 0 {
     prove every other, limit in was.limits {
@@ -75,7 +85,7 @@ proof fn barring_is_sound(was: Grouping, now: Grouping, at: Size) {
   require every limit in now.limits { limit.at_least <= limit.cards.count_ones() }
   claim now.is_sound(), are_by_hand(now.limits)
 
-  Limit { hand, cards: barred, .. } = was.limits[at]
+  OpenLimit { hand, cards: barred, .. } = was.limits[at]
   prove now.holdings.is_sound()
   prove every other, limit in now.limits {
     limit.hand < now.holdings.open.size and limit.cards & ~now.holdings.open[limit.hand] == 0
