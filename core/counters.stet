@@ -3,10 +3,10 @@ part proofs/counters
 
 must only panic explicitly
 
-import ./cards { Cards, counts_add }
+import ./cards { Cards, counts_add, lowest }
 import ./fields { Counts, Field, Group, are_small, have_fields, is_live, largest_stored }
-import ./groups { is_whole }
-import ./holdings { Holdings, OpenLimit, held_by, is_met, meets }
+import ./groups { are_alike, is_whole }
+import ./holdings { Holdings, OpenLimit, held_by, is_met, meets, weigh }
 import ./states { Row, lane_of, row_size }
 
 // What a deal has to meet, and where a state has each limit's count.
@@ -29,7 +29,9 @@ pub spec fn Terms.suit(self, group: Group) -> Bool {
     and (group.cards | group.later) & ~@holdings.contested == 0
     and have_fields(@limits, @fields, group)
     and (every open in @holdings.open { is_whole(open, group.cards) })
-    and every limit in @limits { is_whole(limit.cards, group.cards) }
+    and every limit in @limits {
+      is_whole(limit.cards, group.cards) and are_alike(limit.scale, group.cards)
+    }
 }
 
 // A limit, as one share sees it.
@@ -38,14 +40,19 @@ pub data Counter {
   // Where the count is before the share and after it. Before a limit's first, it has no bits.
   source: Field,
   field: Field,
+  // What each card of the share adds to the count.
+  weight: Weight,
   // After this share, a count outside this range can't lead to a deal.
-  lowest: i8,
-  highest: i8,
+  lowest: End,
+  highest: End,
   // A count from `settled` to `highest_settled` will meet the limit whatever happens. All of those
   // are stored as `settled`, which merges their states.
-  settled: i8,
-  highest_settled: i8,
+  settled: End,
+  highest_settled: End,
 }
+
+type Weight = i16 where 1 <= it <= 31
+type End = i16 where -2000 <= it <= 2000
 
 pub spec fn is_run_of(limits: [OpenLimit], hand: Int, start: Int, end: Int) -> Bool {
   0 <= start <= end <= limits.size
@@ -68,6 +75,7 @@ pub fn add_counters(
   edit counters: List<Counter>,
 ) {
   require start <= end <= terms.limits.size
+  proved require terms.is_sound(), terms.suit(group)
   proved require is_run_of(terms.limits, hand, start, end)
   claim (old counters).is_prefix_of(counters)
   claim terms.are_counters(group, hand, counters[(old counters).size..])
@@ -85,6 +93,7 @@ pub fn add_counters(
 // `others` has more limits of the same hand, which may show sooner that this one can't be met.
 fn counter(terms: Terms, group: Group, at: Size, others: [OpenLimit]) -> Counter {
   require at < terms.limits.size
+  proved require terms.is_sound(), terms.suit(group), touches(terms.limits[at], group)
   proved require every other in others {
     other.hand == terms.limits[at].hand and terms.limits.has(other)
   }
@@ -92,8 +101,13 @@ fn counter(terms: Terms, group: Group, at: Size, others: [OpenLimit]) -> Counter
   claim result.limit == at, terms.is_counter(group, result)
 
   (limit, field) = (terms.limits[at], terms.fields[at])
-  cards_left = (limit.cards & group.later).count_ones()
-  (fewest_later, most_later) = range_to_come(limit.cards & group.later, others)
+  count_left = limit.count(group.later)
+  (fewest_later, most_later) = if limit.scale is none {
+    range_to_come(limit.cards & group.later, others)
+  } else {
+    (0, count_left)
+  }
+
   prove every deal: List<Cards> {
     if meets(deal, terms.limits) { are_met(others, held_by(deal, limit.hand)) }
   }
@@ -102,12 +116,18 @@ fn counter(terms: Terms, group: Group, at: Size, others: [OpenLimit]) -> Counter
     limit: proof_only(at),
     source: if limit.cards & ~(group.cards | group.later) == 0 { Field {} } else { field },
     field,
-    lowest: i8(limit.at_least - most_later),
-    highest: i8(limit.at_most - fewest_later),
+    weight: i16(weight_of(limit, group)),
+    lowest: i16(limit.at_least - most_later),
+    highest: i16(limit.at_most - fewest_later),
     // A limit that has ended leaves its field clear for another.
-    settled: if cards_left == 0 { 0 } else { i8(limit.at_least) },
-    highest_settled: i8(limit.at_most - cards_left),
+    settled: if limit.cards & group.later == 0 { 0 } else { i16(limit.at_least) },
+    highest_settled: i16(limit.at_most - count_left),
   }
+}
+
+// What each of the group's cards adds to the limit's count.
+fn weight_of(limit: OpenLimit, group: Group) -> Int {
+  if limit.scale is some(scale) and group.cards != 0 { scale.worth(lowest(group.cards)) } else { 1 }
 }
 
 // Returns bounds on how many of the later cards a hand with these limits can get. Limits on
@@ -127,6 +147,7 @@ fn range_to_come(later: Cards, limits: [OpenLimit]) -> (Int, Int) {
       }
     }
 
+    if limit.scale is not none { continue }
     cards = limit.cards & later
     needed = limit.at_least - (limit.cards & ~later).count_ones()
     if needed > 0 and cards & demanded == 0 {
@@ -176,7 +197,7 @@ pub inline fn shares(
 ) -> (Counts, Counts) {
   proved require terms.suit(group), terms.are_counters(group, hand, counters)
   claim every lane in 0..row_size {
-    0 <= result.0[lane] <= 127 and -255 <= result.1[lane] <= group.cards.count_ones()
+    0 <= result.0[lane] <= 4096 and -4096 <= result.1[lane] <= group.cards.count_ones()
   }
 
   claim every lane in 0..row_size {
@@ -197,11 +218,11 @@ pub inline fn shares(
       )
     }
 
-    counts = counter.source.read(states)
+    (lows, highs) = counter.shares(counter.source.read(states))
     spec (was_fewest, was_most) = (fewest, most)
     for lane in 0..row_size {
-      fewest[lane] = max(fewest[lane], counter.lowest - counts[lane])
-      most[lane] = min(most[lane], counter.highest - counts[lane])
+      fewest[lane] = max(fewest[lane], lows[lane])
+      most[lane] = min(most[lane], highs[lane])
     }
 
     prove every lane in 0..row_size {
@@ -275,7 +296,10 @@ pub inline fn advance(
 
     counts = counter.source.read(before)
     var stored = [i32(0); row_size]
-    for lane in 0..row_size { stored[lane] = counter.store(counts[lane] + taken[lane]) }
+    for lane in 0..row_size {
+      stored[lane] = counter.store(counts[lane] + counter.weight * taken[lane])
+    }
+
     spec was = after
     counter.field.write(edit after, stored)
     prove every lane in 0..row_size {
@@ -325,6 +349,32 @@ pub inline fn advance(
       lane_of(after, lane),
     )
   }
+}
+
+// Returns the fewest and the most cards that take each count into the counter's range.
+inline fn Counter.shares(self, counts: Counts) -> (Counts, Counts) {
+  proved require every count in counts { 0 <= count < 2048 }
+  claim every lane in 0..row_size {
+    result.0[lane] == fewest_to(@lowest - counts[lane], @weight)
+      and result.1[lane] == most_within(@highest - counts[lane], @weight)
+      and result.0[lane] <= 4096
+      and result.1[lane] >= -4096
+  }
+
+  var fewest = [i32(0); row_size], most = [i32(0); row_size]
+  for lane in 0..row_size {
+    (fewest[lane], most[lane]) = (@lowest - counts[lane], @highest - counts[lane])
+  }
+
+  // Dividing is slow, and only points need it.
+  if @weight > 1 {
+    for lane in 0..row_size {
+      fewest[lane] = -(-fewest[lane]).floor_div(@weight)
+      most[lane] = most[lane].floor_div(@weight)
+    }
+  }
+
+  (fewest, most)
 }
 
 inline fn Counter.store(self, count: i32) -> i32 {

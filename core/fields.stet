@@ -2,9 +2,10 @@
 // haven't.
 part proofs/fields
 
-import ./cards { Cards, Count, Shift }
+import ./cards { Cards, Shift }
 import ./groups { is_partition }
 import ./holdings { OpenLimit }
+import ./scales { Points }
 import ./states { Row, lane_of, row_size }
 
 // A group, and all the cards that are dealt after it.
@@ -60,7 +61,7 @@ pub fn in_turn(groups: [Cards], all: Cards) -> List<Group> {
 // Where a count is in a state. A limit that lies within one group needs no bits.
 pub data Field { word: u32 = 0, shift: Shift = 0, mask: Mask = 0 }
 
-type Mask = u8 where it < 128
+type Mask = u16 where it < 2048
 
 pub spec fn Field.value(self, words: [u64]) -> Int {
   opaque
@@ -138,8 +139,8 @@ pub fn assign_fields(limits: [OpenLimit], groups: [Group], all: Cards) -> (List<
 }
 
 // A limit with no real maximum is settled as soon as it reaches its minimum.
-pub fn largest_stored(limit: OpenLimit) -> Count {
-  if limit.at_most >= limit.cards.count_ones() { limit.at_least } else { limit.at_most }
+pub fn largest_stored(limit: OpenLimit) -> Points {
+  if limit.at_most >= limit.total() { limit.at_least } else { limit.at_most }
 }
 
 // The bits of a state that no limit is using.
@@ -186,7 +187,7 @@ fn FreeBits.release_fields(edit self, limits: [OpenLimit], group: Group, fields:
 }
 
 // Returns a field that's just wide enough, and that doesn't cross from one word to the next.
-fn FreeBits.claim_field(edit self, largest: Count) -> Field {
+fn FreeBits.claim_field(edit self, largest: Points) -> Field {
   claim result.can_hold(largest), is_carved_from(result, old self, self)
 
   width = u64(largest).bit_width()
@@ -195,7 +196,7 @@ fn FreeBits.claim_field(edit self, largest: Count) -> Field {
   word = @words.find_where(bits => run_starts(bits, width) != 0) else @words.size
   if word == @words.size { @words.push(u64.max_value()) }
   shift = run_starts(@words[word], width).trailing_zeros()
-  field = Field { word: u32(word), shift: u8(shift), mask: u8((1 << width) - 1) }
+  field = Field { word: u32(word), shift: u8(shift), mask: u16((1 << width) - 1) }
   proof run_is_field(@words[word], largest, field)
   @words[word] &= ~field.bits()
   proof field_is_carved(field, old self, self)
@@ -213,7 +214,7 @@ fn FreeBits.release(edit self, field: Field) {
 // Marks the lowest bit of each run of `width` set bits.
 fn run_starts(bits: u64, width: Int) -> u64 {
   var starts = bits
-  for shift in 1..7 {
+  for shift in 1..11 {
     if shift < width { starts &= bits >> shift }
   }
 
@@ -225,7 +226,7 @@ pub type Counts = [i32; row_size]
 
 // A lane that has no state can have counts that make no sense, but they're never near overflowing.
 pub spec fn are_small(counts: Counts) -> Bool {
-  every count in counts { -30_000 <= count <= 30_000 }
+  every count in counts { -400_000 <= count <= 400_000 }
 }
 
 pub spec fn are_pools(counts: Counts) -> Bool {

@@ -1,4 +1,4 @@
-test "fields don't overlap, however many there are" (sizes: List<Count>) {
+test "fields don't overlap, however many there are" (sizes: List<Points>) {
   counts = sizes + sizes + sizes
   var free = FreeBits {}
   fields = counts.map(size => free.claim_field(size))

@@ -14,6 +14,7 @@ import ./holdings {
   misses_held_before,
 }
 import ./limits { combine }
+import ./scales { Scale }
 
 pub data Grouping {
   holdings: Holdings,
@@ -33,7 +34,7 @@ pub spec fn Grouping.is_sound(self) -> Bool {
     and @holdings.has_room_for(@limits)
     and is_partition(@groups, @holdings.contested)
     and (every open in @holdings.open { splits_none(open, @groups) })
-    and every limit in @limits { splits_none(limit.cards, @groups) }
+    and every limit in @limits { tells_none_apart(limit, @groups) }
 }
 
 pub spec fn is_partition(groups: [Cards], cards: Cards) -> Bool {
@@ -52,6 +53,18 @@ pub spec fn splits_none(cards: Cards, groups: [Cards]) -> Bool {
 // The cards include all of the group or none of it.
 pub spec fn is_whole(cards: Cards, group: Cards) -> Bool {
   cards & group == 0 or group & ~cards == 0
+}
+
+pub spec fn tells_none_apart(limit: OpenLimit, groups: [Cards]) -> Bool {
+  splits_none(limit.cards, groups) and every group in groups { are_alike(limit.scale, group) }
+}
+
+// The group's cards are all worth the same.
+pub spec fn are_alike(scale: Scale?, group: Cards) -> Bool {
+  opaque
+  if scale is some(worths) {
+    every digit in worths.digits { is_whole(digit, group) }
+  }
 }
 
 // Fails if one card, one hand or one limit is enough to show that no deal fits.
@@ -86,9 +99,12 @@ pub fn group_cards(evidence: Evidence) -> Grouping fails Contradiction {
   for at, limit in limits {
     invariant is_partition(groups, holdings.contested)
     invariant every open in holdings.open { splits_none(open, groups) }
-    invariant every done in 0..at { splits_none(limits[done].cards, groups) }
+    invariant every done in 0..at { tells_none_apart(limits[done], groups) }
 
     split(edit groups, limit.cards)
+    if limit.scale is some(scale) {
+      for digit in scale.digits { split(edit groups, digit) }
+    }
   }
 
   Grouping { holdings, groups, limits }
@@ -176,7 +192,7 @@ fn add_limit(edit limits: List<OpenLimit>, limit: OpenLimit) {
     meets(deal, limits) == (meets(deal, old limits) and is_met(limit, held_by(deal, limit.hand)))
   }
 
-  if limit.at_least > 0 or limit.at_most < limit.cards.count_ones() { limits.push(limit) }
+  if limit.at_least > 0 or limit.at_most < limit.total() { limits.push(limit) }
 }
 
 fn open_size(at: Size, hand: Hand, contested: Cards) -> OpenLimit? {

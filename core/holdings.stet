@@ -1,8 +1,9 @@
 // Which hands may hold which cards, once the cards that have only one possible owner are set aside.
 part proofs/holdings
 
-import ./cards { Cards, Count }
+import ./cards { Cards }
 import ./evidence
+import ./scales { Points, Scale }
 
 pub data Holdings {
   // The cards that had more than one possible owner.
@@ -12,8 +13,37 @@ pub data Holdings {
   open: List<Cards>,
 } where known.size == open.size
 
-// What a hand's size or one of its limits asks of the contested cards that it may hold.
-pub data OpenLimit { hand: Size, cards: Cards, at_least: Count, at_most: Count }
+// What a hand's size or one of its limits asks of the contested cards that it may hold. Each card
+// adds its worth to the limit's count, or 1 if there's no scale.
+pub data OpenLimit {
+  hand: Size,
+  cards: Cards,
+  at_least: Points,
+  at_most: Points,
+  scale: Scale? = none,
+}
+
+// What those of these cards that the limit is on add to its count.
+pub inline fn OpenLimit.count(self, cards: Cards) -> Points {
+  claim result == weigh(@scale, @cards & cards)
+
+  if @scale is some(scale) { scale.points(@cards & cards) } else { (@cards & cards).count_ones() }
+}
+
+pub inline fn OpenLimit.total(self) -> Points {
+  claim result == weigh(@scale, @cards)
+
+  @count(@cards)
+}
+
+pub spec fn weigh(scale: Scale?, cards: Cards) -> Int {
+  opaque
+
+  claim 0 <= result <= 2000, cards != 0 or result == 0
+  claim if scale is none { result == cards.count_ones() }
+
+  if scale is some(worths) { worths.points(cards) } else { cards.count_ones() }
+}
 
 pub spec fn Holdings.is_sound(self) -> Bool {
   every hand in 0..@known.size {
@@ -43,18 +73,24 @@ pub spec fn held_by(deal: [Cards], hand: Int) -> Cards {
 }
 
 pub spec fn is_met(limit: OpenLimit, held: Cards) -> Bool {
-  limit.at_least <= (held & limit.cards).count_ones() <= limit.at_most
+  limit.at_least <= weigh(limit.scale, held & limit.cards) <= limit.at_most
 }
 
 pub spec fn meets(deal: [Cards], limits: [OpenLimit]) -> Bool {
   every limit in limits { is_met(limit, held_by(deal, limit.hand)) }
 }
 
-// Each limit is on cards that its hand may hold, and there are enough of them.
+// Each limit is on cards that its hand may hold, which each add to its count, and there are enough
+// of them.
 pub spec fn Holdings.has_room_for(self, limits: [OpenLimit]) -> Bool {
   every limit in limits {
     limit.hand < @open.size
       and limit.cards & ~@open[limit.hand] == 0
-      and limit.at_least <= limit.cards.count_ones()
+      and all_count(limit.scale, limit.cards)
+      and limit.at_least <= weigh(limit.scale, limit.cards)
   }
+}
+
+pub spec fn all_count(scale: Scale?, cards: Cards) -> Bool {
+  if scale is some(worths) { cards & ~worths.scoring() == 0 }
 }

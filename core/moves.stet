@@ -105,7 +105,7 @@ pub inline fn share_ranges(
 ) -> (Counts, Counts) {
   proved require is_planned(plan, step), not step.is_single_card
   proved require are_pools(pools)
-  claim every lane in 0..row_size { 0 <= result.0[lane] <= 20_000 and 0 <= result.1[lane] <= 65 }
+  claim every lane in 0..row_size { 0 <= result.0[lane] <= 300_000 and 0 <= result.1[lane] <= 65 }
   claim every lane in 0..row_size {
     is_range(plan, step, state_in(before, pools, lane), result.0[lane], result.1[lane])
   }
@@ -119,8 +119,8 @@ pub inline fn share_ranges(
   proof owners_are_few(plan, step, step.end_owner - 1)
   for at in step.first_owner + 1..step.end_owner {
     invariant every lane in 0..row_size {
-      0 <= fewest_left[lane] <= 255 * (at - step.first_owner)
-        and -255 * (at - step.first_owner) <= most_left[lane] <= 255 * (at - step.first_owner)
+      0 <= fewest_left[lane] <= 4096 * (at - step.first_owner)
+        and -4096 * (at - step.first_owner) <= most_left[lane] <= 255 * (at - step.first_owner)
     }
 
     invariant every lane in 0..row_size {
@@ -200,7 +200,7 @@ pub inline fn take_shares(
 ) {
   require before.size == after.size
   proved require is_planned(plan, step), not step.is_single_card
-  proved require are_pools(pools), every share in shares { 0 <= share <= 25_000 }
+  proved require are_pools(pools), every share in shares { 0 <= share <= 350_000 }
   claim every lane in 0..row_size {
     is_outcome(plan, step, state_in(before, pools, lane), shares[lane], lane_of(after, lane))
   }
@@ -449,7 +449,10 @@ pub inline fn take_card(
 inline fn shares_of(plan: Plan, step: Step, at: Size, states: [Row]) -> (Counts, Counts) {
   proved require is_planned(plan, step), step.first_owner <= at < step.end_owner
   claim at < plan.owners.size
-  claim every lane in 0..row_size { 0 <= result.0[lane] <= 127 and -255 <= result.1[lane] <= 64 }
+  claim every lane in 0..row_size {
+    0 <= result.0[lane] <= 4096 and -4096 <= result.1[lane] <= 64
+  }
+
   claim every lane in 0..row_size {
     plan.terms.are_shares(
       step.turn(),

@@ -34,9 +34,9 @@ fn estimate_states(limits: [OpenLimit], dealt: Cards) -> F64 {
 
 // How many values the limit's counter can have once these cards have been dealt.
 fn distinct_counts(limit: OpenLimit, dealt: Cards) -> Int {
-  later = (limit.cards & ~dealt).count_ones()
+  later = limit.count(~dealt)
   lowest = max(limit.at_least - later, 0)
-  highest = min(limit.at_most, (limit.cards & dealt).count_ones())
+  highest = min(limit.at_most, limit.count(dealt))
 
   // The counts that settle the limit are all stored as one.
   merged = max(min(highest, limit.at_most - later) - limit.at_least, 0)

@@ -96,14 +96,15 @@ pub fn plan(take grouping: Grouping) -> Plan fails Contradiction {
   Plan { terms, hands, steps, owners, counters, state_size }
 }
 
-// Each hand's limits are brought together, with its size first and then the most demanding.
+// Each hand's limits are brought together, with its size first and then the most demanding, and its
+// points last.
 fn sort_limits(edit grouping: Grouping) {
   proved require grouping.is_sound()
   claim grouping.is_sound(), are_by_hand(grouping.limits)
   claim grouping.holdings == (old grouping).holdings
   claim every deal: List<Cards> { grouping.accepts(deal) == (old grouping).accepts(deal) }
 
-  grouping.limits.sort_by(limit => (limit.hand, -limit.at_least))
+  grouping.limits.sort_by(limit => (limit.hand, limit.scale is not none, -limit.at_least))
 }
 
 // A limit of none is as good as a void, so its hand is left out of those groups.
@@ -128,7 +129,7 @@ fn remove_barred_cards(edit grouping: Grouping) fails Contradiction {
       barring_keeps_deals(was, grouping, at, deal)
     }
 
-    if grouping.limits.any(limit => limit.at_least > limit.cards.count_ones()) {
+    if grouping.limits.any(limit => limit.at_least > limit.total()) {
       prove every deal: List<Cards> { not meets(deal, grouping.limits) }
       fail :no_deal_fits
     }

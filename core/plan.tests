@@ -1,4 +1,5 @@
 import ./cards { Count }
+import ./scales { Scale }
 import ./states { Row, row_size }
 
 // Each hand may hold the cards that its limits are on.
@@ -78,4 +79,15 @@ test "a share leaves room for what a hand's later limits ask, and no more than t
   suits = plan_of([0x00ff, 0xff00], [size_limit(0, 0xffff, 7), size_limit(1, 0xffff, 9), trumps])
   plain = Group { cards: 0x00ff, later: 0xff00 }
   expect suits.first_shares(plain, suits.owners[0], [[0; row_size]]) == (4, 5)
+}
+
+test "a share of cards with points is rounded so that it keeps the points in range" {
+  // The first four cards are worth 3 each, and the others 1.
+  scale = Scale.new([3, 3, 3, 3, 1, 1])
+  (at_least, at_most, expected) = each((6, 8, (2, 2)), (5, 9, (1, 3)), (0, 2, (0, 0)))
+  points = OpenLimit { hand: 0, cards: 0x3f, at_least, at_most, scale }
+  scored =
+    plan_of([0x0f, 0x30], [points, OpenLimit { hand: 1, cards: 0x3f, at_least: 1, at_most: 6 }])
+  threes = Group { cards: 0x0f, later: 0x30 }
+  expect scored.first_shares(threes, scored.owners[0], [[0; row_size]]) == expected
 }

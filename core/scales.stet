@@ -54,3 +54,8 @@ pub fn Scale.points(self, cards: Cards) -> Points {
     + 8 * (cards & @digits[3]).count_ones()
     + 16 * (cards & @digits[4]).count_ones()
 }
+
+// The cards that are worth something.
+internal fn Scale.scoring(self) -> Cards {
+  @digits[0] | @digits[1] | @digits[2] | @digits[3] | @digits[4]
+}

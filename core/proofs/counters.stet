@@ -502,3 +502,11 @@ pub proof fn end_is_met(terms: Terms, words: [u64], deal: [Cards]) {
     prove tracks(limit, terms.fields[at].value(words), 0, held_by(deal, limit.hand))
   }
 }
+
+// How many cards of this weight fit in the room, and how many it takes to make up what's needed.
+spec fn most_within(room: Int, weight: Int) -> Int {
+  opaque
+  if weight > 1 { room.floor_div(weight) } else { room }
+}
+
+spec fn fewest_to(needed: Int, weight: Int) -> Int { -most_within(-needed, weight) }

@@ -50,7 +50,7 @@ spec fn is_carved_from(field: Field, was: FreeBits, now: FreeBits) -> Bool {
   }
 }
 
-proof fn run_is_field(bits: u64, largest: Count, field: Field) {
+proof fn run_is_field(bits: u64, largest: Points, field: Field) {
   width = u64(largest).bit_width()
 
   require largest > 0, field.mask == (1 << width) - 1
