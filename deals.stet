@@ -23,6 +23,7 @@ pub type Evidence = evidence.Evidence
 pub type Hand = evidence.Hand
 pub type Limit = evidence.Limit
 pub type Odds = odds.Odds
+pub type PointLimit = evidence.PointLimit
 pub type Points = scales.Points
 pub type Scale = scales.Scale
 pub type TableSize = explore.TableSize

@@ -1,10 +1,11 @@
-// What is known about the hidden hands, as masks and count limits, and what it means for a deal to
+// What is known about the hidden hands, as masks and limits, and what it means for a deal to
 // fit that. A deal is a set of cards for each hand.
 part meaning
 
 must only panic explicitly
 
 import ./cards { Card, Cards, Count, has, lowest, only }
+import ./scales { Points, Scale }
 
 // A hand has exactly `size` cards, and all of them are among `possible`.
 pub data Hand { size: Count, possible: Cards }
@@ -12,13 +13,21 @@ pub data Hand { size: Count, possible: Cards }
 // Of `cards`, the hand holds from `at_least` to `at_most`.
 pub data Limit { hand: Size, cards: Cards, at_least: Count, at_most: Count }
 
+// The hand has from `at_least` to `at_most` points. Only the cards that have been unseen ever since
+// the limit was recorded are worth anything on its scale.
+pub data PointLimit { hand: Size, scale: Scale, at_least: Points, at_most: Points }
+
 pub type Evidence {
   pub readonly unseen: Cards,
   pub readonly hands: List<Hand>,
   pub readonly limits: List<Limit>,
+  pub readonly point_limits: List<PointLimit> = [],
 }
   claim every hand in @hands { hand.possible & ~@unseen == 0 }
   claim every limit in @limits { limit.hand < @hands.size and limit.cards & ~@unseen == 0 }
+  claim every limit in @point_limits {
+    limit.hand < @hands.size and limit.scale.scoring() & ~@unseen == 0
+  }
 
 // Why no deal fits.
 pub type Contradiction =
@@ -29,6 +38,7 @@ pub type Contradiction =
   | card_has_no_owner(Card)
   | hand_size_cannot_be_met(Size)
   | limit_cannot_be_met(Limit)
+  | point_limit_cannot_be_met(PointLimit)
   | no_deal_fits
 
 Contradiction is Shown {
@@ -42,6 +52,8 @@ Contradiction is Shown {
       :hand_size_cannot_be_met(hand) => "hand {hand} can't have the right number of cards"
       :limit_cannot_be_met(Limit { hand, cards, at_least, at_most }) =>
         "hand {hand} can't hold from {at_least} to {at_most} of the cards 0x{cards.hex(1)}"
+      :point_limit_cannot_be_met(PointLimit { hand, at_least, at_most, .. }) =>
+        "hand {hand} can't have from {at_least} to {at_most} points"
       :no_deal_fits => "no deal fits all of the evidence at once"
     }
   }
@@ -135,8 +147,19 @@ pub fn Evidence.holds_between(
   @limits.push(Limit { hand, cards: cards & @unseen, at_least, at_most })
 }
 
+// Records how many points a hand has now, as when a bid promises 15 to 17. Cards that have already
+// been seen don't count. For no maximum, pass 2000.
+pub fn Evidence.has_points(edit self, hand: Size, scale: Scale, at_least: Points, at_most: Points) {
+  require hand < @hands.size
+  claim every deal: List<Cards> {
+    @fits(deal) == ((old self).fits(deal) and at_least <= scale.points(deal[hand]) <= at_most)
+  }
+
+  @point_limits.push(PointLimit { hand, scale: scale.within(@unseen), at_least, at_most })
+}
+
 // Records that a card has left a hand face up. It counts toward what the hand had promised, so one
-// that had at least five trumps and plays one has at least four.
+// that had at least five trumps and plays one has at least four, and likewise with points.
 pub fn Evidence.play(edit self, hand: Size, card: Card) fails Contradiction {
   require hand < @hands.size
   claim fails == (old self).rules_out(hand, card)
@@ -162,6 +185,16 @@ pub fn Evidence.play(edit self, hand: Size, card: Card) fails Contradiction {
     }
 
     limit.cards &= ~only(card)
+  }
+
+  for edit limit in @point_limits {
+    if limit.hand == hand {
+      worth = limit.scale.worth(card)
+      limit.at_least = max(limit.at_least - worth, 0)
+      limit.at_most -= worth
+    }
+
+    limit.scale = limit.scale.within(~only(card))
   }
 
   proof one_card_apart(self, old self, hand, card)
@@ -211,6 +244,7 @@ fn Evidence.rules_out(self, hand: Size, card: Card) -> Bool {
   @hands[hand].size == 0
     or not has(@hands[hand].possible, card)
     or @limits.any(limit => limit.hand == hand and limit.at_most == 0 and has(limit.cards, card))
+    or @point_limits.any(limit => limit.hand == hand and limit.scale.worth(card) > limit.at_most)
 }
 
 // Whether a deal fits all of the evidence.
@@ -227,7 +261,9 @@ pub fn Evidence.allows(self, deal: [Cards]) -> Bool {
     dealt |= held
   }
 
-  dealt == @unseen and @limits.all(limit => limit.accepts(deal[limit.hand]))
+  dealt == @unseen
+    and @limits.all(limit => limit.accepts(deal[limit.hand]))
+    and @point_limits.all(limit => limit.accepts(deal[limit.hand]))
 }
 
 fn Hand.accepts(self, held: Cards) -> Bool { held & ~@possible == 0 and held.count_ones() == @size }
@@ -235,3 +271,5 @@ fn Hand.accepts(self, held: Cards) -> Bool { held & ~@possible == 0 and held.cou
 fn Limit.accepts(self, held: Cards) -> Bool {
   @at_least <= (held & @cards).count_ones() <= @at_most
 }
+
+fn PointLimit.accepts(self, held: Cards) -> Bool { @at_least <= @scale.points(held) <= @at_most }

@@ -6,8 +6,8 @@ must only panic explicitly
 
 import ./cards { Cards, Count, lowest }
 import ./evidence {
-  Contradiction, Evidence, Hand, Limit, have_clash, held_by_elimination, is_obeyed, obeys,
-  places_each_once,
+  Contradiction, Evidence, Hand, Limit, PointLimit, have_clash, held_by_elimination, is_in_range,
+  is_obeyed, obeys, obeys_points, places_each_once,
 }
 import ./holdings {
   Holdings, OpenLimit, held_before, held_before_is_union, held_by, is_met, meets,
@@ -81,13 +81,15 @@ pub fn group_cards(evidence: Evidence) -> Grouping fails Contradiction {
     evidence.fits(deal)
         == (holdings.admits(deal)
           and has_sizes(deal, evidence.hands)
-          and obeys(deal, evidence.limits))
+          and obeys(deal, evidence.limits)
+          and obeys_points(deal, evidence.point_limits))
       and if holdings.admits(deal) { is_within(evidence, holdings.contested, deal) }
   } by {
     fitting_is_admitted(evidence, holdings, deal)
   }
 
-  limits = open_limits(evidence, holdings)
+  var limits = open_limits(evidence, holdings)
+  add_point_limits(evidence, holdings, edit limits)
   var groups: List<Cards> = if holdings.contested == 0 { [] } else { [holdings.contested] }
   for at, open in holdings.open {
     invariant is_partition(groups, holdings.contested)
@@ -185,6 +187,24 @@ fn open_limits(evidence: Evidence, holdings: Holdings) -> List<OpenLimit> fails 
   limits
 }
 
+fn add_point_limits(evidence: Evidence, holdings: Holdings, edit limits: List<OpenLimit>)
+    fails Contradiction {
+  proved require are_holdings_of(holdings, evidence), holdings.has_room_for(limits)
+  claim if succeeds { holdings.has_room_for(limits) }
+  claim every deal: List<Cards> {
+    if is_within(evidence, holdings.contested, deal) and has_sizes(deal, evidence.hands) {
+      (meets(deal, old limits) and obeys_points(deal, evidence.point_limits))
+        == (succeeds and meets(deal, limits))
+    }
+  }
+
+  for limit in evidence.point_limits {
+    open = open_point_limit(limit, evidence.hands[limit.hand], holdings.contested)
+      else fail :point_limit_cannot_be_met(limit)
+    add_limit(edit limits, open)
+  }
+}
+
 // A limit that every deal meets would only split groups for nothing.
 fn add_limit(edit limits: List<OpenLimit>, limit: OpenLimit) {
   claim limits == old limits or limits == old limits + [limit]
@@ -265,6 +285,25 @@ fn narrow(limit: Limit, possible: Cards, contested: Cards) -> OpenLimit? {
   at_most = min(limit.at_most - known, cards.count_ones())
   if at_least > at_most { return none }
   OpenLimit { hand: limit.hand, cards, at_least, at_most }
+}
+
+// Returns what a point limit asks of the contested cards that its hand may hold, or none if they
+// can't meet it.
+fn open_point_limit(limit: PointLimit, hand: Hand, contested: Cards) -> OpenLimit? {
+  claim if limit.at_least > limit.at_most { result is none }
+  claim if result is some(open) { is_open(open, limit.hand, hand.possible & contested) }
+  claim every held: Cards {
+    if is_between(hand.possible, contested, held) and held.count_ones() == hand.size {
+      is_in_range(limit, held) == (result is some(open) and is_met(open, held))
+    }
+  }
+
+  (known, open) = (hand.possible & ~contested, hand.possible & contested)
+  scale = limit.scale.within(open)
+  at_least = max(limit.at_least - limit.scale.points(known), 0)
+  at_most = min(limit.at_most - limit.scale.points(known), scale.points(open))
+  if at_least > at_most { return none }
+  OpenLimit { hand: limit.hand, cards: scale.scoring(), at_least, at_most, scale }
 }
 
 // Splits each group that's partly inside the cards and partly outside.

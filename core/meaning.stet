@@ -10,6 +10,7 @@ pub spec fn Evidence.fits(self, deal: [Cards]) -> Bool {
       held & ~@hands[at].possible == 0 and held.count_ones() == @hands[at].size
     })
     and obeys(deal, @limits)
+    and obeys_points(deal, @point_limits)
 }
 
 pub spec fn obeys(deal: [Cards], limits: [Limit]) -> Bool {
@@ -20,6 +21,17 @@ pub spec fn obeys(deal: [Cards], limits: [Limit]) -> Bool {
 
 pub spec fn is_obeyed(limit: Limit, held: Cards) -> Bool {
   limit.at_least <= (held & limit.cards).count_ones() <= limit.at_most
+}
+
+pub spec fn obeys_points(deal: [Cards], limits: [PointLimit]) -> Bool {
+  every limit in limits {
+    limit.hand < deal.size and is_in_range(limit, deal[limit.hand])
+  }
+}
+
+pub spec fn is_in_range(limit: PointLimit, held: Cards) -> Bool {
+  opaque
+  limit.at_least <= limit.scale.points(held) <= limit.at_most
 }
 
 // Two limits on the same hand and cards leave no number between them.

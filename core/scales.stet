@@ -59,3 +59,16 @@ pub fn Scale.points(self, cards: Cards) -> Points {
 internal fn Scale.scoring(self) -> Cards {
   @digits[0] | @digits[1] | @digits[2] | @digits[3] | @digits[4]
 }
+
+// The same scale, but with any card outside these worth nothing.
+internal fn Scale.within(self, cards: Cards) -> Scale {
+  Scale {
+    digits: [
+      @digits[0] & cards,
+      @digits[1] & cards,
+      @digits[2] & cards,
+      @digits[3] & cards,
+      @digits[4] & cards,
+    ],
+  }
+}

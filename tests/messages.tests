@@ -1,4 +1,4 @@
-import deals { Contradiction, Limit, TooLarge }
+import deals { Contradiction, Limit, PointLimit, Scale, TooLarge }
 import deals/standard { NameError }
 
 fn contradiction(reason: Contradiction) -> Text { "{reason}" }
@@ -16,6 +16,12 @@ test "a limit that can't be met is spelled out" {
   limit = Limit { hand: 1, cards: 0x1fff, at_least: 5, at_most: 6 }
   expect contradiction(:limit_cannot_be_met(limit))
     == "hand 1 can't hold from 5 to 6 of the cards 0x1fff"
+}
+
+test "so is a point limit" {
+  limit = PointLimit { hand: 1, scale: Scale.new([4]), at_least: 15, at_most: 17 }
+  expect contradiction(:point_limit_cannot_be_met(limit))
+    == "hand 1 can't have from 15 to 17 points"
 }
 
 test "a full table names the option that raises it" {

@@ -8,6 +8,8 @@ pub type Fact =
   | lacks(Int, List<Int>)
   | holds(Int, List<Int>)
   | holds_between(Int, List<Int>, Int, Int)
+  // The list has what each place's card is worth.
+  | has_points(Int, List<Int>, Int, Int)
   | play(Int, Int)
   | receive(Int, Int)
 
@@ -37,9 +39,20 @@ pub fn after(deal: Owners, fact: Fact) -> Owners? {
     :holds(hand, places) => places.all(place => deal[place] == hand)
     :holds_between(hand, places, at_least, at_most) =>
       at_least <= places.count(place => deal[place] == hand) <= at_most
+    :has_points(hand, worths, at_least, at_most) =>
+      at_least <= points(deal, hand, worths) <= at_most
     :play(hand, place) => replace(edit changed[place], none) == hand
     :receive(hand, place) => replace(edit changed[place], hand) is none
   }
 
   if agrees { changed } else { none }
+}
+
+pub fn points(deal: Owners, hand: Int, worths: [Int]) -> Int {
+  var sum = 0
+  for place, owner in deal {
+    if owner == hand { sum += worths[place] }
+  }
+
+  sum
 }

@@ -1,5 +1,5 @@
 // Plays random small games in both the package and the model, and compares them after each fact.
-import deals { Cards, Contradiction, Deals, Evidence }
+import deals { Cards, Contradiction, Deals, Evidence, Scale }
 import random { Rng }
 import ./model { Fact, Owners }
 
@@ -8,12 +8,22 @@ const card_at = [63, 0, 17, 32, 31, 5, 62, 40]
 
 fn mask(places: [Int]) -> Cards { places.sum(place => u64(1) << card_at[place]) }
 
+fn scale(worths: [Int]) -> Scale {
+  Scale.new(List.filled_by(64, card => if card_at.find(card) is some(place) {
+    worths[place]
+  } else {
+    31
+  }))
+}
+
 fn record(edit evidence: Evidence, fact: Fact) {
   match fact {
     :lacks(hand, places) => evidence.lacks(hand, mask(places))
     :holds(hand, places) => evidence.holds(hand, mask(places))
     :holds_between(hand, places, at_least, at_most) =>
       evidence.holds_between(hand, mask(places), at_least, at_most)
+    :has_points(hand, worths, at_least, at_most) =>
+      evidence.has_points(hand, scale(worths), at_least, at_most)
     :play(hand, place) => evidence.play(hand, card_at[place])
     :receive(hand, place) => evidence.receive(hand, card_at[place])
   }
@@ -31,9 +41,28 @@ fn any_fact(edit rng: Rng, hand_count: Int) -> Fact {
   }
 }
 
+// Its ends are near the points that the hand has in the real deal, or aren't real bounds at all.
+fn point_fact(edit rng: Rng, hand_count: Int, real: Owners, worths: List<Int>) -> Fact {
+  hand = rng.below(hand_count)
+  held = model.points(real, hand, worths)
+  spread = [2, 6, 40][rng.below(3)]
+  at_least = if rng.chance(0.2) {
+    0
+  } else {
+    max(held - rng.below(spread) + Int(rng.chance(0.05)), 0)
+  }
+
+  at_most = if rng.chance(0.2) { 2000 } else { held + rng.below(spread) }
+  :has_points(hand, worths, at_least, at_most)
+}
+
 // Most facts are chosen to agree with some deal, or few games would last.
-fn next_fact(edit rng: Rng, hand_count: Int, listed: [Owners]) -> Fact {
+fn next_fact(edit rng: Rng, hand_count: Int, listed: [Owners], scales: [List<Int>]) -> Fact {
   real = listed[rng.below(listed.size)]
+  if not scales.is_empty() and rng.chance(0.4) {
+    return point_fact(edit rng, hand_count, real, scales[rng.below(scales.size)])
+  }
+
   loop {
     fact = any_fact(edit rng, hand_count)
     if rng.chance(0.08) or model.after(real, fact) is not none { return fact }
@@ -67,7 +96,7 @@ fn compare(fitting: Deals, hand_count: Int, listed: [Owners]) {
   }
 }
 
-fn play_game(edit rng: Rng) {
+fn play_game(edit rng: Rng, scales: [List<Int>]) {
   var sizes = List.filled(1 + rng.below(5), 0)
   dealt = rng.between(4, if sizes.size == 5 { 6 } else { 8 })
   for _ in 0..dealt { sizes[rng.below(sizes.size)] += 1 }
@@ -75,7 +104,7 @@ fn play_game(edit rng: Rng) {
   var listed = model.all_deals(card_at.size, sizes)
   var evidence = Evidence.new(mask(List.filled_by(dealt, place => place)), sizes)
   for _ in 0..10 {
-    fact = next_fact(edit rng, sizes.size, listed)
+    fact = next_fact(edit rng, sizes.size, listed, scales)
     listed = listed.filter_map(deal => model.after(deal, fact))
     fitting = {
       record(edit evidence, fact)
@@ -91,5 +120,11 @@ fn play_game(edit rng: Rng) {
 
 test "the package agrees with a list of every deal" (seed: u64) {
   var rng = random.new(seed)
-  play_game(edit rng)
+  play_game(edit rng, [])
+}
+
+test "and so it does with points, on a scale of small worths and one of any" (seed: u64) {
+  var rng = random.new(seed)
+  scales = [4, 32].map(bound => List.filled_by(card_at.size, _ => rng.below(bound)))
+  play_game(edit rng, scales)
 }

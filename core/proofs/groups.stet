@@ -131,7 +131,10 @@ proof fn split_keeps_partition(groups: [Cards], all: Cards, at: Size, inside: Ca
 proof fn fitting_is_admitted(evidence: Evidence, holdings: Holdings, deal: [Cards]) {
   require are_holdings_of(holdings, evidence)
   claim evidence.fits(deal)
-    == (holdings.admits(deal) and has_sizes(deal, evidence.hands) and obeys(deal, evidence.limits))
+    == (holdings.admits(deal)
+      and has_sizes(deal, evidence.hands)
+      and obeys(deal, evidence.limits)
+      and obeys_points(deal, evidence.point_limits))
   claim if holdings.admits(deal) { is_within(evidence, holdings.contested, deal) }
 
   if is_placed(evidence, deal) { placed_is_admitted(evidence, holdings, deal) }
