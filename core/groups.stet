@@ -300,10 +300,22 @@ fn open_point_limit(limit: PointLimit, hand: Hand, contested: Cards) -> OpenLimi
 
   (known, open) = (hand.possible & ~contested, hand.possible & contested)
   scale = limit.scale.within(open)
-  at_least = max(limit.at_least - limit.scale.points(known), 0)
-  at_most = min(limit.at_most - limit.scale.points(known), scale.points(open))
-  if at_least > at_most { return none }
-  OpenLimit { hand: limit.hand, cards: scale.scoring(), at_least, at_most, scale }
+  (known_points, total) = (limit.scale.points(known), scale.points(open))
+  (at_least, at_most) = (limit.at_least - known_points, limit.at_most - known_points)
+
+  // The hand has the least when the cards that it doesn't get have the most.
+  most = scale.most_points(try Count.of(hand.size - known.count_ones()))
+  least = total - scale.most_points(try Count.of(hand.possible.count_ones() - hand.size))
+  if max(at_least, least) > min(at_most, most) { return none }
+
+  // The hand's size already enforces an end that's beyond those.
+  OpenLimit {
+    hand: limit.hand,
+    cards: scale.scoring(),
+    at_least: if at_least <= least { 0 } else { at_least },
+    at_most: if at_most >= most { total } else { at_most },
+    scale,
+  }
 }
 
 // Splits each group that's partly inside the cards and partly outside.

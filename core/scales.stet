@@ -3,7 +3,7 @@
 must only panic explicitly
 
 import arrays
-import ./cards { Card, Cards, has, only }
+import ./cards { Card, Cards, Count, has, only }
 
 // The points of one card.
 pub type Worth = Int where 0 <= it <= 31
@@ -71,4 +71,29 @@ internal fn Scale.within(self, cards: Cards) -> Scale {
       @digits[4] & cards,
     ],
   }
+}
+
+// The most points that `count` cards can have. Each round takes a point from every card that has
+// one left, and the best hand has as many of those cards as it can.
+internal fn Scale.most_points(self, count: Count) -> Points {
+  claim every held: Cards {
+    if held.count_ones() <= count { @points(held) <= result }
+  }
+
+  var most = 0, rest = copy self
+  while rest.scoring() != 0 {
+    decreases rest.points(u64.max_value())
+
+    most += min(count, rest.scoring().count_ones())
+    rest = rest.less_one()
+  }
+
+  most
+}
+
+// Subtracts 1 from the worth of each card that has any.
+fn Scale.less_one(self) -> Scale {
+  var digits = copy @digits, borrow = @scoring()
+  for edit digit in digits { (digit, borrow) = (digit ^ borrow, borrow & ~digit) }
+  Scale { digits }
 }

@@ -22,3 +22,8 @@ test "a worth that's out of range panics, and so does a 65th card" {
   sim.allow_panics(1)
   expect tasks.isolated(() => Scale.new(worths)) fails tasks.StopReport { .. }
 }
+
+test "the most points are those of the best cards" (given: List<Worth>, count: Count) {
+  worths = given.first_items(64).map(worth => Int(worth))
+  expect Scale.new(worths).most_points(count) == worths.sorted().last_items(count).sum()
+}

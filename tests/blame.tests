@@ -1,5 +1,5 @@
 // What a contradiction names as being at fault.
-import deals { Card, Cards, Contradiction, Deals, Evidence, Limit, TooLarge }
+import deals { Card, Cards, Contradiction, Deals, Evidence, Limit, PointLimit, Scale, TooLarge }
 import random { Rng }
 import ./numbering { acting_limits }
 
@@ -142,5 +142,34 @@ test "a card, a hand or a limit is named just if it's at fault, however small th
         TooLarge(_) => expect_no_culprit(evidence)
       }
     }
+  }
+}
+
+// The points of each set of cards that the hand could hold if there were no limits.
+fn holdable_points(evidence: Evidence, hand: Size, worths: [Int]) -> List<Int> {
+  holdable(evidence, hand)
+    .map(held => List.filled_by(worths.size, card => worths[card] * Int((held >> card) & 1)).sum())
+}
+
+test "a point limit is named just if its range is empty or out of the hand's reach" (seed: u64) {
+  var rng = random.new(seed)
+  for _ in 0..20 {
+    var evidence = any_evidence(edit rng)
+    _ = Deals.new(evidence) catch _ { continue }
+    (hand, worths) = (rng.below(evidence.hands.size), List.filled_by(6, _ => rng.below(32)))
+    points = holdable_points(evidence, hand, worths).sorted()
+    (least, most) = (points[0], points[points.size - 1])
+    ends = [0, max(least - 1, 0), least, (least + most) / 2, most, most + 1, 2000]
+    (at_least, at_most) = (ends[rng.below(ends.size)], ends[rng.below(ends.size)])
+    limit = PointLimit { hand, scale: Scale.new(worths), at_least, at_most }
+    evidence.has_points(hand, limit.scale, at_least, at_most)
+
+    var named: PointLimit? = none
+    _ = Deals.new(evidence, max_table_size: 0) catch failure {
+      if failure is Contradiction(:point_limit_cannot_be_met(blamed)) { named = blamed }
+    }
+
+    is_at_fault = at_least > at_most or at_most < least or at_least > most
+    expect named == if is_at_fault { some(limit) } else { none }
   }
 }

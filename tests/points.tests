@@ -65,6 +65,17 @@ test "a card that alone is worth more than the maximum is refused, and nothing c
   expect Deals.new(evidence).count() == 2
 }
 
+test "a card that's held is only refused for its own worth, and the rest is left to Deals.new" {
+  var evidence = small_game(0, 4)
+  evidence.holds(0, 0b1_0000)
+  expect Deals.new(evidence, max_table_size: 0) fails :point_limit_cannot_be_met(PointLimit {
+    hand: 0,
+    at_least: 0,
+    at_most: 4,
+    ..,
+  })
+}
+
 test "each hand may have a range, and on more than one scale" {
   var both_hands = small_game(6, 8), two_scales = small_game(6, 8)
   both_hands.has_points(1, by_number, 0, 6)
