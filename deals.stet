@@ -5,7 +5,7 @@ pub module
 import random { Rng }
 import ./core/cards
 import ./core/dealer { Dealer, indexes_in }
-import ./core/evidence { have_clash }
+import ./core/evidence { have_clash, have_point_clash }
 import ./core/explore
 import ./core/graph { Graph }
 import ./core/indexes
@@ -51,6 +51,7 @@ pub fn Deals.new(
   }
 
   claim if have_clash((old evidence).limits) { fails Contradiction(_) }
+  claim if have_point_clash((old evidence).point_limits) { fails Contradiction(_) }
 
   dealer = Dealer.new(Graph.new(evidence, max_table_size))
   proof index_has_a_deal(dealer.graph, 0)

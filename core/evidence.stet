@@ -148,7 +148,8 @@ pub fn Evidence.holds_between(
 }
 
 // Records how many points a hand has now, as when a bid promises 15 to 17. Cards that have already
-// been seen don't count. For no maximum, pass 2000.
+// been seen don't count. For no maximum, pass 2000. Limits on the same hand act as one if their
+// scales agree on every unseen card.
 pub fn Evidence.has_points(edit self, hand: Size, scale: Scale, at_least: Points, at_most: Points) {
   require hand < @hands.size
   claim every deal: List<Cards> {

@@ -3,7 +3,7 @@
 must only panic explicitly
 
 import ./cards { Cards, SmallCount }
-import ./evidence { Contradiction, Evidence, have_clash }
+import ./evidence { Contradiction, Evidence, have_clash, have_point_clash }
 import ./explore { TableSize, TooLarge, explore }
 import ./paths { Edge, Layer, Paths, deal_edge, path_step }
 import ./groups { group_cards }
@@ -81,7 +81,9 @@ pub simd fn Graph.new(evidence: Evidence, max_size: TableSize) -> Graph
     every deal: List<Cards> { not evidence.fits(deal) }
   }
 
-  claim if have_clash(evidence.limits) { fails Contradiction(_) }
+  claim if have_clash(evidence.limits) or have_point_clash(evidence.point_limits) {
+    fails Contradiction(_)
+  }
 
   var grouping = group_cards(evidence)
   order_groups(edit grouping.groups, grouping.limits)

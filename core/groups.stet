@@ -6,14 +6,15 @@ must only panic explicitly
 
 import ./cards { Cards, Count, lowest }
 import ./evidence {
-  Contradiction, Evidence, Hand, Limit, PointLimit, have_clash, held_by_elimination, is_in_range,
-  is_obeyed, obeys, obeys_points, places_each_once,
+  Contradiction, Evidence, Hand, Limit, PointLimit, have_clash, have_point_clash,
+  held_by_elimination, is_in_range, is_obeyed, obeys, obeys_points, places_each_once,
 }
 import ./holdings {
   Holdings, OpenLimit, held_before, held_before_is_union, held_by, is_met, meets,
   misses_held_before,
 }
 import ./limits { combine }
+import ./point_limits
 import ./scales { Scale }
 
 pub data Grouping {
@@ -74,7 +75,7 @@ pub fn group_cards(evidence: Evidence) -> Grouping fails Contradiction {
   }
 
   claim every deal: List<Cards> { evidence.fits(deal) == (succeeds and result.accepts(deal)) }
-  claim if have_clash(evidence.limits) { fails }
+  claim if have_clash(evidence.limits) or have_point_clash(evidence.point_limits) { fails }
 
   holdings = find_holdings(evidence)
   prove every deal: List<Cards> {
@@ -191,6 +192,7 @@ fn add_point_limits(evidence: Evidence, holdings: Holdings, edit limits: List<Op
     fails Contradiction {
   proved require are_holdings_of(holdings, evidence), holdings.has_room_for(limits)
   claim if succeeds { holdings.has_room_for(limits) }
+  claim if have_point_clash(evidence.point_limits) { fails }
   claim every deal: List<Cards> {
     if is_within(evidence, holdings.contested, deal) and has_sizes(deal, evidence.hands) {
       (meets(deal, old limits) and obeys_points(deal, evidence.point_limits))
@@ -198,7 +200,16 @@ fn add_point_limits(evidence: Evidence, holdings: Holdings, edit limits: List<Op
     }
   }
 
-  for limit in evidence.point_limits {
+  combined = point_limits.combine(evidence.point_limits)
+  for at, limit in combined {
+    invariant holdings.has_room_for(limits)
+    invariant every done in combined[..at] { done.at_least <= done.at_most }
+    invariant every deal: List<Cards> {
+      if is_within(evidence, holdings.contested, deal) and has_sizes(deal, evidence.hands) {
+        (meets(deal, old limits) and obeys_points(deal, combined[..at])) == meets(deal, limits)
+      }
+    }
+
     open = open_point_limit(limit, evidence.hands[limit.hand], holdings.contested)
       else fail :point_limit_cannot_be_met(limit)
     add_limit(edit limits, open)

@@ -43,6 +43,15 @@ pub spec fn have_clash(limits: [Limit]) -> Bool {
   }
 }
 
+// So do two point limits on the same hand and scale, or one by itself.
+pub spec fn have_point_clash(limits: [PointLimit]) -> Bool {
+  any a in limits {
+    any b in limits {
+      a.hand == b.hand and a.scale == b.scale and a.at_least > b.at_most
+    }
+  }
+}
+
 // The deals that fit `fewer` are just those that fit `more` and have the card in the hand, with
 // that card taken out.
 pub spec fn is_without(fewer: Evidence, more: Evidence, hand: Size, card: Card) -> Bool {

@@ -76,6 +76,32 @@ test "a card that's held is only refused for its own worth, and the rest is left
   })
 }
 
+test "a second range on the same scale narrows the first, and is named with it if they clash" {
+  var agreeing = small_game(6, 8), clashing = small_game(6, 8)
+  agreeing.has_points(0, by_number, 8, 12)
+  expect Deals.new(agreeing).count() == 3
+  clashing.has_points(0, by_number, 9, 12)
+  expect Deals.new(clashing, max_table_size: 0) fails :point_limit_cannot_be_met(PointLimit {
+    hand: 0,
+    at_least: 9,
+    at_most: 8,
+    ..,
+  })
+}
+
+test "scales that only differ on cards that have been seen are the same" {
+  var evidence = small_game(6, 7)
+  evidence.has_points(0, Scale.new([0, 1, 2, 3, 4, 9, 31]), 8, 12)
+  expect first_hands(evidence) == [0b10_0011, 0b10_0101]
+  evidence.play(1, 5)
+  expect Deals.new(evidence, max_table_size: 0) fails :point_limit_cannot_be_met(PointLimit {
+    hand: 0,
+    at_least: 8,
+    at_most: 7,
+    ..,
+  })
+}
+
 test "each hand may have a range, and on more than one scale" {
   var both_hands = small_game(6, 8), two_scales = small_game(6, 8)
   both_hands.has_points(1, by_number, 0, 6)

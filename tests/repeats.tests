@@ -1,5 +1,6 @@
-// Limits on the same hand and the same unseen cards act as one.
-import deals { Cards, Deals, Evidence, Limit }
+// Limits on the same hand and the same unseen cards act as one, and so do point limits whose
+// scales agree on those.
+import deals { Cards, Deals, Evidence, Limit, PointLimit, Scale }
 import random { Rng }
 import deals/standard { clubs, deck, diamonds, hearts, spades }
 import ./numbering { acting_limits }
@@ -156,4 +157,67 @@ test "saying again what's known, or less, changes nothing" (seed: u64) {
   }
 
   expect outcomes(repeated) == outcomes(evidence)
+}
+
+// The like with points, on two scales and on others that differ from them in one card.
+fn any_game_of_points(edit rng: Rng) -> Evidence {
+  var real = List.filled(3, Cards(0))
+  for card in 0..10 { real[rng.below(3)] |= u64(1) << card }
+
+  var evidence = Evidence.new(0x3ff, real.map(held => held.count_ones()))
+  scales = List.filled_by(2, _ => List.filled_by(10, _ => rng.below(5)))
+  for _ in 0..rng.below(30) {
+    (hand, card) = (rng.below(3), rng.below(10))
+    if (real[hand] >> card) & 1 == 1 {
+      evidence.play(hand, card) catch :hand_cannot_hold(_, _) { break }
+      real[hand] &= ~(u64(1) << card)
+      continue
+    }
+
+    var worths = copy scales[rng.below(2)]
+    if rng.chance(0.3) { worths[card] = 31 }
+    scale = Scale.new(worths)
+    held = scale.points(real[hand]) + Int(rng.chance(0.05))
+    evidence.has_points(hand, scale, max(held - rng.below(5), 0), held + rng.below(5))
+  }
+
+  evidence
+}
+
+fn unseen_worths(evidence: Evidence, limit: PointLimit) -> List<Int> {
+  List.filled_by(10, card => Int(limit.scale.worth(card)) * Int((evidence.unseen >> card) & 1))
+}
+
+fn only_sizes(evidence: Evidence) -> Evidence {
+  Evidence.new(evidence.unseen, evidence.hands.map(hand => Int(hand.size)))
+}
+
+test "point limits give what one for each hand and scale would, in a table of any size" (
+  seed: u64,
+) {
+  var rng = random.new(seed)
+  evidence = any_game_of_points(edit rng)
+  var once = only_sizes(evidence)
+  for (hand, worths), alike in evidence.point_limits.group_by(
+    limit => (limit.hand, unseen_worths(evidence, limit))
+  ) {
+    at_least = try alike.map(limit => limit.at_least).max()
+    once.has_points(hand, Scale.new(worths), at_least, try alike.map(limit => limit.at_most).min())
+  }
+
+  expect outcomes(evidence) == outcomes(once)
+}
+
+test "a point limit that adds nothing changes nothing, wherever it's recorded" (seed: u64) {
+  var rng = random.new(seed)
+  evidence = any_game_of_points(edit rng)
+  var padded = only_sizes(evidence)
+  padded.has_points(rng.below(3), Scale.new(List.filled_by(64, _ => rng.below(32))), 0, 2000)
+  for limit in evidence.point_limits {
+    PointLimit { hand, scale, at_least, at_most } = try rng.choice(evidence.point_limits)
+    padded.has_points(hand, scale, max(at_least - rng.below(3), 0), at_most + rng.below(3))
+    padded.has_points(limit.hand, limit.scale, limit.at_least, limit.at_most)
+  }
+
+  expect outcomes(padded) == outcomes(evidence)
 }
