@@ -3,17 +3,24 @@
 import ./cards { Cards }
 import ./groups { is_partition, splits_none }
 import ./holdings { OpenLimit }
+import ./scales { Points }
 
 // Takes next whichever group leaves the fewest states, by a rough estimate.
 pub fn order_groups(edit groups: [Cards], limits: [OpenLimit]) {
   claim is_reordered(groups, old groups)
 
+  has_points = limits.any(limit => limit.scale is not none)
   var dealt: Cards = 0
   for at in 0..groups.size - 1 {
     invariant is_reordered(groups, old groups)
 
-    best = groups[at..].find_min_by(group => estimate_states(limits, dealt | group))
-      else panic("a group is left")
+    found = if has_points {
+      groups[at..].find_min_by(group => rank_with_points(limits, dealt, group))
+    } else {
+      groups[at..].find_min_by(group => estimate_states(limits, dealt | group))
+    }
+
+    best = found else panic("a group is left")
     groups.swap(at, at + best)
     dealt |= groups[at]
   }
@@ -26,17 +33,38 @@ pub spec fn is_reordered(groups: [Cards], before: [Cards]) -> Bool {
   }
 }
 
+// Points split each suit into small groups, and the estimate alone would take a few from every
+// suit, which leaves all the suits' limits open at once. So it only chooses among blocks, which are
+// what the groups would be without points, and a block is finished before the next is begun. Its
+// cheapest cards go first, so that its large group of plain cards multiplies the fewest states.
+fn rank_with_points(limits: [OpenLimit], dealt: Cards, group: Cards) -> (Bool, F64, Points) {
+  var block = u64.max_value(), worth: Points = 0
+  for limit in limits {
+    if limit.scale is some(scale) {
+      worth = max(worth, scale.points(group & (0 -% group)))
+    } else {
+      block &= if limit.cards & group != 0 { limit.cards } else { ~limit.cards }
+    }
+  }
+
+  (block & dealt == 0, estimate_states(limits, dealt | block), worth)
+}
+
+// This leaves out the limits on points.
 fn estimate_states(limits: [OpenLimit], dealt: Cards) -> F64 {
   var states = 1.0
-  for limit in limits { states *= F64(distinct_counts(limit, dealt)) }
+  for limit in limits {
+    if limit.scale is none { states *= F64(distinct_counts(limit, dealt)) }
+  }
+
   states
 }
 
 // How many values the limit's counter can have once these cards have been dealt.
 fn distinct_counts(limit: OpenLimit, dealt: Cards) -> Int {
-  later = limit.count(~dealt)
+  later = (limit.cards & ~dealt).count_ones()
   lowest = max(limit.at_least - later, 0)
-  highest = min(limit.at_most, limit.count(dealt))
+  highest = min(limit.at_most, (limit.cards & dealt).count_ones())
 
   // The counts that settle the limit are all stored as one.
   merged = max(min(highest, limit.at_most - later) - limit.at_least, 0)

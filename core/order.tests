@@ -1,3 +1,5 @@
+import ./scales { Scale }
+
 test "a limit's groups are kept together" {
   var groups: List<Cards> = [0x001, 0x010, 0x00e, 0x0e0]
   limits =
@@ -11,4 +13,16 @@ test "a counter has one value before its cards and after them, and one for all t
   expect distinct_counts(limit, 0) == 1 and distinct_counts(limit, 0xff) == 1
   expect distinct_counts(limit, 0x0f) == 2
   expect distinct_counts(OpenLimit { ..limit, at_most: 3 }, 0x0f) == 4
+}
+
+test "points don't part a limit's groups, which go from the cheapest up" {
+  var groups: List<Cards> = [0x08, 0x80, 0x04, 0x40, 0x03, 0x30]
+  suits =
+    [0x0f, 0xf0].map(cards => OpenLimit { hand: 0, cards: u64(cards), at_least: 1, at_most: 3 })
+  scale = Scale.new([0, 0, 1, 2, 0, 0, 1, 2])
+  order_groups(
+    edit groups,
+    suits + [OpenLimit { hand: 0, cards: 0xcc, at_least: 2, at_most: 4, scale }],
+  )
+  expect groups == [0x03, 0x04, 0x08, 0x30, 0x40, 0x80]
 }
