@@ -1,13 +1,16 @@
 // Times counting, odds and drawing, from an ordinary position up to hard ones. Build it optimized.
 import deals { Deals, Evidence }
 import random
-import deals/standard { cards, clubs, deck, diamonds, hearts, spades }
+import deals/standard { cards, clubs, deck, diamonds, hearts, high_card_points, spades }
 
 const suits = [clubs, diamonds, hearts, spades]
 
+fn bridge_position() -> Evidence {
+  Evidence.new(deck & ~cards("AS 9S 4S KH 8H 3H QD 7D 5D 2D JC 6C 3C"), [13, 13, 13])
+}
+
 fn three_hidden_hands() -> Evidence {
-  own = cards("AS 9S 4S KH 8H 3H QD 7D 5D 2D JC 6C 3C")
-  var evidence = Evidence.new(deck & ~own, [13, 13, 13])
+  var evidence = bridge_position()
   evidence.holds(1, cards("AH KC"))
   evidence.holds_between(2, spades, 5, 6)
   evidence.lacks(2, diamonds)
@@ -47,6 +50,31 @@ fn poker_table() -> Evidence {
   var evidence = Evidence.new(deck & ~cards("AS KS"), [2, 2, 2, 2, 2, 2, 2, 2, 2, 5, 27])
   evidence.holds_between(0, cards("AH AD AC KH KD KC"), 1, 2)
   evidence.holds_between(4, hearts, 2, 2)
+  evidence
+}
+
+fn with_15_to_17(take evidence: Evidence) -> Evidence {
+  evidence.has_points(0, high_card_points, 15, 17)
+  evidence
+}
+
+fn with_one_no_trump(take evidence: Evidence) -> Evidence {
+  for suit in suits { evidence.holds_between(0, suit, 2, 5) }
+  with_15_to_17(evidence)
+}
+
+fn auction() -> Evidence {
+  var evidence = with_one_no_trump(bridge_position())
+  evidence.has_points(1, high_card_points, 8, 11)
+  evidence.holds_between(1, spades, 5, 6)
+  evidence.has_points(2, high_card_points, 0, 7)
+  evidence.holds_between(2, hearts, 5, 7)
+  evidence
+}
+
+fn most_points() -> Evidence {
+  var evidence = Evidence.new(deck, [13, 13, 13, 13])
+  evidence.has_points(0, high_card_points, 37, 2000)
   evidence
 }
 
@@ -97,4 +125,8 @@ fn main() {
   report("crossing limits", crossing_limits())
   report("scattered voids", scattered_voids())
   report("poker table", poker_table())
+  report("15 to 17 points", with_15_to_17(bridge_position()))
+  report("auction", auction())
+  report("no-trump, four hands", with_one_no_trump(Evidence.new(deck, [13, 13, 13, 13])))
+  report("37 points", most_points())
 }

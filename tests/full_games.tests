@@ -1,7 +1,7 @@
 // Games with a whole deck, in which the evidence is true of one real deal.
-import deals { Cards, Deals, Evidence }
+import deals { Cards, Deals, Evidence, Scale }
 import random { Rng }
-import deals/standard { clubs, deck, diamonds, hearts, spades }
+import deals/standard { clubs, deck, diamonds, hearts, high_card_points, spades }
 import ./plain { Rule }
 
 const suits = [clubs, diamonds, hearts, spades]
@@ -39,21 +39,14 @@ fn check_position(edit rng: Rng, evidence: Evidence, real: [Cards]) {
   expect fitting.odds().ways(hand, card) == Deals.new(shown).count()
 }
 
-test "a spectator never loses the real deal through 13 tricks" (seed: u64) {
-  var rng = random.new(seed)
-  var hands = shuffle_and_deal(edit rng), evidence = Evidence.new(deck, [13, 13, 13, 13])
-  for hand in 0..4 {
-    bid = true_rule(edit rng, hands, hand, suits[rng.below(4)])
-    evidence.holds_between(hand, bid.cards, bid.at_least, bid.at_most)
-  }
-
-  evidence.holds(1, rng.sample(card_list(hands[1]), 3).sum(card => u64(1) << card))
+// Plays the hands out at random, and checks the position before each trick.
+fn play_tricks(edit rng: Rng, edit evidence: Evidence, edit hands: [Cards]) {
   for _ in 0..13 {
     check_position(edit rng, evidence, hands)
     var led = deck
-    leader = rng.below(4)
-    for turn in 0..4 {
-      hand = (leader + turn) % 4
+    leader = rng.below(hands.size)
+    for turn in 0..hands.size {
+      hand = (leader + turn) % hands.size
       follows = hands[hand] & led != 0
       playable = card_list(if follows { hands[hand] & led } else { hands[hand] })
       card = playable[rng.below(playable.size)]
@@ -63,8 +56,42 @@ test "a spectator never loses the real deal through 13 tricks" (seed: u64) {
       if turn == 0 { led = suits[card / 13] }
     }
   }
+}
 
+test "a spectator never loses the real deal through 13 tricks" (seed: u64) {
+  var rng = random.new(seed)
+  var hands = shuffle_and_deal(edit rng), evidence = Evidence.new(deck, [13, 13, 13, 13])
+  for hand in 0..4 {
+    bid = true_rule(edit rng, hands, hand, suits[rng.below(4)])
+    evidence.holds_between(hand, bid.cards, bid.at_least, bid.at_most)
+  }
+
+  evidence.holds(1, rng.sample(card_list(hands[1]), 3).sum(card => u64(1) << card))
+  play_tricks(edit rng, edit evidence, edit hands)
   expect Deals.new(evidence).at(0) == [0, 0, 0, 0]
+}
+
+test "nor does a player who knows the others' points and suits" (seed: u64) {
+  set_time_limit(120s)
+  var rng = random.new(seed)
+  var hands = copy shuffle_and_deal(edit rng)[..3]
+  var evidence = Evidence.new(hands.sum(), [13, 13, 13])
+  for hand, held in hands {
+    points = high_card_points.points(held)
+    evidence.has_points(
+      hand,
+      high_card_points,
+      max(points - rng.below(3), 0),
+      points + rng.below(3),
+    )
+    for suit in suits {
+      bid = true_rule(edit rng, hands, hand, suit)
+      evidence.holds_between(hand, suit, bid.at_least, bid.at_most)
+    }
+  }
+
+  play_tricks(edit rng, edit evidence, edit hands)
+  expect Deals.new(evidence).at(0) == [0, 0, 0]
 }
 
 test "three hidden hands are counted as the plain version counts them" (seed: u64) {
@@ -112,4 +139,28 @@ test "limits that need several words to pack are counted too" (seed: u64) {
 
   check_position(edit rng, evidence, real)
   expect Deals.new(evidence).count() == plain.count(unseen, 3, rules)
+}
+
+test "points on any scale are counted as the plain version counts them" (seed: u64) {
+  var rng = random.new(seed)
+  hands = shuffle_and_deal(edit rng)[..3].map(held => held & (clubs | spades))
+  var evidence = Evidence.new(hands.sum(), hands.map(held => held.count_ones()))
+  var rules = List<Rule>()
+  for hand, held in hands {
+    rules.push(Rule { hand, cards: deck, at_least: held.count_ones(), at_most: held.count_ones() })
+  }
+
+  // A few worths that many cards share make large groups with large weights.
+  var worths = [0; 64]
+  kinds = [0, rng.below(32), rng.below(32)]
+  for edit worth in worths { worth = kinds[rng.below(3)] }
+  for hand in 0..2 {
+    points = card_list(hands[hand]).sum(card => worths[card])
+    (at_least, at_most) = (max(points - rng.below(40), 0), points + rng.below(40))
+    evidence.has_points(hand, Scale.new(worths), at_least, at_most)
+    rules.push(Rule { hand, cards: deck, at_least, at_most, worths })
+  }
+
+  check_position(edit rng, evidence, hands)
+  expect Deals.new(evidence).count() == plain.count(hands.sum(), 3, rules)
 }

@@ -1,8 +1,8 @@
 // A plain count for decks that are too large to list. It deals a card at a time, with no groups,
 // packing or merging of states, and calls nothing of the package's.
 
-// Of the cards, the hand holds from `at_least` to `at_most`.
-pub data Rule { hand: Int, cards: u64, at_least: Int, at_most: Int }
+// Of the cards, the hand holds from `at_least` to `at_most`. Card n counts `worths[n]` times.
+pub data Rule { hand: Int, cards: u64, at_least: Int, at_most: Int, worths: [Int; 64] = [1; 64] }
 
 // The hands' sizes have to be among the rules.
 pub fn count(unseen: u64, hand_count: Int, rules: [Rule]) -> i128 {
@@ -15,7 +15,10 @@ pub fn count(unseen: u64, hand_count: Int, rules: [Rule]) -> i128 {
       for hand in 0..hand_count {
         after = List.filled_by(
           rules.size,
-          at => counts[at] + Int(rules[at].hand == hand and (rules[at].cards >> card) & 1 == 1),
+          at => counts[at]
+            + rules[at].worths[card] * Int(
+              rules[at].hand == hand and (rules[at].cards >> card) & 1 == 1
+            ),
         )
         if every_rule(rules, after, (rule, held) => held <= rule.at_most) {
           next.get_or_insert(after, 0) += so_far
