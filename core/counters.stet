@@ -51,7 +51,7 @@ pub data Counter {
   highest_settled: End,
 }
 
-type Weight = i16 where 1 <= it <= 31
+type Weight = i32 where 1 <= it <= 31
 type End = i16 where -2000 <= it <= 2000
 
 pub spec fn is_run_of(limits: [OpenLimit], hand: Int, start: Int, end: Int) -> Bool {
@@ -116,7 +116,7 @@ fn counter(terms: Terms, group: Group, at: Size, others: [OpenLimit]) -> Counter
     limit: proof_only(at),
     source: if limit.cards & ~(group.cards | group.later) == 0 { Field {} } else { field },
     field,
-    weight: i16(weight_of(limit, group)),
+    weight: i32(weight_of(limit, group)),
     lowest: i16(limit.at_least - most_later),
     highest: i16(limit.at_most - fewest_later),
     // A limit that has ended leaves its field clear for another.
@@ -296,8 +296,14 @@ pub inline fn advance(
 
     counts = counter.source.read(before)
     var stored = [i32(0); row_size]
-    for lane in 0..row_size {
-      stored[lane] = counter.store(counts[lane] + counter.weight * taken[lane])
+
+    // Only points need the multiplication, which slows every count.
+    if counter.weight == 1 {
+      for lane in 0..row_size { stored[lane] = counter.store(counts[lane] + taken[lane]) }
+    } else {
+      for lane in 0..row_size {
+        stored[lane] = counter.store(counts[lane] + counter.weight * taken[lane])
+      }
     }
 
     spec was = after

@@ -15,7 +15,8 @@ pub fn order_groups(edit groups: [Cards], limits: [OpenLimit]) {
     invariant is_reordered(groups, old groups)
 
     found = if has_points {
-      groups[at..].find_min_by(group => rank_with_points(limits, dealt, group))
+      on_numbers = limits.filter(limit => limit.scale is none)
+      groups[at..].find_min_by(group => rank_with_points(limits, on_numbers, dealt, group))
     } else {
       groups[at..].find_min_by(group => estimate_states(limits, dealt | group))
     }
@@ -37,7 +38,12 @@ pub spec fn is_reordered(groups: [Cards], before: [Cards]) -> Bool {
 // suit, which leaves all the suits' limits open at once. So it only chooses among blocks, which are
 // what the groups would be without points, and a block is finished before the next is begun. Its
 // cheapest cards go first, so that its large group of plain cards multiplies the fewest states.
-fn rank_with_points(limits: [OpenLimit], dealt: Cards, group: Cards) -> (Bool, F64, Points) {
+fn rank_with_points(
+  limits: [OpenLimit],
+  on_numbers: [OpenLimit],
+  dealt: Cards,
+  group: Cards,
+) -> (Bool, F64, Points) {
   var block = u64.max_value(), worth: Points = 0
   for limit in limits {
     if limit.scale is some(scale) {
@@ -47,16 +53,13 @@ fn rank_with_points(limits: [OpenLimit], dealt: Cards, group: Cards) -> (Bool, F
     }
   }
 
-  (block & dealt == 0, estimate_states(limits, dealt | block), worth)
+  (block & dealt == 0, estimate_states(on_numbers, dealt | block), worth)
 }
 
-// This leaves out the limits on points.
+// None of the limits may be on points.
 fn estimate_states(limits: [OpenLimit], dealt: Cards) -> F64 {
   var states = 1.0
-  for limit in limits {
-    if limit.scale is none { states *= F64(distinct_counts(limit, dealt)) }
-  }
-
+  for limit in limits { states *= F64(distinct_counts(limit, dealt)) }
   states
 }
 
