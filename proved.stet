@@ -1,6 +1,7 @@
 // Laws in a player's words. This file is only here for its proofs.
-import ./core/cards { Card, Cards, has }
+import ./core/cards { Card, Cards, has, only }
 import ./core/evidence { Evidence, union }
+import ./core/scales { Scale }
 import ./deals { Deals }
 
 // These two make the count exact, since they pair the deals that fit with the numbers below it.
@@ -32,6 +33,15 @@ pub proof fn a_card_is_dealt_just_if_unseen(known: Evidence, deal: [Cards], card
 pub proof fn no_card_is_in_two_hands(known: Evidence, deal: [Cards], card: Card, a: Size, b: Size) {
   require known.allows(deal), a < deal.size, b < deal.size
   claim if has(deal[a], card) and has(deal[b], card) { a == b }
+}
+
+// The points that the claims speak of are the sum of what each card is worth.
+pub proof fn points_add_up(scale: Scale, held: Cards, card: Card) {
+  require not has(held, card)
+  claim scale.points(0) == 0,
+    scale.points(held | only(card)) == scale.points(held) + scale.worth(card)
+
+  scales.points_gain(scale, held, card)
 }
 
 proof fn union_has(deal: [Cards], card: Card) {

@@ -3,10 +3,13 @@ part proofs/counters
 
 must only panic explicitly
 
-import ./cards { Cards, counts_add, lowest }
+import ./cards { Cards, lowest }
 import ./fields { Counts, Field, Group, are_small, have_fields, is_live, largest_stored }
-import ./groups { are_alike, is_whole }
-import ./holdings { Holdings, OpenLimit, held_by, is_met, meets, weigh }
+import ./groups { is_whole }
+import ./holdings {
+  Holdings, OpenLimit, held_by, is_met, meets, part_weighs_less, weigh, weights_add,
+}
+import ./scales
 import ./states { Row, lane_of, row_size }
 
 // What a deal has to meet, and where a state has each limit's count.
@@ -30,8 +33,17 @@ pub spec fn Terms.suit(self, group: Group) -> Bool {
     and have_fields(@limits, @fields, group)
     and (every open in @holdings.open { is_whole(open, group.cards) })
     and every limit in @limits {
-      is_whole(limit.cards, group.cards) and are_alike(limit.scale, group.cards)
+      is_whole(limit.cards, group.cards) and weighs_evenly(limit, group)
     }
+}
+
+// If the group counts toward the limit, its cards each add the same, and that's something.
+pub spec fn weighs_evenly(limit: OpenLimit, group: Group) -> Bool {
+  opaque
+  if limit.scale is some(scale) and limit.cards & group.cards != 0 {
+    group.cards & ~scale.scoring() == 0
+      and every digit in scale.digits { is_whole(digit, group.cards) }
+  }
 }
 
 // A limit, as one share sees it.
@@ -75,7 +87,7 @@ pub fn add_counters(
   edit counters: List<Counter>,
 ) {
   require start <= end <= terms.limits.size
-  proved require terms.is_sound(), terms.suit(group)
+  proved require terms.suit(group)
   proved require is_run_of(terms.limits, hand, start, end)
   claim (old counters).is_prefix_of(counters)
   claim terms.are_counters(group, hand, counters[(old counters).size..])
@@ -93,7 +105,7 @@ pub fn add_counters(
 // `others` has more limits of the same hand, which may show sooner that this one can't be met.
 fn counter(terms: Terms, group: Group, at: Size, others: [OpenLimit]) -> Counter {
   require at < terms.limits.size
-  proved require terms.is_sound(), terms.suit(group), touches(terms.limits[at], group)
+  proved require terms.suit(group), touches(terms.limits[at], group)
   proved require every other in others {
     other.hand == terms.limits[at].hand and terms.limits.has(other)
   }
@@ -112,11 +124,15 @@ fn counter(terms: Terms, group: Group, at: Size, others: [OpenLimit]) -> Counter
     if meets(deal, terms.limits) { are_met(others, held_by(deal, limit.hand)) }
   }
 
+  prove every held: Cards { to_come(limit, group.later, held) <= count_left } by {
+    part_weighs_less(limit.scale, limit.cards & group.later, held)
+  }
+
   Counter {
     limit: proof_only(at),
     source: if limit.cards & ~(group.cards | group.later) == 0 { Field {} } else { field },
     field,
-    weight: i32(weight_of(limit, group)),
+    weight: weight_of(limit, group),
     lowest: i16(limit.at_least - most_later),
     highest: i16(limit.at_most - fewest_later),
     // A limit that has ended leaves its field clear for another.
@@ -126,8 +142,12 @@ fn counter(terms: Terms, group: Group, at: Size, others: [OpenLimit]) -> Counter
 }
 
 // What each of the group's cards adds to the limit's count.
-fn weight_of(limit: OpenLimit, group: Group) -> Int {
-  if limit.scale is some(scale) and group.cards != 0 { scale.worth(lowest(group.cards)) } else { 1 }
+fn weight_of(limit: OpenLimit, group: Group) -> Weight {
+  proved require weighs_evenly(limit, group), touches(limit, group)
+  claim result == weight_in(limit, group)
+
+  proof share_weighs(limit, group, 0)
+  if limit.scale is some(scale) { i32(scale.worth(lowest(group.cards))) } else { 1 }
 }
 
 // Returns bounds on how many of the later cards a hand with these limits can get. Limits on

@@ -156,6 +156,13 @@ pub fn Evidence.has_points(edit self, hand: Size, scale: Scale, at_least: Points
     @fits(deal) == ((old self).fits(deal) and at_least <= scale.points(deal[hand]) <= at_most)
   }
 
+  prove every held: Cards {
+    if held & ~@unseen == 0 { scale.within(@unseen).points(held) == scale.points(held) }
+  } by {
+    scales.points_within(scale, @unseen, held, held)
+  }
+
+  proof scales.scoring_within(scale, @unseen)
   @point_limits.push(PointLimit { hand, scale: scale.within(@unseen), at_least, at_most })
 }
 
@@ -188,15 +195,7 @@ pub fn Evidence.play(edit self, hand: Size, card: Card) fails Contradiction {
     limit.cards &= ~only(card)
   }
 
-  for edit limit in @point_limits {
-    if limit.hand == hand {
-      worth = limit.scale.worth(card)
-      limit.at_least = max(limit.at_least - worth, 0)
-      limit.at_most -= worth
-    }
-
-    limit.scale = limit.scale.within(~only(card))
-  }
+  for edit limit in @point_limits { limit.remove(hand, card) }
 
   proof one_card_apart(self, old self, hand, card)
 }
@@ -225,6 +224,14 @@ pub fn Evidence.receive(edit self, hand: Size, card: Card) fails Contradiction {
     limit.cards & ~only(card) == limit.cards and not has(limit.cards, card)
   }
 
+  prove every limit in @point_limits { points_are_without(limit, limit, hand, card) } by {
+    seen_is_worthless(limit, @unseen, hand, card)
+  }
+
+  prove every limit in @point_limits { limit.scale.scoring() & ~(@unseen | only(card)) == 0 } by {
+    cards.within_more(limit.scale.scoring(), @unseen, only(card))
+  }
+
   @unseen |= only(card)
   @hands[hand].size =
     Count.of(@hands[hand].size + 1) else panic("the hands have only the unseen cards")
@@ -240,6 +247,16 @@ fn Evidence.rules_out(self, hand: Size, card: Card) -> Bool {
     every deal: List<Cards> {
       if @fits(deal) { not has(deal[hand], card) }
     }
+  }
+
+  prove every limit in @point_limits {
+    every held: Cards {
+      if limit.scale.worth(card) > limit.at_most and has(held, card) {
+        not is_in_range(limit, held)
+      }
+    }
+  } by {
+    card_is_too_dear(limit, card, held)
   }
 
   @hands[hand].size == 0
@@ -273,4 +290,24 @@ fn Limit.accepts(self, held: Cards) -> Bool {
   @at_least <= (held & @cards).count_ones() <= @at_most
 }
 
-fn PointLimit.accepts(self, held: Cards) -> Bool { @at_least <= @scale.points(held) <= @at_most }
+fn PointLimit.accepts(self, held: Cards) -> Bool {
+  claim result == is_in_range(self, held)
+
+  @at_least <= @scale.points(held) <= @at_most
+}
+
+// Takes the card off the scale, and its points off the range if it was the limit's hand that had
+// it.
+fn PointLimit.remove(edit self, hand: Size, card: Card) {
+  require @hand != hand or @scale.worth(card) <= @at_most
+  claim @hand == old @hand, points_are_without(self, old self, hand, card)
+  claim @scale.scoring() == (old @scale).scoring() & ~only(card)
+
+  if @hand == hand {
+    worth = @scale.worth(card)
+    @at_least = max(@at_least - worth, 0)
+    @at_most -= worth
+  }
+
+  @scale = @scale.within(~only(card))
+}

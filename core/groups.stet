@@ -10,7 +10,7 @@ import ./evidence {
   held_by_elimination, is_in_range, is_obeyed, obeys, obeys_points, places_each_once,
 }
 import ./holdings {
-  Holdings, OpenLimit, held_before, held_before_is_union, held_by, is_met, meets,
+  Holdings, OpenLimit, held_before, held_before_is_union, held_by, is_met, meets, weigh, all_count,
   misses_held_before,
 }
 import ./limits { combine }
@@ -57,15 +57,10 @@ pub spec fn is_whole(cards: Cards, group: Cards) -> Bool {
 }
 
 pub spec fn tells_none_apart(limit: OpenLimit, groups: [Cards]) -> Bool {
-  splits_none(limit.cards, groups) and every group in groups { are_alike(limit.scale, group) }
-}
-
-// The group's cards are all worth the same.
-pub spec fn are_alike(scale: Scale?, group: Cards) -> Bool {
-  opaque
-  if scale is some(worths) {
-    every digit in worths.digits { is_whole(digit, group) }
-  }
+  splits_none(limit.cards, groups)
+    and if limit.scale is some(scale) {
+      every digit in scale.digits { splits_none(digit, groups) }
+    }
 }
 
 // Fails if one card, one hand or one limit is enough to show that no deal fits.
@@ -105,9 +100,7 @@ pub fn group_cards(evidence: Evidence) -> Grouping fails Contradiction {
     invariant every done in 0..at { tells_none_apart(limits[done], groups) }
 
     split(edit groups, limit.cards)
-    if limit.scale is some(scale) {
-      for digit in scale.digits { split(edit groups, digit) }
-    }
+    if limit.scale is some(scale) { split_by_worth(edit groups, scale) }
   }
 
   Grouping { holdings, groups, limits }
@@ -223,6 +216,12 @@ fn add_limit(edit limits: List<OpenLimit>, limit: OpenLimit) {
     meets(deal, limits) == (meets(deal, old limits) and is_met(limit, held_by(deal, limit.hand)))
   }
 
+  prove every held: Cards {
+    weigh(limit.scale, held & limit.cards) <= weigh(limit.scale, limit.cards)
+  } by {
+    holdings.part_weighs_less(limit.scale, limit.cards, held)
+  }
+
   if limit.at_least > 0 or limit.at_most < limit.total() { limits.push(limit) }
 }
 
@@ -317,6 +316,20 @@ fn open_point_limit(limit: PointLimit, hand: Hand, contested: Cards) -> OpenLimi
   // The hand has the least when the cards that it doesn't get have the most.
   most = scale.most_points(try Count.of(hand.size - known.count_ones()))
   least = total - scale.most_points(try Count.of(hand.possible.count_ones() - hand.size))
+  prove every held: Cards {
+    if is_between(hand.possible, contested, held) and held.count_ones() == hand.size {
+      limit.scale.points(held) == known_points + weigh(scale, held & scale.scoring())
+        and least <= weigh(scale, held & scale.scoring()) <= min(most, total)
+    }
+  } by {
+    points_are_split(limit.scale, hand.possible, contested, held)
+    prove scale.points(held & open) <= most
+    prove scale.points(open & ~held) <= total - least
+  }
+
+  proof scales.scoring_within(limit.scale, open)
+  proof open_is_total(limit.scale, open)
+  prove weigh(scale, scale.scoring()) == total and most <= total
   if max(at_least, least) > min(at_most, most) { return none }
 
   // The hand's size already enforces an end that's beyond those.
@@ -327,6 +340,19 @@ fn open_point_limit(limit: PointLimit, hand: Hand, contested: Cards) -> OpenLimi
     at_most: if at_most >= most { total } else { at_most },
     scale,
   }
+}
+
+fn split_by_worth(edit groups: List<Cards>, scale: Scale) {
+  claim every all: Cards {
+    if is_partition(old groups, all) { is_partition(groups, all) }
+  }
+
+  claim every digit in scale.digits { splits_none(digit, groups) }
+  claim every other: Cards {
+    if splits_none(other, old groups) { splits_none(other, groups) }
+  }
+
+  for digit in scale.digits { split(edit groups, digit) }
 }
 
 // Splits each group that's partly inside the cards and partly outside.

@@ -147,6 +147,16 @@ spec fn limit_is_without(fewer: Limit, more: Limit, hand: Size, card: Card) -> B
     and fewer.at_most == more.at_most - counted
 }
 
+// And likewise for a point limit.
+spec fn points_are_without(fewer: PointLimit, more: PointLimit, hand: Size, card: Card) -> Bool {
+  opaque
+  counted = if more.hand == hand { more.scale.worth(card) } else { 0 }
+  fewer.hand == more.hand
+    and fewer.scale == more.scale.within(~only(card))
+    and fewer.at_least == max(more.at_least - counted, 0)
+    and fewer.at_most == more.at_most - counted
+}
+
 spec fn fields_are_without(fewer: Evidence, more: Evidence, hand: Size, card: Card) -> Bool {
   not has(fewer.unseen, card)
     and more.unseen == fewer.unseen | only(card)
@@ -155,6 +165,11 @@ spec fn fields_are_without(fewer: Evidence, more: Evidence, hand: Size, card: Ca
     and (every at, each in fewer.hands {
       each.possible == more.hands[at].possible & ~only(card)
         and each.size == more.hands[at].size - Int(at == hand)
+    })
+    and more.point_limits.size == fewer.point_limits.size
+    and (every at, limit in fewer.point_limits {
+      limit.hand == more.point_limits[at].hand < fewer.hands.size
+        and points_are_without(limit, more.point_limits[at], hand, card)
     })
     and more.limits.size == fewer.limits.size
     and every at, limit in fewer.limits {
@@ -194,6 +209,12 @@ proof fn deal_gains(fewer: Evidence, more: Evidence, hand: Size, card: Card, dea
     } by {
       limit_gains(limit, more.limits[at], hand, card, deal[limit.hand])
     }
+
+    prove every at, limit in fewer.point_limits {
+      is_in_range(limit, deal[limit.hand]) == is_in_range(more.point_limits[at], larger[limit.hand])
+    } by {
+      point_limit_gains(limit, more.point_limits[at], hand, card, deal[limit.hand])
+    }
   }
 }
 
@@ -217,4 +238,36 @@ proof fn limit_gains(fewer: Limit, more: Limit, hand: Size, card: Card, held: Ca
     == if has(more.cards, card) { (held & more.cards) | only(card) } else { held & more.cards }
 
   count_gains(held & more.cards, card)
+}
+
+proof fn point_limit_gains(
+  fewer: PointLimit,
+  more: PointLimit,
+  hand: Size,
+  card: Card,
+  held: Cards,
+) {
+  require points_are_without(fewer, more, hand, card), not has(held, card)
+  claim is_in_range(fewer, held)
+    == is_in_range(more, if more.hand == hand { held | only(card) } else { held })
+
+  scales.points_within(more.scale, ~only(card), held, held)
+  scales.points_gain(more.scale, held, card)
+}
+
+// A card that had been seen counts toward no point limit.
+proof fn seen_is_worthless(limit: PointLimit, unseen: Cards, hand: Size, card: Card) {
+  require limit.scale.scoring() & ~unseen == 0, not has(unseen, card)
+  claim points_are_without(limit, limit, hand, card)
+
+  scales.scoring_within(limit.scale, ~only(card))
+}
+
+proof fn card_is_too_dear(limit: PointLimit, card: Card, held: Cards) {
+  require limit.scale.worth(card) > limit.at_most, has(held, card)
+  claim not is_in_range(limit, held)
+
+  prove (held & ~only(card)) | only(card) == held
+
+  scales.points_gain(limit.scale, held & ~only(card), card)
 }

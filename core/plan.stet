@@ -10,8 +10,8 @@ import ./cards { Cards, lowest }
 import ./counters { Counter, Terms, add_counters }
 import ./evidence { Contradiction }
 import ./fields { Group, assign_fields, have_fields, in_turn, left_at }
-import ./groups { Grouping, splits_none }
-import ./holdings { Holdings, OpenLimit, held_by, is_met, meets, misses_held_before }
+import ./groups { Grouping, splits_none, tells_none_apart }
+import ./holdings { Holdings, OpenLimit, held_by, is_met, meets, weigh, misses_held_before }
 import ./steps { Progress, Seat, Step, are_seated, are_steps, is_step, none_may_hold, progress_at }
 
 // The lists are flat, so that a plan takes few allocations.
@@ -130,7 +130,10 @@ fn remove_barred_cards(edit grouping: Grouping) fails Contradiction {
     }
 
     if grouping.limits.any(limit => limit.at_least > limit.total()) {
-      prove every deal: List<Cards> { not meets(deal, grouping.limits) }
+      prove every deal: List<Cards> { not meets(deal, grouping.limits) } by {
+        too_few_are_unmet(grouping.limits, deal)
+      }
+
       fail :no_deal_fits
     }
 

@@ -1,4 +1,5 @@
 // What each card is worth in some game, and so how many points a set of cards has.
+part proofs/scales
 
 must only panic explicitly
 
@@ -76,14 +77,27 @@ internal fn Scale.within(self, cards: Cards) -> Scale {
 // The most points that `count` cards can have. Each round takes a point from every card that has
 // one left, and the best hand has as many of those cards as it can.
 internal fn Scale.most_points(self, count: Count) -> Points {
+  claim result <= @points(u64.max_value())
   claim every held: Cards {
     if held.count_ones() <= count { @points(held) <= result }
   }
 
   var most = 0, rest = copy self
   while rest.scoring() != 0 {
+    invariant 0 <= most <= @points(u64.max_value()) - rest.points(u64.max_value())
+    invariant every held: Cards {
+      if held.count_ones() <= count { @points(held) <= most + rest.points(held) }
+    }
+
     decreases rest.points(u64.max_value())
 
+    prove every held: Cards {
+      rest.points(held) == rest.less_one().points(held) + (held & rest.scoring()).count_ones()
+    } by {
+      one_is_taken(rest, held)
+    }
+
+    proof one_is_taken(rest, u64.max_value())
     most += min(count, rest.scoring().count_ones())
     rest = rest.less_one()
   }

@@ -20,32 +20,47 @@ spec fn count_of(limit: OpenLimit, value: Int, left: Cards) -> Int {
 }
 
 spec fn to_come(limit: OpenLimit, left: Cards, held: Cards) -> Int {
-  (held & (limit.cards & left)).count_ones()
+  weigh(limit.scale, held & (limit.cards & left))
 }
+
+// What each of the group's cards adds to the limit's count.
+spec fn weight_in(limit: OpenLimit, group: Group) -> Int {
+  opaque
+  if limit.scale is some(scale) and group.cards != 0 { scale.worth(lowest(group.cards)) } else { 1 }
+}
+
+// How many cards of this weight fit in the room, and how many it takes to make up what's needed.
+spec fn most_within(room: Int, weight: Int) -> Int {
+  opaque
+  if weight > 1 { room.floor_div(weight) } else { room }
+}
+
+spec fn fewest_to(needed: Int, weight: Int) -> Int { -most_within(-needed, weight) }
 
 // The count may not be the true one, but it decides the limit in the same way.
 spec fn tracks(limit: OpenLimit, value: Int, left: Cards, held: Cards) -> Bool {
   opaque
   if limit.cards & left == 0 { return is_met(limit, held) }
   count = count_of(limit, value, left)
-  0 <= count <= (limit.cards & ~left).count_ones()
+  0 <= count <= weigh(limit.scale, limit.cards & ~left)
     and is_met(limit, held)
       == (limit.at_least <= count + to_come(limit, left, held) <= limit.at_most)
 }
 
 spec fn permits(limit: OpenLimit, group: Group, value: Int, fewest: Int, most: Int) -> Bool {
   count = count_of(limit, value, group.cards | group.later)
-  count + most <= limit.at_most
-    and (limit.cards & group.later != 0 or count + fewest >= limit.at_least)
+  weight = weight_in(limit, group)
+  most <= most_within(limit.at_most - count, weight)
+    and (limit.cards & group.later != 0 or fewest >= fewest_to(limit.at_least - count, weight))
 }
 
 spec fn records(limit: OpenLimit, group: Group, value: Int, share: Int, stored: Int) -> Bool {
   opaque
-  count = count_of(limit, value, group.cards | group.later) + share
-  cards_left = (limit.cards & group.later).count_ones()
-  if cards_left > 0
-      and 0 <= count <= min(limit.at_most, (limit.cards & ~group.later).count_ones()) {
-    stored == if count + cards_left <= limit.at_most { min(count, limit.at_least) } else { count }
+  count = count_of(limit, value, group.cards | group.later) + weight_in(limit, group) * share
+  count_left = weigh(limit.scale, limit.cards & group.later)
+  if limit.cards & group.later != 0
+      and 0 <= count <= min(limit.at_most, weigh(limit.scale, limit.cards & ~group.later)) {
+    stored == if count + count_left <= limit.at_most { min(count, limit.at_least) } else { count }
   }
 }
 
@@ -57,14 +72,15 @@ spec fn Terms.is_counter(self, group: Group, counter: Counter) -> Bool {
   opaque
   if counter.limit >= @limits.size { return false }
   limit = @limits[counter.limit]
-  cards_left = (limit.cards & group.later).count_ones()
+  count_left = weigh(limit.scale, limit.cards & group.later)
   counter.field == @fields[counter.limit]
     and counter.source
       == (if limit.cards & ~(group.cards | group.later) == 0 { Field {} } else { counter.field })
+    and counter.weight == weight_in(limit, group)
     and counter.highest <= limit.at_most
-    and counter.lowest >= limit.at_least - cards_left
-    and (cards_left == 0 or counter.settled == limit.at_least)
-    and counter.highest_settled == limit.at_most - cards_left
+    and counter.lowest >= limit.at_least - count_left
+    and (limit.cards & group.later == 0 or counter.settled == limit.at_least)
+    and counter.highest_settled == limit.at_most - count_left
     and every deal: List<Cards> {
       if meets(deal, @limits) {
         later = to_come(limit, group.later, held_by(deal, limit.hand))
@@ -157,13 +173,13 @@ spec fn Terms.is_advanced_to(
 }
 
 proof fn demands_add_up(limit: OpenLimit, later: Cards, demanded: Cards, held: Cards) {
-  require is_met(limit, held), limit.cards & later & demanded == 0
+  require limit.scale is none, is_met(limit, held), limit.cards & later & demanded == 0
   claim (held & (demanded | (limit.cards & later))).count_ones()
     >= (held & demanded).count_ones() + limit.at_least - (limit.cards & ~later).count_ones()
 }
 
 proof fn refusals_add_up(limit: OpenLimit, later: Cards, capped: Cards, held: Cards) {
-  require is_met(limit, held), limit.cards & later & capped == 0
+  require limit.scale is none, is_met(limit, held), limit.cards & later & capped == 0
   claim ((capped | (limit.cards & later)) & ~held).count_ones()
     >= (capped & ~held).count_ones() + (limit.cards & later).count_ones() - limit.at_most
 }
@@ -182,21 +198,49 @@ proof fn group_counts(limit: OpenLimit, group: Group, held: Cards) {
 
   claim is_live(limit, group), limit.cards & left != 0, limit.cards & ~group.later != 0
   claim to_come(limit, left, held)
-    == (held & group.cards).count_ones() + to_come(limit, group.later, held)
-  claim (limit.cards & ~group.later).count_ones()
-    == (limit.cards & ~left).count_ones() + group.cards.count_ones()
-  claim limit.cards.count_ones()
-    == (limit.cards & ~group.later).count_ones() + (limit.cards & group.later).count_ones()
-  claim to_come(limit, group.later, held) <= (limit.cards & group.later).count_ones()
+    == weigh(limit.scale, held & group.cards) + to_come(limit, group.later, held)
+  claim weigh(limit.scale, limit.cards & ~group.later)
+    == weigh(limit.scale, limit.cards & ~left) + weigh(limit.scale, group.cards)
+  claim weigh(limit.scale, limit.cards)
+    == weigh(limit.scale, limit.cards & ~group.later)
+      + weigh(limit.scale, limit.cards & group.later)
+  claim to_come(limit, group.later, held) <= weigh(limit.scale, limit.cards & group.later)
 
-  counts_add(held & group.cards, held & (limit.cards & group.later), held & (limit.cards & left))
-  counts_add(
+  weights_add(
+    limit.scale,
+    held & group.cards,
     held & (limit.cards & group.later),
-    ~held & (limit.cards & group.later),
-    limit.cards & group.later,
+    held & (limit.cards & left),
   )
-  counts_add(limit.cards & ~group.later, limit.cards & group.later, limit.cards)
-  counts_add(limit.cards & ~left, group.cards, limit.cards & ~group.later)
+  part_weighs_less(limit.scale, limit.cards & group.later, held)
+  weights_add(limit.scale, limit.cards & ~group.later, limit.cards & group.later, limit.cards)
+  weights_add(limit.scale, limit.cards & ~left, group.cards, limit.cards & ~group.later)
+}
+
+// What a hand's share of the group adds to a limit's count.
+proof fn share_weighs(limit: OpenLimit, group: Group, held: Cards) {
+  require weighs_evenly(limit, group), touches(limit, group)
+
+  (weight, taken) = (weight_in(limit, group), held & group.cards)
+  claim 1 <= weight <= 31, weigh(limit.scale, taken) == weight * taken.count_ones()
+  claim weigh(limit.scale, taken) <= weigh(limit.scale, group.cards)
+
+  part_weighs_less(limit.scale, group.cards, held)
+  if limit.scale is some(scale) {
+    scales.alike_are_worth(scale, group.cards)
+    scales.points_of_alike(scale, group.cards, lowest(group.cards), taken)
+  }
+}
+
+proof fn division_is_exact(room: Int, weight: Int, share: Int) {
+  require weight >= 1
+  claim (share <= most_within(room, weight)) == (weight * share <= room)
+  claim (share >= fewest_to(room, weight)) == (weight * share >= room)
+}
+
+proof fn division_rises(less: Int, more: Int, weight: Int) {
+  require less <= more
+  claim most_within(less, weight) <= most_within(more, weight)
 }
 
 proof fn counter_reads_count(
@@ -213,6 +257,7 @@ proof fn counter_reads_count(
   limit = terms.limits[counter.limit]
   claim group.cards != 0, group.cards & group.later == 0, group.cards & ~limit.cards == 0
   claim counter.field == terms.fields[counter.limit]
+  claim weighs_evenly(limit, group), counter.weight == weight_in(limit, group)
   claim counter.source.value(words)
     == count_of(limit, counter.field.value(words), group.cards | group.later)
 }
@@ -234,13 +279,19 @@ proof fn counter_bounds_share(
     terms.track(hand, group.cards | group.later, words, held),
     deal.size <= 1 << 48
 
-  claim counter.lowest
-    <= counter.source.value(words) + (held & group.cards).count_ones()
-    <= counter.highest
+  (count, share) = (counter.source.value(words), (held & group.cards).count_ones())
+  claim fewest_to(counter.lowest - count, counter.weight)
+    <= share
+    <= most_within(counter.highest - count, counter.weight)
 
   limit = terms.limits[counter.limit]
+  counter_reads_count(terms, group, hand, counter, words)
   group_counts(limit, group, held)
   prove tracks(limit, counter.field.value(words), group.cards | group.later, held)
+  prove counter.lowest <= count + weigh(limit.scale, held & group.cards) <= counter.highest
+  share_weighs(limit, group, held)
+  division_is_exact(counter.lowest - count, counter.weight, share)
+  division_is_exact(counter.highest - count, counter.weight, share)
 }
 
 proof fn shares_narrow(
@@ -260,11 +311,20 @@ proof fn shares_narrow(
 
   counter = counters[at]
   count = counter.source.value(words)
-  (low, high) = (max(fewest, counter.lowest - count), min(most, counter.highest - count))
+  (low, high) = (
+    max(fewest, fewest_to(counter.lowest - count, counter.weight)),
+    min(most, most_within(counter.highest - count, counter.weight)),
+  )
   claim terms.are_shares_to(group, hand, counter.limit + 1, words, low, high)
 
   counter_reads_count(terms, group, hand, counter, words)
-  prove permits(terms.limits[counter.limit], group, counter.field.value(words), low, high)
+  limit = terms.limits[counter.limit]
+  division_rises(counter.highest - count, limit.at_most - count, counter.weight)
+  if limit.cards & group.later == 0 {
+    division_rises(count - counter.lowest, count - limit.at_least, counter.weight)
+  }
+
+  prove permits(limit, group, counter.field.value(words), low, high)
 
   prove every deal: List<Cards> {
     if meets(deal, terms.limits)
@@ -306,15 +366,20 @@ proof fn counter_records(
   require terms.suit(group),
     terms.is_counter(group, counter),
     terms.is_counted(group, hand, counter.limit)
-  require counter.field.is_written(was, counter.stored(counter.source.value(from) + share), now)
+  require counter.field.is_written(
+    was,
+    counter.stored(counter.source.value(from) + counter.weight * share),
+    now,
+  )
 
   limit = terms.limits[counter.limit]
   claim records(limit, group, counter.field.value(from), share, counter.field.value(now))
 
+  counter_reads_count(terms, group, hand, counter, from)
   group_counts(limit, group, 0)
-  count = counter.source.value(from) + share
+  count = counter.source.value(from) + counter.weight * share
   if limit.cards & group.later != 0
-      and 0 <= count <= min(limit.at_most, (limit.cards & ~group.later).count_ones()) {
+      and 0 <= count <= min(limit.at_most, weigh(limit.scale, limit.cards & ~group.later)) {
     prove counter.field.can_hold(largest_stored(limit))
   }
 }
@@ -338,7 +403,11 @@ proof fn advance_goes_on(
 
   counter = counters[at]
 
-  require counter.field.is_written(was, counter.stored(counter.source.value(from) + share), now)
+  require counter.field.is_written(
+    was,
+    counter.stored(counter.source.value(from) + counter.weight * share),
+    now,
+  )
 
   claim terms.is_advanced_to(group, hand, counter.limit + 1, from, share, first, now)
 
@@ -382,19 +451,27 @@ proof fn share_is_tracked(limit: OpenLimit, group: Group, value: Int, stored: In
   share = (held & group.cards).count_ones()
 
   require group.cards != 0, group.cards & group.later == 0, group.cards & ~limit.cards == 0
-  require tracks(limit, value, group.cards | group.later, held)
+  require weighs_evenly(limit, group), tracks(limit, value, group.cards | group.later, held)
   require permits(limit, group, value, share, share), records(limit, group, value, share, stored)
 
   claim tracks(limit, stored, group.later, held)
 
   group_counts(limit, group, held)
-  prove share <= group.cards.count_ones()
+  share_weighs(limit, group, held)
+  (count, weight) = (count_of(limit, value, group.cards | group.later), weight_in(limit, group))
+  division_is_exact(limit.at_most - count, weight, share)
+  division_is_exact(limit.at_least - count, weight, share)
 }
 
 proof fn idle_is_tracked(limit: OpenLimit, group: Group, value: Int, stored: Int, held: Cards) {
   require not touches(limit, group), tracks(limit, value, group.cards | group.later, held)
   require stored == value or not is_live(limit, group)
   claim tracks(limit, stored, group.later, held)
+
+  left = group.cards | group.later
+  prove limit.cards & left == limit.cards & group.later
+  prove limit.cards & ~left == limit.cards & ~group.later
+  prove to_come(limit, left, held) == to_come(limit, group.later, held)
 }
 
 // A hand that takes its share of the group is still tracked.
@@ -419,7 +496,7 @@ pub proof fn taker_is_tracked(
   } by {
     (value, stored) = (terms.fields[at].value(from), terms.fields[at].value(to))
     if touches(limit, group) {
-      prove is_whole(limit.cards, group.cards)
+      prove is_whole(limit.cards, group.cards) and weighs_evenly(limit, group)
       share_is_tracked(limit, group, value, stored, held)
     } else {
       idle_is_tracked(limit, group, value, stored, held)
@@ -502,11 +579,3 @@ pub proof fn end_is_met(terms: Terms, words: [u64], deal: [Cards]) {
     prove tracks(limit, terms.fields[at].value(words), 0, held_by(deal, limit.hand))
   }
 }
-
-// How many cards of this weight fit in the room, and how many it takes to make up what's needed.
-spec fn most_within(room: Int, weight: Int) -> Int {
-  opaque
-  if weight > 1 { room.floor_div(weight) } else { room }
-}
-
-spec fn fewest_to(needed: Int, weight: Int) -> Int { -most_within(-needed, weight) }

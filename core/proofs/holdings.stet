@@ -14,3 +14,27 @@ pub proof fn held_before_is_union(deal: [Cards], hand: Int) {
 
   if hand > 0 { held_before_is_union(deal, hand - 1) }
 }
+
+pub proof fn weights_add(scale: Scale?, a: Cards, b: Cards, both: Cards) {
+  require a & b == 0, a | b == both
+  claim weigh(scale, both) == weigh(scale, a) + weigh(scale, b)
+
+  if scale is some(worths) {
+    scales.points_add(worths, a, b, both)
+  } else {
+    cards.counts_add(a, b, both)
+  }
+}
+
+pub proof fn part_weighs_less(scale: Scale?, counted: Cards, held: Cards) {
+  claim weigh(scale, held & counted) <= weigh(scale, counted)
+
+  weights_add(scale, held & counted, ~held & counted, counted)
+}
+
+pub proof fn no_weight(scale: Scale?, counted: Cards, held: Cards) {
+  require all_count(scale, counted)
+  claim (weigh(scale, held & counted) == 0) == (held & counted == 0)
+
+  if scale is some(worths) { scales.no_points(worths, held & counted) }
+}

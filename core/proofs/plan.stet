@@ -63,6 +63,7 @@ proof fn barring_keeps_deals(was: Grouping, now: Grouping, at: Size, deal: [Card
 
   OpenLimit { hand, cards: barred, .. } = was.limits[at]
   held = held_by(deal, hand)
+  holdings.no_weight(was.limits[at].scale, barred, held)
   if held & barred == 0 {
     prove every other, limit in was.limits {
       is_met(limit, held_by(deal, limit.hand))
@@ -82,19 +83,38 @@ proof fn barring_keeps_deals(was: Grouping, now: Grouping, at: Size, deal: [Card
 proof fn barring_is_sound(was: Grouping, now: Grouping, at: Size) {
   require was.is_sound(), are_by_hand(was.limits), at < was.limits.size
   require is_barred(was, now, was.limits[at].hand, was.limits[at].cards)
-  require every limit in now.limits { limit.at_least <= limit.cards.count_ones() }
+  require every limit in now.limits { limit.at_least <= weigh(limit.scale, limit.cards) }
   claim now.is_sound(), are_by_hand(now.limits)
 
   OpenLimit { hand, cards: barred, .. } = was.limits[at]
   prove now.holdings.is_sound()
   prove every other, limit in now.limits {
-    limit.hand < now.holdings.open.size and limit.cards & ~now.holdings.open[limit.hand] == 0
+    limit.hand < now.holdings.open.size
+      and limit.cards & ~now.holdings.open[limit.hand] == 0
+      and holdings.all_count(limit.scale, limit.cards)
   } by {
-    prove was.limits[other].cards & ~was.holdings.open[limit.hand] == 0
+    fewer_have_room(was.limits[other], was.holdings.open[limit.hand], barred)
   }
 
-  prove every other, limit in now.limits { splits_none(limit.cards, was.groups) } by {
+  prove every other, limit in now.limits { tells_none_apart(limit, was.groups) } by {
     difference_splits_none(was.limits[other].cards, barred, was.groups)
+  }
+}
+
+proof fn fewer_have_room(limit: OpenLimit, open: Cards, barred: Cards) {
+  require limit.cards & ~open == 0, holdings.all_count(limit.scale, limit.cards)
+  claim (limit.cards & ~barred) & ~(open & ~barred) == 0
+  claim holdings.all_count(limit.scale, limit.cards & ~barred)
+}
+
+proof fn too_few_are_unmet(limits: [OpenLimit], deal: [Cards]) {
+  require any limit in limits { limit.at_least > weigh(limit.scale, limit.cards) }
+  claim not meets(deal, limits)
+
+  prove every limit in limits {
+    weigh(limit.scale, held_by(deal, limit.hand) & limit.cards) <= weigh(limit.scale, limit.cards)
+  } by {
+    holdings.part_weighs_less(limit.scale, limit.cards, held_by(deal, limit.hand))
   }
 }
 
@@ -112,6 +132,11 @@ proof fn group_suits(grouping: Grouping, terms: Terms, group: Group, at: Size) {
   require (group.cards | group.later) & ~terms.holdings.contested == 0
   claim terms.suit(group), group.later & ~terms.holdings.contested == 0
   claim group.cards & ~terms.holdings.contested == 0
+
+  prove every limit in terms.limits { counters.weighs_evenly(limit, group) } by {
+    prove tells_none_apart(limit, grouping.groups)
+    prove groups.is_whole(limit.cards, group.cards) and holdings.all_count(limit.scale, limit.cards)
+  }
 }
 
 proof fn cards_need_owners(holdings: Holdings, group: Cards, deal: [Cards]) {
