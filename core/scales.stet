@@ -83,13 +83,12 @@ internal fn Scale.most_points(self, count: Count) -> Points {
   }
 
   var most = 0, rest = copy self
-  while rest.scoring() != 0 {
+  for round in 0..31 {
+    invariant every card in 0..64 { rest.worth(card) <= 31 - round }
     invariant 0 <= most <= @points(u64.max_value()) - rest.points(u64.max_value())
     invariant every held: Cards {
       if held.count_ones() <= count { @points(held) <= most + rest.points(held) }
     }
-
-    decreases rest.points(u64.max_value())
 
     prove every held: Cards {
       rest.points(held) == rest.less_one().points(held) + (held & rest.scoring()).count_ones()
@@ -102,12 +101,27 @@ internal fn Scale.most_points(self, count: Count) -> Points {
     rest = rest.less_one()
   }
 
+  proof none_are_worth(rest)
   most
 }
 
 // Subtracts 1 from the worth of each card that has any.
 fn Scale.less_one(self) -> Scale {
-  var digits = copy @digits, borrow = @scoring()
-  for edit digit in digits { (digit, borrow) = (digit ^ borrow, borrow & ~digit) }
-  Scale { digits }
+  claim every card in 0..64 { result.worth(card) == max(@worth(card) - 1, 0) }
+
+  // A digit flips in the cards that borrow from it.
+  ones = @scoring()
+  twos = ones & ~@digits[0]
+  fours = twos & ~@digits[1]
+  eights = fours & ~@digits[2]
+  sixteens = eights & ~@digits[3]
+  Scale {
+    digits: [
+      @digits[0] ^ ones,
+      @digits[1] ^ twos,
+      @digits[2] ^ fours,
+      @digits[3] ^ eights,
+      @digits[4] ^ sixteens,
+    ],
+  }
 }

@@ -99,6 +99,13 @@ proof fn digit_of_alike(digit: Cards, group: Cards, card: Card, part: Cards) {
   claim (part & digit).count_ones() == Int(has(digit, card)) * part.count_ones()
 }
 
+proof fn none_are_worth(scale: Scale) {
+  require every card in 0..64 { scale.worth(card) == 0 }
+  claim every held: Cards { scale.points(held) == 0 } by { no_points(scale, held) }
+
+  if scale.scoring() != 0 { alike_are_worth(scale, scale.scoring()) }
+}
+
 proof fn one_is_taken(scale: Scale, held: Cards) {
   claim scale.points(held) == scale.less_one().points(held) + (held & scale.scoring()).count_ones()
 
