@@ -29,11 +29,6 @@ pub proof fn within_both(a: Cards, b: Cards, all: Cards) {
   claim a & ~all == 0, b & ~all == 0
 }
 
-pub proof fn within_more(a: Cards, all: Cards, more: Cards) {
-  require a & ~all == 0
-  claim a & ~(all | more) == 0
-}
-
 pub proof fn counts_add(a: Cards, b: Cards, both: Cards) {
   require a & b == 0, a | b == both
   claim both.count_ones() == a.count_ones() + b.count_ones()

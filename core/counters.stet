@@ -146,7 +146,6 @@ fn weight_of(limit: OpenLimit, group: Group) -> Weight {
   proved require weighs_evenly(limit, group), touches(limit, group)
   claim result == weight_in(limit, group)
 
-  proof share_weighs(limit, group, 0)
   if limit.scale is some(scale) { i32(scale.worth(lowest(group.cards))) } else { 1 }
 }
 

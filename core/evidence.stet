@@ -26,7 +26,7 @@ pub type Evidence {
   claim every hand in @hands { hand.possible & ~@unseen == 0 }
   claim every limit in @limits { limit.hand < @hands.size and limit.cards & ~@unseen == 0 }
   claim every limit in @point_limits {
-    limit.hand < @hands.size and limit.scale.scoring() & ~@unseen == 0
+    limit.hand < @hands.size and scores_only(limit.scale, @unseen)
   }
 
 // Why no deal fits.
@@ -162,7 +162,6 @@ pub fn Evidence.has_points(edit self, hand: Size, scale: Scale, at_least: Points
     scales.points_within(scale, @unseen, held, held)
   }
 
-  proof scales.scoring_within(scale, @unseen)
   @point_limits.push(PointLimit { hand, scale: scale.within(@unseen), at_least, at_most })
 }
 
@@ -224,12 +223,10 @@ pub fn Evidence.receive(edit self, hand: Size, card: Card) fails Contradiction {
     limit.cards & ~only(card) == limit.cards and not has(limit.cards, card)
   }
 
-  prove every limit in @point_limits { points_are_without(limit, limit, hand, card) } by {
+  prove every limit in @point_limits {
+    points_are_without(limit, limit, hand, card) and scores_only(limit.scale, @unseen | only(card))
+  } by {
     seen_is_worthless(limit, @unseen, hand, card)
-  }
-
-  prove every limit in @point_limits { limit.scale.scoring() & ~(@unseen | only(card)) == 0 } by {
-    cards.within_more(limit.scale.scoring(), @unseen, only(card))
   }
 
   @unseen |= only(card)
@@ -249,14 +246,14 @@ fn Evidence.rules_out(self, hand: Size, card: Card) -> Bool {
     }
   }
 
-  prove every limit in @point_limits {
-    every held: Cards {
-      if limit.scale.worth(card) > limit.at_most and has(held, card) {
-        not is_in_range(limit, held)
+  prove every deal: List<Cards> {
+    if @fits(deal) and has(deal[hand], card) {
+      every limit in @point_limits {
+        limit.hand != hand or limit.scale.worth(card) <= limit.at_most
       }
     }
   } by {
-    card_is_too_dear(limit, card, held)
+    held_card_is_in_range(@point_limits, deal, hand, card)
   }
 
   @hands[hand].size == 0
@@ -301,7 +298,9 @@ fn PointLimit.accepts(self, held: Cards) -> Bool {
 fn PointLimit.remove(edit self, hand: Size, card: Card) {
   require @hand != hand or @scale.worth(card) <= @at_most
   claim @hand == old @hand, points_are_without(self, old self, hand, card)
-  claim @scale.scoring() == (old @scale).scoring() & ~only(card)
+  claim every unseen: Cards {
+    if scores_only(old @scale, unseen) { scores_only(@scale, unseen & ~only(card)) }
+  }
 
   if @hand == hand {
     worth = @scale.worth(card)

@@ -195,8 +195,6 @@ fn add_point_limits(evidence: Evidence, holdings: Holdings, edit limits: List<Op
 
   combined = point_limits.combine(evidence.point_limits)
   for at, limit in combined {
-    invariant holdings.has_room_for(limits)
-    invariant every done in combined[..at] { done.at_least <= done.at_most }
     invariant every deal: List<Cards> {
       if is_within(evidence, holdings.contested, deal) and has_sizes(deal, evidence.hands) {
         (meets(deal, old limits) and obeys_points(deal, combined[..at])) == meets(deal, limits)
@@ -323,7 +321,6 @@ fn open_point_limit(limit: PointLimit, hand: Hand, contested: Cards) -> OpenLimi
     }
   } by {
     points_are_split(limit.scale, hand.possible, contested, held)
-    prove scale.points(held & open) <= most
     prove scale.points(open & ~held) <= total - least
   }
 

@@ -34,6 +34,12 @@ pub spec fn is_in_range(limit: PointLimit, held: Cards) -> Bool {
   limit.at_least <= limit.scale.points(held) <= limit.at_most
 }
 
+// Any other card is worth nothing.
+pub spec fn scores_only(scale: Scale, cards: Cards) -> Bool {
+  opaque
+  scale.scoring() & ~cards == 0
+}
+
 // Two limits on the same hand and cards leave no number between them.
 pub spec fn have_clash(limits: [Limit]) -> Bool {
   any a in limits {
@@ -257,15 +263,25 @@ proof fn point_limit_gains(
 
 // A card that had been seen counts toward no point limit.
 proof fn seen_is_worthless(limit: PointLimit, unseen: Cards, hand: Size, card: Card) {
-  require limit.scale.scoring() & ~unseen == 0, not has(unseen, card)
-  claim points_are_without(limit, limit, hand, card)
+  require scores_only(limit.scale, unseen), not has(unseen, card)
+  claim points_are_without(limit, limit, hand, card), scores_only(limit.scale, unseen | only(card))
 
   scales.scoring_within(limit.scale, ~only(card))
 }
 
-proof fn card_is_too_dear(limit: PointLimit, card: Card, held: Cards) {
-  require limit.scale.worth(card) > limit.at_most, has(held, card)
-  claim not is_in_range(limit, held)
+// No card of a hand is worth more than the hand's maximum.
+proof fn held_card_is_in_range(limits: [PointLimit], deal: [Cards], hand: Size, card: Card) {
+  require obeys_points(deal, limits), hand < deal.size, has(deal[hand], card)
+  claim every limit in limits {
+    limit.hand != hand or limit.scale.worth(card) <= limit.at_most
+  } by {
+    card_is_in_range(limit, card, deal[hand])
+  }
+}
+
+proof fn card_is_in_range(limit: PointLimit, card: Card, held: Cards) {
+  require has(held, card)
+  claim if is_in_range(limit, held) { limit.scale.worth(card) <= limit.at_most }
 
   prove (held & ~only(card)) | only(card) == held
 

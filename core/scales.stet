@@ -96,7 +96,6 @@ internal fn Scale.most_points(self, count: Count) -> Points {
       one_is_taken(rest, held)
     }
 
-    proof one_is_taken(rest, u64.max_value())
     most += min(count, rest.scoring().count_ones())
     rest = rest.less_one()
   }

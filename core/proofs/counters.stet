@@ -288,7 +288,6 @@ proof fn counter_bounds_share(
   counter_reads_count(terms, group, hand, counter, words)
   group_counts(limit, group, held)
   prove tracks(limit, counter.field.value(words), group.cards | group.later, held)
-  prove counter.lowest <= count + weigh(limit.scale, held & group.cards) <= counter.highest
   share_weighs(limit, group, held)
   division_is_exact(counter.lowest - count, counter.weight, share)
   division_is_exact(counter.highest - count, counter.weight, share)
@@ -471,7 +470,6 @@ proof fn idle_is_tracked(limit: OpenLimit, group: Group, value: Int, stored: Int
   left = group.cards | group.later
   prove limit.cards & left == limit.cards & group.later
   prove limit.cards & ~left == limit.cards & ~group.later
-  prove to_come(limit, left, held) == to_come(limit, group.later, held)
 }
 
 // A hand that takes its share of the group is still tracked.

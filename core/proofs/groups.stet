@@ -186,7 +186,6 @@ proof fn open_is_total(scale: Scale, open: Cards) {
   claim weigh(part, part.scoring()) == part.points(open),
     part.points(u64.max_value()) == part.points(open)
 
-  scales.scoring_within(scale, open)
   scales.only_scoring_count(part, open, part.scoring())
   scales.only_scoring_count(part, u64.max_value(), part.scoring())
 }

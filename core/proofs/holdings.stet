@@ -19,11 +19,7 @@ pub proof fn weights_add(scale: Scale?, a: Cards, b: Cards, both: Cards) {
   require a & b == 0, a | b == both
   claim weigh(scale, both) == weigh(scale, a) + weigh(scale, b)
 
-  if scale is some(worths) {
-    scales.points_add(worths, a, b, both)
-  } else {
-    cards.counts_add(a, b, both)
-  }
+  if scale is some(worths) { scales.points_add(worths, a, b, both) }
 }
 
 pub proof fn part_weighs_less(scale: Scale?, counted: Cards, held: Cards) {

@@ -134,7 +134,6 @@ proof fn group_suits(grouping: Grouping, terms: Terms, group: Group, at: Size) {
   claim group.cards & ~terms.holdings.contested == 0
 
   prove every limit in terms.limits { counters.weighs_evenly(limit, group) } by {
-    prove tells_none_apart(limit, grouping.groups)
     prove groups.is_whole(limit.cards, group.cards) and holdings.all_count(limit.scale, limit.cards)
   }
 }

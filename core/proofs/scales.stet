@@ -31,9 +31,6 @@ proof fn digit_gains(digit: Cards, held: Cards, card: Card) {
   require not has(held, card)
   claim ((held | only(card)) & digit).count_ones()
     == (held & digit).count_ones() + Int(has(digit, card))
-
-  digit_adds(digit, held, only(card), held | only(card))
-  prove only(card) & digit == if has(digit, card) { only(card) } else { 0 }
 }
 
 pub proof fn points_within(scale: Scale, cards: Cards, held: Cards, inside: Cards) {
@@ -43,6 +40,7 @@ pub proof fn points_within(scale: Scale, cards: Cards, held: Cards, inside: Card
   same_digits(scale.within(cards), held, scale, inside)
 }
 
+// Adding up bits is slow to reason about, so the steps go a digit at a time.
 proof fn same_digits(a: Scale, a_held: Cards, b: Scale, b_held: Cards) {
   require every place in 0..5 { a_held & a.digits[place] == b_held & b.digits[place] }
   claim a.points(a_held) == b.points(b_held)
