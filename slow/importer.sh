@@ -1,6 +1,7 @@
 #!/bin/sh
 # Adds the package to a new program, which has to be told of no guard and no endless loop, either in
-# the package or in its own calls. Run it from the project's top. Adding the package can take minutes.
+# the package or in its own calls, apart from those that `stet add` is known to count. Run it from
+# the project's top. Adding the package can take minutes.
 # Run it after changing a proof: importers don't get proofs/, so one that needs a long search can
 # pass here and fail for them.
 set -eu
@@ -10,13 +11,22 @@ trap 'rm -rf "$folder"' EXIT
 cd "$folder"
 stet new player tool empty > /dev/null
 cd player
-stet add "$package" games/deals > /dev/null 2>&1
+stet add "$package" games/deals > added.txt 2>&1
+grep '10 calls of `panic`, 64 unproved guards that could panic and 6 loops' added.txt ||
+  { cat added.txt; exit 1; }
 cat > src/main.stet <<'END'
 import random
-import games/deals { Deals, Evidence }
+import games/deals { Deals, Evidence, Scale }
+import games/deals/standard { high_card_points }
 
 fn main() {
-  fitting = Deals.new(Evidence.new(0b1111, [2, 2]))
+  var evidence = Evidence.new(0b1111, [2, 2])
+  for hand in 0..evidence.hands.size {
+    evidence.has_points(hand, Scale.new([0, 1, 2, 31]), 2, 2000)
+    evidence.has_points(hand, high_card_points, 0, 17)
+  }
+
+  fitting = Deals.new(evidence)
   var deal = fitting.at(0), rng = random.new(1), nothing = List<u64>()
   fitting.draw_into(edit rng, edit deal)
   fitting.draw_many(edit rng, edit nothing)
