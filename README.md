@@ -7,13 +7,14 @@ Add it with `stet add PATH/TO/deals games/deals`, which can take a few minutes t
 ```stet
 import random
 import games/deals { Deals, Evidence }
-import games/deals/standard { card, cards, deck, diamonds, spades }
+import games/deals/standard { card, cards, deck, diamonds, high_card_points, spades }
 
 fn main() {
   // Hands 0, 1 and 2 share the 39 cards that I can't see.
   mine = cards("AS 9S 4S KH 8H 3H QD 7D 5D 2D JC 6C 3C")
   var evidence = Evidence.new(deck & ~mine, [13, 13, 13])
 
+  evidence.has_points(0, high_card_points, 15, 17)  // Hand 0 opened one no-trump.
   evidence.holds(1, cards("AH KC"))  // I passed these to hand 1.
   evidence.holds_between(2, spades, 5, 6)  // Hand 2 promised five or six trumps.
   evidence.play(2, card("2S"))  // It trumped a diamond,
@@ -44,6 +45,7 @@ A card is a number from 0 to 63, and a set of cards is a u64 in which card n is 
 | `lacks(hand, cards)` | The hand has none of these |
 | `holds(hand, cards)` | The hand has all of these. If `play` would refuse one of them, none is recorded |
 | `holds_between(hand, cards, at_least, at_most)` | The hand now has that many of these. For no maximum, pass 64 |
+| `has_points(hand, scale, at_least, at_most)` | The hand now has that many points. Both ends are from 0 to 2000, so for no maximum, pass 2000 |
 | `play(hand, card)` | The card left the hand face up. Sizes and limits are adjusted for you |
 | `receive(hand, card)` | A card that had been seen went into the hand |
 
@@ -61,10 +63,19 @@ A call that meets impossible evidence fails with a `Contradiction`, and changes 
 
 Limits on the same hand and the same unseen cards act as one, with the highest minimum and the lowest maximum, even if their cards only became the same through play. So you can repeat a limit or narrow it in steps, and they need no more table than that one limit would. One that adds nothing changes no count, odds, index or seeded draw. If they leave no number between them, `Deals.new` fails with `limit_cannot_be_met`.
 
+### Points
+A `Scale` gives each card from 0 to 31 points. `standard.high_card_points` has ace 4, king 3, queen 2 and jack 1, and `Scale.new(worths)` makes your own, in which card n is worth `worths[n]` and any card past the list's end nothing. `scale.worth(card)` and `scale.points(cards)` read one. A hand may have limits on several scales.
+
+- A card that the hand plays comes off both ends of its range. `play` and `holds` refuse a card that alone is worth more than the maximum.
+- A card that the hand receives counts nothing toward earlier point limits, even when it's played again. It does count toward later ones.
+- Point limits on one hand act as one, as above, if their scales agree on every unseen card.
+- `Deals.new` fails with `point_limit_cannot_be_met`, however small the table, if a range is empty, or is wholly below the least or above the most that the hand could have, given its size and what it holds and lacks. Other contradictions with points may only be reported as `no_deal_fits`, or as `TooLarge`.
+
+### Keeping a deal
 Within a version of this package, the same calls give the same deals. An index or a seed may mean another deal in a later version, so to keep a deal, save its cards.
 
 ## How it works
-Cards that have the same possible owners, and count toward the same limits, form a group. Dealing goes a step at a time, and each step gives one hand its share of one group. All that matters between steps is how many cards have counted toward each hand's size and each limit. Those counts are packed into a state, and dynamic programming finds the number of ways to finish from each state. An index then picks a path through the states, and a choice of cards at each step.
+Cards that have the same possible owners, and count the same toward the same limits, form a group. Dealing goes a step at a time, and each step gives one hand its share of one group. All that matters between steps is how many cards or points have counted toward each hand's size and each limit. Those counts are packed into a state, and dynamic programming finds the number of ways to finish from each state. An index then picks a path through the states, and a choice of cards at each step.
 
 A choice of cards is looked up in tables. Most positions have only a few paths, and those are listed once, so that a draw goes straight to its own. Late in a game, the deals themselves are listed.
 
@@ -80,24 +91,30 @@ bench/main.stet gave about these times for single positions:
 | The same, with limits on aces and kings too | 5 ms | 2 ms | 1,400,000 | 3,000,000 |
 | 64 cards in four hands, with scattered voids | 3 ms | 2 ms | 1,900,000 | 2,500,000 |
 | Ten poker players, with limits on two | 35 ms | 12 ms | 500,000 | 500,000 |
+| Three hidden hands, one with 15 to 17 points | 0.12 ms | 0.03 ms | 3,300,000 | 8,000,000 |
+| An auction that gives all three points and limits on suits | 7 ms | 1 ms | 1,300,000 | 5,000,000 |
+| Four hidden hands, one with 15 to 17 points and 2 to 5 of each suit | 230 ms | 65 ms | 240,000 | 1,100,000 |
 
 The table grows exponentially with the number of hands, and of limits that cut across each other. Four hidden hands that each have limits on both suits and ranks can take a second to count, or outgrow the default size.
 
+Three hidden bridge hands that each have a range of high-card points and limits on their suits fit the default size. The worst such auction that a search found needs under half of it, and takes about 0.3 s. Four hidden hands that all have both, or large hands on a scale with many different worths, can outgrow it.
+
 ## How far you can trust it
-**Proved,** for any evidence, and of the same code that runs
+**Proved,** for any evidence, points included, and of the same code that runs
 - Each deal from `draw`, `draw_into`, `draw_many` and `at` fits all the evidence. So it has each unseen card in exactly one hand, and no other card.
 - Each deal that fits has exactly one index below `count()`, and each of those indexes has one deal. `at` and `index_of` undo each other, so the count is exact. It's never 0, which a caller's proofs can use.
-- `Deals.new` reports a contradiction only if no deal fits, and never succeeds if none does. If two limits on the same hand and cards leave no number between them, it reports a contradiction however small the table.
+- `Deals.new` reports a contradiction only if no deal fits, and never succeeds if none does. If two limits on the same hand and cards leave no number between them, it reports a contradiction however small the table. So it does if a range of points is empty, alone or with another on the same hand and scale.
 - `odds().ways(hand, card)` is exactly the number of deals that fit and have the card in that hand.
 - `draw` and `draw_into` give the deal whose index is the first number below the count that they take from the generator. Each try is the low bits of two fresh words, with enough bits for any index. So they're as even as the generator's words are.
 - `draw_many` gives the deals that repeated `draw`s would, and leaves the generator where they would. So it's as even.
 - Recording a fact keeps exactly the deals that agree with it, so nothing is relaxed and no possible deal is lost. That includes how `play` and `receive` adjust what was known before.
+- In particular, `has_points` keeps exactly the deals in which the hand's points are in range, and every later deal has them in range, as adjusted by `play` and `receive`. A hand's points are the sum of its cards' worths, and `Scale.new` gives each card the worth that you listed.
 - A fact that's refused leaves the evidence as it was, and `play` refuses a card only if no deal that fits has it in that hand.
 - `holds` refuses its cards just if `play` would refuse one of them, and so only if no deal that fits has them all in that hand.
 - `allows` accepts exactly the deals that fit, and `index_of` returns none for exactly those that don't.
 - `draw_into` and `draw_many` don't allocate.
 
-The claims to read are in deals.stet, proved.stet, core/evidence.stet and core/limits.stet. core/meaning.stet says what it is for a deal to fit, and core/uniform.stet what a draw takes from the generator. core/proofs/ has only lemmas.
+The claims to read are in deals.stet, proved.stet, core/evidence.stet, core/scales.stet, core/limits.stet and core/point_limits.stet. core/meaning.stet says what it is for a deal to fit, and core/uniform.stet what a draw takes from the generator. core/proofs/ has only lemmas.
 
 **Where the proofs stop**
 - They're about calls that return. The code that turns an index into a deal has its bounds and its arithmetic proved too, but the code that counts and works out odds keeps about 55 guards. One of those that failed would be a panic, and never a wrong answer.
@@ -110,11 +127,14 @@ The claims to read are in deals.stet, proved.stet, core/evidence.stet and core/l
 
 **Only tested**
 - Draws are even with the standard generator, by how often each deal and each range of indexes comes up.
-- Which deal each index and each seed has. They're compared with a plain version of the numbering on random evidence, and the load's counts, odds and draws match recorded checksums.
+- Which deal each index and each seed has. They're compared with a plain version of the numbering on random evidence without points, and the load's counts, odds and draws match recorded checksums.
 - Repeated and narrowed limits give the same indexes and draws as one limit, in as small a table. Random games are compared with their limits recorded once, at several sizes of table. The step that combines them is proved to leave one for each hand and set of cards, with the right ends.
+- The same goes for point limits, and one that adds nothing changes no index or draw. The step that combines them is proved to keep the same deals, but only tested to leave one for each hand and scale.
+- A point limit is named if its range is empty or out of the hand's reach, and only then. Small random evidence is compared with a list of every hand.
+- Bridge auctions fit the default table. That's tried on random ones, and on the worst that a search found.
 - Evidence is refused as `TooLarge` only if it has 2^127 deals or outgrows the table. Random decks on both sides of 2^127 are compared with a formula.
 - A contradiction names a card, a hand or a limit that's at fault, if one is enough to show it. Small random evidence is compared with a list of every hand.
-- `play` and `holds` do refuse a card that the hand is known to lack, and `holds` names the lowest.
-- `chance`, which divides the exact odds as floats, the errors' messages, and the module `standard`.
-- A program that imports the package and calls `at(0)`, `odds` and the three draws is warned of no guard or loop by `stet check`, though `stet add` reports those that the package has. slow/importer.sh checks that, and isn't part of `stet test --scripts`.
+- `play` and `holds` do refuse a card that the hand is known to lack or that's worth more than its maximum, and `holds` names the lowest.
+- `chance`, which divides the exact odds as floats, the errors' messages, and the module `standard`, with its high-card points.
+- A program that imports the package and calls `has_points`, `at(0)`, `odds` and the three draws is warned of no guard or loop by `stet check`, though `stet add` reports those that the package has. slow/importer.sh checks that, and isn't part of `stet test --scripts`.
 - Calls with valid arguments come to an end and don't panic. Small random games are compared with a list of every deal, full-size counts with a plain version and with known figures, and whole games are played to see that the real deal always has an index. Odd and untrue evidence is tried at full size too.
