@@ -256,6 +256,15 @@ fn Evidence.rules_out(self, hand: Size, card: Card) -> Bool {
     held_card_is_in_range(@point_limits, deal, hand, card)
   }
 
+  // Without this step, the proof takes a long search, which importers have to repeat.
+  prove every held: Cards {
+    every cards: Cards {
+      if has(held, card) and has(cards, card) {
+        (held & cards).count_ones() > 0 and held.count_ones() > 0
+      }
+    }
+  }
+
   @hands[hand].size == 0
     or not has(@hands[hand].possible, card)
     or @limits.any(limit => limit.hand == hand and limit.at_most == 0 and has(limit.cards, card))

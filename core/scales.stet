@@ -3,7 +3,6 @@ part proofs/scales
 
 must only panic explicitly
 
-import arrays
 import ./cards { Card, Cards, Count, has, only }
 
 // The points of one card.
@@ -22,7 +21,15 @@ pub fn Scale.new(worths: [Int]) -> Scale {
   require worths.size <= 64, worths.all(worth => 0 <= worth <= 31)
   claim every card in 0..64 { result.worth(card) == (worths.get(card) else 0) }
 
-  Scale { digits: arrays.map([0, 1, 2, 3, 4], place => with_digit(worths, place)) }
+  Scale {
+    digits: [
+      with_digit(worths, 0),
+      with_digit(worths, 1),
+      with_digit(worths, 2),
+      with_digit(worths, 3),
+      with_digit(worths, 4),
+    ],
+  }
 }
 
 fn with_digit(worths: [Int], place: Card) -> Cards {
