@@ -1,7 +1,7 @@
 # Notes
 
 ## Open questions about the spec
-None.
+- What's the range that's left, if a hand has already played more than the most that it was dealt? The ticket doesn't say, and a limit's ends can't be negative. For now it's the empty range "from 1 to 0", which `Deals.new` reports like any other. The call that records it doesn't fail.
 
 ## Rules that must always hold
 1. No deal that I'm given breaks any of the evidence.
@@ -15,12 +15,16 @@ None.
 9. Every deal that I'm given has each hand's points within every range that I recorded, as adjusted by play.
 10. Every deal that fits, points included, has exactly one index and is equally likely to be drawn.
 11. Recording points, and playing or receiving cards afterward, keeps exactly the deals that agree.
+12. A true limit on what a hand was dealt gives the same count and odds, however many tricks later I record it.
+13. Until a card has moved, a limit on what a hand was dealt gives the same indexes and seeded draws as one on the hand as it is, with the same numbers.
 
 ## Other rules
 - There are at most 64 cards. A game with a larger deck has to number just its unseen cards, and can't have more than 64 of those.
 - Counts and indexes are exact up to 2^127 - 1, and evidence that more deals fit is refused. A fresh 52-card deck in seven or more even hands is such a case.
 - A passed card is one whose face was seen. A card that goes face down from one hidden hand to another can't be recorded.
-- A fact is about the hand as it is when the fact is recorded. Cards that have already been seen don't count toward a limit, and `lacks` ignores them, but `holds` refuses them.
+- A fact is about the hand as it is when the fact is recorded, unless it's a limit on what the hand was dealt. Cards that have already been seen don't count toward a limit on the hand as it is, and `lacks` ignores them, but `holds` refuses them.
+- What a hand was dealt is what it had at `Evidence.new`. So a card counts only for the hand that had it then, and only once, however often it's played and received afterward. One that had been seen by then counts for no hand, even after it's received.
+- A limit on what a hand was dealt is kept, listed and named as the limit that's left on the cards that have never moved. So while one of its cards has been received and is still hidden, it doesn't act as one with a limit that counts that card.
 - `play` and `holds` refuse an unseen card if the hand is empty, lacks it, or has a limit of none that includes it, if the card alone is worth more than the maximum of one of the hand's point limits, or if another hand holds it. Any other contradiction is left to `Deals.new`.
 - If any card given to `holds` isn't unseen, it fails with `card_is_not_hidden`, and otherwise with `hand_cannot_hold`. Either names the lowest such card.
 - What was known of a hand doesn't apply to a card that it receives later. So that card counts nothing toward earlier point limits, even when it's played again.
