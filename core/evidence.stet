@@ -22,12 +22,18 @@ pub type Evidence {
   pub readonly hands: List<Hand>,
   pub readonly limits: List<Limit>,
   pub readonly point_limits: List<PointLimit> = [],
+  // The cards that have been unseen all along, and so are still in the hands they were dealt to.
+  pub readonly unmoved: Cards,
+  // For each hand, the cards that it was dealt and has played since.
+  pub readonly shown: List<Cards>,
 }
   claim every hand in @hands { hand.possible & ~@unseen == 0 }
   claim every limit in @limits { limit.hand < @hands.size and limit.cards & ~@unseen == 0 }
   claim every limit in @point_limits {
     limit.hand < @hands.size and scores_only(limit.scale, @unseen)
   }
+
+  claim @shown.size == @hands.size
 
 // Why no deal fits.
 pub type Contradiction =
@@ -77,7 +83,13 @@ pub fn Evidence.new(unseen: Cards, hand_sizes: [Int]) -> Evidence fails Contradi
   }
 
   if hand_sizes.sum() != unseen.count_ones() { fail :sizes_do_not_add_up }
-  Evidence { unseen, hands: hand_sizes.map(size => Hand { size, possible: unseen }), limits: [] }
+  Evidence {
+    unseen,
+    hands: hand_sizes.map(size => Hand { size, possible: unseen }),
+    limits: [],
+    unmoved: unseen,
+    shown: List.filled(hand_sizes.size, Cards(0)),
+  }
 }
 
 // Records that a hand has none of these cards, as when it fails to follow suit.
@@ -165,6 +177,28 @@ pub fn Evidence.has_points(edit self, hand: Size, scale: Scale, at_least: Points
   @point_limits.push(PointLimit { hand, scale: scale.within(@unseen), at_least, at_most })
 }
 
+// Records how many of these cards a hand had when the evidence began, as when its signals show that
+// it started with five hearts. Those that it has played since are subtracted for you.
+pub fn Evidence.was_dealt_between(
+  edit self,
+  hand: Size,
+  cards: Cards,
+  at_least: Count,
+  at_most: Count,
+) {
+  require hand < @hands.size
+
+  (least, most) = range_left(at_least, at_most, (@shown[hand] & cards).count_ones())
+  @holds_between(hand, cards & @unmoved, least, most)
+}
+
+// What the rest of a hand has to have, if the whole was in a range and this much has been played.
+// If that's already too much, the range is empty, since a maximum of 0 would let deals fit.
+fn range_left(at_least: Points, at_most: Points, played: Points) -> (Points, Points) {
+  if played > at_most { return (1, 0) }
+  (max(at_least - played, 0), at_most - played)
+}
+
 // Records that a card has left a hand face up. It counts toward what the hand had promised, so one
 // that had at least five trumps and plays one has at least four, and likewise with points.
 pub fn Evidence.play(edit self, hand: Size, card: Card) fails Contradiction {
@@ -182,6 +216,8 @@ pub fn Evidence.play(edit self, hand: Size, card: Card) fails Contradiction {
   if not has(@unseen, card) { fail :card_is_not_hidden(card) }
   if @rules_out(hand, card) { fail :hand_cannot_hold(hand, card) }
 
+  @shown[hand] |= @unmoved & only(card)
+  @unmoved &= ~only(card)
   @unseen &= ~only(card)
   @hands[hand].size -= 1
   for edit each in @hands { each.possible &= ~only(card) }

@@ -1,7 +1,7 @@
 // Plays random small games in both the package and the model, and compares them after each fact.
 import deals { Cards, Contradiction, Deals, Evidence, Scale }
 import random { Rng }
-import ./model { Fact, Owners }
+import ./model { Deal, Fact, Owners }
 
 // The card at each of the model's places. They include both ends of a mask.
 const card_at = [63, 0, 17, 32, 31, 5, 62, 40]
@@ -24,6 +24,8 @@ fn record(edit evidence: Evidence, fact: Fact) {
       evidence.holds_between(hand, mask(places), at_least, at_most)
     :has_points(hand, worths, at_least, at_most) =>
       evidence.has_points(hand, scale(worths), at_least, at_most)
+    :was_dealt_between(hand, places, at_least, at_most) =>
+      evidence.was_dealt_between(hand, mask(places), at_least, at_most)
     :play(hand, place) => evidence.play(hand, card_at[place])
     :receive(hand, place) => evidence.receive(hand, card_at[place])
   }
@@ -57,16 +59,38 @@ fn point_fact(edit rng: Rng, hand_count: Int, real: Owners, worths: List<Int>) -
 }
 
 // Most facts are chosen to agree with some deal, or few games would last.
-fn next_fact(edit rng: Rng, hand_count: Int, listed: [Owners], scales: [List<Int>]) -> Fact {
+fn next_fact(edit rng: Rng, hand_count: Int, listed: [Deal], scales: [List<Int>]) -> Fact {
   real = listed[rng.below(listed.size)]
   if not scales.is_empty() and rng.chance(0.4) {
-    return point_fact(edit rng, hand_count, real, scales[rng.below(scales.size)])
+    return point_fact(edit rng, hand_count, real.now, scales[rng.below(scales.size)])
   }
 
   loop {
     fact = any_fact(edit rng, hand_count)
     if rng.chance(0.08) or model.after(real, fact) is not none { return fact }
   }
+}
+
+// Most facts move a card, so that many are played, picked up and played again before a limit on
+// what was dealt. A limit is on any cards, and its ends are near the truth.
+fn late_fact(edit rng: Rng, hand_count: Int, listed: [Deal], scales: [List<Int>]) -> Fact {
+  real = listed[rng.below(listed.size)]
+  (hand, place) = (rng.below(hand_count), rng.below(card_at.size))
+  if rng.chance(0.6) {
+    return if real.now[place] is some(owner) { :play(owner, place) } else { :receive(hand, place) }
+  }
+
+  if rng.chance(0.2) { return next_fact(edit rng, hand_count, listed, scales) }
+  places = rng.sample([0, 1, 2, 3, 4, 5, 6, 7], rng.below(9))
+  (at_least, at_most) = ends_near(edit rng, places.count(at => real.first[at] == hand), 64)
+  :was_dealt_between(hand, places, at_least, at_most)
+}
+
+// A range that now and then misses the number, on either side.
+fn ends_near(edit rng: Rng, number: Int, no_maximum: Int) -> (Int, Int) {
+  at_least = max(number - rng.below(3) + Int(rng.chance(0.1)), 0)
+  at_most = max(number + rng.below(2) - Int(rng.chance(0.2)), 0)
+  (at_least, if rng.chance(0.1) { no_maximum } else { at_most })
 }
 
 fn as_masks(owners: Owners, hand_count: Int) -> List<Cards> {
@@ -96,15 +120,20 @@ fn compare(fitting: Deals, hand_count: Int, listed: [Owners]) {
   }
 }
 
-fn play_game(edit rng: Rng, scales: [List<Int>]) {
+fn play_game(edit rng: Rng, scales: [List<Int>], is_late: Bool = false) {
   var sizes = List.filled(1 + rng.below(5), 0)
   dealt = rng.between(4, if sizes.size == 5 { 6 } else { 8 })
   for _ in 0..dealt { sizes[rng.below(sizes.size)] += 1 }
 
   var listed = model.all_deals(card_at.size, sizes)
   var evidence = Evidence.new(mask(List.filled_by(dealt, place => place)), sizes)
-  for _ in 0..10 {
-    fact = next_fact(edit rng, sizes.size, listed, scales)
+  for _ in 0..if is_late { 25 } else { 10 } {
+    fact = if is_late {
+      late_fact(edit rng, sizes.size, listed, scales)
+    } else {
+      next_fact(edit rng, sizes.size, listed, scales)
+    }
+
     listed = listed.filter_map(deal => model.after(deal, fact))
     fitting = {
       record(edit evidence, fact)
@@ -114,7 +143,7 @@ fn play_game(edit rng: Rng, scales: [List<Int>]) {
       return
     }
 
-    compare(fitting, sizes.size, listed)
+    compare(fitting, sizes.size, listed.map(deal => deal.now))
   }
 }
 
@@ -127,4 +156,9 @@ test "and so it does with points, on a scale of small worths and one of any" (se
   var rng = random.new(seed)
   scales = [4, 32].map(bound => List.filled_by(card_at.size, _ => rng.below(bound)))
   play_game(edit rng, scales)
+}
+
+test "and with limits on what was dealt, as cards come and go" (seed: u64) {
+  var rng = random.new(seed)
+  play_game(edit rng, [], is_late: true)
 }

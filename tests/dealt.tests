@@ -1,0 +1,95 @@
+// Limits on what a hand was dealt, recorded after cards have moved.
+import deals { Cards, Deals, Evidence, Limit }
+import random
+import sim
+import tasks
+import deals/standard { cards, deck, spades }
+
+// Six cards in two hands of three.
+fn small_game() -> Evidence { Evidence.new(0b11_1111, [3, 3]) }
+
+fn bridge_position() -> Evidence {
+  Evidence.new(deck & ~cards("AS 9S 4S KH 8H 3H QD 7D 5D 2D JC 6C 3C"), [13, 13, 13])
+}
+
+// What hand 0 has in each of the deals.
+fn first_hands(evidence: Evidence) -> List<Cards> {
+  fitting = Deals.new(evidence)
+  List.filled_by(Int(fitting.count()), index => fitting.at(index)[0]).sorted()
+}
+
+fn first_draws(fitting: Deals, count: Int) -> List<List<Cards>> {
+  var rng = random.new(1)
+  List.filled_by(count, _ => fitting.draw(edit rng))
+}
+
+test "before any play, it's the same as a limit on the hand as it is" {
+  var dealt = bridge_position(), now = bridge_position()
+  dealt.was_dealt_between(2, spades, 5, 6)
+  now.holds_between(2, spades, 5, 6)
+  (fitting, expected) = (Deals.new(dealt), Deals.new(now))
+  expect fitting.count() == 14_658_442_766_604_000
+  expect fitting.at(123_456_789) == expected.at(123_456_789)
+  expect first_draws(fitting, 100) == first_draws(expected, 100)
+}
+
+test "a card that the hand has played counts toward what it was dealt" {
+  var evidence = small_game()
+  evidence.play(0, 0)
+  evidence.was_dealt_between(0, 0b111, 2, 3)
+  expect first_hands(evidence)
+    == [0b00_0110, 0b00_1010, 0b00_1100, 0b01_0010, 0b01_0100, 0b10_0010, 0b10_0100]
+}
+
+test "a card counts once, for the hand that first had it, wherever it goes next" {
+  var evidence = small_game()
+  evidence.play(0, 0)
+  taker = each(0, 1)
+  evidence.receive(taker, 0)
+  if each(false, true) { evidence.play(taker, 0) }
+  evidence.was_dealt_between(0, 0b111, 1, 1)
+  evidence.was_dealt_between(1, 0b111, 2, 2)
+  expect first_hands(evidence).map(held => held & ~1) == [0b01_1000, 0b10_1000, 0b11_0000]
+}
+
+test "a card that had been seen at the start was dealt to no one" {
+  var evidence = small_game()
+  evidence.receive(0, 6)
+  if each(false, true) { evidence.play(0, 6) }
+  evidence.was_dealt_between(0, 0b100_0001, 0, 0)
+  expect Deals.new(evidence).count() == 10
+}
+
+test "it acts as one with a limit on the same unseen cards, and is named by what's left" {
+  var evidence = small_game()
+  evidence.play(0, 0)
+  evidence.was_dealt_between(0, 0b111, 1, 2)
+  evidence.holds_between(0, 0b110, 2, 2)
+  expect Deals.new(evidence, max_table_size: 0) fails :limit_cannot_be_met(limit)
+    and limit == Limit { hand: 0, cards: 0b110, at_least: 2, at_most: 1 }
+}
+
+test "no deal fits if the hand has already played more cards than the maximum" {
+  var evidence = small_game()
+  evidence.play(0, 0)
+  evidence.play(0, 1)
+  evidence.was_dealt_between(0, each(0b011, 0b111), 0, each(0, 1))
+  if each(false, true) { evidence.play(0, 3) }
+  expect Deals.new(evidence, max_table_size: 0) fails :limit_cannot_be_met(Limit {
+    hand: 0,
+    at_least: 1,
+    at_most: 0,
+    ..,
+  })
+}
+
+test "a hand or a number of cards that's out of range panics, even if play would bring it in" {
+  (hand, at_least, at_most) = each((2, 0, 0), (0, -1, 1), (0, 65, 1), (0, 0, -1), (0, 0, 65))
+  var played = small_game()
+  played.play(0, 0)
+  sim.allow_panics(1)
+  expect tasks.isolated(() => {
+    var evidence = copy played
+    evidence.was_dealt_between(hand, 0b111, at_least, at_most)
+  }) fails tasks.StopReport { .. }
+}
