@@ -192,6 +192,21 @@ pub fn Evidence.was_dealt_between(
   @holds_between(hand, cards & @unmoved, least, most)
 }
 
+// Records how many points a hand had when the evidence began, as when it passed and so started with
+// at most 11. Those that it has played since are subtracted for you.
+pub fn Evidence.was_dealt_points(
+  edit self,
+  hand: Size,
+  scale: Scale,
+  at_least: Points,
+  at_most: Points,
+) {
+  require hand < @hands.size
+
+  (least, most) = range_left(at_least, at_most, scale.points(@shown[hand]))
+  @has_points(hand, scale.within(@unmoved), least, most)
+}
+
 // What the rest of a hand has to have, if the whole was in a range and this much has been played.
 // If that's already too much, the range is empty, since a maximum of 0 would let deals fit.
 fn range_left(at_least: Points, at_most: Points, played: Points) -> (Points, Points) {

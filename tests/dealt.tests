@@ -1,15 +1,26 @@
 // Limits on what a hand was dealt, recorded after cards have moved.
-import deals { Cards, Deals, Evidence, Limit }
+import deals { Cards, Contradiction, Deals, Evidence, Limit, PointLimit, Scale }
 import random
 import sim
 import tasks
-import deals/standard { cards, deck, spades }
+import deals/standard { card, cards, deck, hearts, high_card_points, spades }
+
+// Card n is worth n.
+const by_number: Scale = Scale.new([0, 1, 2, 3, 4, 5])
 
 // Six cards in two hands of three.
 fn small_game() -> Evidence { Evidence.new(0b11_1111, [3, 3]) }
 
 fn bridge_position() -> Evidence {
   Evidence.new(deck & ~cards("AS 9S 4S KH 8H 3H QD 7D 5D 2D JC 6C 3C"), [13, 13, 13])
+}
+
+const two_tricks = ["AH 2H 4H", "AD 3D 4D"]
+
+fn play_tricks(edit evidence: Evidence, tricks: [Str]) {
+  for trick in tricks {
+    for hand, name in trick.words().list() { evidence.play(hand, card(name)) }
+  }
 }
 
 // What hand 0 has in each of the deals.
@@ -91,5 +102,90 @@ test "a hand or a number of cards that's out of range panics, even if play would
   expect tasks.isolated(() => {
     var evidence = copy played
     evidence.was_dealt_between(hand, 0b111, at_least, at_most)
+  }) fails tasks.StopReport { .. }
+}
+
+test "a hand that passed and has played two aces can't have a third" {
+  var dealt = bridge_position()
+  play_tricks(edit dealt, two_tricks)
+  var now = copy dealt
+  dealt.was_dealt_points(0, high_card_points, 0, 11)
+  fitting = Deals.new(dealt)
+  expect fitting.count() == 15_480_892_884_912
+  expect fitting.odds().ways(0, card("KC")) == 807_060_766_512
+  expect fitting.odds().ways(0, card("AC")) == 0
+
+  now.has_points(0, high_card_points, 0, 11)
+  expect Deals.new(now).count() == 122_904_750_121_608
+}
+
+test "limits give the same figures before, between and after two tricks" {
+  played = each(0..=2)
+  var evidence = bridge_position()
+  play_tricks(edit evidence, two_tricks[..played])
+  evidence.was_dealt_points(0, high_card_points, 0, 11)
+  evidence.was_dealt_between(1, hearts, 5, 6)
+  play_tricks(edit evidence, two_tricks[played..])
+  fitting = Deals.new(evidence)
+  expect fitting.count() == 1_946_310_069_132
+  expect fitting.odds().ways(1, card("QH")) == 1_380_927_819_570
+}
+
+test "points that the hand has played come off, and so do those that it plays later" {
+  var evidence = small_game()
+  evidence.play(0, 5)
+  evidence.was_dealt_points(0, by_number, 6, 8)
+  expect first_hands(evidence) == [0b0011, 0b0101, 0b0110, 0b1001]
+  evidence.play(0, 1)
+  expect first_hands(evidence) == [0b001, 0b100]
+}
+
+test "points that another hand has played don't, even if this one picks the card up" {
+  var evidence = small_game()
+  evidence.play(1, 5)
+  moves = each(0..=2)
+  if moves >= 1 { evidence.receive(0, 5) }
+  if moves == 2 { evidence.play(0, 5) }
+  evidence.was_dealt_points(0, by_number, 6, 8)
+  expect first_hands(evidence).map(held => held & 0b1_1111)
+    == [0b0_1110, 0b1_0101, 0b1_0110, 0b1_1001, 0b1_1010]
+}
+
+test "it acts as one with a limit on the same scale, and is named by what's left" {
+  var agreeing = small_game()
+  agreeing.play(0, 5)
+  agreeing.was_dealt_points(0, by_number, 6, 8)
+  var clashing = copy agreeing
+  agreeing.has_points(0, by_number, 3, 8)
+  expect first_hands(agreeing) == [0b0110, 0b1001]
+  clashing.has_points(0, by_number, 4, 8)
+  expect Deals.new(clashing, max_table_size: 0) fails Contradiction(reason)
+    and "{reason}" == "hand 0 can't have from 4 to 3 points"
+}
+
+test "no deal fits if the hand has already played more points than the maximum" {
+  var just = Evidence.new(0b11_1111, [2, 4])
+  just.play(0, 5)
+  var over = copy just
+  just.was_dealt_points(0, by_number, 0, 5)
+  expect first_hands(just) == [0b1]
+  over.was_dealt_points(0, by_number, 0, each(0, 4))
+  if each(false, true) { over.play(0, 0) }
+  expect Deals.new(over, max_table_size: 0) fails :point_limit_cannot_be_met(PointLimit {
+    hand: 0,
+    at_least: 1,
+    at_most: 0,
+    ..,
+  })
+}
+
+test "a hand or a number of points that's out of range panics, even if play would bring it in" {
+  (hand, at_least, at_most) = each((2, 0, 0), (0, -1, 9), (0, 2001, 9), (0, 0, -1), (0, 0, 2001))
+  var played = small_game()
+  played.play(0, 5)
+  sim.allow_panics(1)
+  expect tasks.isolated(() => {
+    var evidence = copy played
+    evidence.was_dealt_points(hand, by_number, at_least, at_most)
   }) fails tasks.StopReport { .. }
 }

@@ -14,6 +14,7 @@ pub type Fact =
   // The list has what each place's card is worth.
   | has_points(Int, List<Int>, Int, Int)
   | was_dealt_between(Int, List<Int>, Int, Int)
+  | was_dealt_points(Int, List<Int>, Int, Int)
   | play(Int, Int)
   | receive(Int, Int)
 
@@ -46,6 +47,8 @@ pub fn after(deal: Deal, fact: Fact) -> Deal? {
     :has_points(hand, worths, at_least, at_most) => at_least <= points(now, hand, worths) <= at_most
     :was_dealt_between(hand, places, at_least, at_most) =>
       at_least <= places.count(place => deal.first[place] == hand) <= at_most
+    :was_dealt_points(hand, worths, at_least, at_most) =>
+      at_least <= points(deal.first, hand, worths) <= at_most
     :play(hand, place) => replace(edit now[place], none) == hand
     :receive(hand, place) => replace(edit now[place], hand) is none
   }

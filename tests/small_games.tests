@@ -26,6 +26,8 @@ fn record(edit evidence: Evidence, fact: Fact) {
       evidence.has_points(hand, scale(worths), at_least, at_most)
     :was_dealt_between(hand, places, at_least, at_most) =>
       evidence.was_dealt_between(hand, mask(places), at_least, at_most)
+    :was_dealt_points(hand, worths, at_least, at_most) =>
+      evidence.was_dealt_points(hand, scale(worths), at_least, at_most)
     :play(hand, place) => evidence.play(hand, card_at[place])
     :receive(hand, place) => evidence.receive(hand, card_at[place])
   }
@@ -72,7 +74,7 @@ fn next_fact(edit rng: Rng, hand_count: Int, listed: [Deal], scales: [List<Int>]
 }
 
 // Most facts move a card, so that many are played, picked up and played again before a limit on
-// what was dealt. A limit is on any cards, and its ends are near the truth.
+// what was dealt. A limit's ends are near the truth.
 fn late_fact(edit rng: Rng, hand_count: Int, listed: [Deal], scales: [List<Int>]) -> Fact {
   real = listed[rng.below(listed.size)]
   (hand, place) = (rng.below(hand_count), rng.below(card_at.size))
@@ -81,6 +83,12 @@ fn late_fact(edit rng: Rng, hand_count: Int, listed: [Deal], scales: [List<Int>]
   }
 
   if rng.chance(0.2) { return next_fact(edit rng, hand_count, listed, scales) }
+  if rng.chance(0.5) {
+    worths = scales[rng.below(scales.size)]
+    (at_least, at_most) = ends_near(edit rng, model.points(real.first, hand, worths), 2000)
+    return :was_dealt_points(hand, worths, at_least, at_most)
+  }
+
   places = rng.sample([0, 1, 2, 3, 4, 5, 6, 7], rng.below(9))
   (at_least, at_most) = ends_near(edit rng, places.count(at => real.first[at] == hand), 64)
   :was_dealt_between(hand, places, at_least, at_most)
@@ -160,5 +168,6 @@ test "and so it does with points, on a scale of small worths and one of any" (se
 
 test "and with limits on what was dealt, as cards come and go" (seed: u64) {
   var rng = random.new(seed)
-  play_game(edit rng, [], is_late: true)
+  scales = [4, 32].map(bound => List.filled_by(card_at.size, _ => rng.below(bound)))
+  for _ in 0..3 { play_game(edit rng, scales, is_late: true) }
 }
