@@ -94,6 +94,68 @@ test "nor does a player who knows the others' points and suits" (seed: u64) {
   expect Deals.new(evidence).at(0) == [0, 0, 0]
 }
 
+// A range of points, and a rule on one suit, that are true of a hand as it was dealt.
+data Bid { points: (Int, Int), suit: Rule }
+
+fn true_bid(edit rng: Rng, hands: [Cards], hand: Int) -> Bid {
+  points = high_card_points.points(hands[hand])
+  Bid {
+    points: (max(points - rng.below(6), 0), points + rng.below(3)),
+    suit: true_rule(edit rng, hands, hand, suits[rng.below(4)]),
+  }
+}
+
+fn with_dealt(take evidence: Evidence, bids: [Bid]) -> Evidence {
+  for hand, Bid { points, suit } in bids {
+    evidence.was_dealt_points(hand, high_card_points, points.0, points.1)
+    evidence.was_dealt_between(hand, suit.cards, suit.at_least, suit.at_most)
+  }
+
+  evidence
+}
+
+// Each hand plays a card, and now and then one picks up a card that has been seen. Every observer
+// is told.
+fn move_cards(edit rng: Rng, edit hands: [Cards], edit observers: [Evidence]) {
+  for hand in 0..hands.size {
+    card = rng.choice(card_list(hands[hand])) else continue
+    for edit evidence in observers { evidence.play(hand, card) }
+    hands[hand] &= ~(u64(1) << card)
+  }
+
+  if rng.chance(0.3) and rng.choice(card_list(deck & ~hands.sum())) is some(card) {
+    hand = rng.below(hands.size)
+    for edit evidence in observers { evidence.receive(hand, card) }
+    hands[hand] |= u64(1) << card
+  }
+}
+
+// Equal evidence has the same count, odds, indexes and draws.
+test "limits on what was dealt, however late, leave what plain ones at the start would" (
+  seed: u64,
+) {
+  var rng = random.new(seed)
+  var hands = copy shuffle_and_deal(edit rng)[..3]
+  bids = [0, 1, 2].map(hand => true_bid(edit rng, hands, hand))
+
+  // Only the first observer heard the bids.
+  var observers = List.filled(2, Evidence.new(hands.sum(), [13, 13, 13]))
+  for hand, Bid { points, suit } in bids {
+    observers[0].has_points(hand, high_card_points, points.0, points.1)
+    observers[0].holds_between(hand, suit.cards, suit.at_least, suit.at_most)
+  }
+
+  for _ in 0..=15 {
+    late = with_dealt(observers[1], bids)
+    expect late == observers[0]
+
+    // Recording them again changes no index.
+    index = Deals.new(late).index_of(hands) else panic("the real deal was ruled out")
+    expect Deals.new(with_dealt(late, bids)).at(index) == hands
+    move_cards(edit rng, edit hands, edit observers)
+  }
+}
+
 test "three hidden hands are counted as the plain version counts them" (seed: u64) {
   var rng = random.new(seed)
   hands = shuffle_and_deal(edit rng)
