@@ -33,7 +33,8 @@ pub type Evidence {
     limit.hand < @hands.size and scores_only(limit.scale, @unseen)
   }
 
-  claim @shown.size == @hands.size
+  claim @shown.size == @hands.size, @unmoved & ~@unseen == 0
+  claim every cards in @shown { cards & @unmoved == 0 }
 
 // Why no deal fits.
 pub type Contradiction =
@@ -78,6 +79,10 @@ pub fn Evidence.new(unseen: Cards, hand_sizes: [Int]) -> Evidence fails Contradi
     }
   }
 
+  claim if succeeds {
+    result.unmoved == unseen and every cards in result.shown { cards == 0 }
+  }
+
   if hand_sizes.find_where(size => not (0 <= size <= 64)) is some(hand) {
     fail :hand_size_cannot_be_met(hand)
   }
@@ -95,6 +100,7 @@ pub fn Evidence.new(unseen: Cards, hand_sizes: [Int]) -> Evidence fails Contradi
 // Records that a hand has none of these cards, as when it fails to follow suit.
 pub fn Evidence.lacks(edit self, hand: Size, cards: Cards) {
   require hand < @hands.size
+  claim has_same_past(self, old self)
   claim every deal: List<Cards> {
     @fits(deal) == ((old self).fits(deal) and deal[hand] & cards == 0)
   }
@@ -106,6 +112,7 @@ pub fn Evidence.lacks(edit self, hand: Size, cards: Cards) {
 // refuse one of them, so does this, and it records none.
 pub fn Evidence.holds(edit self, hand: Size, cards: Cards) fails Contradiction {
   require hand < @hands.size
+  claim has_same_past(self, old self)
   claim fails == any card in 0..64 { has(cards, card) and (old self).rules_out(hand, card) }
   claim if fails { identical(self, old self) }
   claim if fails {
@@ -147,6 +154,7 @@ pub fn Evidence.holds_between(
   at_most: Count,
 ) {
   require hand < @hands.size
+  claim has_same_past(self, old self)
   claim every deal: List<Cards> {
     @fits(deal)
       == ((old self).fits(deal) and at_least <= (deal[hand] & cards).count_ones() <= at_most)
@@ -164,6 +172,7 @@ pub fn Evidence.holds_between(
 // scales agree on every unseen card.
 pub fn Evidence.has_points(edit self, hand: Size, scale: Scale, at_least: Points, at_most: Points) {
   require hand < @hands.size
+  claim has_same_past(self, old self)
   claim every deal: List<Cards> {
     @fits(deal) == ((old self).fits(deal) and at_least <= scale.points(deal[hand]) <= at_most)
   }
@@ -187,6 +196,17 @@ pub fn Evidence.was_dealt_between(
   at_most: Count,
 ) {
   require hand < @hands.size
+  claim has_same_past(self, old self)
+  claim every deal: List<Cards> {
+    @fits(deal)
+      == ((old self).fits(deal)
+        and at_least <= (@as_dealt(hand, deal[hand]) & cards).count_ones() <= at_most)
+  }
+
+  prove every held: Cards {
+    (@as_dealt(hand, held) & cards).count_ones()
+      == (held & (cards & @unmoved)).count_ones() + (@shown[hand] & cards).count_ones()
+  }
 
   (least, most) = range_left(at_least, at_most, (@shown[hand] & cards).count_ones())
   @holds_between(hand, cards & @unmoved, least, most)
@@ -202,6 +222,20 @@ pub fn Evidence.was_dealt_points(
   at_most: Points,
 ) {
   require hand < @hands.size
+  claim has_same_past(self, old self)
+  claim every deal: List<Cards> {
+    @fits(deal)
+      == ((old self).fits(deal)
+        and at_least <= scale.points(@as_dealt(hand, deal[hand])) <= at_most)
+  }
+
+  prove every held: Cards {
+    scale.points(@as_dealt(hand, held))
+      == scale.within(@unmoved).points(held) + scale.points(@shown[hand])
+  } by {
+    scales.points_within(scale, @unmoved, held, held & @unmoved)
+    scales.points_add(scale, held & @unmoved, @shown[hand], @as_dealt(hand, held))
+  }
 
   (least, most) = range_left(at_least, at_most, scale.points(@shown[hand]))
   @has_points(hand, scale.within(@unmoved), least, most)
@@ -227,6 +261,7 @@ pub fn Evidence.play(edit self, hand: Size, card: Card) fails Contradiction {
   }
 
   claim if succeeds { is_without(self, old self, hand, card) }
+  claim if succeeds { is_dealt_alike(self, old self, hand, card) }
 
   if not has(@unseen, card) { fail :card_is_not_hidden(card) }
   if @rules_out(hand, card) { fail :hand_cannot_hold(hand, card) }
@@ -248,6 +283,7 @@ pub fn Evidence.play(edit self, hand: Size, card: Card) fails Contradiction {
   for edit limit in @point_limits { limit.remove(hand, card) }
 
   proof one_card_apart(self, old self, hand, card)
+  proof card_is_shown(self, old self, hand, card)
 }
 
 // Records that a card has gone into a hand face up, as when it's taken from a discard pile. What
@@ -257,6 +293,7 @@ pub fn Evidence.receive(edit self, hand: Size, card: Card) fails Contradiction {
   claim fails == has(old @unseen, card)
   claim if fails { identical(self, old self) }
   claim if succeeds { is_without(old self, self, hand, card) }
+  claim if succeeds { is_dealt_alike(old self, self, hand, card) }
   claim if succeeds {
     every deal: List<Cards> {
       if @fits(deal) { has(deal[hand], card) }

@@ -69,6 +69,32 @@ pub spec fn is_without(fewer: Evidence, more: Evidence, hand: Size, card: Card) 
   }
 }
 
+// What a hand was dealt, if it holds these cards now. The claims on `new`, `play` and `receive`
+// show that this is what it had when the evidence began.
+pub spec fn Evidence.as_dealt(self, hand: Size, held: Cards) -> Cards {
+  require hand < @shown.size
+
+  (held & @unmoved) | @shown[hand]
+}
+
+// Each hand was dealt the same cards, whether it's seen with the card in `hand` or without.
+pub spec fn is_dealt_alike(fewer: Evidence, more: Evidence, hand: Size, card: Card) -> Bool {
+  opaque
+  fewer.shown.size == more.shown.size and every at in 0..fewer.shown.size {
+    every held: Cards {
+      if not has(held, card) {
+        fewer.as_dealt(at, held)
+          == more.as_dealt(at, if at == hand { held | only(card) } else { held })
+      }
+    }
+  }
+}
+
+// The two agree on which cards have moved, and on who was dealt them.
+pub spec fn has_same_past(a: Evidence, b: Evidence) -> Bool {
+  a.unmoved == b.unmoved and a.shown == b.shown
+}
+
 // No two hands share a card, and together they have the unseen cards and no others.
 pub spec fn places_each_once(deal: [Cards], unseen: Cards) -> Bool {
   (every a in 0..deal.size {
@@ -181,6 +207,23 @@ spec fn fields_are_without(fewer: Evidence, more: Evidence, hand: Size, card: Ca
     and every at, limit in fewer.limits {
       limit.hand < fewer.hands.size and limit_is_without(limit, more.limits[at], hand, card)
     }
+}
+
+proof fn card_is_shown(fewer: Evidence, more: Evidence, hand: Size, card: Card) {
+  require hand < more.shown.size, fewer.unmoved == more.unmoved & ~only(card)
+  require fewer.shown
+    == more.shown.with_item_at(hand, more.shown[hand] | (more.unmoved & only(card)))
+  claim is_dealt_alike(fewer, more, hand, card)
+
+  prove every held: Cards {
+    if not has(held, card) {
+      held & fewer.unmoved == held & more.unmoved
+        and (held & fewer.unmoved) | fewer.shown[hand]
+          == ((held | only(card)) & more.unmoved) | more.shown[hand]
+    }
+  } by {
+    masks_of_one_card(held, card)
+  }
 }
 
 proof fn one_card_apart(fewer: Evidence, more: Evidence, hand: Size, card: Card) {

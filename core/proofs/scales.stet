@@ -57,6 +57,10 @@ pub proof fn scoring_within(scale: Scale, cards: Cards) {
   claim if scale.scoring() & ~cards == 0 { scale.within(cards) == scale }
 }
 
+pub proof fn within_twice(scale: Scale, cards: Cards) {
+  claim scale.within(cards).within(cards) == scale.within(cards)
+}
+
 pub proof fn only_scoring_count(scale: Scale, held: Cards, scoring: Cards) {
   require scoring == held & scale.scoring()
   claim scale.points(scoring) == scale.points(held)
