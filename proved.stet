@@ -130,9 +130,6 @@ pub fn it_can_wait_for_a_play(
   early.play(player, card)
   late.play(player, card)
   spec before = deal.with_item_at(player, deal[player] | only(card))
-  prove has(deal[player], card)
-    or early.fits(deal)
-      == (known.fits(before) and is_true_of(limit, known.as_dealt(hand, before[hand])))
   prove if late.fits(deal) { not has(deal[hand], card) }
   prove if late.fits(deal) {
     late.as_dealt(hand, deal[hand]) == known.as_dealt(hand, before[hand])
@@ -164,7 +161,6 @@ pub fn it_can_wait_for_a_pickup(
   }
 
   prove not has(before[taker], card)
-  prove if has(deal[taker], card) { known.fits(before) == late.fits(deal) }
   prove if has(deal[taker], card) {
     early.fits(deal)
       == (known.fits(before) and is_true_of(limit, known.as_dealt(hand, before[hand])))

@@ -203,6 +203,7 @@ pub fn Evidence.was_dealt_between(
         and at_least <= (@as_dealt(hand, deal[hand]) & cards).count_ones() <= at_most)
   }
 
+  // Each card that it was dealt has either never moved or been shown, and not both.
   prove every held: Cards {
     (@as_dealt(hand, held) & cards).count_ones()
       == (held & (cards & @unmoved)).count_ones() + (@shown[hand] & cards).count_ones()

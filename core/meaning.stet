@@ -221,8 +221,6 @@ proof fn card_is_shown(fewer: Evidence, more: Evidence, hand: Size, card: Card) 
         and (held & fewer.unmoved) | fewer.shown[hand]
           == ((held | only(card)) & more.unmoved) | more.shown[hand]
     }
-  } by {
-    masks_of_one_card(held, card)
   }
 }
 
