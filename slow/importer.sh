@@ -24,6 +24,8 @@ fn main() {
   for hand in 0..evidence.hands.size {
     evidence.has_points(hand, Scale.new([0, 1, 2, 31]), 2, 2000)
     evidence.has_points(hand, high_card_points, 0, 17)
+    evidence.was_dealt_points(hand, high_card_points, 0, 11)
+    evidence.was_dealt_between(hand, 0b0011, 0, 64)
   }
 
   fitting = Deals.new(evidence)
@@ -32,6 +34,7 @@ fn main() {
   fitting.draw_many(edit rng, edit nothing)
   last = fitting.at(fitting.count() - 1)
   Console.print("{deal} {last} {fitting.draw(edit rng)} {fitting.odds().total}")
+  Console.print("{fitting.evidence == evidence}")
 }
 END
 stet check -v > report.txt 2>&1 || { cat report.txt; exit 1; }
