@@ -19,6 +19,7 @@ fn main() {
   evidence.holds_between(2, spades, 5, 6)  // Hand 2 promised five or six trumps.
   evidence.play(2, card("2S"))  // It trumped a diamond,
   evidence.lacks(2, diamonds)  // and so has none.
+  evidence.was_dealt_points(2, high_card_points, 0, 11)  // It had passed at first.
 
   fitting = Deals.new(evidence)  // This fails if no deal fits.
   odds = fitting.odds()
@@ -46,6 +47,8 @@ A card is a number from 0 to 63, and a set of cards is a u64 in which card n is 
 | `holds(hand, cards)` | The hand has all of these. If `play` would refuse one of them, none is recorded |
 | `holds_between(hand, cards, at_least, at_most)` | The hand now has that many of these. For no maximum, pass 64 |
 | `has_points(hand, scale, at_least, at_most)` | The hand now has that many points. Both ends are from 0 to 2000, so for no maximum, pass 2000 |
+| `was_dealt_between(hand, cards, at_least, at_most)` | The hand had that many of these when the evidence began, whatever it has played since |
+| `was_dealt_points(hand, scale, at_least, at_most)` | The hand had that many points when the evidence began |
 | `play(hand, card)` | The card left the hand face up. Sizes and limits are adjusted for you |
 | `receive(hand, card)` | A card that had been seen went into the hand |
 
@@ -70,6 +73,12 @@ A `Scale` gives each card from 0 to 31 points. `standard.high_card_points` has a
 - A card that the hand receives counts nothing toward earlier point limits, even when it's played again. It does count toward later ones.
 - Point limits on one hand act as one, as above, if their scales agree on every unseen card.
 - `Deals.new` fails with `point_limit_cannot_be_met`, however small the table, if a range is empty, or is wholly below the least or above the most that the hand could have, given its size and what it holds and lacks. Other contradictions with points may only be reported as `no_deal_fits`, or as `TooLarge`.
+
+### What a hand was dealt
+`holds_between` and `has_points` speak of the hand as it is now. `was_dealt_between` and `was_dealt_points` take the same numbers, but speak of the hand as it was at `Evidence.new`, and you can call them at any time. They subtract what the hand has played, and record a limit like any other. So if a hand has played two aces and was dealt 0 to 11 points, its limit is 0 to 3, and that's the range that a message gives.
+
+- A card counts once, for the hand that had it at the start, however it's played and received afterward. One that had been seen by then counts for no hand.
+- If the hand has already played more than the maximum, no range is left. `Deals.new` then reports the limit as the empty range from 1 to 0.
 
 ### Keeping a deal
 Within a version of this package, the same calls give the same deals. An index or a seed may mean another deal in a later version, so to keep a deal, save its cards.
@@ -109,12 +118,14 @@ Three hidden bridge hands that each have a range of high-card points and limits 
 - `draw_many` gives the deals that repeated `draw`s would, and leaves the generator where they would. So it's as even.
 - Recording a fact keeps exactly the deals that agree with it, so nothing is relaxed and no possible deal is lost. That includes how `play` and `receive` adjust what was known before.
 - In particular, `has_points` keeps exactly the deals in which the hand's points are in range, and every later deal has them in range, as adjusted by `play` and `receive`. A hand's points are the sum of its cards' worths, and `Scale.new` gives each card the worth that you listed.
+- `was_dealt_between` and `was_dealt_points` keep exactly the deals in which what the hand was dealt is in range. What it was dealt starts as the hand itself, and no play, received card or other fact changes it.
+- The same deals fit whether one of those is recorded before a card is played or received, or after, so long as the move isn't refused. So a true one gives the same count and odds however late it's recorded. Until a card has moved, it leaves the very evidence that `holds_between` or `has_points` would, and so the same indexes and draws.
 - A fact that's refused leaves the evidence as it was, and `play` refuses a card only if no deal that fits has it in that hand.
 - `holds` refuses its cards just if `play` would refuse one of them, and so only if no deal that fits has them all in that hand.
 - `allows` accepts exactly the deals that fit, and `index_of` returns none for exactly those that don't.
 - `draw_into` and `draw_many` don't allocate.
 
-The claims to read are in deals.stet, proved.stet, core/evidence.stet, core/scales.stet, core/limits.stet and core/point_limits.stet. core/meaning.stet says what it is for a deal to fit, and core/uniform.stet what a draw takes from the generator. core/proofs/ has only lemmas.
+The claims to read are in deals.stet, proved.stet, core/evidence.stet, core/scales.stet, core/limits.stet and core/point_limits.stet. core/meaning.stet says what it is for a deal to fit and what a hand was dealt, and core/uniform.stet what a draw takes from the generator. core/proofs/ has only lemmas.
 
 **Where the proofs stop**
 - They're about calls that return. The code that turns an index into a deal has its bounds and its arithmetic proved too, but the code that counts and works out odds keeps about 55 guards. One of those that failed would be a panic, and never a wrong answer.
@@ -130,11 +141,12 @@ The claims to read are in deals.stet, proved.stet, core/evidence.stet, core/scal
 - Which deal each index and each seed has. They're compared with a plain version of the numbering on random evidence without points, and the load's counts, odds and draws match recorded checksums.
 - Repeated and narrowed limits give the same indexes and draws as one limit, in as small a table. Random games are compared with their limits recorded once, at several sizes of table. The step that combines them is proved to leave one for each hand and set of cards, with the right ends.
 - The same goes for point limits, and one that adds nothing changes no index or draw. The step that combines them is proved to keep the same deals, but only tested to leave one for each hand and scale.
+- After cards have moved, a limit on what was dealt is listed, combined and named as the range that's left. Through whole games, it leaves the very evidence that a limit recorded at the start would.
 - A point limit is named if its range is empty or out of the hand's reach, and only then. Small random evidence is compared with a list of every hand.
 - Bridge auctions fit the default table. That's tried on random ones, and on the worst that a search found.
 - Evidence is refused as `TooLarge` only if it has 2^127 deals or outgrows the table. Random decks on both sides of 2^127 are compared with a formula.
 - A contradiction names a card, a hand or a limit that's at fault, if one is enough to show it. Small random evidence is compared with a list of every hand.
 - `play` and `holds` do refuse a card that the hand is known to lack or that's worth more than its maximum, and `holds` names the lowest.
 - `chance`, which divides the exact odds as floats, the errors' messages, and the module `standard`, with its high-card points.
-- A program that imports the package and calls `has_points`, `at(0)`, `odds` and the three draws is warned of no guard or loop by `stet check`, though `stet add` reports those that the package has. slow/importer.sh checks that, and isn't part of `stet test --scripts`.
+- A program that imports the package and calls `has_points`, `was_dealt_between`, `was_dealt_points`, `at(0)`, `odds` and the three draws is warned of no guard or loop by `stet check`, though `stet add` reports those that the package has. slow/importer.sh checks that, and isn't part of `stet test --scripts`.
 - Calls with valid arguments come to an end and don't panic. Small random games are compared with a list of every deal, full-size counts with a plain version and with known figures, and whole games are played to see that the real deal always has an index. Odd and untrue evidence is tried at full size too.
