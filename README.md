@@ -109,27 +109,36 @@ The table grows exponentially with the number of hands, and of limits that cut a
 Three hidden bridge hands that each have a range of high-card points and limits on their suits fit the default size. The worst such auction that a search found needs under half of it, and takes about 0.3 s. Four hidden hands that all have both, or large hands on a scale with many different worths, can outgrow it.
 
 ## How far you can trust it
-**Proved,** for any evidence, points included, and of the same code that runs
-- Each deal from `draw`, `draw_into`, `draw_many` and `at` fits all the evidence. So it has each unseen card in exactly one hand, and no other card.
-- Each deal that fits has exactly one index below `count()`, and each of those indexes has one deal. `at` and `index_of` undo each other, so the count is exact. It's never 0, which a caller's proofs can use.
-- `Deals.new` reports a contradiction only if no deal fits, and never succeeds if none does. If two limits on the same hand and cards leave no number between them, it reports a contradiction however small the table. So it does if a range of points is empty, alone or with another on the same hand and scale.
-- `odds().ways(hand, card)` is exactly the number of deals that fit and have the card in that hand.
-- `draw` and `draw_into` give the deal whose index is the first number below the count that they take from the generator. Each try is the low bits of two fresh words, with enough bits for any index. So they're as even as the generator's words are.
-- `draw_many` gives the deals that repeated `draw`s would, and leaves the generator where they would. So it's as even.
+The proofs are about the code that runs, and hold for any evidence, points included.
+
+**Proved of recording**
 - Recording a fact keeps exactly the deals that agree with it, so nothing is relaxed and no possible deal is lost. That includes how `play` and `receive` adjust what was known before.
-- In particular, `has_points` keeps exactly the deals in which the hand's points are in range, and every later deal has them in range, as adjusted by `play` and `receive`. A hand's points are the sum of its cards' worths, and `Scale.new` gives each card the worth that you listed.
-- `was_dealt_between` and `was_dealt_points` keep exactly the deals in which what the hand was dealt is in range. What it was dealt starts as the hand itself, and no play, received card or other fact changes it.
-- The same deals fit whether one of those is recorded before a card is played or received, or after, so long as the move isn't refused. So a true one gives the same count and odds however late it's recorded. Until a card has moved, it leaves the very evidence that `holds_between` or `has_points` would, and so the same indexes and draws.
-- A fact that's refused leaves the evidence as it was, and `play` refuses a card only if no deal that fits has it in that hand.
-- `holds` refuses its cards just if `play` would refuse one of them, and so only if no deal that fits has them all in that hand.
-- `allows` accepts exactly the deals that fit, and `index_of` returns none for exactly those that don't.
+- A hand's points are the sum of its cards' worths, and `Scale.new` gives each card the worth that you listed.
+- `was_dealt_between` and `was_dealt_points` judge the hand as it was at `Evidence.new`, whatever has been played or received since.
+- The same deals fit whether you record one of those before a card moves or after, so long as the move isn't refused. So a true one gives the same count and odds early or late, provided that `Deals.new` succeeds both times.
+- Until a card has moved, those two record just what `holds_between` and `has_points` would, and so give the same indexes and draws.
+- A fact that's refused changes nothing. `play` refuses a card only if no deal that fits has it in that hand. `holds` refuses its cards exactly when `play` would refuse one of them.
+
+**Proved of counting**
+- Each deal that fits has exactly one index below `count()`, and each of those indexes has one deal, so the count is exact. It's never 0, which a caller's proofs can use.
+- `at` and `index_of` undo each other. `allows` accepts exactly the deals that fit, and `index_of` returns none for exactly those that don't.
+- `odds().ways(hand, card)` is exactly the number of deals that fit and have the card in that hand.
+- `Deals.new` reports a contradiction only if no deal fits, and never succeeds if none does.
+- It reports an empty range as a contradiction, however small the table. It does the same for two ranges that don't overlap, if their limits act as one.
+
+**Proved of drawing**
+- Each deal from `draw`, `draw_into`, `draw_many` and `at` fits all the evidence. So it has each unseen card in exactly one hand, and no other card.
+- `draw` and `draw_into` take random bits from the generator until they make a number below the count, and give the deal that has that index. So they're as even as the generator is.
+- `draw_many` gives the deals that repeated `draw`s would, and leaves the generator where they would.
 - `draw_into` and `draw_many` don't allocate.
 
 The claims to read are in deals.stet, proved.stet, core/evidence.stet, core/scales.stet, core/limits.stet and core/point_limits.stet. core/meaning.stet says what it is for a deal to fit and what a hand was dealt, and core/uniform.stet what a draw takes from the generator. core/proofs/ has only lemmas.
 
 **Where the proofs stop**
 - They're about calls that return. The code that turns an index into a deal has its bounds and its arithmetic proved too, but the code that counts and works out odds keeps about 55 guards. One of those that failed would be a panic, and never a wrong answer.
-- They don't say when `Deals.new` may fail with `TooLarge`, so only tests show that it ever succeeds. Nor do they say what a contradiction blames.
+- They don't say when `Deals.new` may fail with `TooLarge`, so only tests show that it ever succeeds. The same facts can be counted in one order and refused in another, so recording a limit later can get the evidence refused (bug 1 in REVIEWS.md).
+- Limits act as one only if they count the same unseen cards, and a limit never counts a card that's received after it. So while any hand has such a card, a repeat that counts it is a separate limit, which can get the evidence refused too (bug 2).
+- The proofs don't say which card, hand or limit a contradiction blames.
 - They take the standard library and its generator on trust. A draw tries again until its number is in range, so it has no limit on its time, though each try succeeds more often than not.
 
 **Checked as the package is built or run**
@@ -139,11 +148,11 @@ The claims to read are in deals.stet, proved.stet, core/evidence.stet, core/scal
 **Only tested**
 - Draws are even with the standard generator, by how often each deal and each range of indexes comes up.
 - Which deal each index and each seed has. They're compared with a plain version of the numbering on random evidence without points, and the load's counts, odds and draws match recorded checksums.
-- Repeated and narrowed limits give the same indexes and draws as one limit, in as small a table. Random games are compared with their limits recorded once, at several sizes of table. The step that combines them is proved to leave one for each hand and set of cards, with the right ends.
+- Repeated and narrowed limits give the same indexes and draws as one limit, in as small a table. Random games, in which no card is received, are compared with their limits recorded once, at several sizes of table. The step that combines them is proved to leave one for each hand and set of cards, with the right ends.
 - The same goes for point limits, and one that adds nothing changes no index or draw. The step that combines them is proved to keep the same deals, but only tested to leave one for each hand and scale.
-- After cards have moved, a limit on what was dealt is listed, combined and named as the range that's left. Through whole games, it leaves the very evidence that a limit recorded at the start would.
+- After cards have moved, a limit on what was dealt is listed, combined and named as the range that's left. Through whole games, it's left with the same cards and range as if it had been recorded at the start.
 - A point limit is named if its range is empty or out of the hand's reach, and only then. Small random evidence is compared with a list of every hand.
-- Bridge auctions fit the default table. That's tried on random ones, and on the worst that a search found.
+- Bridge auctions with three hidden hands fit the default table. That's tried on random ones, and on the worst that a search found.
 - Evidence is refused as `TooLarge` only if it has 2^127 deals or outgrows the table. Random decks on both sides of 2^127 are compared with a formula.
 - A contradiction names a card, a hand or a limit that's at fault, if one is enough to show it. Small random evidence is compared with a list of every hand.
 - `play` and `holds` do refuse a card that the hand is known to lack or that's worth more than its maximum, and `holds` names the lowest.
