@@ -1,6 +1,6 @@
 // It doesn't matter when a limit is recorded, or what looser ones were recorded beside it.
-import deals { Cards, Deals, Evidence }
-import random
+import deals { Cards, Deals, Evidence, Scale, TooLarge }
+import random { Rng }
 import deals/standard { card, cards, clubs, deck, diamonds, hearts, spades }
 
 const aces: Cards = 0x8_0040_0200_1000
@@ -69,4 +69,103 @@ test "nor does it get the evidence refused" {
   evidence.holds_between(0, queens, 0, 1)
   evidence.holds_between(0, kings, 1, 2)
   expect Deals.new(evidence).count() == 155_691_413_011_757_666_206_800_000
+}
+
+const card_count = 12
+
+// A range of how many of some cards a hand has, or of its points.
+data Promise { hand: Int, measure: Measure, at_least: Int, at_most: Int }
+
+type Measure = cards(Cards) | points(Scale)
+
+fn Measure.of(self, held: Cards) -> Int {
+  match self {
+    :cards(counted) => (held & counted).count_ones()
+    :points(scale) => scale.points(held)
+  }
+}
+
+fn true_promises(edit rng: Rng, real: [Cards]) -> List<Promise> {
+  var measures = List.filled_by(4, _ => Measure.cards(rng.next()))
+  if rng.chance(0.5) {
+    for _ in 0..2 {
+      measures.push(:points(Scale.new(List.filled_by(card_count, _ => rng.below(4)))))
+    }
+  }
+
+  List.filled_by(rng.between(1, 8), _ => {
+    (hand, measure) = (rng.below(real.size), measures[rng.below(measures.size)])
+    held = measure.of(real[hand])
+    Promise { hand, measure, at_least: max(held - rng.below(3), 0), at_most: held + rng.below(3) }
+  })
+}
+
+fn Promise.loosened(self, edit rng: Rng) -> Promise {
+  if rng.chance(0.3) { return Promise { ..self, at_least: 0, at_most: 64 } }
+  Promise { ..self, at_least: max(@at_least - rng.below(2), 0), at_most: @at_most + rng.below(2) }
+}
+
+fn record_dealt(edit evidence: Evidence, promise: Promise) {
+  Promise { hand, measure, at_least, at_most } = promise
+  match measure {
+    :cards(counted) => evidence.was_dealt_between(hand, counted, at_least, at_most)
+    :points(scale) => evidence.was_dealt_points(hand, scale, at_least, at_most)
+  }
+}
+
+fn fits_table(evidence: Evidence, max_table_size: Int) -> Bool {
+  _ = Deals.new(evidence, max_table_size) catch TooLarge(_) { return false }
+  true
+}
+
+fn smallest_table(evidence: Evidence) -> Int {
+  var too_small = -1, enough = 1 << 16
+  while enough - too_small > 1 {
+    middle = (too_small + enough) / 2
+    if fits_table(evidence, middle) { enough = middle } else { too_small = middle }
+  }
+
+  enough
+}
+
+fn expect_alike(evidence: Evidence, expected: Evidence) {
+  expect answers(evidence) == answers(expected)
+  (odds, expected_odds) = (Deals.new(evidence).odds(), Deals.new(expected).odds())
+  for hand in 0..evidence.hands.size {
+    for number in 0..card_count {
+      expect odds.ways(hand, number) == expected_odds.ways(hand, number)
+    }
+  }
+
+  expect smallest_table(evidence) == smallest_table(expected)
+}
+
+test "the same limits give the same deals in the same table, however they're recorded" (seed: u64) {
+  var rng = random.new(seed), real = List.filled(rng.between(2, 4), Cards(0))
+  for number in 0..card_count { real[rng.below(real.size)] |= u64(1) << number }
+
+  // One player records each promise once, at the start.
+  promises = true_promises(edit rng, real)
+  var tidy = Evidence.new(real.sum(), real.map(held => held.count_ones())), untidy = copy tidy
+  for promise in promises { record_dealt(edit tidy, promise) }
+
+  // The other records them in any order as cards are played, among repeats and looser ones.
+  var waiting = copy promises
+  for promise in promises {
+    for _ in 0..rng.below(3) { waiting.push(promise.loosened(edit rng)) }
+  }
+
+  rng.shuffle(edit waiting)
+  for promise in waiting {
+    (hand, number) = (rng.below(real.size), rng.below(card_count))
+    if (real[hand] >> number) & 1 == 1 {
+      tidy.play(hand, number)
+      untidy.play(hand, number)
+      real[hand] &= ~(u64(1) << number)
+    }
+
+    record_dealt(edit untidy, promise)
+  }
+
+  expect_alike(untidy, tidy)
 }
