@@ -6,7 +6,7 @@ must only panic explicitly
 import ./cards { Cards }
 import ./evidence { Limit, have_clash, obeys }
 
-// A combined limit stands where the first of its parts did, so a repeat changes no index.
+// The result is sorted, so that the order of recording changes no index.
 pub fn combine(limits: [Limit]) -> List<Limit> {
   claim every a in 0..result.size {
     every b in 0..a { subject(result[a]) != subject(result[b]) }
@@ -35,7 +35,7 @@ pub fn combine(limits: [Limit]) -> List<Limit> {
     one.at_most = min(one.at_most, limit.at_most)
   }
 
-  combined.values()
+  combined.values().sorted_by(subject)
 }
 
 fn subject(limit: Limit) -> (Size, Cards) { (limit.hand, limit.cards) }

@@ -41,7 +41,7 @@ pub fn Numbering.new(evidence: Evidence) -> Numbering {
   Numbering { known: evidence.hands.map(hand => hand.possible & ~contested), limits, steps }
 }
 
-// Limits on the same hand and cards act as one, which stands where the first of them did.
+// Limits on the same hand and cards act as one.
 pub fn acting_limits(evidence: Evidence) -> List<Limit> {
   var acting = List<Limit>()
   for Limit { hand, cards, .. } in evidence.limits {
@@ -51,7 +51,7 @@ pub fn acting_limits(evidence: Evidence) -> List<Limit> {
     acting.push_unique(Limit { hand, cards, at_least, at_most })
   }
 
-  acting
+  acting.sorted_by(limit => (limit.hand, limit.cards))
 }
 
 fn limits_on(evidence: Evidence, contested: Cards) -> List<Limit> {
