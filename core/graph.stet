@@ -86,7 +86,7 @@ pub simd fn Graph.new(evidence: Evidence, max_size: TableSize) -> Graph
   }
 
   var grouping = group_cards(evidence)
-  order_groups(edit grouping.groups, grouping.limits)
+  order_groups(edit grouping.groups, grouping.limits, grouping.holdings.open)
   paths = explore(plan(grouping), max_size)
   totals = Totals.of(paths)
   prove every deal: List<Cards> {

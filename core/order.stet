@@ -5,12 +5,16 @@ import ./groups { is_partition, splits_none }
 import ./holdings { OpenLimit }
 import ./scales { Points }
 
-// Takes next whichever group leaves the fewest states, by a rough estimate.
-pub fn order_groups(edit groups: [Cards], limits: [OpenLimit]) {
+// Comparing every goal under every limit would take too long if there were thousands.
+const most_goals = 64
+
+// Takes next whichever group leaves the fewest states, by a rough estimate. `open` has the
+// contested cards that each hand may hold.
+pub fn order_groups(edit groups: [Cards], limits: [OpenLimit], open: [Cards]) {
   claim is_reordered(groups, old groups)
 
   has_points = limits.any(limit => limit.scale is not none)
-  var dealt: Cards = 0
+  var dealt: Cards = 0, goal: Cards = 0
   for at in 0..groups.size - 1 {
     invariant is_reordered(groups, old groups)
 
@@ -18,7 +22,8 @@ pub fn order_groups(edit groups: [Cards], limits: [OpenLimit]) {
       on_numbers = limits.filter(limit => limit.scale is none)
       groups[at..].find_min_by(group => rank_with_points(limits, on_numbers, dealt, group))
     } else {
-      groups[at..].find_min_by(group => estimate_states(limits, dealt | group))
+      if goal & ~dealt == 0 { goal = next_goal(limits, open, dealt) }
+      groups[at..].find_min_by(group => rank_toward(goal, limits, dealt, group))
     }
 
     best = found else panic("a group is left")
@@ -32,6 +37,26 @@ pub spec fn is_reordered(groups: [Cards], before: [Cards]) -> Bool {
     (if is_partition(before, cards) { is_partition(groups, cards) })
       and if splits_none(cards, before) { splits_none(cards, groups) }
   }
+}
+
+// Where limits on suits and on ranks cross, the estimate alone would take the kings of every suit
+// first, which leaves all the suits' limits open at once. So the rest of one limit's cards are a
+// goal, and are all dealt before any others. The best goal is the one that leaves the fewest
+// states.
+fn next_goal(limits: [OpenLimit], open: [Cards], dealt: Cards) -> Cards {
+  var goals = List<Cards>()
+  for limit in limits {
+    is_size = open.get(limit.hand) == limit.cards
+    rest = limit.cards & ~dealt
+    if rest != 0 and not is_size and goals.size < most_goals { goals.push_unique(rest) }
+  }
+
+  goals.min_by(goal => (estimate_states(limits, dealt | goal), goal)) else ~dealt
+}
+
+fn rank_toward(goal: Cards, limits: [OpenLimit], dealt: Cards, group: Cards) -> (Bool, F64, Cards) {
+  if group & goal == 0 { return (true, 0.0, group) }
+  (false, estimate_states(limits, dealt | group), group)
 }
 
 // Points split each suit into small groups, and the estimate alone would take a few from every

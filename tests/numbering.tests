@@ -28,7 +28,7 @@ pub fn Numbering.new(evidence: Evidence) -> Numbering {
 
   limits = limits_on(evidence, contested)
   var steps = List<Step>(), later = contested
-  for group in ordered_groups(contested, limits) {
+  for group in ordered_groups(evidence, contested, limits) {
     later &= ~group
     owners = List
       .filled_by(evidence.hands.size, hand => hand)
@@ -76,7 +76,7 @@ fn limits_on(evidence: Evidence, contested: Cards) -> List<Limit> {
   })
 }
 
-fn ordered_groups(contested: Cards, limits: [Limit]) -> List<Cards> {
+fn ordered_groups(evidence: Evidence, contested: Cards, limits: [Limit]) -> List<Cards> {
   var groups: List<Cards> = if contested == 0 { [] } else { [contested] }
   for limit in limits {
     for at in 0..groups.size {
@@ -87,14 +87,23 @@ fn ordered_groups(contested: Cards, limits: [Limit]) -> List<Cards> {
     }
   }
 
-  var dealt: Cards = 0
-  for at in 0..groups.size {
-    best = groups[at..].find_min_by(group => cost(limits, dealt | group)) else panic("one is left")
-    groups.swap(at, at + best)
-    dealt |= groups[at]
+  // The cards of one limit after another are dealt, and then any that only the hands' sizes count.
+  partial = limits.filter(limit => limit.cards != evidence.hands[limit.hand].possible & contested)
+  var ordered = List<Cards>()
+  while ordered.size < groups.size {
+    rests = partial.map(limit => limit.cards & ~ordered.sum()).filter(rest => rest != 0)
+    goal = cheapest(limits, ordered.sum(), rests) else contested
+    loop {
+      inside = groups.filter(group => group & goal & ~ordered.sum() != 0)
+      ordered.push(cheapest(limits, ordered.sum(), inside) else break)
+    }
   }
 
-  groups
+  ordered
+}
+
+fn cheapest(limits: [Limit], dealt: Cards, sets: [Cards]) -> Cards? {
+  try sets.sorted().min_by(cards => cost(limits, dealt | cards))
 }
 
 fn cost(limits: [Limit], dealt: Cards) -> F64 {
