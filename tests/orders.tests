@@ -1,13 +1,17 @@
 // It doesn't matter when a limit is recorded, or what looser ones were recorded beside it.
 import deals { Cards, Deals, Evidence, Scale, TooLarge }
 import random { Rng }
-import deals/standard { card, cards, clubs, deck, diamonds, hearts, spades }
+import deals/standard { card, cards, clubs, deck, diamonds, hearts, high_card_points, spades }
 
 const aces: Cards = 0x8_0040_0200_1000
 const kings: Cards = aces >> 1
 const queens: Cards = aces >> 2
 
 fn four_hands() -> Evidence { Evidence.new(deck, [13, 13, 13, 13]) }
+
+fn bridge_position() -> Evidence {
+  Evidence.new(deck & ~cards("AS 9S 4S KH 8H 3H QD 7D 5D 2D JC 6C 3C"), [13, 13, 13])
+}
 
 fn balanced(take evidence: Evidence) -> Evidence {
   for hand in 0..4 {
@@ -45,8 +49,7 @@ test "a limit gives the same deals before other limits, after them and after a t
 }
 
 test "a limit of 0 to 64 that's narrowed later changes no index or draw" {
-  var plain = Evidence.new(deck & ~cards("AS 9S 4S KH 8H 3H QD 7D 5D 2D JC 6C 3C"), [13, 13, 13])
-  var padded = copy plain
+  var plain = bridge_position(), padded = bridge_position()
   padded.holds_between(1, hearts, 0, 64)
   for (hand, suit) in [(2, spades), (1, hearts)] {
     plain.holds_between(hand, suit, 5, 6)
@@ -69,6 +72,41 @@ test "nor does it get the evidence refused" {
   evidence.holds_between(0, queens, 0, 1)
   evidence.holds_between(0, kings, 1, 2)
   expect Deals.new(evidence).count() == 155_691_413_011_757_666_206_800_000
+}
+
+test "limits that are repeated after a card was passed give the same deals" {
+  set_time_limit(120s)
+  var evidence = balanced(four_hands())
+  evidence.holds_between(0, kings, 0, 1)
+  evidence.holds_between(1, kings, 1, 2)
+  evidence.holds_between(1, aces, 1, 3)
+  evidence.holds_between(2, aces, 1, 2)
+  evidence.holds_between(3, queens, 1, 3)
+  evidence.holds_between(3, aces, 1, 2)
+  evidence.play(1, card("AC"))
+  evidence.receive(3, card("AC"))
+  once = answers(evidence)
+  expect once.0 == 209_729_792_761_048_270_465_020_000
+
+  for hand in [0, 2] { evidence.holds_between(hand, clubs, 2, 5) }
+  expect answers(evidence) == once
+  evidence.holds_between(3, clubs, 3, 6)
+  expect answers(evidence) == once
+}
+
+test "a range that's narrowed after a card was passed needs the table of one limit" {
+  (taker, extra) = each((0, 1), (2, 0))
+  var once = bridge_position(), twice = bridge_position()
+  once.holds_between(0, spades, 3, 4)
+  once.has_points(0, high_card_points, 10, 12)
+  twice.holds_between(0, spades, 3, 6)
+  twice.has_points(0, high_card_points, 10, 17)
+  once.receive(taker, card("AS"))
+  twice.receive(taker, card("AS"))
+  twice.holds_between(0, spades, 1 + extra, 4 + extra)
+  twice.has_points(0, high_card_points, 5 + 4 * extra, 12 + 4 * extra)
+  expect answers(twice) == answers(once)
+  expect smallest_table(twice) == smallest_table(once)
 }
 
 const card_count = 12
