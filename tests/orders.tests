@@ -151,6 +151,28 @@ fn record_dealt(edit evidence: Evidence, promise: Promise) {
   }
 }
 
+// Records the same promise of the hand as it is, which has gained this much since it was dealt.
+fn record_now(edit evidence: Evidence, promise: Promise, gain: Int) {
+  (at_least, at_most) = (max(promise.at_least + gain, 0), min(promise.at_most + gain, 64))
+  match promise.measure {
+    :cards(counted) => evidence.holds_between(promise.hand, counted, at_least, at_most)
+    :points(scale) => evidence.has_points(promise.hand, scale, at_least, at_most)
+  }
+}
+
+// Some hand plays a card, and then it's often passed to a hand. Every player is told.
+fn move_a_card(edit rng: Rng, edit real: [Cards], edit players: [Evidence]) {
+  (hand, number) = (rng.below(real.size), rng.below(card_count))
+  if (real[hand] >> number) & 1 == 0 { return }
+  real[hand] &= ~(u64(1) << number)
+  for edit evidence in players { evidence.play(hand, number) }
+  if rng.chance(0.5) {
+    taker = rng.below(real.size)
+    real[taker] |= u64(1) << number
+    for edit evidence in players { evidence.receive(taker, number) }
+  }
+}
+
 fn fits_table(evidence: Evidence, max_table_size: Int) -> Bool {
   _ = Deals.new(evidence, max_table_size) catch TooLarge(_) { return false }
   true
@@ -178,32 +200,36 @@ fn expect_alike(evidence: Evidence, expected: Evidence) {
   expect smallest_table(evidence) == smallest_table(expected)
 }
 
-test "the same limits give the same deals in the same table, however they're recorded" (seed: u64) {
-  var rng = random.new(seed), real = List.filled(rng.between(2, 4), Cards(0))
-  for number in 0..card_count { real[rng.below(real.size)] |= u64(1) << number }
+fn compare_players(edit rng: Rng) {
+  var dealt = List.filled(rng.between(2, 4), Cards(0))
+  for number in 0..card_count { dealt[rng.below(dealt.size)] |= u64(1) << number }
 
   // One player records each promise once, at the start.
-  promises = true_promises(edit rng, real)
-  var tidy = Evidence.new(real.sum(), real.map(held => held.count_ones())), untidy = copy tidy
-  for promise in promises { record_dealt(edit tidy, promise) }
+  promises = true_promises(edit rng, dealt)
+  var players = List.filled(2, Evidence.new(dealt.sum(), dealt.map(held => held.count_ones())))
+  for promise in promises { record_dealt(edit players[0], promise) }
 
-  // The other records them in any order as cards are played, among repeats and looser ones.
-  var waiting = copy promises
+  // The other records them in any order as cards move, among repeats and looser ones.
+  var waiting = copy promises, real = copy dealt
   for promise in promises {
     for _ in 0..rng.below(3) { waiting.push(promise.loosened(edit rng)) }
   }
 
   rng.shuffle(edit waiting)
   for promise in waiting {
-    (hand, number) = (rng.below(real.size), rng.below(card_count))
-    if (real[hand] >> number) & 1 == 1 {
-      tidy.play(hand, number)
-      untidy.play(hand, number)
-      real[hand] &= ~(u64(1) << number)
+    move_a_card(edit rng, edit real, edit players)
+    gain = promise.measure.of(real[promise.hand]) - promise.measure.of(dealt[promise.hand])
+    if rng.chance(0.5) {
+      record_dealt(edit players[1], promise)
+    } else {
+      record_now(edit players[1], promise, gain)
     }
-
-    record_dealt(edit untidy, promise)
   }
 
-  expect_alike(untidy, tidy)
+  expect_alike(players[1], players[0])
+}
+
+test "the same limits give the same deals in the same table, however they're recorded" (seed: u64) {
+  var rng = random.new(seed)
+  for _ in 0..3 { compare_players(edit rng) }
 }
