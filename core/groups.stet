@@ -14,6 +14,7 @@ import ./holdings {
   misses_held_before,
 }
 import ./limits { combine }
+import ./merging { merge }
 import ./point_limits
 import ./scales { Scale }
 
@@ -86,6 +87,9 @@ pub fn group_cards(evidence: Evidence) -> Grouping fails Contradiction {
 
   var limits = open_limits(evidence, holdings)
   add_point_limits(evidence, holdings, edit limits)
+  limits = merge(limits)
+  if limits.any(limit => limit.at_least > limit.at_most) { fail :no_deal_fits }
+
   var groups: List<Cards> = if holdings.contested == 0 { [] } else { [holdings.contested] }
   for at, open in holdings.open {
     invariant is_partition(groups, holdings.contested)
@@ -246,8 +250,9 @@ fn open_limit(limit: Limit, hand: Hand, contested: Cards) -> OpenLimit? {
 
   if not can_fill_hand(limit, hand, contested) { return none }
 
-  // The hand's size already enforces such a maximum.
-  at_most: Count = if limit.at_most >= hand.size { 64 } else { limit.at_most }
+  // The hand's size already enforces a maximum that only leaves room for its other known cards.
+  others = (hand.possible & ~contested & ~limit.cards).count_ones()
+  at_most: Count = if limit.at_most + others >= hand.size { 64 } else { limit.at_most }
   narrow(Limit { ..limit, at_most }, hand.possible, contested)
 }
 

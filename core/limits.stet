@@ -1,12 +1,11 @@
-// Combines the limits that are on the same hand and the same cards. Apart, each would take room in
-// every state, and sway the order of the groups.
+// Combines the limits that are on the same hand and the same cards. If no deal can meet them,
+// they're then named as one.
 
 must only panic explicitly
 
 import ./cards { Cards }
 import ./evidence { Limit, have_clash, obeys }
 
-// The result is sorted, so that the order of recording changes no index.
 pub fn combine(limits: [Limit]) -> List<Limit> {
   claim every a in 0..result.size {
     every b in 0..a { subject(result[a]) != subject(result[b]) }
@@ -35,7 +34,7 @@ pub fn combine(limits: [Limit]) -> List<Limit> {
     one.at_most = min(one.at_most, limit.at_most)
   }
 
-  combined.values().sorted_by(subject)
+  combined.values()
 }
 
 fn subject(limit: Limit) -> (Size, Cards) { (limit.hand, limit.cards) }

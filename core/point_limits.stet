@@ -8,7 +8,7 @@ import ./evidence { PointLimit, have_point_clash, obeys_points }
 
 type Subject = (Size, Cards, Cards, Cards, Cards, Cards)
 
-// The result is sorted, so that a limit that adds nothing can't change the others' order.
+// The result is sorted, so that a limit that adds nothing can't change which one is named.
 pub fn combine(limits: [PointLimit]) -> List<PointLimit> {
   claim every limit in limits {
     any one in result { implies(one, limit) }

@@ -1,6 +1,6 @@
 // Counts that are known from elsewhere, and the edges of what can be counted.
 import big { Integer }
-import deals { Deals, Evidence }
+import deals { Deals, Evidence, Scale }
 import random
 
 fn fresh(hand_sizes: [Int]) -> Evidence {
@@ -110,21 +110,23 @@ test "a table that's too large is refused, and not approximated" {
 }
 
 // A limit only takes room if its cards are in several groups, so another limit splits the suit. The
-// 400 limits differ in which of hand 2's cards they include.
+// 400 limits all say that hand 0 has 5 to 7 of the suit, each on a scale of its own.
 test "the room that many limits take counts toward the table's size" {
   var evidence = fresh([13, 13, 13])
   evidence.holds(2, suit(2))
   evidence.lacks(2, ~suit(2))
   evidence.holds_between(0, 1, 1, 1)
-  evidence.holds_between(0, suit(0), 5, 7)
   count = 495 * 1287 + (792 + 924) * 1716
-  expect Deals.new(evidence, max_table_size: 17).count() == count
-
-  for others in 1..=400 {
-    evidence.holds_between(0, suit(0) | (u64(others) << 26), 5, 7)
+  for number in 0..400 {
+    (first, other) = (1 + number % 20, 1 + number / 20)
+    scale = Scale.new([first] + List.filled(12, other))
+    evidence.has_points(0, scale, first + 4 * other, first + 6 * other)
+    if number == 0 {
+      expect Deals.new(evidence, max_table_size: 20).count() == count
+    }
   }
 
-  expect Deals.new(evidence, max_table_size: 17) fails :table_is_full(17)
+  expect Deals.new(evidence, max_table_size: 20) fails :table_is_full(20)
   expect Deals.new(evidence).count() == count
 }
 

@@ -42,16 +42,18 @@ pub fn Numbering.new(evidence: Evidence) -> Numbering {
 }
 
 // Limits on the same hand and cards act as one.
-pub fn acting_limits(evidence: Evidence) -> List<Limit> {
+pub fn acting_limits(evidence: Evidence) -> List<Limit> { as_one(evidence.limits) }
+
+fn as_one(limits: [Limit]) -> List<Limit> {
   var acting = List<Limit>()
-  for Limit { hand, cards, .. } in evidence.limits {
-    alike = evidence.limits.filter(other => other.hand == hand and other.cards == cards)
+  for Limit { hand, cards, .. } in limits {
+    alike = limits.filter(other => other.hand == hand and other.cards == cards)
     at_least = alike.map(other => other.at_least).max() else panic("a limit is like itself")
     at_most = alike.map(other => other.at_most).min() else panic("a limit is like itself")
     acting.push_unique(Limit { hand, cards, at_least, at_most })
   }
 
-  acting.sorted_by(limit => (limit.hand, limit.cards))
+  acting
 }
 
 fn limits_on(evidence: Evidence, contested: Cards) -> List<Limit> {
@@ -60,20 +62,25 @@ fn limits_on(evidence: Evidence, contested: Cards) -> List<Limit> {
     all.push(Limit { hand: at, cards: hand.possible, at_least: hand.size, at_most: hand.size })
   }
 
-  for limit in acting_limits(evidence) {
-    at_most = if limit.at_most >= evidence.hands[limit.hand].size { 64 } else { limit.at_most }
-    all.push(Limit { ..limit, at_most })
-  }
-
-  all.filter_map(limit => {
+  open = (all + evidence.limits).map(limit => {
     possible = limit.cards & evidence.hands[limit.hand].possible
     known = (possible & ~contested).count_ones()
     cards = possible & contested
     at_least = max(limit.at_least - known, 0)
     at_most = min(limit.at_most - known, cards.count_ones())
-    if at_least == 0 and at_most == cards.count_ones() { return none }
-    some(Limit { hand: limit.hand, cards, at_least, at_most })
+    Limit { hand: limit.hand, cards, at_least, at_most }
   })
+
+  // A maximum adds nothing if the hand has no room for more.
+  sizes = open[..evidence.hands.size]
+  others = open[sizes.size..].map(limit => {
+    has_room = limit.at_most < sizes[limit.hand].at_most
+    Limit { ..limit, at_most: if has_room { limit.at_most } else { limit.cards.count_ones() } }
+  })
+
+  as_one(sizes + others)
+    .filter(limit => limit.at_least > 0 or limit.at_most < limit.cards.count_ones())
+    .sorted_by(limit => (limit.hand, ~limit.cards))
 }
 
 fn ordered_groups(evidence: Evidence, contested: Cards, limits: [Limit]) -> List<Cards> {
