@@ -1,6 +1,7 @@
 // What a contradiction names as being at fault.
 import deals { Card, Cards, Contradiction, Deals, Evidence, Limit, PointLimit, Scale, TooLarge }
 import random { Rng }
+import ./full_hands { possible }
 import ./numbering { acting_limits }
 
 // Twelve cards in three hands. Each hexadecimal digit of a mask is a suit.
@@ -66,14 +67,15 @@ fn any_evidence(edit rng: Rng) -> Evidence {
 // Every set of cards that the hand could hold if there were no limits.
 fn holdable(evidence: Evidence, hand: Size) -> List<Cards> {
   var elsewhere: Cards = 0
-  for other, each in evidence.hands {
-    if other != hand { elsewhere |= each.possible }
+  for other in 0..evidence.hands.size {
+    if other != hand { elsewhere |= possible(evidence, other) }
   }
 
+  own = possible(evidence, hand)
   List.filled_by(Int(small_deck) + 1, held => Cards(held)).filter(held => {
     held.count_ones() == evidence.hands[hand].size
-      and held & ~evidence.hands[hand].possible == 0
-      and evidence.hands[hand].possible & ~held & ~elsewhere == 0
+      and held & ~own == 0
+      and own & ~held & ~elsewhere == 0
   })
 }
 
@@ -88,7 +90,7 @@ fn meeting(evidence: Evidence, hand: Size, limits: [Limit]) -> List<Cards> {
 fn every_hand(evidence: Evidence) -> List<Int> { List.filled_by(evidence.hands.size, hand => hand) }
 
 fn is_barred(evidence: Evidence, hand: Size, card: Card) -> Bool {
-  var open = if evidence.hands[hand].size == 0 { 0 } else { evidence.hands[hand].possible }
+  var open = if evidence.hands[hand].size == 0 { 0 } else { possible(evidence, hand) }
   for limit in evidence.limits {
     if limit.hand == hand and limit.at_most == 0 { open &= ~limit.cards }
   }
@@ -106,7 +108,7 @@ fn expect_no_culprit(evidence: Evidence) {
   // Limits of one hand that clash have no one culprit, and may be found before a card that has.
   limits_clash = hands.any(hand => meeting(evidence, hand, evidence.limits).is_empty())
   for card in 0..small_deck.count_ones() {
-    expect evidence.hands.any(hand => (hand.possible >> card) & 1 == 1)
+    expect hands.any(hand => (possible(evidence, hand) >> card) & 1 == 1)
     expect limits_clash or not hands.all(hand => is_barred(evidence, hand, card))
   }
 }

@@ -1,5 +1,6 @@
 // A hand is full if it's known to have as many cards as its size, and then it lacks all the others.
-import deals { Contradiction, Deals, Evidence, Limit, PointLimit }
+import deals { Cards, Deals, Evidence, Limit, PointLimit }
+import random
 import deals/standard { card, cards, deck, high_card_points, spades }
 
 fn with_dummy() -> Evidence {
@@ -49,4 +50,43 @@ test "a hand stays full as it plays a card and receives another" {
   expect Deals.new(evidence).count() == 3
   expect evidence.play(0, 3) fails :hand_cannot_hold(0, 3)
   expect Deals.new(evidence).count() == 3
+}
+
+// The cards that a hand may hold, given the hands' sizes and no limits.
+pub fn possible(evidence: Evidence, hand: Size) -> Cards {
+  var known = evidence.hands[hand].possible
+  for other, each in evidence.hands {
+    if other != hand { known &= ~each.possible }
+  }
+
+  if known.count_ones() == evidence.hands[hand].size {
+    known
+  } else {
+    evidence.hands[hand].possible
+  }
+}
+
+// Hands fill up in every way, and the facts needn't be true of any deal.
+test "a card is refused just if the hand is empty, lacks it, or is full without it" (seed: u64) {
+  var rng = random.new(seed), sizes = List.filled(rng.between(2, 4), 0)
+  for _ in 0..6 { sizes[rng.below(sizes.size)] += 1 }
+
+  var evidence = Evidence.new(0b11_1111, sizes)
+  for _ in 0..40 {
+    (hand, number, before) = (rng.below(sizes.size), rng.below(7), copy evidence)
+    one = u64(1) << number
+    may_hold = evidence.hands[hand].size > 0 and possible(evidence, hand) & one != 0
+    match rng.below(5) {
+      0 => evidence.lacks(hand, one)
+      1 => evidence.receive(hand, number) catch _ {}
+      kind => {
+        (if kind == 2 { evidence.play(hand, number) } else { evidence.holds(hand, one) }) catch _ {
+          expect not may_hold and evidence == before
+          continue
+        }
+
+        expect may_hold
+      }
+    }
+  }
 }
