@@ -326,7 +326,7 @@ pub fn Evidence.receive(edit self, hand: Size, card: Card) fails Contradiction {
   proof only_owner_has(self, hand, card)
 }
 
-// Whether some one fact says that the hand can't have the card.
+// Whether some one fact says that the hand can't have the card, or it's full without it.
 fn Evidence.rules_out(self, hand: Size, card: Card) -> Bool {
   require hand < @hands.size
   claim if result {
@@ -345,6 +345,9 @@ fn Evidence.rules_out(self, hand: Size, card: Card) -> Bool {
     held_card_is_in_range(@point_limits, deal, hand, card)
   }
 
+  contested = @contested()
+  proof fitting_is_in_reach(self, contested)
+
   // Without this step, the proof takes a long search, which importers have to repeat.
   prove every held: Cards {
     every cards: Cards {
@@ -355,9 +358,50 @@ fn Evidence.rules_out(self, hand: Size, card: Card) -> Bool {
   }
 
   @hands[hand].size == 0
-    or not has(@hands[hand].possible, card)
+    or not has(@hands[hand].reach(contested), card)
     or @limits.any(limit => limit.hand == hand and limit.at_most == 0 and has(limit.cards, card))
     or @point_limits.any(limit => limit.hand == hand and limit.scale.worth(card) > limit.at_most)
+}
+
+// The cards that more than one hand may hold.
+internal fn Evidence.contested(self) -> Cards {
+  claim result & ~@unseen == 0, are_apart_outside(@hands, result)
+
+  var owned: Cards = 0, contested: Cards = 0
+  for at, hand in @hands {
+    invariant (owned | contested) & ~@unseen == 0
+    invariant every a in 0..at { @hands[a].possible & ~owned == 0 }
+    invariant every a in 0..at {
+      every b in 0..a { @hands[a].possible & @hands[b].possible & ~contested == 0 }
+    }
+
+    contested |= owned & hand.possible
+    owned |= hand.possible
+  }
+
+  contested
+}
+
+// The cards that the hand may hold. It's full if it has as many as its size that no other hand may
+// hold, and then it has no room for a contested one.
+fn Hand.reach(self, contested: Cards) -> Cards {
+  known = @possible & ~contested
+  if known.count_ones() == @size { known } else { @possible }
+}
+
+// The same evidence, but with each full hand lacking every other card, or none if they already do.
+internal fn Evidence.with_full_hands_closed(self) -> Evidence? {
+  claim if result is some(closed) {
+    closed.hands.size == @hands.size
+      and closed.limits == @limits
+      and closed.point_limits == @point_limits
+      and every deal: List<Cards> { closed.fits(deal) == @fits(deal) }
+  }
+
+  contested = @contested()
+  if @hands.all(hand => hand.reach(contested) == hand.possible) { return none }
+  proof fitting_is_in_reach(self, contested)
+  Evidence { ..self, hands: @hands.map(hand => Hand { ..hand, possible: hand.reach(contested) }) }
 }
 
 // Whether a deal fits all of the evidence.

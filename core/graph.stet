@@ -85,7 +85,12 @@ pub simd fn Graph.new(evidence: Evidence, max_size: TableSize) -> Graph
     fails Contradiction(_)
   }
 
-  var grouping = group_cards(evidence)
+  var grouping = if evidence.with_full_hands_closed() is some(closed) {
+    group_cards(closed)
+  } else {
+    group_cards(evidence)
+  }
+
   order_groups(edit grouping.groups, grouping.limits, grouping.holdings.open)
   paths = explore(plan(grouping), max_size)
   totals = Totals.of(paths)

@@ -116,18 +116,11 @@ fn find_holdings(evidence: Evidence) -> Holdings fails Contradiction {
     every deal: List<Cards> { not evidence.fits(deal) }
   }
 
-  var owned: Cards = 0, contested: Cards = 0
+  var owned: Cards = 0
   for at, hand in evidence.hands {
     invariant owned == held_before(possible_cards(evidence), at)
-    invariant (owned | contested) & ~evidence.unseen == 0
-    invariant every a in 0..at { evidence.hands[a].possible & ~owned == 0 }
-    invariant every a in 0..at {
-      every b in 0..a {
-        evidence.hands[a].possible & evidence.hands[b].possible & ~contested == 0
-      }
-    }
+    invariant owned & ~evidence.unseen == 0
 
-    contested |= owned & hand.possible
     owned |= hand.possible
   }
 
@@ -139,6 +132,7 @@ fn find_holdings(evidence: Evidence) -> Holdings fails Contradiction {
   }
 
   if unowned != 0 { fail :card_has_no_owner(lowest(unowned)) }
+  contested = evidence.contested()
   Holdings {
     contested,
     known: evidence.hands.map(hand => hand.possible & ~contested),

@@ -95,6 +95,13 @@ pub spec fn has_same_past(a: Evidence, b: Evidence) -> Bool {
   a.unmoved == b.unmoved and a.shown == b.shown
 }
 
+// Of the other cards, none may be held by two hands.
+pub spec fn are_apart_outside(hands: [Hand], contested: Cards) -> Bool {
+  every a in 0..hands.size {
+    every b in 0..a { hands[a].possible & hands[b].possible & ~contested == 0 }
+  }
+}
+
 // No two hands share a card, and together they have the unseen cards and no others.
 pub spec fn places_each_once(deal: [Cards], unseen: Cards) -> Bool {
   (every a in 0..deal.size {
@@ -133,6 +140,38 @@ proof fn only_owner_has(known: Evidence, hand: Size, card: Card) {
   } by {
     held_by_elimination(deal, hand, only(card))
   }
+}
+
+// A hand has the cards that no other may hold, so if those fill it, it has no others.
+proof fn fitting_is_in_reach(known: Evidence, contested: Cards) {
+  require are_apart_outside(known.hands, contested)
+  claim every deal: List<Cards> {
+    if known.fits(deal) {
+      every hand, held in deal { held & ~known.hands[hand].reach(contested) == 0 }
+    }
+  } by {
+    if known.fits(deal) {
+      prove every hand, held in deal { held & ~known.hands[hand].reach(contested) == 0 } by {
+        hand_is_in_reach(known, contested, deal, hand)
+      }
+    }
+  }
+}
+
+proof fn hand_is_in_reach(known: Evidence, contested: Cards, deal: [Cards], hand: Size) {
+  require are_apart_outside(known.hands, contested), known.fits(deal), hand < deal.size
+  claim deal[hand] & ~known.hands[hand].reach(contested) == 0
+
+  own = known.hands[hand].possible & ~contested
+  prove every other, held in deal {
+    if other != hand { held & own == 0 }
+  } by {
+    prove known.hands[hand].possible & known.hands[other].possible & ~contested == 0
+  }
+
+  held_by_elimination(deal, hand, own)
+  cards.counts_add(own, deal[hand] & ~own, deal[hand])
+  cards.no_cards(deal[hand] & ~own)
 }
 
 proof fn union_gains(deal: [Cards], hand: Size, cards: Cards) {

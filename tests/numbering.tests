@@ -1,7 +1,8 @@
 // A plain version of the order in which deals are numbered and drawn. A later version may
-// choose another order, and this then has to follow. It calls nothing of the package's.
+// choose another order, and this then has to follow. It calls none of the package's counting.
 import deals { Cards, Evidence, Limit }
 import random { Rng }
+import ./full_hands
 
 // One hand takes some of a group's cards. The group's last owner has to take all that are left.
 data Step { group: Cards, hand: Int, is_last: Bool, later: Cards }
@@ -18,7 +19,10 @@ pub type Numbering {
 }
 
 // Some deal has to fit the evidence.
-pub fn Numbering.new(evidence: Evidence) -> Numbering {
+pub fn Numbering.new(recorded: Evidence) -> Numbering {
+  var evidence = copy recorded
+  for hand in 0..evidence.hands.size { evidence.lacks(hand, ~full_hands.possible(recorded, hand)) }
+
   var contested: Cards = 0
   for card in 0..64 {
     if evidence.hands.count(hand => (hand.possible >> card) & 1 == 1) > 1 {
