@@ -4,6 +4,7 @@ pub module
 
 import random { Rng }
 import ./core/cards
+import ./core/cells
 import ./core/dealer { Dealer, indexes_in }
 import ./core/evidence { have_clash, have_point_clash }
 import ./core/explore
@@ -124,6 +125,7 @@ pub fn Deals.draw_many(self, edit rng: Rng, edit deals: [Cards]) {
 
   if deals.is_empty() { return }
   @dealer.draw_many(edit rng, deals.size / @evidence.hands.size, edit deals)
+  proof cells.chunks_are_lanes(deals, @evidence.hands.size, deals.size / @evidence.hands.size)
   prove deals.chunks(@evidence.hands.size).map(deal => @number_of(deal))
     == indexes_in(@dealer.graph, deals, deals.size / @evidence.hands.size)
 }

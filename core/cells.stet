@@ -51,6 +51,24 @@ pub proof fn lane_has_deal(deals: [Cards], lanes: Int, lane: Int, deal: [Cards])
   claim is_in_lane(deals, lane, deal) == (deal_in(deals, deal.size, lane) == deal)
 }
 
+pub proof fn chunks_are_lanes(deals: [Cards], hands: Size, lanes: Size) {
+  require hands > 0, deals.size == lanes * hands, deals.size <= Size.max_items()
+
+  chunks = deals.chunks(hands).remaining()
+  claim chunks.size == lanes
+  claim every lane in 0..lanes { chunks[lane] == deal_in(deals, hands, lane) }
+
+  chunks_are_full(deals, hands, lanes)
+}
+
+proof fn chunks_are_full(deals: [Cards], hands: Size, lanes: Size) {
+  require hands > 0, deals.size == lanes * hands, deals.size <= Size.max_items()
+  claim every chunk in deals.chunks(hands).remaining() { chunk.size == hands }
+  decreases lanes
+
+  if lanes > 0 { chunks_are_full(deals[hands..], hands, lanes - 1) }
+}
+
 // Writing a block of lanes leaves the earlier ones as they were.
 pub proof fn block_is_written(was: [Cards], now: [Cards], hands: Size, first: Size, lanes: Size) {
   (start, end) = (first * hands, (first + lanes) * hands)

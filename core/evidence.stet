@@ -134,13 +134,15 @@ pub fn Evidence.holds(edit self, hand: Size, cards: Cards) fails Contradiction {
   }
 
   for other in 0..@hands.size {
+    invariant every done in 0..other { done == hand or @hands[done].possible & cards == 0 }
+
     if other != hand { @hands[other].possible &= ~cards }
   }
 
   prove every deal: List<Cards> {
     if @fits(deal) { deal[hand] & cards == cards }
   } by {
-    if @fits(deal) { held_by_elimination(deal, hand, cards) }
+    if @fits(deal) { only_owner_holds(self, hand, cards, deal) }
   }
 }
 
@@ -267,6 +269,11 @@ pub fn Evidence.play(edit self, hand: Size, card: Card) fails Contradiction {
   if not has(@unseen, card) { fail :card_is_not_hidden(card) }
   if @rules_out(hand, card) { fail :hand_cannot_hold(hand, card) }
 
+  prove every limit in @limits { (limit.cards & ~only(card)) & ~(@unseen & ~only(card)) == 0 } by {
+    stays_within(limit.cards, @unseen, only(card))
+  }
+
+  proof shown_stay_apart(@shown, @unmoved, hand, only(card))
   @shown[hand] |= @unmoved & only(card)
   @unmoved &= ~only(card)
   @unseen &= ~only(card)
@@ -316,6 +323,17 @@ pub fn Evidence.receive(edit self, hand: Size, card: Card) fails Contradiction {
     points_are_without(limit, limit, hand, card) and scores_only(limit.scale, @unseen | only(card))
   } by {
     seen_is_worthless(limit, @unseen, hand, card)
+  }
+
+  prove every each in @hands {
+    each.possible & ~(@unseen | only(card)) == 0
+      and (each.possible | only(card)) & ~(@unseen | only(card)) == 0
+  } by {
+    stays_within(each.possible, @unseen, only(card))
+  }
+
+  prove every limit in @limits { limit.cards & ~(@unseen | only(card)) == 0 } by {
+    stays_within(limit.cards, @unseen, only(card))
   }
 
   @unseen |= only(card)

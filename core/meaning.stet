@@ -132,13 +132,25 @@ pub proof fn held_by_elimination(deal: [Cards], hand: Size, cards: Cards) {
   misses_union(deal, cards & ~deal[hand])
 }
 
+proof fn only_owner_holds(known: Evidence, hand: Size, cards: Cards, deal: [Cards]) {
+  require hand < known.hands.size, cards & ~known.unseen == 0, known.fits(deal)
+  require every other, each in known.hands { other == hand or each.possible & cards == 0 }
+  claim deal[hand] & cards == cards
+
+  prove every other, held in deal { other == hand or held & cards == 0 } by {
+    prove held & ~known.hands[other].possible == 0
+  }
+
+  held_by_elimination(deal, hand, cards)
+}
+
 proof fn only_owner_has(known: Evidence, hand: Size, card: Card) {
   require hand < known.hands.size, only(card) & ~known.unseen == 0
   require every other, each in known.hands { other == hand or each.possible & only(card) == 0 }
   claim every deal: List<Cards> {
     if known.fits(deal) { has(deal[hand], card) }
   } by {
-    held_by_elimination(deal, hand, only(card))
+    if known.fits(deal) { only_owner_holds(known, hand, only(card), deal) }
   }
 }
 
@@ -189,6 +201,12 @@ proof fn count_gains(held: Cards, card: Card) {
 proof fn masks_of_one_card(cards: Cards, card: Card) {
   claim has(cards, card) == (cards & only(card) != 0)
   claim has(cards, card) == (only(card) & ~cards == 0)
+}
+
+proof fn stays_within(cards: Cards, unseen: Cards, moved: Cards) {
+  require cards & ~unseen == 0
+  claim cards & ~(unseen | moved) == 0, (cards | moved) & ~(unseen | moved) == 0
+  claim (cards & ~moved) & ~(unseen & ~moved) == 0
 }
 
 proof fn placing_gains(deal: [Cards], unseen: Cards, hand: Size, added: Cards) {
@@ -246,6 +264,13 @@ spec fn fields_are_without(fewer: Evidence, more: Evidence, hand: Size, card: Ca
     and every at, limit in fewer.limits {
       limit.hand < fewer.hands.size and limit_is_without(limit, more.limits[at], hand, card)
     }
+}
+
+proof fn shown_stay_apart(shown: [Cards], unmoved: Cards, hand: Size, moved: Cards) {
+  require hand < shown.size, every cards in shown { cards & unmoved == 0 }
+  claim every cards in shown.with_item_at(hand, shown[hand] | (unmoved & moved)) {
+    cards & (unmoved & ~moved) == 0
+  }
 }
 
 proof fn card_is_shown(fewer: Evidence, more: Evidence, hand: Size, card: Card) {

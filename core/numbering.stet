@@ -122,7 +122,12 @@ proof fn gift_is_held(dealt: [Cards], hand: Int, cards: Cards, past: Int) {
     gift_is_held(dealt, hand, cards, past - 1)
     prove held_by(give(dealt, hand, cards), past - 1)
       == held_by(dealt, past - 1) | if hand == past - 1 { cards } else { 0 }
+    gift_can_come_last(held_before(dealt, past - 1), held_by(dealt, past - 1), cards)
   }
+}
+
+proof fn gift_can_come_last(a: Cards, b: Cards, cards: Cards) {
+  claim (a | cards) | b == (a | b) | cards, a | (b | cards) == (a | b) | cards
 }
 
 proof fn gift_is_partial(holdings: Holdings, dealt: [Cards], hand: Int, cards: Cards) {
@@ -140,19 +145,30 @@ proof fn gift_is_partial(holdings: Holdings, dealt: [Cards], hand: Int, cards: C
   prove every a in 0..dealt.size {
     every b in 0..a { more[a] & more[b] & holdings.contested == 0 }
   } by {
-    prove dealt[a] & dealt[b] & holdings.contested == 0
-      and dealt[a] & cards == 0
-      and dealt[b] & cards == 0
+    gift_keeps_apart(dealt[a], dealt[b], holdings.contested, cards)
   }
 
   prove more[hand] & holdings.contested & ~holdings.open[hand] == 0
+}
+
+proof fn gift_keeps_apart(a: Cards, b: Cards, contested: Cards, cards: Cards) {
+  require a & b & contested == 0, a & cards == 0, b & cards == 0
+  claim (a | cards) & b & contested == 0, a & (b | cards) & contested == 0
 }
 
 proof fn pools_agree(a: [Cards], b: [Cards], group: Cards, past: Int) {
   require every hand in 0..past { held_by(a, hand) & group == held_by(b, hand) & group }
   claim pool_at(a, group, past) == pool_at(b, group, past)
 
-  if past > 0 { pools_agree(a, b, group, past - 1) }
+  if past > 0 {
+    pools_agree(a, b, group, past - 1)
+    pool_loses(group, held_before(a, past - 1), held_by(a, past - 1))
+    pool_loses(group, held_before(b, past - 1), held_by(b, past - 1))
+  }
+}
+
+proof fn pool_loses(group: Cards, gone: Cards, held: Cards) {
+  claim group & ~(gone | held) == (group & ~gone) & ~(held & group)
 }
 
 proof fn pool_stays(dealt: [Cards], group: Cards, first: Int, past: Int) {
@@ -228,19 +244,42 @@ proof fn step_is_partial(
   unfold is_step(holdings, hands, step)
   unfold is_share(holdings, hands, step, pool.count_ones(), share)
   unfold deal_step(hands, step, share, chosen, dealt)
+  gone = held_before(dealt, dealt.size)
   if step.is_single_card {
     gift_is_partial(holdings, dealt, hands[share], step.group)
   } else {
     taken = subset_at(pool, share, chosen)
     rank_comes_back(pool, share, chosen)
+    pool_is_parted(step.group, gone, pool, taken)
+    part_is_within(taken, step.group, holdings.open[step.hand])
+    cards.within_both(step.group, step.later, holdings.contested)
+    part_is_within(taken, step.group, holdings.contested)
     gift_is_partial(holdings, dealt, step.hand, taken)
     if step.last_hand is some(last) {
+      part_is_within(pool & ~taken, step.group, holdings.open[last])
+      part_is_within(pool & ~taken, step.group, holdings.contested)
       gift_is_partial(holdings, give(dealt, step.hand, taken), last, pool & ~taken)
-    } else if step.closes_group {
-      cards.counts_add(taken, pool & ~taken, pool)
-      cards.no_cards(pool & ~taken)
     }
   }
+}
+
+// A share and the rest of the pool are all of the group that hadn't gone.
+proof fn pool_is_parted(group: Cards, gone: Cards, pool: Cards, taken: Cards) {
+  require pool == group & ~gone, taken & ~pool == 0
+
+  rest = pool & ~taken
+  claim taken & ~group == 0, taken & gone == 0, rest & ~group == 0, rest & (gone | taken) == 0
+  claim gone & ~(gone | taken) == 0, gone & ~(gone | taken | rest) == 0
+  claim group & ~(gone | taken | rest) == 0
+  claim if taken.count_ones() == pool.count_ones() { group & ~(gone | taken) == 0 }
+
+  cards.counts_add(taken, rest, pool)
+  cards.no_cards(rest)
+}
+
+proof fn part_is_within(part: Cards, group: Cards, all: Cards) {
+  require part & ~group == 0, group & ~all == 0
+  claim part & ~all == 0
 }
 
 proof fn gift_is_in_group(
@@ -261,7 +300,12 @@ proof fn gift_is_in_group(
   unfold is_step(holdings, hands, step)
   unfold is_share(holdings, hands, step, pool.count_ones(), share)
   unfold gift(hands, step, pool, share, chosen, hand)
-  if not step.is_single_card { rank_comes_back(pool, share, chosen) }
+  if not step.is_single_card {
+    taken = subset_at(pool, share, chosen)
+    rank_comes_back(pool, share, chosen)
+    part_is_within(taken, pool, step.group)
+    part_is_within(pool & ~taken, pool, step.group)
+  }
 }
 
 // A step moves its group from the cards that are ahead of a hand to those that it has been dealt.
@@ -477,8 +521,22 @@ proof fn step_leaves_pool(
     rank_comes_back(pool, share, chosen)
     gift_is_held(dealt, step.hand, taken, step.end_hand)
     pool_stays(dealt, step.group, step.first_hand, step.end_hand)
-    cards.counts_add(taken, pool_at(more, step.group, step.end_hand), pool)
+    prove more == give(dealt, step.hand, taken)
+    prove pool == pool_at(dealt, step.group, step.end_hand)
+    pool_shrinks(
+      step.group,
+      held_before(dealt, step.end_hand),
+      taken,
+      held_before(more, step.end_hand),
+    )
   }
+}
+
+proof fn pool_shrinks(group: Cards, was: Cards, taken: Cards, now: Cards) {
+  require taken & ~(group & ~was) == 0, now == was | taken
+  claim (group & ~now).count_ones() == (group & ~was).count_ones() - taken.count_ones()
+
+  cards.counts_add(taken, group & ~now, group & ~was)
 }
 
 proof fn quotient_is_in_range(within: Int, choices: Int, bound: Int) {

@@ -103,6 +103,12 @@ internal fn Scale.most_points(self, count: Count) -> Points {
       one_is_taken(rest, held)
     }
 
+    prove every held: Cards {
+      (held & rest.scoring()).count_ones() <= min(held.count_ones(), rest.scoring().count_ones())
+    }
+
+    prove u64.max_value() & rest.scoring() == rest.scoring()
+    proof one_is_taken(rest, u64.max_value())
     most += min(count, rest.scoring().count_ones())
     rest = rest.less_one()
   }

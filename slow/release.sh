@@ -20,7 +20,7 @@ cd player
 stet add "$package" games/deals > added.txt 2>&1 || { cat added.txt; exit 1; }
 awk '/^```/ { inside = ($0 == "```stet"); next } inside' "$package/README.md" > src/main.stet
 stet release --fresh
-out/player | grep -Fx 'Hand 2 has the KS in 284771502444 of 1089783405711 deals.'
+out/main | grep -Fx 'Hand 2 has the KS in 284771502444 of 1089783405711 deals.'
 
 cat > src/main.stet <<'END'
 import random
@@ -54,4 +54,4 @@ fn main() {
 }
 END
 stet release --fresh
-out/player | grep -Fx '18 18 18 true'
+out/main | grep -Fx '18 18 18 true'

@@ -111,7 +111,21 @@ proof fn union_is_between(possible: [Cards], contested: Cards, deal: [Cards], ha
   require every at in 0..deal.size { is_between(possible[at], contested, deal[at]) }
   claim is_between(held_before(possible, hand), contested, held_before(deal, hand))
 
-  if hand > 0 { union_is_between(possible, contested, deal, hand - 1) }
+  if hand > 0 {
+    union_is_between(possible, contested, deal, hand - 1)
+    both_are_between(
+      held_before(possible, hand - 1),
+      possible[hand - 1],
+      contested,
+      held_before(deal, hand - 1),
+      deal[hand - 1],
+    )
+  }
+}
+
+proof fn both_are_between(a: Cards, b: Cards, contested: Cards, a_held: Cards, b_held: Cards) {
+  require is_between(a, contested, a_held), is_between(b, contested, b_held)
+  claim is_between(a | b, contested, a_held | b_held)
 }
 
 proof fn split_keeps_partition(groups: [Cards], all: Cards, at: Size, inside: Cards) {

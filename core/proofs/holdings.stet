@@ -5,7 +5,15 @@ pub proof fn misses_held_before(deal: [Cards], hand: Int, cards: Cards) {
   claim (held_before(deal, hand) & cards == 0)
     == every other in 0..hand { deal[other] & cards == 0 }
 
-  if hand > 0 { misses_held_before(deal, hand - 1, cards) }
+  if hand > 0 {
+    misses_held_before(deal, hand - 1, cards)
+    misses_both(held_before(deal, hand - 1), deal[hand - 1], held_before(deal, hand), cards)
+  }
+}
+
+proof fn misses_both(a: Cards, b: Cards, both: Cards, cards: Cards) {
+  require both == a | b
+  claim (both & cards == 0) == (a & cards == 0 and b & cards == 0)
 }
 
 pub proof fn held_before_is_union(deal: [Cards], hand: Int) {

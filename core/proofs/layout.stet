@@ -179,11 +179,36 @@ proof fn turn_is_taken(layout: Layout, graph: Graph, deal: [Cards], hand: Int) {
   unfold dealt_before(graph, deal, hand)
   unfold dealt_before(graph, deal, hand + 1)
   prove held_before(deal, hand + 1) == held_before(deal, hand) | held_by(deal, hand)
+  picks_and_rests(
+    held_by(deal, hand),
+    held_before(deal, hand),
+    graph.paths.holdings.contested,
+    singles_from(graph.stages, 0),
+    turn.picks_from,
+    turn.gets_rest_of,
+  )
   prove dealt_to(graph, deal, hand) == (turn.gets_rest_of & ~taken) | picked
   prove dealt_before(graph, deal, hand + 1) == taken | picked | turn.gets_rest_of
   places_follow_cards(places, taken, picked)
   places_follow_cards(places, taken | picked, turn.gets_rest_of)
   no_cards_have_no_places(places)
+}
+
+proof fn picks_and_rests(
+  held: Cards,
+  before: Cards,
+  contested: Cards,
+  singles: Cards,
+  picks: Cards,
+  rests: Cards,
+) {
+  require (picks | rests | singles) & ~contested == 0, (picks | rests) & singles == 0
+  require held & contested & ~picks & ~singles == rests & ~before
+
+  grouped = contested & ~singles
+  claim held & grouped == (rests & ~(before & grouped)) | (held & picks)
+  claim (before | held) & grouped == (before & grouped) | (held & grouped)
+  claim (before | held) & grouped == (before & grouped) | (held & picks) | rests
 }
 
 proof fn first_turn(layout: Layout, graph: Graph, deal: [Cards], picks: u64) {

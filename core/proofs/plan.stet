@@ -173,6 +173,8 @@ proof fn step_is_sound(
   at: Size,
   next_hand: Int,
 ) {
+  require owners.size <= Size.max_items()
+
   hand_count = terms.holdings.known.size
   step = step_for(group, owners, at, hand_count)
 

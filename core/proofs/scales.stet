@@ -123,4 +123,9 @@ proof fn one_is_taken(scale: Scale, held: Cards) {
 proof fn digit_borrows(digit: Cards, borrow: Cards, held: Cards) {
   claim (held & (digit ^ borrow)).count_ones() + (held & borrow).count_ones()
     == (held & digit).count_ones() + 2 * (held & (borrow & ~digit)).count_ones()
+
+  (kept, lent, lacked) = (held & digit & ~borrow, held & digit & borrow, held & (borrow & ~digit))
+  cards.counts_add(kept, lacked, held & (digit ^ borrow))
+  cards.counts_add(lent, lacked, held & borrow)
+  cards.counts_add(kept, lent, held & digit)
 }

@@ -70,9 +70,15 @@ pub proof fn step_divides_pool(holdings: Holdings, hands: [Size], step: Step, de
     pool_gives(holdings, deal, step.group, last)
     pool_passes(holdings, deal, step.group, last + 1, deal.size)
     pool_runs_out(holdings, deal, step.group, last + 1)
+    last_takes_all(left, held_by(deal, last) & step.group)
   } else {
     pool_passes(holdings, deal, step.group, step.hand + 1, step.end_hand)
   }
+}
+
+proof fn last_takes_all(pool: Cards, taken: Cards) {
+  require taken & ~pool == 0, pool & ~taken == 0
+  claim taken == pool
 }
 
 pub proof fn one_card_is_whole(card: Cards, cards: Cards) {

@@ -5,11 +5,8 @@ proof fn triangle_is_pascals() {
     every k in 1..65 { choose(n, k) == choose(n - 1, k - 1) + choose(n - 1, k) }
   }
 
-  claim every n in 0..65 {
-    every k in 0..65 {
-      (choose(n, k) == 0) == (k > n) and (choose(n, k) == 1 or (k != 0 and k != n))
-    }
-  }
+  claim every n in 0..65 { choose(n, 0) == 1 }
+  claim every k in 1..65 { choose(0, k) == 0 }
 }
 
 pub proof fn binomials_add(n: Int, k: Int) {
@@ -22,8 +19,15 @@ pub proof fn binomials_add(n: Int, k: Int) {
 pub proof fn binomial_edges(n: Int, k: Int) {
   require 0 <= n <= 64
   claim (binomial(n, k) > 0) == (0 <= k <= n), if k == 0 or k == n { binomial(n, k) == 1 }
+  decreases n
 
-  triangle_is_pascals()
+  if n > 0 and 0 < k <= 64 {
+    binomials_add(n, k)
+    binomial_edges(n - 1, k - 1)
+    binomial_edges(n - 1, k)
+  } else {
+    triangle_is_pascals()
+  }
 }
 
 pub proof fn choose_is_binomial(n: Count, k: Count) { claim choose(n, k) == binomial(n, k) }
@@ -114,15 +118,28 @@ pub proof fn rank_comes_back(pool: Cards, size: Int, wanted: Int) {
     binomials_add(pool.count_ones(), size)
     if wanted < without {
       rank_comes_back(others, size, wanted)
-      prove subset & card == 0 and subset & ~pool == 0
+      card_is_passed(pool, card, others, subset)
     } else {
       rest = subset_at(others, size - 1, wanted - without)
       rank_comes_back(others, size - 1, wanted - without)
-      prove subset & pool == subset and subset & others == rest & others and subset & card == card
-      counts_add(card, rest, subset)
+      card_is_taken(pool, card, others, rest, subset)
       rank_reads_pool(others, subset, rest)
     }
   }
+}
+
+proof fn card_is_passed(pool: Cards, card: Cards, others: Cards, subset: Cards) {
+  require card & others == 0, card | others == pool, subset & ~others == 0
+  claim subset & card == 0, subset & ~pool == 0
+}
+
+proof fn card_is_taken(pool: Cards, card: Cards, others: Cards, rest: Cards, subset: Cards) {
+  require card & others == 0, card | others == pool, rest & ~others == 0, subset == card | rest
+  claim subset & ~pool == 0, subset & pool == subset, subset & card == card
+  claim subset & others == rest & others
+  claim subset.count_ones() == card.count_ones() + rest.count_ones()
+
+  counts_add(card, rest, subset)
 }
 
 // How many of the first subsets of this size lack the card.
