@@ -269,6 +269,7 @@ pub fn Evidence.play(edit self, hand: Size, card: Card) fails Contradiction {
   if not has(@unseen, card) { fail :card_is_not_hidden(card) }
   if @rules_out(hand, card) { fail :hand_cannot_hold(hand, card) }
 
+  // Each mask stays within the unseen cards. Importers would have to search long for that.
   prove every limit in @limits { (limit.cards & ~only(card)) & ~(@unseen & ~only(card)) == 0 } by {
     stays_within(limit.cards, @unseen, only(card))
   }
@@ -325,6 +326,7 @@ pub fn Evidence.receive(edit self, hand: Size, card: Card) fails Contradiction {
     seen_is_worthless(limit, @unseen, hand, card)
   }
 
+  // As in `play`, each mask stays within the unseen cards.
   prove every each in @hands {
     each.possible & ~(@unseen | only(card)) == 0
       and (each.possible | only(card)) & ~(@unseen | only(card)) == 0
@@ -387,7 +389,6 @@ internal fn Evidence.contested(self) -> Cards {
 
   var owned: Cards = 0, contested: Cards = 0
   for at, hand in @hands {
-    invariant (owned | contested) & ~@unseen == 0
     invariant every a in 0..at { @hands[a].possible & ~owned == 0 }
     invariant every a in 0..at {
       every b in 0..a { @hands[a].possible & @hands[b].possible & ~contested == 0 }

@@ -182,7 +182,6 @@ proof fn hand_is_in_reach(known: Evidence, contested: Cards, deal: [Cards], hand
   }
 
   held_by_elimination(deal, hand, own)
-  cards.counts_add(own, deal[hand] & ~own, deal[hand])
   cards.no_cards(deal[hand] & ~own)
 }
 

@@ -18,7 +18,6 @@ pub fn merge(take limits: List<OpenLimit>) -> List<OpenLimit> {
   merged.reserve_exact(limits.size)
   for at, limit in limits {
     invariant every deal: List<Cards> { meets(deal, merged) == meets(deal, limits[..at]) }
-    invariant every one in merged { has_minimum_among(one, limits) }
 
     if edit merged.last() is some(one) and are_alike(one, limit) {
       one.at_least = max(one.at_least, limit.at_least)
