@@ -68,7 +68,7 @@ fn rank_with_points(
   on_numbers: [OpenLimit],
   dealt: Cards,
   group: Cards,
-) -> (Bool, F64, Points) {
+) -> (Bool, F64, Points, Cards) {
   var block = u64.max_value(), worth: Points = 0
   for limit in limits {
     if limit.scale is some(scale) {
@@ -78,7 +78,7 @@ fn rank_with_points(
     }
   }
 
-  (block & dealt == 0, estimate_states(on_numbers, dealt | block), worth)
+  (block & dealt == 0, estimate_states(on_numbers, dealt | block), worth, group)
 }
 
 // None of the limits may be on points.

@@ -78,11 +78,20 @@ test "13 cards can have 37 points, but not 38" {
 }
 
 // Searches for the auction that needs the largest table found these. The first is about the worst
-// for the present order of groups. The second needs twice the default table if the order is left
-// to the estimate that's used without points.
+// for the present order of groups. The last needs twice the default table if the order is left to
+// the estimate alone.
 test "wide ranges on three hands fit in half of the default table" {
   set_time_limit(120s)
   (mine, points, lengths) = each(
+    (
+      "9S 8S 3S 9H 4H 3H 9D 6D 2D TC 9C 8C 3C",
+      [(10, 24), (10, 24), (10, 25)],
+      [
+        [(0, 13), (1, 6), (1, 6), (0, 9)],
+        [(0, 13), (1, 6), (1, 6), (0, 13)],
+        [(0, 13), (1, 6), (2, 6), (0, 9)],
+      ],
+    ),
     (
       "9S 8S 6S 3S 2S 9H 2H 6D 3D 7C 5C 3C 2C",
       [(10, 25), (10, 24), (10, 24)],
