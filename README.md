@@ -35,6 +35,8 @@ fn main() {
   Console.print("Hand 0 had no trumps in {void_count} of 1000 deals.")
 }
 ```
+A release of your program proves the package's claims again, which also takes a few minutes the first time.
+
 demo/main.stet is a longer example. To run it, build it with `stet build demo/main.stet -o tmp/demo`.
 
 ## The calls
@@ -64,21 +66,25 @@ A card is a number from 0 to 63, and a set of cards is a u64 in which card n is 
 
 A call that meets impossible evidence fails with a `Contradiction`, and changes nothing. Some only show when the facts are put together, in `Deals.new`. That can also fail with `TooLarge`, if 2^127 or more deals fit, or if counting them outgrows its `max_table_size`, which by default allows several hundred MB. It never approximates.
 
-Limits on the same hand and the same unseen cards act as one, with the highest minimum and the lowest maximum, even if their cards only became the same through play. So you can repeat a limit or narrow it in steps, and they need no more table than that one limit would. One that adds nothing changes no count, odds, index or seeded draw. If they leave no number between them, `Deals.new` fails with `limit_cannot_be_met`.
+The order in which you record limits changes no count, odds, index or seeded draw, nor the size of table that they need.
+
+Limits on the same hand and the same unseen cards act as one, with the highest minimum and the lowest maximum, even if their cards only became the same through play. So you can repeat a limit or narrow it in steps, and they give the indexes and draws that one limit would, in the same table. A looser one changes nothing, whether it comes first or last. If they leave no number between them, `Deals.new` fails with `limit_cannot_be_met`. Limits that differ only in received cards that are still hidden act as one too, but a clash between those is reported as `no_deal_fits`.
+
+A hand is *full* if it's known to have as many cards as its size, as a bridge dummy is. That may be because it holds them, it received them, or every other hand lacks them. A full hand is taken to lack every other card, so `play` and `holds` refuse those, and `Deals.new` names a limit that this makes impossible.
 
 ### Points
 A `Scale` gives each card from 0 to 31 points. `standard.high_card_points` has ace 4, king 3, queen 2 and jack 1, and `Scale.new(worths)` makes your own, in which card n is worth `worths[n]` and any card past the list's end nothing. `scale.worth(card)` and `scale.points(cards)` read one. A hand may have limits on several scales.
 
 - A card that the hand plays comes off both ends of its range. `play` and `holds` refuse a card that alone is worth more than the maximum.
 - A card that the hand receives counts nothing toward earlier point limits, even when it's played again. It does count toward later ones.
-- Point limits on one hand act as one, as above, if their scales agree on every unseen card.
-- `Deals.new` fails with `point_limit_cannot_be_met`, however small the table, if a range is empty, or is wholly below the least or above the most that the hand could have, given its size and what it holds and lacks. Other contradictions with points may only be reported as `no_deal_fits`, or as `TooLarge`.
+- Point limits on one hand act as one, as above, if their scales agree on every unseen card, apart from received ones.
+- `Deals.new` fails with `point_limit_cannot_be_met`, however small the table, if a range is empty, or is wholly below the least or above the most that the hand could have, given its size, what it holds and lacks, and which hands are full. Other contradictions with points may only be reported as `no_deal_fits`, or as `TooLarge`.
 
 ### What a hand was dealt
 `holds_between` and `has_points` speak of the hand as it is now. `was_dealt_between` and `was_dealt_points` take the same numbers, but speak of the hand as it was at `Evidence.new`, and you can call them at any time. They subtract what the hand has played, and record a limit like any other. So if a hand has played two aces and was dealt 0 to 11 points, its limit is 0 to 3, and that's the range that a message gives.
 
 - A card counts once, for the hand that had it at the start, however it's played and received afterward. One that had been seen by then counts for no hand.
-- If the hand has already played more than the maximum, no range is left. `Deals.new` then reports the limit as the empty range from 1 to 0.
+- If the hand has already played more than the maximum, no range is left. The call still succeeds, and `Deals.new` then reports the limit as the empty range from 1 to 0.
 
 ### Keeping a deal
 Within a version of this package, the same calls give the same deals. An index or a seed may mean another deal in a later version, so to keep a deal, save its cards.
@@ -106,7 +112,7 @@ bench/main.stet gave about these times for single positions:
 
 The table grows exponentially with the number of hands, and of limits that cut across each other. Four hidden hands that each have limits on both suits and ranks can take a second to count, or outgrow the default size.
 
-Three hidden bridge hands that each have a range of high-card points and limits on their suits fit the default size. The worst such auction that a search found needs under half of it, and takes about 0.3 s. Four hidden hands that all have both, or large hands on a scale with many different worths, can outgrow it.
+Three hidden bridge hands that each have a range of high-card points and limits on single suits fit the default size. The worst such auction that a search found needs under half of it, and takes about 0.3 s. That doesn't cover a limit on two suits together. With four hidden hands, points on just two of them can outgrow it, as one no-trump and a pass do. So can large hands on a scale with many different worths.
 
 ## How far you can trust it
 The proofs are about the code that runs, and hold for any evidence, points included.
@@ -124,7 +130,7 @@ The proofs are about the code that runs, and hold for any evidence, points inclu
 - `at` and `index_of` undo each other. `allows` accepts exactly the deals that fit, and `index_of` returns none for exactly those that don't.
 - `odds().ways(hand, card)` is exactly the number of deals that fit and have the card in that hand.
 - `Deals.new` reports a contradiction only if no deal fits, and never succeeds if none does.
-- It reports an empty range as a contradiction, however small the table. It does the same for two ranges that don't overlap, if their limits act as one.
+- It reports an empty range as a contradiction, however small the table. It does the same for two ranges that don't overlap, if their limits are on the same hand and the same unseen cards or scale.
 
 **Proved of drawing**
 - Each deal from `draw`, `draw_into`, `draw_many` and `at` fits all the evidence. So it has each unseen card in exactly one hand, and no other card.
@@ -132,12 +138,11 @@ The proofs are about the code that runs, and hold for any evidence, points inclu
 - `draw_many` gives the deals that repeated `draw`s would, and leaves the generator where they would.
 - `draw_into` and `draw_many` don't allocate.
 
-The claims to read are in deals.stet, proved.stet, core/evidence.stet, core/scales.stet, core/limits.stet and core/point_limits.stet. core/meaning.stet says what it is for a deal to fit and what a hand was dealt, and core/uniform.stet what a draw takes from the generator. core/proofs/ has only lemmas.
+The claims to read are in deals.stet, proved.stet, core/evidence.stet, core/scales.stet, core/limits.stet, core/point_limits.stet and core/merging.stet. core/meaning.stet says what it is for a deal to fit and what a hand was dealt, and core/uniform.stet what a draw takes from the generator. core/proofs/ has only lemmas.
 
 **Where the proofs stop**
 - They're about calls that return. The code that turns an index into a deal has its bounds and its arithmetic proved too, but the code that counts and works out odds keeps about 55 guards. One of those that failed would be a panic, and never a wrong answer.
-- They don't say when `Deals.new` may fail with `TooLarge`, so only tests show that it ever succeeds. The same facts can be counted in one order and refused in another, so recording a limit later can get the evidence refused (bug 1 in REVIEWS.md).
-- Limits act as one only if they count the same unseen cards, and a limit never counts a card that's received after it. So while any hand has such a card, a repeat that counts it is a separate limit, which can get the evidence refused too (bug 2).
+- They don't say when `Deals.new` may fail with `TooLarge`, so only tests show that it ever succeeds.
 - The proofs don't say which card, hand or limit a contradiction blames.
 - They take the standard library and its generator on trust. A draw tries again until its number is in range, so it has no limit on its time, though each try succeeds more often than not.
 
@@ -148,14 +153,14 @@ The claims to read are in deals.stet, proved.stet, core/evidence.stet, core/scal
 **Only tested**
 - Draws are even with the standard generator, by how often each deal and each range of indexes comes up.
 - Which deal each index and each seed has. They're compared with a plain version of the numbering on random evidence without points, and the load's counts, odds and draws match recorded checksums.
-- Repeated and narrowed limits give the same indexes and draws as one limit, in as small a table. Random games, in which no card is received, are compared with their limits recorded once, at several sizes of table. The step that combines them is proved to leave one for each hand and set of cards, with the right ends.
-- The same goes for point limits, and one that adds nothing changes no index or draw. The step that combines them is proved to keep the same deals, but only tested to leave one for each hand and scale.
+- Limits and point limits give the same indexes and draws, in the same size of table, whatever their order and however they're repeated or narrowed. Random games, in which cards are played and received, are compared with their limits recorded once at the start. The steps that combine, merge and sort them are proved to keep the same deals.
 - After cards have moved, a limit on what was dealt is listed, combined and named as the range that's left. Through whole games, it's left with the same cards and range as if it had been recorded at the start.
 - A point limit is named if its range is empty or out of the hand's reach, and only then. Small random evidence is compared with a list of every hand.
 - Bridge auctions with three hidden hands fit the default table. That's tried on random ones, and on the worst that a search found.
 - Evidence is refused as `TooLarge` only if it has 2^127 deals or outgrows the table. Random decks on both sides of 2^127 are compared with a formula.
 - A contradiction names a card, a hand or a limit that's at fault, if one is enough to show it. Small random evidence is compared with a list of every hand.
-- `play` and `holds` do refuse a card that the hand is known to lack or that's worth more than its maximum, and `holds` names the lowest.
+- `play` and `holds` do refuse a card that the hand is known to lack, that it's full without or that's worth more than its maximum, and `holds` names the lowest.
 - `chance`, which divides the exact odds as floats, the errors' messages, and the module `standard`, with its high-card points.
 - A program that imports the package and calls `has_points`, `was_dealt_between`, `was_dealt_points`, `at(0)`, `odds` and the three draws is warned of no guard or loop by `stet check`, though `stet add` reports those that the package has. slow/importer.sh checks that, and isn't part of `stet test --scripts`.
+- A program with the example above can be released, and so can one that makes every call. slow/release.sh checks that, and isn't part of `stet test --scripts` either. Run it after changing a claim or a proof, since a caller's release can miss a proof that the package's own run finds.
 - Calls with valid arguments come to an end and don't panic. Small random games are compared with a list of every deal, full-size counts with a plain version and with known figures, and whole games are played to see that the real deal always has an index. Odd and untrue evidence is tried at full size too.
