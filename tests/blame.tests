@@ -1,8 +1,7 @@
 // What a contradiction names as being at fault.
 import deals { Card, Cards, Contradiction, Deals, Evidence, Limit, PointLimit, Scale, TooLarge }
 import random { Rng }
-import ./full_hands { possible }
-import ./numbering { acting_limits }
+import ./models/plain_evidence { acting_limits, possible }
 
 // Twelve cards in three hands. Each hexadecimal digit of a mask is a suit.
 fn three_suits() -> Evidence { Evidence.new(0xfff, [4, 4, 4]) }

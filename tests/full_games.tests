@@ -2,7 +2,7 @@
 import deals { Cards, Deals, Evidence, Scale }
 import random { Rng }
 import deals/standard { clubs, deck, diamonds, hearts, high_card_points, spades }
-import ./plain { Rule }
+import ./models/plain_count { Rule }
 
 const suits = [clubs, diamonds, hearts, spades]
 
@@ -174,7 +174,7 @@ test "three hidden hands are counted as the plain version counts them" (seed: u6
     rules.push(rule)
   }
 
-  expect Deals.new(evidence).count() == plain.count(unseen, 3, rules)
+  expect Deals.new(evidence).count() == plain_count.count(unseen, 3, rules)
 }
 
 test "limits that need several words to pack are counted too" (seed: u64) {
@@ -200,7 +200,7 @@ test "limits that need several words to pack are counted too" (seed: u64) {
   }
 
   check_position(edit rng, evidence, real)
-  expect Deals.new(evidence).count() == plain.count(unseen, 3, rules)
+  expect Deals.new(evidence).count() == plain_count.count(unseen, 3, rules)
 }
 
 test "points on any scale are counted as the plain version counts them" (seed: u64) {
@@ -224,5 +224,5 @@ test "points on any scale are counted as the plain version counts them" (seed: u
   }
 
   check_position(edit rng, evidence, hands)
-  expect Deals.new(evidence).count() == plain.count(hands.sum(), 3, rules)
+  expect Deals.new(evidence).count() == plain_count.count(hands.sum(), 3, rules)
 }

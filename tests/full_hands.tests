@@ -2,6 +2,7 @@
 import deals { Cards, Deals, Evidence, Limit, PointLimit }
 import random
 import deals/standard { card, cards, deck, high_card_points, spades }
+import ./models/plain_evidence { possible }
 
 fn with_dummy() -> Evidence {
   var evidence = Evidence.new(deck & ~cards("AS 9S 4S KH 8H 3H QD 7D 5D 2D JC 6C 3C"), [13, 13, 13])
@@ -50,20 +51,6 @@ test "a hand stays full as it plays a card and receives another" {
   expect Deals.new(evidence).count() == 3
   expect evidence.play(0, 3) fails :hand_cannot_hold(0, 3)
   expect Deals.new(evidence).count() == 3
-}
-
-// The cards that a hand may hold, given the hands' sizes and no limits.
-pub fn possible(evidence: Evidence, hand: Size) -> Cards {
-  var known = evidence.hands[hand].possible
-  for other, each in evidence.hands {
-    if other != hand { known &= ~each.possible }
-  }
-
-  if known.count_ones() == evidence.hands[hand].size {
-    known
-  } else {
-    evidence.hands[hand].possible
-  }
 }
 
 // Hands fill up in every way, and the facts needn't be true of any deal.

@@ -3,7 +3,7 @@
 import deals { Cards, Deals, Evidence, Limit, PointLimit, Scale }
 import random { Rng }
 import deals/standard { clubs, deck, diamonds, hearts, spades }
-import ./numbering { acting_limits }
+import ./models/plain_evidence { acting_limits }
 
 const aces: Cards = 0x8_0040_0200_1000
 const kings: Cards = aces >> 1

@@ -1,7 +1,7 @@
 // Compares the package with the plain numbering, on random evidence that's true of one real deal.
 import deals { Cards, Deals, Evidence }
 import random { Rng }
-import ./numbering { Numbering }
+import ./models/plain_numbering { Numbering }
 
 // Deals cards from all over the mask to random hands, some of which may get none.
 fn any_deal(edit rng: Rng, hand_count: Int, card_count: Int) -> List<Cards> {

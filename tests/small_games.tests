@@ -1,7 +1,7 @@
 // Plays random small games in both the package and the model, and compares them after each fact.
 import deals { Cards, Contradiction, Deals, Evidence, Scale }
 import random { Rng }
-import ./model { Deal, Fact, Owners }
+import ./models/every_deal { Deal, Fact, Owners }
 
 // The card at each of the model's places. They include both ends of a mask.
 const card_at = [63, 0, 17, 32, 31, 5, 62, 40]
@@ -48,7 +48,7 @@ fn any_fact(edit rng: Rng, hand_count: Int) -> Fact {
 // Its ends are near the points that the hand has in the real deal, or aren't real bounds at all.
 fn point_fact(edit rng: Rng, hand_count: Int, real: Owners, worths: List<Int>) -> Fact {
   hand = rng.below(hand_count)
-  held = model.points(real, hand, worths)
+  held = every_deal.points(real, hand, worths)
   spread = [2, 6, 40][rng.below(3)]
   at_least = if rng.chance(0.2) {
     0
@@ -69,7 +69,7 @@ fn next_fact(edit rng: Rng, hand_count: Int, listed: [Deal], scales: [List<Int>]
 
   loop {
     fact = any_fact(edit rng, hand_count)
-    if rng.chance(0.08) or model.after(real, fact) is not none { return fact }
+    if rng.chance(0.08) or every_deal.after(real, fact) is not none { return fact }
   }
 }
 
@@ -85,7 +85,7 @@ fn late_fact(edit rng: Rng, hand_count: Int, listed: [Deal], scales: [List<Int>]
   if rng.chance(0.2) { return next_fact(edit rng, hand_count, listed, scales) }
   if rng.chance(0.5) {
     worths = scales[rng.below(scales.size)]
-    (at_least, at_most) = ends_near(edit rng, model.points(real.first, hand, worths), 2000)
+    (at_least, at_most) = ends_near(edit rng, every_deal.points(real.first, hand, worths), 2000)
     return :was_dealt_points(hand, worths, at_least, at_most)
   }
 
@@ -133,7 +133,7 @@ fn play_game(edit rng: Rng, scales: [List<Int>], is_late: Bool = false) {
   dealt = rng.between(4, if sizes.size == 5 { 6 } else { 8 })
   for _ in 0..dealt { sizes[rng.below(sizes.size)] += 1 }
 
-  var listed = model.all_deals(card_at.size, sizes)
+  var listed = every_deal.all_deals(card_at.size, sizes)
   var evidence = Evidence.new(mask(List.filled_by(dealt, place => place)), sizes)
   for _ in 0..if is_late { 25 } else { 10 } {
     fact = if is_late {
@@ -142,7 +142,7 @@ fn play_game(edit rng: Rng, scales: [List<Int>], is_late: Bool = false) {
       next_fact(edit rng, sizes.size, listed, scales)
     }
 
-    listed = listed.filter_map(deal => model.after(deal, fact))
+    listed = listed.filter_map(deal => every_deal.after(deal, fact))
     fitting = {
       record(edit evidence, fact)
       Deals.new(evidence)

@@ -1,8 +1,8 @@
-// A plain version of the order in which deals are numbered and drawn. A later version may
+// A plain model of the order in which deals are numbered and drawn. A later version may
 // choose another order, and this then has to follow. It calls none of the package's counting.
 import deals { Cards, Evidence, Limit }
 import random { Rng }
-import ./full_hands
+import ./plain_evidence { as_one, possible }
 
 // One hand takes some of a group's cards. The group's last owner has to take all that are left.
 data Step { group: Cards, hand: Int, is_last: Bool, later: Cards }
@@ -21,7 +21,7 @@ pub type Numbering {
 // Some deal has to fit the evidence.
 pub fn Numbering.new(recorded: Evidence) -> Numbering {
   var evidence = copy recorded
-  for hand in 0..evidence.hands.size { evidence.lacks(hand, ~full_hands.possible(recorded, hand)) }
+  for hand in 0..evidence.hands.size { evidence.lacks(hand, ~possible(recorded, hand)) }
 
   var contested: Cards = 0
   for card in 0..64 {
@@ -43,21 +43,6 @@ pub fn Numbering.new(recorded: Evidence) -> Numbering {
   }
 
   Numbering { known: evidence.hands.map(hand => hand.possible & ~contested), limits, steps }
-}
-
-// Limits on the same hand and cards act as one.
-pub fn acting_limits(evidence: Evidence) -> List<Limit> { as_one(evidence.limits) }
-
-fn as_one(limits: [Limit]) -> List<Limit> {
-  var acting = List<Limit>()
-  for Limit { hand, cards, .. } in limits {
-    alike = limits.filter(other => other.hand == hand and other.cards == cards)
-    at_least = alike.map(other => other.at_least).max() else panic("a limit is like itself")
-    at_most = alike.map(other => other.at_most).min() else panic("a limit is like itself")
-    acting.push_unique(Limit { hand, cards, at_least, at_most })
-  }
-
-  acting
 }
 
 fn limits_on(evidence: Evidence, contested: Cards) -> List<Limit> {

@@ -1,5 +1,5 @@
-// A plain count for decks that are too large to list. It deals a card at a time, with no groups,
-// packing or merging of states, and calls nothing of the package's.
+// A plain model of the count, for decks that are too large to list. It deals a card at a time, with
+// no groups, packing or merging of states, and calls nothing of the package's.
 
 // Of the cards, the hand holds from `at_least` to `at_most`. Card n counts `worths[n]` times.
 pub data Rule { hand: Int, cards: u64, at_least: Int, at_most: Int, worths: [Int; 64] = [1; 64] }
