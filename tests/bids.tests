@@ -1,22 +1,13 @@
 // Points in bridge and Skat, at full size and in the default table.
 import deals { Deals, Evidence, PointLimit, Scale }
 import random
-import deals/standard { card, cards, clubs, deck, diamonds, hearts, high_card_points, spades }
-
-const suits = [clubs, diamonds, hearts, spades]
-
-fn bridge_position() -> Evidence {
-  Evidence.new(deck & ~cards("AS 9S 4S KH 8H 3H QD 7D 5D 2D JC 6C 3C"), [13, 13, 13])
-}
+import deals/standard { card, cards, deck, hearts, high_card_points, spades }
+import ./answers { first_draws }
+import ./positions { bridge_position, four_hands, suits }
 
 fn open_one_no_trump(edit evidence: Evidence) {
   evidence.has_points(0, high_card_points, 15, 17)
   for suit in suits { evidence.holds_between(0, suit, 2, 5) }
-}
-
-fn first_draws(fitting: Deals, count: Int) -> List<List<u64>> {
-  var rng = random.new(1)
-  List.filled_by(count, _ => fitting.draw(edit rng))
 }
 
 test "a range of points gives the same deals however often it's recorded" {
@@ -60,13 +51,13 @@ test "an auction gives each hand points and suits, and a play takes points off" 
 
 test "a bid can be counted with all four hands hidden" {
   set_time_limit(120s)
-  var evidence = Evidence.new(deck, [13, 13, 13, 13])
+  var evidence = four_hands()
   open_one_no_trump(edit evidence)
   expect Deals.new(evidence).count() == 3_184_694_668_070_957_212_549_459_200
 }
 
 test "13 cards can have 37 points, but not 38" {
-  var most = Evidence.new(deck, [13, 13, 13, 13]), more = copy most
+  var most = four_hands(), more = copy most
   most.has_points(0, high_card_points, 37, 2000)
   expect Deals.new(most).count() == 337_912_392_291_465_600
   more.has_points(0, high_card_points, 38, 2000)

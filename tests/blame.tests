@@ -45,7 +45,7 @@ fn bar_from_others(edit evidence: Evidence, hand: Size, cards: Cards) {
 }
 
 // The facts needn't be true of any deal.
-fn any_evidence(edit rng: Rng) -> Evidence {
+fn any_small_evidence(edit rng: Rng) -> Evidence {
   var sizes = List.filled(rng.between(2, 4), 0)
   for _ in 0..small_deck.count_ones() { sizes[rng.below(sizes.size)] += 1 }
 
@@ -136,7 +136,7 @@ test "a card, a hand or a limit is named just if it's at fault, however small th
 ) {
   var rng = random.new(seed)
   for _ in 0..20 {
-    evidence = any_evidence(edit rng)
+    evidence = any_small_evidence(edit rng)
     _ = Deals.new(evidence, max_table_size: [0, 10_000][rng.below(2)]) catch failure {
       match failure {
         Contradiction(reason) => expect_fair_blame(evidence, reason)
@@ -155,7 +155,7 @@ fn holdable_points(evidence: Evidence, hand: Size, worths: [Int]) -> List<Int> {
 test "a point limit is named just if its range is empty or out of the hand's reach" (seed: u64) {
   var rng = random.new(seed)
   for _ in 0..20 {
-    var evidence = any_evidence(edit rng)
+    var evidence = any_small_evidence(edit rng)
     _ = Deals.new(evidence) catch _ { continue }
     (hand, worths) = (rng.below(evidence.hands.size), List.filled_by(6, _ => rng.below(32)))
     points = holdable_points(evidence, hand, worths).sorted()

@@ -2,6 +2,7 @@
 import big { Integer }
 import deals { Deals, Evidence, Scale }
 import random
+import ./positions { aces, balanced, four_hands, kings }
 
 fn fresh(hand_sizes: [Int]) -> Evidence {
   size = hand_sizes.sum()
@@ -132,13 +133,8 @@ test "the room that many limits take counts toward the table's size" {
 
 // If the aces and kings of every suit were dealt first, this would overflow the default table.
 test "limits on ranks can cut across limits on every suit" {
-  var evidence = fresh([13, 13, 13, 13])
-  for hand in 0..4 {
-    for number in 0..4 { evidence.holds_between(hand, suit(number), 2, 5) }
-  }
-
-  aces: u64 = 0x8_0040_0200_1000
-  evidence.holds_between(2, aces >> 1, 1, 2)
+  var evidence = balanced(four_hands())
+  evidence.holds_between(2, kings, 1, 2)
   before = Deals.new(evidence).count()
 
   // A hand has either fewer than two aces, or two or more.

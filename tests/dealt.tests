@@ -1,19 +1,10 @@
 // Limits on what a hand was dealt, recorded after cards have moved.
-import deals { Cards, Contradiction, Deals, Evidence, Limit, PointLimit, Scale }
-import random
+import deals { Contradiction, Deals, Evidence, Limit, PointLimit }
 import sim
 import tasks
-import deals/standard { card, cards, deck, hearts, high_card_points, spades }
-
-// Card n is worth n.
-const by_number: Scale = Scale.new([0, 1, 2, 3, 4, 5])
-
-// Six cards in two hands of three.
-fn small_game() -> Evidence { Evidence.new(0b11_1111, [3, 3]) }
-
-fn bridge_position() -> Evidence {
-  Evidence.new(deck & ~cards("AS 9S 4S KH 8H 3H QD 7D 5D 2D JC 6C 3C"), [13, 13, 13])
-}
+import deals/standard { card, hearts, high_card_points, spades }
+import ./answers { first_draws, first_hands }
+import ./positions { bridge_position, by_number, two_hands_of_three }
 
 const two_tricks = ["AH 2H 4H", "AD 3D 4D"]
 
@@ -21,17 +12,6 @@ fn play_tricks(edit evidence: Evidence, tricks: [Str]) {
   for trick in tricks {
     for hand, name in trick.words().list() { evidence.play(hand, card(name)) }
   }
-}
-
-// What hand 0 has in each of the deals.
-fn first_hands(evidence: Evidence) -> List<Cards> {
-  fitting = Deals.new(evidence)
-  List.filled_by(Int(fitting.count()), index => fitting.at(index)[0]).sorted()
-}
-
-fn first_draws(fitting: Deals, count: Int) -> List<List<Cards>> {
-  var rng = random.new(1)
-  List.filled_by(count, _ => fitting.draw(edit rng))
 }
 
 test "before any play, it's the same as a limit on the hand as it is" {
@@ -45,7 +25,7 @@ test "before any play, it's the same as a limit on the hand as it is" {
 }
 
 test "a card that the hand has played counts toward what it was dealt" {
-  var evidence = small_game()
+  var evidence = two_hands_of_three()
   evidence.play(0, 0)
   evidence.was_dealt_between(0, 0b111, 2, 3)
   expect first_hands(evidence)
@@ -53,7 +33,7 @@ test "a card that the hand has played counts toward what it was dealt" {
 }
 
 test "a card counts once, for the hand that first had it, wherever it goes next" {
-  var evidence = small_game()
+  var evidence = two_hands_of_three()
   evidence.play(0, 0)
   taker = each(0, 1)
   evidence.receive(taker, 0)
@@ -64,7 +44,7 @@ test "a card counts once, for the hand that first had it, wherever it goes next"
 }
 
 test "a card that had been seen at the start was dealt to no one" {
-  var evidence = small_game()
+  var evidence = two_hands_of_three()
   evidence.receive(0, 6)
   if each(false, true) { evidence.play(0, 6) }
   evidence.was_dealt_between(0, 0b100_0001, 0, 0)
@@ -72,7 +52,7 @@ test "a card that had been seen at the start was dealt to no one" {
 }
 
 test "it acts as one with a limit on the same unseen cards, and is named by what's left" {
-  var evidence = small_game()
+  var evidence = two_hands_of_three()
   evidence.play(0, 0)
   evidence.was_dealt_between(0, 0b111, 1, 2)
   evidence.holds_between(0, 0b110, 2, 2)
@@ -81,7 +61,7 @@ test "it acts as one with a limit on the same unseen cards, and is named by what
 }
 
 test "no deal fits if the hand has already played more cards than the maximum" {
-  var evidence = small_game()
+  var evidence = two_hands_of_three()
   evidence.play(0, 0)
   evidence.play(0, 1)
   evidence.was_dealt_between(0, each(0b011, 0b111), 0, each(0, 1))
@@ -96,7 +76,7 @@ test "no deal fits if the hand has already played more cards than the maximum" {
 
 test "a hand or a number of cards that's out of range panics, even if play would bring it in" {
   (hand, at_least, at_most) = each((2, 0, 0), (0, -1, 1), (0, 65, 1), (0, 0, -1), (0, 0, 65))
-  var played = small_game()
+  var played = two_hands_of_three()
   played.play(0, 0)
   sim.allow_panics(1)
   expect tasks.isolated(() => {
@@ -132,7 +112,7 @@ test "limits give the same figures before, between and after two tricks" {
 }
 
 test "points that the hand has played come off, and so do those that it plays later" {
-  var evidence = small_game()
+  var evidence = two_hands_of_three()
   evidence.play(0, 5)
   evidence.was_dealt_points(0, by_number, 6, 8)
   expect first_hands(evidence) == [0b0011, 0b0101, 0b0110, 0b1001]
@@ -141,7 +121,7 @@ test "points that the hand has played come off, and so do those that it plays la
 }
 
 test "points that another hand has played don't, even if this one picks the card up" {
-  var evidence = small_game()
+  var evidence = two_hands_of_three()
   evidence.play(1, 5)
   moves = each(0..=2)
   if moves >= 1 { evidence.receive(0, 5) }
@@ -152,7 +132,7 @@ test "points that another hand has played don't, even if this one picks the card
 }
 
 test "it acts as one with a limit on the same scale, and is named by what's left" {
-  var agreeing = small_game()
+  var agreeing = two_hands_of_three()
   agreeing.play(0, 5)
   agreeing.was_dealt_points(0, by_number, 6, 8)
   var clashing = copy agreeing
@@ -181,7 +161,7 @@ test "no deal fits if the hand has already played more points than the maximum" 
 
 test "a hand or a number of points that's out of range panics, even if play would bring it in" {
   (hand, at_least, at_most) = each((2, 0, 0), (0, -1, 9), (0, 2001, 9), (0, 0, -1), (0, 0, 2001))
-  var played = small_game()
+  var played = two_hands_of_three()
   played.play(0, 5)
   sim.allow_panics(1)
   expect tasks.isolated(() => {

@@ -9,14 +9,14 @@ fn lopsided() -> Deals {
   Deals.new(evidence)
 }
 
-fn with_points() -> Deals {
+fn lopsided_with_points() -> Deals {
   var evidence = copy lopsided().evidence
   evidence.has_points(2, Scale.new([0, 3, 3, 1, 7, 3]), 3, 7)
   Deals.new(evidence)
 }
 
 test "every deal that fits is drawn about equally often" {
-  fitting = if each(false, true) { with_points() } else { lopsided() }
+  fitting = if each(false, true) { lopsided_with_points() } else { lopsided() }
   var rng = random.new(1), times = Map<List<u64>, Int>()
   for _ in 0..300 * Int(fitting.count()) { times.increment(fitting.draw(edit rng)) }
 

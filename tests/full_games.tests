@@ -1,10 +1,9 @@
 // Games with a whole deck, in which the evidence is true of one real deal.
 import deals { Cards, Deals, Evidence, Scale }
 import random { Rng }
-import deals/standard { clubs, deck, diamonds, hearts, high_card_points, spades }
+import deals/standard { clubs, deck, high_card_points, spades }
 import ./models/plain_count { Rule }
-
-const suits = [clubs, diamonds, hearts, spades]
+import ./positions { four_hands, suits }
 
 fn card_list(cards: Cards) -> List<Int> {
   List.filled_by(64, card => card).filter(card => (cards >> card) & 1 == 1)
@@ -60,7 +59,7 @@ fn play_tricks(edit rng: Rng, edit evidence: Evidence, edit hands: [Cards]) {
 
 test "a spectator never loses the real deal through 13 tricks" (seed: u64) {
   var rng = random.new(seed)
-  var hands = shuffle_and_deal(edit rng), evidence = Evidence.new(deck, [13, 13, 13, 13])
+  var hands = shuffle_and_deal(edit rng), evidence = four_hands()
   for hand in 0..4 {
     bid = true_rule(edit rng, hands, hand, suits[rng.below(4)])
     evidence.holds_between(hand, bid.cards, bid.at_least, bid.at_most)

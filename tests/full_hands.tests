@@ -1,11 +1,12 @@
 // A hand is full if it's known to have as many cards as its size, and then it lacks all the others.
-import deals { Cards, Deals, Evidence, Limit, PointLimit }
+import deals { Deals, Evidence, Limit, PointLimit }
 import random
-import deals/standard { card, cards, deck, high_card_points, spades }
+import deals/standard { card, cards, high_card_points, spades }
 import ./models/plain_evidence { possible }
+import ./positions { bridge_position }
 
 fn with_dummy() -> Evidence {
-  var evidence = Evidence.new(deck & ~cards("AS 9S 4S KH 8H 3H QD 7D 5D 2D JC 6C 3C"), [13, 13, 13])
+  var evidence = bridge_position()
   evidence.holds(2, cards("8S 7S 6S AH 9H 2H KD 9D 3D AC 8C 4C 2C"))
   evidence
 }

@@ -2,10 +2,10 @@
 import deals { Card, Cards, Contradiction, Deals, Evidence }
 import random
 
-fn six_cards() -> Evidence { Evidence.new(0b11_1111, [2, 2, 2]) }
+fn three_hands_of_two() -> Evidence { Evidence.new(0b11_1111, [2, 2, 2]) }
 
 test "a card that the hand is known to lack is refused, and nothing is recorded" {
-  var lacked = six_cards(), limited = six_cards(), passed = six_cards()
+  var lacked = three_hands_of_two(), limited = three_hands_of_two(), passed = three_hands_of_two()
   lacked.lacks(0, 0b10)
   limited.holds_between(0, 0b10, 0, 0)
   passed.holds(1, 0b10)
@@ -18,7 +18,7 @@ test "a card that the hand is known to lack is refused, and nothing is recorded"
 }
 
 test "more cards than the hand has room for are left to Deals.new" {
-  var evidence = six_cards()
+  var evidence = three_hands_of_two()
   evidence.holds(0, 0b111)
   expect Deals.new(evidence) fails :hand_size_cannot_be_met(0)
 }

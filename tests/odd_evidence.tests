@@ -13,7 +13,7 @@ fn any_cards(edit rng: Rng) -> Cards {
   }
 }
 
-fn any_evidence(edit rng: Rng) -> Evidence {
+fn any_odd_evidence(edit rng: Rng) -> Evidence {
   unseen = any_cards(edit rng)
   var sizes = List.filled([1, 2, 3, 4, 9, 70][rng.below(6)], 0)
   (largest, bias) = (rng.below(sizes.size), rng.float())
@@ -64,13 +64,13 @@ fn refuse_or_count(edit rng: Rng, evidence: Evidence) {
 
 test "odd evidence is refused or counted, and never panics" (seed: u64) {
   var rng = random.new(seed)
-  for _ in 0..5 { refuse_or_count(edit rng, any_evidence(edit rng)) }
+  for _ in 0..5 { refuse_or_count(edit rng, any_odd_evidence(edit rng)) }
 }
 
 test "and so is odd evidence with points" (seed: u64) {
   var rng = random.new(seed)
   for _ in 0..5 {
-    var evidence = any_evidence(edit rng)
+    var evidence = any_odd_evidence(edit rng)
     for _ in 0..rng.between(1, 3) { add_any_points(edit rng, edit evidence) }
     refuse_or_count(edit rng, evidence)
   }

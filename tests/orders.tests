@@ -1,25 +1,8 @@
 // It doesn't matter when a limit is recorded, or what looser ones were recorded beside it.
 import deals { Cards, Deals, Evidence, Scale, TooLarge }
 import random { Rng }
-import deals/standard { card, cards, clubs, deck, diamonds, hearts, high_card_points, spades }
-
-const aces: Cards = 0x8_0040_0200_1000
-const kings: Cards = aces >> 1
-const queens: Cards = aces >> 2
-
-fn four_hands() -> Evidence { Evidence.new(deck, [13, 13, 13, 13]) }
-
-fn bridge_position() -> Evidence {
-  Evidence.new(deck & ~cards("AS 9S 4S KH 8H 3H QD 7D 5D 2D JC 6C 3C"), [13, 13, 13])
-}
-
-fn balanced(take evidence: Evidence) -> Evidence {
-  for hand in 0..4 {
-    for suit in [clubs, diamonds, hearts, spades] { evidence.holds_between(hand, suit, 2, 5) }
-  }
-
-  evidence
-}
+import deals/standard { card, clubs, hearts, high_card_points, spades }
+import ./positions { aces, balanced, bridge_position, four_hands, kings, queens }
 
 // The count, the first deal and the first 100 draws from seed 1, in the default table.
 fn answers(evidence: Evidence) -> (i128, List<Cards>, List<List<Cards>>) {

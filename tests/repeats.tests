@@ -2,34 +2,19 @@
 // scales agree on those.
 import deals { Cards, Deals, Evidence, Limit, PointLimit, Scale }
 import random { Rng }
-import deals/standard { clubs, deck, diamonds, hearts, spades }
+import deals/standard { spades }
+import ./answers { first_draws }
 import ./models/plain_evidence { acting_limits }
-
-const aces: Cards = 0x8_0040_0200_1000
-const kings: Cards = aces >> 1
-
-fn bridge_position() -> Evidence {
-  var evidence = Evidence.new(deck, [13, 13, 13, 13])
-  for hand in 0..4 {
-    for suit in [clubs, diamonds, hearts, spades] { evidence.holds_between(hand, suit, 2, 5) }
-  }
-
-  evidence
-}
+import ./positions { aces, balanced, four_hands, kings, two_hands_of_three }
 
 fn with_aces_and_kings(times: Int) -> Deals {
-  var evidence = bridge_position()
+  var evidence = balanced(four_hands())
   for _ in 0..times {
     evidence.holds_between(0, aces, 2, 3)
     evidence.holds_between(2, kings, 1, 2)
   }
 
   Deals.new(evidence)
-}
-
-fn first_draws(fitting: Deals, count: Int) -> List<List<Cards>> {
-  var rng = random.new(1)
-  List.filled_by(count, _ => fitting.draw(edit rng))
 }
 
 test "limits that are recorded again and again give the same deals" {
@@ -41,7 +26,7 @@ test "limits that are recorded again and again give the same deals" {
 }
 
 test "a range can be narrowed in steps" {
-  var evidence = bridge_position()
+  var evidence = balanced(four_hands())
   for (at_least, at_most) in [(0, 3), (1, 4), (1, 3), (0, 2), (1, 2)] {
     for hand, cards in [aces, aces, kings, kings] {
       evidence.holds_between(hand, cards, at_least, at_most)
@@ -52,7 +37,7 @@ test "a range can be narrowed in steps" {
 }
 
 test "ranges with no number in common are named, even in a game that's too large to count" {
-  var evidence = bridge_position()
+  var evidence = balanced(four_hands())
   for hand in 0..4 {
     for below_ace in 0..6 { evidence.holds_between(hand, aces >> below_ace, 0, 2) }
   }
@@ -63,14 +48,14 @@ test "ranges with no number in common are named, even in a game that's too large
 }
 
 // Six cards in two hands, with a limit on how many of the lowest three are in hand 0.
-fn six_cards(at_least: Int, at_most: Int) -> Evidence {
-  var evidence = Evidence.new(0b11_1111, [3, 3])
+fn with_low_cards(at_least: Int, at_most: Int) -> Evidence {
+  var evidence = two_hands_of_three()
   evidence.holds_between(0, 0b111, at_least, at_most)
   evidence
 }
 
 test "a second range narrows the first only if it's on the same hand" {
-  var evidence = six_cards(1, 2)
+  var evidence = with_low_cards(1, 2)
   expect Deals.new(evidence).count() == 18
 
   (hand, in_hand_0) = each((0, 2), (1, 1))
@@ -83,7 +68,7 @@ test "a second range narrows the first only if it's on the same hand" {
 }
 
 test "a limit that's recorded again after a play is about the hand as it is now" {
-  var evidence = six_cards(1, 2)
+  var evidence = with_low_cards(1, 2)
   evidence.play(0, 0)
   expect Deals.new(evidence).count() == 9
   evidence.holds_between(0, 0b111, 1, 2)
@@ -91,7 +76,7 @@ test "a limit that's recorded again after a play is about the hand as it is now"
 }
 
 test "limits whose cards become the same through play act as one" {
-  var agreeing = six_cards(1, 2), clashing = six_cards(2, 2)
+  var agreeing = with_low_cards(1, 2), clashing = with_low_cards(2, 2)
   agreeing.holds_between(0, 0b11, 0, 1)
   agreeing.play(1, 2)
   expect Deals.new(agreeing).count() == 6
