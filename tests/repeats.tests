@@ -1,28 +1,26 @@
-// Limits on the same hand and the same unseen cards act as one, and so do point limits whose
-// scales agree on those.
-import deals { Cards, Deals, Evidence, Limit, PointLimit, Scale }
-import random { Rng }
-import deals/standard { spades }
-import ./answers { first_draws }
-import ./models/plain_evidence { acting_limits }
-import ./positions { aces, balanced, four_hands, kings, two_hands_of_three }
+// It doesn't matter when a limit is recorded, how often, or what looser ones are recorded beside
+// it. These are worked cases, and random_repeats.tests tries the same on random games.
+import deals { Deals, Evidence, Limit }
+import deals/standard { card, clubs, hearts, high_card_points, spades }
+import ./answers { answers, expect_alike }
+import ./positions {
+  aces, balanced, bridge_position, four_hands, kings, queens, two_hands_of_three,
+}
 
-fn with_aces_and_kings(times: Int) -> Deals {
+fn with_aces_and_kings(times: Int) -> Evidence {
   var evidence = balanced(four_hands())
   for _ in 0..times {
     evidence.holds_between(0, aces, 2, 3)
     evidence.holds_between(2, kings, 1, 2)
   }
 
-  Deals.new(evidence)
+  evidence
 }
 
 test "limits that are recorded again and again give the same deals" {
-  (once, repeated) = (with_aces_and_kings(1), with_aces_and_kings(each(10, 10_000)))
-  expect once.count() == 1_443_849_586_546_602_731_348_160_000
-  expect repeated.count() == once.count()
-  expect repeated.at(123_456_789) == once.at(123_456_789)
-  expect first_draws(repeated, 100) == first_draws(once, 100)
+  once = answers(with_aces_and_kings(1))
+  expect once.count == 1_443_849_586_546_602_731_348_160_000
+  expect answers(with_aces_and_kings(each(10, 10_000))) == once
 }
 
 test "a range can be narrowed in steps" {
@@ -86,123 +84,83 @@ test "limits whose cards become the same through play act as one" {
   expect Deals.new(clashing) fails :limit_cannot_be_met(Limit { hand: 0, cards: 0b11, .. })
 }
 
-// Ten cards in three hands. The limits are on a few sets that differ by a card, so that plays make
-// more of them the same. Most are true of one real deal.
-fn any_game(edit rng: Rng) -> Evidence {
-  var real = List.filled(3, Cards(0))
-  for card in 0..10 { real[rng.below(3)] |= u64(1) << card }
-
-  var evidence = Evidence.new(0x3ff, real.map(held => held.count_ones()))
-  sets = [rng.next(), rng.next()]
-  for _ in 0..rng.below(30) {
-    (hand, card) = (rng.below(3), u64(1) << rng.below(10))
-    if real[hand] & card != 0 {
-      evidence.play(hand, card.trailing_zeros()) catch :hand_cannot_hold(_, _) { break }
-      real[hand] &= ~card
-      continue
-    }
-
-    cards = sets[rng.below(2)] ^ if rng.chance(0.3) { card } else { 0 }
-    held = (real[hand] & cards).count_ones() + Int(rng.chance(0.05))
-    evidence.holds_between(hand, cards, max(held - rng.below(3), 0), held + rng.below(3))
+fn with_queens_dealt(moment: Int) -> Evidence {
+  var evidence = balanced(four_hands())
+  if moment == 0 { evidence.was_dealt_between(1, queens, 1, 3) }
+  for (hand, rank) in [(0, kings), (1, kings), (1, aces), (2, aces), (3, queens)] {
+    evidence.holds_between(hand, rank, 0, 1)
   }
 
+  if moment == 1 { evidence.was_dealt_between(1, queens, 1, 3) }
+  for hand, name in ["2C", "3C", "4C", "5C"] { evidence.play(hand, card(name)) }
+  if moment == 2 { evidence.was_dealt_between(1, queens, 1, 3) }
   evidence
 }
 
-// The failure, or else the count, a deal by its index and some draws, for tables of several sizes.
-fn outcomes(evidence: Evidence) -> List<Text> {
-  [0, 5, 10, 20, 40, 80, 160, 100_000].map(max_table_size => {
-    fitting = Deals.new(evidence, max_table_size) catch failure { return "{failure}" }
-    "{fitting.count()} {fitting.at(fitting.count() / 2)} {first_draws(fitting, 3)}"
-  })
+test "a limit gives the same deals before other limits, after them and after a trick" {
+  set_time_limit(120s)
+  early = answers(with_queens_dealt(0))
+  expect early.count == 7_180_684_972_491_963_982_770_000
+  for moment in 1..=2 { expect answers(with_queens_dealt(moment)) == early }
 }
 
-test "limits give what one for each hand and set of cards would, in a table of any size" (
-  seed: u64,
-) {
-  var rng = random.new(seed)
-  evidence = any_game(edit rng)
-  var once = Evidence.new(evidence.unseen, evidence.hands.map(hand => Int(hand.size)))
-  for limit in acting_limits(evidence) {
-    once.holds_between(limit.hand, limit.cards, limit.at_least, limit.at_most)
+test "a limit of 0 to 64 that's narrowed later changes no index or draw" {
+  var plain = bridge_position(), padded = bridge_position()
+  padded.holds_between(1, hearts, 0, 64)
+  for (hand, suit) in [(2, spades), (1, hearts)] {
+    plain.holds_between(hand, suit, 5, 6)
+    padded.holds_between(hand, suit, 5, 6)
   }
 
-  expect outcomes(evidence) == outcomes(once)
+  expect answers(plain).count == 3_519_072_570_494_880
+  expect answers(padded) == answers(plain)
 }
 
-test "saying again what's known, or less, changes nothing" (seed: u64) {
-  var rng = random.new(seed)
-  evidence = any_game(edit rng)
-  var repeated = copy evidence
-  for _ in 0..rng.between(1, 200) {
-    Limit { hand, cards, at_least, at_most } = rng.choice(evidence.limits) else return
-    (fewer, more) = (max(at_least - rng.below(2), 0), at_most + rng.below(2))
-    repeated.holds_between(hand, cards | ~evidence.unseen, fewer, more)
-  }
-
-  expect outcomes(repeated) == outcomes(evidence)
+test "nor does it get the evidence refused" {
+  set_time_limit(120s)
+  var evidence = four_hands()
+  if each(false, true) { evidence.holds_between(0, queens, 0, 64) }
+  evidence = balanced(evidence)
+  evidence.holds_between(1, kings, 2, 2)
+  evidence.holds_between(3, aces, 1, 1)
+  evidence.holds_between(0, aces, 1, 3)
+  evidence.holds_between(2, queens, 0, 1)
+  evidence.holds_between(0, queens, 0, 1)
+  evidence.holds_between(0, kings, 1, 2)
+  expect Deals.new(evidence).count() == 155_691_413_011_757_666_206_800_000
 }
 
-// The like with points, on two scales and on others that differ from them in one card.
-fn any_game_of_points(edit rng: Rng) -> Evidence {
-  var real = List.filled(3, Cards(0))
-  for card in 0..10 { real[rng.below(3)] |= u64(1) << card }
+test "limits that are repeated after a card was passed give the same deals" {
+  set_time_limit(120s)
+  var evidence = balanced(four_hands())
+  evidence.holds_between(0, kings, 0, 1)
+  evidence.holds_between(1, kings, 1, 2)
+  evidence.holds_between(1, aces, 1, 3)
+  evidence.holds_between(2, aces, 1, 2)
+  evidence.holds_between(3, queens, 1, 3)
+  evidence.holds_between(3, aces, 1, 2)
+  evidence.play(1, card("AC"))
+  evidence.receive(3, card("AC"))
+  once = answers(evidence)
+  expect once.count == 209_729_792_761_048_270_465_020_000
 
-  var evidence = Evidence.new(0x3ff, real.map(held => held.count_ones()))
-  scales = List.filled_by(2, _ => List.filled_by(10, _ => rng.below(5)))
-  for _ in 0..rng.below(30) {
-    (hand, card) = (rng.below(3), rng.below(10))
-    if (real[hand] >> card) & 1 == 1 {
-      evidence.play(hand, card) catch :hand_cannot_hold(_, _) { break }
-      real[hand] &= ~(u64(1) << card)
-      continue
-    }
-
-    var worths = copy scales[rng.below(2)]
-    if rng.chance(0.3) { worths[card] = 31 }
-    scale = Scale.new(worths)
-    held = scale.points(real[hand]) + Int(rng.chance(0.05))
-    evidence.has_points(hand, scale, max(held - rng.below(5), 0), held + rng.below(5))
-  }
-
-  evidence
+  for hand in [0, 2] { evidence.holds_between(hand, clubs, 2, 5) }
+  expect answers(evidence) == once
+  evidence.holds_between(3, clubs, 3, 6)
+  expect answers(evidence) == once
 }
 
-fn unseen_worths(evidence: Evidence, limit: PointLimit) -> List<Int> {
-  List.filled_by(10, card => Int(limit.scale.worth(card)) * Int((evidence.unseen >> card) & 1))
-}
-
-fn only_sizes(evidence: Evidence) -> Evidence {
-  Evidence.new(evidence.unseen, evidence.hands.map(hand => Int(hand.size)))
-}
-
-test "point limits give what one for each hand and scale would, in a table of any size" (
-  seed: u64,
-) {
-  var rng = random.new(seed)
-  evidence = any_game_of_points(edit rng)
-  var once = only_sizes(evidence)
-  for (hand, worths), alike in evidence.point_limits.group_by(
-    limit => (limit.hand, unseen_worths(evidence, limit))
-  ) {
-    at_least = try alike.map(limit => limit.at_least).max()
-    once.has_points(hand, Scale.new(worths), at_least, try alike.map(limit => limit.at_most).min())
-  }
-
-  expect outcomes(evidence) == outcomes(once)
-}
-
-test "a point limit that adds nothing changes nothing, wherever it's recorded" (seed: u64) {
-  var rng = random.new(seed)
-  evidence = any_game_of_points(edit rng)
-  var padded = only_sizes(evidence)
-  padded.has_points(rng.below(3), Scale.new(List.filled_by(64, _ => rng.below(32))), 0, 2000)
-  for limit in evidence.point_limits {
-    PointLimit { hand, scale, at_least, at_most } = try rng.choice(evidence.point_limits)
-    padded.has_points(hand, scale, max(at_least - rng.below(3), 0), at_most + rng.below(3))
-    padded.has_points(limit.hand, limit.scale, limit.at_least, limit.at_most)
-  }
-
-  expect outcomes(padded) == outcomes(evidence)
+test "a range that's narrowed after a card was passed needs the table of one limit" {
+  (taker, extra) = each((0, 1), (2, 0))
+  var once = bridge_position(), twice = bridge_position()
+  once.holds_between(0, spades, 3, 4)
+  once.has_points(0, high_card_points, 10, 12)
+  twice.holds_between(0, spades, 3, 6)
+  twice.has_points(0, high_card_points, 10, 17)
+  once.receive(taker, card("AS"))
+  twice.receive(taker, card("AS"))
+  twice.holds_between(0, spades, 1 + extra, 4 + extra)
+  twice.has_points(0, high_card_points, 5 + 4 * extra, 12 + 4 * extra)
+  expect answers(twice) == answers(once)
+  expect_alike(twice, once)
 }
