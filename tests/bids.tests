@@ -24,13 +24,34 @@ test "a range of points gives the same deals however often it's recorded" {
   expect first_draws(repeated, 100) == first_draws(once, 100)
 }
 
-test "an auction gives each hand points and suits, and a play takes points off" {
+fn auction() -> Evidence {
   var evidence = bridge_position()
   open_one_no_trump(edit evidence)
   evidence.has_points(1, high_card_points, 8, 11)
   evidence.holds_between(1, spades, 5, 6)
   evidence.has_points(2, high_card_points, 0, 7)
   evidence.holds_between(2, hearts, 5, 7)
+  evidence
+}
+
+// A later version may number the deals otherwise, but shouldn't by accident.
+test "an index and a seed give the auction's recorded deals" {
+  fitting = Deals.new(auction())
+  expect fitting.count() == 97_653_020_748_241
+  expect fitting.at(123_456_789).map(standard.text) == [
+    "JS TS 8S 7S 7H 6H 4H AD KD AC KC TC 2C",
+    "KS QS 6S 5S 3S 2S AH TH QC 9C 8C 5C 4C",
+    "QH JH 9H 5H 2H JD TD 9D 8D 6D 4D 3D 7C",
+  ]
+  expect first_draws(fitting, 1)[0].map(standard.text) == [
+    "JS TS 7S AH QH TH 6H AD TD 9D 4D AC 9C",
+    "KS QS 8S 5S 2S JH JD 8D 6D 3D KC TC 7C",
+    "6S 3S 9H 7H 5H 4H 2H KD QC 8C 5C 4C 2C",
+  ]
+}
+
+test "an auction gives each hand points and suits, and a play takes points off" {
+  var evidence = auction()
   fitting = Deals.new(evidence)
   odds = fitting.odds()
   expect fitting.count() == 97_653_020_748_241

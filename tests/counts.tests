@@ -1,6 +1,6 @@
 // Counts that are known from elsewhere, and the edges of what can be counted.
 import big { Integer }
-import deals { Deals, Evidence, Scale }
+import deals { Deals, Evidence, Scale, TooLarge }
 import random
 import ./positions { aces, balanced, four_hands, kings }
 
@@ -51,6 +51,13 @@ test "a count is exact up to 2^127, and refused from there on" {
   expect Deals.new(fresh([1; 33])).count() == 8_683_317_618_811_886_495_518_194_401_280_000_000
   expect Deals.new(fresh([1; 34])) fails :too_many_deals
   expect Deals.new(fresh([1; 64])) fails :too_many_deals
+}
+
+test "52 cards can be counted in six even hands, but not in seven" {
+  expect Deals.new(fresh([9, 9, 9, 9, 8, 8])).count()
+    == 2_861_246_100_668_616_857_297_559_123_666_000_000
+  expect Deals.new(fresh([8, 8, 8, 7, 7, 7, 7])) fails TooLarge(reason)
+    and "{reason}" == "2^127 or more deals fit the evidence"
 }
 
 test "a count is refused if only the sum of its parts is too large" {

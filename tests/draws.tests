@@ -1,5 +1,7 @@
 import deals { Deals, Evidence, Scale }
 import random
+import sim
+import tasks
 
 // Dealing these cards one at a time, each to any hand that may have it, would favor some deals.
 fn lopsided() -> Deals {
@@ -40,4 +42,17 @@ test "drawing no deals, or deals of no hands, is fine" {
   no_hands = Deals.new(Evidence.new(0, []))
   no_hands.draw_many(edit rng, edit nothing)
   expect no_hands.draw(edit rng).is_empty()
+}
+
+fn draw_sets(fitting: Deals, size: Int) -> List<u64> {
+  var rng = random.new(1), drawn = List.filled(size, u64(0))
+  fitting.draw_many(edit rng, edit drawn)
+  drawn
+}
+
+test "drawing many panics unless the list holds a whole number of deals" {
+  fitting = Deals.new(Evidence.new(0b1111, [2, 2]))
+  expect draw_sets(fitting, 4).chunks(2).all(deal => fitting.evidence.allows(deal))
+  sim.allow_panics(1)
+  expect tasks.isolated(() => draw_sets(fitting, 3)) fails tasks.StopReport { .. }
 }

@@ -5,9 +5,11 @@ import deals/standard { card, cards, high_card_points, spades }
 import ./models/plain_evidence { possible }
 import ./positions { bridge_position }
 
+const dummy = "8S 7S 6S AH 9H 2H KD 9D 3D AC 8C 4C 2C"
+
 fn with_dummy() -> Evidence {
   var evidence = bridge_position()
-  evidence.holds(2, cards("8S 7S 6S AH 9H 2H KD 9D 3D AC 8C 4C 2C"))
+  evidence.holds(2, cards(dummy))
   evidence
 }
 
@@ -19,6 +21,15 @@ test "the dummy can play its own cards, and can't play or hold any other" {
     and "{reason}" == "hand 2 is known not to hold card 50"
   expect evidence.holds(2, cards("KS")) fails :hand_cannot_hold(2, 50)
   expect evidence == before and Deals.new(evidence).count() == 10_400_600
+}
+
+test "the count and the odds are the same with the dummy as without it and its cards" {
+  seated = with_dummy()
+  absent = Evidence.new(seated.unseen & ~cards(dummy), [13, 13])
+  var evidence = copy each(seated, absent)
+  evidence.lacks(1, spades)
+  fitting = Deals.new(evidence)
+  expect fitting.count() == 27_132 and fitting.odds().ways(0, card("QH")) == 8568
 }
 
 test "a limit that the dummy's cards make impossible is named" {

@@ -1,4 +1,6 @@
 import deals { Deals, Evidence }
+import sim
+import tasks
 
 test "a deal that doesn't fit has no index" {
   var evidence = Evidence.new(0b1111, [2, 2])
@@ -40,4 +42,20 @@ test "a hand can receive the whole deck" {
   var evidence = Evidence.new(0, [0, 0])
   for card in 0..64 { evidence.receive(1, card) }
   expect Deals.new(evidence).at(0) == [0, u64.max_value()]
+}
+
+test "the last index has a deal, and an index past either end panics" {
+  fitting = Deals.new(Evidence.new(0b1111, [2, 2]))
+  expect fitting.count() == 6 and fitting.index_of(fitting.at(5)) == 5
+  index = each(6, -1)
+  sim.allow_panics(1)
+  expect tasks.isolated(() => fitting.at(index)) fails tasks.StopReport { .. }
+}
+
+test "deals that have been counted don't change with later evidence" {
+  var evidence = Evidence.new(0b1111, [2, 2])
+  earlier = Deals.new(evidence)
+  evidence.lacks(0, 0b0001)
+  expect earlier.count() == 6 and earlier.index_of([0b0011, 0b1100]) is not none
+  expect Deals.new(evidence).count() == 3
 }

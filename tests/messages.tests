@@ -1,5 +1,5 @@
 import deals { Contradiction, Limit, PointLimit, Scale, TooLarge }
-import deals/standard { NameError }
+import deals/standard { NameError, cards }
 
 fn contradiction(reason: Contradiction) -> Text { "{reason}" }
 
@@ -30,4 +30,8 @@ test "a full table names the option that raises it" {
 
 test "a bad name is quoted back" {
   expect "{NameError.not_a_card("1S")}" == "1S isn't the name of a card, such as QS or TH"
+}
+
+test "a card that's listed twice is named" {
+  expect cards("QS 2C QS") fails reason and "{reason}" == "QS is listed twice"
 }

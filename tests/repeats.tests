@@ -1,6 +1,6 @@
 // It doesn't matter when a limit is recorded, how often, or what looser ones are recorded beside
 // it. These are worked cases, and random_repeats.tests tries the same on random games.
-import deals { Deals, Evidence, Limit }
+import deals { Contradiction, Deals, Evidence, Limit, default_max_table_size }
 import deals/standard { card, clubs, hearts, high_card_points, spades }
 import ./answers { answers, expect_alike }
 import ./positions {
@@ -163,4 +163,27 @@ test "a range that's narrowed after a card was passed needs the table of one lim
   twice.has_points(0, high_card_points, 5 + 4 * extra, 12 + 4 * extra)
   expect answers(twice) == answers(once)
   expect_alike(twice, once)
+}
+
+test "limits that clash are named as one, unless only one of them counts a received card" {
+  (counted, message) = each(
+    (0b100_0111, "no deal fits all of the evidence at once"),
+    (0b000_0111, "hand 0 can't hold from 2 to 1 of the cards 0x7"),
+  )
+
+  var evidence = with_low_cards(0, 1)
+  evidence.receive(1, 6)
+  evidence.holds_between(0, u64(counted), 2, 3)
+  expect Deals.new(evidence, each(0, default_max_table_size)) fails Contradiction(reason)
+    and "{reason}" == message
+}
+
+test "a limit gives the same deals whether or not it counts a suit that the hand lacks" {
+  var plain = bridge_position()
+  plain.lacks(1, clubs)
+  var wider = copy plain
+  plain.holds_between(1, hearts, 5, 6)
+  wider.holds_between(1, hearts | clubs, 5, 6)
+  expect answers(plain).count == 308_150_474_486_400
+  expect answers(wider) == answers(plain)
 }
