@@ -54,7 +54,7 @@ test "a card that's played counts toward a promise" {
   expect evidence.play(0, 2) fails :hand_cannot_hold(0, 2)
 }
 
-test "a card that someone else plays doesn't count toward it" {
+test "a card that someone else plays doesn't count toward a hand's promise" {
   var evidence = small()
   evidence.holds_between(0, 0b0011, 1, 2)
   evidence.play(1, 0)

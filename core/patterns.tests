@@ -37,7 +37,7 @@ test "a subset is found again from its rank" (gaps: u64, picks: u64) {
   }
 }
 
-test "the first and last halves of a full deck" {
+test "the first and last ranks of 32 cards from 64 are the deck's two halves" {
   expect subset_at(u64.max_value(), 32, 0) == 0xffff_ffff_0000_0000
   expect subset_at(u64.max_value(), 32, choose(64, 32) - 1) == 0xffff_ffff
 }

@@ -13,7 +13,7 @@ test "the low bits of a large number are random too" {
   expect seen.all(times => 885 <= times <= 1115)
 }
 
-test "a range of one number" {
+test "a range of one number always draws that number" {
   var rng = random.new(3)
   expect below(edit rng, 1) == 0
 }

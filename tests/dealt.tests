@@ -14,7 +14,7 @@ fn play_tricks(edit evidence: Evidence, tricks: [Str]) {
   }
 }
 
-test "before any play, it's the same as a limit on the hand as it is" {
+test "before any play, a limit on what was dealt is the same as one on the hand as it is" {
   var dealt = bridge_position(), now = bridge_position()
   dealt.was_dealt_between(2, spades, 5, 6)
   now.holds_between(2, spades, 5, 6)
@@ -51,7 +51,7 @@ test "a card that had been seen at the start was dealt to no one" {
   expect Deals.new(evidence).count() == 10
 }
 
-test "it acts as one with a limit on the same unseen cards, and is named by what's left" {
+test "a limit on what was dealt joins one on the same unseen cards, and is named by what's left" {
   var evidence = two_hands_of_three()
   evidence.play(0, 0)
   evidence.was_dealt_between(0, 0b111, 1, 2)
@@ -99,7 +99,7 @@ test "a hand that passed and has played two aces can't have a third" {
   expect Deals.new(now).count() == 122_904_750_121_608
 }
 
-test "limits give the same figures before, between and after two tricks" {
+test "limits on what was dealt give the same figures before, between and after two tricks" {
   played = each(0..=2)
   var evidence = bridge_position()
   play_tricks(edit evidence, two_tricks[..played])
@@ -111,7 +111,7 @@ test "limits give the same figures before, between and after two tricks" {
   expect fitting.odds().ways(1, card("QH")) == 1_380_927_819_570
 }
 
-test "points that the hand has played come off, and so do those that it plays later" {
+test "points that a hand plays come off what it was dealt, before the limit or after it" {
   var evidence = two_hands_of_three()
   evidence.play(0, 5)
   evidence.was_dealt_points(0, by_number, 6, 8)
@@ -120,7 +120,7 @@ test "points that the hand has played come off, and so do those that it plays la
   expect first_hands(evidence) == [0b001, 0b100]
 }
 
-test "points that another hand has played don't, even if this one picks the card up" {
+test "points that another hand played weren't dealt to this one, even if it picks the card up" {
   var evidence = two_hands_of_three()
   evidence.play(1, 5)
   moves = each(0..=2)
@@ -131,7 +131,7 @@ test "points that another hand has played don't, even if this one picks the card
     == [0b0_1110, 0b1_0101, 0b1_0110, 0b1_1001, 0b1_1010]
 }
 
-test "it acts as one with a limit on the same scale, and is named by what's left" {
+test "a limit on the points dealt joins one on the same scale, and is named by what's left" {
   var agreeing = two_hands_of_three()
   agreeing.play(0, 5)
   agreeing.was_dealt_points(0, by_number, 6, 8)

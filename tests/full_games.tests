@@ -70,7 +70,7 @@ test "a spectator never loses the real deal through 13 tricks" (seed: u64) {
   expect Deals.new(evidence).at(0) == [0, 0, 0, 0]
 }
 
-test "nor does a player who knows the others' points and suits" (seed: u64) {
+test "a player who knows the others' points and suits never loses the real deal" (seed: u64) {
   set_time_limit(120s)
   var rng = random.new(seed)
   var hands = copy shuffle_and_deal(edit rng)[..3]
@@ -176,7 +176,9 @@ test "three hidden hands are counted as the plain version counts them" (seed: u6
   expect Deals.new(evidence).count() == plain_count.count(unseen, 3, rules)
 }
 
-test "limits that need several words to pack are counted too" (seed: u64) {
+test "limits that need several words to pack are counted as the plain version counts them" (
+  seed: u64,
+) {
   var rng = random.new(seed)
   unseen: Cards = 0x3ff
   real = [u64(0x00f), 0x070, 0x380]

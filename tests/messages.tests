@@ -18,7 +18,7 @@ test "a limit that can't be met is spelled out" {
     == "hand 1 can't hold from 5 to 6 of the cards 0x1fff"
 }
 
-test "so is a point limit" {
+test "a point limit that can't be met is spelled out" {
   limit = PointLimit { hand: 1, scale: Scale.new([4]), at_least: 15, at_most: 17 }
   expect contradiction(:point_limit_cannot_be_met(limit))
     == "hand 1 can't have from 15 to 17 points"

@@ -67,7 +67,7 @@ test "odd evidence is refused or counted, and never panics" (seed: u64) {
   for _ in 0..5 { refuse_or_count(edit rng, any_odd_evidence(edit rng)) }
 }
 
-test "and so is odd evidence with points" (seed: u64) {
+test "odd evidence with points is refused or counted, and never panics" (seed: u64) {
   var rng = random.new(seed)
   for _ in 0..5 {
     var evidence = any_odd_evidence(edit rng)

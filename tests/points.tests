@@ -12,7 +12,7 @@ fn with_points(at_least: Int, at_most: Int) -> Evidence {
   evidence
 }
 
-test "a range includes both of its ends" {
+test "a range of points includes both of its ends" {
   evidence = with_points(6, 8)
   expect Deals.new(evidence).count() == 9
   (held, fits) = each((0b00_1101, false), (0b00_1110, true), (0b01_1010, true), (0b01_1100, false))
@@ -29,7 +29,7 @@ test "a card that's played comes off both ends, and a new range is about the han
   expect first_hands(evidence) == [0b0110, 0b1001]
 }
 
-test "the minimum stops at 0" {
+test "a minimum of points stops at 0 when a card that's worth more is played" {
   var evidence = with_points(4, 2000)
   evidence.play(0, 5)
   expect evidence.point_limits[0].at_least == 0 and evidence.point_limits[0].at_most == 1995
@@ -109,7 +109,7 @@ test "the largest totals are followed exactly" {
   expect Deals.new(evidence).count() == 62 * 2
 }
 
-test "a hand or an end that's out of range panics" {
+test "has_points panics on a hand or an end that's out of range" {
   (hand, at_least, at_most) = each((2, 0, 0), (0, -1, 0), (0, 2001, 0), (0, 0, -1), (0, 0, 2001))
   sim.allow_panics(1)
   expect tasks.isolated(() => {

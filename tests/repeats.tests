@@ -116,7 +116,7 @@ test "a limit of 0 to 64 that's narrowed later changes no index or draw" {
   expect answers(padded) == answers(plain)
 }
 
-test "nor does it get the evidence refused" {
+test "a limit of 0 to 64 that's narrowed later doesn't get the evidence refused" {
   set_time_limit(120s)
   var evidence = four_hands()
   if each(false, true) { evidence.holds_between(0, queens, 0, 64) }

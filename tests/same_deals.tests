@@ -64,14 +64,14 @@ fn compare_many(edit rng: Rng, fitting: Deals, count: Int) {
   expect rng.next() == single_rng.next()
 }
 
-test "a few large groups are numbered as the plain version numbers them" (seed: u64) {
+test "a few large groups match the plain numbering" (seed: u64) {
   var rng = random.new(seed)
   real = any_deal(edit rng, rng.between(2, 4), rng.between(0, 64))
   sets = [rng.next() & rng.next() & rng.next()]
   compare(edit rng, true_evidence(edit rng, real, sets, rng.below(5)))
 }
 
-test "so are suits that ranks cut across" (seed: u64) {
+test "suits that ranks cut across match the plain numbering" (seed: u64) {
   var rng = random.new(seed)
   real = any_deal(edit rng, 3, rng.between(6, 30))
   suit: Cards = 0xffff
@@ -79,14 +79,14 @@ test "so are suits that ranks cut across" (seed: u64) {
   compare(edit rng, true_evidence(edit rng, real, sets, rng.below(24)))
 }
 
-test "so are many small hands, with limits on a few cards each" (seed: u64) {
+test "many small hands with limits on a few cards match the plain numbering" (seed: u64) {
   var rng = random.new(seed)
   real = any_deal(edit rng, rng.between(3, 7), rng.between(4, 11))
   sets = List.filled_by(6, _ => rng.next() & rng.next())
   compare(edit rng, true_evidence(edit rng, real, sets, rng.below(24)))
 }
 
-test "so are counts of over 64 bits, with many ways to share the groups out" (seed: u64) {
+test "counts of over 64 bits in several groups match the plain numbering" (seed: u64) {
   var rng = random.new(seed)
   real = any_deal(edit rng, 4, 64)
   var evidence = true_evidence(edit rng, real, [], 0)
@@ -98,14 +98,14 @@ test "so are counts of over 64 bits, with many ways to share the groups out" (se
   compare(edit rng, evidence)
 }
 
-test "so are more than eight hands, and more than 64 if most are empty" (seed: u64) {
+test "9, 12 or 70 hands, of which some are empty, match the plain numbering" (seed: u64) {
   var rng = random.new(seed)
   real = any_deal(edit rng, [9, 12, 70][rng.below(3)], rng.between(6, 11))
   sets = List.filled_by(2, _ => rng.next() & rng.next())
   compare(edit rng, true_evidence(edit rng, real, sets, rng.below(8)))
 }
 
-test "so is a position with thousands of ways to share its groups out" (seed: u64) {
+test "thousands of ways to share the groups out match the plain numbering" (seed: u64) {
   var rng = random.new(seed)
   real = any_deal(edit rng, 3, 40)
   var evidence = true_evidence(edit rng, real, [], 0)

@@ -160,13 +160,13 @@ test "the package agrees with a list of every deal" (seed: u64) {
   play_game(edit rng, [])
 }
 
-test "and so it does with points, on a scale of small worths and one of any" (seed: u64) {
+test "points on small worths and large ones agree with a list of every deal" (seed: u64) {
   var rng = random.new(seed)
   scales = [4, 32].map(bound => List.filled_by(card_at.size, _ => rng.below(bound)))
   play_game(edit rng, scales)
 }
 
-test "and with limits on what was dealt, as cards come and go" (seed: u64) {
+test "limits on what was dealt agree with a list of every deal, as cards come and go" (seed: u64) {
   var rng = random.new(seed)
   scales = [4, 32].map(bound => List.filled_by(card_at.size, _ => rng.below(bound)))
   for _ in 0..3 { play_game(edit rng, scales, is_late: true) }
