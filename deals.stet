@@ -10,10 +10,10 @@ import ./core/evidence { have_clash, have_point_clash }
 import ./core/explore
 import ./core/graph { Graph }
 import ./core/indexes
-import ./core/numbering { deal_at, deal_has_an_index, index_has_a_deal }
 import ./core/odds
 import ./core/scales
 import ./core/uniform { are_drawn, is_drawn }
+import ./core/proofs/numbering { deal_at, deal_has_an_index, index_has_a_deal }
 
 pub type Card = cards.Card
 pub type Cards = cards.Cards

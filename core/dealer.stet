@@ -10,10 +10,10 @@ import ./cards { Cards }
 import ./cells { block_is_written, cell, deal_in, get, has_lane, is_in_lane, lane_has_deal, put }
 import ./graph { Graph }
 import ./layout { Layout }
-import ./numbering { deal_at, index_has_a_deal }
 import ./routes { Routes }
 import ./uniform { are_drawn, as_ints, more_are_drawn, none_are_drawn, one_more_is_drawn }
 import ./walks
+import ./proofs/numbering { deal_at, index_has_a_deal }
 
 // A block's scratch space has to fit in the fastest cache.
 const block_lanes = 128

@@ -8,8 +8,8 @@ must only panic explicitly
 import u128 { U128 }
 import ./cards { Cards }
 import ./graph { Graph }
-import ./turns { only_picks_have_choices, stage_at }
-import ./ways { products_rise, rank_in, rank_is_a_choice }
+import ./proofs/turns { only_picks_have_choices, stage_at }
+import ./proofs/ways { products_rise, rank_in, rank_is_a_choice }
 
 // A fraction's units are 2^-64.
 spec fn whole() -> Int { 1 << 64 }

@@ -5,13 +5,13 @@ must only panic explicitly
 import ./cards { Cards, SmallCount }
 import ./evidence { Contradiction, Evidence, have_clash, have_point_clash }
 import ./explore { TableSize, TooLarge, explore }
-import ./paths { Edge, Layer, Paths, deal_edge, path_step }
 import ./groups { group_cards }
 import ./order { order_groups }
+import ./paths { Edge, Layer, Paths, deal_edge, path_step }
 import ./plan { plan }
 import ./steps { Step }
 import ./totals { Totals, search_width }
-import ./ways { are_counted, way_at }
+import ./proofs/ways { are_counted, way_at }
 
 // A step, and the edges of the layer before it.
 pub data Stage {

@@ -7,8 +7,8 @@ import ./graph { Graph }
 import ./paths { Node, Paths, deal_edge, gives, path_step }
 import ./steps { Step, pool_at, progress_at }
 import ./subsets { rank_of }
-import ./numbering
-import ./ways { products_rise }
+import ./proofs/numbering
+import ./proofs/ways { products_rise }
 
 pub fn index_of(graph: Graph, deal: [Cards]) -> i128 {
   proved require graph.has(deal)

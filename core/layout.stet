@@ -11,20 +11,20 @@ import ./cards { Cards }
 import ./cells { cell, put }
 import ./graph { Graph, Stage }
 import ./holdings { held_before, held_by }
-import ./numbering { deal_at, have_deals }
 import ./paths { deal_edge }
 import ./patterns { fits_in, is_ranked, pattern_is_ranked, pattern_of, ranked_fits }
-import ./ways { rank_in, rank_is_a_choice }
 import ./places {
   ByteCards, Places, all_places_are_gathered, fewer_cards_have_fewer_places, group_is_gathered,
   no_cards_have_no_places, places_follow_cards,
 }
 import ./spreading { gather, gathering_joins, gathering_nothing, spreads_to }
 import ./steps { Seat, Step, step_divides_pool }
-import ./turns {
+import ./proofs/numbering { deal_at, have_deals }
+import ./proofs/turns {
   is_picked_by, nothing_is_ahead, picks_are_ahead, picks_from, rest_is_left, rests_from,
   singles_from, stage_at, stage_describes, stage_is_ahead, turn_is_ahead,
 }
+import ./proofs/ways { rank_in, rank_is_a_choice }
 
 // What a hand does, once the hands before it have had their turns.
 data Turn {

@@ -2,16 +2,16 @@
 part proofs/odds
 
 import ./cards { Card, Cards, Count, has, lowest, only }
-import ./chances { Goal, cards_are_alike, is_in_layer, key_of }
 import ./graph { DealCount, Graph, Stage }
 import ./holdings { held_before, held_by }
-import ./numbering { deal_at, index_has_a_deal }
-import ./paths { path_step }
+import ./paths { key_of, path_step }
 import ./steps { Step, progress_at, step_divides_pool }
 import ./subsets { divide }
 import ./totals { Totals }
-import ./turns { ahead_at, stage_at, stage_is_ahead }
-import ./ways
+import ./proofs/chances { Goal, cards_are_alike, is_in_layer }
+import ./proofs/numbering { deal_at, index_has_a_deal }
+import ./proofs/turns { ahead_at, stage_at, stage_is_ahead }
+import ./proofs/ways
 
 pub type Odds {
   // The number of deals that fit.

@@ -42,6 +42,12 @@ pub inline fn Edge.choices(self, step: Step) -> u64 {
   if step.is_single_card { 1 } else { choose(@pool, @share) }
 }
 
+// What the odds add a step's edges up by: the seat that takes a single card, and otherwise how many
+// cards are left in the pool.
+pub inline fn key_of(step: Step, edge: Edge) -> Int {
+  if step.is_single_card { edge.share } else { max(Int(edge.pool) - edge.share, 0) }
+}
+
 // The edges of the nodes before a step.
 pub data Layer { first_edge: Size, end_edge: Size }
 

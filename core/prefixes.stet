@@ -9,8 +9,8 @@ import ./graph { Graph }
 import ./paths { Node }
 import ./subsets
 import ./totals
-import ./turns
-import ./ways { way_has_digits, way_is_in_range, ways_add_up }
+import ./proofs/turns
+import ./proofs/ways { way_has_digits, way_is_in_range, ways_add_up }
 
 // The start of a path, as its last edge and the number of the prefix before that. Its edges have
 // `scale` ways to choose their cards, and its deals' indexes start at `first`.

@@ -19,7 +19,6 @@ import ./layout {
   Layout, dealt_to, hand_is_whole, pattern_in, pattern_is_chosen, picks_grow, picks_pass,
   picks_run_out, width_ahead,
 }
-import ./numbering { are_written, deal_at, have_deals, index_has_a_deal }
 import ./paths { Edge }
 import ./patterns { low_bits, pattern_at }
 import ./prefixes {
@@ -28,8 +27,9 @@ import ./prefixes {
 import ./steps
 import ./subsets { choose }
 import ./totals { search_width }
-import ./turns { is_picked_by, seats_differ, single_is_given, singles_from, stage_at }
-import ./ways
+import ./proofs/numbering { are_written, deal_at, have_deals, index_has_a_deal }
+import ./proofs/turns { is_picked_by, seats_differ, single_is_given, singles_from, stage_at }
+import ./proofs/ways
 
 // Beyond this many paths, listing them takes longer than it saves in a thousand draws.
 const max_routes = 512

@@ -11,16 +11,16 @@ import ./layout {
   Layout, dealt_to, hand_is_whole, pattern_in, pattern_is_chosen, picks_grow, picks_pass,
   picks_run_out, width_ahead,
 }
-import ./numbering { are_written, deal_at, have_deals, index_has_a_deal }
 import ./paths { deal_edge, first_edge_of }
 import ./patterns { fits_in, low_bits, pattern_at }
 import ./steps { Step }
 import ./subsets { choose, divide }
 import ./totals { Narrow, search_width }
-import ./turns {
+import ./proofs/numbering { are_written, deal_at, have_deals, index_has_a_deal }
+import ./proofs/turns {
   is_picked_by, seats_differ, single_is_given, singles_are_seated, singles_from, stage_at,
 }
-import ./ways { rank_in, way_has_digits, way_is_in_range }
+import ./proofs/ways { rank_in, way_has_digits, way_is_in_range }
 
 // How far each lane has got. A rest is the number of the way to finish from the lane's node, and
 // `wide_rests` is only kept up through the wide layers. The edge and the rank are the last step's.

@@ -1,17 +1,17 @@
 // Shows that each index below the count is the index of exactly one deal, by dealing it out.
 // Nothing here is compiled.
-import ./cards { Cards }
-import ./cells { is_in_lane }
-import ./graph { Graph }
-import ./holdings { Holdings, held_before, held_by, misses_held_before }
-import ./paths {
+import ../cards { Cards }
+import ../cells { is_in_lane }
+import ../graph { Graph }
+import ../holdings { Holdings, held_before, held_by, misses_held_before }
+import ../paths {
   Node, dead_end, deal_edge, end, gives, is_share, node_edge, one_share_is_given, path_step,
 }
-import ./steps {
+import ../steps {
   Progress, Step, cards_ahead, is_step, one_hand_has_card, pool_at, progress_at, step_divides_pool,
 }
-import ./subsets { binomial, rank, rank_comes_back, subset_at, subset_comes_back }
-import ./totals
+import ../subsets { binomial, rank, rank_comes_back, subset_at, subset_comes_back }
+import ../totals
 import ./ways { edge_with, rank_in, rank_is_a_choice, way_has_digits, ways_add_up }
 
 // The deal that has this index.

@@ -4,16 +4,16 @@
 // A *goal* follows one group's cards up to one of its steps. Those that are *kept* are the ones
 // that are still in the pool after that step, or for a single card, the card if a certain seat
 // takes it.
-import ./cards { Cards, counts_add, no_cards }
-import ./graph { Graph }
-import ./holdings { held_by }
-import ./numbering { deal_at, index_has_a_deal }
-import ./paths { Edge, Node, dead_end, deal_edge, node_edge, path_step }
-import ./steps { Step, one_card_is_whole, one_hand_has_card, step_divides_pool }
-import ./subsets {
+import ../cards { Cards, counts_add, no_cards }
+import ../graph { Graph }
+import ../holdings { held_by }
+import ../paths { Edge, Node, dead_end, deal_edge, key_of, node_edge, path_step }
+import ../steps { Step, one_card_is_whole, one_hand_has_card, step_divides_pool }
+import ../subsets {
   binomial_edges, rank_comes_back, subset_at, subset_comes_back, subsets_are_fair, subsets_without,
 }
-import ./totals
+import ../totals
+import ./numbering { deal_at, index_has_a_deal }
 import ./turns { seats_differ, stage_at }
 import ./ways { digits_come_back, edge_with, rank_is_a_choice, way_has_digits, ways_add_up }
 
@@ -23,11 +23,6 @@ pub spec fn Goal.is_in(self, graph: Graph) -> Bool { 0 <= @stage < graph.paths.s
 
 pub spec fn Goal.group(self, graph: Graph) -> Cards {
   if @is_in(graph) { graph.paths.steps[@stage].group } else { 0 }
-}
-
-// What tells how many cards an edge keeps: the seat for a single card, and otherwise that number.
-pub inline fn key_of(step: Step, edge: Edge) -> Int {
-  if step.is_single_card { edge.share } else { max(Int(edge.pool) - edge.share, 0) }
 }
 
 pub spec fn Goal.weight(self, step: Step, key: Int) -> Int {

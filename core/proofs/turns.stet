@@ -2,13 +2,13 @@
 //
 // A hand has the cards that only it can hold, some single cards, whatever the earlier hands left of
 // some groups, and its picks from others.
-import ./cards { Cards }
-import ./graph { Graph, Stage }
-import ./holdings { held_before, held_by }
-import ./paths { deal_edge, path_step }
-import ./subsets { binomial_edges, choose, choose_is_binomial }
+import ../cards { Cards }
+import ../graph { Graph, Stage }
+import ../holdings { held_before, held_by }
+import ../paths { deal_edge, path_step }
+import ../steps { cards_ahead, is_step, one_hand_has_card, progress_at, step_divides_pool }
+import ../subsets { binomial_edges, choose, choose_is_binomial }
 import ./ways
-import ./steps { cards_ahead, is_step, one_hand_has_card, progress_at, step_divides_pool }
 
 pub spec fn is_picked_by(stage: Stage, hand: Int) -> Bool {
   stage.role is :picks and stage.step.hand == hand

@@ -2,11 +2,11 @@
 //
 // A node's ways to finish are numbered edge by edge. Within an edge, the number is the rank of the
 // chosen cards, plus the number of such choices times the number of the way to finish from there.
-import ./cards { Cards }
-import ./paths { Node, Paths, dead_end, deal_edge }
-import ./steps { Step, step_divides_pool }
-import ./subsets { choose_is_binomial, rank, rank_is_in_range }
-import ./totals { Totals, totals_at }
+import ../cards { Cards }
+import ../paths { Node, Paths, dead_end, deal_edge }
+import ../steps { Step, step_divides_pool }
+import ../subsets { choose_is_binomial, rank, rank_is_in_range }
+import ../totals { Totals, totals_at }
 
 pub spec fn are_counted(paths: Paths, totals: Totals) -> Bool {
   paths.is_sound() and totals.are_of(paths)
