@@ -1,6 +1,6 @@
 // What is known about the hidden hands, as masks and limits, and what it means for a deal to
 // fit that. A deal is a set of cards for each hand.
-part meaning
+part meaning, proofs/evidence
 
 must only panic explicitly
 

@@ -2,6 +2,7 @@
 //
 // The deals along one path have consecutive indexes. Once the first of those is taken off, an index
 // is a number whose digits are the ranks, with the last step's highest.
+part proofs/fractions
 
 must only panic explicitly
 
@@ -103,51 +104,4 @@ pub inline fn take_digit(
   )
   fraction = low
   high
-}
-
-proof fn fraction_is_close(fraction: u64, offset: Int, reciprocal: Int, scale: Int) {
-  require 0 <= offset < scale < 1 << 63,
-    whole() * whole() - scale <= reciprocal * scale < whole() * whole()
-  require (fraction - 2) * whole() <= offset * reciprocal < (fraction - 1) * whole()
-  claim is_fraction(fraction, offset, scale)
-
-  products_rise(offset * reciprocal, (fraction - 1) * whole(), scale)
-}
-
-proof fn digit_comes_out(
-  fraction: u64,
-  choices: Int,
-  high: Int,
-  low: u64,
-  offset: Int,
-  scale: Int,
-  digit: Int,
-) {
-  require is_fraction(fraction, offset + scale * digit, scale * choices), 0 <= offset < scale
-  require fraction * choices == high * whole() + low
-  claim high == digit, is_fraction(low, offset, scale)
-
-  unfold is_fraction(fraction, offset + scale * digit, scale * choices)
-  prove fraction * (scale * choices) == (high * scale) * whole() + low * scale
-}
-
-pub proof fn offset_is_in_range(graph: Graph, deal: [Cards], at: Int) {
-  require graph.has(deal), 0 <= at <= graph.paths.steps.size
-  claim 0 <= offset_at(graph, deal, at) < scale_at(graph, deal, at)
-
-  if at > 0 {
-    offset_is_in_range(graph, deal, at - 1)
-    rank_is_a_choice(graph.paths, deal, at - 1)
-  }
-}
-
-// A step that offers no choice has no digit.
-pub proof fn digit_is_skipped(graph: Graph, deal: [Cards], at: Int) {
-  require graph.has(deal), 0 <= at < graph.stages.size, graph.stages[at].role is not :picks
-  claim scale_at(graph, deal, at + 1) == scale_at(graph, deal, at),
-    offset_at(graph, deal, at + 1) == offset_at(graph, deal, at)
-
-  stage_at(graph, at)
-  only_picks_have_choices(graph, deal, at)
-  rank_is_a_choice(graph.paths, deal, at)
 }
