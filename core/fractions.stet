@@ -23,12 +23,12 @@ pub spec fn choices_at(graph: Graph, deal: [Cards], at: Int) -> Int {
 }
 
 // The number of ways to choose the cards along the deal's path, before this step.
-pub spec fn scale_at(graph: Graph, deal: [Cards], at: Int) -> Int {
+pub spec fn combinations_at(graph: Graph, deal: [Cards], at: Int) -> Int {
   opaque
   if at <= 0 {
     1
   } else {
-    scale_at(graph, deal, at - 1) * choices_at(graph, deal, at - 1)
+    combinations_at(graph, deal, at - 1) * choices_at(graph, deal, at - 1)
   }
 }
 
@@ -37,41 +37,47 @@ pub spec fn offset_at(graph: Graph, deal: [Cards], at: Int) -> Int {
   opaque
   if not (0 < at <= graph.paths.steps.size) { return 0 }
   offset_at(graph, deal, at - 1)
-    + scale_at(graph, deal, at - 1) * rank_in(graph.paths.steps[at - 1], deal)
+    + combinations_at(graph, deal, at - 1) * rank_in(graph.paths.steps[at - 1], deal)
 }
 
-// The fraction is no less than `offset / scale`, and is over it by less than `1 / scale`.
-pub spec fn is_fraction(fraction: u64, offset: Int, scale: Int) -> Bool {
+// The fraction is no less than `offset / combinations`, and is over it by less than
+// `1 / combinations`.
+pub spec fn is_fraction(fraction: u64, offset: Int, combinations: Int) -> Bool {
   opaque
-  offset * whole() <= fraction * scale < (offset + 1) * whole()
+  offset * whole() <= fraction * combinations < (offset + 1) * whole()
 }
 
 pub spec fn is_fraction_at(graph: Graph, deal: [Cards], at: Int, fraction: u64) -> Bool {
-  is_fraction(fraction, offset_at(graph, deal, at), scale_at(graph, deal, at))
+  is_fraction(fraction, offset_at(graph, deal, at), combinations_at(graph, deal, at))
 }
 
-// This is (2^128 - 1) over the scale, rounded down.
-pub spec fn is_reciprocal(reciprocal: U128, scale: Int) -> Bool {
+// This is (2^128 - 1) over the number of combinations, rounded down.
+pub spec fn is_reciprocal(reciprocal: U128, combinations: Int) -> Bool {
   opaque
-  product = (reciprocal.high * whole() + reciprocal.low) * scale
-  0 < scale < 1 << 63 and whole() * whole() - scale <= product < whole() * whole()
+  product = (reciprocal.high * whole() + reciprocal.low) * combinations
+  0 < combinations < 1 << 63 and whole() * whole() - combinations <= product < whole() * whole()
 }
 
-pub inline fn reciprocal_of(scale: u64) -> U128 {
-  proved require 0 < scale < 1 << 63
-  claim is_reciprocal(result, scale)
+pub inline fn reciprocal_of(combinations: u64) -> U128 {
+  proved require 0 < combinations < 1 << 63
+  claim is_reciprocal(result, combinations)
 
-  (low, _) = (u64.max_value() % scale).div_wide(u64.max_value(), scale)
-  U128 { high: u64.max_value() / scale, low }
+  (low, _) = (u64.max_value() % combinations).div_wide(u64.max_value(), combinations)
+  U128 { high: u64.max_value() / combinations, low }
 }
 
 // The result is over the true figure by at most 2, which is less than one deal's part.
-pub inline fn fraction_of(offset: u64, reciprocal: U128, scale: ProofOnly<Int>) -> u64 {
-  proved require is_reciprocal(reciprocal, scale), offset < scale
-  claim is_fraction(result, offset, scale)
+pub inline fn fraction_of(offset: u64, reciprocal: U128, combinations: ProofOnly<Int>) -> u64 {
+  proved require is_reciprocal(reciprocal, combinations), offset < combinations
+  claim is_fraction(result, offset, combinations)
 
   fraction = offset * reciprocal.high + offset.mul_high(reciprocal.low) + 2
-  proof fraction_is_close(fraction, offset, reciprocal.high * whole() + reciprocal.low, scale)
+  proof fraction_is_close(
+    fraction,
+    offset,
+    reciprocal.high * whole() + reciprocal.low,
+    combinations,
+  )
   fraction
 }
 
@@ -91,7 +97,7 @@ pub inline fn take_digit(
 
   U128 { high, low } = u128.mul_wide(fraction, choices)
   proof offset_is_in_range(graph, deal, at)
-  proof unfold scale_at(graph, deal, at + 1)
+  proof unfold combinations_at(graph, deal, at + 1)
   proof unfold offset_at(graph, deal, at + 1)
   proof digit_comes_out(
     fraction,
@@ -99,7 +105,7 @@ pub inline fn take_digit(
     high,
     low,
     offset_at(graph, deal, at),
-    scale_at(graph, deal, at),
+    combinations_at(graph, deal, at),
     rank_in(graph.paths.steps[at], deal),
   )
   fraction = low

@@ -16,15 +16,17 @@ pub fn index_of(graph: Graph, deal: [Cards]) -> i128 {
   claim result == graph.index(deal)
 
   paths = graph.paths
-  var node = paths.start, index: i128 = 0, scale: i128 = 1, left: Cards = 0
+  var node = paths.start, index: i128 = 0, combinations: i128 = 1, left: Cards = 0
   for at, step in paths.steps {
     spec progress = progress_at(paths.holdings, paths.steps, at)
 
     invariant node == paths.node_at(deal, at)
-    invariant Int(index) + Int(scale) * graph.way(deal, at) == graph.index(deal)
+    invariant Int(index) + Int(combinations) * graph.way(deal, at) == graph.index(deal)
 
     // This is why nothing overflows.
-    invariant index >= 0, scale > 0, Int(scale) * graph.totals.from(node) <= graph.count
+    invariant index >= 0,
+      combinations > 0,
+      Int(combinations) * graph.totals.from(node) <= graph.count
     invariant progress.next_hand == 0 or left == pool_at(deal, progress.group, progress.next_hand)
 
     proof step_is_read(graph, deal, at)
@@ -35,9 +37,9 @@ pub fn index_of(graph: Graph, deal: [Cards]) -> i128 {
     edge = paths.edges[number]
     prove pool == step.pool_in(deal) and taken == step.taken_in(deal)
     prove chosen == ways.rank_in(step, deal) and number == paths.edge_at(deal, at)
-    proof digit_fits(graph, deal, at, Int(index), Int(scale))
-    index += scale * (graph.totals.skipped(paths.edges, number) + chosen)
-    scale *= edge.choices(step)
+    proof digit_fits(graph, deal, at, Int(index), Int(combinations))
+    index += combinations * (graph.totals.skipped(paths.edges, number) + chosen)
+    combinations *= edge.choices(step)
     node = edge.node()
     left = pool & ~taken
   }

@@ -4,7 +4,7 @@ part proofs/prefixes
 must only panic explicitly
 
 import ./cards { Cards }
-import ./fractions { offset_at, offset_is_in_range, scale_at }
+import ./fractions { combinations_at, offset_at, offset_is_in_range }
 import ./graph { Graph }
 import ./paths { Node }
 import ./subsets
@@ -13,10 +13,10 @@ import ./proofs/turns
 import ./proofs/ways { way_has_digits, way_is_in_range, ways_add_up }
 
 // The start of a path, as its last edge and the number of the prefix before that. Its edges have
-// `scale` ways to choose their cards, and its deals' indexes start at `first`.
+// `combinations` ways to choose their cards, and its deals' indexes start at `first`.
 pub data Prefix {
   first: u64 = 0,
-  scale: u64 = 1,
+  combinations: u64 = 1,
   edge: u32 = 0,
   before: Size = 0,
   length: ProofOnly<Size> = proof_only(0),
@@ -34,7 +34,7 @@ spec fn Prefix.node(self, graph: Graph) -> Node {
 // The index after those of the prefix's deals.
 pub spec fn Prefix.end(self, graph: Graph) -> Int {
   opaque
-  @first + @scale * graph.totals.from(@node(graph))
+  @first + @combinations * graph.totals.from(@node(graph))
 }
 
 pub spec fn are_prefixes(graph: Graph, prefixes: [Prefix]) -> Bool {
@@ -116,8 +116,9 @@ pub inline fn list_prefixes(graph: Graph, max_paths: Size) -> (List<Prefix>, Siz
         if graph.totals.is_live(graph.paths.edges[edge]) {
           proof longer_fits(graph, prefix, edge)
           longer = Prefix {
-            first: prefix.first + prefix.scale * u64(graph.totals.skipped(graph.paths.edges, edge)),
-            scale: prefix.scale * graph.paths.edges[edge].choices(stage.step),
+            first: prefix.first
+              + prefix.combinations * u64(graph.totals.skipped(graph.paths.edges, edge)),
+            combinations: prefix.combinations * graph.paths.edges[edge].choices(stage.step),
             edge: u32(edge),
             before,
             length: proof_only(length + 1),

@@ -11,7 +11,7 @@ import ./cards { Cards, Shift, SmallCount }
 import ./cells { cell }
 import ./fractions {
   choices_at, digit_is_skipped, fraction_of, is_fraction_at, is_reciprocal, offset_at,
-  offset_is_in_range, reciprocal_of, scale_at, take_digit,
+  offset_is_in_range, reciprocal_of, combinations_at, take_digit,
 }
 import ./graph { Graph, Stage }
 import ./holdings { held_by }
@@ -136,7 +136,7 @@ pub simd fn Routes.of(graph: Graph, layout: Layout) -> Routes? {
 
     proof prefix_is_within(graph, prefixes, first_path + number)
     route = Route {
-      reciprocal: reciprocal_of(prefixes[first_path + number].scale),
+      reciprocal: reciprocal_of(prefixes[first_path + number].combinations),
       certain: draft.certain,
     }
 
@@ -387,7 +387,7 @@ inline fn Routes.fraction(
   fraction_of(
     offset,
     @routes[number].reciprocal,
-    proof_only(scale_at(graph, deal_at(graph, index), graph.stages.size)),
+    proof_only(combinations_at(graph, deal_at(graph, index), graph.stages.size)),
   )
 }
 

@@ -27,22 +27,24 @@ proof fn step_is_read(graph: Graph, deal: [Cards], at: Size) {
 }
 
 // No number on the way is larger than the count.
-proof fn digit_fits(graph: Graph, deal: [Cards], at: Size, index: Int, scale: Int) {
+proof fn digit_fits(graph: Graph, deal: [Cards], at: Size, index: Int, combinations: Int) {
   (paths, totals) = (graph.paths, graph.totals)
 
   require graph.has(deal),
     at < paths.steps.size,
     index >= 0,
-    scale > 0,
-    index + scale * graph.way(deal, at) == graph.index(deal)
-  require scale * totals.from(paths.node_at(deal, at)) <= graph.count
+    combinations > 0,
+    index + combinations * graph.way(deal, at) == graph.index(deal)
+  require combinations * totals.from(paths.node_at(deal, at)) <= graph.count
 
   (node, number, step) = (paths.node_at(deal, at), paths.edge_at(deal, at), paths.steps[at])
   (digit, edge) =
     (totals.before(paths.edges, number) + ways.rank_in(step, deal), paths.edges[number])
-  claim 0 <= number < paths.edges.size, 0 <= scale * digit, index + scale * digit < graph.count
-  claim 0 < scale * edge.choices(step) <= graph.count,
-    (scale * edge.choices(step)) * totals.from(edge.node()) <= graph.count
+  claim 0 <= number < paths.edges.size,
+    0 <= combinations * digit,
+    index + combinations * digit < graph.count
+  claim 0 < combinations * edge.choices(step) <= graph.count,
+    (combinations * edge.choices(step)) * totals.from(edge.node()) <= graph.count
 
   deal_edge(paths, deal, at)
   numbering.deal_has_an_index(graph, deal)
@@ -50,6 +52,6 @@ proof fn digit_fits(graph: Graph, deal: [Cards], at: Size, index: Int, scale: In
   ways.way_is_in_range(paths, totals, deal, at + 1)
   ways.ways_add_up(paths, totals, at, node, paths.left_at(deal, at), number)
   ways.ways_add_up(paths, totals, at, node, paths.left_at(deal, at), node.last_edge())
-  products_rise(digit, graph.way(deal, at), scale)
-  products_rise(edge.choices(step) * totals.from(edge.node()), totals.from(node), scale)
+  products_rise(digit, graph.way(deal, at), combinations)
+  products_rise(edge.choices(step) * totals.from(edge.node()), totals.from(node), combinations)
 }

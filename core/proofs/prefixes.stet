@@ -5,7 +5,7 @@ spec fn Prefix.is_sound(self, graph: Graph) -> Bool {
   opaque
   paths = graph.paths
   @length <= paths.steps.size
-    and @scale > 0
+    and @combinations > 0
     and graph.totals.from(@node(graph)) > 0
     and paths.is_node(@length, @node(graph), @left(graph))
 }
@@ -23,7 +23,7 @@ spec fn Prefix.goes_on_from(self, graph: Graph, shorter: Prefix) -> Bool {
   opaque
   @is_sound(graph)
     and if @length == 0 {
-      @first == 0 and @scale == 1
+      @first == 0 and @combinations == 1
     } else {
       shorter.is_sound(graph) and @adds_edge_to(graph, shorter)
     }
@@ -35,14 +35,16 @@ spec fn Prefix.adds_edge_to(self, graph: Graph, shorter: Prefix) -> Bool {
     and shorter.length < paths.steps.size
     and node.first_edge <= @edge <= node.last_edge()
     and @edge < paths.edges.size
-    and @first == shorter.first + shorter.scale * graph.totals.before(paths.edges, @edge)
-    and @scale == shorter.scale * paths.edges[@edge].choices(paths.steps[shorter.length])
+    and @first == shorter.first + shorter.combinations * graph.totals.before(paths.edges, @edge)
+    and @combinations
+      == shorter.combinations * paths.edges[@edge].choices(paths.steps[shorter.length])
 }
 
 // The first index of the prefix's deals that take this edge or a later one.
 spec fn Prefix.start_of(self, graph: Graph, edge: Int) -> Int {
   opaque
-  @first + @scale * if edge == @node(graph).first_edge { 0 } else { graph.totals.at(edge - 1) }
+  @first
+    + @combinations * if edge == @node(graph).first_edge { 0 } else { graph.totals.at(edge - 1) }
 }
 
 // One layer is listed, and the next as far as the index `count`.
@@ -81,7 +83,7 @@ proof fn prefix_at(graph: Graph, prefixes: [Prefix], at: Int) {
   prefix = prefixes[at]
   claim prefix.is_sound(graph), prefix.before <= at
   claim if prefix.length == 0 {
-    prefix.first == 0 and prefix.scale == 1
+    prefix.first == 0 and prefix.combinations == 1
   } else {
     prefixes[prefix.before].is_sound(graph) and prefix.adds_edge_to(graph, prefixes[prefix.before])
   }
@@ -116,7 +118,7 @@ proof fn prefix_has_edge(graph: Graph, prefix: Prefix, number: Int) {
 
   (step, edge, skipped) =
     (paths.steps[prefix.length], paths.edges[number], totals.before(paths.edges, number))
-  claim 0 < number < paths.edges.size, prefix.scale > 0, edge.choices(step) > 0
+  claim 0 < number < paths.edges.size, prefix.combinations > 0, edge.choices(step) > 0
   claim paths.is_node(prefix.length + 1, edge.node(), edge.left_after(step))
   claim skipped == if number == node.first_edge { 0 } else { totals.at(number - 1) }
   claim totals.at(number) == skipped + edge.choices(step) * totals.from(edge.node()),
@@ -159,8 +161,8 @@ proof fn longer_fits(graph: Graph, prefix: Prefix, number: Int) {
     Int(paths.edges[number].choices(paths.steps[prefix.length])),
   )
   claim skipped <= graph.count,
-    prefix.first + prefix.scale * skipped <= graph.count,
-    prefix.scale * choices <= graph.count
+    prefix.first + prefix.combinations * skipped <= graph.count,
+    prefix.combinations * choices <= graph.count
 
   prefix_has_edge(graph, prefix, number)
 }
@@ -222,7 +224,9 @@ pub proof fn prefix_is_within(graph: Graph, prefixes: [Prefix], at: Int) {
       and prefix.end(graph) <= shorter.end(graph)
   }
 
-  claim if prefix.length == graph.stages.size { prefix.end(graph) == prefix.first + prefix.scale }
+  claim if prefix.length == graph.stages.size {
+    prefix.end(graph) == prefix.first + prefix.combinations
+  }
 
   decreases prefix.length
 
@@ -230,7 +234,7 @@ pub proof fn prefix_is_within(graph: Graph, prefixes: [Prefix], at: Int) {
   if prefix.length > 0 {
     prefix_is_within(graph, prefixes, prefix.before)
     prefix_has_edge(graph, shorter, prefix.edge)
-    prove prefix.end(graph) == shorter.first + shorter.scale * graph.totals.at(prefix.edge)
+    prove prefix.end(graph) == shorter.first + shorter.combinations * graph.totals.at(prefix.edge)
   }
 }
 
@@ -243,17 +247,17 @@ pub proof fn deal_has_prefix(graph: Graph, prefixes: [Prefix], at: Int, deal: [C
   require prefix.first <= graph.index(deal) < prefix.end(graph)
 
   claim graph.paths.node_at(deal, prefix.length) == prefix.node(graph),
-    prefix.scale == scale_at(graph, deal, prefix.length)
+    prefix.combinations == combinations_at(graph, deal, prefix.length)
   claim graph.index(deal)
     == prefix.first
       + offset_at(graph, deal, prefix.length)
-      + prefix.scale * graph.way(deal, prefix.length)
+      + prefix.combinations * graph.way(deal, prefix.length)
   claim prefix.length == 0 or prefix.edge == graph.paths.edge_at(deal, prefix.length - 1)
 
   decreases prefix.length
 
   prefix_at(graph, prefixes, at)
-  unfold scale_at(graph, deal, prefix.length)
+  unfold combinations_at(graph, deal, prefix.length)
   if prefix.length > 0 {
     prefix_is_within(graph, prefixes, at)
     deal_has_prefix(graph, prefixes, prefix.before, deal)
@@ -268,9 +272,9 @@ proof fn deal_takes_edge(graph: Graph, shorter: Prefix, prefix: Prefix, deal: [C
   require shorter.is_sound(graph), prefix.adds_edge_to(graph, shorter), graph.has(deal)
   require prefix.first <= graph.index(deal) < prefix.end(graph)
   require graph.paths.node_at(deal, at) == shorter.node(graph),
-    shorter.scale == scale_at(graph, deal, at)
+    shorter.combinations == combinations_at(graph, deal, at)
   require graph.index(deal)
-    == shorter.first + offset_at(graph, deal, at) + shorter.scale * graph.way(deal, at)
+    == shorter.first + offset_at(graph, deal, at) + shorter.combinations * graph.way(deal, at)
 
   claim prefix.edge == graph.paths.edge_at(deal, at)
 
@@ -281,7 +285,7 @@ proof fn deal_takes_edge(graph: Graph, shorter: Prefix, prefix: Prefix, deal: [C
   )
   prefix_has_edge(graph, shorter, prefix.edge)
   prove skipped <= way < total by {
-    prove prefix.end(graph) == shorter.first + shorter.scale * total
+    prove prefix.end(graph) == shorter.first + shorter.combinations * total
     offset_is_in_range(graph, deal, at)
   }
 

@@ -144,7 +144,7 @@ spec fn Route.is_for(self, graph: Graph, span: Span) -> Bool {
   every index in span.first..span.end {
     deal = deal_at(graph, index)
     are_certain(graph, deal, 0, @certain)
-      and is_reciprocal(@reciprocal, scale_at(graph, deal, graph.stages.size))
+      and is_reciprocal(@reciprocal, combinations_at(graph, deal, graph.stages.size))
       and index == span.first + offset_at(graph, deal, graph.stages.size)
   }
 }
@@ -505,7 +505,7 @@ proof fn route_is_done(
   (path, end) = (prefixes[number], graph.stages.size)
 
   require path.length == end, span == Span { first: Int(path.first), end: path.end(graph) }
-  require route.certain == draft.certain, is_reciprocal(route.reciprocal, path.scale)
+  require route.certain == draft.certain, is_reciprocal(route.reciprocal, path.combinations)
 
   claim route.is_for(graph, span)
 
@@ -513,7 +513,7 @@ proof fn route_is_done(
   prove every index in span.first..span.end {
     deal = deal_at(graph, index)
     are_certain(graph, deal, 0, route.certain)
-      and is_reciprocal(route.reciprocal, scale_at(graph, deal, end))
+      and is_reciprocal(route.reciprocal, combinations_at(graph, deal, end))
       and index == span.first + offset_at(graph, deal, end)
   } by {
     index_has_a_deal(graph, index)
@@ -528,9 +528,9 @@ proof fn index_is_on_route(routes: Routes, graph: Graph, layout: Layout, number:
   (route, deal, end) = (routes.routes[number], deal_at(graph, index), graph.stages.size)
   claim graph.has(deal),
     are_certain(graph, deal, 0, route.certain),
-    is_reciprocal(route.reciprocal, scale_at(graph, deal, end))
+    is_reciprocal(route.reciprocal, combinations_at(graph, deal, end))
   claim index - routes.first_indexes[number] == offset_at(graph, deal, end),
-    offset_at(graph, deal, end) < scale_at(graph, deal, end)
+    offset_at(graph, deal, end) < combinations_at(graph, deal, end)
 
   index_has_a_deal(graph, index)
   offset_is_in_range(graph, deal, end)
@@ -598,7 +598,7 @@ proof fn nothing_is_picked(
 ) {
   require graph.has(deal), none_pick(graph, first, end)
   claim layout.picks_ahead(graph, deal, first, hand) == layout.picks_ahead(graph, deal, end, hand)
-  claim scale_at(graph, deal, first) == scale_at(graph, deal, end),
+  claim combinations_at(graph, deal, first) == combinations_at(graph, deal, end),
     offset_at(graph, deal, first) == offset_at(graph, deal, end)
   decreases end - first
 

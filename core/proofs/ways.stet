@@ -82,9 +82,9 @@ pub proof fn rank_is_a_choice(paths: Paths, deal: [Cards], at: Int) {
   }
 }
 
-pub proof fn products_rise(a: Int, b: Int, scale: Int) {
-  require scale >= 0
-  claim if a <= b { a * scale <= b * scale }
+pub proof fn products_rise(a: Int, b: Int, factor: Int) {
+  require factor >= 0
+  claim if a <= b { a * factor <= b * factor }
 }
 
 pub proof fn digits_are_in_range(digit: Int, base: Int, rest: Int, bound: Int) {
