@@ -69,11 +69,11 @@ fn list_deals(routes: Routes, layout: Layout, graph: Graph) -> List<Cards> {
   proved require routes.are_for(graph, layout)
   claim is_listed(graph, result)
 
-  (count, hands) = (Int(graph.count), graph.hand_count())
-  var deals = List.filled(count * hands, Cards(0)), numbers = [u64(0); block_lanes]
+  (count, hand_count) = (Int(graph.count), graph.hand_count())
+  var deals = List.filled(count * hand_count, Cards(0)), numbers = [u64(0); block_lanes]
   for first in 0..count by block_lanes {
     invariant every index in 0..min(first, count) {
-      deal_in(deals, hands, index) == deal_at(graph, index)
+      deal_in(deals, hand_count, index) == deal_at(graph, index)
     }
 
     lanes = min(count - first, block_lanes)
@@ -89,9 +89,9 @@ fn list_deals(routes: Routes, layout: Layout, graph: Graph) -> List<Cards> {
       layout,
       graph,
       numbers[..lanes],
-      edit deals[first * hands..(first + lanes) * hands],
+      edit deals[first * hand_count..(first + lanes) * hand_count],
     )
-    proof block_is_written(was, deals, hands, first, lanes)
+    proof block_is_written(was, deals, hand_count, first, lanes)
   }
 
   deals
@@ -99,35 +99,37 @@ fn list_deals(routes: Routes, layout: Layout, graph: Graph) -> List<Cards> {
 
 inline fn copy_listed(
   listed: [Cards],
-  hands: Size,
+  hand_count: Size,
   drawn: [u64],
   edit deals: [Cards],
   graph: ProofOnly<Graph>,
 ) {
-  proved require is_listed(graph, listed), hands == graph.hand_count(), are_indexes(graph, drawn)
-  proved require deals.size == drawn.size * hands
+  proved require is_listed(graph, listed),
+    hand_count == graph.hand_count(),
+    are_indexes(graph, drawn)
+  proved require deals.size == drawn.size * hand_count
   claim every lane, index in drawn { is_in_lane(deals, lane, deal_at(graph, index)) }
 
   // Most games hide three hands, so that gets a loop that's unrolled.
-  if hands == 3 {
+  if hand_count == 3 {
     copy_each(listed, 3, drawn, edit deals)
   } else {
-    copy_each(listed, hands, drawn, edit deals)
+    copy_each(listed, hand_count, drawn, edit deals)
   }
 }
 
-inline fn copy_each(listed: [Cards], hands: Size, drawn: [u64], edit deals: [Cards]) {
-  proved require deals.size == drawn.size * hands
-  proved require every index in drawn { index < max_listed and has_lane(listed, hands, index) }
+inline fn copy_each(listed: [Cards], hand_count: Size, drawn: [u64], edit deals: [Cards]) {
+  proved require deals.size == drawn.size * hand_count
+  proved require every index in drawn { index < max_listed and has_lane(listed, hand_count, index) }
   claim every lane, index in drawn {
-    every hand in 0..hands {
-      cell(deals, hands, lane, hand) == cell(listed, hands, index, hand)
+    every hand in 0..hand_count {
+      cell(deals, hand_count, lane, hand) == cell(listed, hand_count, index, hand)
     }
   }
 
   for lane, index in drawn {
-    for hand in 0..hands {
-      put(edit deals, hands, lane, hand, get(listed, hands, Int(index), hand))
+    for hand in 0..hand_count {
+      put(edit deals, hand_count, lane, hand, get(listed, hand_count, Int(index), hand))
     }
   }
 }
@@ -174,7 +176,7 @@ pub simd fn Dealer.draw_many(self, edit rng: Rng, count: Size, edit deals: [Card
   claim are_dealt(@graph, deals, count)
   claim are_drawn(indexes_in(@graph, deals, count), @graph.count, old rng, rng)
 
-  hands = @graph.hand_count()
+  hand_count = @graph.hand_count()
   var drawn = [u64(0); block_lanes]
   for first in 0..count by block_lanes {
     // The earlier blocks have the deals that single draws would have given.
@@ -183,10 +185,14 @@ pub simd fn Dealer.draw_many(self, edit rng: Rng, count: Size, edit deals: [Card
 
     lanes = min(count - first, block_lanes)
     spec (was, between) = (deals, rng)
-    @draw_block(edit rng, edit drawn[..lanes], edit deals[first * hands..(first + lanes) * hands])
-    proof block_is_written(was, deals, hands, first, lanes)
+    @draw_block(
+      edit rng,
+      edit drawn[..lanes],
+      edit deals[first * hand_count..(first + lanes) * hand_count],
+    )
+    proof block_is_written(was, deals, hand_count, first, lanes)
     proof indexes_are_added(@graph, was, deals, first, lanes)
-    spec added = indexes_in(@graph, deals[first * hands..(first + lanes) * hands], lanes)
+    spec added = indexes_in(@graph, deals[first * hand_count..(first + lanes) * hand_count], lanes)
     proof more_are_drawn(indexes_in(@graph, was, first), added, @graph.count, old rng, between, rng)
   }
 }
@@ -197,9 +203,9 @@ inline fn Dealer.draw_block(self, edit rng: Rng, edit drawn: [u64], edit deals: 
   claim are_dealt(@graph, deals, drawn.size)
   claim are_drawn(indexes_in(@graph, deals, drawn.size), @graph.count, old rng, rng)
 
-  (lanes, hands) = (drawn.size, @graph.hand_count())
+  (lanes, hand_count) = (drawn.size, @graph.hand_count())
   if @shortcut is :walk {
-    if @graph.paths.hands.size <= block_seats {
+    if @graph.paths.seating.size <= block_seats {
       return draw_by_walks(@graph, @layout, edit rng, lanes, edit deals)
     }
 
@@ -209,9 +215,9 @@ inline fn Dealer.draw_block(self, edit rng: Rng, edit drawn: [u64], edit deals: 
       invariant are_drawn(indexes_in(@graph, deals, lane), @graph.count, old rng, rng)
 
       spec (was, between) = (deals, rng)
-      @draw_one(edit rng, edit deals[lane * hands..(lane + 1) * hands])
-      proof block_is_written(was, deals, hands, lane, 1)
-      spec index = @graph.index(deals[lane * hands..(lane + 1) * hands])
+      @draw_one(edit rng, edit deals[lane * hand_count..(lane + 1) * hand_count])
+      proof block_is_written(was, deals, hand_count, lane, 1)
+      spec index = @graph.index(deals[lane * hand_count..(lane + 1) * hand_count])
       prove indexes_in(@graph, deals, lane + 1) == indexes_in(@graph, was, lane) + [index]
       proof one_more_is_drawn(
         indexes_in(@graph, was, lane),
@@ -228,7 +234,7 @@ inline fn Dealer.draw_block(self, edit rng: Rng, edit drawn: [u64], edit deals: 
 
   uniform.fill_below(edit rng, u64(@graph.count), edit drawn)
   if @shortcut is :listed(listed) {
-    copy_listed(listed, hands, drawn, edit deals, proof_only(@graph))
+    copy_listed(listed, hand_count, drawn, edit deals, proof_only(@graph))
     proof lanes_have_deals(@graph, drawn, deals)
   } else if @shortcut is :routes(routes) {
     write_on_routes(routes, @layout, @graph, drawn, edit deals)
@@ -286,7 +292,7 @@ simd fn draw_by_walks(
   lanes: Size,
   edit deals: [Cards],
 ) {
-  require lanes <= block_lanes, graph.paths.hands.size <= block_seats
+  require lanes <= block_lanes, graph.paths.seating.size <= block_seats
   proved require layout.is_for(graph), deals.size == lanes * graph.hand_count()
   claim are_dealt(graph, deals, lanes)
   claim are_drawn(indexes_in(graph, deals, lanes), graph.count, old rng, rng)

@@ -26,11 +26,11 @@ pub spec fn are_all_moves(
   next: [State],
 ) -> Bool {
   opaque
-  are_node_edges(plan.terms.holdings, plan.hands, step, here.pool, edges)
+  are_node_edges(plan.terms.holdings, plan.seating, step, here.pool, edges)
     and (every edge in edges { leads_on(plan, step, here, edge, next) })
     and every deal: List<Cards> {
       if is_on_course(plan, step, here, deal) {
-        any edge in edges { gives(plan.hands, step, edge.share, deal) }
+        any edge in edges { gives(plan.seating, step, edge.share, deal) }
       }
     }
 }

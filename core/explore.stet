@@ -66,7 +66,7 @@ pub simd fn explore(take plan: Plan, max_size: TableSize) -> Paths fails TooLarg
   proof sheets_are_linked(plan, sheets, layers, was, was_start, last, edges, start)
   found = Paths {
     holdings: take plan.terms.holdings,
-    hands: take plan.hands,
+    seating: take plan.seating,
     steps: take plan.steps,
     layers,
     edges,

@@ -136,7 +136,7 @@ fn stage_of(paths: Paths, totals: Totals, at: Size) -> Stage {
     deal_edge(paths, deal, at)
     ways.rank_is_a_choice(paths, deal, at)
     ways.way_is_in_range(paths, totals, deal, at + 1)
-    steps.step_divides_pool(paths.holdings, paths.hands, step, deal)
+    steps.step_divides_pool(paths.holdings, paths.seating, step, deal)
     prove is_covered(
       totals,
       paths.edges[paths.edge_at(deal, at)],

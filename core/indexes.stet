@@ -52,15 +52,15 @@ fn edge_taken(paths: Paths, step: Step, node: Node, deal: [Cards]) -> Size {
   claim result == paths.edge_from(node, step, deal)
 
   edges = paths.edges[node.first_edge..node.last_edge() + 1]
-  at = edges.find_where(edge => is_given(paths.hands, step, edge.share, deal))
+  at = edges.find_where(edge => is_given(paths.seating, step, edge.share, deal))
     else panic("a deal that fits has a path")
   node.first_edge + at
 }
 
-fn is_given(hands: [Size], step: Step, share: Size, deal: [Cards]) -> Bool {
-  claim result == gives(hands, step, share, deal)
+fn is_given(seating: [Size], step: Step, share: Size, deal: [Cards]) -> Bool {
+  claim result == gives(seating, step, share, deal)
 
-  hand = if step.is_single_card { hands.get(share) else return false } else { step.hand }
+  hand = if step.is_single_card { seating.get(share) else return false } else { step.hand }
   taken = (deal.get(hand) else 0) & step.group
   if step.is_single_card { taken != 0 } else { taken.count_ones() == share }
 }

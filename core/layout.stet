@@ -96,7 +96,7 @@ pub simd fn Layout.new(graph: Graph) -> Layout {
     proof turns_grow(graph, at, was, was_cards, turns, cards)
   }
 
-  places = Places.new(graph.paths.holdings, graph.paths.hands, graph.paths.steps, cards)
+  places = Places.new(graph.paths.holdings, graph.paths.seating, graph.paths.steps, cards)
   for at in 0..turns.size {
     invariant every hand, turn in turns {
       turn.is_from(graph, 0, hand, cards) and (hand >= at or turn.is_placed(places))
@@ -118,10 +118,10 @@ pub spec fn Layout.has_picks<seats, max_lanes>(
 ) -> Bool {
   @is_for(graph)
     and indexes.size <= max_lanes
-    and graph.paths.hands.size <= seats
+    and graph.paths.seating.size <= seats
     and have_deals(graph, indexes)
     and every lane, index in indexes {
-      every seat, hand in graph.paths.hands {
+      every seat, hand in graph.paths.seating {
         picks[seat][lane] == @picks_ahead(graph, deal_at(graph, index), 0, hand)
       }
     }

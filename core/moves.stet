@@ -16,9 +16,9 @@ import ./steps { Progress, Step, are_seated, holder_of, is_step, none_may_hold, 
 pub spec fn is_planned(plan: Plan, step: Step) -> Bool {
   opaque
   plan.terms.is_sound()
-    and are_seated(plan.terms.holdings, plan.hands)
-    and is_step(plan.terms.holdings, plan.hands, step)
-    and has_owners(plan.terms, plan.hands, plan.owners, plan.counters, step)
+    and are_seated(plan.terms.holdings, plan.seating)
+    and is_step(plan.terms.holdings, plan.seating, step)
+    and has_owners(plan.terms, plan.seating, plan.owners, plan.counters, step)
 }
 
 // The words have all that matters about the deal's cards that have been dealt by then.
@@ -53,7 +53,7 @@ pub spec fn are_needless(plan: Plan, step: Step, here: State, low: Int, high: In
 // The step can give this share without breaking a limit.
 pub spec fn is_allowed(plan: Plan, step: Step, here: State, share: Int) -> Bool {
   opaque
-  is_share(plan.terms.holdings, plan.hands, step, here.pool, share)
+  is_share(plan.terms.holdings, plan.seating, step, here.pool, share)
     and every hand in 0..plan.terms.holdings.known.size {
       if acts(plan, step, hand) {
         plan.terms.permit(step.turn(), hand, here.words, cards_for(plan, step, here, share, hand))

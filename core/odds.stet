@@ -193,7 +193,7 @@ inline fn Odds.settle_card<N: Tally + Addable>(edit self, graph: Graph, at: Size
   claim @are_settled(graph, at + 1)
 
   group = graph.stages[at].step.group
-  for seat, hand in graph.paths.hands {
+  for seat, hand in graph.paths.seating {
     prove every card in 0..64 {
       not has(group, card) or deals[seat].widen() == deals_with(graph, hand, card, Int(graph.count))
     } by {

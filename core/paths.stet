@@ -55,7 +55,7 @@ pub data Layer { first_edge: Size, end_edge: Size }
 pub data Paths {
   holdings: Holdings,
   // The hand that's in each seat.
-  hands: List<Size> where it.size <= 64,
+  seating: List<Size> where it.size <= 64,
   steps: List<Step>,
   layers: List<Layer>,
   edges: List<Edge> where it.size < 1 << 32,
@@ -65,7 +65,7 @@ pub data Paths {
 
 pub spec fn Paths.is_sound(self) -> Bool {
   opaque
-  are_steps(@holdings, @hands, @steps)
+  are_steps(@holdings, @seating, @steps)
     and @layers.size == @steps.size
     and are_layers(@layers, @edges.size)
     and @is_node(0, @start, 0)
@@ -98,7 +98,7 @@ pub spec fn Paths.is_node(self, at: Int, node: Node, left: Int) -> Bool {
   root <= layer.first_edge <= node.first_edge
     and node.last_edge() < layer.end_edge <= @edges.size
     and is_boundary(@edges, node.last_edge() + 1, layer.end_edge)
-    and are_node_edges(@holdings, @hands, step, step.pool_size(left), node.edges_in(@edges))
+    and are_node_edges(@holdings, @seating, step, step.pool_size(left), node.edges_in(@edges))
     and every edge in node.edges_in(@edges) { @is_node(at + 1, edge.node(), edge.left_after(step)) }
 }
 
@@ -118,7 +118,7 @@ pub spec fn Node.edges_in(self, edges: [Edge]) -> [Edge] {
 // Each gives a different share, and one that the step could give.
 pub spec fn are_node_edges(
   holdings: Holdings,
-  hands: [Size],
+  seating: [Size],
   step: Step,
   pool: Int,
   edges: [Edge],
@@ -127,19 +127,25 @@ pub spec fn are_node_edges(
   (every at, edge in edges {
     edge.opens_node == (at == 0)
       and edge.pool == pool
-      and is_share(holdings, hands, step, pool, edge.share)
+      and is_share(holdings, seating, step, pool, edge.share)
   })
     and every a in 0..edges.size {
       every b in 0..a { edges[a].share != edges[b].share }
     }
 }
 
-pub spec fn is_share(holdings: Holdings, hands: [Size], step: Step, pool: Int, share: Int) -> Bool {
+pub spec fn is_share(
+  holdings: Holdings,
+  seating: [Size],
+  step: Step,
+  pool: Int,
+  share: Int,
+) -> Bool {
   opaque
   if step.is_single_card {
-    0 <= share < hands.size
-      and hands[share] < holdings.open.size
-      and step.group & ~holdings.open[hands[share]] == 0
+    0 <= share < seating.size
+      and seating[share] < holdings.open.size
+      and step.group & ~holdings.open[seating[share]] == 0
   } else {
     0 <= share <= pool
       and (share == pool or step.end_hand < holdings.known.size or step.last_hand is not none)
@@ -150,10 +156,10 @@ pub spec fn is_share(holdings: Holdings, hands: [Size], step: Step, pool: Int, s
 pub spec fn Edge.left_after(self, step: Step) -> Int { step.left_after(@pool, @share) }
 
 // Whether the step gives this share in the deal.
-pub spec fn gives(hands: [Size], step: Step, share: Int, deal: [Cards]) -> Bool {
+pub spec fn gives(seating: [Size], step: Step, share: Int, deal: [Cards]) -> Bool {
   opaque
   if step.is_single_card {
-    0 <= share < hands.size and held_by(deal, hands[share]) & step.group != 0
+    0 <= share < seating.size and held_by(deal, seating[share]) & step.group != 0
   } else {
     step.taken_in(deal).count_ones() == share
   }
@@ -173,12 +179,13 @@ pub spec fn Paths.edge_from(self, node: Node, step: Step, deal: [Cards]) -> Int 
 
   claim result == 0 or (root <= node.first_edge <= result <= node.last_edge() < @edges.size)
   claim if result == 0 {
-    every edge in node.edges_in(@edges) { not gives(@hands, step, edge.share, deal) }
+    every edge in node.edges_in(@edges) { not gives(@seating, step, edge.share, deal) }
   } else {
-    gives(@hands, step, @edges[result].share, deal)
+    gives(@seating, step, @edges[result].share, deal)
   }
 
-  at = node.edges_in(@edges).find_where(edge => gives(@hands, step, edge.share, deal)) else return 0
+  at = node.edges_in(@edges).find_where(edge => gives(@seating, step, edge.share, deal))
+    else return 0
   node.first_edge + at
 }
 

@@ -39,8 +39,13 @@ pub spec fn Places.of(self, cards: Cards) -> u64 {
 pub spec fn Places.lay_out(self, step: Step) -> Bool { is_laid_out(@below, @cards, step) }
 
 // Gives places to some of the cards that the steps deal.
-pub inline fn Places.new(holdings: Holdings, hands: [Size], steps: [Step], cards: Cards) -> Places {
-  proved require are_steps(holdings, hands, steps), cards & ~holdings.contested == 0
+pub inline fn Places.new(
+  holdings: Holdings,
+  seating: [Size],
+  steps: [Step],
+  cards: Cards,
+) -> Places {
+  proved require are_steps(holdings, seating, steps), cards & ~holdings.contested == 0
   claim result.cards == cards, every step in steps { result.lay_out(step) }
 
   var below: Below = [0; 65], placed: Cards = 0
@@ -48,9 +53,9 @@ pub inline fn Places.new(holdings: Holdings, hands: [Size], steps: [Step], cards
     invariant are_placed_from(holdings, steps, at, below, placed, cards)
 
     spec (was, was_placed) = (below, placed)
-    proof step_is_unplaced(holdings, hands, steps, at, below, placed, cards)
+    proof step_is_unplaced(holdings, seating, steps, at, below, placed, cards)
     if step.closes_group { place_group(step.group & cards, edit below, edit placed) }
-    proof step_is_placed(holdings, hands, steps, at, was, was_placed, below, placed, cards)
+    proof step_is_placed(holdings, seating, steps, at, was, was_placed, below, placed, cards)
   }
 
   proof unfold are_placed_from(holdings, steps, 0, below, placed, cards)

@@ -18,7 +18,7 @@ import ./steps { Progress, Seat, Step, are_seated, are_steps, is_step, none_may_
 pub data Plan {
   terms: Terms,
   // The hand that's in each seat.
-  hands: List<Size> where it.size <= 64,
+  seating: List<Size> where it.size <= 64,
   steps: List<Step> = [],
   owners: List<Owner> = [],
   counters: List<Counter> = [],
@@ -35,8 +35,8 @@ data Run { seat: Seat, start: Size, end: Size }
 pub spec fn Plan.is_sound(self) -> Bool {
   opaque
   @terms.is_sound()
-    and are_steps(@terms.holdings, @hands, @steps)
-    and every step in @steps { has_owners(@terms, @hands, @owners, @counters, step) }
+    and are_steps(@terms.holdings, @seating, @steps)
+    and every step in @steps { has_owners(@terms, @seating, @owners, @counters, step) }
 }
 
 pub fn plan(take grouping: Grouping) -> Plan fails Contradiction {
@@ -55,23 +55,23 @@ pub fn plan(take grouping: Grouping) -> Plan fails Contradiction {
   turns = in_turn(groups, holdings.contested)
 
   (fields, state_size) = assign_fields(limits, turns, holdings.contested)
-  (hands, runs) = seat_hands(holdings, limits)
+  (seating, runs) = seat_hands(holdings, limits)
   terms = Terms { holdings, limits, fields }
   var steps = List<Step>(), owners = List<Owner>(), counters = List<Counter>()
   for at, group in turns {
-    invariant are_steps_to(terms.holdings, hands, steps, Progress {
+    invariant are_steps_to(terms.holdings, seating, steps, Progress {
       left: left_at(turns, at, sound.holdings.contested),
     })
 
     invariant left_at(turns, at, sound.holdings.contested) & ~sound.holdings.contested == 0
-    invariant every step in steps { has_owners(terms, hands, owners, counters, step) }
+    invariant every step in steps { has_owners(terms, seating, owners, counters, step) }
 
     proof group_suits(sound, terms, group, at)
     spec (was_owners, was_counters) = (owners, counters)
     first_owner = owners.size
-    add_owners(terms, proof_only(hands), runs, group, edit owners, edit counters)
-    prove every step in steps { has_owners(terms, hands, owners, counters, step) } by {
-      owners_are_kept(terms, hands, was_owners, was_counters, owners, counters, step)
+    add_owners(terms, proof_only(seating), runs, group, edit owners, edit counters)
+    prove every step in steps { has_owners(terms, seating, owners, counters, step) } by {
+      owners_are_kept(terms, seating, was_owners, was_counters, owners, counters, step)
     }
 
     if owners.size == first_owner {
@@ -84,7 +84,7 @@ pub fn plan(take grouping: Grouping) -> Plan fails Contradiction {
 
     add_steps(
       terms,
-      proof_only(hands),
+      proof_only(seating),
       owners,
       proof_only(counters),
       group,
@@ -93,7 +93,7 @@ pub fn plan(take grouping: Grouping) -> Plan fails Contradiction {
     )
   }
 
-  Plan { terms, hands, steps, owners, counters, state_size }
+  Plan { terms, seating, steps, owners, counters, state_size }
 }
 
 // Each hand's limits are brought together, with its size first and then the most demanding, and its
@@ -148,35 +148,35 @@ fn seat_hands(holdings: Holdings, limits: [OpenLimit]) -> (List<Size>, List<Run>
     are_seated(holdings, result.0),
     are_runs(holdings, result.0, limits, result.1)
 
-  var hands = List<Size>(), runs = List<Run>(), end: Size = 0
+  var seating = List<Size>(), runs = List<Run>(), end: Size = 0
   runs.reserve_exact(holdings.open.size)
   for hand, open in holdings.open {
-    invariant hands.size <= 64, runs.size == hand, end <= limits.size
+    invariant seating.size <= 64, runs.size == hand, end <= limits.size
     invariant every at, limit in limits { (limit.hand < hand) == (at < end) }
 
     start = end
     while end < limits.size and limits[end].hand == hand { end += 1 }
 
-    if open != 0 and hands.size == 64 { panic("each seat needs one of 64 cards") }
-    runs.push(Run { seat: if open == 0 { 0 } else { u8(hands.size) }, start, end })
-    if open != 0 { hands.push(hand) }
+    if open != 0 and seating.size == 64 { panic("each seat needs one of 64 cards") }
+    runs.push(Run { seat: if open == 0 { 0 } else { u8(seating.size) }, start, end })
+    if open != 0 { seating.push(hand) }
   }
 
-  (hands, runs)
+  (seating, runs)
 }
 
 fn add_owners(
   terms: Terms,
-  hands: ProofOnly<List<Size>>,
+  seating: ProofOnly<List<Size>>,
   runs: [Run],
   group: Group,
   edit owners: List<Owner>,
   edit counters: List<Counter>,
 ) {
   proved require terms.is_sound(), terms.suit(group)
-  proved require are_runs(terms.holdings, hands, terms.limits, runs)
+  proved require are_runs(terms.holdings, seating, terms.limits, runs)
   claim (old owners).is_prefix_of(owners), (old counters).is_prefix_of(counters)
-  claim are_owners(terms, hands, counters, group, owners[(old owners).size..], 0, runs.size)
+  claim are_owners(terms, seating, counters, group, owners[(old owners).size..], 0, runs.size)
 
   var first_hand: Size = 0
   for hand, run in runs {
@@ -196,7 +196,7 @@ fn add_owners(
 // Adds the steps of a group, whose owners are the last ones.
 fn add_steps(
   terms: Terms,
-  hands: ProofOnly<List<Size>>,
+  seating: ProofOnly<List<Size>>,
   owners: [Owner],
   counters: ProofOnly<List<Counter>>,
   group: Group,
@@ -209,17 +209,20 @@ fn add_steps(
   proved require terms.suit(group)
   proved require are_owners(
     terms,
-    hands,
+    seating,
     counters,
     group,
     owners[first_owner..],
     0,
     holdings.known.size,
   )
-  proved require are_steps_to(holdings, hands, steps, Progress { left: group.cards | group.later })
-  proved require every step in steps { has_owners(terms, hands, owners, counters, step) }
-  claim are_steps_to(holdings, hands, steps, Progress { left: group.later })
-  claim every step in steps { has_owners(terms, hands, owners, counters, step) }
+  proved require are_steps_to(holdings, seating, steps, Progress {
+    left: group.cards | group.later,
+  })
+
+  proved require every step in steps { has_owners(terms, seating, owners, counters, step) }
+  claim are_steps_to(holdings, seating, steps, Progress { left: group.later })
+  claim every step in steps { has_owners(terms, seating, owners, counters, step) }
 
   hand_count = terms.holdings.known.size
   var at = first_owner
@@ -229,14 +232,14 @@ fn add_steps(
     step = step_for(group, owners, at, hand_count)
     proof step_is_sound(
       terms,
-      hands,
+      seating,
       owners,
       counters,
       group,
       at,
       after_owners(owners[first_owner..], at - first_owner, 0),
     )
-    proof one_more_step(holdings, hands, steps, step)
+    proof one_more_step(holdings, seating, steps, step)
     steps.push(step)
     if step.closes_group { return }
     at += 1
@@ -271,7 +274,7 @@ fn step_for(group: Group, owners: [Owner], at: Size, hand_count: Size) -> Step {
 // These are all the hands from `first` up to `end` that may get some of the group, in order.
 pub spec fn are_owners(
   terms: Terms,
-  hands: [Size],
+  seating: [Size],
   counters: [Counter],
   group: Group,
   owners: [Owner],
@@ -279,7 +282,7 @@ pub spec fn are_owners(
   end: Int,
 ) -> Bool {
   (every at, owner in owners {
-    is_owner(terms, hands, counters, group, owner)
+    is_owner(terms, seating, counters, group, owner)
       and owner.first_hand == after_owners(owners, at, first)
   }) and none_may_hold(terms.holdings, group.cards, after_owners(owners, owners.size, first), end)
 }
@@ -291,15 +294,15 @@ pub spec fn after_owners(owners: [Owner], count: Int, first: Int) -> Int {
 
 pub spec fn is_owner(
   terms: Terms,
-  hands: [Size],
+  seating: [Size],
   counters: [Counter],
   group: Group,
   owner: Owner,
 ) -> Bool {
   opaque
   owner.first_hand <= owner.hand < terms.holdings.open.size
-    and owner.seat < hands.size
-    and hands[owner.seat] == owner.hand
+    and owner.seat < seating.size
+    and seating[owner.seat] == owner.hand
     and group.cards & ~terms.holdings.open[owner.hand] == 0
     and none_may_hold(terms.holdings, group.cards, owner.first_hand, owner.hand)
     and owner.first_counter <= owner.end_counter <= counters.size
@@ -308,7 +311,7 @@ pub spec fn is_owner(
 
 pub spec fn has_owners(
   terms: Terms,
-  hands: [Size],
+  seating: [Size],
   all: [Owner],
   counters: [Counter],
   step: Step,
@@ -318,7 +321,7 @@ pub spec fn has_owners(
   owners = all[step.first_owner..step.end_owner]
   hand_count = terms.holdings.known.size
   terms.suit(step.turn())
-    and are_owners(terms, hands, counters, step.turn(), owners, step.first_hand, hand_count)
+    and are_owners(terms, seating, counters, step.turn(), owners, step.first_hand, hand_count)
     and owners[0].hand == step.hand
     and (step.is_single_card
       or (step.end_hand == (if owners.size <= 2 { hand_count } else { step.hand + 1 })

@@ -34,7 +34,7 @@ fn two_suits() -> Plan {
 
 fn Plan.owning_hands(self) -> List<List<Size>> {
   openers = @steps.filter(step => step.opens_group())
-  openers.map(step => @owners[step.first_owner..step.end_owner].map(owner => @hands[owner.seat]))
+  openers.map(step => @owners[step.first_owner..step.end_owner].map(owner => @seating[owner.seat]))
 }
 
 fn Plan.first_shares(self, group: Group, owner: Owner, states: [Row]) -> (Int, Int) {

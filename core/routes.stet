@@ -96,7 +96,7 @@ pub simd fn Routes.of(graph: Graph, layout: Layout) -> Routes? {
     return none
   }
 
-  proof seats_are_few(graph, graph.paths.hands.size)
+  proof seats_are_few(graph, graph.paths.seating.size)
   (prefixes, first_path) = try list_prefixes(graph, max_routes)
   proof paths_are_listed(graph, prefixes, first_path)
   first_indexes = first_indexes_of(graph, prefixes, first_path)
@@ -289,7 +289,7 @@ inline fn read_others(
     edit draft = drafts[number]
     prefix = prefixes[draft.prefix]
     if role is :chooses_owner {
-      draft.certain[graph.paths.hands[graph.paths.edges[prefix.edge].share]] |= step.group
+      draft.certain[graph.paths.seating[graph.paths.edges[prefix.edge].share]] |= step.group
     }
 
     draft.prefix = prefix.before

@@ -33,25 +33,25 @@ pub inline fn Step.opens_group(self) -> Bool { @first_hand == 0 }
 
 pub spec fn Step.turn(self) -> Group { Group { cards: @group, later: @later } }
 
-// `hands` has the hand that's in each seat.
-pub spec fn are_seated(holdings: Holdings, hands: [Size]) -> Bool {
-  (every hand in hands { hand < holdings.known.size }) and every a in 0..hands.size {
-    every b in 0..a { hands[b] < hands[a] }
+// `seating` has the hand that's in each seat.
+pub spec fn are_seated(holdings: Holdings, seating: [Size]) -> Bool {
+  (every hand in seating { hand < holdings.known.size }) and every a in 0..seating.size {
+    every b in 0..a { seating[b] < seating[a] }
   }
 }
 
 // The steps deal every contested card, and offer it to every hand that may hold it.
-pub spec fn are_steps(holdings: Holdings, hands: [Size], steps: [Step]) -> Bool {
+pub spec fn are_steps(holdings: Holdings, seating: [Size], steps: [Step]) -> Bool {
   opaque
   holdings.is_sound()
-    and are_seated(holdings, hands)
+    and are_seated(holdings, seating)
     and progress_at(holdings, steps, steps.size) == Progress { left: 0 }
     and every at, step in steps {
-      is_step(holdings, hands, step) and step.goes_on_from(progress_at(holdings, steps, at))
+      is_step(holdings, seating, step) and step.goes_on_from(progress_at(holdings, steps, at))
     }
 }
 
-pub spec fn is_step(holdings: Holdings, hands: [Size], step: Step) -> Bool {
+pub spec fn is_step(holdings: Holdings, seating: [Size], step: Step) -> Bool {
   opaque
   hand_count = holdings.known.size
   step.group != 0
@@ -60,8 +60,8 @@ pub spec fn is_step(holdings: Holdings, hands: [Size], step: Step) -> Bool {
     and step.is_single_card == (step.group.count_ones() == 1)
     and step.first_hand <= step.hand < step.end_hand <= hand_count
     and step.closes_group == (step.end_hand == hand_count)
-    and step.seat < hands.size
-    and hands[step.seat] == step.hand
+    and step.seat < seating.size
+    and seating[step.seat] == step.hand
     and step.group & ~holdings.open[step.hand] == 0
     and if step.is_single_card {
       step.first_hand == 0 and step.end_hand == hand_count and step.last_hand is none

@@ -39,7 +39,7 @@ pub inline fn write_deals<seats, max_lanes>(
   indexes: [i128],
   edit deals: [Cards],
 ) {
-  require indexes.size <= max_lanes, graph.paths.hands.size <= seats
+  require indexes.size <= max_lanes, graph.paths.seating.size <= seats
   proved require deals.size == indexes.size * graph.hand_count()
   proved require layout.is_for(graph), every index in indexes { 0 <= index < graph.count }
   claim are_written(graph, indexes, deals)
@@ -312,14 +312,14 @@ inline fn Walks.add_singles<max_lanes, seats>(
 
   for lane in 0..indexes.size {
     invariant every each, index in indexes {
-      every seat, hand in graph.paths.hands {
+      every seat, hand in graph.paths.seating {
         is_singled(graph, deal_at(graph, index), at + Int(each < lane), hand, singles[seat][each])
       }
     }
 
     spec was = singles
     singles[graph.paths.edges[@edges[lane]].share][lane] |= stage.step.group
-    prove every seat, hand in graph.paths.hands {
+    prove every seat, hand in graph.paths.seating {
       is_singled(graph, deal_at(graph, indexes[lane]), at + 1, hand, singles[seat][lane])
     } by {
       single_is_found(
@@ -392,25 +392,30 @@ inline fn write_singles<seats, max_lanes>(
   proved require deals.size == indexes.size * known.size
   claim are_written(graph, indexes, deals)
 
-  hands = graph.paths.holdings.known.size
+  hand_count = graph.paths.holdings.known.size
   prove every lane, index in indexes {
-    every hand in 0..hands {
-      lacks_singles(graph, deal_at(graph, index), hand, cell(deals, hands, lane, hand))
+    every hand in 0..hand_count {
+      lacks_singles(graph, deal_at(graph, index), hand, cell(deals, hand_count, lane, hand))
     }
   } by {
     only_singles_are_left(graph, deal_at(graph, index), hand)
   }
 
-  for seat, hand in graph.paths.hands {
+  for seat, hand in graph.paths.seating {
     proof seats_differ(graph, seat, seat)
     prove every done in 0..seat {
-      graph.paths.hands[done] != hand and graph.paths.hands[done] < hands
+      graph.paths.seating[done] != hand and graph.paths.seating[done] < hand_count
     }
 
     for lane in 0..indexes.size {
       invariant every each, index in indexes {
-        every any_hand in 0..hands {
-          lacks_singles(graph, deal_at(graph, index), any_hand, cell(deals, hands, each, any_hand))
+        every any_hand in 0..hand_count {
+          lacks_singles(
+            graph,
+            deal_at(graph, index),
+            any_hand,
+            cell(deals, hand_count, each, any_hand),
+          )
         }
       }
 
@@ -424,10 +429,16 @@ inline fn write_singles<seats, max_lanes>(
         graph,
         deal_at(graph, indexes[lane]),
         hand,
-        cell(deals, hands, lane, hand),
+        cell(deals, hand_count, lane, hand),
         singles[seat][lane],
       )
-      put(edit deals, hands, lane, hand, get(deals, hands, lane, hand) | singles[seat][lane])
+      put(
+        edit deals,
+        hand_count,
+        lane,
+        hand,
+        get(deals, hand_count, lane, hand) | singles[seat][lane],
+      )
     }
   }
 

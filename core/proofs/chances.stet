@@ -34,8 +34,8 @@ pub spec fn Goal.kept_of(self, graph: Graph, deal: [Cards]) -> Cards {
   if not @is_in(graph) { return 0 }
   step = graph.paths.steps[@stage]
   if not step.is_single_card { return step.pool_in(deal) & ~step.taken_in(deal) }
-  if 0 <= @seat < graph.paths.hands.size {
-    held_by(deal, graph.paths.hands[@seat]) & step.group
+  if 0 <= @seat < graph.paths.seating.size {
+    held_by(deal, graph.paths.seating[@seat]) & step.group
   } else {
     0
   }
@@ -562,20 +562,20 @@ proof fn deal_is_followed(graph: Graph, goal: Goal, deal: [Cards], at: Int) {
   goal_is_ahead(graph, goal, at)
   if step.group == goal.group(graph) {
     if step.is_single_card {
-      if 0 <= goal.seat < paths.hands.size {
+      if 0 <= goal.seat < paths.seating.size {
         seats_differ(graph, goal.seat, edge.share)
         one_hand_has_card(
           paths.holdings,
           deal,
           step.group,
-          paths.hands[edge.share],
-          paths.hands[goal.seat],
+          paths.seating[edge.share],
+          paths.seating[goal.seat],
         )
       }
     } else {
       rank_is_a_choice(paths, deal, at)
       subset_comes_back(step.pool_in(deal), step.taken_in(deal))
-      step_divides_pool(paths.holdings, paths.hands, step, deal)
+      step_divides_pool(paths.holdings, paths.seating, step, deal)
     }
   }
 }

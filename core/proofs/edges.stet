@@ -2,7 +2,7 @@ part of edges
 
 // The choice that an edge with this share stands for.
 spec fn choice_of(plan: Plan, step: Step, share: Int) -> Int {
-  if step.is_single_card and 0 <= share < plan.hands.size { plan.hands[share] } else { share }
+  if step.is_single_card and 0 <= share < plan.seating.size { plan.seating[share] } else { share }
 }
 
 // These are the edges that the state needs for the choices from `low` up to `high`.
@@ -16,13 +16,13 @@ spec fn are_moves(
   next: [State],
 ) -> Bool {
   opaque
-  are_node_edges(plan.terms.holdings, plan.hands, step, here.pool, edges)
+  are_node_edges(plan.terms.holdings, plan.seating, step, here.pool, edges)
     and (every edge in edges {
       leads_on(plan, step, here, edge, next) and low <= choice_of(plan, step, edge.share) < high
     })
     and every deal: List<Cards> {
       if is_on_course(plan, step, here, deal) and low <= choice_in(step, deal) < high {
-        any edge in edges { gives(plan.hands, step, edge.share, deal) }
+        any edge in edges { gives(plan.seating, step, edge.share, deal) }
       }
     }
 }
@@ -108,7 +108,7 @@ proof fn moves_grow(
   require every deal: List<Cards> {
     if is_on_course(plan, step, here, deal) and range.0 <= choice_in(step, deal) < range.1 {
       was_range.0 <= choice_in(step, deal) < was_range.1
-        or (is_added and gives(plan.hands, step, share, deal))
+        or (is_added and gives(plan.seating, step, share, deal))
     }
   }
 
@@ -223,7 +223,7 @@ proof fn taker_is_added(
   owner_at(plan, step, at)
   prove every deal: List<Cards> {
     if is_on_course(plan, step, here, deal) and low <= choice_in(step, deal) < was_low {
-      is_added and gives(plan.hands, step, seat, deal)
+      is_added and gives(plan.seating, step, seat, deal)
     }
   } by {
     choice_is_owner(plan, step, here, deal)

@@ -136,7 +136,7 @@ spec fn describe(plan: Plan, sheets: [Sheet], paths: Paths) -> Bool {
   opaque
   plan.is_sound()
     and paths.holdings == plan.terms.holdings
-    and paths.hands == plan.hands
+    and paths.seating == plan.seating
     and paths.steps == plan.steps
     and paths.layers.size == plan.steps.size
     and are_finished(plan, sheets, paths.layers, paths.edges, paths.start)
@@ -319,7 +319,7 @@ proof fn node_in_sheet(plan: Plan, sheets: [Sheet], paths: Paths, at: Int, numbe
 
 proof fn sheets_match(plan: Plan, sheets: [Sheet], paths: Paths) {
   require describe(plan, sheets, paths)
-  claim plan.is_sound(), paths.holdings == plan.terms.holdings, paths.hands == plan.hands
+  claim plan.is_sound(), paths.holdings == plan.terms.holdings, paths.seating == plan.seating
   claim paths.steps == plan.steps,
     paths.layers.size == plan.steps.size,
     sheets.size == plan.steps.size + 1
@@ -344,7 +344,7 @@ proof fn node_is_sound(plan: Plan, sheets: [Sheet], paths: Paths, at: Int, numbe
     (step, next) = (plan.steps[at], sheets[at].next)
     (found, linked) = (node.edges_in(sheets[at].edges), node.edges_in(paths.edges))
     pool = step.pool_size(state.pool)
-    prove are_node_edges(paths.holdings, paths.hands, step, pool, linked)
+    prove are_node_edges(paths.holdings, paths.seating, step, pool, linked)
 
     prove every each, edge in linked {
       paths.is_node(at + 1, edge.node(), edge.left_after(step))
@@ -399,7 +399,7 @@ proof fn deal_moves_on(plan: Plan, sheets: [Sheet], paths: Paths, deal: [Cards],
     (found, linked) = (node.edges_in(sheets[at].edges), node.edges_in(paths.edges))
     prove here.pool == step.pool_in(deal).count_ones()
     if edge == 0 {
-      prove every each in 0..found.size { not gives(plan.hands, step, found[each].share, deal) }
+      prove every each in 0..found.size { not gives(plan.seating, step, found[each].share, deal) }
 
       unfold is_on_course(plan, step, here, deal)
     } else {
@@ -407,7 +407,7 @@ proof fn deal_moves_on(plan: Plan, sheets: [Sheet], paths: Paths, deal: [Cards],
       prove is_edge_to(taken, sheets[at + 1].nodes, paths.edges[edge])
         and leads_on(plan, step, here, taken, next)
       moves.move_is_tracked(plan, step, here, taken.share, next[taken.target].words, deal)
-      share_leaves_pool(paths.holdings, paths.hands, step, taken.share, deal)
+      share_leaves_pool(paths.holdings, paths.seating, step, taken.share, deal)
     }
   }
 }
@@ -455,7 +455,7 @@ proof fn paths_lead_to_deal(plan: Plan, sheets: [Sheet], paths: Paths, deal: [Ca
 }
 
 proof fn sheets_are_paths(plan: Plan, sheets: [Sheet], paths: Paths) {
-  require plan.is_sound(), paths.holdings == plan.terms.holdings, paths.hands == plan.hands
+  require plan.is_sound(), paths.holdings == plan.terms.holdings, paths.seating == plan.seating
   require paths.steps == plan.steps, paths.layers.size == plan.steps.size
   require are_finished(plan, sheets, paths.layers, paths.edges, paths.start)
   claim paths.is_sound(), every deal: List<Cards> { paths.lead_to(deal) == plan.terms.accept(deal) }

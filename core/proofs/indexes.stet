@@ -20,9 +20,9 @@ proof fn step_is_read(graph: Graph, deal: [Cards], at: Size) {
 
   path_step(paths, at)
   deal_edge(paths, deal, at)
-  unfold steps.is_step(paths.holdings, paths.hands, step)
+  unfold steps.is_step(paths.holdings, paths.seating, step)
   if not step.is_single_card {
-    steps.step_divides_pool(paths.holdings, paths.hands, step, deal)
+    steps.step_divides_pool(paths.holdings, paths.seating, step, deal)
   }
 }
 

@@ -2,15 +2,15 @@ part of layout
 
 // The turn has what the hand does at this stage and later, and picks only from these cards.
 spec fn Turn.is_from(self, graph: Graph, at: Int, hand: Int, cards: Cards) -> Bool {
-  hands = graph.paths.hands
+  seating = graph.paths.seating
   @picks_from == picks_from(graph.stages, at, hand)
     and @gets_rest_of == rests_from(graph.stages, at, hand)
     and @picks_from & ~cards == 0
-    and @is_seated(hands, hand)
+    and @is_seated(seating, hand)
 }
 
-spec fn Turn.is_seated(self, hands: [Size], hand: Int) -> Bool {
-  (@picks_from == 0 and @seat == 0) or (@seat < hands.size and hands[@seat] == hand)
+spec fn Turn.is_seated(self, seating: [Size], hand: Int) -> Bool {
+  (@picks_from == 0 and @seat == 0) or (@seat < seating.size and seating[@seat] == hand)
 }
 
 spec fn Turn.is_placed(self, places: Places) -> Bool {
@@ -130,9 +130,9 @@ proof fn turns_grow(
 proof fn turns_are_for(layout: Layout, graph: Graph) {
   require layout.is_for(graph)
 
-  hands = graph.paths.hands
+  seating = graph.paths.seating
   claim layout.turns.size == graph.paths.holdings.known.size
-  claim every hand, turn in layout.turns { turn.is_seated(hands, hand) }
+  claim every hand, turn in layout.turns { turn.is_seated(seating, hand) }
 }
 
 proof fn turn_is_for(layout: Layout, graph: Graph, hand: Int) {
@@ -322,7 +322,7 @@ proof fn pool_is_picked_from(layout: Layout, graph: Graph, deal: [Cards], at: In
 
   stage_at(graph, at)
   prove step.pool_in(deal) == step.group & ~held_before(deal, hand) by {
-    step_divides_pool(graph.paths.holdings, graph.paths.hands, step, deal)
+    step_divides_pool(graph.paths.holdings, graph.paths.seating, step, deal)
   }
 
   stage_is_ahead(graph, at, hand)

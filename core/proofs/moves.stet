@@ -9,7 +9,7 @@ spec fn acts(plan: Plan, step: Step, hand: Int) -> Bool {
 
 spec fn cards_for(plan: Plan, step: Step, here: State, share: Int, hand: Int) -> Int {
   if step.is_single_card {
-    return Int(0 <= share < plan.hands.size and plan.hands[share] == hand)
+    return Int(0 <= share < plan.seating.size and plan.seating[share] == hand)
   }
 
   if hand == step.hand { share } else { here.pool - share }
@@ -74,9 +74,9 @@ pub proof fn owner_at(plan: Plan, step: Step, at: Int) {
   owner = plan.owners[at]
   claim step.first_owner < step.end_owner <= plan.owners.size
   claim plan.terms.suit(step.turn()), plan.terms.is_sound()
-  claim is_step(holdings, plan.hands, step), are_seated(holdings, plan.hands)
+  claim is_step(holdings, plan.seating, step), are_seated(holdings, plan.seating)
   claim step.first_hand <= hand_after(plan, step, at) <= owner.hand < hand_count
-  claim owner.seat < plan.hands.size, plan.hands[owner.seat] == owner.hand
+  claim owner.seat < plan.seating.size, plan.seating[owner.seat] == owner.hand
   claim step.group & ~holdings.open[owner.hand] == 0, holdings.open[owner.hand] & step.group != 0
   claim none_may_hold(holdings, step.group, hand_after(plan, step, at), owner.hand)
   claim if at + 1 == step.end_owner {
@@ -104,8 +104,8 @@ pub proof fn owner_at(plan: Plan, step: Step, at: Int) {
 
   claim step.closes_group == (step.end_hand == hand_count), step.group & ~holdings.contested == 0
 
-  unfold has_owners(plan.terms, plan.hands, plan.owners, plan.counters, step)
-  prove is_owner(plan.terms, plan.hands, plan.counters, step.turn(), owner)
+  unfold has_owners(plan.terms, plan.seating, plan.owners, plan.counters, step)
+  prove is_owner(plan.terms, plan.seating, plan.counters, step.turn(), owner)
   if at > step.first_owner { owner_at(plan, step, at - 1) }
 }
 
@@ -436,7 +436,9 @@ pub proof fn move_is_tracked(
   (terms, hand_count) = (plan.terms, plan.terms.holdings.known.size)
   after = step.progress_after(hand_count)
 
-  require is_planned(plan, step), terms.holdings.admits(deal), gives(plan.hands, step, share, deal)
+  require is_planned(plan, step),
+    terms.holdings.admits(deal),
+    gives(plan.seating, step, share, deal)
   require is_tracked(terms, step.progress_before(), here.words, deal),
     here.pool == step.pool_in(deal).count_ones()
   require is_allowed(plan, step, here, share), is_outcome(plan, step, here, share, words)
@@ -462,7 +464,9 @@ proof fn hand_is_tracked(
   (terms, hand_count) = (plan.terms, plan.terms.holdings.known.size)
   (held, left) = (held_by(deal, hand), step.progress_before().ahead_of(hand))
 
-  require is_planned(plan, step), terms.holdings.admits(deal), gives(plan.hands, step, share, deal)
+  require is_planned(plan, step),
+    terms.holdings.admits(deal),
+    gives(plan.seating, step, share, deal)
   require is_tracked(terms, step.progress_before(), here.words, deal),
     here.pool == step.pool_in(deal).count_ones()
   require is_allowed(plan, step, here, share),
@@ -471,7 +475,7 @@ proof fn hand_is_tracked(
 
   claim terms.track(hand, step.progress_after(hand_count).ahead_of(hand), words, held)
 
-  steps.cards_ahead(terms.holdings, plan.hands, step, hand)
+  steps.cards_ahead(terms.holdings, plan.seating, step, hand)
 
   if acts(plan, step, hand) {
     share_is_given(plan, step, here, share, deal, hand)
@@ -494,16 +498,16 @@ proof fn share_is_given(
 ) {
   require is_planned(plan, step),
     plan.terms.holdings.admits(deal),
-    gives(plan.hands, step, share, deal)
+    gives(plan.seating, step, share, deal)
   require here.pool == step.pool_in(deal).count_ones(), acts(plan, step, hand)
   claim (held_by(deal, hand) & step.group).count_ones() == cards_for(plan, step, here, share, hand)
 
   owner_at(plan, step, step.first_owner)
   if step.is_single_card {
-    steps.one_hand_has_card(plan.terms.holdings, deal, step.group, plan.hands[share], hand)
+    steps.one_hand_has_card(plan.terms.holdings, deal, step.group, plan.seating[share], hand)
   } else {
     who_acts(plan, step)
-    steps.step_divides_pool(plan.terms.holdings, plan.hands, step, deal)
+    steps.step_divides_pool(plan.terms.holdings, plan.seating, step, deal)
   }
 }
 

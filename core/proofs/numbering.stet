@@ -49,22 +49,22 @@ spec fn deal_on(graph: Graph, at: Int, node: Node, way: Int, dealt: [Cards]) -> 
   (step, edge) = (graph.paths.steps[at], graph.paths.edges[number])
   (within, choices) =
     (way - graph.totals.before(graph.paths.edges, number), max(Int(edge.choices(step)), 1))
-  more = deal_step(graph.paths.hands, step, edge.share, within % choices, dealt)
+  more = deal_step(graph.paths.seating, step, edge.share, within % choices, dealt)
   deal_on(graph, at + 1, edge.node(), within / choices, more)
 }
 
 // Gives out a share, with the choice of cards that has this rank.
-spec fn deal_step(hands: [Size], step: Step, share: Int, chosen: Int, dealt: [Cards]) -> [Cards] {
+spec fn deal_step(seating: [Size], step: Step, share: Int, chosen: Int, dealt: [Cards]) -> [Cards] {
   opaque
-  if step.is_single_card { return give(dealt, taker(hands, share), step.group) }
+  if step.is_single_card { return give(dealt, taker(seating, share), step.group) }
   pool = step.pool_in(dealt)
   taken = subset_at(pool, share, chosen)
   more = give(dealt, step.hand, taken)
   if step.last_hand is some(last) { give(more, last, pool & ~taken) } else { more }
 }
 
-spec fn taker(hands: [Size], seat: Int) -> Int {
-  if 0 <= seat < hands.size { hands[seat] } else { 0 }
+spec fn taker(seating: [Size], seat: Int) -> Int {
+  if 0 <= seat < seating.size { seating[seat] } else { 0 }
 }
 
 spec fn give(dealt: [Cards], hand: Int, cards: Cards) -> [Cards] {
@@ -72,10 +72,17 @@ spec fn give(dealt: [Cards], hand: Int, cards: Cards) -> [Cards] {
 }
 
 // What `deal_step` gives one hand.
-spec fn gift(hands: [Size], step: Step, pool: Cards, share: Int, chosen: Int, hand: Int) -> Cards {
+spec fn gift(
+  seating: [Size],
+  step: Step,
+  pool: Cards,
+  share: Int,
+  chosen: Int,
+  hand: Int,
+) -> Cards {
   opaque
   if step.is_single_card {
-    return if taker(hands, share) == hand { step.group } else { 0 }
+    return if taker(seating, share) == hand { step.group } else { 0 }
   }
 
   taken = subset_at(pool, share, chosen)
@@ -181,36 +188,36 @@ proof fn pool_stays(dealt: [Cards], group: Cards, first: Int, past: Int) {
 // The share and the rank are among those that the step has to choose from.
 spec fn is_choice(
   holdings: Holdings,
-  hands: [Size],
+  seating: [Size],
   step: Step,
   pool: Cards,
   share: Int,
   chosen: Int,
 ) -> Bool {
-  is_step(holdings, hands, step)
-    and is_share(holdings, hands, step, pool.count_ones(), share)
+  is_step(holdings, seating, step)
+    and is_share(holdings, seating, step, pool.count_ones(), share)
     and (step.is_single_card or 0 <= chosen < binomial(pool.count_ones(), share))
 }
 
 proof fn step_gives(
   holdings: Holdings,
-  hands: [Size],
+  seating: [Size],
   step: Step,
   share: Int,
   chosen: Int,
   dealt: [Cards],
 ) {
-  require is_step(holdings, hands, step), dealt.size == holdings.known.size
+  require is_step(holdings, seating, step), dealt.size == holdings.known.size
 
-  more = deal_step(hands, step, share, chosen, dealt)
+  more = deal_step(seating, step, share, chosen, dealt)
   claim more.size == dealt.size
   claim every hand in 0..dealt.size {
-    more[hand] == dealt[hand] | gift(hands, step, step.pool_in(dealt), share, chosen, hand)
+    more[hand] == dealt[hand] | gift(seating, step, step.pool_in(dealt), share, chosen, hand)
   }
 }
 
-proof fn pool_is_free(holdings: Holdings, hands: [Size], step: Step, dealt: [Cards]) {
-  require is_step(holdings, hands, step), is_dealt_to(holdings, step.progress_before(), dealt)
+proof fn pool_is_free(holdings: Holdings, seating: [Size], step: Step, dealt: [Cards]) {
+  require is_step(holdings, seating, step), is_dealt_to(holdings, step.progress_before(), dealt)
   claim dealt.size == holdings.known.size,
     step.pool_in(dealt) == pool_at(dealt, step.group, dealt.size)
   claim every hand in step.first_hand..dealt.size { held_by(dealt, hand) & step.group == 0 }
@@ -224,7 +231,7 @@ proof fn pool_is_free(holdings: Holdings, hands: [Size], step: Step, dealt: [Car
 
 proof fn step_is_partial(
   holdings: Holdings,
-  hands: [Size],
+  seating: [Size],
   step: Step,
   share: Int,
   chosen: Int,
@@ -232,21 +239,21 @@ proof fn step_is_partial(
 ) {
   pool = step.pool_in(dealt)
 
-  require is_choice(holdings, hands, step, pool, share, chosen),
+  require is_choice(holdings, seating, step, pool, share, chosen),
     is_dealt_to(holdings, step.progress_before(), dealt)
 
-  more = deal_step(hands, step, share, chosen, dealt)
+  more = deal_step(seating, step, share, chosen, dealt)
   claim is_partial(holdings, more)
   claim held_before(dealt, dealt.size) & ~held_before(more, dealt.size) == 0
   claim if step.closes_group { step.group & ~held_before(more, dealt.size) == 0 }
 
-  pool_is_free(holdings, hands, step, dealt)
-  unfold is_step(holdings, hands, step)
-  unfold is_share(holdings, hands, step, pool.count_ones(), share)
-  unfold deal_step(hands, step, share, chosen, dealt)
+  pool_is_free(holdings, seating, step, dealt)
+  unfold is_step(holdings, seating, step)
+  unfold is_share(holdings, seating, step, pool.count_ones(), share)
+  unfold deal_step(seating, step, share, chosen, dealt)
   gone = held_before(dealt, dealt.size)
   if step.is_single_card {
-    gift_is_partial(holdings, dealt, hands[share], step.group)
+    gift_is_partial(holdings, dealt, seating[share], step.group)
   } else {
     taken = subset_at(pool, share, chosen)
     rank_comes_back(pool, share, chosen)
@@ -284,22 +291,22 @@ proof fn part_is_within(part: Cards, group: Cards, all: Cards) {
 
 proof fn gift_is_in_group(
   holdings: Holdings,
-  hands: [Size],
+  seating: [Size],
   step: Step,
   pool: Cards,
   share: Int,
   chosen: Int,
   hand: Int,
 ) {
-  require is_choice(holdings, hands, step, pool, share, chosen), pool & ~step.group == 0
+  require is_choice(holdings, seating, step, pool, share, chosen), pool & ~step.group == 0
 
-  given = gift(hands, step, pool, share, chosen, hand)
+  given = gift(seating, step, pool, share, chosen, hand)
   claim given & ~step.group == 0, step.first_hand <= hand < step.end_hand or given == 0
   claim step.group & step.later == 0, step.first_hand < step.end_hand <= holdings.known.size
 
-  unfold is_step(holdings, hands, step)
-  unfold is_share(holdings, hands, step, pool.count_ones(), share)
-  unfold gift(hands, step, pool, share, chosen, hand)
+  unfold is_step(holdings, seating, step)
+  unfold is_share(holdings, seating, step, pool.count_ones(), share)
+  unfold gift(seating, step, pool, share, chosen, hand)
   if not step.is_single_card {
     taken = subset_at(pool, share, chosen)
     rank_comes_back(pool, share, chosen)
@@ -311,7 +318,7 @@ proof fn gift_is_in_group(
 // A step moves its group from the cards that are ahead of a hand to those that it has been dealt.
 proof fn hand_moves_on(
   holdings: Holdings,
-  hands: [Size],
+  seating: [Size],
   step: Step,
   hand: Int,
   dealt: Cards,
@@ -322,7 +329,7 @@ proof fn hand_moves_on(
     (step.progress_before().ahead_of(hand), step.progress_after(holdings.known.size).ahead_of(hand))
   settled = if step.first_hand <= hand < step.end_hand { step.group } else { 0 }
 
-  require is_step(holdings, hands, step),
+  require is_step(holdings, seating, step),
     0 <= hand < holdings.known.size,
     dealt & was == 0,
     given & ~settled == 0
@@ -330,7 +337,7 @@ proof fn hand_moves_on(
   claim (dealt | given) & now == 0
   claim (dealt | given == held & ~now) == (dealt == held & ~was and given == held & settled)
 
-  cards_ahead(holdings, hands, step, hand)
+  cards_ahead(holdings, seating, step, hand)
   prove was == now | settled and now & settled == 0
   cards_move_on(was, now, settled, dealt, given, held)
 }
@@ -350,7 +357,7 @@ proof fn cards_move_on(
 
 proof fn step_is_dealt(
   holdings: Holdings,
-  hands: [Size],
+  seating: [Size],
   step: Step,
   share: Int,
   chosen: Int,
@@ -358,28 +365,28 @@ proof fn step_is_dealt(
 ) {
   pool = step.pool_in(dealt)
 
-  require is_choice(holdings, hands, step, pool, share, chosen),
+  require is_choice(holdings, seating, step, pool, share, chosen),
     is_dealt_to(holdings, step.progress_before(), dealt)
-  require hands.size <= 1 << 48,
+  require seating.size <= 1 << 48,
     dealt.size <= 1 << 48,
     0 <= share <= 64,
     0 <= chosen <= Int.max_value()
 
   (more, after) =
-    (deal_step(hands, step, share, chosen, dealt), step.progress_after(holdings.known.size))
+    (deal_step(seating, step, share, chosen, dealt), step.progress_after(holdings.known.size))
   claim is_dealt_to(holdings, after, more)
 
-  step_is_partial(holdings, hands, step, share, chosen, dealt)
-  step_gives(holdings, hands, step, share, chosen, dealt)
+  step_is_partial(holdings, seating, step, share, chosen, dealt)
+  step_gives(holdings, seating, step, share, chosen, dealt)
   prove every hand, held in more { held & after.ahead_of(hand) == 0 } by {
-    gift_is_in_group(holdings, hands, step, pool, share, chosen, hand)
+    gift_is_in_group(holdings, seating, step, pool, share, chosen, hand)
     hand_moves_on(
       holdings,
-      hands,
+      seating,
       step,
       hand,
       dealt[hand],
-      gift(hands, step, pool, share, chosen, hand),
+      gift(seating, step, pool, share, chosen, hand),
       0,
     )
   }
@@ -401,7 +408,7 @@ proof fn group_is_gone(contested: Cards, step: Step, was: Cards, now: Cards) {
 // A deal that starts with a step's outcome made that step's choice.
 proof fn start_has_gifts(
   holdings: Holdings,
-  hands: [Size],
+  seating: [Size],
   step: Step,
   share: Int,
   chosen: Int,
@@ -410,34 +417,34 @@ proof fn start_has_gifts(
 ) {
   pool = step.pool_in(dealt)
 
-  require is_choice(holdings, hands, step, pool, share, chosen),
+  require is_choice(holdings, seating, step, pool, share, chosen),
     is_dealt_to(holdings, step.progress_before(), dealt)
   require is_start_of(
-    deal_step(hands, step, share, chosen, dealt),
+    deal_step(seating, step, share, chosen, dealt),
     step.progress_after(holdings.known.size),
     deal,
   )
 
   claim is_start_of(dealt, step.progress_before(), deal)
   claim every hand in step.first_hand..step.end_hand {
-    held_by(deal, hand) & step.group == gift(hands, step, pool, share, chosen, hand)
+    held_by(deal, hand) & step.group == gift(seating, step, pool, share, chosen, hand)
   }
 
-  step_gives(holdings, hands, step, share, chosen, dealt)
+  step_gives(holdings, seating, step, share, chosen, dealt)
   prove every hand in 0..dealt.size {
     dealt[hand] == deal[hand] & ~step.progress_before().ahead_of(hand)
       and if step.first_hand <= hand < step.end_hand {
-        deal[hand] & step.group == gift(hands, step, pool, share, chosen, hand)
+        deal[hand] & step.group == gift(seating, step, pool, share, chosen, hand)
       }
   } by {
-    gift_is_in_group(holdings, hands, step, pool, share, chosen, hand)
+    gift_is_in_group(holdings, seating, step, pool, share, chosen, hand)
     hand_moves_on(
       holdings,
-      hands,
+      seating,
       step,
       hand,
       dealt[hand],
-      gift(hands, step, pool, share, chosen, hand),
+      gift(seating, step, pool, share, chosen, hand),
       deal[hand],
     )
   }
@@ -445,12 +452,12 @@ proof fn start_has_gifts(
 
 proof fn start_has_pool(
   holdings: Holdings,
-  hands: [Size],
+  seating: [Size],
   step: Step,
   dealt: [Cards],
   deal: [Cards],
 ) {
-  require is_step(holdings, hands, step),
+  require is_step(holdings, seating, step),
     is_start_of(dealt, step.progress_before(), deal),
     deal.size == holdings.known.size
   claim step.pool_in(dealt) == step.pool_in(deal)
@@ -458,7 +465,7 @@ proof fn start_has_pool(
   prove every hand in 0..step.first_hand {
     held_by(dealt, hand) & step.group == held_by(deal, hand) & step.group
   } by {
-    cards_ahead(holdings, hands, step, hand)
+    cards_ahead(holdings, seating, step, hand)
   }
 
   pools_agree(dealt, deal, step.group, step.first_hand)
@@ -466,7 +473,7 @@ proof fn start_has_pool(
 
 proof fn start_makes_choice(
   holdings: Holdings,
-  hands: [Size],
+  seating: [Size],
   step: Step,
   share: Int,
   chosen: Int,
@@ -475,29 +482,29 @@ proof fn start_makes_choice(
 ) {
   pool = step.pool_in(dealt)
 
-  require is_choice(holdings, hands, step, pool, share, chosen),
+  require is_choice(holdings, seating, step, pool, share, chosen),
     is_dealt_to(holdings, step.progress_before(), dealt)
   require is_start_of(
-    deal_step(hands, step, share, chosen, dealt),
+    deal_step(seating, step, share, chosen, dealt),
     step.progress_after(holdings.known.size),
     deal,
   )
 
-  claim is_start_of(dealt, step.progress_before(), deal), gives(hands, step, share, deal)
+  claim is_start_of(dealt, step.progress_before(), deal), gives(seating, step, share, deal)
   claim step.is_single_card or rank_in(step, deal) == chosen
 
-  start_has_gifts(holdings, hands, step, share, chosen, dealt, deal)
-  start_has_pool(holdings, hands, step, dealt, deal)
-  unfold is_step(holdings, hands, step)
+  start_has_gifts(holdings, seating, step, share, chosen, dealt, deal)
+  start_has_pool(holdings, seating, step, dealt, deal)
+  unfold is_step(holdings, seating, step)
   if not step.is_single_card {
     rank_comes_back(pool, share, chosen)
-    unfold gift(hands, step, pool, share, chosen, step.hand)
+    unfold gift(seating, step, pool, share, chosen, step.hand)
   }
 }
 
 proof fn step_leaves_pool(
   holdings: Holdings,
-  hands: [Size],
+  seating: [Size],
   step: Step,
   share: Int,
   chosen: Int,
@@ -505,19 +512,19 @@ proof fn step_leaves_pool(
 ) {
   pool = step.pool_in(dealt)
 
-  require is_choice(holdings, hands, step, pool, share, chosen),
+  require is_choice(holdings, seating, step, pool, share, chosen),
     is_dealt_to(holdings, step.progress_before(), dealt)
 
   (more, after) =
-    (deal_step(hands, step, share, chosen, dealt), step.progress_after(holdings.known.size))
+    (deal_step(seating, step, share, chosen, dealt), step.progress_after(holdings.known.size))
   claim pool_at(more, after.group, after.next_hand).count_ones()
     == step.left_after(pool.count_ones(), share)
 
-  unfold is_step(holdings, hands, step)
+  unfold is_step(holdings, seating, step)
   if not step.closes_group {
     taken = subset_at(pool, share, chosen)
-    pool_is_free(holdings, hands, step, dealt)
-    unfold deal_step(hands, step, share, chosen, dealt)
+    pool_is_free(holdings, seating, step, dealt)
+    unfold deal_step(seating, step, share, chosen, dealt)
     rank_comes_back(pool, share, chosen)
     gift_is_held(dealt, step.hand, taken, step.end_hand)
     pool_stays(dealt, step.group, step.first_hand, step.end_hand)
@@ -573,17 +580,17 @@ proof fn dealing_ends(graph: Graph, at: Int, node: Node, way: Int, dealt: [Cards
     quotient_is_in_range(within, choices, totals.from(edge.node()))
     (chosen, rest) = (within % choices, within / choices)
     prove edge.pool == step.pool_in(dealt).count_ones()
-    prove is_choice(paths.holdings, paths.hands, step, step.pool_in(dealt), edge.share, chosen)
-    step_is_dealt(paths.holdings, paths.hands, step, edge.share, chosen, dealt)
-    step_leaves_pool(paths.holdings, paths.hands, step, edge.share, chosen, dealt)
+    prove is_choice(paths.holdings, paths.seating, step, step.pool_in(dealt), edge.share, chosen)
+    step_is_dealt(paths.holdings, paths.seating, step, edge.share, chosen, dealt)
+    step_leaves_pool(paths.holdings, paths.seating, step, edge.share, chosen, dealt)
     dealing_ends(
       graph,
       at + 1,
       edge.node(),
       rest,
-      deal_step(paths.hands, step, edge.share, chosen, dealt),
+      deal_step(paths.seating, step, edge.share, chosen, dealt),
     )
-    start_makes_choice(paths.holdings, paths.hands, step, edge.share, chosen, dealt, deal)
+    start_makes_choice(paths.holdings, paths.seating, step, edge.share, chosen, dealt, deal)
     deal_takes_edge(graph, at, node, left, number, deal)
   }
 }
@@ -595,7 +602,7 @@ proof fn deal_takes_edge(graph: Graph, at: Int, node: Node, left: Int, number: I
   require node.first_edge <= number <= node.last_edge(),
     number < paths.edges.size,
     paths.holdings.admits(deal)
-  require gives(paths.hands, paths.steps[at], paths.edges[number].share, deal)
+  require gives(paths.seating, paths.steps[at], paths.edges[number].share, deal)
 
   claim paths.edge_from(node, paths.steps[at], deal) == number
 
@@ -603,7 +610,7 @@ proof fn deal_takes_edge(graph: Graph, at: Int, node: Node, left: Int, number: I
   found = paths.edge_from(node, paths.steps[at], deal)
   one_share_is_given(
     paths.holdings,
-    paths.hands,
+    paths.seating,
     paths.steps[at],
     paths.edges[found].share,
     paths.edges[number].share,
@@ -619,7 +626,7 @@ proof fn deal_has_gift(graph: Graph, at: Int, deal: [Cards], hand: Int) {
   (step, number) = (paths.steps[at], paths.edge_at(deal, at))
   claim 0 <= number < paths.edges.size
   claim gift(
-    paths.hands,
+    paths.seating,
     step,
     step.pool_in(deal),
     paths.edges[number].share,
@@ -630,11 +637,11 @@ proof fn deal_has_gift(graph: Graph, at: Int, deal: [Cards], hand: Int) {
   deal_edge(paths, deal, at)
   rank_is_a_choice(paths, deal, at)
   share = paths.edges[number].share
-  unfold is_step(paths.holdings, paths.hands, step)
+  unfold is_step(paths.holdings, paths.seating, step)
   if step.is_single_card {
-    one_hand_has_card(paths.holdings, deal, step.group, paths.hands[share], hand)
+    one_hand_has_card(paths.holdings, deal, step.group, paths.seating[share], hand)
   } else {
-    step_divides_pool(paths.holdings, paths.hands, step, deal)
+    step_divides_pool(paths.holdings, paths.seating, step, deal)
     subset_comes_back(step.pool_in(deal), step.taken_in(deal))
   }
 }
@@ -657,16 +664,16 @@ proof fn dealing_finds(graph: Graph, at: Int, dealt: [Cards], deal: [Cards]) {
     deal_edge(paths, deal, at)
     way_has_digits(paths, totals, deal, at)
     (step, share) = (paths.steps[at], paths.edges[paths.edge_at(deal, at)].share)
-    more = deal_step(paths.hands, step, share, rank_in(step, deal), dealt)
-    start_has_pool(paths.holdings, paths.hands, step, dealt, deal)
-    step_gives(paths.holdings, paths.hands, step, share, rank_in(step, deal), dealt)
+    more = deal_step(paths.seating, step, share, rank_in(step, deal), dealt)
+    start_has_pool(paths.holdings, paths.seating, step, dealt, deal)
+    step_gives(paths.holdings, paths.seating, step, share, rank_in(step, deal), dealt)
     prove every hand, held in more {
       held == deal[hand] & ~step.progress_after(deal.size).ahead_of(hand)
     } by {
       deal_has_gift(graph, at, deal, hand)
-      given = gift(paths.hands, step, step.pool_in(deal), share, rank_in(step, deal), hand)
+      given = gift(paths.seating, step, step.pool_in(deal), share, rank_in(step, deal), hand)
       prove dealt[hand] == deal[hand] & ~step.progress_before().ahead_of(hand)
-      hand_moves_on(paths.holdings, paths.hands, step, hand, dealt[hand], given, deal[hand])
+      hand_moves_on(paths.holdings, paths.seating, step, hand, dealt[hand], given, deal[hand])
     }
 
     dealing_finds(graph, at + 1, more, deal)

@@ -469,18 +469,18 @@ proof fn ways_are_settled(graph: Graph, at: Size, hand: Size, card: Card) {
 }
 
 proof fn single_has_odds(graph: Graph, at: Size, seat: Size, card: Card, count: Int) {
-  require at < graph.stages.size, seat < graph.paths.hands.size, 0 <= count <= graph.count
+  require at < graph.stages.size, seat < graph.paths.seating.size, 0 <= count <= graph.count
 
   (step, goal) = (graph.stages[at].step, Goal { stage: at, seat })
 
   require step.is_single_card, has(step.group, card)
 
   claim goal.deals_keeping(graph, only(card), count)
-    == deals_with(graph, graph.paths.hands[seat], card, count)
+    == deals_with(graph, graph.paths.seating[seat], card, count)
 
   unfold goal.deals_keeping(graph, only(card), count)
   if count > 0 {
-    held = held_by(deal_at(graph, count - 1), graph.paths.hands[seat])
+    held = held_by(deal_at(graph, count - 1), graph.paths.seating[seat])
     single_has_odds(graph, at, seat, card, count - 1)
     card_is_in(held, step.group, card)
     card_is_in(held & step.group, 0, card)
@@ -496,13 +496,13 @@ proof fn one_key_counts(goal: Goal, step: Step, deals: [i128], end: Int) {
 }
 
 proof fn seat_has_odds(graph: Graph, at: Size, seat: Size, card: Card, deals: [i128]) {
-  require at < graph.stages.size, seat < graph.paths.hands.size, are_sums(graph, at, deals)
+  require at < graph.stages.size, seat < graph.paths.seating.size, are_sums(graph, at, deals)
 
   (step, goal) = (graph.stages[at].step, Goal { stage: at, seat })
 
   require step.is_single_card, has(step.group, card)
 
-  claim item(deals, seat) == deals_with(graph, graph.paths.hands[seat], card, Int(graph.count))
+  claim item(deals, seat) == deals_with(graph, graph.paths.seating[seat], card, Int(graph.count))
 
   stage_at(graph, at)
   prove step.group.count_ones() == 1
@@ -515,7 +515,7 @@ proof fn seat_has_odds(graph: Graph, at: Size, seat: Size, card: Card, deals: [i
 proof fn unseated_has_none(graph: Graph, at: Size, hand: Size, card: Card, count: Int) {
   require at < graph.stages.size,
     0 <= count <= graph.count,
-    every seated in graph.paths.hands { seated != hand }
+    every seated in graph.paths.seating { seated != hand }
   require graph.stages[at].step.is_single_card, has(graph.stages[at].step.group, card)
   claim deals_with(graph, hand, card, count) == 0
 
@@ -533,7 +533,7 @@ proof fn card_is_settled(graph: Graph, at: Size, was: Odds, now: Odds) {
   group = graph.stages[at].step.group
 
   require now.is_changed_in(was, graph, group),
-    every hand in graph.paths.hands { now.is_right_in(graph, hand, group) }
+    every hand in graph.paths.seating { now.is_right_in(graph, hand, group) }
 
   claim now.are_settled(graph, at + 1)
 
@@ -542,7 +542,7 @@ proof fn card_is_settled(graph: Graph, at: Size, was: Odds, now: Odds) {
     every card in 0..64 { row[card] == settled_ways(graph, at + 1, hand, card) }
   } by {
     ways_are_settled(graph, at, hand, card)
-    if has(group, card) and every seated in graph.paths.hands { seated != hand } {
+    if has(group, card) and every seated in graph.paths.seating { seated != hand } {
       unseated_has_none(graph, at, hand, card, Int(graph.count))
     }
   }
@@ -579,7 +579,7 @@ proof fn card_is_shared(graph: Graph, deal: [Cards], at: Size, hand: Size, card:
   (pool, taken) = (step.pool_in(deal), step.taken_in(deal))
   stage_at(graph, at)
   turns.stage_describes(graph, deal, at)
-  step_divides_pool(graph.paths.holdings, graph.paths.hands, step, deal)
+  step_divides_pool(graph.paths.holdings, graph.paths.seating, step, deal)
   prove step.last_hand is none or step.end_hand == graph.hand_count()
 
   card_is_in(pool & ~taken, 0, card)

@@ -3,18 +3,18 @@ part of paths
 // What a share leaves of the pool is what the deal leaves.
 pub proof fn share_leaves_pool(
   holdings: Holdings,
-  hands: [Size],
+  seating: [Size],
   step: Step,
   share: Int,
   deal: [Cards],
 ) {
-  require is_step(holdings, hands, step), holdings.admits(deal), gives(hands, step, share, deal)
+  require is_step(holdings, seating, step), holdings.admits(deal), gives(seating, step, share, deal)
 
   after = step.progress_after(holdings.known.size)
   claim step.left_after(step.pool_in(deal).count_ones(), share)
     == pool_at(deal, after.group, after.next_hand).count_ones()
 
-  if not step.is_single_card { step_divides_pool(holdings, hands, step, deal) }
+  if not step.is_single_card { step_divides_pool(holdings, seating, step, deal) }
 }
 
 pub proof fn layers_rise(layers: [Layer], edge_count: Int, at: Int, later: Int) {
@@ -28,8 +28,8 @@ pub proof fn layers_rise(layers: [Layer], edge_count: Int, at: Int, later: Int) 
 pub proof fn path_step(paths: Paths, at: Int) {
   require paths.is_sound(), 0 <= at < paths.steps.size
   claim paths.layers.size == paths.steps.size, are_layers(paths.layers, paths.edges.size)
-  claim paths.holdings.is_sound(), are_seated(paths.holdings, paths.hands)
-  claim is_step(paths.holdings, paths.hands, paths.steps[at])
+  claim paths.holdings.is_sound(), are_seated(paths.holdings, paths.seating)
+  claim is_step(paths.holdings, paths.seating, paths.steps[at])
   claim progress_at(paths.holdings, paths.steps, at) == paths.steps[at].progress_before()
 
   unfold paths.is_sound()
@@ -49,7 +49,7 @@ pub proof fn node_edge(paths: Paths, at: Int, node: Node, left: Int, number: Int
     node.last_edge() < layer.end_edge <= paths.edges.size
   claim is_boundary(paths.edges, node.last_edge() + 1, layer.end_edge)
   claim edge.opens_node == (number == node.first_edge), edge.pool == step.pool_size(left)
-  claim is_share(paths.holdings, paths.hands, step, edge.pool, edge.share)
+  claim is_share(paths.holdings, paths.seating, step, edge.pool, edge.share)
   claim paths.is_node(at + 1, edge.node(), edge.left_after(step))
   claim not (root <= edge.node().last_edge() < layer.end_edge)
   claim every other in Int(node.first_edge)..node.last_edge() + 1 {
@@ -60,18 +60,18 @@ pub proof fn node_edge(paths: Paths, at: Int, node: Node, left: Int, number: Int
 // A step gives just one share in a deal.
 pub proof fn one_share_is_given(
   holdings: Holdings,
-  hands: [Size],
+  seating: [Size],
   step: Step,
   a: Int,
   b: Int,
   deal: [Cards],
 ) {
-  require is_step(holdings, hands, step), are_seated(holdings, hands), holdings.admits(deal)
-  require gives(hands, step, a, deal), gives(hands, step, b, deal)
+  require is_step(holdings, seating, step), are_seated(holdings, seating), holdings.admits(deal)
+  require gives(seating, step, a, deal), gives(seating, step, b, deal)
   claim a == b
 
   if step.is_single_card {
-    one_hand_has_card(holdings, deal, step.group, hands[a], hands[b])
+    one_hand_has_card(holdings, deal, step.group, seating[a], seating[b])
   }
 }
 
@@ -92,7 +92,7 @@ pub proof fn deal_reaches_node(paths: Paths, deal: [Cards], at: Int) {
     if edge != 0 {
       node_edge(paths, at - 1, paths.node_at(deal, at - 1), paths.left_at(deal, at - 1), edge)
       prove paths.edges[edge].pool == step.pool_in(deal).count_ones()
-      share_leaves_pool(paths.holdings, paths.hands, step, paths.edges[edge].share, deal)
+      share_leaves_pool(paths.holdings, paths.seating, step, paths.edges[edge].share, deal)
     }
   }
 }
@@ -113,11 +113,11 @@ pub proof fn deal_edge(paths: Paths, deal: [Cards], at: Int) {
   edge = paths.edges[number]
   claim paths.holdings.admits(deal),
     at < paths.layers.size,
-    is_step(paths.holdings, paths.hands, step)
+    is_step(paths.holdings, paths.seating, step)
   claim node != dead_end, paths.is_node(at, node, paths.left_at(deal, at))
   claim root <= paths.layers[at].first_edge <= node.first_edge <= number <= node.last_edge()
   claim node.last_edge() < paths.layers[at].end_edge <= paths.edges.size
-  claim gives(paths.hands, step, edge.share, deal), edge.pool == step.pool_in(deal).count_ones()
+  claim gives(paths.seating, step, edge.share, deal), edge.pool == step.pool_in(deal).count_ones()
   claim paths.node_at(deal, at + 1) == edge.node(), edge.opens_node == (number == node.first_edge)
 
   path_step(paths, at)

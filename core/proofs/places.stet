@@ -435,14 +435,14 @@ proof fn place_is_added(
 
 proof fn step_is_unplaced(
   holdings: Holdings,
-  hands: [Size],
+  seating: [Size],
   steps: [Step],
   at: Size,
   below: Below,
   placed: Cards,
   cards: Cards,
 ) {
-  require are_steps(holdings, hands, steps),
+  require are_steps(holdings, seating, steps),
     at < steps.size,
     are_placed_from(holdings, steps, at + 1, below, placed, cards)
 
@@ -450,7 +450,7 @@ proof fn step_is_unplaced(
   claim are_places(below, placed), step.group & step.later == 0
   claim placed == cards & if step.closes_group { step.later } else { step.group | step.later }
 
-  step_at(holdings, hands, steps, at)
+  step_at(holdings, seating, steps, at)
 }
 
 proof fn layout_is_kept(
@@ -522,7 +522,7 @@ proof fn rests_are_equal(group: Cards, a: Cards, b: Cards) {
 
 proof fn step_is_placed(
   holdings: Holdings,
-  hands: [Size],
+  seating: [Size],
   steps: [Step],
   at: Size,
   was: Below,
@@ -531,7 +531,7 @@ proof fn step_is_placed(
   placed: Cards,
   cards: Cards,
 ) {
-  require are_steps(holdings, hands, steps),
+  require are_steps(holdings, seating, steps),
     at < steps.size,
     are_placed_from(holdings, steps, at + 1, was, was_placed, cards)
 
@@ -546,8 +546,8 @@ proof fn step_is_placed(
 
   claim are_placed_from(holdings, steps, at, below, placed, cards)
 
-  step_at(holdings, hands, steps, at)
-  unfold is_step(holdings, hands, step)
+  step_at(holdings, seating, steps, at)
+  unfold is_step(holdings, seating, step)
   if step.closes_group {
     group_is_laid_out(was, was_placed, below, placed, cards, step)
     prove every next in at + 1..steps.size {
@@ -558,7 +558,7 @@ proof fn step_is_placed(
       layout_is_kept(was, was_placed, below, placed, group, steps[next])
     }
   } else {
-    step_at(holdings, hands, steps, at + 1)
+    step_at(holdings, seating, steps, at + 1)
     rests_are_equal(step.group, step.later, steps[at + 1].later)
   }
 }

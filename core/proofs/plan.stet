@@ -8,24 +8,24 @@ spec fn are_by_hand(limits: [OpenLimit]) -> Bool {
 
 spec fn is_run(
   holdings: Holdings,
-  hands: [Size],
+  seating: [Size],
   limits: [OpenLimit],
   hand: Int,
   run: Run,
 ) -> Bool {
   0 <= hand < holdings.open.size
-    and (holdings.open[hand] == 0 or (run.seat < hands.size and hands[run.seat] == hand))
+    and (holdings.open[hand] == 0 or (run.seat < seating.size and seating[run.seat] == hand))
     and counters.is_run_of(limits, hand, run.start, run.end)
 }
 
-spec fn are_runs(holdings: Holdings, hands: [Size], limits: [OpenLimit], runs: [Run]) -> Bool {
+spec fn are_runs(holdings: Holdings, seating: [Size], limits: [OpenLimit], runs: [Run]) -> Bool {
   runs.size == holdings.open.size
-    and every hand, run in runs { is_run(holdings, hands, limits, hand, run) }
+    and every hand, run in runs { is_run(holdings, seating, limits, hand, run) }
 }
 
-spec fn are_steps_to(holdings: Holdings, hands: [Size], steps: [Step], end: Progress) -> Bool {
+spec fn are_steps_to(holdings: Holdings, seating: [Size], steps: [Step], end: Progress) -> Bool {
   progress_at(holdings, steps, steps.size) == end and every at, step in steps {
-    is_step(holdings, hands, step) and step.goes_on_from(progress_at(holdings, steps, at))
+    is_step(holdings, seating, step) and step.goes_on_from(progress_at(holdings, steps, at))
   }
 }
 
@@ -152,21 +152,21 @@ proof fn cards_need_owners(holdings: Holdings, group: Cards, deal: [Cards]) {
 
 proof fn owners_are_kept(
   terms: Terms,
-  hands: [Size],
+  seating: [Size],
   was_owners: [Owner],
   was_counters: [Counter],
   owners: [Owner],
   counters: [Counter],
   step: Step,
 ) {
-  require has_owners(terms, hands, was_owners, was_counters, step)
+  require has_owners(terms, seating, was_owners, was_counters, step)
   require was_owners.is_prefix_of(owners), was_counters.is_prefix_of(counters)
-  claim has_owners(terms, hands, owners, counters, step)
+  claim has_owners(terms, seating, owners, counters, step)
 }
 
 proof fn step_is_sound(
   terms: Terms,
-  hands: [Size],
+  seating: [Size],
   owners: [Owner],
   counters: [Counter],
   group: Group,
@@ -179,22 +179,22 @@ proof fn step_is_sound(
   step = step_for(group, owners, at, hand_count)
 
   require at < owners.size, terms.suit(group), next_hand == 0 or group.cards.count_ones() != 1
-  require are_owners(terms, hands, counters, group, owners[at..], next_hand, hand_count)
+  require are_owners(terms, seating, counters, group, owners[at..], next_hand, hand_count)
 
-  claim is_step(terms.holdings, hands, step), has_owners(terms, hands, owners, counters, step)
+  claim is_step(terms.holdings, seating, step), has_owners(terms, seating, owners, counters, step)
   claim step.goes_on_from(progress_in(group, next_hand))
   claim step.end_hand == hand_count
     or (at + 2 < owners.size
       and group.cards.count_ones() != 1
       and step.end_hand == owners[at].hand + 1
-      and are_owners(terms, hands, counters, group, owners[at + 1..], step.end_hand, hand_count))
+      and are_owners(terms, seating, counters, group, owners[at + 1..], step.end_hand, hand_count))
 }
 
-proof fn one_more_step(holdings: Holdings, hands: [Size], steps: [Step], step: Step) {
+proof fn one_more_step(holdings: Holdings, seating: [Size], steps: [Step], step: Step) {
   progress = progress_at(holdings, steps, steps.size)
 
-  require are_steps_to(holdings, hands, steps, progress)
-  require is_step(holdings, hands, step), step.goes_on_from(progress)
+  require are_steps_to(holdings, seating, steps, progress)
+  require is_step(holdings, seating, step), step.goes_on_from(progress)
 
-  claim are_steps_to(holdings, hands, steps + [step], step.progress_after(holdings.known.size))
+  claim are_steps_to(holdings, seating, steps + [step], step.progress_after(holdings.known.size))
 }

@@ -11,7 +11,7 @@ spec fn span_of(graph: Graph, firsts: [u64], number: Int) -> Span {
 spec fn has_room(graph: Graph) -> Bool {
   graph.count < 1 << 63
     and graph.paths.holdings.known.size <= max_hands
-    and graph.paths.hands.size <= max_hands
+    and graph.paths.seating.size <= max_hands
 }
 
 spec fn are_firsts(firsts: [u64], count: Int) -> Bool {
@@ -45,7 +45,7 @@ spec fn are_certain(graph: Graph, deal: [Cards], at: Int, certain: [Cards; max_h
 
 spec fn are_filled(graph: Graph, deal: [Cards], at: Int, filled: [u8; max_hands]) -> Bool {
   opaque
-  every seat, hand in graph.paths.hands {
+  every seat, hand in graph.paths.seating {
     seat < max_hands and filled[seat] == width_ahead(graph, deal, at, hand)
   }
 }
@@ -190,17 +190,17 @@ spec fn are_picks<max_lanes>(
   at: Int,
   picks: [[u64; max_lanes]; max_hands],
 ) -> Bool {
-  graph.paths.hands.size <= max_hands and every seat, hand in graph.paths.hands {
+  graph.paths.seating.size <= max_hands and every seat, hand in graph.paths.seating {
     is_row(graph, layout, indexes, at, hand, picks[seat])
   }
 }
 
 proof fn seats_are_few(graph: Graph, count: Int) {
-  hands = graph.paths.hands
+  seating = graph.paths.seating
 
-  require 0 <= count <= hands.size
+  require 0 <= count <= seating.size
 
-  claim count <= graph.paths.holdings.known.size, count == 0 or count - 1 <= hands[count - 1]
+  claim count <= graph.paths.holdings.known.size, count == 0 or count - 1 <= seating[count - 1]
 
   if count > 0 { seats_are_few(graph, count - 1) }
 }
@@ -298,12 +298,12 @@ proof fn draft_has_edge(
   require draft.is_at(graph, prefixes, span, at + 1)
 
   (stage, edge) = (graph.stages[at], graph.paths.edges[prefixes[draft.prefix].edge])
-  (step, hands) = (stage.step, graph.paths.hands)
+  (step, seating) = (stage.step, graph.paths.seating)
   claim draft.prefix < prefixes.size,
     prefixes[draft.prefix].edge < graph.paths.edges.size,
     step.seat < max_hands
   claim if stage.role is :chooses_owner {
-    edge.share < hands.size and hands[edge.share] < max_hands
+    edge.share < seating.size and seating[edge.share] < max_hands
   }
 
   claim if stage.role is :picks {
@@ -327,10 +327,10 @@ spec fn is_given_back(
   was: [Cards; max_hands],
   now: [Cards; max_hands],
 ) -> Bool {
-  hands = graph.paths.hands
+  seating = graph.paths.seating
   every hand in 0..max_hands {
     is_given =
-      stage.role is :chooses_owner and edge.share < hands.size and hands[edge.share] == hand
+      stage.role is :chooses_owner and edge.share < seating.size and seating[edge.share] == hand
     now[hand] == if is_given { was[hand] | stage.step.group } else { was[hand] }
   }
 }
@@ -397,7 +397,7 @@ proof fn width_goes_back(
   claim are_filled(graph, deal, at, now)
 
   stage_at(graph, at)
-  prove every seat, hand in graph.paths.hands {
+  prove every seat, hand in graph.paths.seating {
     now[seat] == width_ahead(graph, deal, at, hand)
   } by {
     seats_differ(graph, seat, graph.stages[at].step.seat)
@@ -559,8 +559,8 @@ proof fn column_is_next(graph: Graph, columns: [Column], number: Size) {
 
   column = columns[number]
   claim column.is_of(graph), none_pick(graph, column.stage + 1, stage_after(graph, columns, number))
-  claim column.seat < graph.paths.hands.size,
-    graph.paths.hands[column.seat] == graph.stages[column.stage].step.hand
+  claim column.seat < graph.paths.seating.size,
+    graph.paths.seating[column.seat] == graph.stages[column.stage].step.hand
 
   stage_at(graph, column.stage)
 }
@@ -579,7 +579,7 @@ proof fn reading_starts<max_lanes>(
 
   claim are_picks(graph, layout, indexes, graph.stages.size, picks)
 
-  prove every hand in graph.paths.hands {
+  prove every hand in graph.paths.seating {
     every index in indexes {
       layout.picks_ahead(graph, deal_at(graph, index), graph.stages.size, hand) == 0
     }
@@ -630,7 +630,7 @@ proof fn stages_are_skipped<max_lanes>(
     nothing_is_picked(graph, layout, deal_at(graph, index), first, end, 0)
   }
 
-  prove every seat, hand in graph.paths.hands {
+  prove every seat, hand in graph.paths.seating {
     every lane, index in indexes {
       picks[seat][lane] == layout.picks_ahead(graph, deal_at(graph, index), first, hand)
     }
@@ -657,7 +657,7 @@ proof fn other_picks_pass<max_lanes>(
   claim are_picks(graph, layout, indexes, at, picks)
 
   stage_at(graph, at)
-  prove every seat, hand in graph.paths.hands {
+  prove every seat, hand in graph.paths.seating {
     is_row(graph, layout, indexes, at, hand, picks[seat])
   } by {
     seats_differ(graph, seat, step.seat)
@@ -680,18 +680,18 @@ proof fn lane_is_whole(
   deals: [Cards],
   lane: Int,
 ) {
-  (deal, hands) = (deal_at(graph, index), graph.paths.holdings.known.size)
+  (deal, hand_count) = (deal_at(graph, index), graph.paths.holdings.known.size)
 
-  require routes.are_for(graph, layout), routes.is_on(graph, index, number), hands <= max_hands
-  require every hand in 0..hands {
-    cell(deals, hands, lane, hand)
+  require routes.are_for(graph, layout), routes.is_on(graph, index, number), hand_count <= max_hands
+  require every hand in 0..hand_count {
+    cell(deals, hand_count, lane, hand)
       == routes.routes[number].certain[hand] | dealt_to(graph, deal, hand)
   }
 
   claim cells.is_in_lane(deals, lane, deal)
 
   index_is_on_route(routes, graph, layout, number, index)
-  prove every hand in 0..hands { cell(deals, hands, lane, hand) == deal[hand] } by {
+  prove every hand in 0..hand_count { cell(deals, hand_count, lane, hand) == deal[hand] } by {
     hand_is_whole(graph, deal, hand)
   }
 }

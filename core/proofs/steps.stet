@@ -1,9 +1,9 @@
 part of steps
 
 // What `are_steps` says about one of them.
-pub proof fn step_at(holdings: Holdings, hands: [Size], steps: [Step], at: Int) {
-  require are_steps(holdings, hands, steps), 0 <= at < steps.size
-  claim holdings.is_sound(), are_seated(holdings, hands), is_step(holdings, hands, steps[at])
+pub proof fn step_at(holdings: Holdings, seating: [Size], steps: [Step], at: Int) {
+  require are_steps(holdings, seating, steps), 0 <= at < steps.size
+  claim holdings.is_sound(), are_seated(holdings, seating), is_step(holdings, seating, steps[at])
   claim progress_at(holdings, steps, at) == steps[at].progress_before()
 }
 
@@ -43,8 +43,8 @@ pub proof fn pool_runs_out(holdings: Holdings, deal: [Cards], group: Cards, firs
 }
 
 // How a step that isn't for a single card divides its pool.
-pub proof fn step_divides_pool(holdings: Holdings, hands: [Size], step: Step, deal: [Cards]) {
-  require is_step(holdings, hands, step), holdings.admits(deal), not step.is_single_card
+pub proof fn step_divides_pool(holdings: Holdings, seating: [Size], step: Step, deal: [Cards]) {
+  require is_step(holdings, seating, step), holdings.admits(deal), not step.is_single_card
 
   (pool, taken) = (step.pool_in(deal), step.taken_in(deal))
   left = pool & ~taken
@@ -62,7 +62,7 @@ pub proof fn step_divides_pool(holdings: Holdings, hands: [Size], step: Step, de
     hand == step.hand or step.last_hand == hand or held_by(deal, hand) & step.group == 0
   }
 
-  unfold is_step(holdings, hands, step)
+  unfold is_step(holdings, seating, step)
   pool_passes(holdings, deal, step.group, step.first_hand, step.hand)
   pool_gives(holdings, deal, step.group, step.hand)
   if step.last_hand is some(last) {
@@ -122,8 +122,8 @@ pub proof fn card_has_holder(holdings: Holdings, deal: [Cards], cards: Cards) {
 }
 
 // The cards of which a hand is yet to get its share, before a step and after it.
-pub proof fn cards_ahead(holdings: Holdings, hands: [Size], step: Step, hand: Int) {
-  require is_step(holdings, hands, step), 0 <= hand < holdings.known.size
+pub proof fn cards_ahead(holdings: Holdings, seating: [Size], step: Step, hand: Int) {
+  require is_step(holdings, seating, step), 0 <= hand < holdings.known.size
   claim step.progress_before().ahead_of(hand)
     == if hand < step.first_hand { step.later } else { step.group | step.later }
   claim step.progress_after(holdings.known.size).ahead_of(hand)

@@ -63,13 +63,13 @@ pub proof fn stage_at(graph: Graph, at: Int) {
 
   (paths, stage) = (graph.paths, graph.stages[at])
   step = stage.step
-  claim at < paths.steps.size, step == paths.steps[at], is_step(paths.holdings, paths.hands, step)
+  claim at < paths.steps.size, step == paths.steps[at], is_step(paths.holdings, paths.seating, step)
   claim (stage.role is :chooses_owner) == step.is_single_card
   claim step.group != 0,
     step.group & step.later == 0,
     (step.group | step.later) & ~paths.holdings.contested == 0
   claim step.first_hand <= step.hand < step.end_hand <= paths.holdings.known.size
-  claim step.seat < paths.hands.size, paths.hands[step.seat] == step.hand
+  claim step.seat < paths.seating.size, paths.seating[step.seat] == step.hand
   claim if step.last_hand is some(last) {
     step.hand < last < step.end_hand and not step.is_single_card
   }
@@ -90,7 +90,7 @@ pub proof fn stage_is_ahead(graph: Graph, at: Int, hand: Int) {
 
   stage_at(graph, at)
   path_step(graph.paths, at)
-  cards_ahead(graph.paths.holdings, graph.paths.hands, step, hand)
+  cards_ahead(graph.paths.holdings, graph.paths.seating, step, hand)
 }
 
 pub proof fn nothing_is_ahead(graph: Graph, hand: Int) {
@@ -192,7 +192,7 @@ proof fn stage_settles(graph: Graph, deal: [Cards], at: Int, hand: Int) {
 
   stage_at(graph, at)
   stage_describes(graph, deal, at)
-  step_divides_pool(graph.paths.holdings, graph.paths.hands, step, deal)
+  step_divides_pool(graph.paths.holdings, graph.paths.seating, step, deal)
 }
 
 proof fn group_is_left(
@@ -271,9 +271,10 @@ pub proof fn single_is_given(graph: Graph, deal: [Cards], at: Int, hand: Int) {
   (paths, stage) = (graph.paths, graph.stages[at])
   seat = paths.edges[paths.edge_at(deal, at)].share
   later = held_by(deal, hand) & singles_from(graph.stages, at + 1)
-  is_given = stage.role is :chooses_owner and seat < paths.hands.size and paths.hands[seat] == hand
+  is_given =
+    stage.role is :chooses_owner and seat < paths.seating.size and paths.seating[seat] == hand
   claim 0 <= paths.edge_at(deal, at) < paths.edges.size,
-    stage.role is not :chooses_owner or seat < paths.hands.size
+    stage.role is not :chooses_owner or seat < paths.seating.size
   claim held_by(deal, hand) & singles_from(graph.stages, at)
     == if is_given { later | stage.step.group } else { later }
 
@@ -282,14 +283,14 @@ pub proof fn single_is_given(graph: Graph, deal: [Cards], at: Int, hand: Int) {
   if stage.role is :chooses_owner {
     card_is_added(held_by(deal, hand), singles_from(graph.stages, at + 1), stage.step.group)
 
-    one_hand_has_card(paths.holdings, deal, stage.step.group, paths.hands[seat], hand)
+    one_hand_has_card(paths.holdings, deal, stage.step.group, paths.seating[seat], hand)
   }
 }
 
 pub proof fn singles_are_seated(graph: Graph, deal: [Cards], at: Int, hand: Int) {
   require graph.has(deal),
     0 <= at <= graph.stages.size,
-    every seated in graph.paths.hands { seated != hand }
+    every seated in graph.paths.seating { seated != hand }
   claim held_by(deal, hand) & singles_from(graph.stages, at) == 0
   decreases graph.stages.size - at
 
@@ -300,12 +301,12 @@ pub proof fn singles_are_seated(graph: Graph, deal: [Cards], at: Int, hand: Int)
 }
 
 pub proof fn seats_differ(graph: Graph, seat: Int, other: Int) {
-  hands = graph.paths.hands
+  seating = graph.paths.seating
 
-  require 0 <= seat < hands.size, 0 <= other < hands.size
+  require 0 <= seat < seating.size, 0 <= other < seating.size
 
-  claim hands[seat] < graph.paths.holdings.known.size,
-    (hands[seat] == hands[other]) == (seat == other)
+  claim seating[seat] < graph.paths.holdings.known.size,
+    (seating[seat] == seating[other]) == (seat == other)
 }
 
 pub proof fn only_picks_have_choices(graph: Graph, deal: [Cards], at: Int) {

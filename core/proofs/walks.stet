@@ -157,8 +157,8 @@ spec fn are_singled<seats, max_lanes>(
   at: Int,
   singles: [[Cards; max_lanes]; seats],
 ) -> Bool {
-  indexes.size <= max_lanes and graph.paths.hands.size <= seats and every lane, index in indexes {
-    every seat, hand in graph.paths.hands {
+  indexes.size <= max_lanes and graph.paths.seating.size <= seats and every lane, index in indexes {
+    every seat, hand in graph.paths.seating {
       is_singled(graph, deal_at(graph, index), at, hand, singles[seat][lane])
     }
   }
@@ -199,7 +199,7 @@ spec fn are_picked<seats, max_lanes>(
   at: Int,
   picks: [[u64; max_lanes]; seats],
 ) -> Bool {
-  graph.paths.hands.size <= seats and every seat, hand in graph.paths.hands {
+  graph.paths.seating.size <= seats and every seat, hand in graph.paths.seating {
     is_row(graph, layout, indexes, at, hand, picks[seat])
   }
 }
@@ -207,8 +207,8 @@ spec fn are_picked<seats, max_lanes>(
 proof fn single_is_found(graph: Graph, deal: [Cards], at: Int, seat: Int, was: Cards, now: Cards) {
   (paths, number) = (graph.paths, graph.paths.edge_at(deal, at))
 
-  require graph.has(deal), 0 <= at < graph.stages.size, 0 <= seat < paths.hands.size
-  require is_singled(graph, deal, at, paths.hands[seat], was)
+  require graph.has(deal), 0 <= at < graph.stages.size, 0 <= seat < paths.seating.size
+  require is_singled(graph, deal, at, paths.seating[seat], was)
 
   is_given = graph.stages[at].role is :chooses_owner
     and 0 <= number < paths.edges.size
@@ -216,9 +216,9 @@ proof fn single_is_found(graph: Graph, deal: [Cards], at: Int, seat: Int, was: C
 
   require now == if is_given { was | graph.stages[at].step.group } else { was }
 
-  claim is_singled(graph, deal, at + 1, paths.hands[seat], now)
+  claim is_singled(graph, deal, at + 1, paths.seating[seat], now)
 
-  single_is_given(graph, deal, at, paths.hands[seat])
+  single_is_given(graph, deal, at, paths.seating[seat])
   if graph.stages[at].role is :chooses_owner {
     seats_differ(graph, seat, paths.edges[number].share)
   }
@@ -226,7 +226,7 @@ proof fn single_is_found(graph: Graph, deal: [Cards], at: Int, seat: Int, was: C
   part_moves(
     was,
     graph.stages[at].step.group,
-    held_by(deal, paths.hands[seat]) & singles_from(graph.stages, at + 1),
+    held_by(deal, paths.seating[seat]) & singles_from(graph.stages, at + 1),
   )
 }
 
@@ -320,7 +320,7 @@ proof fn other_picks_pass<seats, max_lanes>(
   claim are_picked(graph, layout, indexes, at + 1, picks)
 
   stage_at(graph, at)
-  prove every seat, hand in graph.paths.hands {
+  prove every seat, hand in graph.paths.seating {
     is_row(graph, layout, indexes, at + 1, hand, picks[seat])
   } by {
     seats_differ(graph, seat, stage.step.seat)
@@ -345,7 +345,7 @@ proof fn picks_are_found<seats, max_lanes>(
   claim layout.has_picks(graph, indexes, picks)
 
   prove every lane, index in indexes {
-    every seat, hand in graph.paths.hands {
+    every seat, hand in graph.paths.seating {
       picks[seat][lane] == layout.picks_ahead(graph, deal_at(graph, index), 0, hand)
     }
   } by {
@@ -361,10 +361,10 @@ spec fn lacks_singles(graph: Graph, deal: [Cards], hand: Int, cards: Cards) -> B
 }
 
 spec fn is_held(graph: Graph, deal: [Cards], seat: Int, deals: [Cards], lane: Int) -> Bool {
-  hands = graph.paths.hands
-  0 <= seat < hands.size
-    and cell(deals, graph.paths.holdings.known.size, lane, hands[seat])
-      == held_by(deal, hands[seat])
+  seating = graph.paths.seating
+  0 <= seat < seating.size
+    and cell(deals, graph.paths.holdings.known.size, lane, seating[seat])
+      == held_by(deal, seating[seat])
 }
 
 proof fn only_singles_are_left(graph: Graph, deal: [Cards], hand: Int) {
@@ -386,19 +386,21 @@ proof fn singles_are_added(graph: Graph, deal: [Cards], hand: Int, cards: Cards,
 }
 
 proof fn lane_is_whole(graph: Graph, deal: [Cards], deals: [Cards], lane: Int) {
-  hands = graph.paths.holdings.known.size
+  hand_count = graph.paths.holdings.known.size
 
   require graph.has(deal),
-    every hand in 0..hands {
-      lacks_singles(graph, deal, hand, cell(deals, hands, lane, hand))
+    every hand in 0..hand_count {
+      lacks_singles(graph, deal, hand, cell(deals, hand_count, lane, hand))
     }
 
-  require every seat in 0..graph.paths.hands.size { is_held(graph, deal, seat, deals, lane) }
+  require every seat in 0..graph.paths.seating.size { is_held(graph, deal, seat, deals, lane) }
 
   claim cells.is_in_lane(deals, lane, deal)
 
-  prove every hand in 0..hands { cell(deals, hands, lane, hand) == held_by(deal, hand) } by {
-    if every seated in graph.paths.hands { seated != hand } {
+  prove every hand in 0..hand_count {
+    cell(deals, hand_count, lane, hand) == held_by(deal, hand)
+  } by {
+    if every seated in graph.paths.seating { seated != hand } {
       singles_are_seated(graph, deal, 0, hand)
     }
   }

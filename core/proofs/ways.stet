@@ -75,7 +75,7 @@ pub proof fn rank_is_a_choice(paths: Paths, deal: [Cards], at: Int) {
   deal_edge(paths, deal, at)
   if not step.is_single_card {
     edge = paths.edges[number]
-    step_divides_pool(paths.holdings, paths.hands, step, deal)
+    step_divides_pool(paths.holdings, paths.seating, step, deal)
     prove step.taken_in(deal) & step.pool_in(deal) == step.taken_in(deal)
     rank_is_in_range(step.pool_in(deal), step.taken_in(deal))
     choose_is_binomial(edge.pool, edge.share)
