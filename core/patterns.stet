@@ -215,7 +215,8 @@ fn make_byte_table(below: Count, size: Count) -> ByteTable {
   shift = u8(max(last_rank.bit_width() - guide_bits, 0))
   var guide = [u8(0); 1 << guide_bits], byte = 0
   for high in 0..1 << guide_bits {
-    invariant 0 <= byte < 256, starts[byte] <= u64(high) <<% shift
+    // After the last pass, the shift could overflow.
+    invariant 0 <= byte < 256, high == 1 << guide_bits or starts[byte] <= u64(high) <<% shift
 
     while byte < 255 and starts[byte + 1] <= u64(high) <<% shift {
       invariant 0 <= byte < 256, starts[byte] <= u64(high) <<% shift
@@ -224,7 +225,6 @@ fn make_byte_table(below: Count, size: Count) -> ByteTable {
     }
 
     guide[high] = u8(byte)
-    if high == 511 { byte = 0 }
   }
 
   ByteTable { shift, guide, starts }
