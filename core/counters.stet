@@ -96,7 +96,12 @@ pub fn add_counters(
     invariant terms.are_counters_to(group, hand, counters[(old counters).size..], at)
 
     if terms.limits[at].cards & group.cards == 0 { continue }
-    others: [OpenLimit] = if at == start { terms.limits[start + 1..end] } else { [] }
+
+    // The hand's size is sorted first. It counts all of the hand's cards, so every other limit says
+    // something of how many are still to come. Checking each limit against the rest would be sound,
+    // but would take time in the square of their number.
+    is_size = at == start
+    others: [OpenLimit] = if is_size { terms.limits[start + 1..end] } else { [] }
     added = counter(terms, group, at, others)
     counters.push(added)
   }
