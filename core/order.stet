@@ -8,27 +8,14 @@ import ./scales { Points }
 // Comparing every goal under every limit would take too long if there were thousands.
 const most_goals = 64
 
-// Takes next whichever group leaves the fewest states, by a rough estimate. `open` has the
-// contested cards that each hand may hold.
+// `open` has the contested cards that each hand may hold.
 pub fn order_groups(edit groups: [Cards], limits: [OpenLimit], open: [Cards]) {
   claim is_reordered(groups, old groups)
 
-  has_points = limits.any(limit => limit.scale is not none)
-  var dealt: Cards = 0, goal: Cards = 0
-  for at in 0..groups.size - 1 {
-    invariant is_reordered(groups, old groups)
-
-    found = if has_points {
-      on_numbers = limits.filter(limit => limit.scale is none)
-      groups[at..].find_min_by(group => rank_with_points(limits, on_numbers, dealt, group))
-    } else {
-      if goal & ~dealt == 0 { goal = next_goal(limits, open, dealt) }
-      groups[at..].find_min_by(group => rank_toward(goal, limits, dealt, group))
-    }
-
-    best = found else panic("a group is left")
-    groups.swap(at, at + best)
-    dealt |= groups[at]
+  if limits.all(limit => limit.scale is none) {
+    order_by_goals(edit groups, limits, open)
+  } else {
+    order_by_blocks(edit groups, limits)
   }
 }
 
@@ -39,10 +26,24 @@ pub spec fn is_reordered(groups: [Cards], before: [Cards]) -> Bool {
   }
 }
 
-// Where limits on suits and on ranks cross, the estimate alone would take the kings of every suit
-// first, which leaves all the suits' limits open at once. So the rest of one limit's cards are a
-// goal, and are all dealt before any others. The best goal is the one that leaves the fewest
-// states.
+// Finishes one limit at a time. The rest of that limit's cards are the *goal*, and among its groups
+// the next is the one that leaves the fewest states, by a rough estimate. Where limits on suits and
+// on ranks cross, the estimate alone would take the kings of every suit first, which leaves all the
+// suits' limits open at once.
+fn order_by_goals(edit groups: [Cards], limits: [OpenLimit], open: [Cards]) {
+  claim is_reordered(groups, old groups)
+
+  var dealt: Cards = 0, goal: Cards = 0
+  for at in 0..groups.size - 1 {
+    invariant is_reordered(groups, old groups)
+
+    if goal & ~dealt == 0 { goal = next_goal(limits, open, dealt) }
+    dealt |= take_next(edit groups, at, group => rank_toward(goal, limits, dealt, group))
+  }
+}
+
+// The best goal is the one that leaves the fewest states. Once only the hands' sizes are left to
+// meet, it's all of the remaining cards.
 fn next_goal(limits: [OpenLimit], open: [Cards], dealt: Cards) -> Cards {
   var goals = List<Cards>()
   for limit in limits {
@@ -59,11 +60,25 @@ fn rank_toward(goal: Cards, limits: [OpenLimit], dealt: Cards, group: Cards) -> 
   (false, estimate_states(limits, dealt | group), group)
 }
 
-// Points split each suit into small groups, and the estimate alone would take a few from every
-// suit, which leaves all the suits' limits open at once. So it only chooses among blocks, which are
-// what the groups would be without points, and a block is finished before the next is begun. Its
-// cheapest cards go first, so that its large group of plain cards multiplies the fewest states.
-fn rank_with_points(
+// Finishes one *block* at a time, which is what a group would be without points. The next block is
+// the one that leaves the fewest states, by an estimate that ignores points. Points split each suit
+// into small groups, and an estimate for each would take a few from every suit, which leaves all
+// the suits' limits open at once.
+fn order_by_blocks(edit groups: [Cards], limits: [OpenLimit]) {
+  claim is_reordered(groups, old groups)
+
+  on_numbers = limits.filter(limit => limit.scale is none)
+  var dealt: Cards = 0
+  for at in 0..groups.size - 1 {
+    invariant is_reordered(groups, old groups)
+
+    dealt |= take_next(edit groups, at, group => rank_by_block(limits, on_numbers, dealt, group))
+  }
+}
+
+// A block's cheapest cards go first, so that its large group of plain cards multiplies the fewest
+// states.
+fn rank_by_block(
   limits: [OpenLimit],
   on_numbers: [OpenLimit],
   dealt: Cards,
@@ -79,6 +94,20 @@ fn rank_with_points(
   }
 
   (block & dealt == 0, estimate_states(on_numbers, dealt | block), worth, group)
+}
+
+// Swaps the lowest ranked of the groups from `at` on into that place, and returns it.
+inline fn take_next<Rank: Ordered>(
+  edit groups: [Cards],
+  at: Size,
+  rank: fn(Cards) -> Rank,
+) -> Cards {
+  require at < groups.size
+  claim is_reordered(groups, old groups)
+
+  best = groups[at..].find_min_by(rank) else panic("a group is left")
+  groups.swap(at, at + best)
+  groups[at]
 }
 
 // None of the limits may be on points.
