@@ -13,9 +13,7 @@ import ./holdings {
   Holdings, OpenLimit, held_before, held_before_is_union, held_by, is_met, meets, weigh, all_count,
   misses_held_before,
 }
-import ./limits { combine }
-import ./merging { merge }
-import ./point_limits
+import ./limits { combine_open, combine_points, combine_recorded }
 import ./scales { Scale }
 
 pub data Grouping {
@@ -87,7 +85,7 @@ pub fn group_cards(evidence: Evidence) -> Grouping fails Contradiction {
 
   var limits = open_limits(evidence, holdings)
   add_point_limits(evidence, holdings, edit limits)
-  limits = merge(limits)
+  limits = combine_open(limits)
   if limits.any(limit => limit.at_least > limit.at_most) { fail :no_deal_fits }
 
   var groups: List<Cards> = if holdings.contested == 0 { [] } else { [holdings.contested] }
@@ -152,7 +150,9 @@ fn open_limits(evidence: Evidence, holdings: Holdings) -> List<OpenLimit> fails 
   }
 
   contested = holdings.contested
+  combined = combine_recorded(evidence.limits)
   var limits = List<OpenLimit>()
+  limits.reserve(evidence.hands.size + combined.size)
   for at, hand in evidence.hands {
     invariant every deal: List<Cards> {
       if is_within(evidence, contested, deal) {
@@ -163,7 +163,6 @@ fn open_limits(evidence: Evidence, holdings: Holdings) -> List<OpenLimit> fails 
     add_limit(edit limits, open_size(at, hand, contested) else fail :hand_size_cannot_be_met(at))
   }
 
-  combined = combine(evidence.limits)
   for at, limit in combined {
     invariant every done in combined[..at] { done.at_least <= done.at_most }
     invariant every deal: List<Cards> {
@@ -191,7 +190,7 @@ fn add_point_limits(evidence: Evidence, holdings: Holdings, edit limits: List<Op
     }
   }
 
-  combined = point_limits.combine(evidence.point_limits)
+  combined = combine_points(evidence.point_limits)
   for at, limit in combined {
     invariant every deal: List<Cards> {
       if is_within(evidence, holdings.contested, deal) and has_sizes(deal, evidence.hands) {

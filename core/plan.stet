@@ -12,6 +12,7 @@ import ./evidence { Contradiction }
 import ./fields { Group, assign_fields, have_fields, in_turn, left_at }
 import ./groups { Grouping, splits_none, tells_none_apart }
 import ./holdings { Holdings, OpenLimit, held_by, is_met, meets, weigh, misses_held_before }
+import ./limits { are_by_hand, sort_for_counting }
 import ./steps { Progress, Seat, Step, are_seated, are_steps, is_step, none_may_hold, progress_at }
 
 // The lists are flat, so that a plan takes few allocations.
@@ -104,7 +105,7 @@ fn sort_limits(edit grouping: Grouping) {
   claim grouping.holdings == (old grouping).holdings
   claim every deal: List<Cards> { grouping.accepts(deal) == (old grouping).accepts(deal) }
 
-  grouping.limits.sort_by(limit => (limit.hand, limit.scale is not none, -limit.at_least))
+  sort_for_counting(edit grouping.limits)
 }
 
 // A limit of none is as good as a void, so its hand is left out of those groups.

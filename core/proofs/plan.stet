@@ -1,11 +1,5 @@
 part of plan
 
-spec fn are_by_hand(limits: [OpenLimit]) -> Bool {
-  every a in 0..limits.size {
-    every b in 0..a { limits[b].hand <= limits[a].hand }
-  }
-}
-
 spec fn is_run(
   holdings: Holdings,
   seating: [Size],
