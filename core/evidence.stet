@@ -384,7 +384,7 @@ fn Evidence.rules_out(self, hand: Size, card: Card) -> Bool {
 }
 
 // The cards that more than one hand may hold.
-internal fn Evidence.contested(self) -> Cards {
+fn Evidence.contested(self) -> Cards {
   claim result & ~@unseen == 0, are_apart_outside(@hands, result)
 
   var owned: Cards = 0, contested: Cards = 0
@@ -408,19 +408,19 @@ fn Hand.reach(self, contested: Cards) -> Cards {
   if known.count_ones() == @size { known } else { @possible }
 }
 
-// The same evidence, but with each full hand lacking every other card, or none if they already do.
-internal fn Evidence.with_full_hands_closed(self) -> Evidence? {
-  claim if result is some(closed) {
-    closed.hands.size == @hands.size
-      and closed.limits == @limits
-      and closed.point_limits == @point_limits
-      and every deal: List<Cards> { closed.fits(deal) == @fits(deal) }
+// The cards that each hand may hold, given that a full one lacks all but its own.
+internal fn Evidence.reaches(self) -> List<Cards> {
+  claim result.size == @hands.size
+  claim every hand, cards in result { cards & ~@hands[hand].possible == 0 }
+  claim every deal: List<Cards> {
+    if @fits(deal) {
+      every hand, held in deal { held & ~result[hand] == 0 }
+    }
   }
 
   contested = @contested()
-  if @hands.all(hand => hand.reach(contested) == hand.possible) { return none }
   proof fitting_is_in_reach(self, contested)
-  Evidence { ..self, hands: @hands.map(hand => Hand { ..hand, possible: hand.reach(contested) }) }
+  @hands.map(hand => hand.reach(contested))
 }
 
 // Whether a deal fits all of the evidence.

@@ -5,8 +5,7 @@ must only panic explicitly
 import ./cards { Cards, SmallCount }
 import ./evidence { Contradiction, Evidence, have_clash, have_point_clash }
 import ./explore { TableSize, TooLarge, explore }
-import ./groups { group_cards }
-import ./order { order_groups }
+import ./grouping { group_cards }
 import ./paths { Edge, Layer, Paths, deal_edge, path_step }
 import ./plan { plan }
 import ./steps { Step }
@@ -85,14 +84,7 @@ pub simd fn Graph.new(evidence: Evidence, max_size: TableSize) -> Graph
     fails Contradiction(_)
   }
 
-  var grouping = if evidence.with_full_hands_closed() is some(closed) {
-    group_cards(closed)
-  } else {
-    group_cards(evidence)
-  }
-
-  order_groups(edit grouping.groups, grouping.limits, grouping.holdings.open)
-  paths = explore(plan(grouping), max_size)
+  paths = explore(plan(group_cards(evidence)), max_size)
   totals = Totals.of(paths)
   prove every deal: List<Cards> {
     if paths.lead_to(deal) { totals.from(paths.start) > 0 }

@@ -1,8 +1,12 @@
 // Which hands may hold which cards, once the cards that have only one possible owner are set aside.
 part proofs/holdings
 
-import ./cards { Cards }
-import ./evidence
+must only panic explicitly
+
+import ./cards { Cards, lowest }
+import ./evidence {
+  Contradiction, Evidence, Hand, held_by_elimination, obeys, obeys_points, places_each_once,
+}
 import ./scales { Points, Scale }
 
 pub data Holdings {
@@ -12,6 +16,66 @@ pub data Holdings {
   known: List<Cards>,
   open: List<Cards>,
 } where known.size == open.size
+
+// Fails if no hand can hold some card. What's left for a deal to meet is the hands' sizes and the
+// limits.
+pub fn find_holdings(evidence: Evidence) -> Holdings fails Contradiction {
+  claim if succeeds {
+    result.is_sound() and result.known.size == evidence.hands.size
+  }
+
+  claim every deal: List<Cards> {
+    evidence.fits(deal) == (succeeds and result.admits(deal) and has_counts(evidence, deal))
+  }
+
+  // Full hands are left out of other cards first, which may leave a card with one owner or none.
+  possible = evidence.reaches()
+  var owned: Cards = 0, contested: Cards = 0
+  for at, cards in possible {
+    invariant owned == held_before(possible, at)
+    invariant owned & ~evidence.unseen == 0, contested & ~evidence.unseen == 0
+    invariant every a in 0..at { possible[a] & ~owned == 0 }
+    invariant every a in 0..at {
+      every b in 0..a { possible[a] & possible[b] & ~contested == 0 }
+    }
+
+    contested |= owned & cards
+    owned |= cards
+  }
+
+  unowned = evidence.unseen & ~owned
+  prove every deal: List<Cards> {
+    if evidence.fits(deal) { unowned == 0 }
+  } by {
+    placed_has_owners(possible, evidence.unseen, deal)
+  }
+
+  if unowned != 0 { fail :card_has_no_owner(lowest(unowned)) }
+  holdings = Holdings {
+    contested,
+    known: possible.map(cards => cards & ~contested),
+    open: possible.map(cards => cards & contested),
+  }
+
+  prove every deal: List<Cards> {
+    evidence.fits(deal) == (holdings.admits(deal) and has_counts(evidence, deal))
+  } by {
+    fitting_is_admitted(evidence, possible, holdings, deal)
+  }
+
+  holdings
+}
+
+// The deal meets the hands' sizes and every limit.
+pub spec fn has_counts(evidence: Evidence, deal: [Cards]) -> Bool {
+  has_sizes(deal, evidence.hands)
+    and obeys(deal, evidence.limits)
+    and obeys_points(deal, evidence.point_limits)
+}
+
+pub spec fn has_sizes(deal: [Cards], hands: [Hand]) -> Bool {
+  every at, hand in hands { held_by(deal, at).count_ones() == hand.size }
+}
 
 // What a hand's size or one of its limits asks of the contested cards that it may hold. Each card
 // adds its worth to the limit's count, or 1 if there's no scale.

@@ -10,9 +10,10 @@ import ./cards { Cards, lowest }
 import ./counters { Counter, Terms, add_counters }
 import ./evidence { Contradiction }
 import ./fields { Group, assign_fields, have_fields, in_turn, left_at }
-import ./groups { Grouping, splits_none, tells_none_apart }
-import ./holdings { Holdings, OpenLimit, held_by, is_met, meets, weigh, misses_held_before }
-import ./limits { are_by_hand, sort_for_counting }
+import ./grouping { Grouping }
+import ./groups
+import ./holdings { Holdings, OpenLimit, misses_held_before }
+import ./limits { are_by_hand }
 import ./steps { Progress, Seat, Step, are_seated, are_steps, is_step, none_may_hold, progress_at }
 
 // The lists are flat, so that a plan takes few allocations.
@@ -41,18 +42,15 @@ pub spec fn Plan.is_sound(self) -> Bool {
 }
 
 pub fn plan(take grouping: Grouping) -> Plan fails Contradiction {
-  proved require grouping.is_sound()
+  proved require grouping.is_sound(), are_by_hand(grouping.limits)
   claim if succeeds { result.is_sound() }
   claim if succeeds { result.terms.holdings.known == grouping.holdings.known }
   claim every deal: List<Cards> {
     grouping.accepts(deal) == (succeeds and result.terms.accept(deal))
   }
 
-  var barred = take grouping
-  sort_limits(edit barred)
-  remove_barred_cards(edit barred)
-  spec sound = barred
-  Grouping { holdings, groups, limits } = take barred
+  spec sound = grouping
+  Grouping { holdings, groups, limits } = take grouping
   turns = in_turn(groups, holdings.contested)
 
   (fields, state_size) = assign_fields(limits, turns, holdings.contested)
@@ -95,51 +93,6 @@ pub fn plan(take grouping: Grouping) -> Plan fails Contradiction {
   }
 
   Plan { terms, seating, steps, owners, counters, state_size }
-}
-
-// Each hand's limits are brought together, with its size first and then the most demanding, and its
-// points last.
-fn sort_limits(edit grouping: Grouping) {
-  proved require grouping.is_sound()
-  claim grouping.is_sound(), are_by_hand(grouping.limits)
-  claim grouping.holdings == (old grouping).holdings
-  claim every deal: List<Cards> { grouping.accepts(deal) == (old grouping).accepts(deal) }
-
-  sort_for_counting(edit grouping.limits)
-}
-
-// A limit of none is as good as a void, so its hand is left out of those groups.
-fn remove_barred_cards(edit grouping: Grouping) fails Contradiction {
-  proved require grouping.is_sound(), are_by_hand(grouping.limits)
-  claim if succeeds { grouping.is_sound() and are_by_hand(grouping.limits) }
-  claim grouping.holdings.known == (old grouping).holdings.known
-  claim every deal: List<Cards> {
-    (old grouping).accepts(deal) == (succeeds and grouping.accepts(deal))
-  }
-
-  for at in 0..grouping.limits.size {
-    OpenLimit { hand, cards: barred, at_most, .. } = grouping.limits[at]
-    if at_most > 0 or barred == 0 { continue }
-    spec was = grouping
-    grouping.holdings.open[hand] &= ~barred
-    for edit limit in grouping.limits {
-      if limit.hand == hand { limit.cards &= ~barred }
-    }
-
-    prove every deal: List<Cards> { was.accepts(deal) == grouping.accepts(deal) } by {
-      barring_keeps_deals(was, grouping, at, deal)
-    }
-
-    if grouping.limits.any(limit => limit.at_least > limit.total()) {
-      prove every deal: List<Cards> { not meets(deal, grouping.limits) } by {
-        too_few_are_unmet(grouping.limits, deal)
-      }
-
-      fail :no_deal_fits
-    }
-
-    proof barring_is_sound(was, grouping, at)
-  }
 }
 
 // Returns the hand that's in each seat, and a run for each hand.

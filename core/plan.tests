@@ -1,4 +1,5 @@
 import ./cards { Count }
+import ./grouping { finished }
 import ./scales { Scale }
 import ./states { Row, row_size }
 
@@ -11,7 +12,7 @@ fn plan_of(groups: [Cards], limits: [OpenLimit]) -> Plan {
   }
 
   holdings = Holdings { contested: groups.sum(), known: List.filled(open.size, 0), open }
-  plan(Grouping { holdings, groups, limits })
+  plan(finished(Grouping { holdings, groups, limits }))
 }
 
 fn size_limit(hand: Size, cards: Cards, size: Count) -> OpenLimit {

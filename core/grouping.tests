@@ -1,3 +1,5 @@
+import ./evidence { Limit }
+
 // Twelve cards in three hands. Each hexadecimal digit of a mask is a suit.
 fn three_suits() -> Evidence { Evidence.new(0xfff, [4, 4, 4]) }
 
@@ -59,4 +61,11 @@ test "a limit that can't be met is named" {
   evidence.holds(2, 0x300)
   evidence.holds_between(limit.hand, limit.cards, limit.at_least, limit.at_most)
   expect group_cards(evidence) fails :limit_cannot_be_met(named) and named == limit
+}
+
+// Does to groups and limits that were made by hand what `group_cards` does last.
+pub fn finished(take grouping: Grouping) -> Grouping {
+  sort_limits(edit grouping)
+  remove_barred_cards(edit grouping)
+  grouping
 }
