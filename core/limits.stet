@@ -45,13 +45,18 @@ pub fn combine_points(limits: [PointLimit]) -> List<PointLimit> {
 }
 
 // The second round. A hand's size is on all of its cards, and so is sorted before its other limits.
-pub fn combine_open(limits: [OpenLimit]) -> List<OpenLimit> {
-  claim are_combined(result, limits)
-  claim every deal: List<Cards> { meets(deal, result) == meets(deal, limits) }
+pub fn combine_open(take limits: List<OpenLimit>) -> List<OpenLimit> {
+  claim are_combined(result, old limits)
+  claim every deal: List<Cards> { meets(deal, result) == meets(deal, old limits) }
 
-  var combined = combine(limits)
-  combined.sort_by(limit => (limit.hand, ~limit.cards, limit.scale?.digits else [0; 5]))
-  combined
+  limits.sort_by(limit => (limit.hand, ~limit.cards, limit.scale?.digits else [0; 5]))
+
+  // There's seldom anything to combine, and finding that out by a Map would slow every count.
+  for at in 1..limits.size {
+    if limits[at].subject() == limits[at - 1].subject() { return combine(limits) }
+  }
+
+  limits
 }
 
 // Brings each hand's limits together, with the most demanding first and its points last. The sort
