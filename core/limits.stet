@@ -11,6 +11,7 @@
 //   that no index, draw or size of table can depend on the order of recording.
 // - `sort_for_counting` then gives the order in which each hand's limits are followed, which
 //   decides how soon a dead end is seen, and so the size of the table.
+part proofs/limits
 
 must only panic explicitly
 
@@ -41,6 +42,12 @@ pub fn combine_points(limits: [PointLimit]) -> List<PointLimit> {
 
   var combined = combine(limits)
   combined.sort_by(limit => limit.subject())
+
+  // Without this step, the proof takes a long search, which importers have to repeat.
+  prove every deal: List<Cards> { obeys_points(deal, combined) == obeys_points(deal, limits) } by {
+    combining_keeps_points(combined, limits, deal)
+  }
+
   combined
 }
 
