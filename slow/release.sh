@@ -1,5 +1,6 @@
 #!/bin/sh
-# Releases a new program that holds only the README's example, and then one that makes every call.
+# Releases a new program that holds only the README's example, which has to print what the README
+# shows, and then one that makes every call.
 # Run it from the project's top, after changing a claim or a proof. It takes about ten minutes.
 set -eu
 package=$PWD
@@ -20,7 +21,8 @@ cd player
 stet add "$package" games/deals > added.txt 2>&1 || { cat added.txt; exit 1; }
 awk '/^```/ { inside = ($0 == "```stet"); next } inside' "$package/README.md" > src/main.stet
 stet release --fresh
-out/main | grep -Fx 'Hand 2 has the KS in 284771502444 of 1089783405711 deals.'
+awk '/^```/ { inside = ($0 == "```text"); next } inside' "$package/README.md" > shown.txt
+out/main | diff shown.txt -
 
 cat > src/main.stet <<'END'
 import random
