@@ -29,8 +29,6 @@ pub fn open_limits(evidence: Evidence, holdings: Holdings) -> List<OpenLimit> fa
 
   prove every deal: List<Cards> {
     if holdings.admits(deal) { is_within(holdings, deal) }
-  } by {
-    admitted_is_within(holdings, deal)
   }
 
   var limits = sizes_and_limits(evidence, holdings)

@@ -35,8 +35,6 @@ fn order_by_goals(edit groups: [Cards], limits: [OpenLimit], open: [Cards]) {
 
   var dealt: Cards = 0, goal: Cards = 0
   for at in 0..groups.size - 1 {
-    invariant is_reordered(groups, old groups)
-
     if goal & ~dealt == 0 { goal = next_goal(limits, open, dealt) }
     dealt |= take_next(edit groups, at, group => rank_toward(goal, limits, dealt, group))
   }
@@ -70,8 +68,6 @@ fn order_by_blocks(edit groups: [Cards], limits: [OpenLimit]) {
   on_numbers = limits.filter(limit => limit.scale is none)
   var dealt: Cards = 0
   for at in 0..groups.size - 1 {
-    invariant is_reordered(groups, old groups)
-
     dealt |= take_next(edit groups, at, group => rank_by_block(limits, on_numbers, dealt, group))
   }
 }

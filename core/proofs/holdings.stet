@@ -97,7 +97,6 @@ proof fn known_is_held(
   }
 
   misses_held_before(possible, possible.size, ~unseen)
-  prove possible[hand] & ~unseen == 0
   held_by_elimination(deal, hand, holdings.known[hand])
 }
 
@@ -178,12 +177,7 @@ proof fn fitting_is_admitted(
   claim known.fits(deal) == (holdings.admits(deal) and has_counts(known, deal))
 
   if known.fits(deal) { placed_is_admitted(possible, known.unseen, holdings, deal) }
-  if holdings.admits(deal) {
-    admitted_is_placed(possible, known.unseen, holdings, deal)
-    prove every hand, held in deal { held & ~known.hands[hand].possible == 0 } by {
-      prove held & ~possible[hand] == 0
-    }
-  }
+  if holdings.admits(deal) { admitted_is_placed(possible, known.unseen, holdings, deal) }
 }
 
 proof fn placed_has_owners(possible: [Cards], unseen: Cards, deal: [Cards]) {
@@ -192,9 +186,7 @@ proof fn placed_has_owners(possible: [Cards], unseen: Cards, deal: [Cards]) {
 
   missing = unseen & ~held_before(possible, deal.size)
   misses_held_before(possible, deal.size, missing)
-  prove every at in 0..deal.size { deal[at] & missing == 0 } by {
-    prove possible[at] & missing == 0
-  }
+  prove every at in 0..deal.size { deal[at] & missing == 0 }
 
   misses_held_before(deal, deal.size, missing)
   held_before_is_union(deal, deal.size)

@@ -17,21 +17,6 @@ spec fn is_open(limit: OpenLimit, hand: Size, open: Cards) -> Bool {
     and limit.at_least <= weigh(limit.scale, limit.cards)
 }
 
-proof fn admitted_is_within(holdings: Holdings, deal: [Cards]) {
-  require holdings.is_sound(), holdings.admits(deal)
-  claim is_within(holdings, deal)
-
-  prove every hand, held in deal { holding_of(holdings, hand).permits(held) } by {
-    parts_are_permitted(holding_of(holdings, hand), holdings.contested, held)
-  }
-}
-
-proof fn parts_are_permitted(holding: Holding, contested: Cards, held: Cards) {
-  require holding.open & ~contested == 0
-  require held & ~contested == holding.known, held & contested & ~holding.open == 0
-  claim holding.permits(held)
-}
-
 // A hand's points are those of its known cards and of its contested ones.
 proof fn points_are_split(scale: Scale, holding: Holding, held: Cards) {
   require holding.permits(held)
